@@ -1,0 +1,19 @@
+# Notes
+
+## Open questions about the spec
+- **How many copies of the genome does a tree carry?** The spec gives two trees one most recent
+  common ancestor at a position, so a tree here carries one copy, and takes each position from at
+  most one parent. A diploid tree is recorded as two, one for each set of chromosomes.
+- **Do "kept trees" include the living?** They're taken to: every rule about kept trees holds for
+  the living ones as well as the marked ones.
+
+## Rules that must always hold
+1. Any two living or kept trees have the same most recent common ancestor, at every position, as
+   if nothing had ever been collected.
+2. A living tree, or one that's marked for keeping, is never removed.
+3. Collecting twice in a row changes nothing the second time.
+4. Nothing useless survives a collection: no extinct lineage, no stretch that nobody inherited, and
+   no dead, unmarked ancestor at a position where lines don't meet in it.
+5. An id from before a renumbering is never mistaken for another tree.
+6. A call that's refused changes nothing.
+7. Collection stays quick with millions of births since the last one.
