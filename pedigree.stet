@@ -15,12 +15,20 @@ Tree is Equal
 // The positions from start up to, but not including, end were inherited from this parent.
 pub data Stretch { parent: Tree, start: Int, end: Int }
 
-pub type Problem = unknown_tree(Int) | bad_stretch(Int, Int) | overlap(Int) | bad_position(Int)
+pub data Status { is_living: Bool = true, is_kept: Bool = false }
+
+pub type Problem =
+  | unknown_tree(Int)
+  | already_dead(Int)
+  | bad_stretch(Int, Int)
+  | overlap(Int)
+  | bad_position(Int)
 
 Problem is Shown {
   fn text(self) -> Text {
     match self {
       :unknown_tree(number) => "the pedigree has no tree {number}"
+      :already_dead(number) => "tree {number} is already dead"
       :bad_stretch(start, end) => "{start}..{end} isn't a stretch of the genome"
       :overlap(position) => "position {position} is inherited twice"
       :bad_position(position) => "position {position} is outside the genome"
@@ -31,6 +39,7 @@ Problem is Shown {
 pub type Pedigree {
   pub readonly genome_length: GenomeLength,
   labels: List<Int> = [],
+  statuses: List<Status> = [],
   inheritance: Inheritance = Inheritance {},
 }
 
@@ -80,7 +89,28 @@ fn Pedigree.add_tree(edit self, label: Int, in_order: [Stretch]) -> Tree {
 
   @inheritance.bounds.push(@inheritance.links.size)
   @labels.push(label)
+  @statuses.push(Status {})
   @id(@labels.size - 1)
+}
+
+// Records a death. A second one is refused, since the tree that was meant would otherwise stay
+// alive.
+pub fn Pedigree.death(edit self, tree: Tree) fails Problem {
+  number = @number_of(tree)
+  if not @statuses[number].is_living { fail :already_dead(number) }
+  @statuses[number].is_living = false
+}
+
+// Marks a tree for keeping, so that it stays after its death.
+pub fn Pedigree.keep(edit self, tree: Tree) fails Problem {
+  number = @number_of(tree)
+  @statuses[number].is_kept = true
+}
+
+// Takes away a tree's mark, if it has one.
+pub fn Pedigree.release(edit self, tree: Tree) fails Problem {
+  number = @number_of(tree)
+  @statuses[number].is_kept = false
 }
 
 pub fn Pedigree.tree_count(self) -> Size { @labels.size }
@@ -93,6 +123,8 @@ pub fn Pedigree.tree(self, number: Int) -> Tree? {
 }
 
 pub fn Pedigree.label(self, tree: Tree) -> Int fails Problem { @labels[@number_of(tree)] }
+
+pub fn Pedigree.status(self, tree: Tree) -> Status fails Problem { @statuses[@number_of(tree)] }
 
 // Returns what a tree inherited, in order of position.
 pub fn Pedigree.stretches(self, tree: Tree) -> List<Stretch> fails Problem {

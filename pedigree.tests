@@ -48,3 +48,17 @@ test "the common ancestor depends on the position" {
   expect forest.common_ancestor(a, b, 10) fails :bad_position(10)
   expect forest.parent_at(a, -1) fails :bad_position(-1)
 }
+
+test "a death and a mark don't affect each other, or another tree" {
+  var forest = Pedigree.new(10)
+  oak = forest.birth(0, [])
+  elm = forest.birth(0, [])
+  forest.keep(oak)
+  expect forest.status(oak) == Status { is_living: true, is_kept: true }
+  forest.death(oak)
+  expect forest.status(oak) == Status { is_living: false, is_kept: true }
+  forest.release(oak)
+  expect forest.status(oak) == Status { is_living: false, is_kept: false }
+  expect forest.status(elm) == Status { is_living: true, is_kept: false }
+  expect forest.death(oak) fails :already_dead(0)
+}
