@@ -9,6 +9,8 @@ pub data Link { start: Int, end: Int, parent: Int }
 // another.
 pub data Inheritance { links: List<Link> = [], bounds: List<Int> = [0] }
 
+pub fn Inheritance.tree_count(self) -> Size { @bounds.size - 1 }
+
 pub fn Inheritance.links_of(self, tree: Int) -> [Link] { @links[@bounds[tree]..@bounds[tree + 1]] }
 
 pub fn Inheritance.parent_at(self, tree: Int, position: Int) -> Int? {

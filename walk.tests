@@ -1,0 +1,35 @@
+fn link(start: Int, end: Int, parent: Int) -> Link { Link { start, end, parent } }
+
+fn table_of(trees: [List<Link>]) -> Inheritance {
+  var table = Inheritance {}
+  for links in trees {
+    table.links.extend(links)
+    table.bounds.push(table.links.size)
+  }
+
+  table
+}
+
+test "lines pass through an ancestor where they don't overlap, and meet further up" {
+  table = table_of([
+    [],
+    [link(0, 10, 0)],
+    [link(0, 6, 1), link(6, 10, 0)],
+    [link(0, 4, 0), link(4, 10, 1)],
+    [link(0, 10, 1)],  // This one's lineage is extinct.
+  ])
+
+  found = trace_lines(table, 10, tree => tree == 2 or tree == 3)
+  for child in [2, 3] {
+    links = found.filter(each => each.child == child).map(each => each.link)
+    expect links.sorted_by(each => each.start) == [link(0, 4, 0), link(4, 6, 1), link(6, 10, 0)]
+  }
+
+  expect found.size == 6
+}
+
+test "a line ends at a sampled ancestor even if it meets no other" {
+  table = table_of([[], [link(0, 10, 0)], [link(0, 10, 1)], [link(2, 5, 2)]])
+  found = trace_lines(table, 10, tree => tree == 1 or tree == 3)
+  expect found == [Descent { child: 3, link: link(2, 5, 1) }]
+}
