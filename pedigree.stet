@@ -1,24 +1,38 @@
-// Records who inherited which stretch of genome from whom in a breeding simulation.
+// Records who inherited which stretch of genome from whom in a breeding simulation, and collects
+// the garbage: extinct lineages, and ancestors where nothing branches.
 
 pub module
 
 import ./inheritance { Inheritance, Link }
+import ./rebuild
+import ./walk
+
+// Stands for the new number of a tree that a collection removed.
+const removed = -1
 
 pub type GenomeLength = Int where it >= 1
 
-// Names a tree. Trees are numbered from 0 in order of birth. Nothing ties an id to one pedigree, so
-// use it only with the pedigree that it came from.
-pub type Tree { pub readonly number: Size }
+// Names a tree. Trees are numbered from 0 in order of birth. Once a collection has renumbered them,
+// the ids from before it are refused, and its Renumbering gives the new ones. Nothing ties an id to
+// one pedigree, so use it only with the pedigree that it came from.
+pub type Tree { pub readonly number: Size, numbering: Int }
 
 Tree is Equal
 
 // The positions from start up to, but not including, end were inherited from this parent.
 pub data Stretch { parent: Tree, start: Int, end: Int }
 
-pub data Status { is_living: Bool = true, is_kept: Bool = false }
+// A tree is trimmed if it was dead and unmarked at a collection. It's then recorded only at the
+// positions where lines meet in it.
+pub data Status { is_living: Bool = true, is_kept: Bool = false, is_trimmed: Bool = false }
+
+// Whether a collection has to keep all of this tree's genome.
+fn Status.is_sampled(self) -> Bool { @is_living or @is_kept }
 
 pub type Problem =
   | unknown_tree(Int)
+  | stale_id(Int)
+  | trimmed(Int)
   | already_dead(Int)
   | bad_stretch(Int, Int)
   | overlap(Int)
@@ -28,6 +42,8 @@ Problem is Shown {
   fn text(self) -> Text {
     match self {
       :unknown_tree(number) => "the pedigree has no tree {number}"
+      :stale_id(number) => "the id of tree {number} is from another numbering of the trees"
+      :trimmed(number) => "tree {number} was dead and unmarked at a collection"
       :already_dead(number) => "tree {number} is already dead"
       :bad_stretch(start, end) => "{start}..{end} isn't a stretch of the genome"
       :overlap(position) => "position {position} is inherited twice"
@@ -38,6 +54,8 @@ Problem is Shown {
 
 pub type Pedigree {
   pub readonly genome_length: GenomeLength,
+  // Counts the collections that have removed a tree, and so changed what the numbers mean.
+  numbering: Int = 0,
   labels: List<Int> = [],
   statuses: List<Status> = [],
   inheritance: Inheritance = Inheritance {},
@@ -52,7 +70,7 @@ pub fn Pedigree.new(genome_length: GenomeLength) -> Pedigree { Pedigree { genome
 // stretches may be in any order, and may leave gaps. A founder has none.
 pub fn Pedigree.birth(edit self, label: Int, stretches: [Stretch]) -> Tree fails Problem {
   for stretch in stretches {
-    _ = @number_of(stretch.parent)
+    _ = @untrimmed_number_of(stretch.parent)
     if not 0 <= stretch.start <= stretch.end <= @genome_length {
       fail :bad_stretch(stretch.start, stretch.end)
     }
@@ -101,9 +119,9 @@ pub fn Pedigree.death(edit self, tree: Tree) fails Problem {
   @statuses[number].is_living = false
 }
 
-// Marks a tree for keeping, so that it stays after its death.
+// Marks a tree for keeping, so that no collection removes or trims it after its death.
 pub fn Pedigree.keep(edit self, tree: Tree) fails Problem {
-  number = @number_of(tree)
+  number = @untrimmed_number_of(tree)
   @statuses[number].is_kept = true
 }
 
@@ -111,6 +129,35 @@ pub fn Pedigree.keep(edit self, tree: Tree) fails Problem {
 pub fn Pedigree.release(edit self, tree: Tree) fails Problem {
   number = @number_of(tree)
   @statuses[number].is_kept = false
+}
+
+// Replaces the pedigree with what `collected` returns.
+pub fn Pedigree.collect(edit self) -> Renumbering {
+  (compact, renumbering) = @collected()
+  self = compact
+  renumbering
+}
+
+// Returns a pedigree of just the living and kept trees, and the ancestors where their lines meet.
+// They stay in order of birth, and are numbered from 0 without gaps.
+pub fn Pedigree.collected(self) -> (Pedigree, Renumbering) {
+  descents = walk.trace_lines(@inheritance, @genome_length, tree => @statuses[tree].is_sampled())
+  var is_parent = List.filled(@tree_count(), false)
+  for descent in descents { is_parent[descent.link.parent] = true }
+
+  var compact = Pedigree.new(@genome_length), new_numbers = List.filled(@tree_count(), removed)
+  for number, status in @statuses {
+    if status.is_sampled() or is_parent[number] {
+      new_numbers[number] = compact.tree_count()
+      compact.labels.push(@labels[number])
+      compact.statuses.push(Status { ..status, is_trimmed: not status.is_sampled() })
+    }
+  }
+
+  compact.inheritance = rebuild.table_of(descents, compact.tree_count(), tree => new_numbers[tree])
+  compact.numbering = @numbering + Int(compact.tree_count() < @tree_count())
+  renumbering = Renumbering { from: @numbering, to: compact.numbering, new_numbers }
+  (compact, renumbering)
 }
 
 pub fn Pedigree.tree_count(self) -> Size { @labels.size }
@@ -145,13 +192,35 @@ pub fn Pedigree.common_ancestor(self, a: Tree, b: Tree, position: Int) -> Tree? 
   @id(try @inheritance.common_ancestor(@number_of(a), @number_of(b), position))
 }
 
-fn Pedigree.id(self, number: Int) -> Tree { Tree { number } }
+fn Pedigree.id(self, number: Int) -> Tree { Tree { number, numbering: @numbering } }
 
 fn Pedigree.number_of(self, tree: Tree) -> Size fails Problem {
-  if tree.number >= @tree_count() { fail :unknown_tree(tree.number) }
+  tree.check(@numbering, @tree_count())
   tree.number
+}
+
+// Part of a trimmed tree's ancestry is gone, so keeping it or breeding from it would give wrong
+// common ancestors.
+fn Pedigree.untrimmed_number_of(self, tree: Tree) -> Size fails Problem {
+  if @status(tree).is_trimmed { fail :trimmed(tree.number) }
+  tree.number
+}
+
+fn Tree.check(self, numbering: Int, tree_count: Size) fails Problem {
+  if @numbering != numbering { fail :stale_id(@number) }
+  if @number >= tree_count { fail :unknown_tree(@number) }
 }
 
 fn Pedigree.check_position(self, position: Int) fails Problem {
   if not 0 <= position < @genome_length { fail :bad_position(position) }
+}
+
+// Turns the ids from just before a collection into the ones to use after it.
+pub type Renumbering { from: Int, to: Int, new_numbers: List<Int> }
+
+// Returns a tree's new id, or none if the collection removed it.
+pub fn Renumbering.get(self, tree: Tree) -> Tree? fails Problem {
+  tree.check(@from, @new_numbers.size)
+  number = @new_numbers[tree.number]
+  if number == removed { none } else { Tree { number, numbering: @to } }
 }

@@ -62,3 +62,72 @@ test "a death and a mark don't affect each other, or another tree" {
   expect forest.status(elm) == Status { is_living: true, is_kept: false }
   expect forest.death(oak) fails :already_dead(0)
 }
+
+fn labels(forest: Pedigree) -> List<Int> { forest.labels }
+
+fn after(renumbering: Renumbering, tree: Tree) -> Tree {
+  renumbering.get(tree) else panic("the tree was removed")
+}
+
+test "a collection drops extinct lineages and splices out ancestors where nothing branches" {
+  var forest = Pedigree.new(10)
+  founder = forest.birth(1, [])
+  fork = forest.birth(2, [from(founder, 0, 10)])
+  extinct = forest.birth(3, [from(fork, 0, 10)])
+  between = forest.birth(4, [from(fork, 0, 10)])
+  a = forest.birth(5, [from(between, 0, 10)])
+  _ = forest.birth(6, [from(fork, 0, 4), from(fork, 4, 7)])
+  for tree in [founder, fork, extinct, between] { forest.death(tree) }
+
+  renumbering = forest.collect()
+  expect labels(forest) == [2, 5, 6] and forest.stretch_count() == 2
+  expect renumbering.get(each(founder, extinct, between)) is none
+  expect forest.stretches(after(renumbering, a)) == [from(after(renumbering, fork), 0, 7)]
+}
+
+test "a kept tree stays until it's released, even with no descendants" {
+  var forest = Pedigree.new(10)
+  var oak = forest.birth(1, [])
+  forest.keep(oak)
+  forest.death(oak)
+  oak = after(forest.collect(), oak)
+  expect forest.status(oak) == Status { is_living: false, is_kept: true }
+  forest.release(oak)
+  expect forest.collect().get(oak) is none and forest.tree_count() == 0
+  _ = forest.collect()
+  expect forest.tree_count() == 0 and forest.stretch_count() == 0
+}
+
+test "an id from before a renumbering is refused, though its number is in use" {
+  var forest = Pedigree.new(10)
+  oak = forest.birth(1, [])
+  elm = forest.birth(2, [])
+  forest.death(oak)
+  renumbering = forest.collect()
+  expect forest.label(oak) fails :stale_id(0)
+  expect forest.death(oak) fails :stale_id(0)
+  expect forest.birth(3, [from(oak, 0, 10)]) fails :stale_id(0)
+  expect renumbering.get(after(renumbering, elm)) fails :stale_id(0)
+}
+
+test "a dead tree can be bred from or kept until a collection trims it" {
+  var forest = Pedigree.new(10)
+  var oak = forest.birth(1, [])
+  forest.death(oak)
+  for label in [2, 3] { _ = forest.birth(label, [from(oak, 0, 5)]) }
+  oak = after(forest.collect(), oak)
+  expect forest.status(oak) == Status { is_living: false, is_trimmed: true }
+  expect forest.keep(oak) fails :trimmed(0)
+  expect forest.birth(4, [from(oak, 0, 5)]) fails :trimmed(0)
+}
+
+test "the longest genome has room for all its positions" {
+  last = Int.max_value() - 1
+  var forest = Pedigree.new(last + 1)
+  oak = forest.birth(1, [])
+  a = forest.birth(2, [from(oak, 0, last + 1)])
+  b = forest.birth(3, [from(oak, last, last + 1)])
+  forest.death(oak)
+  _ = forest.collect()
+  expect forest.common_ancestor(a, b, last) == oak and forest.parent_at(a, last - 1) is none
+}
