@@ -17,3 +17,10 @@
 5. An id from before a renumbering is never mistaken for another tree.
 6. A call that's refused changes nothing.
 7. Collection stays quick with millions of births since the last one.
+
+## Other rules that a user would notice
+- A stretch whose start equals its end is accepted and not recorded, so a crossover may fall at
+  either end of the genome.
+- A collection joins a tree's neighboring stretches if they have the same parent. A birth doesn't.
+- Marking a tree twice, or releasing one that has no mark, does nothing. A second death is refused.
+- A collection that removes no tree leaves every id valid.

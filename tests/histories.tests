@@ -1,0 +1,177 @@
+// Runs whole histories through the package and the model, and compares them at each collection.
+
+import pedigree { Pedigree, Stretch, Tree }
+import random
+import ./model { Model, ModelTree }
+
+// A tree's label is its index in the model.
+type Trial { forest: Pedigree, ids: Map<Int, Tree> = Map(), model: Model = Model {} }
+
+fn Trial.new(genome_length: Int) -> Trial { Trial { forest: Pedigree.new(genome_length) } }
+
+fn Trial.id(self, label: Int) -> Tree { @ids.get(label) else panic("tree {label} was removed") }
+
+fn Trial.label(self, found: Tree?) -> Int? { @forest.label(try found) }
+
+fn Trial.birth(edit self, parents: [Int?]) {
+  var stretches = List<Stretch>()
+  for position, each in parents {
+    parent = @id(each else continue)
+    if edit stretches.last() is some(last) and last.parent == parent and last.end == position {
+      last.end += 1
+    } else {
+      stretches.push(Stretch { parent, start: position, end: position + 1 })
+    }
+  }
+
+  label = @model.trees.size
+  if label % 3 == 0 { stretches.reverse() }
+  @ids[label] = @forest.birth(label, stretches)
+  @model.trees.push(ModelTree { parents: copy parents })
+}
+
+fn Trial.death(edit self, label: Int) {
+  if not @model.trees[label].is_living { return }
+  @forest.death(@id(label))
+  @model.trees[label].is_living = false
+}
+
+fn Trial.mark(edit self, label: Int, is_kept: Bool) {
+  if is_kept { @forest.keep(@id(label)) } else { @forest.release(@id(label)) }
+  @model.trees[label].is_kept = is_kept
+}
+
+fn Trial.collect(edit self) {
+  @expect_true_common_ancestors()
+  renumbering = @forest.collect()
+  for label, old_id in replace(edit @ids, Map()) {
+    if renumbering.get(old_id) is some(new_id) { @ids[label] = new_id }
+  }
+
+  for label, id in @ids {
+    status = @forest.status(id)
+    expect @forest.label(id) == label
+    expect status.is_living == @model.trees[label].is_living
+    expect status.is_kept == @model.trees[label].is_kept
+    expect status.is_trimmed == not (status.is_living or status.is_kept)
+  }
+
+  @expect_true_common_ancestors()
+  @expect_nothing_useless()
+  @expect_second_collection_changes_nothing()
+}
+
+// This also fails if a living or kept tree was removed.
+fn Trial.expect_true_common_ancestors(self) {
+  sampled = @model.sampled()
+  for position in 0..@forest.genome_length {
+    for index, a in sampled {
+      for b in sampled[index..] {
+        found = @forest.common_ancestor(@id(a), @id(b), position)
+        expect @label(found) == @model.common_ancestor(a, b, position)
+      }
+    }
+  }
+}
+
+fn Trial.expect_nothing_useless(self) {
+  var needed = Set<Int>()
+  for position in 0..@forest.genome_length {
+    genealogy = @model.genealogy(position)
+    needed.extend(genealogy.keys())
+    for label, id in @ids {
+      expect @label(@forest.parent_at(id, position)) == (genealogy.get(label) else none)
+    }
+  }
+
+  expect @forest.tree_count() == needed.size
+  for number, label in needed.keys().sorted() {
+    expect @id(label).number == number
+    stretches = @forest.stretches(@id(label))
+    for at in 1..stretches.size {
+      (a, b) = (stretches[at - 1], stretches[at])
+      expect a.end < b.start or (a.end == b.start and a.parent != b.parent)
+    }
+  }
+}
+
+fn Trial.expect_second_collection_changes_nothing(self) {
+  (again, renumbering) = @forest.collected()
+  expect again == @forest
+  for _, id in @ids { expect renumbering.get(id) == id }
+}
+
+// A number picks one of the living or kept trees.
+type Step = birth([u8?; 4]) | cross(u8, u8, u8) | death(u8) | keep(u8) | release(u8) | collect
+
+type Steps = List<Step> where it.size <= 40
+
+test "any history agrees with the model" (steps: Steps) {
+  var trial = Trial.new(4)
+  for step in steps {
+    sampled = trial.model.sampled()
+    match step {
+      :birth(picks) => trial.birth(picks.map(pick => picked(sampled, try pick)))
+      :cross(mother, father, at) => trial.birth(List.filled_by(4, position => {
+        picked(sampled, if position < at % 5 { mother } else { father })
+      }))
+      :death(pick) => if picked(sampled, pick) is some(tree) { trial.death(tree) }
+      :keep(pick) => if picked(sampled, pick) is some(tree) { trial.mark(tree, true) }
+      :release(pick) => if picked(sampled, pick) is some(tree) { trial.mark(tree, false) }
+      :collect => trial.collect()
+    }
+  }
+
+  trial.collect()
+}
+
+fn picked(trees: [Int], pick: u8) -> Int? {
+  if trees.is_empty() { none } else { trees[Int(pick) % trees.size] }
+}
+
+// Generated steps seldom build deep pedigrees of the dead, which is where the work is.
+test "a forest with overlapping generations agrees with the model" (seed: u32) {
+  set_time_limit(120s)
+  var rng = random.new(seed), trial = Trial.new(12), living = List<Int>()
+  for label in 0..1 + rng.below(7) {
+    trial.birth(List.filled(12, none))
+    living.push(label)
+  }
+
+  for _ in 0..120 {
+    sampled = trial.model.sampled()
+    seedling = trial.model.trees.size
+    trial.birth(mosaic(sampled, 12, edit rng))
+    trial.death(replace(edit living[rng.below(living.size)], seedling))
+    if rng.chance(0.03) { trial.mark(seedling, true) }
+    if rng.chance(0.1) { trial.mark(sampled[rng.below(sampled.size)], false) }
+    if rng.chance(0.02) { trial.collect() }
+  }
+
+  trial.collect()
+}
+
+// A parent for each position, in runs, with the odd gap.
+fn mosaic(candidates: [Int], genome_length: Size, edit rng: random.Rng) -> List<Int?> {
+  var parents = List<Int?>(), parent = rng.choice(candidates)
+  for _ in 0..genome_length {
+    if rng.chance(0.2) {
+      parent = if rng.chance(0.05) { none } else { rng.choice(candidates) }
+    }
+
+    parents.push(parent)
+  }
+
+  parents
+}
+
+test "every way to breed five trees with two positions agrees with the model" {
+  // The oldest three are dead, and the youngest two are living.
+  var trial = Trial.new(2)
+  trial.birth([none, none])
+  trial.birth([0, each(some(0), none)])
+  for older in 2..5 { trial.birth([each(0..older), each(0..older)]) }
+  trial.mark(each(1, 2, 4), true)
+  for tree in 0..3 { trial.death(tree) }
+  trial.collect()
+}

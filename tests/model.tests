@@ -1,0 +1,42 @@
+// A slow model, written from the spec's words. It has a parent for every position of every tree,
+// forgets nothing, and calls none of the package's code.
+
+pub data ModelTree { parents: List<Int?>, is_living: Bool = true, is_kept: Bool = false }
+pub data Model { trees: List<ModelTree> = [] }
+
+// The living and kept trees.
+pub fn Model.sampled(self) -> List<Int> {
+  everyone = List.filled_by(@trees.size, tree => tree)
+  everyone.filter(tree => @trees[tree].is_living or @trees[tree].is_kept)
+}
+
+// The tree itself, and then its ancestors at a position, most recent first.
+fn Model.lineage(self, tree: Int, position: Int) -> List<Int> {
+  var lineage: List<Int> = [tree]
+  while @trees[lineage[lineage.size - 1]].parents[position] is some(parent) { lineage.push(parent) }
+  lineage
+}
+
+pub fn Model.common_ancestor(self, a: Int, b: Int, position: Int) -> Int? {
+  others = @lineage(b, position)
+  try @lineage(a, position).first_where(tree => others.has(tree))
+}
+
+// What a collection should leave at a position: the living and kept trees and the ancestors where
+// their lines meet, each with the nearest of those that it descends from.
+pub fn Model.genealogy(self, position: Int) -> Map<Int, Int?> {
+  sampled = @sampled()
+  var needed = Set.of(sampled), parents = Map<Int, Int?>()
+  for a in sampled {
+    for b in sampled {
+      if @common_ancestor(a, b, position) is some(ancestor) { needed.add(ancestor) }
+    }
+  }
+
+  for tree in needed {
+    above = @lineage(tree, position)[1..].filter(each => needed.has(each))
+    parents[tree] = if above.is_empty() { none } else { above[0] }
+  }
+
+  parents
+}
