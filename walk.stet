@@ -20,6 +20,7 @@ pub fn trace_lines(
   var inboxes = Inboxes.new(table.tree_count()), found = List<Descent>()
   var arriving = List<Line>(), onward = List<Line>()
   for tree in reverse 0..table.tree_count() {
+    inboxes.visit(tree)
     if is_sampled(tree) {
       // Every line ends here, and the tree's own goes on for the whole genome.
       inboxes.receive(tree, edit arriving)
