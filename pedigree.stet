@@ -11,6 +11,7 @@ import ./walk
 const removed = -1
 
 pub type GenomeLength = Int where it >= 1
+pub type ThreadCount = Int where it >= 1
 
 // Names a tree. Trees are numbered from 0 in order of birth. Once a collection has renumbered them,
 // the ids from before it are refused, and its Renumbering gives the new ones. Nothing ties an id to
@@ -132,18 +133,23 @@ pub fn Pedigree.release(edit self, tree: Tree) fails Problem {
 }
 
 // Replaces the pedigree with what `collected` returns.
-pub fn Pedigree.collect(edit self) -> Renumbering {
-  (compact, renumbering) = @collected()
+pub fn Pedigree.collect(edit self, threads: ThreadCount = 1) -> Renumbering {
+  (compact, renumbering) = @collected(threads)
   self = compact
   renumbering
 }
 
 // Returns a pedigree of just the living and kept trees, and the ancestors where their lines meet.
-// They stay in order of birth, and are numbered from 0 without gaps.
-pub fn Pedigree.collected(self) -> (Pedigree, Renumbering) {
-  descents = walk.trace_lines(@inheritance, @genome_length, tree => @statuses[tree].is_sampled())
+// They stay in order of birth, and are numbered from 0 without gaps. The result is the same for any
+// number of threads. Each one makes its own pass over the trees, so ask for no more than you have
+// idle cores.
+pub fn Pedigree.collected(self, threads: ThreadCount = 1) -> (Pedigree, Renumbering) {
+  windows =
+    walk.trace_lines(@inheritance, @genome_length, threads, tree => @statuses[tree].is_sampled())
   var is_parent = List.filled(@tree_count(), false)
-  for descent in descents { is_parent[descent.link.parent] = true }
+  for window in windows {
+    for descent in window { is_parent[descent.link.parent] = true }
+  }
 
   var compact = Pedigree.new(@genome_length), new_numbers = List.filled(@tree_count(), removed)
   for number, status in @statuses {
@@ -154,7 +160,7 @@ pub fn Pedigree.collected(self) -> (Pedigree, Renumbering) {
     }
   }
 
-  compact.inheritance = rebuild.table_of(descents, compact.tree_count(), tree => new_numbers[tree])
+  compact.inheritance = rebuild.table_of(windows, compact.tree_count(), tree => new_numbers[tree])
   compact.numbering = @numbering + Int(compact.tree_count() < @tree_count())
   renumbering = Renumbering { from: @numbering, to: compact.numbering, new_numbers }
   (compact, renumbering)

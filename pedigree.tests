@@ -128,6 +128,6 @@ test "the longest genome has room for all its positions" {
   a = forest.birth(2, [from(oak, 0, last + 1)])
   b = forest.birth(3, [from(oak, last, last + 1)])
   forest.death(oak)
-  _ = forest.collect()
+  _ = forest.collect(threads: each(1, 2, 3))
   expect forest.common_ancestor(a, b, last) == oak and forest.parent_at(a, last - 1) is none
 }

@@ -5,17 +5,26 @@ import ./walk { Descent }
 
 // Groups the links by child with a counting sort, and gives each tree its new number. The table is
 // the same whatever order and pieces the links come in, which a second collection depends on.
-pub fn table_of(descents: [Descent], tree_count: Size, new_number: fn(Int) -> Int) -> Inheritance {
+pub fn table_of(
+  windows: [List<Descent>],
+  tree_count: Size,
+  new_number: fn(Int) -> Int,
+) -> Inheritance {
   var bounds = List.filled(tree_count + 1, 0)
-  for descent in descents { bounds[new_number(descent.child)] += 1 }
+  for window in windows {
+    for descent in window { bounds[new_number(descent.child)] += 1 }
+  }
+
   for tree in 1..=tree_count { bounds[tree] += bounds[tree - 1] }
 
   // Each tree's part is filled from its end, which leaves its bound at its start.
-  var links = List.filled(descents.size, Link { start: 0, end: 0, parent: 0 })
-  for Descent { child, link } in descents {
-    edit bound = bounds[new_number(child)]
-    bound -= 1
-    links[bound] = Link { ..link, parent: new_number(link.parent) }
+  var links = List.filled(bounds[tree_count], Link { start: 0, end: 0, parent: 0 })
+  for window in reverse windows {
+    for Descent { child, link } in window {
+      edit bound = bounds[new_number(child)]
+      bound -= 1
+      links[bound] = Link { ..link, parent: new_number(link.parent) }
+    }
   }
 
   sort_and_join(edit links, edit bounds)

@@ -3,6 +3,7 @@
 // Each tree receives the lines that its children passed up, merges them, and passes the result to
 // its own parents. A tree that no line reaches costs one test, and its links are never read.
 
+import parallel
 import ./inboxes { Inboxes }
 import ./inheritance { Inheritance, Link }
 import ./overlaps { Line }
@@ -10,11 +11,28 @@ import ./overlaps { Line }
 // A link of the collected pedigree, with the trees' numbers from before the collection.
 pub data Descent { child: Int, link: Link }
 
-// Returns, in no particular order, the links that join the sampled trees to each other and to the
-// ancestors where their lines meet. A link may be returned in several pieces.
+// Returns, for each window and in no particular order, the links that join the sampled trees to
+// each other and to the ancestors where their lines meet. A link may be returned in several pieces.
+//
+// Positions don't affect each other, so the genome is cut into windows that are walked side by
+// side.
 pub fn trace_lines(
   table: Inheritance,
   genome_length: Int,
+  window_count: Int,
+  is_sampled: pure fn(Int) -> Bool,
+) -> List<List<Descent>> {
+  width = genome_length.ceil_div(window_count)
+  parallel.filled_by(genome_length.ceil_div(width), window => {
+    start = window * width
+    trace_window(table, start, start + min(width, genome_length - start), is_sampled)
+  })
+}
+
+fn trace_window(
+  table: Inheritance,
+  start: Int,
+  end: Int,
   is_sampled: fn(Int) -> Bool,
 ) -> List<Descent> {
   var inboxes = Inboxes.new(table.tree_count()), found = List<Descent>()
@@ -22,10 +40,10 @@ pub fn trace_lines(
   for tree in reverse 0..table.tree_count() {
     inboxes.visit(tree)
     if is_sampled(tree) {
-      // Every line ends here, and the tree's own goes on for the whole genome.
+      // Every line ends here, and the tree's own goes on for the whole window.
       inboxes.receive(tree, edit arriving)
       for line in arriving { found.push(descent(line, tree)) }
-      pass_up([Line { start: 0, end: genome_length, tree }], table.links_of(tree), edit inboxes)
+      pass_up([Line { start, end, tree }], table.links_of(tree), edit inboxes)
     } else if not inboxes.is_empty(tree) {
       inboxes.receive(tree, edit arriving)
       arriving.sort_by(line => line.start)

@@ -4,8 +4,8 @@ import ./breeding { Plot }
 
 fn main() -> u8 {
   numbers = Env.args().map(arg => arg.to_int() else 0)
-  if numbers.size != 3 or numbers.any(number => number < 1) {
-    Log.line("usage: bench POPULATION GENERATIONS CHROMOSOMES")
+  if numbers.size != 4 or numbers.any(number => number < 1) {
+    Log.line("usage: bench POPULATION GENERATIONS CHROMOSOMES THREADS")
     return 2
   }
 
@@ -15,7 +15,7 @@ fn main() -> u8 {
   print_size("bred", plot, Clock.monotonic() - began)
 
   bred = Clock.monotonic()
-  plot.renumber(plot.forest.collect())
+  plot.renumber(plot.forest.collect(threads: numbers[3]))
   print_size("collected", plot, Clock.monotonic() - bred)
   0
 }

@@ -43,7 +43,9 @@ fn Trial.mark(edit self, label: Int, is_kept: Bool) {
 
 fn Trial.collect(edit self) {
   @expect_true_common_ancestors()
+  (by_threads, _) = @forest.collected(threads: 2 + @model.trees.size % 5)
   renumbering = @forest.collect()
+  expect @forest == by_threads
   for label, old_id in replace(edit @ids, Map()) {
     if renumbering.get(old_id) is some(new_id) { @ids[label] = new_id }
   }
