@@ -1,0 +1,88 @@
+// Collects millions of births at once, in a realistic shape and in the shapes that are hardest.
+
+import pedigree { Pedigree, Renumbering, Stretch, Tree }
+import random
+import ../bench/breeding { Plot }
+
+// Each collection here takes about a second or less. A quadratic one would take hours.
+const time_limit = 30s
+
+data Failed { what: Text }
+
+fn confirm(is_true: Bool, what: Str) {
+  if not is_true { fail Failed { what } }
+}
+
+// Checks the spec's three rules, on a sample of pairs of the living and of positions.
+fn collect_and_compare(shape: Str, before: Pedigree, living: [Tree]) -> Pedigree {
+  began = Clock.monotonic()
+  (after, renumbering) = before.collected()
+  took = Clock.monotonic() - began
+  Console.print("{shape}: {before.tree_count()} trees to {after.tree_count()} in {took.ms()} ms")
+  confirm(took < time_limit, "{shape}: too slow")
+
+  confirm(living.all(tree => renumbering.get(tree) is not none), "{shape}: lost a living tree")
+  var rng = random.new(2)
+  for _ in 0..200 {
+    (a, b) = (living[rng.below(living.size)], living[rng.below(living.size)])
+    position = rng.below(before.genome_length)
+    expected = before.common_ancestor(a, b, position).map(tree => survivor(renumbering, tree))
+    found = after.common_ancestor(survivor(renumbering, a), survivor(renumbering, b), position)
+    confirm(found == expected, "{shape}: a common ancestor changed")
+  }
+
+  confirm(after.collected().0 == after, "{shape}: a second collection changed it")
+  confirm(before.collected(threads: 4).0 == after, "{shape}: threads changed the result")
+  after
+}
+
+fn survivor(renumbering: Renumbering, tree: Tree) -> Tree {
+  renumbering.get(tree) else fail Failed { what: "tree {tree.number} was removed" }
+}
+
+fn random_mating() {
+  var plot = Plot.new(2000, 2)
+  plot.breed(2500)
+  _ = collect_and_compare("random mating", plot.forest, plot.living)
+}
+
+// Every seedling's stretch overlaps all the others, and no two have the same ends.
+fn one_mother() {
+  count = 1_000_000
+  var forest = Pedigree.new(2 * count)
+  mother = forest.birth(0, [])
+  seedlings = List.filled_by(count, start => {
+    forest.birth(1, [Stretch { parent: mother, start, end: start + count }])
+  })
+
+  forest.death(mother)
+  after = collect_and_compare("one mother", forest, seedlings)
+  confirm(after.tree_count() == count + 1 and after.stretch_count() == count, "one mother: size")
+}
+
+// A kept founder, a line of dead clones, and seedlings that each take their own part of the last.
+fn clones(generations: Int, seedling_count: Int) {
+  var forest = Pedigree.new(seedling_count)
+  founder = forest.birth(0, [])
+  var parent = founder
+  forest.keep(founder)
+  for generation in 1..=generations {
+    clone = forest.birth(generation, [Stretch { parent, start: 0, end: seedling_count }])
+    forest.death(replace(edit parent, clone))
+  }
+
+  seedlings = List.filled_by(seedling_count, start => {
+    forest.birth(generations + 1, [Stretch { parent, start, end: start + 1 }])
+  })
+
+  forest.death(parent)
+  after = collect_and_compare("{generations} clones", forest, seedlings)
+  confirm(after.tree_count() == seedling_count + 1, "clones: size")
+}
+
+fn main() {
+  random_mating()
+  one_mother()
+  clones(3_000_000, 2)
+  clones(5000, 10_000)
+}
