@@ -1,0 +1,53 @@
+// Grows a plot of trees for 2,000 years, and collects its pedigree every 400. Each year a tenth of
+// the trees are replaced by seedlings. One founder is marked for keeping, as if for a herbarium.
+
+import pedigree { Pedigree, Renumbering, Stretch, Tree }
+import random
+
+const genome_length = 1_000_000
+const population = 100
+
+fn main() {
+  var rng = random.new(7), forest = Pedigree.new(genome_length)
+
+  // A tree's label is the year of its birth.
+  var living = List.filled_by(population, _ => forest.birth(0, []))
+  var specimen = living[0]
+  forest.keep(specimen)
+
+  for year in 1..=2000 {
+    for _ in 0..population / 10 {
+      crossover = rng.below(genome_length)
+      seedling = forest.birth(year, [
+        Stretch { parent: living[rng.below(population)], start: 0, end: crossover },
+        Stretch { parent: living[rng.below(population)], start: crossover, end: genome_length },
+      ])
+
+      forest.death(replace(edit living[rng.below(population)], seedling))
+    }
+
+    if year % 400 == 0 {
+      before = forest.tree_count()
+      renumbering = forest.collect()
+      Console.print("Year {year}: {before} trees collected to {forest.tree_count()}")
+
+      // Every id that's still held has to be exchanged for its new one.
+      for edit tree in living { tree = new_id(renumbering, tree) }
+      specimen = new_id(renumbering, specimen)
+    }
+  }
+
+  for position in 0..genome_length by 250_000 {
+    match forest.common_ancestor(living[0], living[1], position) {
+      some(tree) =>
+        Console.print("At {position}, two neighbors' lines meet in year {forest.label(tree)}")
+      none => Console.print("At {position}, two neighbors descend from different founders")
+    }
+  }
+
+  Console.print("The specimen from year {forest.label(specimen)} is still recorded")
+}
+
+fn new_id(renumbering: Renumbering, tree: Tree) -> Tree {
+  renumbering.get(tree) else panic("living and kept trees are never removed")
+}
