@@ -61,6 +61,7 @@ pub type Pedigree {
   statuses: List<Status> = [],
   inheritance: Inheritance = Inheritance {},
 }
+  claim @labels.size == @statuses.size
 
 Pedigree is Equal
 
@@ -70,6 +71,22 @@ pub fn Pedigree.new(genome_length: GenomeLength) -> Pedigree { Pedigree { genome
 // Records a birth. The label is any number that you want to read back, such as the year. The
 // stretches may be in any order, and may leave gaps. A founder has none.
 pub fn Pedigree.birth(edit self, label: Int, stretches: [Stretch]) -> Tree fails Problem {
+  claim if fails { identical(self, old self) }
+  claim if succeeds {
+    @is_current(result)
+      and result.number == old @tree_count()
+      and @labels == old @labels + [label]
+      and @statuses == old @statuses + [Status {}]
+      and @numbering == old @numbering
+  }
+
+  claim if succeeds {
+    every stretch in stretches {
+      (old self).is_current(stretch.parent)
+        and not (old @statuses)[stretch.parent.number].is_trimmed
+    }
+  }
+
   for stretch in stretches {
     _ = @untrimmed_number_of(stretch.parent)
     if not 0 <= stretch.start <= stretch.end <= @genome_length {
@@ -115,6 +132,13 @@ fn Pedigree.add_tree(edit self, label: Int, in_order: [Stretch]) -> Tree {
 // Records a death. A second one is refused, since the tree that was meant would otherwise stay
 // alive.
 pub fn Pedigree.death(edit self, tree: Tree) fails Problem {
+  claim succeeds == ((old self).is_current(tree) and (old @statuses)[tree.number].is_living)
+  claim if fails {
+    identical(self, old self)
+  } else {
+    @differs_only_by(old self, tree, Status { ..(old @statuses)[tree.number], is_living: false })
+  }
+
   number = @number_of(tree)
   if not @statuses[number].is_living { fail :already_dead(number) }
   @statuses[number].is_living = false
@@ -122,12 +146,26 @@ pub fn Pedigree.death(edit self, tree: Tree) fails Problem {
 
 // Marks a tree for keeping, so that no collection removes or trims it after its death.
 pub fn Pedigree.keep(edit self, tree: Tree) fails Problem {
+  claim succeeds == ((old self).is_current(tree) and not (old @statuses)[tree.number].is_trimmed)
+  claim if fails {
+    identical(self, old self)
+  } else {
+    @differs_only_by(old self, tree, Status { ..(old @statuses)[tree.number], is_kept: true })
+  }
+
   number = @untrimmed_number_of(tree)
   @statuses[number].is_kept = true
 }
 
 // Takes away a tree's mark, if it has one.
 pub fn Pedigree.release(edit self, tree: Tree) fails Problem {
+  claim succeeds == (old self).is_current(tree)
+  claim if fails {
+    identical(self, old self)
+  } else {
+    @differs_only_by(old self, tree, Status { ..(old @statuses)[tree.number], is_kept: false })
+  }
+
   number = @number_of(tree)
   @statuses[number].is_kept = false
 }
@@ -229,4 +267,16 @@ pub fn Renumbering.get(self, tree: Tree) -> Tree? fails Problem {
   tree.check(@from, @new_numbers.size)
   number = @new_numbers[tree.number]
   if number == removed { none } else { Tree { number, numbering: @to } }
+}
+
+// The claims above are written in these terms.
+
+spec fn Pedigree.is_current(self, tree: Tree) -> Bool {
+  tree.numbering == @numbering and tree.number < @statuses.size
+}
+
+// Whether the only change since `before` is that this tree has this status.
+spec fn Pedigree.differs_only_by(self, before: Pedigree, tree: Tree, status: Status) -> Bool {
+  identical(self, Pedigree { ..before, statuses: @statuses })
+    and @statuses == before.statuses[..tree.number] + [status] + before.statuses[tree.number + 1..]
 }
