@@ -172,6 +172,9 @@ pub fn Pedigree.release(edit self, tree: Tree) fails Problem {
 
 // Replaces the pedigree with what `collected` returns.
 pub fn Pedigree.collect(edit self, threads: ThreadCount = 1) -> Renumbering {
+  claim @carries_over(old self, result)
+  claim @outdates_ids(old self, result)
+
   (compact, renumbering) = @collected(threads)
   self = compact
   renumbering
@@ -182,6 +185,10 @@ pub fn Pedigree.collect(edit self, threads: ThreadCount = 1) -> Renumbering {
 // number of threads. Each one makes its own pass over the trees, so ask for no more than you have
 // idle cores.
 pub fn Pedigree.collected(self, threads: ThreadCount = 1) -> (Pedigree, Renumbering) {
+  claim result.0.carries_over(self, result.1)
+
+  claim result.0.outdates_ids(self, result.1)
+
   windows =
     walk.trace_lines(@inheritance, @genome_length, threads, tree => @statuses[tree].is_sampled())
   var is_parent = List.filled(@tree_count(), false)
@@ -191,6 +198,15 @@ pub fn Pedigree.collected(self, threads: ThreadCount = 1) -> (Pedigree, Renumber
 
   var compact = Pedigree.new(@genome_length), new_numbers = List.filled(@tree_count(), removed)
   for number, status in @statuses {
+    invariant new_numbers.size == @statuses.size and compact.tree_count() <= number
+    invariant every done in 0..number {
+      if @statuses[done].is_sampled() { compact.has_same_tree(new_numbers[done], self, done) }
+    }
+
+    invariant if compact.tree_count() == number {
+      every done in 0..number { new_numbers[done] == done }
+    }
+
     if status.is_sampled() or is_parent[number] {
       new_numbers[number] = compact.tree_count()
       compact.labels.push(@labels[number])
@@ -239,6 +255,8 @@ pub fn Pedigree.common_ancestor(self, a: Tree, b: Tree, position: Int) -> Tree? 
 fn Pedigree.id(self, number: Int) -> Tree { Tree { number, numbering: @numbering } }
 
 fn Pedigree.number_of(self, tree: Tree) -> Size fails Problem {
+  claim succeeds == @is_current(tree)
+
   tree.check(@numbering, @tree_count())
   tree.number
 }
@@ -264,6 +282,11 @@ pub type Renumbering { from: Int, to: Int, new_numbers: List<Int> }
 
 // Returns a tree's new id, or none if the collection removed it.
 pub fn Renumbering.get(self, tree: Tree) -> Tree? fails Problem {
+  claim succeeds == (tree.numbering == @from and tree.number < @new_numbers.size)
+  claim if succeeds and @new_numbers[tree.number] >= 0 {
+    result is some(new) and new.number == @new_numbers[tree.number] and new.numbering == @to
+  }
+
   tree.check(@from, @new_numbers.size)
   number = @new_numbers[tree.number]
   if number == removed { none } else { Tree { number, numbering: @to } }
@@ -279,4 +302,30 @@ spec fn Pedigree.is_current(self, tree: Tree) -> Bool {
 spec fn Pedigree.differs_only_by(self, before: Pedigree, tree: Tree, status: Status) -> Bool {
   identical(self, Pedigree { ..before, statuses: @statuses })
     and @statuses == before.statuses[..tree.number] + [status] + before.statuses[tree.number + 1..]
+}
+
+// Whether the renumbering leads from each living or kept tree of `before` to the same tree here.
+spec fn Pedigree.carries_over(self, before: Pedigree, renumbering: Renumbering) -> Bool {
+  renumbering.from == before.numbering
+    and renumbering.to == @numbering
+    and renumbering.new_numbers.size == before.statuses.size
+    and every number, status in before.statuses {
+      if status.is_living or status.is_kept {
+        @has_same_tree(renumbering.new_numbers[number], before, number)
+      }
+    }
+}
+
+spec fn Pedigree.has_same_tree(self, number: Int, before: Pedigree, old_number: Int) -> Bool {
+  0 <= number < @statuses.size
+    and 0 <= old_number < before.statuses.size
+    and @labels[number] == before.labels[old_number]
+    and @statuses[number] == Status { ..before.statuses[old_number], is_trimmed: false }
+}
+
+// Whether the ids from `before` are out of date here, unless every tree has kept its number.
+spec fn Pedigree.outdates_ids(self, before: Pedigree, renumbering: Renumbering) -> Bool {
+  @numbering > before.numbering
+    or (@numbering == before.numbering
+      and renumbering.new_numbers == range_list(0, before.statuses.size))
 }
