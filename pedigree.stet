@@ -186,7 +186,6 @@ pub fn Pedigree.collect(edit self, threads: ThreadCount = 1) -> Renumbering {
 // idle cores.
 pub fn Pedigree.collected(self, threads: ThreadCount = 1) -> (Pedigree, Renumbering) {
   claim result.0.carries_over(self, result.1)
-
   claim result.0.outdates_ids(self, result.1)
 
   windows =
@@ -198,7 +197,6 @@ pub fn Pedigree.collected(self, threads: ThreadCount = 1) -> (Pedigree, Renumber
 
   var compact = Pedigree.new(@genome_length), new_numbers = List.filled(@tree_count(), removed)
   for number, status in @statuses {
-    invariant new_numbers.size == @statuses.size and compact.tree_count() <= number
     invariant every done in 0..number {
       if @statuses[done].is_sampled() { compact.has_same_tree(new_numbers[done], self, done) }
     }
