@@ -76,7 +76,8 @@ pub fn Pedigree.birth(edit self, label: Int, stretches: [Stretch]) -> Tree fails
     @is_current(result)
       and result.number == old @tree_count()
       and @labels == old @labels + [label]
-      and @statuses == old @statuses + [Status {}]
+      and @statuses
+        == old @statuses + [Status { is_living: true, is_kept: false, is_trimmed: false }]
       and @numbering == old @numbering
   }
 
