@@ -24,3 +24,5 @@
 - A collection joins a tree's neighboring stretches if they have the same parent. A birth doesn't.
 - Marking a tree twice, or releasing one that has no mark, does nothing. A second death is refused.
 - A collection that removes no tree leaves every id valid.
+- A dead, unmarked tree can still be given a seedling until the next collection, so a season's
+  deaths may be recorded before its births. A kept tree can be given one at any time.
