@@ -1,0 +1,47 @@
+// Times a whole simulation of a stand with 12 chromosomes: its births, deaths and collections.
+
+import pedigree { Pedigree }
+import ./stand { Stand }
+
+fn main() -> u8 {
+  numbers = Env.args().map(arg => arg.to_int() else 0)
+  if not 3 <= numbers.size <= 4 or numbers.any(number => number < 1) {
+    Log.line("usage: simulation POPULATION YEARS YEARS_BETWEEN_COLLECTIONS [THREADS]")
+    return 2
+  }
+
+  began = Clock.monotonic()
+  var stand = Stand.new(numbers[0], 12), collecting = 0s
+  for year in 1..=numbers[1] {
+    stand.grow_a_year()
+    if year % 500 == 0 { stand.keep_some(min(10, numbers[0])) }
+    if year % numbers[2] == 0 {
+      paused = Clock.monotonic()
+      stand.renumber(match numbers.get(3) {
+        some(threads) => stand.forest.collect(threads)
+        none => stand.forest.collect()
+      })
+
+      collecting += Clock.monotonic() - paused
+    }
+  }
+
+  Log.line("{(Clock.monotonic() - began).ms()} ms, of which {collecting.ms()} collecting")
+  print_summary(stand.forest)
+  0
+}
+
+// The checksum covers every label and stretch, so that two builds can be compared.
+fn print_summary(forest: Pedigree) {
+  var checksum = 0
+  for number in 0..forest.tree_count() {
+    tree = forest.tree(number) else panic("trees are numbered without gaps")
+    checksum = checksum *% 31 +% forest.label(tree)
+    for stretch in forest.stretches(tree) {
+      checksum =
+        ((checksum *% 31 +% stretch.parent.number) *% 31 +% stretch.start) *% 31 +% stretch.end
+    }
+  }
+
+  Console.print("{forest.tree_count()} trees, {forest.stretch_count()} stretches, sum {checksum}")
+}

@@ -1,0 +1,65 @@
+// A stand of diploid trees whose generations overlap, as a researcher would simulate one.
+
+import pedigree { Pedigree, Renumbering, Stretch, Tree }
+import random
+
+const chromosome_length = 2_000_000_000
+
+// The two copies of a tree's genome.
+type Diploid = [Tree; 2]
+
+// A tree's label is the year of its birth.
+pub type Stand {
+  pub forest: Pedigree,
+  pub readonly living: List<Diploid>,
+  year: Int = 0,
+  rng: random.Rng,
+}
+
+pub fn Stand.new(population: Int, chromosomes: Int) -> Stand {
+  var forest = Pedigree.new(chromosomes * chromosome_length)
+  living = List.filled_by(population, _ => [forest.birth(0, []), forest.birth(0, [])])
+  Stand { forest, living, rng: random.new(1) }
+}
+
+// A tenth of the trees die, and each is replaced by a seedling of two that are living.
+pub fn Stand.grow_a_year(edit self) {
+  @year += 1
+  var stretches = List<Stretch>()
+  for _ in 0..@living.size / 10 {
+    seedling = [@gamete(edit stretches), @gamete(edit stretches)]
+    for tree in replace(edit @living[@rng.below(@living.size)], seedling) { @forest.death(tree) }
+  }
+}
+
+// Records a gamete of a random living tree, with one crossover in each chromosome.
+fn Stand.gamete(edit self, edit stretches: List<Stretch>) -> Tree {
+  parent = @living[@rng.below(@living.size)]
+  stretches.clear()
+  for start in 0..@forest.genome_length by chromosome_length {
+    crossover = start + @rng.below(chromosome_length)
+    first = @rng.below(2)
+    stretches.push(Stretch { parent: parent[first], start, end: crossover })
+    stretches.push(Stretch {
+      parent: parent[1 - first],
+      start: crossover,
+      end: start + chromosome_length,
+    })
+  }
+
+  @forest.birth(@year, stretches)
+}
+
+pub fn Stand.keep_some(edit self, count: Int) {
+  for diploid in @rng.sample(@living, count) {
+    for tree in diploid { @forest.keep(tree) }
+  }
+}
+
+pub fn Stand.renumber(edit self, renumbering: Renumbering) {
+  for edit diploid in @living {
+    for edit tree in diploid {
+      tree = renumbering.get(tree) else panic("a living tree was removed")
+    }
+  }
+}
