@@ -1,0 +1,116 @@
+// Compares the package with the plain collector, on pedigrees that are too large for the model.
+
+import pedigree { Pedigree, Renumbering, Stretch, Tree }
+import random
+import ../bench/stand { Stand }
+import ./plain { PlainTree, Span }
+
+fn id(forest: Pedigree, number: Int) -> Tree { forest.tree(number) else panic("no such tree") }
+
+fn plain_copy(forest: Pedigree) -> List<PlainTree> {
+  List.filled_by(forest.tree_count(), number => {
+    tree = id(forest, number)
+    status = forest.status(tree)
+    links = forest.stretches(tree).map(each => {
+      Span { start: each.start, end: each.end, tree: each.parent.number }
+    })
+
+    PlainTree { label: forest.label(tree), is_sampled: status.is_living or status.is_kept, links }
+  })
+}
+
+fn collect_and_compare(edit forest: Pedigree, threads: Int) -> Renumbering {
+  expected = plain.collected(plain_copy(forest), forest.genome_length)
+  (apart, _) = forest.collected()
+  renumbering = forest.collect(threads)
+  expect plain_copy(forest) == expected
+  expect forest.stretch_count() == expected.sum(tree => tree.links.size)
+  expect forest == apart
+  renumbering
+}
+
+test "a stand of diploids agrees with the plain collector" {
+  set_time_limit(120s)
+  var stand = Stand.new(150, 12)
+  for year in 1..=160 {
+    stand.grow_a_year()
+    if year % 25 == 0 { stand.keep_some(2) }
+    if year % 40 == 0 {
+      stand.renumber(collect_and_compare(edit stand.forest, year / 40))
+    }
+  }
+}
+
+// Genomes of every size, and most often those on either side of a power of two.
+fn any_genome_length(edit rng: random.Rng) -> Int {
+  if rng.chance(0.1) { return Int.max_value() }
+  power = 1 << rng.below(63)
+  if rng.chance(0.5) { max(1, power - 1 + rng.below(3)) } else { power + rng.below(power) }
+}
+
+// Stretches from a few parents or from many, with or without gaps. Some of their ends are
+// landmarks, as the ends of chromosomes are, and some are crowded together.
+fn any_stretches(
+  parents: [Tree],
+  landmarks: [Int],
+  length: Int,
+  edit rng: random.Rng,
+) -> List<Stretch> {
+  var ends: List<Int> = if rng.chance(0.7) { copy landmarks } else { [] }
+  reach = if rng.chance(0.2) { min(length, 1000) } else { length }
+  for _ in 0..rng.below(if rng.chance(0.03) { 100 } else { 4 }) { ends.push(rng.below(reach)) }
+  ends.push(length)
+
+  chosen = rng.sample(parents, if rng.chance(0.8) { 2 } else { 5 })
+  gap_chance = if rng.chance(0.1) { 0.3 } else { 0.0 }
+  var stretches = List<Stretch>(), start = 0
+  for end in ends.sorted() {
+    parent = chosen[rng.below(chosen.size)]
+    if not rng.chance(gap_chance) { stretches.push(Stretch { parent, start, end }) }
+    start = end
+  }
+
+  stretches
+}
+
+test "a history of any shape agrees with the plain collector" (seed: u32) {
+  set_time_limit(120s)
+  var rng = random.new(seed), forest = Pedigree.new(any_genome_length(edit rng))
+  landmarks = List.filled_by(rng.below(4), _ => rng.below(forest.genome_length))
+  var living = List.filled_by(5 + rng.below(1 << rng.below(8)), label => forest.birth(label, []))
+  for _ in 0..3 {
+    for label in 0..rng.below(1 << rng.between(3, 10)) {
+      var stretches = any_stretches(living, landmarks, forest.genome_length, edit rng)
+      recorded = stretches.filter(each => each.start < each.end)
+      if rng.chance(0.1) { rng.shuffle(edit stretches) }
+      seedling = forest.birth(label, stretches)
+      expect forest.stretches(seedling) == recorded
+      if rng.choice(recorded) is some(Stretch { parent, start, end }) {
+        expect forest.parent_at(seedling, start) == parent
+        expect forest.parent_at(seedling, end - 1) == parent
+      }
+
+      if rng.chance(0.01) { forest.keep(seedling) }
+      forest.death(replace(edit living[rng.below(living.size)], seedling))
+    }
+
+    renumbering = collect_and_compare(edit forest, 1 + rng.below(5))
+    for edit tree in living {
+      tree = renumbering.get(tree) else panic("a living tree was removed")
+    }
+  }
+}
+
+// How a pedigree is stored mustn't show through `==`.
+test "pedigrees with the same trees are equal, whether or not they were collected" (seed: u32) {
+  var rng = random.new(seed), forest = Pedigree.new(any_genome_length(edit rng))
+  var living = List.filled_by(5, label => forest.birth(label, []))
+  for label in 0..20 {
+    living.push(forest.birth(label, any_stretches(living, [], forest.genome_length, edit rng)))
+  }
+
+  _ = forest.collect()
+  var again = Pedigree.new(forest.genome_length)
+  for tree in living { _ = again.birth(forest.label(tree), forest.stretches(tree)) }
+  expect again == forest and Set.of([again]).has(forest)
+}
