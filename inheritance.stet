@@ -13,6 +13,15 @@ pub fn Inheritance.tree_count(self) -> Size { @bounds.size - 1 }
 
 pub fn Inheritance.links_of(self, tree: Int) -> [Link] { @links[@bounds[tree]..@bounds[tree + 1]] }
 
+// Visits a tree's links that have any of the positions from `from` up to `to`, in order.
+pub inline fn Inheritance.each_link_in(self, tree: Int, from: Int, to: Int, visit: fn(Link)) {
+  links = @links_of(tree)
+  for link in links[links.partition_point(each => each.end <= from)..] {
+    if link.start >= to { break }
+    visit(link)
+  }
+}
+
 pub fn Inheritance.parent_at(self, tree: Int, position: Int) -> Int? {
   links = @links_of(tree)
   link = try links.get(links.partition_point(each => each.end <= position))

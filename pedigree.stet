@@ -3,7 +3,9 @@
 
 pub module
 
+import parallel
 import ./inheritance { Inheritance, Link }
+import ./lines { Spot, block_of, place_of }
 import ./rebuild
 import ./walk
 
@@ -173,8 +175,8 @@ pub fn Pedigree.release(edit self, tree: Tree) fails Problem {
 
 // Replaces the pedigree with what `collected` returns.
 pub fn Pedigree.collect(edit self, threads: ThreadCount = 1) -> Renumbering {
-  claim @carries_over(old self, result)
-  claim @outdates_ids(old self, result)
+  tested claim @carries_over(old self, result)
+  tested claim @outdates_ids(old self, result)
 
   (compact, renumbering) = @collected(threads)
   self = compact
@@ -186,14 +188,32 @@ pub fn Pedigree.collect(edit self, threads: ThreadCount = 1) -> Renumbering {
 // number of threads. Each one makes its own pass over the trees, so ask for no more than you have
 // idle cores.
 pub fn Pedigree.collected(self, threads: ThreadCount = 1) -> (Pedigree, Renumbering) {
-  claim result.0.carries_over(self, result.1)
-  claim result.0.outdates_ids(self, result.1)
+  tested claim result.0.carries_over(self, result.1)
+  tested claim result.0.outdates_ids(self, result.1)
 
-  windows =
-    walk.trace_lines(@inheritance, @genome_length, threads, tree => @statuses[tree].is_sampled())
-  var is_parent = List.filled(@tree_count(), false)
+  if @genome_length.ceil_div(threads) <= lines.narrow_width {
+    @collected_with<Int>(threads)
+  } else {
+    @collected_with<i128>(threads)
+  }
+}
+
+fn Pedigree.collected_with<S: Spot>(self, threads: ThreadCount) -> (Pedigree, Renumbering) {
+  var survivors = List.filled(@tree_count().ceil_div(lines.block_size), u64(0))
+  for number, status in @statuses {
+    survivors[block_of(number)] |= u64(status.is_sampled()) << place_of(number)
+  }
+
+  // Positions don't affect each other, so the genome is cut into windows that are walked side by
+  // side.
+  width = @genome_length.ceil_div(threads)
+  windows = parallel.filled_by(@genome_length.ceil_div(width), window => {
+    start = window * width
+    walk.trace_lines<S>(@inheritance, survivors, start, start + min(width, @genome_length - start))
+  })
+
   for window in windows {
-    for descent in window { is_parent[descent.link.parent] = true }
+    for block, parents in window.parents { survivors[block] |= parents }
   }
 
   var compact = Pedigree.new(@genome_length), new_numbers = List.filled(@tree_count(), removed)
@@ -206,14 +226,14 @@ pub fn Pedigree.collected(self, threads: ThreadCount = 1) -> (Pedigree, Renumber
       every done in 0..number { new_numbers[done] == done }
     }
 
-    if status.is_sampled() or is_parent[number] {
+    if status.is_sampled() or (survivors[block_of(number)] >> place_of(number)) & 1 == 1 {
       new_numbers[number] = compact.tree_count()
       compact.labels.push(@labels[number])
       compact.statuses.push(Status { ..status, is_trimmed: not status.is_sampled() })
     }
   }
 
-  compact.inheritance = rebuild.table_of(windows, compact.tree_count(), tree => new_numbers[tree])
+  compact.inheritance = rebuild.table_of(windows, survivors, tree => new_numbers[tree])
   compact.numbering = @numbering + Int(compact.tree_count() < @tree_count())
   renumbering = Renumbering { from: @numbering, to: compact.numbering, new_numbers }
   (compact, renumbering)

@@ -131,3 +131,11 @@ test "the longest genome has room for all its positions" {
   _ = forest.collect(threads: each(1, 2, 3))
   expect forest.common_ancestor(a, b, last) == oak and forest.parent_at(a, last - 1) is none
 }
+
+test "the windows cover the genome, even if more threads are asked for than it has positions" {
+  var forest = Pedigree.new(5)
+  oak = forest.birth(1, [])
+  seedling = forest.birth(2, [from(oak, 0, 5)])
+  _ = forest.collect(threads: each(2, 99))
+  expect forest.stretches(seedling) == [from(oak, 0, 5)]
+}

@@ -1,54 +1,55 @@
-// Turns the links that the walk found into a compact table.
+// Turns the links that the walks found into a compact table.
 
+import masks
 import ./inheritance { Inheritance, Link }
-import ./walk { Descent }
+import ./lines { Sorter, Spot }
+import ./walk { Window }
 
-// Groups the links by child with a counting sort, and gives each tree its new number. The table is
-// the same whatever order and pieces the links come in, which a second collection depends on.
-pub fn table_of(
-  windows: [List<Descent>],
-  tree_count: Size,
+// `survivors` has the places of the trees that stay, for each block. The table is the same whatever
+// order and pieces the links come in, which a second collection depends on.
+pub fn table_of<S: Spot>(
+  windows: [Window<S>],
+  survivors: [u64],
   new_number: fn(Int) -> Int,
 ) -> Inheritance {
-  var bounds = List.filled(tree_count + 1, 0)
-  for window in windows {
-    for descent in window { bounds[new_number(descent.child)] += 1 }
-  }
-
-  for tree in 1..=tree_count { bounds[tree] += bounds[tree - 1] }
-
-  // Each tree's part is filled from its end, which leaves its bound at its start.
-  var links = List.filled(bounds[tree_count], Link { start: 0, end: 0, parent: 0 })
-  for window in reverse windows {
-    for Descent { child, link } in window {
-      edit bound = bounds[new_number(child)]
-      bound -= 1
-      links[bound] = Link { ..link, parent: new_number(link.parent) }
+  var table = Inheritance {}, links = List<Link>(), unread = List.filled(windows.size, 0)
+  var sorters = windows.map(window => Sorter<S>.new(window.end - window.start))
+  for block, places in survivors {
+    if places == 0 { continue }
+    for index, window in windows {
+      sorters[index].sort(window.links[block])
+      unread[index] = window.links[block].size
     }
-  }
 
-  sort_and_join(edit links, edit bounds)
-  Inheritance { links, bounds }
-}
+    // The oldest tree has the last place.
+    var left = places.reverse_bits()
+    while left != 0 {
+      place = 63 - masks.first_set_bit(left)
+      left = masks.clear_first_set_bit(left)
+      links.clear()
+      for index, window in reverse windows {
+        sorted = sorters[index].sorted()
+        var at = unread[index]
+        while at > 0 and sorted[at - 1].start.place() == place {
+          at -= 1
+          line = sorted[at]
+          start = window.start + line.start.offset()
+          end = window.start + line.end.offset()
+          parent = new_number(line.tree)
+          if edit links.last() is some(last) and last.start == end and last.parent == parent {
+            last.start = start
+          } else {
+            links.push(Link { start, end, parent })
+          }
+        }
 
-// Puts each tree's links in order, and joins neighbors that have the same parent.
-fn sort_and_join(edit links: List<Link>, edit bounds: [Int]) {
-  var size = 0
-  for tree in 0..bounds.size - 1 {
-    (from, to) = (bounds[tree], bounds[tree + 1])
-    links[from..to].sort_by(link => link.start)
-    bounds[tree] = size
-    for at in from..to {
-      link = links[at]
-      if at > from and links[size - 1].end == link.start and links[size - 1].parent == link.parent {
-        links[size - 1].end = link.end
-      } else {
-        links[size] = link
-        size += 1
+        unread[index] = at
       }
+
+      for link in reverse links { table.links.push(link) }
+      table.bounds.push(table.links.size)
     }
   }
 
-  bounds[bounds.size - 1] = size
-  links.truncate(size)
+  table
 }

@@ -1,77 +1,145 @@
-// The walk back in time, from the youngest tree to the oldest.
+// The walk back in time through one window of the genome, from the youngest tree to the oldest.
 //
 // Each tree receives the lines that its children passed up, merges them, and passes the result to
-// its own parents. A tree that no line reaches costs one test, and its links are never read.
+// its own parents. Trees do so in batches, in which none is another's parent. The links of a tree
+// that no line reaches are never read.
 
-import parallel
-import ./inboxes { Inboxes }
-import ./inheritance { Inheritance, Link }
-import ./overlaps { Line }
+import masks
+import ./inheritance { Inheritance }
+import ./lines { Buffer, Line, Place, Sorter, Spot, block_of, block_size, place_of, tree_at }
+import ./overlaps { Part }
 
-// A link of the collected pedigree, with the trees' numbers from before the collection.
-pub data Descent { child: Int, link: Link }
-
-// Returns, for each window and in no particular order, the links that join the sampled trees to
-// each other and to the ancestors where their lines meet. A link may be returned in several pieces.
-//
-// Positions don't affect each other, so the genome is cut into windows that are walked side by
-// side.
-pub fn trace_lines(
-  table: Inheritance,
-  genome_length: Int,
-  window_count: Int,
-  is_sampled: pure fn(Int) -> Bool,
-) -> List<List<Descent>> {
-  width = genome_length.ceil_div(window_count)
-  parallel.filled_by(genome_length.ceil_div(width), window => {
-    start = window * width
-    trace_window(table, start, start + min(width, genome_length - start), is_sampled)
-  })
-}
-
-fn trace_window(
-  table: Inheritance,
+// What a walk found in the positions from start up to end.
+pub data Window<S: Spot> {
   start: Int,
   end: Int,
-  is_sampled: fn(Int) -> Bool,
-) -> List<Descent> {
-  var inboxes = Inboxes.new(table.tree_count()), found = List<Descent>()
-  var arriving = List<Line>(), onward = List<Line>()
-  for tree in reverse 0..table.tree_count() {
-    inboxes.visit(tree)
-    if is_sampled(tree) {
-      // Every line ends here, and the tree's own goes on for the whole window.
-      inboxes.receive(tree, edit arriving)
-      for line in arriving { found.push(descent(line, tree)) }
-      pass_up([Line { start, end, tree }], table.links_of(tree), edit inboxes)
-    } else if not inboxes.is_empty(tree) {
-      inboxes.receive(tree, edit arriving)
-      arriving.sort_by(line => line.start)
-      if overlaps.merge(arriving, tree, edit onward) {
-        overlaps.each_meeting(arriving, tree, onward, line => found.push(descent(line, tree)))
-      }
-
-      pass_up(onward, table.links_of(tree), edit inboxes)
-    }
-  }
-
-  found
+  // For each block, its trees' links in the collected pedigree. They're in no order, may be in
+  // several pieces, and have the trees' numbers from before the collection.
+  links: List<List<Line<S>>>,
+  // For each block, the places of the trees that those links lead to.
+  parents: List<u64>,
 }
 
-fn descent(line: Line, parent: Int) -> Descent {
-  Descent { child: line.tree, link: Link { start: line.start, end: line.end, parent } }
+// Finds the links that join the sampled trees to each other and to the ancestors where their lines
+// meet. `sampled` has their places, for each block.
+pub fn trace_lines<S: Spot>(table: Inheritance, sampled: [u64], start: Int, end: Int) -> Window<S> {
+  blocks = sampled.size
+  var walk = Walk<S> {
+    found: Window { start, end, links: List.filled(blocks, []), parents: List.filled(blocks, 0) },
+    piles: Piles { of_block: List.filled(blocks, []) },
+    sorter: Sorter.new(end - start),
+  }
+
+  for block in reverse 0..blocks {
+    walk.add_own_lines(block, sampled[block])
+    while not walk.piles.of_block[block].is_empty() { walk.pass_batch(table, block) }
+  }
+
+  walk.found
 }
 
-// Sends each part of each line to the parent that it came from. It works from the far end of the
-// genome, so that a parent receives them in order.
-inline fn pass_up(lines: [Line], links: [Link], edit inboxes: Inboxes) {
-  var lines_left = lines.size, links_left = links.size
-  while lines_left > 0 and links_left > 0 {
-    line = lines[lines_left - 1]
-    link = links[links_left - 1]
-    part = Line { ..line, start: max(line.start, link.start), end: min(line.end, link.end) }
-    if part.start < part.end { inboxes.send(link.parent, part) }
-    lines_left -= Int(line.start >= link.start)
-    links_left -= Int(line.start <= link.start)
+type Walk<S: Spot> {
+  found: Window<S>,
+  piles: Piles<S>,
+  // The rest is scratch space for a batch.
+  sorter: Sorter<S>,
+  batch: List<Line<S>> = [],
+  links: List<Line<S>> = [],
+  onward: Buffer<S> = Buffer {},
+  ended: Buffer<S> = Buffer {},
+  parts: List<Part<S>> = [],
+}
+
+// The lines that are waiting for each block's turn.
+type Piles<S: Spot> { of_block: List<List<Line<S>>>, spare: List<List<Line<S>>> = [] }
+
+inline fn Piles.push(edit self, block: Size, line: Line<S>) {
+  edit pile = @of_block[block]
+  if pile.is_empty() and @spare.pop() is some(spare) { pile = spare }
+  pile.push(line)
+}
+
+fn Piles.discard(edit self, block: Size) {
+  @of_block[block].clear()
+  @spare.push(@of_block[block].take())
+}
+
+// Every line ends at a sampled tree, and the tree's own goes on for the whole window. That's just
+// what happens where two lines meet, so it's sent two lines from itself.
+fn Walk.add_own_lines(edit self, block: Size, sampled: u64) {
+  var left = sampled
+  while left != 0 {
+    place = masks.first_set_bit(left)
+    left = masks.clear_first_set_bit(left)
+    tree = tree_at(block, place)
+    line = Line { start: S.at(place, 0), end: S.at(place, @found.end - @found.start), tree }
+    for _ in 0..2 { @piles.push(block, line) }
   }
+}
+
+simd fn Walk.pass_batch(edit self, table: Inheritance, block: Size) {
+  var waiting: u64 = 0
+  for line in @piles.of_block[block] { waiting |= u64(1) << (line.start.place() & 63) }
+  limit = @read_links(table, block, waiting)
+  if limit >= block_size {
+    @sorter.sort(@piles.of_block[block])
+    @piles.discard(block)
+  } else {
+    @take_batch(block, S.at(limit, 0))
+    @sorter.sort(@batch)
+  }
+
+  overlaps.merge(@sorter.sorted(), block, edit @onward, edit @ended)
+  var parents: u64 = 0
+  for line in @ended.lines() {
+    parent = tree_at(block, line.start.place())
+    if line.tree == parent { continue }
+    parents |= u64(1) << (line.start.place() & 63)
+    @found.links[block_of(line.tree)].push(line.moved(place_of(line.tree), parent))
+  }
+
+  @found.parents[block] |= parents
+  count = overlaps.split(@onward.lines(), @links, edit @parts)
+  for Part { line, parent } in @parts[..count] {
+    @piles.push(block_of(parent), line.moved(place_of(parent), line.tree))
+  }
+}
+
+// Reads the links of the waiting trees, youngest first, until it comes to one that may still get
+// lines from those. Returns the place where the batch ends, which may be past the block.
+inline fn Walk.read_links(edit self, table: Inheritance, block: Size, waiting: u64) -> Int {
+  @links.clear()
+  (from, to) = (@found.start, @found.end)
+  var left = waiting, youngest_parent = -1
+  while left != 0 {
+    place = masks.first_set_bit(left)
+    left = masks.clear_first_set_bit(left)
+    tree = tree_at(block, place)
+    if tree <= youngest_parent { return place }
+    table.each_link_in(tree, from, to, link => {
+      start = S.at(place, max(link.start, from) - from)
+      @links.push(Line { start, end: S.at(place, min(link.end, to) - from), tree: link.parent })
+      youngest_parent = max(youngest_parent, link.parent)
+    })
+  }
+
+  block_size
+}
+
+// Moves the lines that start before the limit from a pile to the batch.
+inline fn Walk.take_batch(edit self, block: Size, limit: S) {
+  edit pile = @piles.of_block[block]
+  @batch.clear()
+  @batch.extend(pile)
+  var taken = 0, left = 0
+  for at in 0..pile.size {
+    line = pile[at]
+    @batch[taken] = line
+    pile[left] = line
+    taken += Int(line.start < limit)
+    left += Int(line.start >= limit)
+  }
+
+  @batch.truncate(taken)
+  pile.truncate(left)
 }

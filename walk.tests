@@ -1,3 +1,5 @@
+import ./inheritance { Link }
+
 fn link(start: Int, end: Int, parent: Int) -> Link { Link { start, end, parent } }
 
 fn table_of(trees: [List<Link>]) -> Inheritance {
@@ -10,6 +12,17 @@ fn table_of(trees: [List<Link>]) -> Inheritance {
   table
 }
 
+// Returns each link that's found in a window of a one-block table, after its child, in order.
+fn found(table: Inheritance, sampled: [Size], start: Int, end: Int) -> List<(Int, Link)> {
+  places = sampled.sum(tree => u64(1) << place_of(tree))
+  links = trace_lines<Int>(table, [places], start, end).links[0].map(line => {
+    child = tree_at(0, line.start.place())
+    (child, link(start + line.start.offset(), start + line.end.offset(), line.tree))
+  })
+
+  links.sorted_by(((child, each)) => (child, each.start))
+}
+
 test "lines pass through an ancestor where they don't overlap, and meet further up" {
   table = table_of([
     [],
@@ -19,24 +32,26 @@ test "lines pass through an ancestor where they don't overlap, and meet further 
     [link(0, 10, 1)],  // This one's lineage is extinct.
   ])
 
-  found = trace_window(table, 0, 10, tree => tree == 2 or tree == 3)
-  for child in [2, 3] {
-    links = found.filter(each => each.child == child).map(each => each.link)
-    expect links.sorted_by(each => each.start) == [link(0, 4, 0), link(4, 6, 1), link(6, 10, 0)]
-  }
-
-  expect found.size == 6
+  links = [link(0, 4, 0), link(4, 6, 1), link(6, 10, 0)]
+  expect found(table, [2, 3], 0, 10) == links.map(each => (2, each)) + links.map(each => (3, each))
 }
 
 test "a line ends at a sampled ancestor even if it meets no other" {
   table = table_of([[], [link(0, 10, 0)], [link(0, 10, 1)], [link(2, 5, 2)]])
-  found = trace_window(table, 0, 10, tree => tree == 1 or tree == 3)
-  expect found == [Descent { child: 3, link: link(2, 5, 1) }]
+  expect found(table, [1, 3], 0, 10) == [(3, link(2, 5, 1))]
 }
 
-test "the windows cover the genome, even if more are asked for than it has positions" {
+test "a window has just its own part of each link" {
   table = table_of([[], [link(0, 5, 0)]])
-  windows = trace_lines(table, 5, 2, _ => true).flatten().map(each => each.link)
-  expect windows == [link(0, 3, 0), link(3, 5, 0)]
-  expect trace_lines(table, 5, 99, _ => true).size == 5
+  expect found(table, [0, 1], 0, 3) == [(1, link(0, 3, 0))]
+  expect found(table, [0, 1], 3, 5) == [(1, link(3, 5, 0))]
+}
+
+test "memory doesn't grow while lines are only passed along" {
+  var piles = Piles<Int> { of_block: List.filled(10, []) }
+  for block in reverse 0..10 {
+    piles.push(block, Line { start: 0, end: 1, tree: 0 })
+    piles.discard(block)
+    expect piles.spare.size == 1 and piles.of_block[block].is_empty()
+  }
 }
