@@ -1,31 +1,55 @@
 // The table of who took which stretch of genome from whom. Trees are numbered from 0 in order of
 // birth, so a parent always has a lower number than its child.
 
-// The positions from start up to, but not including, end came from this parent.
-pub data Link { start: Int, end: Int, parent: Int }
+import ./chunk { Chunk, Link }
 
-// All the trees' links are in one list, so that a birth allocates nothing of its own. Those of tree
-// n are from bounds[n] up to bounds[n + 1]. They're in order, and none is empty or overlaps
-// another.
-pub data Inheritance { links: List<Link> = [], bounds: List<Int> = [0] }
+pub const trees_per_chunk = 1024
 
-pub fn Inheritance.tree_count(self) -> Size { @bounds.size - 1 }
-
-pub fn Inheritance.links_of(self, tree: Int) -> [Link] { @links[@bounds[tree]..@bounds[tree + 1]] }
-
-// Visits a tree's links that have any of the positions from `from` up to `to`, in order.
-pub inline fn Inheritance.each_link_in(self, tree: Int, from: Int, to: Int, visit: fn(Link)) {
-  links = @links_of(tree)
-  for link in links[links.partition_point(each => each.end <= from)..] {
-    if link.start >= to { break }
-    visit(link)
-  }
+// The table is in chunks, so that it grows without being moved, and threads can each build their
+// own. None is empty, and only the last may have fewer than `trees_per_chunk` trees.
+pub type Inheritance {
+  pub readonly genome_length: Int,
+  chunks: List<Chunk> = [],
+  pub readonly link_count: Size = 0,
 }
 
-pub fn Inheritance.parent_at(self, tree: Int, position: Int) -> Int? {
-  links = @links_of(tree)
-  link = try links.get(links.partition_point(each => each.end <= position))
-  if link.start <= position { link.parent } else { none }
+Inheritance is Equal
+
+pub fn Inheritance.new(genome_length: Int) -> Inheritance { Inheritance { genome_length } }
+
+// Starts the chunk that will have this index.
+pub fn new_chunk(genome_length: Int, index: Int) -> Chunk {
+  Chunk.new(genome_length, (index + 1) * trees_per_chunk - 1)
+}
+
+pub fn Inheritance.of_chunks(genome_length: Int, take chunks: List<Chunk>) -> Inheritance {
+  link_count = chunks.sum(each => each.link_count)
+  Inheritance { genome_length, chunks, link_count }
+}
+
+// Adds a tree that has this many links. They have to be in order, and none may be empty or overlap
+// another.
+pub inline fn Inheritance.add(edit self, count: Size, link_at: fn(Int) -> Link) {
+  if @chunks.last() is not some(last) or last.tree_count() == trees_per_chunk { @start_chunk() }
+  @chunks[@chunks.size - 1].add(count, link_at)
+  @link_count += count
+}
+
+fn Inheritance.start_chunk(edit self) {
+  var next = new_chunk(@genome_length, @chunks.size)
+  if @chunks.last() is some(last) { next.reserve_like(last) }
+  @chunks.push(next)
+}
+
+// Visits a tree's links that have any of the positions from `from` up to `to`, in order.
+pub inline fn Inheritance.each_link_in(self, tree: Size, from: Int, to: Int, visit: fn(Link)) {
+  @chunks[tree / trees_per_chunk].each_link_in(tree % trees_per_chunk, from, to, visit)
+}
+
+pub fn Inheritance.parent_at(self, tree: Size, position: Int) -> Int? {
+  var parent: Int? = none
+  @each_link_in(tree, position, position + 1, link => { parent = link.parent })
+  parent
 }
 
 pub fn Inheritance.common_ancestor(self, a: Int, b: Int, position: Int) -> Int? {

@@ -19,27 +19,26 @@ pub inline fn place_of(tree: Size) -> Place { block_size - 1 - tree % block_size
 
 pub inline fn tree_at(block: Size, place: Int) -> Int { (block + 1) * block_size - 1 - place }
 
-// Spots are in order of place, and then of offset. An offset counts from the start of the window of
-// the genome that's being walked.
+// Spots are in order of place, and then of position.
 pub trait Spot: Number {
-  at(place: Place, offset: Int) -> Self
+  at(place: Place, position: Int) -> Self
   place(self) -> Int
-  offset(self) -> Int
+  position(self) -> Int
 }
 
-// An Int will do for a spot if the window is no wider than this.
-pub const narrow_width = (1 << 56) - 1
+// An Int will do for a spot if the genome is no longer than this.
+pub const longest_narrow_genome = (1 << 56) - 1
 
 pub Int is Spot {
-  inline fn at(place: Place, offset: Int) -> Int { (place << 56) | offset }
+  inline fn at(place: Place, position: Int) -> Int { (place << 56) | position }
   inline fn place(self) -> Int { self >> 56 }
-  inline fn offset(self) -> Int { self & narrow_width }
+  inline fn position(self) -> Int { self & longest_narrow_genome }
 }
 
 pub i128 is Spot {
-  inline fn at(place: Place, offset: Int) -> i128 { (i128(place) << 64) | i128(offset) }
+  inline fn at(place: Place, position: Int) -> i128 { (i128(place) << 64) | i128(position) }
   inline fn place(self) -> Int { Int(self >> 64) }
-  inline fn offset(self) -> Int { Int.wrap(self) }
+  inline fn position(self) -> Int { Int.wrap(self) }
 }
 
 // The spots from start up to end, which are all in one tree, lead to another tree. On the way up
@@ -49,7 +48,7 @@ pub data Line<S: Spot> { start: S, end: S, tree: Int }
 
 // Returns the same part of the genome in the tree at another place, leading to this tree.
 pub inline fn Line.moved(self, place: Place, tree: Int) -> Line<S> {
-  Line { start: S.at(place, @start.offset()), end: S.at(place, @end.offset()), tree }
+  Line { start: S.at(place, @start.position()), end: S.at(place, @end.position()), tree }
 }
 
 // A list that's used again and again, and never shrinks. A loop can store an item in the room past
@@ -65,16 +64,16 @@ pub inline fn Buffer.make_room(edit self, size: Int) {
 const most_to_sort_roughly = 1 << 13
 
 // Sorts a block's lines by their starts.
-pub type Sorter<S: Spot> { offset_bits: Int, keys: List<u32> = [], sorted: Buffer<S> = Buffer {} }
+pub type Sorter<S: Spot> { position_bits: Int, keys: List<u32> = [], sorted: Buffer<S> = Buffer {} }
 
-pub fn Sorter.new(window_width: Int) -> Sorter<S> {
-  Sorter { offset_bits: u64(window_width).bit_width() }
+pub fn Sorter.new(genome_length: Int) -> Sorter<S> {
+  Sorter { position_bits: u64(genome_length).bit_width() }
 }
 
 pub inline fn Sorter.sorted(self) -> [Line<S>] { @sorted.lines() }
 
 // Plain u32s sort several times faster than lines do. So each line gets a key that holds its place,
-// as much of its offset as there's room for, and its index. The few that this leaves out of order
+// as much of its position as there's room for, and its index. The few that this leaves out of order
 // are then moved back. If they aren't few, an ordinary sort takes over.
 pub simd fn Sorter.sort(edit self, lines: [Line<S>]) {
   @sorted.make_room(lines.size)
@@ -87,12 +86,12 @@ pub simd fn Sorter.sort(edit self, lines: [Line<S>]) {
   }
 
   index_bits = u64(lines.size - 1).bit_width()
-  dropped_bits = max(0, @offset_bits - (26 - index_bits))
+  dropped_bits = max(0, @position_bits - (26 - index_bits))
   @keys.grow_to(lines.size, 0)
   edit keys = @keys[..lines.size]
   for index, Line { start, .. } in lines {
     keys[index] =
-      u32.wrap((start.place() <<% 26) | ((start.offset() >> dropped_bits) <<% index_bits) | index)
+      u32.wrap((start.place() <<% 26) | ((start.position() >> dropped_bits) <<% index_bits) | index)
   }
 
   numbers.sort_u32s(edit keys)

@@ -3,11 +3,9 @@
 
 pub module
 
-import parallel
-import ./inheritance { Inheritance, Link }
-import ./lines { Spot, block_of, place_of }
-import ./rebuild
-import ./walk
+import ./chunk { Link }
+import ./inheritance { Inheritance }
+import ./survey { Survey }
 
 // Stands for the new number of a tree that a collection removed.
 const removed = -1
@@ -61,14 +59,16 @@ pub type Pedigree {
   numbering: Int = 0,
   labels: List<Int> = [],
   statuses: List<Status> = [],
-  inheritance: Inheritance = Inheritance {},
+  inheritance: Inheritance,
 }
   claim @labels.size == @statuses.size
 
 Pedigree is Equal
 
 // Starts an empty pedigree, whose genome has the positions from 0 to genome_length - 1.
-pub fn Pedigree.new(genome_length: GenomeLength) -> Pedigree { Pedigree { genome_length } }
+pub fn Pedigree.new(genome_length: GenomeLength) -> Pedigree {
+  Pedigree { genome_length, inheritance: Inheritance.new(genome_length) }
+}
 
 // Records a birth. The label is any number that you want to read back, such as the year. The
 // stretches may be in any order, and may leave gaps. A founder has none.
@@ -120,16 +120,22 @@ fn first_overlap(stretches: [Stretch]) -> Int? {
 }
 
 fn Pedigree.add_tree(edit self, label: Int, in_order: [Stretch]) -> Tree {
-  for Stretch { parent, start, end } in in_order {
-    if start < end {
-      @inheritance.links.push(Link { start, end, parent: parent.number })
-    }
+  if in_order.all(stretch => stretch.start < stretch.end) {
+    @add_links(in_order)
+  } else {
+    @add_links(in_order.filter(stretch => stretch.start < stretch.end))
   }
 
-  @inheritance.bounds.push(@inheritance.links.size)
   @labels.push(label)
   @statuses.push(Status {})
   @id(@labels.size - 1)
+}
+
+fn Pedigree.add_links(edit self, stretches: [Stretch]) {
+  @inheritance.add(stretches.size, at => {
+    Stretch { parent, start, end } = stretches[at]
+    Link { start, end, parent: parent.number }
+  })
 }
 
 // Records a death. A second one is refused, since the tree that was meant would otherwise stay
@@ -178,8 +184,12 @@ pub fn Pedigree.collect(edit self, threads: ThreadCount = 1) -> Renumbering {
   tested claim @carries_over(old self, result)
   tested claim @outdates_ids(old self, result)
 
-  (compact, renumbering) = @collected(threads)
+  found = @survey(threads)
+  (compact, renumbering) = @renumbered(found)
+
+  // The old table is freed first, so that the new one can have its memory.
   self = compact
+  @inheritance = found.table()
   renumbering
 }
 
@@ -191,30 +201,20 @@ pub fn Pedigree.collected(self, threads: ThreadCount = 1) -> (Pedigree, Renumber
   tested claim result.0.carries_over(self, result.1)
   tested claim result.0.outdates_ids(self, result.1)
 
-  if @genome_length.ceil_div(threads) <= lines.narrow_width {
-    @collected_with<Int>(threads)
-  } else {
-    @collected_with<i128>(threads)
-  }
+  found = @survey(threads)
+  var (compact, renumbering) = @renumbered(found)
+  compact.inheritance = found.table()
+  (compact, renumbering)
 }
 
-fn Pedigree.collected_with<S: Spot>(self, threads: ThreadCount) -> (Pedigree, Renumbering) {
-  var survivors = List.filled(@tree_count().ceil_div(lines.block_size), u64(0))
-  for number, status in @statuses {
-    survivors[block_of(number)] |= u64(status.is_sampled()) << place_of(number)
-  }
+fn Pedigree.survey(self, threads: ThreadCount) -> Survey {
+  Survey.new(@inheritance, @tree_count(), threads, tree => @statuses[tree].is_sampled())
+}
 
-  // Positions don't affect each other, so the genome is cut into windows that are walked side by
-  // side.
-  width = @genome_length.ceil_div(threads)
-  windows = parallel.filled_by(@genome_length.ceil_div(width), window => {
-    start = window * width
-    walk.trace_lines<S>(@inheritance, survivors, start, start + min(width, @genome_length - start))
-  })
-
-  for window in windows {
-    for block, parents in window.parents { survivors[block] |= parents }
-  }
+// Returns the trees that survive a collection, as yet without their stretches.
+fn Pedigree.renumbered(self, found: Survey) -> (Pedigree, Renumbering) {
+  tested claim result.0.carries_over(self, result.1)
+  tested claim result.0.outdates_ids(self, result.1)
 
   var compact = Pedigree.new(@genome_length), new_numbers = List.filled(@tree_count(), removed)
   for number, status in @statuses {
@@ -226,14 +226,13 @@ fn Pedigree.collected_with<S: Spot>(self, threads: ThreadCount) -> (Pedigree, Re
       every done in 0..number { new_numbers[done] == done }
     }
 
-    if status.is_sampled() or (survivors[block_of(number)] >> place_of(number)) & 1 == 1 {
+    if status.is_sampled() or found.needs(number) {
       new_numbers[number] = compact.tree_count()
       compact.labels.push(@labels[number])
       compact.statuses.push(Status { ..status, is_trimmed: not status.is_sampled() })
     }
   }
 
-  compact.inheritance = rebuild.table_of(windows, survivors, tree => new_numbers[tree])
   compact.numbering = @numbering + Int(compact.tree_count() < @tree_count())
   renumbering = Renumbering { from: @numbering, to: compact.numbering, new_numbers }
   (compact, renumbering)
@@ -241,7 +240,7 @@ fn Pedigree.collected_with<S: Spot>(self, threads: ThreadCount) -> (Pedigree, Re
 
 pub fn Pedigree.tree_count(self) -> Size { @labels.size }
 
-pub fn Pedigree.stretch_count(self) -> Size { @inheritance.links.size }
+pub fn Pedigree.stretch_count(self) -> Size { @inheritance.link_count }
 
 // Returns the tree that has this number, if there is one.
 pub fn Pedigree.tree(self, number: Int) -> Tree? {
@@ -254,8 +253,12 @@ pub fn Pedigree.status(self, tree: Tree) -> Status fails Problem { @statuses[@nu
 
 // Returns what a tree inherited, in order of position.
 pub fn Pedigree.stretches(self, tree: Tree) -> List<Stretch> fails Problem {
-  links = @inheritance.links_of(@number_of(tree))
-  links.map(link => Stretch { parent: @id(link.parent), start: link.start, end: link.end })
+  var found = List<Stretch>()
+  @inheritance.each_link_in(@number_of(tree), 0, @genome_length, link => {
+    found.push(Stretch { parent: @id(link.parent), start: link.start, end: link.end })
+  })
+
+  found
 }
 
 // Returns the tree that this one inherited a position from, if that's recorded.

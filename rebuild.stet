@@ -1,55 +1,114 @@
 // Turns the links that the walks found into a compact table.
 
-import masks
-import ./inheritance { Inheritance, Link }
-import ./lines { Sorter, Spot }
+import parallel
+import ./chunk { Chunk, Link }
+import ./inheritance { Inheritance, trees_per_chunk }
+import ./lines { Line, Sorter, Spot, block_of, block_size, place_of }
 import ./walk { Window }
 
-// `survivors` has the places of the trees that stay, for each block. The table is the same whatever
-// order and pieces the links come in, which a second collection depends on.
+// A block's trees that stay, and how many stay in the blocks before it.
+pub data Survivors { places: u64, before: Int }
+
+pub fn count_survivors(places: [u64]) -> List<Survivors> {
+  var total = 0
+  places.map(each => Survivors {
+    places: each,
+    before: replace(edit total, total + each.count_ones()),
+  })
+}
+
+// The older trees of a block have the later places.
+inline fn Survivors.new_number(self, place: Int) -> Int {
+  @before + (@places >> place >> 1).count_ones()
+}
+
+// The table is the same whatever order and pieces the links come in, which a second collection
+// depends on.
 pub fn table_of<S: Spot>(
   windows: [Window<S>],
-  survivors: [u64],
-  new_number: fn(Int) -> Int,
+  survivors: [Survivors],
+  genome_length: Int,
+  threads: Int,
 ) -> Inheritance {
-  var table = Inheritance {}, links = List<Link>(), unread = List.filled(windows.size, 0)
-  var sorters = windows.map(window => Sorter<S>.new(window.end - window.start))
-  for block, places in survivors {
-    if places == 0 { continue }
-    for index, window in windows {
-      sorters[index].sort(window.links[block])
-      unread[index] = window.links[block].size
-    }
+  tree_count = survivors.last().map(last => last.before + last.places.count_ones()) else 0
+  chunk_count = tree_count.ceil_div(trees_per_chunk)
+  var chunks = List.filled_by(chunk_count, index => inheritance.new_chunk(genome_length, index))
 
-    // The oldest tree has the last place.
-    var left = places.reverse_bits()
+  // Young trees have more links than old ones, so the threads take the chunks in turn.
+  workers = min(threads, chunk_count)
+  var built = parallel.filled_by(workers, worker => {
+    var builder = Builder<S> { sorter: Sorter.new(genome_length) }
+    List.filled_by((chunk_count - worker).ceil_div(workers), turn => {
+      builder.build(windows, survivors, genome_length, worker + turn * workers)
+    })
+  })
+
+  for index, edit each in chunks {
+    swap(edit each, edit built[index % workers][index / workers])
+  }
+
+  Inheritance.of_chunks(genome_length, chunks)
+}
+
+// Scratch space for a block.
+type Builder<S: Spot> {
+  sorter: Sorter<S>,
+  gathered: List<Line<S>> = [],
+  // The links of the tree at a place end at ends[place + 1].
+  links: List<Link> = [],
+  ends: [Int; block_size + 1] = [0; block_size + 1],
+}
+
+simd fn Builder.build(
+  edit self,
+  windows: [Window<S>],
+  survivors: [Survivors],
+  genome_length: Int,
+  index: Int,
+) -> Chunk {
+  var built = inheritance.new_chunk(genome_length, index)
+  (first, limit) = (index * trees_per_chunk, (index + 1) * trees_per_chunk)
+  for block in survivors.partition_point(each => each.before <= first) - 1..survivors.size {
+    here = survivors[block]
+    if here.before >= limit { break }
+    if here.places == 0 { continue }
+
+    @gathered.clear()
+    for window in windows { @gathered.extend(window.links[block]) }
+    @sorter.sort(@gathered)
+    @join(survivors)
+
+    var left = here.places, number = here.before
     while left != 0 {
-      place = 63 - masks.first_set_bit(left)
-      left = masks.clear_first_set_bit(left)
-      links.clear()
-      for index, window in reverse windows {
-        sorted = sorters[index].sorted()
-        var at = unread[index]
-        while at > 0 and sorted[at - 1].start.place() == place {
-          at -= 1
-          line = sorted[at]
-          start = window.start + line.start.offset()
-          end = window.start + line.end.offset()
-          parent = new_number(line.tree)
-          if edit links.last() is some(last) and last.start == end and last.parent == parent {
-            last.start = start
-          } else {
-            links.push(Link { start, end, parent })
-          }
-        }
-
-        unread[index] = at
+      place = left.bit_width() - 1
+      left ^= u64(1) << place
+      if first <= number < limit {
+        links = @links[@ends[place]..@ends[place + 1]]
+        built.add(links.size, at => links[at])
       }
 
-      for link in reverse links { table.links.push(link) }
-      table.bounds.push(table.links.size)
+      number += 1
     }
   }
 
-  table
+  built
+}
+
+// Turns the sorted lines into links, and joins neighbors that have the same parent.
+inline fn Builder.join(edit self, survivors: [Survivors]) {
+  sorted = @sorter.sorted()
+  @links.grow_to(sorted.size, Link { start: 0, end: 0, parent: 0 })
+  @ends = [0; block_size + 1]
+  edit links = @links[..]
+  var count = 0, last = Line<S> { start: 0, end: 0, tree: -1 }
+  for line in sorted {
+    is_new = (line.start != last.end) | (line.tree != last.tree)
+    last = Line { ..line, start: if is_new { line.start } else { last.start } }
+    count += Int(is_new)
+    parent = survivors[block_of(line.tree)].new_number(place_of(line.tree))
+    links[count - 1] = Link { start: last.start.position(), end: line.end.position(), parent }
+    @ends[line.start.place() + 1] = count
+  }
+
+  for place in 0..block_size { @ends[place + 1] = max(@ends[place + 1], @ends[place]) }
 }

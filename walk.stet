@@ -9,10 +9,8 @@ import ./inheritance { Inheritance }
 import ./lines { Buffer, Line, Place, Sorter, Spot, block_of, block_size, place_of, tree_at }
 import ./overlaps { Part }
 
-// What a walk found in the positions from start up to end.
+// What a walk found.
 pub data Window<S: Spot> {
-  start: Int,
-  end: Int,
   // For each block, its trees' links in the collected pedigree. They're in no order, may be in
   // several pieces, and have the trees' numbers from before the collection.
   links: List<List<Line<S>>>,
@@ -21,13 +19,15 @@ pub data Window<S: Spot> {
 }
 
 // Finds the links that join the sampled trees to each other and to the ancestors where their lines
-// meet. `sampled` has their places, for each block.
+// meet, in the positions from start up to end. `sampled` has their places, for each block.
 pub fn trace_lines<S: Spot>(table: Inheritance, sampled: [u64], start: Int, end: Int) -> Window<S> {
   blocks = sampled.size
   var walk = Walk<S> {
-    found: Window { start, end, links: List.filled(blocks, []), parents: List.filled(blocks, 0) },
+    start,
+    end,
+    found: Window { links: List.filled(blocks, []), parents: List.filled(blocks, 0) },
     piles: Piles { of_block: List.filled(blocks, []) },
-    sorter: Sorter.new(end - start),
+    sorter: Sorter.new(table.genome_length),
   }
 
   for block in reverse 0..blocks {
@@ -39,6 +39,8 @@ pub fn trace_lines<S: Spot>(table: Inheritance, sampled: [u64], start: Int, end:
 }
 
 type Walk<S: Spot> {
+  start: Int,
+  end: Int,
   found: Window<S>,
   piles: Piles<S>,
   // The rest is scratch space for a batch.
@@ -72,7 +74,7 @@ fn Walk.add_own_lines(edit self, block: Size, sampled: u64) {
     place = masks.first_set_bit(left)
     left = masks.clear_first_set_bit(left)
     tree = tree_at(block, place)
-    line = Line { start: S.at(place, 0), end: S.at(place, @found.end - @found.start), tree }
+    line = Line { start: S.at(place, @start), end: S.at(place, @end), tree }
     for _ in 0..2 { @piles.push(block, line) }
   }
 }
@@ -109,16 +111,19 @@ simd fn Walk.pass_batch(edit self, table: Inheritance, block: Size) {
 // lines from those. Returns the place where the batch ends, which may be past the block.
 inline fn Walk.read_links(edit self, table: Inheritance, block: Size, waiting: u64) -> Int {
   @links.clear()
-  (from, to) = (@found.start, @found.end)
   var left = waiting, youngest_parent = -1
   while left != 0 {
     place = masks.first_set_bit(left)
     left = masks.clear_first_set_bit(left)
     tree = tree_at(block, place)
     if tree <= youngest_parent { return place }
-    table.each_link_in(tree, from, to, link => {
-      start = S.at(place, max(link.start, from) - from)
-      @links.push(Line { start, end: S.at(place, min(link.end, to) - from), tree: link.parent })
+    table.each_link_in(tree, @start, @end, link => {
+      @links.push(Line {
+        start: S.at(place, link.start),
+        end: S.at(place, link.end),
+        tree: link.parent,
+      })
+
       youngest_parent = max(youngest_parent, link.parent)
     })
   }

@@ -1,14 +1,10 @@
-import ./inheritance { Link }
+import ./chunk { Link }
 
 fn link(start: Int, end: Int, parent: Int) -> Link { Link { start, end, parent } }
 
 fn table_of(trees: [List<Link>]) -> Inheritance {
-  var table = Inheritance {}
-  for links in trees {
-    table.links.extend(links)
-    table.bounds.push(table.links.size)
-  }
-
+  var table = Inheritance.new(10)
+  for links in trees { table.add(links.size, at => links[at]) }
   table
 }
 
@@ -17,7 +13,7 @@ fn found(table: Inheritance, sampled: [Size], start: Int, end: Int) -> List<(Int
   places = sampled.sum(tree => u64(1) << place_of(tree))
   links = trace_lines<Int>(table, [places], start, end).links[0].map(line => {
     child = tree_at(0, line.start.place())
-    (child, link(start + line.start.offset(), start + line.end.offset(), line.tree))
+    (child, link(line.start.position(), line.end.position(), line.tree))
   })
 
   links.sorted_by(((child, each)) => (child, each.start))

@@ -1,0 +1,64 @@
+// What a collection finds out about a pedigree, before it changes anything.
+
+import parallel
+import ./inheritance { Inheritance }
+import ./lines { Spot, block_of, place_of }
+import ./rebuild { Survivors }
+import ./walk { Window }
+
+type Windows = narrow(List<Window<Int>>) | wide(List<Window<i128>>)
+
+pub type Survey { genome_length: Int, threads: Int, windows: Windows, survivors: List<Survivors> }
+
+// Finds the links that join the sampled trees to each other and to the ancestors where their lines
+// meet.
+pub fn Survey.new(
+  table: Inheritance,
+  tree_count: Size,
+  threads: Int,
+  is_sampled: fn(Int) -> Bool,
+) -> Survey {
+  var places = List.filled(tree_count.ceil_div(lines.block_size), u64(0))
+  for tree in 0..tree_count {
+    places[block_of(tree)] |= u64(is_sampled(tree)) << place_of(tree)
+  }
+
+  windows: Windows = if table.genome_length <= lines.longest_narrow_genome {
+    :narrow(walk_windows(table, edit places, threads))
+  } else {
+    :wide(walk_windows(table, edit places, threads))
+  }
+
+  survivors = rebuild.count_survivors(places)
+  Survey { genome_length: table.genome_length, threads, windows, survivors }
+}
+
+// Positions don't affect each other, so the genome is cut into windows that are walked side by
+// side. `places` starts with the sampled trees, and gains the ancestors where their lines meet.
+fn walk_windows<S: Spot>(table: Inheritance, edit places: [u64], threads: Int) -> List<Window<S>> {
+  length = table.genome_length
+  width = length.ceil_div(threads)
+  windows = parallel.filled_by(length.ceil_div(width), window => {
+    start = window * width
+    walk.trace_lines<S>(table, places, start, start + min(width, length - start))
+  })
+
+  for window in windows {
+    for block, parents in window.parents { places[block] |= parents }
+  }
+
+  windows
+}
+
+// Whether the tree is sampled, or lines meet in it.
+pub inline fn Survey.needs(self, tree: Size) -> Bool {
+  (@survivors[block_of(tree)].places >> place_of(tree)) & 1 == 1
+}
+
+// Returns the table of the trees that are needed, with their new numbers.
+pub fn Survey.table(self) -> Inheritance {
+  match @windows {
+    :narrow(windows) => rebuild.table_of(windows, @survivors, @genome_length, @threads)
+    :wide(windows) => rebuild.table_of(windows, @survivors, @genome_length, @threads)
+  }
+}
