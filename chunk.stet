@@ -3,6 +3,8 @@
 // The bytes depend only on the links, and not on whether a birth or a collection wrote them. That's
 // what lets `==` compare pedigrees.
 
+import masks
+
 // The positions from start up to, but not including, end came from this parent.
 pub data Link { start: Int, end: Int, parent: Int }
 
@@ -22,21 +24,34 @@ inline fn write(edit bytes: [u8], at: Int, number: Int) { bytes.store_le64(at, u
 // The zeros after the last record, which let a link be read or written as three whole words.
 const padding = 24
 
-// Each tree has a record, which is the start, end and parent of each of its links. They're in
-// order, and none is empty or overlaps another.
+const most_crossed_links = 64
+
+// Each tree has a record of its links, which are in order, and none is empty or overlaps another.
+//
+// If they cover the genome and have no more than two parents, as a gamete's do, the record is
+// *crossed*. That's their count in one byte, the two parents, a bit for each link that says which
+// is its parent, a bit for each that says whether its end is stored, and then those ends. An end
+// isn't stored if it's the same as that link's in the chunk's first crossed record, as the end of a
+// chromosome tends to be.
+//
+// Any other record is *listed*. That's a zero byte, and each link's start, end and parent.
 pub type Chunk {
+  genome_length: Int,
   position: Width,
   parent: Width,
   bytes: List<u8> = List.filled(padding, 0),
   // Record n is from bounds[n] up to bounds[n + 1].
   bounds: List<Int> = [0],
+  // The ends in the first crossed record, and then zeros.
+  usual_ends: [Int; most_crossed_links] = [0; most_crossed_links],
   pub readonly link_count: Size = 0,
 }
 
 Chunk is Equal
 
 pub fn Chunk.new(genome_length: Int, last_tree: Int) -> Chunk {
-  Chunk { position: Width.for_up_to(genome_length), parent: Width.for_up_to(last_tree) }
+  position = Width.for_up_to(genome_length)
+  Chunk { genome_length, position, parent: Width.for_up_to(last_tree) }
 }
 
 pub inline fn Chunk.tree_count(self) -> Size { @bounds.size - 1 }
@@ -49,11 +64,42 @@ pub fn Chunk.reserve_like(edit self, other: Chunk) {
   @bounds.reserve_exact(other.tree_count())
 }
 
+// The parents of a crossed record. A link's bit in `sides` is set if it has the second.
+data Cross { first: Int, second: Int, sides: u64 }
+
+inline fn Chunk.cross_of(self, count: Size, link_at: fn(Int) -> Link) -> Cross? {
+  if not 1 <= count <= most_crossed_links or link_at(count - 1).end != @genome_length {
+    return none
+  }
+
+  first = link_at(0).parent
+  var second = first, sides: u64 = 0, reach = 0
+  for index in 0..count {
+    link = link_at(index)
+    if second == first { second = link.parent }
+    if (link.start != reach) | ((link.parent != first) & (link.parent != second)) { return none }
+    sides |= u64(link.parent != first) << index
+    reach = link.end
+  }
+
+  Cross { first, second, sides }
+}
+
 // Adds a tree that has this many links.
 pub inline fn Chunk.add(edit self, count: Size, link_at: fn(Int) -> Link) {
+  match @cross_of(count, link_at) {
+    some(cross) => @add_crossed(cross, count, index => link_at(index).end)
+    none => @add_listed(count, link_at)
+  }
+
+  @bounds.push(@bytes.size - padding)
+  @link_count += count
+}
+
+inline fn Chunk.add_listed(edit self, count: Size, link_at: fn(Int) -> Link) {
   (position, link_bytes) = (@position, @link_bytes())
-  var at = @bytes.size - padding
-  @bytes.grow_by(count * link_bytes, 0)
+  var at = @bytes.size - padding + 1
+  @bytes.grow_by(1 + count * link_bytes, 0)
   edit bytes = @bytes[..]
   for index in 0..count {
     link = link_at(index)
@@ -63,27 +109,59 @@ pub inline fn Chunk.add(edit self, count: Size, link_at: fn(Int) -> Link) {
     write(edit words, 2 * position.bytes, link.parent)
     at += link_bytes
   }
-
-  @bounds.push(at)
-  @link_count += count
 }
 
-// Visits a tree's links that have any of the positions from `from` up to `to`, in order.
-pub inline fn Chunk.each_link_in(self, tree: Int, from: Int, to: Int, visit: fn(Link)) {
-  (position, parent, link_bytes) = (@position, @parent, @link_bytes())
-  (first, limit) = (@bounds[tree], @bounds[tree + 1])
-  bytes = @bytes[..]
+inline fn Chunk.add_crossed(edit self, cross: Cross, count: Size, end_at: fn(Int) -> Int) {
+  require count <= most_crossed_links
 
-  var at = first, count = (limit - first) / link_bytes
+  if @usual_ends[0] == 0 {
+    for index in 0..count { @usual_ends[index] = end_at(index) }
+  }
+
+  var stored: u64 = 0
+  for index in 0..count { stored |= u64(end_at(index) != @usual_ends[index]) << index }
+
+  (position, parent, mask_bytes) = (@position, @parent, count.ceil_div(8))
+  header_bytes = 1 + 2 * parent.bytes + 2 * mask_bytes
+  first = @bytes.size - padding
+  @bytes.grow_by(header_bytes + stored.count_ones() * position.bytes, 0)
+  edit record = @bytes[first..]
+  record[0] = u8(count)
+  write(edit record, 1, cross.first)
+  write(edit record, 1 + parent.bytes, cross.second)
+  record.store_le64(header_bytes - 2 * mask_bytes, cross.sides)
+  record.store_le64(header_bytes - mask_bytes, stored)
+  var at = header_bytes
+  while stored != 0 {
+    write(edit record, at, end_at(masks.first_set_bit(stored)))
+    stored = masks.clear_first_set_bit(stored)
+    at += position.bytes
+  }
+}
+
+// Visits a tree's links that have any of the positions from `from` up to `to`, in order. That range
+// mustn't be empty, or go outside the genome.
+pub inline fn Chunk.each_link_in(self, tree: Int, from: Int, to: Int, visit: fn(Link)) {
+  record = @bytes[@bounds[tree]..@bounds[tree + 1] + padding]
+  if record[0] == 0 {
+    @each_listed_in(record, from, to, visit)
+  } else {
+    @each_crossed_in(record, from, to, visit)
+  }
+}
+
+inline fn Chunk.each_listed_in(self, record: [u8], from: Int, to: Int, visit: fn(Link)) {
+  (position, parent, link_bytes) = (@position, @parent, @link_bytes())
+  var at = 1, count = (record.size - padding) / link_bytes
   while count > 0 {
     half = count / 2
-    is_before = position.read(bytes, at + half * link_bytes + position.bytes) <= from
+    is_before = position.read(record, at + half * link_bytes + position.bytes) <= from
     at += if is_before { (count - half) * link_bytes } else { 0 }
     count = half
   }
 
-  while at < limit {
-    words = bytes[at..at + padding]
+  while at < record.size - padding {
+    words = record[at..at + padding]
     start = position.read(words, 0)
     if start >= to { break }
     visit(Link {
@@ -94,4 +172,33 @@ pub inline fn Chunk.each_link_in(self, tree: Int, from: Int, to: Int, visit: fn(
 
     at += link_bytes
   }
+}
+
+inline fn Chunk.each_crossed_in(self, record: [u8], from: Int, to: Int, visit: fn(Link)) {
+  (position, parent, count) = (@position, @parent, Int(record[0]))
+  mask_bytes = count.ceil_div(8)
+  header_bytes = 1 + 2 * parent.bytes + 2 * mask_bytes
+  parents = [parent.read(record, 1), parent.read(record, 1 + parent.bytes)]
+  sides = record.load_le64(header_bytes - 2 * mask_bytes)
+  stored = record.load_le64(header_bytes - mask_bytes)
+  ends = record[header_bytes..]
+
+  // Crossovers are spread fairly evenly, so the first link is seldom far from this guess.
+  var index = count * (from >> 6) / ((@genome_length >> 6) + 1)
+  while index > 0 and @end_of(index - 1, stored, ends) > from { index -= 1 }
+  while @end_of(index, stored, ends) <= from { index += 1 }
+
+  var start = if index == 0 { 0 } else { @end_of(index - 1, stored, ends) }
+  while start < to {
+    end = @end_of(index, stored, ends)
+    visit(Link { start, end, parent: parents[Int((sides >> index) & 1)] })
+    start = end
+    index += 1
+  }
+}
+
+inline fn Chunk.end_of(self, index: Int, stored: u64, ends: [u8]) -> Int {
+  usual = @usual_ends[index]
+  own = @position.read(ends, (stored & ((u64(1) << index) - 1)).count_ones() * @position.bytes)
+  if (stored >> index) & 1 == 1 { own } else { usual }
 }

@@ -35,3 +35,50 @@ test "a range has just the links that overlap it" (trees: List<Drawn>, from: u8,
       == links.filter(link => link.end > from and link.start < to)
   }
 }
+
+// Links that cover the genome, from parents 7 and 8 as the cuts say.
+fn gamete(cuts: [(u8, Bool)]) -> List<Link> {
+  var links = List<Link>(), start = 0
+  for (cut, side) in cuts.sorted() + [(u8(255), true)] {
+    end = 1000 * (Int(cut) + 1)
+    if start < end { links.push(Link { start, end, parent: 7 + Int(side) }) }
+    start = end
+  }
+
+  links
+}
+
+test "a range of a gamete has just the links that overlap it" (
+  trees: List<List<(u8, Bool)>>,
+  a: u8,
+  b: u8,
+) {
+  var chunk = Chunk.new(256_000, 1000)
+  records = trees.map(cuts => gamete(cuts))
+  for links in records { chunk.add(links.size, at => links[at]) }
+  (from, to) = (1000 * Int(min(a, b)) + each(0, 999), 1000 * (Int(max(a, b)) + 1))
+  for tree, links in records {
+    expect links_in(chunk, tree, from, to)
+      == links.filter(link => link.end > from and link.start < to)
+  }
+}
+
+test "gametes with about as many links as a crossed record can have are read back" {
+  count = each(63, 64, 65)
+  var chunk = Chunk.new(256_000, 1000)
+  for shift in 0..2 {
+    links = gamete(List.filled_by(count - 1, at => (u8(2 * at + shift), at % 3 == 0)))
+    chunk.add(count, at => links[at])
+    expect links_in(chunk, shift, 0, 256_000) == links
+  }
+}
+
+test "a gamete stores only its crossovers" {
+  var chunk = Chunk.new(256_000, 1000)
+  for crossover in [10, 20] {
+    links = gamete([(u8(crossover), true), (127, false), (u8(128 + crossover), true)])
+    chunk.add(links.size, at => links[at])
+  }
+
+  expect chunk.bounds == [0, 7, 7 + 7 + 2 * 3]
+}
