@@ -150,6 +150,18 @@ pub inline fn Chunk.each_link_in(self, tree: Int, from: Int, to: Int, visit: fn(
   }
 }
 
+// A quick upper limit on the number of a tree's links.
+pub inline fn Chunk.most_links(self, tree: Int) -> Int {
+  max(most_crossed_links, (@bounds[tree + 1] - @bounds[tree]) / 3)
+}
+
+// Starts loading a tree's record into the cache, or four parts of it if it's long.
+pub inline fn Chunk.prefetch(self, tree: Int) {
+  (first, limit) = (@bounds[tree], @bounds[tree + 1])
+  third = (limit - first) / 3
+  for at in [first, first + third, limit - third, limit] { @bytes.prefetch(at) }
+}
+
 inline fn Chunk.each_listed_in(self, record: [u8], from: Int, to: Int, visit: fn(Link)) {
   (position, parent, link_bytes) = (@position, @parent, @link_bytes())
   var at = 1, count = (record.size - padding) / link_bytes

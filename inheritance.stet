@@ -46,6 +46,14 @@ pub inline fn Inheritance.each_link_in(self, tree: Size, from: Int, to: Int, vis
   @chunks[tree / trees_per_chunk].each_link_in(tree % trees_per_chunk, from, to, visit)
 }
 
+pub inline fn Inheritance.most_links(self, tree: Size) -> Int {
+  @chunks[tree / trees_per_chunk].most_links(tree % trees_per_chunk)
+}
+
+pub inline fn Inheritance.prefetch(self, tree: Size) {
+  @chunks[tree / trees_per_chunk].prefetch(tree % trees_per_chunk)
+}
+
 pub fn Inheritance.parent_at(self, tree: Size, position: Int) -> Int? {
   var parent: Int? = none
   @each_link_in(tree, position, position + 1, link => { parent = link.parent })

@@ -1,16 +1,12 @@
-import random
+fn expect_round_trip<S: Spot>(tree: Int, other: Int, position: Int) {
+  line = Packed { start: S.at(tree, 0), far: S.at(other, position) }.line()
+  expect line.end.tree() == tree and line.end.position() == position
+  expect line.start.after(line.hop) == S.at(other, 0)
+  expect (S.at(tree, position) < S.at(other, 0)) == (tree > other)
+}
 
-test "lines are sorted, however many there are and however crowded" (seed: u32) {
-  var rng = random.new(seed), sorter = Sorter<Int>.new(1 << 40)
-  for _ in 0..3 {
-    (places, reach) = (1 + rng.below(64), 1 << rng.below(41))
-    lines = List.filled_by(rng.below(1 << rng.below(15)), tree => {
-      start = rng.below(places) << 56 | rng.below(reach)
-      Line { start, end: start + 1, tree }
-    })
-
-    sorter.sort(lines)
-    expect sorter.sorted().is_sorted_by(line => line.start)
-    expect sorter.sorted().sorted_by(line => line.tree) == lines
-  }
+test "spots keep their trees and positions, up to the largest" {
+  (tree, other) = (each(0, 1, last_narrow_tree), each(0, 64, last_narrow_tree))
+  expect_round_trip<u64>(tree, other, each(0, last_narrow_position))
+  expect_round_trip<i128>(tree, each(0, Int.max_value()), each(0, Int.max_value()))
 }

@@ -1,9 +1,11 @@
 // Turns the links that the walks found into a compact table.
 
+import hint
 import parallel
 import ./chunk { Chunk, Link }
 import ./inheritance { Inheritance, trees_per_chunk }
-import ./lines { Line, Sorter, Spot, block_of, block_size, place_of }
+import ./lines { Buffer, Packed, Spot, block_of, block_size, place_of }
+import ./sorter { Sorter }
 import ./walk { Window }
 
 // A block's trees that stay, and how many stay in the blocks before it.
@@ -53,7 +55,7 @@ pub fn table_of<S: Spot>(
 // Scratch space for a block.
 type Builder<S: Spot> {
   sorter: Sorter<S>,
-  gathered: List<Line<S>> = [],
+  gathered: Buffer<Packed<S>> = lines.packed_buffer(),
   // The links of the tree at a place end at ends[place + 1].
   links: List<Link> = [],
   ends: [Int; block_size + 1] = [0; block_size + 1],
@@ -73,9 +75,13 @@ simd fn Builder.build(
     if here.before >= limit { break }
     if here.places == 0 { continue }
 
-    @gathered.clear()
-    for window in windows { @gathered.extend(window.links[block]) }
-    @sorter.sort(@gathered)
+    @gathered.size = 0
+    for window in windows { window.links.copy_to(block, edit @gathered) }
+    if block + 1 < survivors.size {
+      for window in windows { window.links.prefetch(block + 1) }
+    }
+
+    @sorter.sort(@gathered.items())
     @join(survivors)
 
     var left = here.places, number = here.before
@@ -95,19 +101,26 @@ simd fn Builder.build(
 }
 
 // Turns the sorted lines into links, and joins neighbors that have the same parent.
-inline fn Builder.join(edit self, survivors: [Survivors]) {
+simd fn Builder.join(edit self, survivors: [Survivors]) {
+  hint.no_inline()
   sorted = @sorter.sorted()
   @links.grow_to(sorted.size, Link { start: 0, end: 0, parent: 0 })
   @ends = [0; block_size + 1]
   edit links = @links[..]
-  var count = 0, last = Line<S> { start: 0, end: 0, tree: -1 }
+  var count = 0, start = 0, last_end: S = 0, last_parent = -1
   for line in sorted {
-    is_new = (line.start != last.end) | (line.tree != last.tree)
-    last = Line { ..line, start: if is_new { line.start } else { last.start } }
+    parent = line.far.tree()
+    is_new = (line.start != last_end) | (parent != last_parent)
+    (last_end, last_parent) = (line.line().end, parent)
+    start = if is_new { line.start.position() } else { start }
     count += Int(is_new)
-    parent = survivors[block_of(line.tree)].new_number(place_of(line.tree))
-    links[count - 1] = Link { start: last.start.position(), end: line.end.position(), parent }
-    @ends[line.start.place() + 1] = count
+    links[count - 1] = Link {
+      start,
+      end: line.far.position(),
+      parent: survivors[block_of(parent)].new_number(place_of(parent)),
+    }
+
+    @ends[place_of(line.start.tree()) + 1] = count
   }
 
   for place in 0..block_size { @ends[place + 1] = max(@ends[place + 1], @ends[place]) }

@@ -6,7 +6,7 @@ import ./lines { Spot, block_of, place_of }
 import ./rebuild { Survivors }
 import ./walk { Window }
 
-type Windows = narrow(List<Window<Int>>) | wide(List<Window<i128>>)
+type Windows = narrow(List<Window<u64>>) | wide(List<Window<i128>>)
 
 pub type Survey { genome_length: Int, threads: Int, windows: Windows, survivors: List<Survivors> }
 
@@ -23,7 +23,9 @@ pub fn Survey.new(
     places[block_of(tree)] |= u64(is_sampled(tree)) << place_of(tree)
   }
 
-  windows: Windows = if table.genome_length <= lines.longest_narrow_genome {
+  is_narrow =
+    table.genome_length <= lines.last_narrow_position and tree_count <= lines.last_narrow_tree
+  windows: Windows = if is_narrow {
     :narrow(walk_windows(table, edit places, threads))
   } else {
     :wide(walk_windows(table, edit places, threads))

@@ -4,16 +4,19 @@
 // its own parents. Trees do so in batches, in which none is another's parent. The links of a tree
 // that no line reaches are never read.
 
+import hint
 import masks
 import ./inheritance { Inheritance }
-import ./lines { Buffer, Line, Place, Sorter, Spot, block_of, block_size, place_of, tree_at }
-import ./overlaps { Part }
+import ./lines { Buffer, Line, Packed, Spot, each_tree, place_of }
+import ./overlaps
+import ./piles { Piles }
+import ./sorter { Sorter }
 
 // What a walk found.
 pub data Window<S: Spot> {
-  // For each block, its trees' links in the collected pedigree. They're in no order, may be in
-  // several pieces, and have the trees' numbers from before the collection.
-  links: List<List<Line<S>>>,
+  // The links of the collected pedigree. They may be in several pieces, and have the trees' numbers
+  // from before the collection.
+  links: Piles<S>,
   // For each block, the places of the trees that those links lead to.
   parents: List<u64>,
 }
@@ -25,14 +28,15 @@ pub fn trace_lines<S: Spot>(table: Inheritance, sampled: [u64], start: Int, end:
   var walk = Walk<S> {
     start,
     end,
-    found: Window { links: List.filled(blocks, []), parents: List.filled(blocks, 0) },
-    piles: Piles { of_block: List.filled(blocks, []) },
+    found: Window { links: Piles.new(blocks), parents: List.filled(blocks, 0) },
+    waiting: Piles.new(blocks),
     sorter: Sorter.new(table.genome_length),
   }
 
   for block in reverse 0..blocks {
-    walk.add_own_lines(block, sampled[block])
-    while not walk.piles.of_block[block].is_empty() { walk.pass_batch(table, block) }
+    if block > 0 { walk.prefetch(table, block - 1, sampled[block - 1]) }
+    if sampled[block] != 0 { walk.add_own_lines(block, sampled[block]) }
+    while walk.waiting.places(block) != 0 { walk.pass_batch(table, block, sampled[block] != 0) }
   }
 
   walk.found
@@ -42,109 +46,101 @@ type Walk<S: Spot> {
   start: Int,
   end: Int,
   found: Window<S>,
-  piles: Piles<S>,
+  // The lines that have reached each block.
+  waiting: Piles<S>,
   // The rest is scratch space for a batch.
   sorter: Sorter<S>,
-  batch: List<Line<S>> = [],
-  links: List<Line<S>> = [],
-  onward: Buffer<S> = Buffer {},
-  ended: Buffer<S> = Buffer {},
-  parts: List<Part<S>> = [],
+  batch: Buffer<Packed<S>> = lines.packed_buffer(),
+  links: Buffer<Line<S>> = lines.line_buffer(),
+  onward: Buffer<Line<S>> = lines.line_buffer(),
+  ended: Buffer<Packed<S>> = lines.packed_buffer(),
+  parts: Buffer<Packed<S>> = lines.packed_buffer(),
 }
 
-// The lines that are waiting for each block's turn.
-type Piles<S: Spot> { of_block: List<List<Line<S>>>, spare: List<List<Line<S>>> = [] }
-
-inline fn Piles.push(edit self, block: Size, line: Line<S>) {
-  edit pile = @of_block[block]
-  if pile.is_empty() and @spare.pop() is some(spare) { pile = spare }
-  pile.push(line)
-}
-
-fn Piles.discard(edit self, block: Size) {
-  @of_block[block].clear()
-  @spare.push(@of_block[block].take())
+simd fn Walk.prefetch(self, table: Inheritance, block: Size, sampled: u64) {
+  @waiting.prefetch(block)
+  each_tree(block, @waiting.places(block) | sampled, tree => table.prefetch(tree))
 }
 
 // Every line ends at a sampled tree, and the tree's own goes on for the whole window. That's just
 // what happens where two lines meet, so it's sent two lines from itself.
 fn Walk.add_own_lines(edit self, block: Size, sampled: u64) {
-  var left = sampled
-  while left != 0 {
-    place = masks.first_set_bit(left)
-    left = masks.clear_first_set_bit(left)
-    tree = tree_at(block, place)
-    line = Line { start: S.at(place, @start), end: S.at(place, @end), tree }
-    for _ in 0..2 { @piles.push(block, line) }
-  }
+  each_tree(block, sampled, tree => {
+    @waiting.add([Packed { start: S.at(tree, @start), far: S.at(tree, @end) }; 2])
+  })
 }
 
-simd fn Walk.pass_batch(edit self, table: Inheritance, block: Size) {
-  var waiting: u64 = 0
-  for line in @piles.of_block[block] { waiting |= u64(1) << (line.start.place() & 63) }
-  limit = @read_links(table, block, waiting)
-  if limit >= block_size {
-    @sorter.sort(@piles.of_block[block])
-    @piles.discard(block)
-  } else {
-    @take_batch(block, S.at(limit, 0))
-    @sorter.sort(@batch)
-  }
+simd fn Walk.pass_batch(edit self, table: Inheritance, block: Size, has_sampled: Bool) {
+  stays = @read_links(table, block)
+  @batch.size = 0
+  @waiting.copy_to(block, edit @batch)
+  @waiting.clear(block)
+  if stays is some(tree) { @put_back(S.at(tree, 0)) }
 
-  overlaps.merge(@sorter.sorted(), block, edit @onward, edit @ended)
-  var parents: u64 = 0
-  for line in @ended.lines() {
-    parent = tree_at(block, line.start.place())
-    if line.tree == parent { continue }
-    parents |= u64(1) << (line.start.place() & 63)
-    @found.links[block_of(line.tree)].push(line.moved(place_of(line.tree), parent))
-  }
-
-  @found.parents[block] |= parents
-  count = overlaps.split(@onward.lines(), @links, edit @parts)
-  for Part { line, parent } in @parts[..count] {
-    @piles.push(block_of(parent), line.moved(place_of(parent), line.tree))
-  }
+  @sorter.sort(@batch.items())
+  overlaps.merge(@sorter.sorted(), edit @onward, edit @ended)
+  @record_links(block, has_sampled)
+  overlaps.pass_up(@onward.items(), @links.items(), edit @parts)
+  @waiting.add(@parts.items())
 }
 
-// Reads the links of the waiting trees, youngest first, until it comes to one that may still get
-// lines from those. Returns the place where the batch ends, which may be past the block.
-inline fn Walk.read_links(edit self, table: Inheritance, block: Size, waiting: u64) -> Int {
-  @links.clear()
-  var left = waiting, youngest_parent = -1
+// Reads the links of a block's waiting trees, youngest first, until it comes to one that may still
+// get lines from those. Returns that tree, if there is one.
+simd fn Walk.read_links(edit self, table: Inheritance, block: Size) -> Int? {
+  hint.no_inline()
+  var left = @waiting.places(block), youngest_parent = -1, count = 0
   while left != 0 {
-    place = masks.first_set_bit(left)
+    tree = lines.tree_at(block, masks.first_set_bit(left))
+    if tree <= youngest_parent { break }
     left = masks.clear_first_set_bit(left)
-    tree = tree_at(block, place)
-    if tree <= youngest_parent { return place }
+    @links.make_room(count + table.most_links(tree))
+    edit links = @links.room[..]
     table.each_link_in(tree, @start, @end, link => {
-      @links.push(Line {
-        start: S.at(place, link.start),
-        end: S.at(place, link.end),
-        tree: link.parent,
-      })
-
+      (start, end) = (S.at(tree, link.start), S.at(tree, link.end))
+      links[count] = Line { start, end, hop: start.hop_to_tree_of(S.at(link.parent, 0)) }
+      count += 1
       youngest_parent = max(youngest_parent, link.parent)
     })
   }
 
-  block_size
+  @links.size = count
+  if left == 0 { none } else { lines.tree_at(block, masks.first_set_bit(left)) }
 }
 
-// Moves the lines that start before the limit from a pile to the batch.
-inline fn Walk.take_batch(edit self, block: Size, limit: S) {
-  edit pile = @piles.of_block[block]
-  @batch.clear()
-  @batch.extend(pile)
+// Moves the lines from the limit on out of the batch, and back to their pile.
+fn Walk.put_back(edit self, limit: S) {
+  @parts.make_room(@batch.size)
   var taken = 0, left = 0
-  for at in 0..pile.size {
-    line = pile[at]
-    @batch[taken] = line
-    pile[left] = line
+  for at in 0..@batch.size {
+    line = @batch.room[at]
+    @batch.room[taken] = line
+    @parts.room[left] = line
     taken += Int(line.start < limit)
     left += Int(line.start >= limit)
   }
 
-  @batch.truncate(taken)
-  pile.truncate(left)
+  @batch.size = taken
+  @waiting.add(@parts.room[..left])
+}
+
+simd fn Walk.record_links(edit self, block: Size, has_sampled: Bool) {
+  hint.no_inline()
+  var parents: u64 = 0
+  for link in @ended.items() { parents |= u64(1) << place_of(link.far.tree()) }
+  @found.parents[block] |= parents
+
+  // A sampled tree's own lines have ended too, but it isn't its own parent.
+  if has_sampled {
+    edit ended = @ended.room[..@ended.size]
+    var count = 0
+    for at in 0..ended.size {
+      link = ended[at]
+      ended[count] = link
+      count += Int(link.line().hop != 0)
+    }
+
+    @ended.size = count
+  }
+
+  @found.links.add(@ended.items())
 }

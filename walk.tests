@@ -11,9 +11,10 @@ fn table_of(trees: [List<Link>]) -> Inheritance {
 // Returns each link that's found in a window of a one-block table, after its child, in order.
 fn found(table: Inheritance, sampled: [Size], start: Int, end: Int) -> List<(Int, Link)> {
   places = sampled.sum(tree => u64(1) << place_of(tree))
-  links = trace_lines<Int>(table, [places], start, end).links[0].map(line => {
-    child = tree_at(0, line.start.place())
-    (child, link(line.start.position(), line.end.position(), line.tree))
+  var buffer = lines.packed_buffer<u64>()
+  trace_lines<u64>(table, [places], start, end).links.copy_to(0, edit buffer)
+  links = buffer.items().map(each => {
+    (each.start.tree(), link(each.start.position(), each.far.position(), each.far.tree()))
   })
 
   links.sorted_by(((child, each)) => (child, each.start))
@@ -41,13 +42,4 @@ test "a window has just its own part of each link" {
   table = table_of([[], [link(0, 5, 0)]])
   expect found(table, [0, 1], 0, 3) == [(1, link(0, 3, 0))]
   expect found(table, [0, 1], 3, 5) == [(1, link(3, 5, 0))]
-}
-
-test "memory doesn't grow while lines are only passed along" {
-  var piles = Piles<Int> { of_block: List.filled(10, []) }
-  for block in reverse 0..10 {
-    piles.push(block, Line { start: 0, end: 1, tree: 0 })
-    piles.discard(block)
-    expect piles.spare.size == 1 and piles.of_block[block].is_empty()
-  }
 }
