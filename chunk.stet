@@ -21,8 +21,10 @@ inline fn Width.read(self, bytes: [u8], at: Int) -> Int { Int.wrap(bytes.load_le
 // This zeroes the bytes after the number too, so numbers have to be written in order.
 inline fn write(edit bytes: [u8], at: Int, number: Int) { bytes.store_le64(at, u64.wrap(number)) }
 
-// The zeros after the last record, which let a link be read or written as three whole words.
+// At least this many zeros follow the last record, so that a link can be read or written as three
+// whole words. They're added a few hundred at a time.
 const padding = 24
+const growth = 512
 
 const most_crossed_links = 64
 
@@ -39,7 +41,7 @@ pub type Chunk {
   genome_length: Int,
   position: Width,
   parent: Width,
-  bytes: List<u8> = List.filled(padding, 0),
+  bytes: List<u8> = [],
   // Record n is from bounds[n] up to bounds[n + 1].
   bounds: List<Int> = [0],
   // The ends in the first crossed record, and then zeros.
@@ -64,42 +66,54 @@ pub fn Chunk.reserve_like(edit self, other: Chunk) {
   @bounds.reserve_exact(other.tree_count())
 }
 
-// The parents of a crossed record. A link's bit in `sides` is set if it has the second.
-data Cross { first: Int, second: Int, sides: u64 }
+// How a crossed record would describe some links. A link's bit in `sides` is set if it has the
+// second parent, and its bit in `stored` is set if its end isn't the usual one.
+pub data Cross { first: Int, second: Int, count: Size, sides: u64 = 0, stored: u64 = 0 }
 
-inline fn Chunk.cross_of(self, count: Size, link_at: fn(Int) -> Link) -> Cross? {
-  if not 1 <= count <= most_crossed_links or link_at(count - 1).end != @genome_length {
-    return none
+// Returns none unless these links suit a crossed record. They needn't have been checked, and
+// `link_at` may return none to refuse one.
+pub inline fn Chunk.cross_of(self, count: Size, link_at: fn(Int) -> Link?) -> Cross? {
+  if not 1 <= count <= most_crossed_links { return none }
+  first = (try link_at(0)).parent
+  var other = 0
+  while other < count - 1 and (try link_at(other)).parent == first { other += 1 }
+  parents = [first, (try link_at(other)).parent]
+
+  var sides: u64 = 0, stored: u64 = 0, reach = @genome_length
+  for index in reverse 0..count {
+    link = try link_at(index)
+    side = Int(link.parent != first)
+    if link.end != reach or link.start >= reach or link.parent != parents[side] { return none }
+    sides = (sides <<% 1) | u64(side)
+    stored = (stored <<% 1) | u64(reach != @usual_ends[index])
+    reach = link.start
   }
 
-  first = link_at(0).parent
-  var second = first, sides: u64 = 0, reach = 0
-  for index in 0..count {
-    link = link_at(index)
-    if second == first { second = link.parent }
-    if (link.start != reach) | ((link.parent != first) & (link.parent != second)) { return none }
-    sides |= u64(link.parent != first) << index
-    reach = link.end
-  }
-
-  Cross { first, second, sides }
+  if reach != 0 { return none }
+  Cross { first, second: parents[1], count, sides, stored }
 }
 
 // Adds a tree that has this many links.
 pub inline fn Chunk.add(edit self, count: Size, link_at: fn(Int) -> Link) {
-  match @cross_of(count, link_at) {
-    some(cross) => @add_crossed(cross, count, index => link_at(index).end)
+  match @cross_of(count, index => link_at(index)) {
+    some(cross) => @add_crossed(cross, index => link_at(index).end)
     none => @add_listed(count, link_at)
   }
+}
 
-  @bounds.push(@bytes.size - padding)
-  @link_count += count
+// Adds a record of zeros, and returns where it starts.
+inline fn Chunk.add_record(edit self, size: Int, link_count: Size) -> Int {
+  first = @bounds[@bounds.size - 1]
+  limit = first + size
+  if @bytes.size < limit + padding { @bytes.grow_to((limit + padding).round_up(growth), 0) }
+  @bounds.push(limit)
+  @link_count += link_count
+  first
 }
 
 inline fn Chunk.add_listed(edit self, count: Size, link_at: fn(Int) -> Link) {
   (position, link_bytes) = (@position, @link_bytes())
-  var at = @bytes.size - padding + 1
-  @bytes.grow_by(1 + count * link_bytes, 0)
+  var at = @add_record(1 + count * link_bytes, count) + 1
   edit bytes = @bytes[..]
   for index in 0..count {
     link = link_at(index)
@@ -111,22 +125,19 @@ inline fn Chunk.add_listed(edit self, count: Size, link_at: fn(Int) -> Link) {
   }
 }
 
-inline fn Chunk.add_crossed(edit self, cross: Cross, count: Size, end_at: fn(Int) -> Int) {
-  require count <= most_crossed_links
-
+// Adds the tree that `cross_of` has just described.
+pub inline fn Chunk.add_crossed(edit self, cross: Cross, end_at: fn(Int) -> Int) {
+  var stored = cross.stored
   if @usual_ends[0] == 0 {
-    for index in 0..count { @usual_ends[index] = end_at(index) }
+    for index in 0..cross.count { @usual_ends[index] = end_at(index) }
+    stored = 0
   }
 
-  var stored: u64 = 0
-  for index in 0..count { stored |= u64(end_at(index) != @usual_ends[index]) << index }
-
-  (position, parent, mask_bytes) = (@position, @parent, count.ceil_div(8))
+  (position, parent, mask_bytes) = (@position, @parent, cross.count.ceil_div(8))
   header_bytes = 1 + 2 * parent.bytes + 2 * mask_bytes
-  first = @bytes.size - padding
-  @bytes.grow_by(header_bytes + stored.count_ones() * position.bytes, 0)
+  first = @add_record(header_bytes + stored.count_ones() * position.bytes, cross.count)
   edit record = @bytes[first..]
-  record[0] = u8(count)
+  record[0] = u8(cross.count)
   write(edit record, 1, cross.first)
   write(edit record, 1 + parent.bytes, cross.second)
   record.store_le64(header_bytes - 2 * mask_bytes, cross.sides)
@@ -150,9 +161,9 @@ pub inline fn Chunk.each_link_in(self, tree: Int, from: Int, to: Int, visit: fn(
   }
 }
 
-// A quick upper limit on the number of a tree's links.
-pub inline fn Chunk.most_links(self, tree: Int) -> Int {
-  max(most_crossed_links, (@bounds[tree + 1] - @bounds[tree]) / 3)
+pub inline fn Chunk.link_count_of(self, tree: Int) -> Size {
+  (first, limit) = (@bounds[tree], @bounds[tree + 1])
+  if @bytes[first] == 0 { (limit - first) / @link_bytes() } else { @bytes[first] }
 }
 
 // Starts loading a tree's record into the cache, or four parts of it if it's long.
@@ -187,7 +198,7 @@ inline fn Chunk.each_listed_in(self, record: [u8], from: Int, to: Int, visit: fn
 }
 
 inline fn Chunk.each_crossed_in(self, record: [u8], from: Int, to: Int, visit: fn(Link)) {
-  (position, parent, count) = (@position, @parent, Int(record[0]))
+  (parent, count) = (@parent, Int(record[0]))
   mask_bytes = count.ceil_div(8)
   header_bytes = 1 + 2 * parent.bytes + 2 * mask_bytes
   parents = [parent.read(record, 1), parent.read(record, 1 + parent.bytes)]

@@ -1,21 +1,23 @@
 // The table of who took which stretch of genome from whom. Trees are numbered from 0 in order of
 // birth, so a parent always has a lower number than its child.
 
-import ./chunk { Chunk, Link }
+import ./chunk { Chunk, Cross, Link }
 
 pub const trees_per_chunk = 1024
 
 // The table is in chunks, so that it grows without being moved, and threads can each build their
-// own. None is empty, and only the last may have fewer than `trees_per_chunk` trees.
+// own. All are full but the last, which never is.
 pub type Inheritance {
   pub readonly genome_length: Int,
-  chunks: List<Chunk> = [],
+  chunks: List<Chunk>,
   pub readonly link_count: Size = 0,
 }
 
 Inheritance is Equal
 
-pub fn Inheritance.new(genome_length: Int) -> Inheritance { Inheritance { genome_length } }
+pub fn Inheritance.new(genome_length: Int) -> Inheritance {
+  Inheritance { genome_length, chunks: [new_chunk(genome_length, 0)] }
+}
 
 // Starts the chunk that will have this index.
 pub fn new_chunk(genome_length: Int, index: Int) -> Chunk {
@@ -30,14 +32,29 @@ pub fn Inheritance.of_chunks(genome_length: Int, take chunks: List<Chunk>) -> In
 // Adds a tree that has this many links. They have to be in order, and none may be empty or overlap
 // another.
 pub inline fn Inheritance.add(edit self, count: Size, link_at: fn(Int) -> Link) {
-  if @chunks.last() is not some(last) or last.tree_count() == trees_per_chunk { @start_chunk() }
   @chunks[@chunks.size - 1].add(count, link_at)
-  @link_count += count
+  @finish_tree(count)
+}
+
+// These two are `add` for a gamete's links, in two steps so that the caller can check the parents
+// in between. The links may be anything.
+pub inline fn Inheritance.cross_of(self, count: Size, link_at: fn(Int) -> Link?) -> Cross? {
+  @chunks[@chunks.size - 1].cross_of(count, link_at)
+}
+
+pub inline fn Inheritance.add_crossed(edit self, cross: Cross, end_at: fn(Int) -> Int) {
+  @chunks[@chunks.size - 1].add_crossed(cross, end_at)
+  @finish_tree(cross.count)
+}
+
+inline fn Inheritance.finish_tree(edit self, link_count: Size) {
+  @link_count += link_count
+  if @chunks[@chunks.size - 1].tree_count() == trees_per_chunk { @start_chunk() }
 }
 
 fn Inheritance.start_chunk(edit self) {
   var next = new_chunk(@genome_length, @chunks.size)
-  if @chunks.last() is some(last) { next.reserve_like(last) }
+  next.reserve_like(@chunks[@chunks.size - 1])
   @chunks.push(next)
 }
 
@@ -46,8 +63,8 @@ pub inline fn Inheritance.each_link_in(self, tree: Size, from: Int, to: Int, vis
   @chunks[tree / trees_per_chunk].each_link_in(tree % trees_per_chunk, from, to, visit)
 }
 
-pub inline fn Inheritance.most_links(self, tree: Size) -> Int {
-  @chunks[tree / trees_per_chunk].most_links(tree % trees_per_chunk)
+pub inline fn Inheritance.link_count_of(self, tree: Size) -> Size {
+  @chunks[tree / trees_per_chunk].link_count_of(tree % trees_per_chunk)
 }
 
 pub inline fn Inheritance.prefetch(self, tree: Size) {

@@ -83,13 +83,38 @@ pub fn Pedigree.birth(edit self, label: Int, stretches: [Stretch]) -> Tree fails
       and @numbering == old @numbering
   }
 
-  claim if succeeds {
+  tested claim if succeeds {
     every stretch in stretches {
       (old self).is_current(stretch.parent)
         and not (old @statuses)[stretch.parent.number].is_trimmed
     }
   }
 
+  if not @add_gamete(stretches) { @add_any(stretches) }
+  @labels.push(label)
+  @statuses.push(Status {})
+  @id(@labels.size - 1)
+}
+
+// The quick way to check and store stretches that cover the genome in order, from one or two
+// parents. Returns false, and changes nothing, if they aren't like that or anything is wrong.
+simd fn Pedigree.add_gamete(edit self, stretches: [Stretch]) -> Bool {
+  numbering = @numbering
+  cross = @inheritance.cross_of(stretches.size, at => {
+    Stretch { parent, start, end } = stretches[at]
+    if parent.numbering == numbering { Link { start, end, parent: parent.number } } else { none }
+  }) else return false
+
+  if not (@can_breed(cross.first) and @can_breed(cross.second)) { return false }
+  @inheritance.add_crossed(cross, at => stretches[at].end)
+  true
+}
+
+inline fn Pedigree.can_breed(self, number: Int) -> Bool {
+  @statuses.get(number) is some(status) and not status.is_trimmed
+}
+
+fn Pedigree.add_any(edit self, stretches: [Stretch]) fails Problem {
   for stretch in stretches {
     _ = @untrimmed_number_of(stretch.parent)
     if not 0 <= stretch.start <= stretch.end <= @genome_length {
@@ -98,12 +123,12 @@ pub fn Pedigree.birth(edit self, label: Int, stretches: [Stretch]) -> Tree fails
   }
 
   if first_overlap(stretches) is none {
-    @add_tree(label, stretches)
+    @add_in_order(stretches)
   } else {
     // They may only be out of order.
     in_order = stretches.sorted_by(stretch => stretch.start)
     if first_overlap(in_order) is some(position) { fail :overlap(position) }
-    @add_tree(label, in_order)
+    @add_in_order(in_order)
   }
 }
 
@@ -119,16 +144,12 @@ fn first_overlap(stretches: [Stretch]) -> Int? {
   none
 }
 
-fn Pedigree.add_tree(edit self, label: Int, in_order: [Stretch]) -> Tree {
+fn Pedigree.add_in_order(edit self, in_order: [Stretch]) {
   if in_order.all(stretch => stretch.start < stretch.end) {
     @add_links(in_order)
   } else {
     @add_links(in_order.filter(stretch => stretch.start < stretch.end))
   }
-
-  @labels.push(label)
-  @statuses.push(Status {})
-  @id(@labels.size - 1)
 }
 
 fn Pedigree.add_links(edit self, stretches: [Stretch]) {
@@ -253,8 +274,10 @@ pub fn Pedigree.status(self, tree: Tree) -> Status fails Problem { @statuses[@nu
 
 // Returns what a tree inherited, in order of position.
 pub fn Pedigree.stretches(self, tree: Tree) -> List<Stretch> fails Problem {
+  number = @number_of(tree)
   var found = List<Stretch>()
-  @inheritance.each_link_in(@number_of(tree), 0, @genome_length, link => {
+  found.reserve_exact(@inheritance.link_count_of(number))
+  @inheritance.each_link_in(number, 0, @genome_length, link => {
     found.push(Stretch { parent: @id(link.parent), start: link.start, end: link.end })
   })
 

@@ -121,6 +121,32 @@ test "a dead tree can be bred from or kept until a collection trims it" {
   expect forest.birth(4, [from(oak, 0, 5)]) fails :trimmed(0)
 }
 
+test "a gamete is refused if any one of its stretches is wrong" {
+  var forest = Pedigree.new(10)
+  stale = forest.birth(0, [])
+  var trimmed = forest.birth(1, [])
+  for label in [2, 3] { _ = forest.birth(label, [from(trimmed, 0, 5)]) }
+  for tree in [stale, trimmed] { forest.death(tree) }
+  trimmed = after(forest.collect(), trimmed)
+  oak = forest.birth(4, [])
+  before = copy forest
+
+  at = each(0..3)
+  var gamete = [from(oak, 0, 3), from(oak, 3, 6), from(oak, 6, 10)]
+  gamete[at].parent = Tree { ..stale, number: oak.number }
+  expect forest.birth(5, gamete) fails :stale_id(3)
+  gamete[at].parent = trimmed
+  expect forest.birth(5, gamete) fails :trimmed(0)
+  gamete[at].parent = Tree { ..oak, number: 4 }
+  expect forest.birth(5, gamete) fails :unknown_tree(4)
+  expect forest.birth(5, [from(oak, 0, 6), from(oak, 6, 3), from(oak, 3, 10)]) fails :bad_stretch(
+    6,
+    3,
+  )
+  expect forest.birth(5, [from(oak, 0, 6), from(oak, 5, 10)]) fails :overlap(5)
+  expect forest == before
+}
+
 test "the longest genome has room for all its positions" {
   last = Int.max_value() - 1
   var forest = Pedigree.new(last + 1)

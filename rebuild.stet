@@ -33,7 +33,7 @@ pub fn table_of<S: Spot>(
   threads: Int,
 ) -> Inheritance {
   tree_count = survivors.last().map(last => last.before + last.places.count_ones()) else 0
-  chunk_count = tree_count.ceil_div(trees_per_chunk)
+  chunk_count = tree_count / trees_per_chunk + 1
   var chunks = List.filled_by(chunk_count, index => inheritance.new_chunk(genome_length, index))
 
   // Young trees have more links than old ones, so the threads take the chunks in turn.
@@ -70,7 +70,7 @@ simd fn Builder.build(
 ) -> Chunk {
   var built = inheritance.new_chunk(genome_length, index)
   (first, limit) = (index * trees_per_chunk, (index + 1) * trees_per_chunk)
-  for block in survivors.partition_point(each => each.before <= first) - 1..survivors.size {
+  for block in max(0, survivors.partition_point(each => each.before <= first) - 1)..survivors.size {
     here = survivors[block]
     if here.before >= limit { break }
     if here.places == 0 { continue }

@@ -93,7 +93,7 @@ simd fn Walk.read_links(edit self, table: Inheritance, block: Size) -> Int? {
     tree = lines.tree_at(block, masks.first_set_bit(left))
     if tree <= youngest_parent { break }
     left = masks.clear_first_set_bit(left)
-    @links.make_room(count + table.most_links(tree))
+    @links.make_room(count + table.link_count_of(tree))
     edit links = @links.room[..]
     table.each_link_in(tree, @start, @end, link => {
       (start, end) = (S.at(tree, link.start), S.at(tree, link.end))
