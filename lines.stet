@@ -31,6 +31,7 @@ pub inline fn each_tree(block: Size, places: u64, visit: fn(Int)) {
 // Spots are in order of tree, youngest first, and then of position. A *hop* takes a spot to the
 // same position in another tree. It's the bits in which the two differ, so it leads back as well.
 pub trait Spot: Number {
+  last_tree() -> Int
   at(tree: Int, position: Int) -> Self
   tree(self) -> Int
   position(self) -> Int
@@ -43,6 +44,7 @@ pub const last_narrow_position = (1 << 36) - 1
 pub const last_narrow_tree = (1 << 28) - 1
 
 pub u64 is Spot {
+  inline fn last_tree() -> Int { last_narrow_tree }
   inline fn at(tree: Int, position: Int) -> u64 { (u64.wrap(~tree) <<% 36) | u64.wrap(position) }
   inline fn tree(self) -> Int { Int(~self >> 36) }
   inline fn position(self) -> Int { Int(self & last_narrow_position) }
@@ -51,6 +53,8 @@ pub u64 is Spot {
 }
 
 pub i128 is Spot {
+  inline fn last_tree() -> Int { Int.max_value() }
+
   inline fn at(tree: Int, position: Int) -> i128 {
     (i128(Int.max_value() - tree) << 64) | i128(position)
   }
@@ -90,6 +94,30 @@ pub inline fn Buffer.items(self) -> [T] { @room[..@size] }
 
 pub inline fn Buffer.make_room(edit self, size: Int) {
   if @room.size < size { @grow(size) }
+}
+
+pub inline fn Buffer.push(edit self, item: T) {
+  @make_room(@size + 1)
+  @room[@size] = item
+  @size += 1
+}
+
+// Moves the items that pass a test to another buffer, in place of what it had.
+pub inline fn Buffer.partition(edit self, edit other: Buffer<T>, test: fn(T) -> Bool) {
+  other.make_room(@size)
+  edit items = @room[..@size]
+  edit room = other.room[..@size]
+  var kept = 0, moved = 0
+  for at in 0..items.size {
+    item = items[at]
+    is_moved = Int(test(item))
+    items[kept] = item
+    room[moved] = item
+    kept += 1 - is_moved
+    moved += is_moved
+  }
+
+  (@size, other.size) = (kept, moved)
 }
 
 fn Buffer.grow(edit self, size: Int) {

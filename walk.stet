@@ -6,11 +6,15 @@
 
 import hint
 import masks
+import ./bundles { Bundles }
 import ./inheritance { Inheritance }
 import ./lines { Buffer, Line, Packed, Spot, each_tree, place_of }
 import ./overlaps
 import ./piles { Piles }
 import ./sorter { Sorter }
+
+// Bundles are only worth making where no more than one line in this many ends.
+const lines_per_end = 20
 
 // What a walk found.
 pub data Window<S: Spot> {
@@ -30,6 +34,7 @@ pub fn trace_lines<S: Spot>(table: Inheritance, sampled: [u64], start: Int, end:
     end,
     found: Window { links: Piles.new(blocks), parents: List.filled(blocks, 0) },
     waiting: Piles.new(blocks),
+    bundles: Bundles.new(blocks * lines.block_size),
     sorter: Sorter.new(table.genome_length),
   }
 
@@ -39,6 +44,7 @@ pub fn trace_lines<S: Spot>(table: Inheritance, sampled: [u64], start: Int, end:
     while walk.waiting.places(block) != 0 { walk.pass_batch(table, block, sampled[block] != 0) }
   }
 
+  walk.bundles.untie(walk.tied, links => walk.found.links.add(links))
   walk.found
 }
 
@@ -48,6 +54,9 @@ type Walk<S: Spot> {
   found: Window<S>,
   // The lines that have reached each block.
   waiting: Piles<S>,
+  bundles: Bundles<S>,
+  // The links from bundles that have been found.
+  tied: List<Packed<S>> = [],
   // The rest is scratch space for a batch.
   sorter: Sorter<S>,
   batch: Buffer<Packed<S>> = lines.packed_buffer(),
@@ -75,10 +84,14 @@ simd fn Walk.pass_batch(edit self, table: Inheritance, block: Size, has_sampled:
   @batch.size = 0
   @waiting.copy_to(block, edit @batch)
   @waiting.clear(block)
-  if stays is some(tree) { @put_back(S.at(tree, 0)) }
+  if stays is some(tree) {
+    @batch.partition(edit @parts, line => line.start >= S.at(tree, 0))
+    @waiting.add(@parts.items())
+  }
 
   @sorter.sort(@batch.items())
   overlaps.merge(@sorter.sorted(), edit @onward, edit @ended)
+  if @ended.size * lines_per_end <= @batch.size { @bundles.tie(edit @onward) }
   @record_links(block, has_sampled)
   overlaps.pass_up(@onward.items(), @links.items(), edit @parts)
   @waiting.add(@parts.items())
@@ -107,40 +120,21 @@ simd fn Walk.read_links(edit self, table: Inheritance, block: Size) -> Int? {
   if left == 0 { none } else { lines.tree_at(block, masks.first_set_bit(left)) }
 }
 
-// Moves the lines from the limit on out of the batch, and back to their pile.
-fn Walk.put_back(edit self, limit: S) {
-  @parts.make_room(@batch.size)
-  var taken = 0, left = 0
-  for at in 0..@batch.size {
-    line = @batch.room[at]
-    @batch.room[taken] = line
-    @parts.room[left] = line
-    taken += Int(line.start < limit)
-    left += Int(line.start >= limit)
-  }
-
-  @batch.size = taken
-  @waiting.add(@parts.room[..left])
-}
-
 simd fn Walk.record_links(edit self, block: Size, has_sampled: Bool) {
   hint.no_inline()
-  var parents: u64 = 0
-  for link in @ended.items() { parents |= u64(1) << place_of(link.far.tree()) }
-  @found.parents[block] |= parents
-
-  // A sampled tree's own lines have ended too, but it isn't its own parent.
-  if has_sampled {
-    edit ended = @ended.room[..@ended.size]
-    var count = 0
-    for at in 0..ended.size {
-      link = ended[at]
-      ended[count] = link
-      count += Int(link.line().hop != 0)
-    }
-
-    @ended.size = count
+  var parents: u64 = 0, has_bundle = false
+  for link in @ended.items() {
+    parents |= u64(1) << place_of(link.far.tree())
+    has_bundle |= @bundles.has(link.start)
   }
 
+  @found.parents[block] |= parents
+  if has_bundle {
+    @ended.partition(edit @parts, link => @bundles.has(link.start))
+    @tied.extend(@parts.items())
+  }
+
+  // A sampled tree's own lines have ended too, but it isn't its own parent.
+  if has_sampled { @ended.partition(edit @parts, link => link.line().hop == 0) }
   @found.links.add(@ended.items())
 }

@@ -1,0 +1,45 @@
+const tree_count = 64
+
+// A line from a tree that has reached an ancestor.
+fn line(ancestor: Int, start: Int, end: Int, tree: Int) -> Line<u64> {
+  Packed { start: u64.at(ancestor, start), far: u64.at(tree, end) }.line()
+}
+
+fn link(tree: Int, start: Int, end: Int, parent: Int) -> Packed<u64> {
+  Packed { start: u64.at(tree, start), far: u64.at(parent, end) }
+}
+
+fn tied(edit bundles: Bundles<u64>, onward: [Line<u64>]) -> List<Line<u64>> {
+  var buffer = lines.line_buffer<u64>()
+  for each in onward { buffer.push(each) }
+  bundles.tie(edit buffer)
+  buffer.items().list()
+}
+
+test "only lines that touch are tied, and a reunited one needs no bundle" {
+  var bundles = Bundles<u64>.new(tree_count)
+  onward = [
+    line(9, 0, 2, 11),
+    line(9, 2, 4, 12),
+    line(9, 5, 6, 13),
+    line(9, 6, 7, 13),
+    line(8, 7, 9, 14),
+  ]
+  expect tied(edit bundles, onward)
+    == [line(9, 0, 4, tree_count), line(9, 5, 7, 13), line(8, 7, 9, 14)]
+}
+
+test "part of a bundle of bundles is traced back to its trees" {
+  var bundles = Bundles<u64>.new(tree_count), found = List<Packed<u64>>()
+  _ = tied(edit bundles, [line(9, 0, 2, 11), line(9, 2, 4, 12), line(9, 4, 6, 13)])
+  _ = tied(edit bundles, [line(8, 1, 5, tree_count), line(8, 5, 9, 14)])
+  bundles.untie([link(tree_count + 1, 2, 7, 0)], links => found.extend(links))
+  expect found.sorted_by(each => each.start)
+    == [link(14, 5, 7, 0), link(13, 4, 5, 0), link(12, 2, 4, 0)]
+}
+
+test "lines go on as they are once the numbers for bundles run out" {
+  var bundles = Bundles<u64>.new(lines.last_narrow_tree - each(0, 1, 2))
+  onward = [line(9, 0, 2, 11), line(9, 2, 4, 12)]
+  expect tied(edit bundles, onward) == onward
+}
