@@ -54,25 +54,8 @@ fn Bundles.tie_run(edit self, run: [Line<S>]) -> Line<S> {
 
 pub inline fn Bundles.has(self, spot: S) -> Bool { spot < S.at(@first - 1, 0) }
 
-// Visits the links from real trees that these links from bundles stand for, a list at a time.
-pub fn Bundles.untie(self, tied: [Packed<S>], visit: fn([Packed<S>])) {
-  var links = lines.packed_buffer<S>(), members = lines.packed_buffer<S>()
-  for part in tied.chunks(links_at_once) {
-    links.size = 0
-    for link in part { links.push(link) }
-    while links.size > 0 {
-      @open(links.items(), edit members)
-      members.partition(edit links, link => @has(link.start))
-      visit(members.items())
-    }
-  }
-}
-
-// Enough that their misses of the cache overlap.
-const links_at_once = 256
-
 // Replaces each link from a bundle with links from its members.
-simd fn Bundles.open(self, links: [Packed<S>], edit opened: Buffer<Packed<S>>) {
+pub simd fn Bundles.open(self, links: [Packed<S>], edit opened: Buffer<Packed<S>>) {
   hint.no_inline()
   for link in links { @bounds.prefetch(link.start.tree() - @first) }
   for link in links { @members.prefetch(@bounds[link.start.tree() - @first]) }

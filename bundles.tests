@@ -30,12 +30,13 @@ test "only lines that touch are tied, and a reunited one needs no bundle" {
 }
 
 test "part of a bundle of bundles is traced back to its trees" {
-  var bundles = Bundles<u64>.new(tree_count), found = List<Packed<u64>>()
+  var bundles = Bundles<u64>.new(tree_count), opened = lines.packed_buffer<u64>()
   _ = tied(edit bundles, [line(9, 0, 2, 11), line(9, 2, 4, 12), line(9, 4, 6, 13)])
   _ = tied(edit bundles, [line(8, 1, 5, tree_count), line(8, 5, 9, 14)])
-  bundles.untie([link(tree_count + 1, 2, 7, 0)], links => found.extend(links))
-  expect found.sorted_by(each => each.start)
-    == [link(14, 5, 7, 0), link(13, 4, 5, 0), link(12, 2, 4, 0)]
+  bundles.open([link(tree_count + 1, 2, 7, 0)], edit opened)
+  expect opened.items() == [link(tree_count, 2, 5, 0), link(14, 5, 7, 0)]
+  bundles.open([link(tree_count, 2, 5, 0)], edit opened)
+  expect opened.items() == [link(12, 2, 4, 0), link(13, 4, 5, 0)]
 }
 
 test "lines go on as they are once the numbers for bundles run out" {

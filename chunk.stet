@@ -8,6 +8,31 @@ import masks
 // The positions from start up to, but not including, end came from this parent.
 pub data Link { start: Int, end: Int, parent: Int }
 
+// The positions from start up to end, which is a part of the genome and isn't empty. A tree's links
+// tend to be spread over the genome, so its `shares` of the way along say where to look first.
+pub type Range {
+  pub readonly start: Int,
+  pub readonly end: Int,
+  start_share: Share,
+  end_share: Share,
+}
+
+// In 65,536ths.
+type Share = Int where 0 <= it <= 1 << 16
+
+pub fn Range.new(start: Int, end: Int, genome_length: Int) -> Range {
+  dropped = max(0, u64(genome_length).bit_width() - 32)
+  length = genome_length >> dropped
+  Range {
+    start,
+    end,
+    start_share: (start >> dropped << 16) / length,
+    end_share: (end >> dropped << 16) / length,
+  }
+}
+
+inline fn share_of(size: Int, share: Share) -> Int { (size * share) >> 16 }
+
 // A number is stored in as few bytes as the largest of its kind needs.
 data Width { bytes: Int where 1 <= it <= 8, mask: u64 }
 
@@ -27,6 +52,10 @@ const padding = 24
 const growth = 512
 
 const most_crossed_links = 64
+const cache_line = 64
+
+// How many links away from its guess a search looks first.
+const near = 8
 
 // Each tree has a record of its links, which are in order, and none is empty or overlaps another.
 //
@@ -58,7 +87,23 @@ pub fn Chunk.new(genome_length: Int, last_tree: Int) -> Chunk {
 
 pub inline fn Chunk.tree_count(self) -> Size { @bounds.size - 1 }
 
+// Roughly how many of the chunk's bytes are about a range.
+pub fn Chunk.bytes_in(self, range: Range) -> Int {
+  share_of(@bytes.size, range.end_share) - share_of(@bytes.size, range.start_share)
+}
+
 inline fn Chunk.link_bytes(self) -> Int { 2 * @position.bytes + @parent.bytes }
+
+// Empties the chunk, and keeps its memory.
+pub fn Chunk.restart(edit self, last_tree: Int) {
+  @bytes.clear()
+  @bounds.truncate(1)
+  self = Chunk {
+    ..Chunk.new(@genome_length, last_tree),
+    bytes: @bytes.take(),
+    bounds: @bounds.take(),
+  }
+}
 
 // Makes room for about as much as another chunk holds.
 pub fn Chunk.reserve_like(edit self, other: Chunk) {
@@ -150,14 +195,13 @@ pub inline fn Chunk.add_crossed(edit self, cross: Cross, end_at: fn(Int) -> Int)
   }
 }
 
-// Visits a tree's links that have any of the positions from `from` up to `to`, in order. That range
-// mustn't be empty, or go outside the genome.
-pub inline fn Chunk.each_link_in(self, tree: Int, from: Int, to: Int, visit: fn(Link)) {
+// Visits a tree's links that overlap a range, in order.
+pub inline fn Chunk.each_link_in(self, tree: Int, range: Range, visit: fn(Link)) {
   record = @bytes[@bounds[tree]..@bounds[tree + 1] + padding]
   if record[0] == 0 {
-    @each_listed_in(record, from, to, visit)
+    @each_listed_in(record, range, visit)
   } else {
-    @each_crossed_in(record, from, to, visit)
+    @each_crossed_in(record, range, visit)
   }
 }
 
@@ -166,16 +210,39 @@ pub inline fn Chunk.link_count_of(self, tree: Int) -> Size {
   if @bytes[first] == 0 { (limit - first) / @link_bytes() } else { @bytes[first] }
 }
 
-// Starts loading a tree's record into the cache, or four parts of it if it's long.
-pub inline fn Chunk.prefetch(self, tree: Int) {
+// Starts loading the parts of a tree's record that a range is likely to need into the cache.
+pub inline fn Chunk.prefetch(self, tree: Int, range: Range) {
   (first, limit) = (@bounds[tree], @bounds[tree + 1])
-  third = (limit - first) / 3
-  for at in [first, first + third, limit - third, limit] { @bytes.prefetch(at) }
+  guess = first + share_of(limit - first, range.start_share)
+  bytes = @bytes[..]
+  bytes.prefetch(first)
+  for step in -2..4 {
+    bytes.prefetch(max(first, min(limit, guess + step * cache_line)))
+  }
+
+  bytes.prefetch(min(limit, first + share_of(limit - first, range.end_share) + cache_line))
+
+  // The walk goes from young trees to old ones, and will want their bounds first.
+  @bounds.prefetch(tree - 64)
 }
 
-inline fn Chunk.each_listed_in(self, record: [u8], from: Int, to: Int, visit: fn(Link)) {
+inline fn Chunk.each_listed_in(self, record: [u8], range: Range, visit: fn(Link)) {
   (position, parent, link_bytes) = (@position, @parent, @link_bytes())
+  (from, to) = (range.start, range.end)
   var at = 1, count = (record.size - padding) / link_bytes
+
+  // A binary search of a long record would miss the cache, so it's narrowed by a guess.
+  if count > 2 * near {
+    guess = share_of(count, range.start_share)
+    low = max(0, guess - near)
+    high = min(count - 1, guess + near)
+    if position.read(record, at + high * link_bytes + position.bytes) > from { count = high }
+    if position.read(record, at + low * link_bytes + position.bytes) <= from {
+      at += low * link_bytes
+      count -= low
+    }
+  }
+
   while count > 0 {
     half = count / 2
     is_before = position.read(record, at + half * link_bytes + position.bytes) <= from
@@ -197,7 +264,8 @@ inline fn Chunk.each_listed_in(self, record: [u8], from: Int, to: Int, visit: fn
   }
 }
 
-inline fn Chunk.each_crossed_in(self, record: [u8], from: Int, to: Int, visit: fn(Link)) {
+inline fn Chunk.each_crossed_in(self, record: [u8], range: Range, visit: fn(Link)) {
+  (from, to) = (range.start, range.end)
   (parent, count) = (@parent, Int(record[0]))
   mask_bytes = count.ceil_div(8)
   header_bytes = 1 + 2 * parent.bytes + 2 * mask_bytes
@@ -207,7 +275,7 @@ inline fn Chunk.each_crossed_in(self, record: [u8], from: Int, to: Int, visit: f
   ends = record[header_bytes..]
 
   // Crossovers are spread fairly evenly, so the first link is seldom far from this guess.
-  var index = count * (from >> 6) / ((@genome_length >> 6) + 1)
+  var index = min(share_of(count, range.start_share), count - 1)
   while index > 0 and @end_of(index - 1, stored, ends) > from { index -= 1 }
   while @end_of(index, stored, ends) <= from { index += 1 }
 

@@ -1,6 +1,6 @@
 fn links_in(chunk: Chunk, tree: Int, from: Int, to: Int) -> List<Link> {
   var found = List<Link>()
-  chunk.each_link_in(tree, from, to, link => found.push(link))
+  chunk.each_link_in(tree, Range.new(from, to, chunk.genome_length), link => found.push(link))
   found
 }
 
@@ -29,7 +29,7 @@ test "a range has just the links that overlap it" (trees: List<Drawn>, from: u8,
   var chunk = Chunk.new(20_000, 1000)
   records = trees.map(drawn => links_of(drawn))
   for links in records { chunk.add(links.size, at => links[at]) }
-  to = Int(from) + 1 + length
+  to = min(20_000, Int(from) + 1 + length)
   for tree, links in records {
     expect links_in(chunk, tree, from, to)
       == links.filter(link => link.end > from and link.start < to)

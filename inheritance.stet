@@ -1,7 +1,7 @@
 // The table of who took which stretch of genome from whom. Trees are numbered from 0 in order of
 // birth, so a parent always has a lower number than its child.
 
-import ./chunk { Chunk, Cross, Link }
+import ./chunk { Chunk, Cross, Link, Range }
 
 pub const trees_per_chunk = 1024
 
@@ -58,29 +58,41 @@ fn Inheritance.start_chunk(edit self) {
   @chunks.push(next)
 }
 
-// Visits a tree's links that have any of the positions from `from` up to `to`, in order.
-pub inline fn Inheritance.each_link_in(self, tree: Size, from: Int, to: Int, visit: fn(Link)) {
-  @chunks[tree / trees_per_chunk].each_link_in(tree % trees_per_chunk, from, to, visit)
+// Visits a tree's links that overlap a range, in order.
+pub inline fn Inheritance.each_link_in(self, tree: Size, range: Range, visit: fn(Link)) {
+  @chunks[tree / trees_per_chunk].each_link_in(tree % trees_per_chunk, range, visit)
 }
 
 pub inline fn Inheritance.link_count_of(self, tree: Size) -> Size {
   @chunks[tree / trees_per_chunk].link_count_of(tree % trees_per_chunk)
 }
 
-pub inline fn Inheritance.prefetch(self, tree: Size) {
-  @chunks[tree / trees_per_chunk].prefetch(tree % trees_per_chunk)
+pub inline fn Inheritance.prefetch(self, tree: Size, range: Range) {
+  @chunks[tree / trees_per_chunk].prefetch(tree % trees_per_chunk, range)
+}
+
+// Roughly how many of the table's bytes are about a range.
+pub fn Inheritance.bytes_in(self, range: Range) -> Int { @chunks.sum(each => each.bytes_in(range)) }
+
+pub fn Inheritance.range(self, start: Int, end: Int) -> Range {
+  Range.new(start, end, @genome_length)
 }
 
 pub fn Inheritance.parent_at(self, tree: Size, position: Int) -> Int? {
+  @parent_in(tree, @range(position, position + 1))
+}
+
+fn Inheritance.parent_in(self, tree: Size, range: Range) -> Int? {
   var parent: Int? = none
-  @each_link_in(tree, position, position + 1, link => { parent = link.parent })
+  @each_link_in(tree, range, link => { parent = link.parent })
   parent
 }
 
 pub fn Inheritance.common_ancestor(self, a: Int, b: Int, position: Int) -> Int? {
+  range = @range(position, position + 1)
   var older = min(a, b), younger = max(a, b)
   while older != younger {
-    parent = try @parent_at(younger, position)
+    parent = try @parent_in(younger, range)
     (older, younger) = (min(older, parent), max(older, parent))
   }
 

@@ -206,9 +206,10 @@ pub fn Pedigree.collect(edit self, threads: ThreadCount = 1) -> Renumbering {
   tested claim @outdates_ids(old self, result)
 
   found = @survey(threads)
-  (compact, renumbering) = @renumbered(found)
 
   // The old table is freed first, so that the new one can have its memory.
+  @inheritance = Inheritance.new(@genome_length)
+  (compact, renumbering) = @renumbered(found)
   self = compact
   @inheritance = found.table()
   renumbering
@@ -277,7 +278,7 @@ pub fn Pedigree.stretches(self, tree: Tree) -> List<Stretch> fails Problem {
   number = @number_of(tree)
   var found = List<Stretch>()
   found.reserve_exact(@inheritance.link_count_of(number))
-  @inheritance.each_link_in(number, 0, @genome_length, link => {
+  @inheritance.each_link_in(number, @inheritance.range(0, @genome_length), link => {
     found.push(Stretch { parent: @id(link.parent), start: link.start, end: link.end })
   })
 

@@ -6,7 +6,7 @@
 import hint
 import ./lines { Buffer, Packed, Spot, block_of, place_of }
 
-const page_size = 16
+const page_size = 32
 
 // Slot n is the line at n % page_size in page n / page_size. A pile's `top` is the slot after its
 // last line, or 0 if it's empty, so the first page is never used.
@@ -27,6 +27,8 @@ inline fn blank_page<S: Spot>() -> [Packed<S>; page_size] {
 pub fn Piles.new(block_count: Size) -> Piles<S> {
   Piles { piles: List.filled(block_count, Pile {}), pages: [blank_page()] }
 }
+
+pub fn Piles.reserve(edit self, line_count: Size) { @pages.reserve_exact(line_count / page_size) }
 
 // Returns the places of the trees that a block's lines are in.
 pub inline fn Piles.places(self, block: Int) -> u64 { @piles[block].places }

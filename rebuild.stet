@@ -39,9 +39,13 @@ pub fn table_of<S: Spot>(
   // Young trees have more links than old ones, so the threads take the chunks in turn.
   workers = min(threads, chunk_count)
   var built = parallel.filled_by(workers, worker => {
-    var builder = Builder<S> { sorter: Sorter.new(genome_length) }
+    var builder = Builder<S> {
+      chunk: inheritance.new_chunk(genome_length, 0),
+      sorter: Sorter.new(genome_length),
+    }
+
     List.filled_by((chunk_count - worker).ceil_div(workers), turn => {
-      builder.build(windows, survivors, genome_length, worker + turn * workers)
+      builder.build(windows, survivors, worker + turn * workers)
     })
   })
 
@@ -54,6 +58,7 @@ pub fn table_of<S: Spot>(
 
 // Scratch space for a block.
 type Builder<S: Spot> {
+  chunk: Chunk,
   sorter: Sorter<S>,
   gathered: Buffer<Packed<S>> = lines.packed_buffer(),
   // The links of the tree at a place end at ends[place + 1].
@@ -65,11 +70,10 @@ simd fn Builder.build(
   edit self,
   windows: [Window<S>],
   survivors: [Survivors],
-  genome_length: Int,
   index: Int,
 ) -> Chunk {
-  var built = inheritance.new_chunk(genome_length, index)
   (first, limit) = (index * trees_per_chunk, (index + 1) * trees_per_chunk)
+  @chunk.restart(limit - 1)
   for block in max(0, survivors.partition_point(each => each.before <= first) - 1)..survivors.size {
     here = survivors[block]
     if here.before >= limit { break }
@@ -90,14 +94,14 @@ simd fn Builder.build(
       left ^= u64(1) << place
       if first <= number < limit {
         links = @links[@ends[place]..@ends[place + 1]]
-        built.add(links.size, at => links[at])
+        @chunk.add(links.size, at => links[at])
       }
 
       number += 1
     }
   }
 
-  built
+  copy @chunk
 }
 
 // Turns the sorted lines into links, and joins neighbors that have the same parent.

@@ -7,6 +7,7 @@
 import hint
 import masks
 import ./bundles { Bundles }
+import ./chunk { Range }
 import ./inheritance { Inheritance }
 import ./lines { Buffer, Line, Packed, Spot, each_tree, place_of }
 import ./overlaps
@@ -15,6 +16,9 @@ import ./sorter { Sorter }
 
 // Bundles are only worth making where no more than one line in this many ends.
 const lines_per_end = 20
+
+// Enough that their misses of the cache overlap.
+const links_to_untie = 256
 
 // What a walk found.
 pub data Window<S: Spot> {
@@ -30,33 +34,33 @@ pub data Window<S: Spot> {
 pub fn trace_lines<S: Spot>(table: Inheritance, sampled: [u64], start: Int, end: Int) -> Window<S> {
   blocks = sampled.size
   var walk = Walk<S> {
-    start,
-    end,
+    range: table.range(start, end),
     found: Window { links: Piles.new(blocks), parents: List.filled(blocks, 0) },
     waiting: Piles.new(blocks),
     bundles: Bundles.new(blocks * lines.block_size),
     sorter: Sorter.new(table.genome_length),
   }
 
+  // Growing would copy the links, whereas room that isn't used costs nothing.
+  walk.found.links.reserve(table.bytes_in(walk.range) / 10)
   for block in reverse 0..blocks {
     if block > 0 { walk.prefetch(table, block - 1, sampled[block - 1]) }
     if sampled[block] != 0 { walk.add_own_lines(block, sampled[block]) }
     while walk.waiting.places(block) != 0 { walk.pass_batch(table, block, sampled[block] != 0) }
+    if walk.tied.size >= links_to_untie or block == 0 { walk.untie() }
   }
 
-  walk.bundles.untie(walk.tied, links => walk.found.links.add(links))
   walk.found
 }
 
 type Walk<S: Spot> {
-  start: Int,
-  end: Int,
+  range: Range,
   found: Window<S>,
   // The lines that have reached each block.
   waiting: Piles<S>,
   bundles: Bundles<S>,
   // The links from bundles that have been found.
-  tied: List<Packed<S>> = [],
+  tied: Buffer<Packed<S>> = lines.packed_buffer(),
   // The rest is scratch space for a batch.
   sorter: Sorter<S>,
   batch: Buffer<Packed<S>> = lines.packed_buffer(),
@@ -68,14 +72,14 @@ type Walk<S: Spot> {
 
 simd fn Walk.prefetch(self, table: Inheritance, block: Size, sampled: u64) {
   @waiting.prefetch(block)
-  each_tree(block, @waiting.places(block) | sampled, tree => table.prefetch(tree))
+  each_tree(block, @waiting.places(block) | sampled, tree => table.prefetch(tree, @range))
 }
 
 // Every line ends at a sampled tree, and the tree's own goes on for the whole window. That's just
 // what happens where two lines meet, so it's sent two lines from itself.
 fn Walk.add_own_lines(edit self, block: Size, sampled: u64) {
   each_tree(block, sampled, tree => {
-    @waiting.add([Packed { start: S.at(tree, @start), far: S.at(tree, @end) }; 2])
+    @waiting.add([Packed { start: S.at(tree, @range.start), far: S.at(tree, @range.end) }; 2])
   })
 }
 
@@ -108,7 +112,7 @@ simd fn Walk.read_links(edit self, table: Inheritance, block: Size) -> Int? {
     left = masks.clear_first_set_bit(left)
     @links.make_room(count + table.link_count_of(tree))
     edit links = @links.room[..]
-    table.each_link_in(tree, @start, @end, link => {
+    table.each_link_in(tree, @range, link => {
       (start, end) = (S.at(tree, link.start), S.at(tree, link.end))
       links[count] = Line { start, end, hop: start.hop_to_tree_of(S.at(link.parent, 0)) }
       count += 1
@@ -131,10 +135,19 @@ simd fn Walk.record_links(edit self, block: Size, has_sampled: Bool) {
   @found.parents[block] |= parents
   if has_bundle {
     @ended.partition(edit @parts, link => @bundles.has(link.start))
-    @tied.extend(@parts.items())
+    for link in @parts.items() { @tied.push(link) }
   }
 
   // A sampled tree's own lines have ended too, but it isn't its own parent.
   if has_sampled { @ended.partition(edit @parts, link => link.line().hop == 0) }
   @found.links.add(@ended.items())
+}
+
+// Traces the links from bundles back to real trees. A bundle may hold parts of older ones.
+fn Walk.untie(edit self) {
+  while @tied.size > 0 {
+    @bundles.open(@tied.items(), edit @parts)
+    @parts.partition(edit @tied, link => @bundles.has(link.start))
+    @found.links.add(@parts.items())
+  }
 }
