@@ -10,6 +10,10 @@ import ./survey { Survey }
 // Stands for the new number of a tree that a collection removed.
 const removed = -1
 
+// With fewer stretches than this, threads cost a collection more than they save.
+const stretches_for_threads = 20_000
+const usual_threads = 4
+
 pub type GenomeLength = Int where it >= 1
 pub type ThreadCount = Int where it >= 1
 
@@ -201,7 +205,7 @@ pub fn Pedigree.release(edit self, tree: Tree) fails Problem {
 }
 
 // Replaces the pedigree with what `collected` returns.
-pub fn Pedigree.collect(edit self, threads: ThreadCount = 1) -> Renumbering {
+pub fn Pedigree.collect(edit self, threads: ThreadCount? = none) -> Renumbering {
   tested claim @carries_over(old self, result)
   tested claim @outdates_ids(old self, result)
 
@@ -217,9 +221,9 @@ pub fn Pedigree.collect(edit self, threads: ThreadCount = 1) -> Renumbering {
 
 // Returns a pedigree of just the living and kept trees, and the ancestors where their lines meet.
 // They stay in order of birth, and are numbered from 0 without gaps. The result is the same for any
-// number of threads. Each one makes its own pass over the trees, so ask for no more than you have
-// idle cores.
-pub fn Pedigree.collected(self, threads: ThreadCount = 1) -> (Pedigree, Renumbering) {
+// number of threads. Unless you give one, a large pedigree gets up to four, if cores are idle. Each
+// makes its own pass over the trees, so ask for no more than you have idle cores.
+pub fn Pedigree.collected(self, threads: ThreadCount? = none) -> (Pedigree, Renumbering) {
   tested claim result.0.carries_over(self, result.1)
   tested claim result.0.outdates_ids(self, result.1)
 
@@ -229,8 +233,9 @@ pub fn Pedigree.collected(self, threads: ThreadCount = 1) -> (Pedigree, Renumber
   (compact, renumbering)
 }
 
-fn Pedigree.survey(self, threads: ThreadCount) -> Survey {
-  Survey.new(@inheritance, @tree_count(), threads, tree => @statuses[tree].is_sampled())
+fn Pedigree.survey(self, threads: ThreadCount?) -> Survey {
+  chosen = threads else if @stretch_count() < stretches_for_threads { 1 } else { usual_threads }
+  Survey.new(@inheritance, @tree_count(), chosen, tree => @statuses[tree].is_sampled())
 }
 
 // Returns the trees that survive a collection, as yet without their stretches.

@@ -32,7 +32,7 @@ fn collect_and_compare(shape: Str, before: Pedigree, living: [Tree]) -> Pedigree
   }
 
   confirm(after.collected().0 == after, "{shape}: a second collection changed it")
-  confirm(before.collected(threads: 4).0 == after, "{shape}: threads changed the result")
+  confirm(before.collected(threads: 1).0 == after, "{shape}: threads changed the result")
   after
 }
 
