@@ -19,11 +19,11 @@ pub inline fn place_of(tree: Int) -> Place { ~tree & (block_size - 1) }
 
 pub inline fn tree_at(block: Size, place: Int) -> Int { (block + 1) * block_size - 1 - place }
 
-// Visits the trees at these places in a block, youngest first.
-pub inline fn each_tree(block: Size, places: u64, visit: fn(Int)) {
+// Visits a set of places, youngest tree first.
+pub inline fn each_place(places: u64, visit: fn(Int)) {
   var left = places
   while left != 0 {
-    visit(tree_at(block, masks.first_set_bit(left)))
+    visit(masks.first_set_bit(left))
     left = masks.clear_first_set_bit(left)
   }
 }

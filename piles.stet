@@ -8,6 +8,9 @@ import ./lines { Buffer, Packed, Spot, block_of, place_of }
 
 const page_size = 32
 
+// Loops of a fixed length are quickest, so a page is read either this far or to its end.
+const few_lines = 8
+
 // Slot n is the line at n % page_size in page n / page_size. A pile's `top` is the slot after its
 // last line, or 0 if it's empty, so the first page is never used.
 data Pile { top: Size = 0, places: u64 = 0 }
@@ -78,7 +81,11 @@ pub simd fn Piles.copy_to(self, block: Int, edit buffer: Buffer<Packed<S>>) {
     buffer.make_room(buffer.size + page_size)
     edit room = buffer.room[buffer.size..buffer.size + page_size]
     lines = @pages[page]
-    for at in 0..page_size { room[at] = lines[at] }
+    for at in 0..few_lines { room[at] = lines[at] }
+    if count > few_lines {
+      for at in few_lines..page_size { room[at] = lines[at] }
+    }
+
     buffer.size += count
   })
 }
@@ -89,7 +96,10 @@ pub fn Piles.clear(edit self, block: Int) {
 
 // Starts loading a block's lines into the cache.
 pub fn Piles.prefetch(self, block: Int) {
-  each_page(@below, @piles[block], (page, _) => {
-    for at in 0..page_size by 4 { @pages[page].prefetch(at) }
+  each_page(@below, @piles[block], (page, count) => {
+    for at in 0..few_lines by 4 { @pages[page].prefetch(at) }
+    if count > few_lines {
+      for at in few_lines..page_size by 4 { @pages[page].prefetch(at) }
+    }
   })
 }

@@ -2,7 +2,7 @@
 //
 // Plain u32s sort several times faster than lines do. So each line gets a key that holds its place,
 // as much of its position as there's room for, and its index. The few that this leaves out of order
-// are then moved back. If they aren't few, an ordinary sort takes over.
+// are then moved back. If they aren't few, a radix sort takes over.
 
 import hint
 import sorted/numbers
@@ -10,6 +10,9 @@ import ./lines { Buffer, Packed, Spot, place_of }
 
 // The bits of a key that are left after the place.
 const free_bits = 26
+
+// Up to this many are sorted by insertion.
+const few_lines = 3
 
 // With more lines than this, a key has too little room for the position.
 const most_keys = 1 << 14
@@ -32,9 +35,18 @@ pub simd fn Sorter.sort(edit self, unsorted: [Packed<S>]) {
   @sorted.make_room(count)
   @sorted.size = count
   edit sorted = @sorted.room[..count]
-  if count <= 2 or count > most_keys {
+  if count <= few_lines {
+    for at, line in unsorted {
+      sorted[at] = line
+      _ = move_last_back(edit sorted[..at + 1])
+    }
+
+    return
+  }
+
+  if count > most_keys {
     sorted.copy_from(unsorted)
-    sorted.sort_by(line => line.start)
+    sort_exactly(edit sorted)
     return
   }
 
@@ -56,7 +68,12 @@ pub simd fn Sorter.sort(edit self, unsorted: [Packed<S>]) {
     if moves_left > 0 { moves_left -= move_last_back(edit sorted[..done]) }
   }
 
-  if moves_left <= 0 { sorted.sort_by(line => line.start) }
+  if moves_left <= 0 { sort_exactly(edit sorted) }
+}
+
+fn sort_exactly<S: Spot>(edit lines: [Packed<S>]) {
+  lines.sort_by_int(line => line.start.position())
+  lines.sort_by_int(line => place_of(line.start.tree()))
 }
 
 // Copies lines in the order of their keys, from this one on, until it has copied one that's out of

@@ -9,7 +9,7 @@ import masks
 import ./bundles { Bundles }
 import ./chunk { Range }
 import ./inheritance { Inheritance }
-import ./lines { Buffer, Line, Packed, Spot, each_tree, place_of }
+import ./lines { Buffer, Line, Packed, Spot, each_place, place_of, tree_at }
 import ./overlaps
 import ./piles { Piles }
 import ./sorter { Sorter }
@@ -19,6 +19,9 @@ const lines_per_end = 20
 
 // Enough that their misses of the cache overlap.
 const links_to_untie = 256
+
+// A list for held lines is only used again if it's no longer than this.
+const most_room_to_hold = 1024
 
 // What a walk found.
 pub data Window<S: Spot> {
@@ -46,7 +49,7 @@ pub fn trace_lines<S: Spot>(table: Inheritance, sampled: [u64], start: Int, end:
   for block in reverse 0..blocks {
     if block > 0 { walk.prefetch(table, block - 1, sampled[block - 1]) }
     if sampled[block] != 0 { walk.add_own_lines(block, sampled[block]) }
-    while walk.waiting.places(block) != 0 { walk.pass_batch(table, block, sampled[block] != 0) }
+    while walk.places(block) != 0 { walk.pass_batch(table, block, sampled[block] != 0) }
     if walk.tied.size >= links_to_untie or block == 0 { walk.untie() }
   }
 
@@ -58,6 +61,9 @@ type Walk<S: Spot> {
   found: Window<S>,
   // The lines that have reached each block.
   waiting: Piles<S>,
+  // The lines for each place that a batch of this block has left for a later one.
+  held: List<List<Packed<S>>> = [],
+  held_places: u64 = 0,
   bundles: Bundles<S>,
   // The links from bundles that have been found.
   tied: Buffer<Packed<S>> = lines.packed_buffer(),
@@ -70,44 +76,48 @@ type Walk<S: Spot> {
   parts: Buffer<Packed<S>> = lines.packed_buffer(),
 }
 
+// Returns the places of the trees that lines have reached, in the block that's being walked.
+inline fn Walk.places(self, block: Size) -> u64 { @waiting.places(block) | @held_places }
+
 simd fn Walk.prefetch(self, table: Inheritance, block: Size, sampled: u64) {
   @waiting.prefetch(block)
-  each_tree(block, @waiting.places(block) | sampled, tree => table.prefetch(tree, @range))
+  each_place(
+    @waiting.places(block) | sampled,
+    place => table.prefetch(tree_at(block, place), @range),
+  )
 }
 
 // Every line ends at a sampled tree, and the tree's own goes on for the whole window. That's just
 // what happens where two lines meet, so it's sent two lines from itself.
 fn Walk.add_own_lines(edit self, block: Size, sampled: u64) {
-  each_tree(block, sampled, tree => {
+  each_place(sampled, place => {
+    tree = tree_at(block, place)
     @waiting.add([Packed { start: S.at(tree, @range.start), far: S.at(tree, @range.end) }; 2])
   })
 }
 
 simd fn Walk.pass_batch(edit self, table: Inheritance, block: Size, has_sampled: Bool) {
-  stays = @read_links(table, block)
+  later = @read_links(table, block)
   @batch.size = 0
   @waiting.copy_to(block, edit @batch)
   @waiting.clear(block)
-  if stays is some(tree) {
-    @batch.partition(edit @parts, line => line.start >= S.at(tree, 0))
-    @waiting.add(@parts.items())
-  }
+  if later != 0 or @held_places != 0 { @exchange_held(later) }
 
   @sorter.sort(@batch.items())
   overlaps.merge(@sorter.sorted(), edit @onward, edit @ended)
   if @ended.size * lines_per_end <= @batch.size { @bundles.tie(edit @onward) }
-  @record_links(block, has_sampled)
+  if @ended.size > 0 { @record_links(block, has_sampled) }
   overlaps.pass_up(@onward.items(), @links.items(), edit @parts)
   @waiting.add(@parts.items())
 }
 
 // Reads the links of a block's waiting trees, youngest first, until it comes to one that may still
-// get lines from those. Returns that tree, if there is one.
-simd fn Walk.read_links(edit self, table: Inheritance, block: Size) -> Int? {
+// get lines from those. Returns the places that it didn't read.
+simd fn Walk.read_links(edit self, table: Inheritance, block: Size) -> u64 {
   hint.no_inline()
-  var left = @waiting.places(block), youngest_parent = -1, count = 0
+  var left = @places(block), youngest_parent = -1, count = 0
   while left != 0 {
-    tree = lines.tree_at(block, masks.first_set_bit(left))
+    tree = tree_at(block, masks.first_set_bit(left))
     if tree <= youngest_parent { break }
     left = masks.clear_first_set_bit(left)
     @links.make_room(count + table.link_count_of(tree))
@@ -121,7 +131,24 @@ simd fn Walk.read_links(edit self, table: Inheritance, block: Size) -> Int? {
   }
 
   @links.size = count
-  if left == 0 { none } else { lines.tree_at(block, masks.first_set_bit(left)) }
+  left
+}
+
+// Takes the lines for the later places out of the batch, and puts in those that were held for it.
+// They're held by place, so that a block of many batches doesn't go through them again and again.
+fn Walk.exchange_held(edit self, later: u64) {
+  hint.no_inline()
+  @held.grow_to(lines.block_size, [])
+  @batch.partition(edit @parts, line => (later >> place_of(line.start.tree())) & 1 == 1)
+  for line in @parts.items() { @held[place_of(line.start.tree())].push(line) }
+
+  each_place(@held_places & ~later, place => {
+    edit held = @held[place]
+    for line in held { @batch.push(line) }
+    if held.size <= most_room_to_hold { held.clear() } else { held = [] }
+  })
+
+  @held_places = later
 }
 
 simd fn Walk.record_links(edit self, block: Size, has_sampled: Bool) {

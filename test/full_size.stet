@@ -80,9 +80,22 @@ fn clones(generations: Int, seedling_count: Int) {
   confirm(after.tree_count() == seedling_count + 1, "clones: size")
 }
 
+// Nothing dies, and each tree is the last one's seedling, so no two can be walked together.
+fn living_line(generations: Int) {
+  var forest = Pedigree.new(1000)
+  var living: List<Tree> = [forest.birth(0, [])]
+  for generation in 1..=generations {
+    parent = living[generation - 1]
+    living.push(forest.birth(generation, [Stretch { parent, start: 0, end: 1000 }]))
+  }
+
+  confirm(collect_and_compare("living line", forest, living) == forest, "living line: changed")
+}
+
 fn main() {
   random_mating()
   one_mother()
   clones(3_000_000, 2)
   clones(5000, 10_000)
+  living_line(500_000)
 }
