@@ -87,7 +87,7 @@ pub fn Pedigree.birth(edit self, label: Int, stretches: [Stretch]) -> Tree fails
       and @numbering == old @numbering
   }
 
-  tested claim if succeeds {
+  claim if succeeds {
     every stretch in stretches {
       (old self).is_current(stretch.parent)
         and not (old @statuses)[stretch.parent.number].is_trimmed
@@ -206,8 +206,8 @@ pub fn Pedigree.release(edit self, tree: Tree) fails Problem {
 
 // Replaces the pedigree with what `collected` returns.
 pub fn Pedigree.collect(edit self, threads: ThreadCount? = none) -> Renumbering {
-  tested claim @carries_over(old self, result)
-  tested claim @outdates_ids(old self, result)
+  claim @carries_over(old self, result)
+  claim @outdates_ids(old self, result)
 
   found = @survey(threads)
 
@@ -224,8 +224,8 @@ pub fn Pedigree.collect(edit self, threads: ThreadCount? = none) -> Renumbering 
 // number of threads. Unless you give one, a large pedigree gets up to four, if cores are idle. Each
 // makes its own pass over the trees, so ask for no more than you have idle cores.
 pub fn Pedigree.collected(self, threads: ThreadCount? = none) -> (Pedigree, Renumbering) {
-  tested claim result.0.carries_over(self, result.1)
-  tested claim result.0.outdates_ids(self, result.1)
+  claim result.0.carries_over(self, result.1)
+  claim result.0.outdates_ids(self, result.1)
 
   found = @survey(threads)
   var (compact, renumbering) = @renumbered(found)
@@ -240,8 +240,8 @@ fn Pedigree.survey(self, threads: ThreadCount?) -> Survey {
 
 // Returns the trees that survive a collection, as yet without their stretches.
 fn Pedigree.renumbered(self, found: Survey) -> (Pedigree, Renumbering) {
-  tested claim result.0.carries_over(self, result.1)
-  tested claim result.0.outdates_ids(self, result.1)
+  claim result.0.carries_over(self, result.1)
+  claim result.0.outdates_ids(self, result.1)
 
   var compact = Pedigree.new(@genome_length), new_numbers = List.filled(@tree_count(), removed)
   for number, status in @statuses {

@@ -114,3 +114,18 @@ test "pedigrees with the same trees are equal, whether or not they were collecte
   for tree in living { _ = again.birth(forest.label(tree), forest.stretches(tree)) }
   expect again == forest and Set.of([again]).has(forest)
 }
+
+test "a collection that ends at or near the end of a chunk stores what births would" {
+  set_time_limit(120s)
+  var forest = Pedigree.new(10)
+  var last = forest.birth(0, [])
+  for label in 1..each(1023, 1024, 1025) {
+    last = forest.birth(label, [Stretch { parent: last, start: label % 2, end: 10 }])
+  }
+
+  var (collected, _) = forest.collected(threads: each(1, 3))
+  expect collected == forest
+  gamete = [Stretch { parent: last, start: 0, end: 10 }]
+  expect collected.birth(0, gamete) == forest.birth(0, gamete)
+  expect collected == forest
+}
