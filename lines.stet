@@ -43,6 +43,7 @@ pub trait Spot: Number {
 pub const last_narrow_position = (1 << 36) - 1
 pub const last_narrow_tree = (1 << 28) - 1
 
+// The tree's bits are inverted, and the shift is meant to drop the ones that this sets above them.
 pub u64 is Spot {
   inline fn last_tree() -> Int { last_narrow_tree }
   inline fn at(tree: Int, position: Int) -> u64 { (u64.wrap(~tree) <<% 36) | u64.wrap(position) }

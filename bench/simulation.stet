@@ -1,6 +1,5 @@
 // Times a whole simulation of a stand with 12 chromosomes: its births, deaths and collections.
 
-import pedigree { Pedigree }
 import ./stand { Stand }
 
 fn main() -> u8 {
@@ -27,21 +26,6 @@ fn main() -> u8 {
   }
 
   Log.line("{(Clock.monotonic() - began).ms()} ms, of which {collecting.ms()} collecting")
-  print_summary(stand.forest)
+  Console.print(stand.summary())
   0
-}
-
-// The checksum covers every label and stretch, so that two builds can be compared.
-fn print_summary(forest: Pedigree) {
-  var checksum = 0
-  for number in 0..forest.tree_count() {
-    tree = forest.tree(number) else panic("trees are numbered without gaps")
-    checksum = checksum *% 31 +% forest.label(tree)
-    for stretch in forest.stretches(tree) {
-      checksum =
-        ((checksum *% 31 +% stretch.parent.number) *% 31 +% stretch.start) *% 31 +% stretch.end
-    }
-  }
-
-  Console.print("{forest.tree_count()} trees, {forest.stretch_count()} stretches, sum {checksum}")
 }

@@ -63,3 +63,17 @@ pub fn Stand.renumber(edit self, renumbering: Renumbering) {
     }
   }
 }
+
+// The checksum covers every label and stretch, so that two builds can be compared.
+pub fn Stand.summary(self) -> Text {
+  var checksum = 0
+  for number in 0..@forest.tree_count() {
+    tree = @forest.tree(number) else panic("trees are numbered without gaps")
+    checksum = checksum *% 31 +% @forest.label(tree)
+    for Stretch { parent, start, end } in @forest.stretches(tree) {
+      for value in [parent.number, start, end] { checksum = checksum *% 31 +% value }
+    }
+  }
+
+  "{@forest.tree_count()} trees, {@forest.stretch_count()} stretches, sum {checksum}"
+}

@@ -3,6 +3,7 @@
 import pedigree { Pedigree, Renumbering, Stretch, Tree }
 import random
 import ../bench/breeding { Plot }
+import ../bench/stand { Stand }
 
 // Each collection here takes about a second or less. A quadratic one would take hours.
 const time_limit = 30s
@@ -92,7 +93,22 @@ fn living_line(generations: Int) {
   confirm(collect_and_compare("living line", forest, living) == forest, "living line: changed")
 }
 
+// The answer is the one that the collector gave before it was tuned, however often it's collected.
+fn diploid_stand(years_between_collections: Int) {
+  var stand = Stand.new(5000, 12)
+  for year in 1..=6000 {
+    stand.grow_a_year()
+    if year % 500 == 0 { stand.keep_some(10) }
+    if year % years_between_collections == 0 { stand.renumber(stand.forest.collect()) }
+  }
+
+  expected = "272029 trees, 3230948 stretches, sum -6453390332341032776"
+  confirm(stand.summary() == expected, "stand, every {years_between_collections} years: changed")
+}
+
 fn main() {
+  diploid_stand(2000)
+  diploid_stand(100)
   random_mating()
   one_mother()
   clones(3_000_000, 2)
