@@ -5,7 +5,6 @@
 // run of them is replaced by a line from a made-up tree, called a bundle, and only the parts of
 // that line that end are traced back to the real trees.
 
-import hint
 import ./lines { Buffer, Line, Packed, Spot }
 
 pub type Bundles<S: Spot> {
@@ -21,8 +20,6 @@ pub fn Bundles.new(tree_count: Size) -> Bundles<S> { Bundles { first: tree_count
 
 // Replaces each run of touching lines with one line. They have to be in order and without overlaps.
 pub simd fn Bundles.tie(edit self, edit onward: Buffer<Line<S>>) {
-  hint.no_inline()
-
   // If there are no numbers left for bundles, the lines can go on as they are.
   if onward.size > S.last_tree() - @first - @bounds.size { return }
 
@@ -40,7 +37,6 @@ pub simd fn Bundles.tie(edit self, edit onward: Buffer<Line<S>>) {
 }
 
 fn Bundles.tie_run(edit self, run: [Line<S>]) -> Line<S> {
-  hint.no_inline()
   whole = Line { ..run[0], end: run[run.size - 1].end }
 
   // A line that was split and is now reunited needs no bundle.
@@ -56,7 +52,6 @@ pub inline fn Bundles.has(self, spot: S) -> Bool { spot < S.at(@first - 1, 0) }
 
 // Replaces each link from a bundle with links from its members.
 pub simd fn Bundles.open(self, links: [Packed<S>], edit opened: Buffer<Packed<S>>) {
-  hint.no_inline()
   for link in links { @bounds.prefetch(link.start.tree() - @first) }
   for link in links { @members.prefetch(@bounds[link.start.tree() - @first]) }
 

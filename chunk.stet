@@ -9,7 +9,8 @@ import masks
 pub data Link { start: Int, end: Int, parent: Int }
 
 // The positions from start up to end, which is a part of the genome and isn't empty. A tree's links
-// tend to be spread over the genome, so its `shares` of the way along say where to look first.
+// tend to be spread over the genome, so the share of the way along that it lies says where to look
+// first.
 pub type Range {
   pub readonly start: Int,
   pub readonly end: Int,
@@ -34,17 +35,17 @@ pub fn Range.new(start: Int, end: Int, genome_length: Int) -> Range {
 inline fn share_of(size: Int, share: Share) -> Int { (size * share) >> 16 }
 
 // A number is stored in as few bytes as the largest of its kind needs.
-data Width { bytes: Int where 1 <= it <= 8, mask: u64 }
+data Width { bytes: Int where 1 <= it <= 8, mask: u64 where it < 1 << 63 }
 
 fn Width.for_up_to(largest: Int) -> Width {
   bytes = max(1, u64(largest).bit_width().ceil_div(8))
-  Width { bytes, mask: u64.max_value() >> (64 - 8 * bytes) }
+  Width { bytes, mask: u64.max_value() >> max(1, 64 - 8 * bytes) }
 }
 
-inline fn Width.read(self, bytes: [u8], at: Int) -> Int { Int.wrap(bytes.load_le64(at) & @mask) }
+inline fn Width.read(self, bytes: [u8], at: Int) -> Int { Int(bytes.load_le64(at) & @mask) }
 
 // This zeroes the bytes after the number too, so numbers have to be written in order.
-inline fn write(edit bytes: [u8], at: Int, number: Int) { bytes.store_le64(at, u64.wrap(number)) }
+inline fn write(edit bytes: [u8], at: Int, number: Int) { bytes.store_le64(at, u64(number)) }
 
 // At least this many zeros follow the last record, so that a link can be read or written as three
 // whole words. They're added a few hundred at a time.
@@ -129,8 +130,8 @@ pub inline fn Chunk.cross_of(self, count: Size, link_at: fn(Int) -> Link?) -> Cr
     link = try link_at(index)
     side = Int(link.parent != first)
     if link.end != reach or link.start >= reach or link.parent != parents[side] { return none }
-    sides = (sides <<% 1) | u64(side)
-    stored = (stored <<% 1) | u64(reach != @usual_ends[index])
+    sides |= u64(side) << index
+    stored |= u64(reach != @usual_ends[index]) << index
     reach = link.start
   }
 

@@ -1,10 +1,9 @@
 // Lines of descent, in a form that lets one loop work on those of many trees.
 //
 // Few lines reach a typical tree, so a loop over them would mostly be paying for its mispredicted
-// end. So the trees are grouped in blocks, and the genomes of a block's trees are laid end to end,
-// youngest first, with gaps between them. A spot is a point on that long genome.
+// end. So the trees' genomes are laid end to end, youngest first, with gaps between them, and a
+// loop works on a block of trees. A spot is a point on that long genome.
 
-import hint
 import masks
 
 // A set of a block's trees fits in a u64.
@@ -46,7 +45,7 @@ pub const last_narrow_tree = (1 << 28) - 1
 // The tree's bits are inverted, and the shift is meant to drop the ones that this sets above them.
 pub u64 is Spot {
   inline fn last_tree() -> Int { last_narrow_tree }
-  inline fn at(tree: Int, position: Int) -> u64 { (u64.wrap(~tree) <<% 36) | u64.wrap(position) }
+  inline fn at(tree: Int, position: Int) -> u64 { (u64.wrap(~tree) <<% 36) | u64(position) }
   inline fn tree(self) -> Int { Int(~self >> 36) }
   inline fn position(self) -> Int { Int(self & last_narrow_position) }
   inline fn hop_to_tree_of(self, other: u64) -> u64 { (self ^ other) & ~u64(last_narrow_position) }
@@ -121,7 +120,4 @@ pub inline fn Buffer.partition(edit self, edit other: Buffer<T>, test: fn(T) -> 
   (@size, other.size) = (kept, moved)
 }
 
-fn Buffer.grow(edit self, size: Int) {
-  hint.no_inline()
-  @room.grow_to(size, @blank)
-}
+fn Buffer.grow(edit self, size: Int) { @room.grow_to(size, @blank) }

@@ -3,7 +3,6 @@
 // Whether two lines overlap is a coin toss, so these loops store each result that they might need,
 // and then count it or not, without a branch.
 
-import hint
 import ./lines { Buffer, Line, Packed, Spot }
 
 // Works out which lines go on up from the trees of a block, given those that arrive in order of
@@ -15,7 +14,6 @@ pub simd fn merge<S: Spot>(
   edit onward: Buffer<Line<S>>,
   edit found: Buffer<Packed<S>>,
 ) {
-  hint.no_inline()
   onward.make_room(2 * arriving.size + 2)
   found.make_room(2 * arriving.size + 2)
   edit passing = onward.room[..]
@@ -76,7 +74,6 @@ inline fn either<S: Spot>(is_first: Bool, a: Line<S>, b: Line<S>) -> Line<S> {
 // Cuts the lines where the links end, and moves each part to the parent that it came from. What no
 // link covers is dropped. Both have to be in order and without overlaps.
 pub simd fn pass_up<S: Spot>(lines: [Line<S>], links: [Line<S>], edit parts: Buffer<Packed<S>>) {
-  hint.no_inline()
   parts.make_room(lines.size + links.size)
   edit room = parts.room[..]
   var next_line = 0, next_link = 0, count = 0

@@ -3,7 +3,6 @@
 // A pile is a chain of small pages from one pool, so it grows without being moved, and a page
 // that's just been emptied is used again while it's still in the cache.
 
-import hint
 import ./lines { Buffer, Packed, Spot, block_of, place_of }
 
 const page_size = 32
@@ -38,7 +37,6 @@ pub inline fn Piles.places(self, block: Int) -> u64 { @piles[block].places }
 
 // Puts each line on the pile of the tree that it's in.
 pub simd fn Piles.add(edit self, lines: [Packed<S>]) {
-  hint.no_inline()
   for line in lines {
     tree = line.start.tree()
     block = block_of(tree)
@@ -54,7 +52,6 @@ pub simd fn Piles.add(edit self, lines: [Packed<S>]) {
 }
 
 fn Piles.new_page(edit self, top: Size) -> Size {
-  hint.no_inline()
   if @free.pop() is some(page) {
     @below[page] = top
     return page

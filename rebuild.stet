@@ -1,6 +1,5 @@
 // Turns the links that the walks found into a compact table.
 
-import hint
 import parallel
 import ./chunk { Chunk, Link }
 import ./inheritance { Inheritance, trees_per_chunk }
@@ -66,12 +65,7 @@ type Builder<S: Spot> {
   ends: [Int; block_size + 1] = [0; block_size + 1],
 }
 
-simd fn Builder.build(
-  edit self,
-  windows: [Window<S>],
-  survivors: [Survivors],
-  index: Int,
-) -> Chunk {
+fn Builder.build(edit self, windows: [Window<S>], survivors: [Survivors], index: Int) -> Chunk {
   (first, limit) = (index * trees_per_chunk, (index + 1) * trees_per_chunk)
   @chunk.restart(limit - 1)
   for block in max(0, survivors.partition_point(each => each.before <= first) - 1)..survivors.size {
@@ -106,7 +100,6 @@ simd fn Builder.build(
 
 // Turns the sorted lines into links, and joins neighbors that have the same parent.
 simd fn Builder.join(edit self, survivors: [Survivors]) {
-  hint.no_inline()
   sorted = @sorter.sorted()
   @links.grow_to(sorted.size, Link { start: 0, end: 0, parent: 0 })
   @ends = [0; block_size + 1]

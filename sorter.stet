@@ -4,7 +4,6 @@
 // as much of its position as there's room for, and its index. The few that this leaves out of order
 // are then moved back. If they aren't few, a radix sort takes over.
 
-import hint
 import sorted/numbers
 import ./lines { Buffer, Packed, Spot, place_of }
 
@@ -30,7 +29,6 @@ pub fn Sorter.new(genome_length: Int) -> Sorter<S> {
 pub inline fn Sorter.sorted(self) -> [Packed<S>] { @sorted.items() }
 
 pub simd fn Sorter.sort(edit self, unsorted: [Packed<S>]) {
-  hint.no_inline()
   count = unsorted.size
   @sorted.make_room(count)
   @sorted.size = count
@@ -54,6 +52,8 @@ pub simd fn Sorter.sort(edit self, unsorted: [Packed<S>]) {
   dropped_bits = max(0, @position_bits - (free_bits - index_bits))
   @keys.grow_to(count, 0)
   edit keys = @keys[..count]
+
+  // A key's three parts add up to 32 bits, so nothing wraps. A guard would keep this loop scalar.
   for index, Packed { start, .. } in unsorted {
     rough_position = start.position() >> dropped_bits
     keys[index] =
@@ -87,7 +87,6 @@ simd fn gather<S: Spot>(
 ) -> Size {
   require keys.size == sorted.size
 
-  hint.no_inline()
   var furthest: S = if from == 0 { 0 } else { sorted[from - 1].start }
   for at in from..keys.size {
     line = unsorted[Int(keys[at]) & index_mask]

@@ -4,7 +4,6 @@
 // its own parents. Trees do so in batches, in which none is another's parent. The links of a tree
 // that no line reaches are never read.
 
-import hint
 import masks
 import ./bundles { Bundles }
 import ./chunk { Range }
@@ -44,7 +43,8 @@ pub fn trace_lines<S: Spot>(table: Inheritance, sampled: [u64], start: Int, end:
     sorter: Sorter.new(table.genome_length),
   }
 
-  // Growing would copy the links, whereas room that isn't used costs nothing.
+  // Growing would copy the links, whereas room that isn't used costs nothing. A collection seldom
+  // finds more than one for every ten bytes of the table.
   walk.found.links.reserve(table.bytes_in(walk.range) / 10)
   for block in reverse 0..blocks {
     if block > 0 { walk.prefetch(table, block - 1, sampled[block - 1]) }
@@ -96,7 +96,9 @@ fn Walk.add_own_lines(edit self, block: Size, sampled: u64) {
   })
 }
 
-simd fn Walk.pass_batch(edit self, table: Inheritance, block: Size, has_sampled: Bool) {
+// This isn't `simd`, so that the loops that it calls stay apart. Inlined, they run out of
+// registers.
+fn Walk.pass_batch(edit self, table: Inheritance, block: Size, has_sampled: Bool) {
   later = @read_links(table, block)
   @batch.size = 0
   @waiting.copy_to(block, edit @batch)
@@ -114,7 +116,6 @@ simd fn Walk.pass_batch(edit self, table: Inheritance, block: Size, has_sampled:
 // Reads the links of a block's waiting trees, youngest first, until it comes to one that may still
 // get lines from those. Returns the places that it didn't read.
 simd fn Walk.read_links(edit self, table: Inheritance, block: Size) -> u64 {
-  hint.no_inline()
   var left = @places(block), youngest_parent = -1, count = 0
   while left != 0 {
     tree = tree_at(block, masks.first_set_bit(left))
@@ -137,7 +138,6 @@ simd fn Walk.read_links(edit self, table: Inheritance, block: Size) -> u64 {
 // Takes the lines for the later places out of the batch, and puts in those that were held for it.
 // They're held by place, so that a block of many batches doesn't go through them again and again.
 fn Walk.exchange_held(edit self, later: u64) {
-  hint.no_inline()
   @held.grow_to(lines.block_size, [])
   @batch.partition(edit @parts, line => (later >> place_of(line.start.tree())) & 1 == 1)
   for line in @parts.items() { @held[place_of(line.start.tree())].push(line) }
@@ -151,8 +151,8 @@ fn Walk.exchange_held(edit self, later: u64) {
   @held_places = later
 }
 
+// Keeps the links that the batch's merge found.
 simd fn Walk.record_links(edit self, block: Size, has_sampled: Bool) {
-  hint.no_inline()
   var parents: u64 = 0, has_bundle = false
   for link in @ended.items() {
     parents |= u64(1) << place_of(link.far.tree())
