@@ -61,23 +61,25 @@ fn one_mother() {
   confirm(after.tree_count() == count + 1 and after.stretch_count() == count, "one mother: size")
 }
 
-// A kept founder, a line of dead clones, and seedlings that each take their own part of the last.
-fn clones(generations: Int, seedling_count: Int) {
-  var forest = Pedigree.new(seedling_count)
+// A kept founder, a line of dead clones, and seedlings that each take their own part of the last,
+// with a gap of this size after it.
+fn clones(generations: Int, seedling_count: Int, gap: Int = 0) {
+  var forest = Pedigree.new(seedling_count * (1 + gap))
   founder = forest.birth(0, [])
   var parent = founder
   forest.keep(founder)
   for generation in 1..=generations {
-    clone = forest.birth(generation, [Stretch { parent, start: 0, end: seedling_count }])
+    clone = forest.birth(generation, [Stretch { parent, start: 0, end: forest.genome_length }])
     forest.death(replace(edit parent, clone))
   }
 
-  seedlings = List.filled_by(seedling_count, start => {
+  seedlings = List.filled_by(seedling_count, index => {
+    start = index * (1 + gap)
     forest.birth(generations + 1, [Stretch { parent, start, end: start + 1 }])
   })
 
   forest.death(parent)
-  after = collect_and_compare("{generations} clones", forest, seedlings)
+  after = collect_and_compare("{generations} clones, gaps of {gap}", forest, seedlings)
   confirm(after.tree_count() == seedling_count + 1, "clones: size")
 }
 
@@ -113,5 +115,6 @@ fn main() {
   one_mother()
   clones(3_000_000, 2)
   clones(5000, 10_000)
+  clones(5000, 10_000, gap: 1)
   living_line(500_000)
 }
