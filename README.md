@@ -59,22 +59,42 @@ since one from another pedigree isn't always noticed.
   and it has no parents or common ancestors at other positions.
 
 ## Speed
-Each row is one collection of a randomly mating plot, with a crossover in each chromosome, on a
-2.1 GHz Xeon. `collect(threads: 4)` gives the same result sooner, for more work in all.
+A collection of a large pedigree uses up to four idle cores. `collect(threads: n)` chooses another
+number, and the result is the same. The times here are from a 2.1 GHz Xeon, and vary by about 20%.
 
-| Population | Generations | Chromosomes | Births | Trees left | One thread | Four |
+This is a whole simulation, with its births and deaths: 5,000 diploid trees with 12 chromosomes,
+over 6,000 years, which is 6 million births of 24 stretches each. The births take about 1.2 s of it.
+
+| Collected every | Four threads | One thread |
+|-:|-:|-:|
+| 2,000 years | 2.1 s, 370 MB | 4.0 s, 340 MB |
+| 100 years | 6.2 s, 190 MB | 13.8 s, 140 MB |
+
+The first row is `stet build bench/simulation.stet -o tmp/stand && tmp/stand 5000 6000 2000`. Each
+collection goes over all that the last one left, so collecting less often is quicker, if you have
+the memory.
+
+Each row below is one collection of a randomly mating plot, with a crossover in each chromosome.
+
+| Population | Generations | Chromosomes | Births | Trees left | Four threads | One thread |
 |-:|-:|-:|-:|-:|-:|-:|
-| 1,000 | 10,000 | 1 | 10 million | 9,992 | 0.9 s | 0.3 s |
-| 10,000 | 1,000 | 1 | 10 million | 84,098 | 1.1 s | 0.4 s |
-| 1,000 | 2,000 | 12 | 2 million | 56,714 | 2.8 s | 0.8 s |
-| 1,000,000 | 10 | 1 | 11 million | 3,255,690 | 4.0 s | 2.9 s |
+| 1,000 | 10,000 | 1 | 10 million | 9,992 | 0.25 s | 0.4 s |
+| 10,000 | 1,000 | 1 | 10 million | 84,098 | 0.3 s | 0.5 s |
+| 1,000 | 2,000 | 12 | 2 million | 56,714 | 0.35 s | 0.9 s |
+| 1,000,000 | 10 | 1 | 11 million | 3,255,690 | 1.3 s | 1.9 s |
 
-The first row is `stet build bench/main.stet -o tmp/bench && tmp/bench 1000 10000 1 1`, where the
-last number is the threads. Until a collection, a birth takes 19 bytes, and 24 for each stretch.
+The first row is `stet build bench/main.stet -o tmp/bench && tmp/bench 1000 10000 1 4`, where the
+last number is the threads.
+
+A birth is quickest and smallest if it has up to 64 stretches, in order, that cover the genome and
+come from one or two parents. With the 12 chromosomes above it takes 92 bytes. Any other takes 20
+bytes, and about 13 for each stretch. A collection is slower, and needs about twice the working
+memory, if the genome has 2^36 positions or more (69,000 million), or there are 2^28 trees or more.
 
 A collection takes a step for each tree, and one for each ancestor that an inherited stretch passes
-through. So its slowest case is many separate stretches that pass through many generations without
-meeting: 10,000 of them through a line of 5,000 clones take 0.8 s.
+through, though stretches that touch can share a step. So its slowest case is many separate
+stretches that pass through many generations without meeting: 10,000 of them through a line of 5,000
+clones take 1.3 s.
 
 ## What's proved
 These hold for every call that returns.
@@ -93,6 +113,11 @@ for every pair of living or kept trees at every position. They show that:
 - exactly the trees and stretches that are needed remain
 - a second collection changes nothing, and the number of threads makes no difference
 
-Checking and storing a birth's stretches is only tested too. test/full_size.stet times collections
-of up to five million births, and checks their common ancestors on a sample of pairs. Indexes and
-arithmetic that the compiler can't prove safe are checked at run time.
+Larger generated histories, with genomes of every length, are compared with a plain collector in
+tests/plain.tests.
+
+Checking a stretch's positions, and storing it, are only tested too. test/full_size.stet times
+collections of up to five million births, and checks their common ancestors on a sample of pairs. It
+also runs the whole simulation above, and compares a checksum with the untuned collector's. Indexes
+and arithmetic that the compiler can't prove safe are checked at run time, apart from the packing of
+sort keys and of tree numbers, which is only tested.
