@@ -60,7 +60,8 @@ since one from another pedigree isn't always noticed.
 
 ## Speed
 A collection of a large pedigree uses up to four idle cores. `collect(threads: n)` chooses another
-number, and the result is the same. The times here are from a 2.1 GHz Xeon, and vary by about 20%.
+number, and the result is the same. Each thread costs memory, so a number above 64 counts as 64.
+The times here are from a 2.1 GHz Xeon, and vary by about 20%.
 
 This is a whole simulation, with its births and deaths: 5,000 diploid trees with 12 chromosomes,
 over 6,000 years, which is 6 million births of 24 stretches each. The births take about 1.2 s of it.

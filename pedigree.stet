@@ -5,7 +5,7 @@ pub module
 
 import ./chunk { Link }
 import ./inheritance { Inheritance }
-import ./survey { Survey }
+import ./survey { Survey, most_threads }
 
 // Stands for the new number of a tree that a collection removed.
 const removed = -1
@@ -222,7 +222,8 @@ pub fn Pedigree.collect(edit self, threads: ThreadCount? = none) -> Renumbering 
 // Returns a pedigree of just the living and kept trees, and the ancestors where their lines meet.
 // They stay in order of birth, and are numbered from 0 without gaps. The result is the same for any
 // number of threads. Unless you give one, a large pedigree gets up to four, if cores are idle. Each
-// makes its own pass over the trees, so ask for no more than you have idle cores.
+// makes its own pass over the trees, so ask for no more than you have idle cores. A number above 64
+// counts as 64.
 pub fn Pedigree.collected(self, threads: ThreadCount? = none) -> (Pedigree, Renumbering) {
   claim result.0.carries_over(self, result.1)
   claim result.0.outdates_ids(self, result.1)
@@ -234,7 +235,8 @@ pub fn Pedigree.collected(self, threads: ThreadCount? = none) -> (Pedigree, Renu
 }
 
 fn Pedigree.survey(self, threads: ThreadCount?) -> Survey {
-  chosen = threads else if @stretch_count() < stretches_for_threads { 1 } else { usual_threads }
+  wanted = threads else if @stretch_count() < stretches_for_threads { 1 } else { usual_threads }
+  chosen = min(wanted, most_threads)
   Survey.new(@inheritance, @tree_count(), chosen, tree => @statuses[tree].is_sampled())
 }
 

@@ -165,3 +165,12 @@ test "the windows cover the genome, even if more threads are asked for than it h
   _ = forest.collect(threads: each(2, 99))
   expect forest.stretches(seedling) == [from(oak, 0, 5)]
 }
+
+test "any number of threads can be asked for, however long the genome is" {
+  length = 24_000_000_000
+  var forest = Pedigree.new(length)
+  oak = forest.birth(1, [])
+  seedling = forest.birth(2, [from(oak, 0, length)])
+  _ = forest.collect(threads: each(64, 65, 100_000, Int.max_value()))
+  expect forest.stretches(seedling) == [from(oak, 0, length)]
+}

@@ -6,16 +6,26 @@ import ./lines { Spot, block_of, place_of }
 import ./rebuild { Survivors }
 import ./walk { Window }
 
+// Each thread has its own window, which costs memory for every tree, whether or not it has a core.
+pub const most_threads = 64
+
+pub type Threads = Int where 1 <= it <= most_threads
+
 type Windows = narrow(List<Window<u64>>) | wide(List<Window<i128>>)
 
-pub type Survey { genome_length: Int, threads: Int, windows: Windows, survivors: List<Survivors> }
+pub type Survey {
+  genome_length: Int,
+  threads: Threads,
+  windows: Windows,
+  survivors: List<Survivors>,
+}
 
 // Finds the links that join the sampled trees to each other and to the ancestors where their lines
 // meet.
 pub fn Survey.new(
   table: Inheritance,
   tree_count: Size,
-  threads: Int,
+  threads: Threads,
   is_sampled: fn(Int) -> Bool,
 ) -> Survey {
   var places = List.filled(tree_count.ceil_div(lines.block_size), u64(0))
@@ -37,7 +47,13 @@ pub fn Survey.new(
 
 // Positions don't affect each other, so the genome is cut into windows that are walked side by
 // side. `places` starts with the sampled trees, and gains the ancestors where their lines meet.
-fn walk_windows<S: Spot>(table: Inheritance, edit places: [u64], threads: Int) -> List<Window<S>> {
+fn walk_windows<S: Spot>(
+  table: Inheritance,
+  edit places: [u64],
+  threads: Threads,
+) -> List<Window<S>> {
+  claim result.size <= threads
+
   length = table.genome_length
   width = length.ceil_div(threads)
   windows = parallel.filled_by(length.ceil_div(width), window => {

@@ -47,6 +47,14 @@ fn random_mating() {
   _ = collect_and_compare("random mating", plot.forest, plot.living)
 }
 
+// With a window for each thread that's asked for, this would run out of memory.
+fn many_threads() {
+  var plot = Plot.new(100, 12)
+  plot.breed(200)
+  (after, _) = plot.forest.collected(threads: Int.max_value())
+  confirm(after == plot.forest.collected(threads: 1).0, "many threads: changed the result")
+}
+
 // Every seedling's stretch overlaps all the others, and no two have the same ends.
 fn one_mother() {
   count = 1_000_000
@@ -112,6 +120,7 @@ fn main() {
   diploid_stand(2000)
   diploid_stand(100)
   random_mating()
+  many_threads()
   one_mother()
   clones(3_000_000, 2)
   clones(5000, 10_000)
