@@ -31,11 +31,29 @@ pub inline fn each_place(places: u64, visit: fn(Int)) {
 // same position in another tree. It's the bits in which the two differ, so it leads back as well.
 pub trait Spot: Number {
   last_tree() -> Int
+  last_position() -> Int
   at(tree: Int, position: Int) -> Self
   tree(self) -> Int
   position(self) -> Int
   hop_to_tree_of(self, other: Self) -> Self
   after(self, hop: Self) -> Self
+}
+
+// Whether a spot has room for this tree and this position. The end of the genome is a position too.
+pub spec fn fits<S: Spot>(tree: Int, position: Int) -> Bool {
+  0 <= tree <= S.last_tree() and 0 <= position <= S.last_position()
+}
+
+// Spots that fit lose nothing, are in the right order, and hop to the right place.
+pub proof fn spots_are_exact<S: Spot>(tree: Int, position: Int, other: Int, elsewhere: Int) {
+  require fits<S>(tree, position), fits<S>(other, elsewhere)
+
+  spec a = S.at(tree, position)
+  spec b = S.at(other, elsewhere)
+  claim a.tree() == tree and a.position() == position
+  claim (a < b) == (tree > other or (tree == other and position < elsewhere))
+  claim b.after(a.hop_to_tree_of(b)) == S.at(tree, elsewhere)
+  claim (a.hop_to_tree_of(b) == 0) == (tree == other)
 }
 
 // A u64 will do for a spot if the genome's length and the trees' numbers are no more than these.
@@ -45,6 +63,7 @@ pub const last_narrow_tree = (1 << 28) - 1
 // The tree's bits are inverted, and the shift is meant to drop the ones that this sets above them.
 pub u64 is Spot {
   inline fn last_tree() -> Int { last_narrow_tree }
+  inline fn last_position() -> Int { last_narrow_position }
   inline fn at(tree: Int, position: Int) -> u64 { (u64.wrap(~tree) <<% 36) | u64(position) }
   inline fn tree(self) -> Int { Int(~self >> 36) }
   inline fn position(self) -> Int { Int(self & last_narrow_position) }
@@ -54,6 +73,7 @@ pub u64 is Spot {
 
 pub i128 is Spot {
   inline fn last_tree() -> Int { Int.max_value() }
+  inline fn last_position() -> Int { Int.max_value() }
 
   inline fn at(tree: Int, position: Int) -> i128 {
     (i128(Int.max_value() - tree) << 64) | i128(position)

@@ -147,8 +147,8 @@ test "a gamete is refused if any one of its stretches is wrong" {
   expect forest == before
 }
 
-test "the longest genome has room for all its positions" {
-  last = Int.max_value() - 1
+test "the longest genome, and those where spots get wider, have room for all their positions" {
+  last = each((1 << 36) - 2, (1 << 36) - 1, 1 << 36, Int.max_value() - 1)
   var forest = Pedigree.new(last + 1)
   oak = forest.birth(1, [])
   a = forest.birth(2, [from(oak, 0, last + 1)])

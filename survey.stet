@@ -52,6 +52,8 @@ fn walk_windows<S: Spot>(
   edit places: [u64],
   threads: Threads,
 ) -> List<Window<S>> {
+  proved require places.size * lines.block_size - 1 <= S.last_tree()
+  proved require table.genome_length <= S.last_position()
   claim result.size <= threads
 
   length = table.genome_length

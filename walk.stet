@@ -34,6 +34,10 @@ pub data Window<S: Spot> {
 // Finds the links that join the sampled trees to each other and to the ancestors where their lines
 // meet, in the positions from start up to end. `sampled` has their places, for each block.
 pub fn trace_lines<S: Spot>(table: Inheritance, sampled: [u64], start: Int, end: Int) -> Window<S> {
+  proved require sampled.size * lines.block_size - 1 <= S.last_tree()
+  proved require table.genome_length <= S.last_position()
+
+  proof lines.spots_are_exact<S>(0, 0, 0, 0)
   blocks = sampled.size
   var walk = Walk<S> {
     range: table.range(start, end),
