@@ -3,6 +3,8 @@
 
 pub module
 
+part laws
+
 import ./chunk { Link }
 import ./inheritance { Inheritance }
 import ./survey { Survey, most_threads }
@@ -208,6 +210,7 @@ pub fn Pedigree.release(edit self, tree: Tree) fails Problem {
 pub fn Pedigree.collect(edit self, threads: ThreadCount? = none) -> Renumbering {
   claim @carries_over(old self, result)
   claim @outdates_ids(old self, result)
+  claim @keeps_order(old self, result)
 
   found = @survey(threads)
 
@@ -227,6 +230,7 @@ pub fn Pedigree.collect(edit self, threads: ThreadCount? = none) -> Renumbering 
 pub fn Pedigree.collected(self, threads: ThreadCount? = none) -> (Pedigree, Renumbering) {
   claim result.0.carries_over(self, result.1)
   claim result.0.outdates_ids(self, result.1)
+  claim result.0.keeps_order(self, result.1)
 
   found = @survey(threads)
   var (compact, renumbering) = @renumbered(found)
@@ -244,6 +248,7 @@ fn Pedigree.survey(self, threads: ThreadCount?) -> Survey {
 fn Pedigree.renumbered(self, found: Survey) -> (Pedigree, Renumbering) {
   claim result.0.carries_over(self, result.1)
   claim result.0.outdates_ids(self, result.1)
+  claim result.0.keeps_order(self, result.1)
 
   var compact = Pedigree.new(@genome_length), new_numbers = List.filled(@tree_count(), removed)
   for number, status in @statuses {
@@ -254,6 +259,10 @@ fn Pedigree.renumbered(self, found: Survey) -> (Pedigree, Renumbering) {
     invariant if compact.tree_count() == number {
       every done in 0..number { new_numbers[done] == done }
     }
+
+    invariant compact.tree_count() == survivors_before(new_numbers, number)
+    invariant every done in 0..number { compact.has_survivor(self, new_numbers, done) }
+    invariant every later in number..new_numbers.size { new_numbers[later] == removed }
 
     if status.is_sampled() or found.needs(number) {
       new_numbers[number] = compact.tree_count()
@@ -340,6 +349,8 @@ pub fn Renumbering.get(self, tree: Tree) -> Tree? fails Problem {
     result is some(new) and new.number == @new_numbers[tree.number] and new.numbering == @to
   }
 
+  claim if succeeds { (result is none) == (@new_numbers[tree.number] == removed) }
+
   tree.check(@from, @new_numbers.size)
   number = @new_numbers[tree.number]
   if number == removed { none } else { Tree { number, numbering: @to } }
@@ -381,4 +392,32 @@ spec fn Pedigree.outdates_ids(self, before: Pedigree, renumbering: Renumbering) 
   @numbering > before.numbering
     or (@numbering == before.numbering
       and renumbering.new_numbers == range_list(0, before.statuses.size))
+}
+
+// Whether the trees here are the survivors of `before`, numbered from 0 in order of birth.
+spec fn Pedigree.keeps_order(self, before: Pedigree, renumbering: Renumbering) -> Bool {
+  numbers = renumbering.new_numbers
+  numbers.size == before.statuses.size
+    and @statuses.size == survivors_before(numbers, numbers.size)
+    and every number in 0..numbers.size { @has_survivor(before, numbers, number) }
+}
+
+// Whether a tree of `before` was removed, or is here in its turn. It's trimmed unless it's living
+// or kept.
+spec fn Pedigree.has_survivor(self, before: Pedigree, numbers: [Int], number: Int) -> Bool {
+  require 0 <= number < numbers.size, numbers.size == before.statuses.size
+
+  (new, status) = (numbers[number], before.statuses[number])
+  new == removed
+    or (new == survivors_before(numbers, number)
+      and 0 <= new < @statuses.size
+      and @labels[new] == before.labels[number]
+      and @statuses[new]
+        == Status { ..status, is_trimmed: not (status.is_living or status.is_kept) })
+}
+
+spec fn survivors_before(numbers: [Int], number: Int) -> Int {
+  require 0 <= number <= numbers.size
+
+  numbers[..number].count(each => each != removed)
 }
