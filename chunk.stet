@@ -3,10 +3,15 @@
 // The bytes depend only on the links, and not on whether a birth or a collection wrote them. That's
 // what lets `==` compare pedigrees.
 
+part records, proofs/chunk
+
 import masks
 
 // The positions from start up to, but not including, end came from this parent.
 pub data Link { start: Int, end: Int, parent: Int }
+
+// For proofs, all the links that a function such as `link_at` gives one at a time.
+pub type Listing = ProofOnly<List<Link>>
 
 // The positions from start up to end, which is a part of the genome and isn't empty. A tree's links
 // tend to be spread over the genome, so the share of the way along that it lies says where to look
@@ -35,17 +40,39 @@ pub fn Range.new(start: Int, end: Int, genome_length: Int) -> Range {
 inline fn share_of(size: Int, share: Share) -> Int { (size * share) >> 16 }
 
 // A number is stored in as few bytes as the largest of its kind needs.
-data Width { bytes: Int where 1 <= it <= 8, mask: u64 where it < 1 << 63 }
+type Width { bytes: ByteCount, mask: u64 where it < 1 << 63 }
+  claim @mask == full_word(@bytes) % (1 << 63)
+
+Width is Equal
+
+type ByteCount = Int where 1 <= it <= 8
 
 fn Width.for_up_to(largest: Int) -> Width {
+  claim largest <= result.mask
+
   bytes = max(1, u64(largest).bit_width().ceil_div(8))
   Width { bytes, mask: u64.max_value() >> max(1, 64 - 8 * bytes) }
 }
 
-inline fn Width.read(self, bytes: [u8], at: Int) -> Int { Int(bytes.load_le64(at) & @mask) }
+inline fn Width.read(self, bytes: [u8], at: Int) -> Int {
+  claim result == number_at(bytes, at, @bytes)
+
+  word = bytes.load_le64(at)
+  proof loads_word(bytes, at, @bytes)
+  Int(word & @mask)
+}
 
 // This zeroes the bytes after the number too, so numbers have to be written in order.
-inline fn write(edit bytes: [u8], at: Int, number: Int) { bytes.store_le64(at, u64(number)) }
+inline fn write(edit bytes: [u8], at: Int, size: ByteCount, word: u64) {
+  proved require word <= full_word(size)
+  claim 0 <= at and at + 8 <= bytes.size and word_at(bytes, at, size) == word
+  claim bytes[..at] == (old bytes)[..at]
+  claim if is_blank_from(old bytes, at) { is_blank_from(bytes, at + size) }
+  claim bytes[at + 8..] == (old bytes)[at + 8..]
+
+  bytes.store_le64(at, word)
+  proof loads_word(bytes, at, size)
+}
 
 // At least this many zeros follow the last record, so that a link can be read or written as three
 // whole words. They're added a few hundred at a time.
@@ -53,6 +80,8 @@ const padding = 24
 const growth = 512
 
 const most_crossed_links = 64
+type Ends = [Int; most_crossed_links]
+
 const cache_line = 64
 
 // How many links away from its guess a search looks first.
@@ -68,22 +97,31 @@ const near = 8
 //
 // Any other record is *listed*. That's a zero byte, and each link's start, end and parent.
 pub type Chunk {
-  genome_length: Int,
+  pub readonly genome_length: Int,
+  // The numbers of the trees that it has room for.
+  pub readonly first_tree: Int,
+  pub readonly last_tree: Int,
   position: Width,
   parent: Width,
   bytes: List<u8> = [],
   // Record n is from bounds[n] up to bounds[n + 1].
   bounds: List<Int> = [0],
   // The ends in the first crossed record, and then zeros.
-  usual_ends: [Int; most_crossed_links] = [0; most_crossed_links],
+  usual_ends: Ends = [0; most_crossed_links],
   pub readonly link_count: Size = 0,
 }
+  claim @genome_length <= @position.mask and @last_tree <= @parent.mask
+  claim is_laid_out(@bytes, @bounds)
+  claim every tree in 0..@bounds.size - 1 {
+    @is_whole(record_of(@bytes, @bounds, tree))
+      and are_sound(@links(tree), @genome_length, @first_tree + tree)
+  }
 
 Chunk is Equal
 
-pub fn Chunk.new(genome_length: Int, last_tree: Int) -> Chunk {
+pub fn Chunk.new(genome_length: Int, first_tree: Int, last_tree: Int) -> Chunk {
   position = Width.for_up_to(genome_length)
-  Chunk { genome_length, position, parent: Width.for_up_to(last_tree) }
+  Chunk { genome_length, first_tree, last_tree, position, parent: Width.for_up_to(last_tree) }
 }
 
 pub inline fn Chunk.tree_count(self) -> Size { @bounds.size - 1 }
@@ -96,11 +134,11 @@ pub fn Chunk.bytes_in(self, range: Range) -> Int {
 inline fn Chunk.link_bytes(self) -> Int { 2 * @position.bytes + @parent.bytes }
 
 // Empties the chunk, and keeps its memory.
-pub fn Chunk.restart(edit self, last_tree: Int) {
+pub fn Chunk.restart(edit self, first_tree: Int, last_tree: Int) {
   @bytes.clear()
   @bounds.truncate(1)
   self = Chunk {
-    ..Chunk.new(@genome_length, last_tree),
+    ..Chunk.new(@genome_length, first_tree, last_tree),
     bytes: @bytes.take(),
     bounds: @bounds.take(),
   }
@@ -118,7 +156,22 @@ pub data Cross { first: Int, second: Int, count: Size, sides: u64 = 0, stored: u
 
 // Returns none unless these links suit a crossed record. They needn't have been checked, and
 // `link_at` may return none to refuse one.
-pub inline fn Chunk.cross_of(self, count: Size, link_at: fn(Int) -> Link?) -> Cross? {
+pub inline fn Chunk.cross_of(
+  self,
+  count: Size,
+  link_at: pure fn(Int) -> Link?,
+  links: Listing,
+) -> Cross? {
+  proved require links.size == count
+  proved require every index in 0..count {
+    link_at(index) is none or link_at(index) == links[index]
+  }
+
+  claim if result is some(cross) { @describes(cross, links) }
+  claim if result is not none {
+    every index in 0..count { link_at(index) is not none }
+  }
+
   if not 1 <= count <= most_crossed_links { return none }
   first = (try link_at(0)).parent
   var other = 0
@@ -127,6 +180,16 @@ pub inline fn Chunk.cross_of(self, count: Size, link_at: fn(Int) -> Link?) -> Cr
 
   var sides: u64 = 0, stored: u64 = 0, reach = @genome_length
   for index in reverse 0..count {
+    invariant reach == if index == count { @genome_length } else { links[index].start }
+    invariant every bit in 0..64 {
+      index <= bit < count or not (has_bit(sides, bit) or has_bit(stored, bit))
+    }
+
+    invariant every done in index..count {
+      link_at(done) is not none
+        and @describes_link(Cross { first, second: parents[1], count, sides, stored }, links, done)
+    }
+
     link = try link_at(index)
     side = Int(link.parent != first)
     if link.end != reach or link.start >= reach or link.parent != parents[side] { return none }
@@ -140,60 +203,212 @@ pub inline fn Chunk.cross_of(self, count: Size, link_at: fn(Int) -> Link?) -> Cr
 }
 
 // Adds a tree that has this many links.
-pub inline fn Chunk.add(edit self, count: Size, link_at: fn(Int) -> Link) {
-  match @cross_of(count, index => link_at(index)) {
-    some(cross) => @add_crossed(cross, index => link_at(index).end)
-    none => @add_listed(count, link_at)
+pub inline fn Chunk.add(edit self, count: Size, link_at: pure fn(Int) -> Link, links: Listing) {
+  proved require links.size == count and every index in 0..count { link_at(index) == links[index] }
+  proved require @can_take(links)
+  claim @follows(old self, links)
+
+  match @cross_of(count, index => link_at(index), links) {
+    some(cross) => @add_crossed(cross, index => link_at(index).end, links)
+    none => @add_listed(count, link_at, links)
   }
 }
 
 // Adds a record of zeros, and returns where it starts.
-inline fn Chunk.add_record(edit self, size: Int, link_count: Size) -> Int {
-  first = @bounds[@bounds.size - 1]
+inline fn add_record(edit bytes: List<u8>, edit bounds: List<Int>, size: Int) -> Int {
+  first = bounds[bounds.size - 1]
   limit = first + size
-  if @bytes.size < limit + padding { @bytes.grow_to((limit + padding).round_up(growth), 0) }
-  @bounds.push(limit)
-  @link_count += link_count
+  if bytes.size < limit + padding { bytes.grow_to((limit + padding).round_up(growth), 0) }
+  bounds.push(limit)
   first
 }
 
-inline fn Chunk.add_listed(edit self, count: Size, link_at: fn(Int) -> Link) {
-  (position, link_bytes) = (@position, @link_bytes())
-  var at = @add_record(1 + count * link_bytes, count) + 1
-  edit bytes = @bytes[..]
+inline fn Chunk.add_listed(edit self, count: Size, link_at: pure fn(Int) -> Link, links: Listing) {
+  proved require links.size == count and every index in 0..count { link_at(index) == links[index] }
+  proved require @can_take(links)
+  claim @follows(old self, links)
+
+  size = 1 + count * @link_bytes()
+  first = add_record(edit @bytes, edit @bounds, size)
+  write_listed(edit @bytes[first..], @position.bytes, @parent.bytes, count, link_at, links)
+  @link_count += count
+  prove record_of(@bytes, @bounds, @bounds.size - 2) == @bytes[first..][..size]
+  proof lists_links(@bytes[first..][..size], @position.bytes, @parent.bytes, @usual_ends, links)
+  proof keeps_records(old @bytes, old @bounds, @bytes, first + size)
+}
+
+inline fn write_listed(
+  edit record: [u8],
+  position: ByteCount,
+  parent: ByteCount,
+  count: Size,
+  link_at: pure fn(Int) -> Link,
+  links: Listing,
+) {
+  spec size = 1 + count * (2 * position + parent)
+  proved require links.size == count and every index in 0..count { link_at(index) == links[index] }
+  proved require links_fit(links, position, parent), is_blank_from(record, 0), size <= record.size
+  claim is_listing(record[..size], position, parent, links) and is_blank_from(record, size)
+
+  link_bytes = 2 * position + parent
+  var at = 1
   for index in 0..count {
-    link = link_at(index)
-    edit words = bytes[at..at + padding]
-    write(edit words, 0, link.start)
-    write(edit words, position.bytes, link.end)
-    write(edit words, 2 * position.bytes, link.parent)
+    invariant at == 1 + index * link_bytes and at <= size
+    invariant is_listing(record[..at], position, parent, links[..index])
+      and is_blank_from(record, at)
+
+    spec before = record[..at]
+    write_link(edit record, at, position, parent, link_at(index))
+    proof extends_listing(before, record, position, parent, links[..index])
+    prove links[..index + 1] == links[..index] + [links[index]]
     at += link_bytes
   }
 }
 
+inline fn write_link(
+  edit record: [u8],
+  at: Int,
+  position: ByteCount,
+  parent: ByteCount,
+  link: Link,
+) {
+  proved require links_fit([link], position, parent), is_blank_from(record, at)
+  claim 0 <= at <= record.size - padding and record[..at] == (old record)[..at]
+  claim listed_link(record, at, position, parent) == link
+  claim is_blank_from(record, at + 2 * position + parent)
+
+  edit words = record[at..at + padding]
+  write(edit words, 0, position, u64(link.start))
+  write(edit words, position, position, u64(link.end))
+  write(edit words, 2 * position, parent, u64(link.parent))
+}
+
 // Adds the tree that `cross_of` has just described.
-pub inline fn Chunk.add_crossed(edit self, cross: Cross, end_at: fn(Int) -> Int) {
+pub inline fn Chunk.add_crossed(
+  edit self,
+  cross: Cross,
+  end_at: pure fn(Int) -> Int,
+  links: Listing,
+) {
+  proved require @describes(cross, links) and @can_take(links)
+  proved require every index in 0..cross.count { end_at(index) == links[index].end }
+  claim @follows(old self, links)
+
   var stored = cross.stored
   if @usual_ends[0] == 0 {
-    for index in 0..cross.count { @usual_ends[index] = end_at(index) }
+    for index in 0..cross.count {
+      invariant every done in 0..index { @usual_ends[done] == links[done].end }
+
+      @usual_ends[index] = end_at(index)
+    }
+
     stored = 0
   }
 
-  (position, parent, mask_bytes) = (@position, @parent, cross.count.ceil_div(8))
-  header_bytes = 1 + 2 * parent.bytes + 2 * mask_bytes
-  first = @add_record(header_bytes + stored.count_ones() * position.bytes, cross.count)
-  edit record = @bytes[first..]
-  record[0] = u8(cross.count)
-  write(edit record, 1, cross.first)
-  write(edit record, 1 + parent.bytes, cross.second)
-  record.store_le64(header_bytes - 2 * mask_bytes, cross.sides)
-  record.store_le64(header_bytes - mask_bytes, stored)
-  var at = header_bytes
-  while stored != 0 {
-    write(edit record, at, end_at(masks.first_set_bit(stored)))
-    stored = masks.clear_first_set_bit(stored)
-    at += position.bytes
+  (position, parent) = (@position.bytes, @parent.bytes)
+  size = 1 + 2 * parent + 2 * cross.count.ceil_div(8) + stored.count_ones() * position
+  first = add_record(edit @bytes, edit @bounds, size)
+  write_crossed(edit @bytes[first..], position, parent, Cross { ..cross, stored }, end_at, links)
+  @link_count += cross.count
+  prove record_of(@bytes, @bounds, @bounds.size - 2) == @bytes[first..][..size]
+  proof crosses_links(
+    @bytes[first..][..size],
+    position,
+    parent,
+    @usual_ends,
+    Cross { ..cross, stored },
+    links,
+  )
+  proof keeps_records(old @bytes, old @bounds, @bytes, first + size)
+  prove every tree in 0..old @bounds.size - 1 { @links(tree) == (old self).links(tree) } by {
+    listing_needs_no_ends(
+      record_of(@bytes, @bounds, tree),
+      position,
+      parent,
+      @usual_ends,
+      old @usual_ends,
+    )
   }
+}
+
+inline fn write_crossed(
+  edit record: [u8],
+  position: ByteCount,
+  parent: ByteCount,
+  cross: Cross,
+  end_at: pure fn(Int) -> Int,
+  links: Listing,
+) {
+  spec header = 1 + 2 * parent + 2 * ((cross.count + 7) / 8)
+  spec size = header + cross.stored.count_ones() * position
+  proved require links.size == cross.count
+    and every index in 0..cross.count { end_at(index) == links[index].end }
+  proved require cross.fits(parent) and links_fit(links, position, parent)
+  proved require is_blank_from(record, 0), size <= record.size
+  claim has_header(record[..size], parent, cross) and is_blank_from(record, size)
+  claim has_ends(record[..size], header, position, cross.stored, links, 64)
+
+  var at = write_header(edit record, parent, cross), left = cross.stored
+  spec var from = 0
+  proof counts_bits(cross.stored, 0, 64)
+  while left != 0 {
+    invariant 0 <= from <= 64 and every bit in 0..64 {
+      has_bit(left, bit) == (bit >= from and has_bit(cross.stored, bit))
+    }
+
+    invariant at == header + bits_below(cross.stored, from) * position and header <= at <= size
+    invariant has_header(record[..at], parent, cross) and is_blank_from(record, at)
+    invariant has_ends(record[..at], header, position, cross.stored, links, from)
+
+    index = masks.first_set_bit(left)
+    spec before = record[..at]
+    proof {
+      counts_bits(cross.stored, from, index)
+      counts_bits(cross.stored, index, index + 1)
+      counts_bits(cross.stored, index + 1, 64)
+    }
+
+    write(edit record, at, position, u64(end_at(index)))
+    proof {
+      keeps_header(before, record[..at + position], parent, cross)
+      extends_ends(
+        before,
+        record[..at + position],
+        header,
+        position,
+        cross.stored,
+        links,
+        from,
+        index,
+      )
+    }
+
+    left = masks.clear_first_set_bit(left)
+    at += position
+    spec from = index + 1
+  }
+
+  proof counts_bits(cross.stored, from, 64)
+}
+
+// Returns the size of the header.
+inline fn write_header(edit record: [u8], parent: ByteCount, cross: Cross) -> Int {
+  proved require cross.fits(parent), is_blank_from(record, 0)
+  claim result == 1 + 2 * parent + 2 * ((cross.count + 7) / 8) and result <= record.size
+  claim has_header(record[..result], parent, cross) and is_blank_from(record, result)
+
+  (masks_at, mask_bytes) = (1 + 2 * parent, cross.count.ceil_div(8))
+  proof {
+    mask_fits(cross.sides, cross.count)
+    mask_fits(cross.stored, cross.count)
+  }
+
+  record[0] = u8(cross.count)
+  write(edit record, 1, parent, u64(cross.first))
+  write(edit record, 1 + parent, parent, u64(cross.second))
+  write(edit record, masks_at, mask_bytes, cross.sides)
+  write(edit record, masks_at + mask_bytes, mask_bytes, cross.stored)
+  masks_at + 2 * mask_bytes
 }
 
 // Visits a tree's links that overlap a range, in order.

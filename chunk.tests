@@ -1,3 +1,7 @@
+fn add(edit chunk: Chunk, links: [Link]) {
+  chunk.add(links.size, at => links[at], proof_only(links))
+}
+
 fn links_in(chunk: Chunk, tree: Int, from: Int, to: Int) -> List<Link> {
   var found = List<Link>()
   chunk.each_link_in(tree, Range.new(from, to, chunk.genome_length), link => found.push(link))
@@ -7,8 +11,8 @@ fn links_in(chunk: Chunk, tree: Int, from: Int, to: Int) -> List<Link> {
 test "the largest numbers of each width are read back" {
   largest = Int.max_value() >> each(0, 7, 8, 30, 31, 54, 55, 62)
   links = [Link { start: largest - 1, end: largest, parent: largest }]
-  var chunk = Chunk.new(largest, largest)
-  for _ in 0..2 { chunk.add(1, at => links[at]) }
+  var chunk = Chunk.new(largest, largest, largest)
+  for _ in 0..2 { add(edit chunk, links) }
   expect links_in(chunk, each(0, 1), 0, largest) == links
 }
 
@@ -26,9 +30,9 @@ fn links_of(drawn: Drawn) -> List<Link> {
 }
 
 test "a range has just the links that overlap it" (trees: List<Drawn>, from: u8, length: u16) {
-  var chunk = Chunk.new(20_000, 1000)
+  var chunk = Chunk.new(20_000, 100, 1000)
   records = trees.map(drawn => links_of(drawn))
-  for links in records { chunk.add(links.size, at => links[at]) }
+  for links in records { add(edit chunk, links) }
   to = min(20_000, Int(from) + 1 + length)
   for tree, links in records {
     expect links_in(chunk, tree, from, to)
@@ -53,9 +57,9 @@ test "a range of a gamete has just the links that overlap it" (
   a: u8,
   b: u8,
 ) {
-  var chunk = Chunk.new(256_000, 1000)
+  var chunk = Chunk.new(256_000, 100, 1000)
   records = trees.map(cuts => gamete(cuts))
-  for links in records { chunk.add(links.size, at => links[at]) }
+  for links in records { add(edit chunk, links) }
   (from, to) = (1000 * Int(min(a, b)) + each(0, 999), 1000 * (Int(max(a, b)) + 1))
   for tree, links in records {
     expect links_in(chunk, tree, from, to)
@@ -65,19 +69,19 @@ test "a range of a gamete has just the links that overlap it" (
 
 test "gametes with about as many links as a crossed record can have are read back" {
   count = each(63, 64, 65)
-  var chunk = Chunk.new(256_000, 1000)
+  var chunk = Chunk.new(256_000, 100, 1000)
   for shift in 0..2 {
     links = gamete(List.filled_by(count - 1, at => (u8(2 * at + shift), at % 3 == 0)))
-    chunk.add(count, at => links[at])
+    add(edit chunk, links)
     expect links_in(chunk, shift, 0, 256_000) == links
   }
 }
 
 test "a gamete stores only its crossovers" {
-  var chunk = Chunk.new(256_000, 1000)
+  var chunk = Chunk.new(256_000, 100, 1000)
   for crossover in [10, 20] {
     links = gamete([(u8(crossover), true), (127, false), (u8(128 + crossover), true)])
-    chunk.add(links.size, at => links[at])
+    add(edit chunk, links)
   }
 
   expect chunk.bounds == [0, 7, 7 + 7 + 2 * 3]

@@ -1,7 +1,7 @@
 // The table of who took which stretch of genome from whom. Trees are numbered from 0 in order of
 // birth, so a parent always has a lower number than its child.
 
-import ./chunk { Chunk, Cross, Link, Range }
+import ./chunk { Chunk, Cross, Link, Listing, Range }
 
 pub const trees_per_chunk = 1024
 
@@ -21,7 +21,7 @@ pub fn Inheritance.new(genome_length: Int) -> Inheritance {
 
 // Starts the chunk that will have this index.
 pub fn new_chunk(genome_length: Int, index: Int) -> Chunk {
-  Chunk.new(genome_length, (index + 1) * trees_per_chunk - 1)
+  Chunk.new(genome_length, index * trees_per_chunk, (index + 1) * trees_per_chunk - 1)
 }
 
 pub fn Inheritance.of_chunks(genome_length: Int, take chunks: List<Chunk>) -> Inheritance {
@@ -31,19 +31,34 @@ pub fn Inheritance.of_chunks(genome_length: Int, take chunks: List<Chunk>) -> In
 
 // Adds a tree that has this many links. They have to be in order, and none may be empty or overlap
 // another.
-pub inline fn Inheritance.add(edit self, count: Size, link_at: fn(Int) -> Link) {
-  @chunks[@chunks.size - 1].add(count, link_at)
+pub inline fn Inheritance.add(
+  edit self,
+  count: Size,
+  link_at: pure fn(Int) -> Link,
+  links: Listing,
+) {
+  @chunks[@chunks.size - 1].add(count, link_at, links)
   @finish_tree(count)
 }
 
 // These two are `add` for a gamete's links, in two steps so that the caller can check the parents
 // in between. The links may be anything.
-pub inline fn Inheritance.cross_of(self, count: Size, link_at: fn(Int) -> Link?) -> Cross? {
-  @chunks[@chunks.size - 1].cross_of(count, link_at)
+pub inline fn Inheritance.cross_of(
+  self,
+  count: Size,
+  link_at: pure fn(Int) -> Link?,
+  links: Listing,
+) -> Cross? {
+  @chunks[@chunks.size - 1].cross_of(count, link_at, links)
 }
 
-pub inline fn Inheritance.add_crossed(edit self, cross: Cross, end_at: fn(Int) -> Int) {
-  @chunks[@chunks.size - 1].add_crossed(cross, end_at)
+pub inline fn Inheritance.add_crossed(
+  edit self,
+  cross: Cross,
+  end_at: pure fn(Int) -> Int,
+  links: Listing,
+) {
+  @chunks[@chunks.size - 1].add_crossed(cross, end_at, links)
   @finish_tree(cross.count)
 }
 

@@ -109,10 +109,10 @@ simd fn Pedigree.add_gamete(edit self, stretches: [Stretch]) -> Bool {
   cross = @inheritance.cross_of(stretches.size, at => {
     Stretch { parent, start, end } = stretches[at]
     if parent.numbering == numbering { Link { start, end, parent: parent.number } } else { none }
-  }) else return false
+  }, proof_only(links_of(stretches))) else return false
 
   if not (@can_breed(cross.first) and @can_breed(cross.second)) { return false }
-  @inheritance.add_crossed(cross, at => stretches[at].end)
+  @inheritance.add_crossed(cross, at => stretches[at].end, proof_only(links_of(stretches)))
   true
 }
 
@@ -162,7 +162,7 @@ fn Pedigree.add_links(edit self, stretches: [Stretch]) {
   @inheritance.add(stretches.size, at => {
     Stretch { parent, start, end } = stretches[at]
     Link { start, end, parent: parent.number }
-  })
+  }, proof_only(links_of(stretches)))
 }
 
 // Records a death. A second one is refused, since the tree that was meant would otherwise stay
@@ -420,4 +420,8 @@ spec fn survivors_before(numbers: [Int], number: Int) -> Int {
   require 0 <= number <= numbers.size
 
   numbers[..number].count(each => each != removed)
+}
+
+spec fn links_of(stretches: [Stretch]) -> [Link] {
+  stretches.map(each => Link { start: each.start, end: each.end, parent: each.parent.number })
 }

@@ -67,7 +67,7 @@ type Builder<S: Spot> {
 
 fn Builder.build(edit self, windows: [Window<S>], survivors: [Survivors], index: Int) -> Chunk {
   (first, limit) = (index * trees_per_chunk, (index + 1) * trees_per_chunk)
-  @chunk.restart(limit - 1)
+  @chunk.restart(first, limit - 1)
   for block in max(0, survivors.partition_point(each => each.before <= first) - 1)..survivors.size {
     here = survivors[block]
     if here.before >= limit { break }
@@ -88,7 +88,7 @@ fn Builder.build(edit self, windows: [Window<S>], survivors: [Survivors], index:
       left ^= u64(1) << place
       if first <= number < limit {
         links = @links[@ends[place]..@ends[place + 1]]
-        @chunk.add(links.size, at => links[at])
+        @chunk.add(links.size, at => links[at], proof_only(links))
       }
 
       number += 1

@@ -4,7 +4,7 @@ fn link(start: Int, end: Int, parent: Int) -> Link { Link { start, end, parent }
 
 fn table_of(trees: [List<Link>]) -> Inheritance {
   var table = Inheritance.new(10)
-  for links in trees { table.add(links.size, at => links[at]) }
+  for links in trees { table.add(links.size, at => links[at], proof_only(links)) }
   table
 }
 
