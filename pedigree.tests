@@ -63,7 +63,7 @@ test "a death and a mark don't affect each other, or another tree" {
   expect forest.death(oak) fails :already_dead(0)
 }
 
-fn labels(forest: Pedigree) -> List<Int> { forest.labels }
+fn labels(forest: Pedigree) -> List<Int> { forest.roster.labels }
 
 fn after(renumbering: Renumbering, tree: Tree) -> Tree {
   renumbering.get(tree) else panic("the tree was removed")

@@ -1,0 +1,135 @@
+// The trees' ids, labels and statuses, and what a collection does to them.
+
+part of pedigree
+
+// Stands for the new number of a tree that a collection removed.
+const removed = -1
+
+type Roster {
+  // Counts the collections that have removed a tree, and so changed what the numbers mean.
+  numbering: Int = 0,
+  labels: List<Int> = [],
+  statuses: List<Status> = [],
+}
+  claim @labels.size == @statuses.size
+
+Roster is Equal
+
+fn Roster.tree_count(self) -> Size { @labels.size }
+
+fn Roster.id(self, number: Int) -> Tree { Tree { number, numbering: @numbering } }
+
+fn Roster.number_of(self, tree: Tree) -> Size fails Problem {
+  claim succeeds == @is_current(tree)
+
+  tree.check(@numbering, @tree_count())
+  tree.number
+}
+
+// Part of a trimmed tree's ancestry is gone, so keeping it or breeding from it would give wrong
+// common ancestors.
+fn Roster.untrimmed_number_of(self, tree: Tree) -> Size fails Problem {
+  if @statuses[@number_of(tree)].is_trimmed { fail :trimmed(tree.number) }
+  tree.number
+}
+
+fn Tree.check(self, numbering: Int, tree_count: Size) fails Problem {
+  if @numbering != numbering { fail :stale_id(@number) }
+  if @number >= tree_count { fail :unknown_tree(@number) }
+}
+
+inline fn Roster.can_breed(self, number: Int) -> Bool {
+  @statuses.get(number) is some(status) and not status.is_trimmed
+}
+
+// Returns the trees that survive a collection.
+fn Roster.renumbered(self, found: Survey) -> (Roster, Renumbering) {
+  claim result.0.carries_over(self, result.1)
+  claim result.0.outdates_ids(self, result.1)
+  claim result.0.keeps_order(self, result.1)
+
+  var compact = Roster {}, new_numbers = List.filled(@tree_count(), removed)
+  for number, status in @statuses {
+    invariant every done in 0..number {
+      if @statuses[done].is_sampled() { compact.has_same_tree(new_numbers[done], self, done) }
+    }
+
+    invariant if compact.tree_count() == number {
+      every done in 0..number { new_numbers[done] == done }
+    }
+
+    invariant compact.tree_count() == survivors_before(new_numbers, number)
+    invariant every done in 0..number { compact.has_survivor(self, new_numbers, done) }
+    invariant every later in number..new_numbers.size { new_numbers[later] == removed }
+
+    if status.is_sampled() or found.needs(number) {
+      new_numbers[number] = compact.tree_count()
+      compact.labels.push(@labels[number])
+      compact.statuses.push(Status { ..status, is_trimmed: not status.is_sampled() })
+    }
+  }
+
+  compact.numbering = @numbering + Int(compact.tree_count() < @tree_count())
+  renumbering = Renumbering { from: @numbering, to: compact.numbering, new_numbers }
+  (compact, renumbering)
+}
+
+// The claims are written in these terms.
+
+spec fn Roster.is_current(self, tree: Tree) -> Bool {
+  tree.numbering == @numbering and tree.number < @statuses.size
+}
+
+// Whether the renumbering leads from each living or kept tree of `before` to the same tree here.
+spec fn Roster.carries_over(self, before: Roster, renumbering: Renumbering) -> Bool {
+  renumbering.from == before.numbering
+    and renumbering.to == @numbering
+    and renumbering.new_numbers.size == before.statuses.size
+    and every number, status in before.statuses {
+      if status.is_living or status.is_kept {
+        @has_same_tree(renumbering.new_numbers[number], before, number)
+      }
+    }
+}
+
+spec fn Roster.has_same_tree(self, number: Int, before: Roster, old_number: Int) -> Bool {
+  0 <= number < @statuses.size
+    and 0 <= old_number < before.statuses.size
+    and @labels[number] == before.labels[old_number]
+    and @statuses[number] == Status { ..before.statuses[old_number], is_trimmed: false }
+}
+
+// Whether the ids from `before` are out of date here, unless every tree has kept its number.
+spec fn Roster.outdates_ids(self, before: Roster, renumbering: Renumbering) -> Bool {
+  @numbering > before.numbering
+    or (@numbering == before.numbering
+      and renumbering.new_numbers == range_list(0, before.statuses.size))
+}
+
+// Whether the trees here are the survivors of `before`, numbered from 0 in order of birth.
+spec fn Roster.keeps_order(self, before: Roster, renumbering: Renumbering) -> Bool {
+  numbers = renumbering.new_numbers
+  numbers.size == before.statuses.size
+    and @statuses.size == survivors_before(numbers, numbers.size)
+    and every number in 0..numbers.size { @has_survivor(before, numbers, number) }
+}
+
+// Whether a tree of `before` was removed, or is here in its turn. It's trimmed unless it's living
+// or kept.
+spec fn Roster.has_survivor(self, before: Roster, numbers: [Int], number: Int) -> Bool {
+  require 0 <= number < numbers.size, numbers.size == before.statuses.size
+
+  (new, status) = (numbers[number], before.statuses[number])
+  new == removed
+    or (new == survivors_before(numbers, number)
+      and 0 <= new < @statuses.size
+      and @labels[new] == before.labels[number]
+      and @statuses[new]
+        == Status { ..status, is_trimmed: not (status.is_living or status.is_kept) })
+}
+
+spec fn survivors_before(numbers: [Int], number: Int) -> Int {
+  require 0 <= number <= numbers.size
+
+  numbers[..number].count(each => each != removed)
+}
