@@ -202,6 +202,26 @@ pub inline fn Chunk.cross_of(
   Cross { first, second: parents[1], count, sides, stored }
 }
 
+// Whether the next tree may have these links.
+pub inline fn Chunk.accepts(self, links: [Link]) -> Bool {
+  claim result == @can_take(links)
+
+  tree = @first_tree + @tree_count()
+  var reach = 0
+  for index, link in links {
+    invariant are_sound(links[..index], @genome_length, tree)
+    invariant reach == if index == 0 { 0 } else { links[index - 1].end }
+
+    if not (reach <= link.start < link.end <= @genome_length and 0 <= link.parent < tree) {
+      return false
+    }
+
+    reach = link.end
+  }
+
+  tree <= @last_tree
+}
+
 // Adds a tree that has this many links.
 pub inline fn Chunk.add(edit self, count: Size, link_at: pure fn(Int) -> Link, links: Listing) {
   proved require links.size == count and every index in 0..count { link_at(index) == links[index] }

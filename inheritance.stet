@@ -1,7 +1,7 @@
 // The table of who took which stretch of genome from whom. Trees are numbered from 0 in order of
 // birth, so a parent always has a lower number than its child.
 
-import ./chunk { Chunk, Cross, Link, Listing, Range }
+import ./chunk { Chunk, Cross, Link, Listing, Range, are_sound }
 
 pub const trees_per_chunk = 1024
 
@@ -12,10 +12,14 @@ pub type Inheritance {
   chunks: List<Chunk>,
   pub readonly link_count: Size = 0,
 }
+  claim @chunks.size > 0
+    and every index, each in @chunks { is_placed(each, @genome_length, index, @chunks.size) }
 
 Inheritance is Equal
 
 pub fn Inheritance.new(genome_length: Int) -> Inheritance {
+  claim result.genome_length == genome_length and result.tree_count() == 0
+
   Inheritance { genome_length, chunks: [new_chunk(genome_length, 0)] }
 }
 
@@ -25,20 +29,44 @@ pub fn new_chunk(genome_length: Int, index: Int) -> Chunk {
 }
 
 pub fn Inheritance.of_chunks(genome_length: Int, take chunks: List<Chunk>) -> Inheritance {
+  require chunks.size > 0
+  require every index, each in chunks { is_placed(each, genome_length, index, chunks.size) }
+  claim result.genome_length == genome_length
+
   link_count = chunks.sum(each => each.link_count)
   Inheritance { genome_length, chunks, link_count }
 }
 
-// Adds a tree that has this many links. They have to be in order, and none may be empty or overlap
-// another.
+// Whether a chunk suits this index in a table of `count` chunks.
+fn is_placed(each: Chunk, genome_length: Int, index: Int, count: Int) -> Bool {
+  each.genome_length == genome_length
+    and each.first_tree == index * trees_per_chunk
+    and each.last_tree == each.first_tree + trees_per_chunk - 1
+    and if index < count - 1 {
+      each.tree_count() == trees_per_chunk
+    } else {
+      each.tree_count() < trees_per_chunk
+    }
+}
+
+pub fn Inheritance.tree_count(self) -> Int {
+  (@chunks.size - 1) * trees_per_chunk + @chunks[@chunks.size - 1].tree_count()
+}
+
+// Adds a tree that has this many links.
 pub inline fn Inheritance.add(
   edit self,
   count: Size,
   link_at: pure fn(Int) -> Link,
   links: Listing,
 ) {
+  proved require links.size == count and every index in 0..count { link_at(index) == links[index] }
+  proved require are_sound(links, @genome_length, @tree_count())
+  claim @follows(old self, links)
+
   @chunks[@chunks.size - 1].add(count, link_at, links)
-  @finish_tree(count)
+  @link_count += count
+  make_room(edit @chunks)
 }
 
 // These two are `add` for a gamete's links, in two steps so that the caller can check the parents
@@ -49,6 +77,11 @@ pub inline fn Inheritance.cross_of(
   link_at: pure fn(Int) -> Link?,
   links: Listing,
 ) -> Cross? {
+  proved require links.size == count
+  proved require every index in 0..count {
+    link_at(index) is none or link_at(index) == links[index]
+  }
+
   @chunks[@chunks.size - 1].cross_of(count, link_at, links)
 }
 
@@ -58,19 +91,26 @@ pub inline fn Inheritance.add_crossed(
   end_at: pure fn(Int) -> Int,
   links: Listing,
 ) {
+  proved require @chunks[@chunks.size - 1].describes(cross, links)
+  proved require every index in 0..cross.count { end_at(index) == links[index].end }
+  proved require every link in links { 0 <= link.parent < @tree_count() }
+  claim @follows(old self, links) and are_sound(links, @genome_length, old @tree_count())
+
+  proof chunk.crossed_links_are_sound(@chunks[@chunks.size - 1], cross, links, @tree_count())
   @chunks[@chunks.size - 1].add_crossed(cross, end_at, links)
-  @finish_tree(cross.count)
+  @link_count += cross.count
+  make_room(edit @chunks)
 }
 
-inline fn Inheritance.finish_tree(edit self, link_count: Size) {
-  @link_count += link_count
-  if @chunks[@chunks.size - 1].tree_count() == trees_per_chunk { @start_chunk() }
+inline fn make_room(edit chunks: List<Chunk>) {
+  if chunks[chunks.size - 1].tree_count() == trees_per_chunk { start_chunk(edit chunks) }
 }
 
-fn Inheritance.start_chunk(edit self) {
-  var next = new_chunk(@genome_length, @chunks.size)
-  next.reserve_like(@chunks[@chunks.size - 1])
-  @chunks.push(next)
+fn start_chunk(edit chunks: List<Chunk>) {
+  full = chunks[chunks.size - 1]
+  var next = new_chunk(full.genome_length, chunks.size)
+  next.reserve_like(full)
+  chunks.push(next)
 }
 
 // Visits a tree's links that overlap a range, in order.
@@ -112,4 +152,21 @@ pub fn Inheritance.common_ancestor(self, a: Int, b: Int, position: Int) -> Int? 
   }
 
   older
+}
+
+// What a tree inherited, in order of position.
+pub spec fn Inheritance.links(self, tree: Int) -> [Link] {
+  claim are_sound(result, @genome_length, tree)
+
+  if not 0 <= tree < @tree_count() { return [] }
+  @chunks[tree / trees_per_chunk].links(tree % trees_per_chunk)
+}
+
+// Whether this is `before` with one more tree, which has these links.
+pub spec fn Inheritance.follows(self, before: Inheritance, links: [Link]) -> Bool {
+  @genome_length == before.genome_length
+    and @tree_count() == before.tree_count() + 1
+    and @link_count == before.link_count + links.size
+    and @links(before.tree_count()) == links
+    and every tree in 0..before.tree_count() { @links(tree) == before.links(tree) }
 }

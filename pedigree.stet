@@ -5,7 +5,7 @@ pub module
 
 part births, laws, roster
 
-import ./chunk { Link }
+import ./chunk { Link, are_sound }
 import ./inheritance { Inheritance }
 import ./survey { Survey, most_threads }
 
@@ -61,6 +61,8 @@ pub type Pedigree {
   roster: Roster = Roster {},
   inheritance: Inheritance,
 }
+  claim @inheritance.genome_length == @genome_length
+  claim @inheritance.tree_count() == @roster.labels.size
 
 Pedigree is Equal
 
@@ -82,12 +84,9 @@ pub fn Pedigree.birth(edit self, label: Int, stretches: [Stretch]) -> Tree fails
       and @roster.numbering == old @roster.numbering
   }
 
-  claim if succeeds {
-    every stretch in stretches {
-      (old @roster).is_current(stretch.parent)
-        and not (old @roster.statuses)[stretch.parent.number].is_trimmed
-    }
-  }
+  // Just the valid births are accepted. The stretches are stored, and no other tree's change.
+  claim succeeds == are_valid(stretches, old @roster, @genome_length)
+  claim if succeeds { records(@inheritance, old @inheritance, stretches) }
 
   if not add_gamete(edit @inheritance, @roster, stretches) {
     add_any(edit @inheritance, @roster, stretches)
@@ -162,7 +161,7 @@ pub fn Pedigree.collect(edit self, threads: ThreadCount? = none) -> Renumbering 
   @inheritance = Inheritance.new(@genome_length)
   (roster, renumbering) = @roster.renumbered(found)
   @roster = roster
-  @inheritance = found.table()
+  @inheritance = found.table(@roster.tree_count())
   renumbering
 }
 
@@ -178,7 +177,14 @@ pub fn Pedigree.collected(self, threads: ThreadCount? = none) -> (Pedigree, Renu
 
   found = @survey(threads)
   (roster, renumbering) = @roster.renumbered(found)
-  (Pedigree { genome_length: @genome_length, roster, inheritance: found.table() }, renumbering)
+  (
+    Pedigree {
+      genome_length: @genome_length,
+      roster,
+      inheritance: found.table(roster.tree_count()),
+    },
+    renumbering,
+  )
 }
 
 fn Pedigree.survey(self, threads: ThreadCount?) -> Survey {

@@ -31,6 +31,8 @@ pub fn table_of<S: Spot>(
   genome_length: Int,
   threads: Int,
 ) -> Inheritance {
+  claim result.genome_length == genome_length
+
   tree_count = survivors.last().map(last => last.before + last.places.count_ones()) else 0
   chunk_count = tree_count / trees_per_chunk + 1
   var chunks = List.filled_by(chunk_count, index => inheritance.new_chunk(genome_length, index))
@@ -88,6 +90,7 @@ fn Builder.build(edit self, windows: [Window<S>], survivors: [Survivors], index:
       left ^= u64(1) << place
       if first <= number < limit {
         links = @links[@ends[place]..@ends[place + 1]]
+        if not @chunk.accepts(links) { panic("a collection found links that can't be right") }
         @chunk.add(links.size, at => links[at], proof_only(links))
       }
 

@@ -14,7 +14,7 @@ pub type Threads = Int where 1 <= it <= most_threads
 type Windows = narrow(List<Window<u64>>) | wide(List<Window<i128>>)
 
 pub type Survey {
-  genome_length: Int,
+  pub readonly genome_length: Int,
   threads: Threads,
   windows: Windows,
   survivors: List<Survivors>,
@@ -28,6 +28,8 @@ pub fn Survey.new(
   threads: Threads,
   is_sampled: fn(Int) -> Bool,
 ) -> Survey {
+  claim result.genome_length == table.genome_length
+
   var places = List.filled(tree_count.ceil_div(lines.block_size), u64(0))
   for tree in 0..tree_count {
     places[block_of(tree)] |= u64(is_sampled(tree)) << place_of(tree)
@@ -76,9 +78,14 @@ pub inline fn Survey.needs(self, tree: Size) -> Bool {
 }
 
 // Returns the table of the trees that are needed, with their new numbers.
-pub fn Survey.table(self) -> Inheritance {
-  match @windows {
+pub fn Survey.table(self, tree_count: Size) -> Inheritance {
+  claim result.tree_count() == tree_count and result.genome_length == @genome_length
+
+  table = match @windows {
     :narrow(windows) => rebuild.table_of(windows, @survivors, @genome_length, @threads)
     :wide(windows) => rebuild.table_of(windows, @survivors, @genome_length, @threads)
   }
+
+  if table.tree_count() != tree_count { panic("a collection lost count of its trees") }
+  table
 }

@@ -200,3 +200,18 @@ proof fn crosses_links(
 
   unfold decoded(record, position, parent, usual_ends)
 }
+
+pub proof fn crossed_links_are_sound(chunk: Chunk, cross: Cross, links: [Link], tree: Int) {
+  require chunk.describes(cross, links), every link in links { 0 <= link.parent < tree }
+  claim are_sound(links, chunk.genome_length, tree)
+
+  chained_links_are_in_order(links)
+}
+
+proof fn chained_links_are_in_order(links: [Link]) {
+  require every link in links { link.start < link.end }
+  require every index in 1..links.size { links[index - 1].end <= links[index].start }
+  claim every j in 0..links.size {
+    every i in 0..j { links[i].end <= links[j].start }
+  }
+}
