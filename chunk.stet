@@ -21,7 +21,7 @@ pub type Range {
   pub readonly end: Int,
   start_share: Share,
   end_share: Share,
-}
+} where 0 <= start < end
 
 // In 65,536ths.
 type Share = Int where 0 <= it <= 1 << 16
@@ -433,16 +433,22 @@ inline fn write_header(edit record: [u8], parent: ByteCount, cross: Cross) -> In
 
 // Visits a tree's links that overlap a range, in order.
 pub inline fn Chunk.each_link_in(self, tree: Int, range: Range, visit: fn(Link)) {
+  proved require range.end <= @genome_length
+
   record = @bytes[@bounds[tree]..@bounds[tree + 1] + padding]
+  proof reads_record(self, tree)
   if record[0] == 0 {
-    @each_listed_in(record, range, visit)
+    @each_listed_in(record, range, proof_only(@links(tree)), visit)
   } else {
-    @each_crossed_in(record, range, visit)
+    @each_crossed_in(record, range, proof_only(@links(tree)), visit)
   }
 }
 
 pub inline fn Chunk.link_count_of(self, tree: Int) -> Size {
+  claim result == @links(tree).size
+
   (first, limit) = (@bounds[tree], @bounds[tree + 1])
+  proof reads_record(self, tree)
   if @bytes[first] == 0 { (limit - first) / @link_bytes() } else { @bytes[first] }
 }
 
@@ -462,70 +468,162 @@ pub inline fn Chunk.prefetch(self, tree: Int, range: Range) {
   @bounds.prefetch(tree - 64)
 }
 
-inline fn Chunk.each_listed_in(self, record: [u8], range: Range, visit: fn(Link)) {
+inline fn Chunk.each_listed_in(self, record: [u8], range: Range, links: Listing, visit: fn(Link)) {
+  proved require @lists(record, links)
+
   (position, parent, link_bytes) = (@position, @parent, @link_bytes())
-  (from, to) = (range.start, range.end)
+  to = range.end
+  var at = @first_listed(record, range, links)
+  spec var index = first_after(links, range.start)
+  while at < record.size - padding {
+    invariant first_after(links, range.start) <= index <= links.size
+    invariant at == 1 + index * link_bytes and (at < record.size - padding) == (index < links.size)
+
+    link = read_link(record, at, position, parent)
+    prove link == links[index]
+    if link.start >= to { break }
+    visit(link)
+    proof multiples_are_in_order(index + 1, links.size, link_bytes)
+    at += link_bytes
+    spec index += 1
+  }
+
+  prove index == links.size or links[index].start >= range.end
+}
+
+inline fn read_link(record: [u8], at: Int, position: Width, parent: Width) -> Link {
+  claim result == listed_link(record, at, position.bytes, parent.bytes)
+
+  words = record[at..at + padding]
+  Link {
+    start: position.read(words, 0),
+    end: position.read(words, position.bytes),
+    parent: parent.read(words, 2 * position.bytes),
+  }
+}
+
+// Returns where the first link that ends after the start of a range is in a listed record.
+inline fn Chunk.first_listed(self, record: [u8], range: Range, links: Listing) -> Int {
+  spec first = first_after(links, range.start)
+  proved require @lists(record, links)
+  claim result == 1 + first * @link_bytes()
+    and (result < record.size - padding) == (first < links.size)
+
+  (position, link_bytes, from) = (@position, @link_bytes(), range.start)
   var at = 1, count = (record.size - padding) / link_bytes
+  spec var index = 0
+  prove count == links.size
 
   // A binary search of a long record would miss the cache, so it's narrowed by a guess.
   if count > 2 * near {
     guess = share_of(count, range.start_share)
     low = max(0, guess - near)
     high = min(count - 1, guess + near)
+    prove 0 <= low < high < links.size
+    prove listed_link(record, 1 + high * link_bytes, position.bytes, @parent.bytes) == links[high]
+    prove listed_link(record, 1 + low * link_bytes, position.bytes, @parent.bytes) == links[low]
     if position.read(record, at + high * link_bytes + position.bytes) > from { count = high }
     if position.read(record, at + low * link_bytes + position.bytes) <= from {
       at += low * link_bytes
       count -= low
+      spec index = low
     }
   }
 
   while count > 0 {
+    invariant 0 <= index <= first <= index + count <= links.size and at == 1 + index * link_bytes
+
     half = count / 2
+    prove listed_link(record, 1 + (index + half) * link_bytes, position.bytes, @parent.bytes)
+      == links[index + half]
     is_before = position.read(record, at + half * link_bytes + position.bytes) <= from
+    prove is_before == (index + half < first)
     at += if is_before { (count - half) * link_bytes } else { 0 }
+    spec index += if is_before { count - half } else { 0 }
     count = half
   }
 
-  while at < record.size - padding {
-    words = record[at..at + padding]
-    start = position.read(words, 0)
-    if start >= to { break }
-    visit(Link {
-      start,
-      end: position.read(words, position.bytes),
-      parent: parent.read(words, 2 * position.bytes),
-    })
-
-    at += link_bytes
-  }
+  proof multiples_are_in_order(first, links.size, link_bytes)
+  at
 }
 
-inline fn Chunk.each_crossed_in(self, record: [u8], range: Range, visit: fn(Link)) {
-  (from, to) = (range.start, range.end)
-  (parent, count) = (@parent, Int(record[0]))
-  mask_bytes = count.ceil_div(8)
-  header_bytes = 1 + 2 * parent.bytes + 2 * mask_bytes
-  parents = [parent.read(record, 1), parent.read(record, 1 + parent.bytes)]
-  sides = record.load_le64(header_bytes - 2 * mask_bytes)
-  stored = record.load_le64(header_bytes - mask_bytes)
-  ends = record[header_bytes..]
+// A crossed record's header, unpacked. The masks have other bytes above their bits.
+data Header { count: Size, parents: [Int; 2], sides: u64, stored: u64, size: Int }
 
-  // Crossovers are spread fairly evenly, so the first link is seldom far from this guess.
-  var index = min(share_of(count, range.start_share), count - 1)
-  while index > 0 and @end_of(index - 1, stored, ends) > from { index -= 1 }
-  while @end_of(index, stored, ends) <= from { index += 1 }
+inline fn Chunk.each_crossed_in(self, record: [u8], range: Range, links: Listing, visit: fn(Link)) {
+  proved require @crosses(record, links) and range.end <= @genome_length
 
-  var start = if index == 0 { 0 } else { @end_of(index - 1, stored, ends) }
+  to = range.end
+  header = @read_header(record, links)
+  ends = record[header.size..]
+  var index = @first_crossed(header, ends, range, links)
+  var start = if index == 0 { 0 } else { @end_of(index - 1, header.stored, ends) }
   while start < to {
-    end = @end_of(index, stored, ends)
-    visit(Link { start, end, parent: parents[Int((sides >> index) & 1)] })
+    invariant first_after(links, range.start) <= index <= links.size
+    invariant start == if index < links.size { links[index].start } else { @genome_length }
+
+    end = @end_of(index, header.stored, ends)
+    link = Link { start, end, parent: header.parents[Int((header.sides >> index) & 1)] }
+    prove link == links[index]
+    visit(link)
     start = end
     index += 1
   }
 }
 
+inline fn Chunk.read_header(self, record: [u8], links: Listing) -> Header {
+  proved require @crosses(record, links)
+  claim 0 <= result.size <= record.size and @unpacks(result, record[result.size..], links)
+
+  (parent, count) = (@parent, Int(record[0]))
+  mask_bytes = count.ceil_div(8)
+  size = 1 + 2 * parent.bytes + 2 * mask_bytes
+  header = Header {
+    count,
+    parents: [parent.read(record, 1), parent.read(record, 1 + parent.bytes)],
+    sides: record.load_le64(size - 2 * mask_bytes),
+    stored: record.load_le64(size - mask_bytes),
+    size,
+  }
+
+  proof {
+    loads_mask(record, size - 2 * mask_bytes, count)
+    loads_mask(record, size - mask_bytes, count)
+  }
+
+  header
+}
+
+// Returns the index of the link that a range starts in.
+inline fn Chunk.first_crossed(
+  self,
+  header: Header,
+  ends: [u8],
+  range: Range,
+  links: Listing,
+) -> Int {
+  proved require @unpacks(header, ends, links) and range.start < @genome_length
+  claim result == first_after(links, range.start) and result < links.size
+
+  (from, stored) = (range.start, header.stored)
+
+  // Crossovers are spread fairly evenly, so the first link is seldom far from this guess.
+  var index = min(share_of(header.count, range.start_share), header.count - 1)
+  while index > 0 and @end_of(index - 1, stored, ends) > from { index -= 1 }
+  while @end_of(index, stored, ends) <= from {
+    invariant 0 <= index <= first_after(links, from) < links.size
+
+    index += 1
+  }
+
+  index
+}
+
 inline fn Chunk.end_of(self, index: Int, stored: u64, ends: [u8]) -> Int {
+  claim 0 <= index < most_crossed_links and result == @end_in(ends, stored, index)
+
   usual = @usual_ends[index]
   own = @position.read(ends, (stored & ((u64(1) << index) - 1)).count_ones() * @position.bytes)
+  proof unfold bits_below(stored, index)
   if (stored >> index) & 1 == 1 { own } else { usual }
 }

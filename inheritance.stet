@@ -115,6 +115,8 @@ fn start_chunk(edit chunks: List<Chunk>) {
 
 // Visits a tree's links that overlap a range, in order.
 pub inline fn Inheritance.each_link_in(self, tree: Size, range: Range, visit: fn(Link)) {
+  proved require range.end <= @genome_length
+
   @chunks[tree / trees_per_chunk].each_link_in(tree % trees_per_chunk, range, visit)
 }
 
@@ -134,16 +136,38 @@ pub fn Inheritance.range(self, start: Int, end: Int) -> Range {
 }
 
 pub fn Inheritance.parent_at(self, tree: Size, position: Int) -> Int? {
+  proved require tree < @tree_count() and 0 <= position < @genome_length
+  claim result == @parent(tree, position)
+
   @parent_in(tree, @range(position, position + 1))
 }
 
 fn Inheritance.parent_in(self, tree: Size, range: Range) -> Int? {
-  var parent: Int? = none
-  @each_link_in(tree, range, link => { parent = link.parent })
-  parent
+  proved require tree < @tree_count()
+    and range.start < @genome_length
+    and range.end == range.start + 1
+  claim result == @parent(tree, range.start)
+
+  spec links = @links(tree)
+  spec first = chunk.first_after(links, range.start)
+  var parent = 0, count = 0
+  @each_link_in(tree, range, link => {
+    invariant 0 <= count <= 1 and first + count <= links.size
+    invariant count == 0 or (links[first].start <= range.start and parent == links[first].parent)
+
+    parent = link.parent
+    count += 1
+  })
+
+  prove count == Int(first < links.size and links[first].start <= range.start)
+  if count == 0 { none } else { parent }
 }
 
 pub fn Inheritance.common_ancestor(self, a: Int, b: Int, position: Int) -> Int? {
+  proved require 0 <= a < @tree_count()
+    and 0 <= b < @tree_count()
+    and 0 <= position < @genome_length
+
   range = @range(position, position + 1)
   var older = min(a, b), younger = max(a, b)
   while older != younger {
@@ -160,6 +184,24 @@ pub spec fn Inheritance.links(self, tree: Int) -> [Link] {
 
   if not 0 <= tree < @tree_count() { return [] }
   @chunks[tree / trees_per_chunk].links(tree % trees_per_chunk)
+}
+
+// The tree that this one inherited a position from.
+pub spec fn Inheritance.parent(self, tree: Int, position: Int) -> Int? {
+  opaque
+
+  claim if result is some(parent) {
+    0 <= parent < tree < @tree_count() and 0 <= position < @genome_length
+  }
+
+  claim every link in @links(tree) {
+    if link.start <= position < link.end { result == link.parent }
+  }
+
+  claim result is none or any link in @links(tree) { link.start <= position < link.end }
+
+  links = @links(tree)
+  links[try links.find_where(link => link.start <= position < link.end)].parent
 }
 
 // Whether this is `before` with one more tree, which has these links.

@@ -212,10 +212,22 @@ pub fn Pedigree.status(self, tree: Tree) -> Status fails Problem {
 
 // Returns what a tree inherited, in order of position.
 pub fn Pedigree.stretches(self, tree: Tree) -> List<Stretch> fails Problem {
+  claim succeeds == @roster.is_current(tree)
+  claim if succeeds { links_of(result) == @inheritance.links(tree.number) }
+  claim if succeeds {
+    every stretch in result { @roster.is_current(stretch.parent) }
+  }
+
   number = @roster.number_of(tree)
+  spec links = @inheritance.links(number)
+  prove chunk.first_after(links, 0) == 0
   var found = List<Stretch>()
   found.reserve_exact(@inheritance.link_count_of(number))
   @inheritance.each_link_in(number, @inheritance.range(0, @genome_length), link => {
+    invariant found.size <= links.size and every at, stretch in found {
+      link_of(stretch) == links[at] and stretch.parent.numbering == @roster.numbering
+    }
+
     found.push(Stretch { parent: @roster.id(link.parent), start: link.start, end: link.end })
   })
 
@@ -224,6 +236,11 @@ pub fn Pedigree.stretches(self, tree: Tree) -> List<Stretch> fails Problem {
 
 // Returns the tree that this one inherited a position from, if that's recorded.
 pub fn Pedigree.parent_at(self, tree: Tree, position: Int) -> Tree? fails Problem {
+  claim succeeds == (@roster.is_current(tree) and 0 <= position < @genome_length)
+  claim if succeeds {
+    @roster.names(result, @inheritance.parent(tree.number, position))
+  }
+
   @check_position(position)
   @roster.id(try @inheritance.parent_at(@roster.number_of(tree), position))
 }

@@ -14,6 +14,17 @@ pub spec fn are_sound(links: [Link], genome_length: Int, tree: Int) -> Bool {
     }
 }
 
+// The index of the first link that ends after a position, or the number of links if none does.
+pub spec fn first_after(links: [Link], position: Int) -> Int {
+  opaque
+
+  claim 0 <= result <= links.size
+  claim every index in 0..result { links[index].end <= position }
+  claim result == links.size or links[result].end > position
+
+  links.find_where(link => link.end > position) else links.size
+}
+
 // The links of the nth tree in the chunk.
 pub spec fn Chunk.links(self, tree: Int) -> [Link] {
   decoded(record_of(@bytes, @bounds, tree), @position.bytes, @parent.bytes, @usual_ends)

@@ -80,6 +80,11 @@ spec fn Roster.is_current(self, tree: Tree) -> Bool {
   tree.numbering == @numbering and tree.number < @statuses.size
 }
 
+// Whether this is the current id of the tree that has this number, or both are none.
+spec fn Roster.names(self, id: Tree?, number: Int?) -> Bool {
+  if id is some(tree) { @is_current(tree) and number == tree.number } else { number is none }
+}
+
 // Whether the renumbering leads from each living or kept tree of `before` to the same tree here.
 spec fn Roster.carries_over(self, before: Roster, renumbering: Renumbering) -> Bool {
   renumbering.from == before.numbering

@@ -35,7 +35,7 @@ pub data Window<S: Spot> {
 // meet, in the positions from start up to end. `sampled` has their places, for each block.
 pub fn trace_lines<S: Spot>(table: Inheritance, sampled: [u64], start: Int, end: Int) -> Window<S> {
   proved require sampled.size * lines.block_size - 1 <= S.last_tree()
-  proved require table.genome_length <= S.last_position()
+  proved require end <= table.genome_length <= S.last_position()
 
   proof lines.spots_are_exact<S>(0, 0, 0, 0)
   blocks = sampled.size
@@ -103,6 +103,8 @@ fn Walk.add_own_lines(edit self, block: Size, sampled: u64) {
 // This isn't `simd`, so that the loops that it calls stay apart. Inlined, they run out of
 // registers.
 fn Walk.pass_batch(edit self, table: Inheritance, block: Size, has_sampled: Bool) {
+  proved require @range.end <= table.genome_length
+
   later = @read_links(table, block)
   @batch.size = 0
   @waiting.copy_to(block, edit @batch)
@@ -120,6 +122,8 @@ fn Walk.pass_batch(edit self, table: Inheritance, block: Size, has_sampled: Bool
 // Reads the links of a block's waiting trees, youngest first, until it comes to one that may still
 // get lines from those. Returns the places that it didn't read.
 simd fn Walk.read_links(edit self, table: Inheritance, block: Size) -> u64 {
+  proved require @range.end <= table.genome_length
+
   var left = @places(block), youngest_parent = -1, count = 0
   while left != 0 {
     tree = tree_at(block, masks.first_set_bit(left))

@@ -215,3 +215,139 @@ proof fn chained_links_are_in_order(links: [Link]) {
     every i in 0..j { links[i].end <= links[j].start }
   }
 }
+
+// Reading. The code's records have some of the bytes after them too.
+
+spec fn are_in_order(links: [Link]) -> Bool {
+  (every link in links { link.start < link.end }) and every j in 0..links.size {
+    every i in 0..j { links[i].end <= links[j].start }
+  }
+}
+
+spec fn Chunk.lists(self, record: [u8], links: [Link]) -> Bool {
+  (position, parent) = (@position.bytes, @parent.bytes)
+  are_in_order(links)
+    and record.size - padding == 1 + links.size * (2 * position + parent)
+    and every index in 0..links.size {
+      listed_link(record, 1 + index * (2 * position + parent), position, parent) == links[index]
+    }
+}
+
+spec fn Chunk.crosses(self, record: [u8], links: [Link]) -> Bool {
+  (position, parent) = (@position.bytes, @parent.bytes)
+  are_in_order(links)
+    and 1 <= links.size <= most_crossed_links
+    and record.size >= header_size(record, parent) + padding
+    and record[0] == links.size
+    and links[links.size - 1].end == @genome_length
+    and every index in 0..links.size {
+      crossed_link(record, index, position, parent, @usual_ends) == links[index]
+    }
+}
+
+spec fn Chunk.unpacks(self, header: Header, ends: [u8], links: [Link]) -> Bool {
+  are_in_order(links)
+    and 1 <= links.size <= most_crossed_links
+    and header.count == links.size
+    and links[0].start == 0
+    and every index, link in links {
+      link.end == @end_in(ends, header.stored, index)
+        and link.end
+          == (if index + 1 < links.size { links[index + 1].start } else { @genome_length })
+        and link.parent == header.parents[Int(has_bit(header.sides, index))]
+    }
+}
+
+spec fn Chunk.end_in(self, ends: [u8], stored: u64, index: Int) -> Int {
+  require 0 <= index < most_crossed_links
+
+  at = bits_below(stored, index) * @position.bytes
+  if has_bit(stored, index) { number_at(ends, at, @position.bytes) } else { @usual_ends[index] }
+}
+
+proof fn reads_record(chunk: Chunk, tree: Int) {
+  require 0 <= tree < chunk.bounds.size - 1
+
+  spec record = chunk.bytes[chunk.bounds[tree]..chunk.bounds[tree + 1] + padding]
+  claim chunk.bounds[tree] < chunk.bounds[tree + 1]
+  claim if record[0] == 0 {
+    chunk.lists(record, chunk.links(tree))
+  } else {
+    chunk.crosses(record, chunk.links(tree))
+  }
+
+  exact = record_of(chunk.bytes, chunk.bounds, tree)
+  prove chunk.is_whole(exact)
+    and are_sound(chunk.links(tree), chunk.genome_length, chunk.first_tree + tree)
+  prove exact == record[..record.size - padding]
+  if record[0] == 0 {
+    reads_listed(chunk, exact, record)
+  } else {
+    reads_crossed(chunk, exact, record)
+  }
+}
+
+proof fn reads_listed(chunk: Chunk, exact: [u8], record: [u8]) {
+  spec links = decoded(exact, chunk.position.bytes, chunk.parent.bytes, chunk.usual_ends)
+
+  require record.size == exact.size + padding, exact == record[..exact.size]
+  require chunk.is_whole(exact), exact[0] == 0, are_in_order(links)
+
+  claim chunk.lists(record, links)
+
+  unfold decoded(exact, chunk.position.bytes, chunk.parent.bytes, chunk.usual_ends)
+}
+
+proof fn reads_crossed(chunk: Chunk, exact: [u8], record: [u8]) {
+  spec position = chunk.position.bytes
+  spec parent = chunk.parent.bytes
+  spec links = decoded(exact, position, parent, chunk.usual_ends)
+
+  require record.size == exact.size + padding, exact == record[..exact.size]
+  require chunk.is_whole(exact), exact[0] != 0, are_in_order(links)
+
+  claim chunk.crosses(record, links)
+
+  unfold decoded(exact, position, parent, chunk.usual_ends)
+  stored = stored_of(exact, parent)
+  prove stored_of(record, parent) == stored and sides_of(record, parent) == sides_of(exact, parent)
+  prove every index in 0..most_crossed_links {
+    crossed_end(record, index, position, parent, chunk.usual_ends)
+      == crossed_end(exact, index, position, parent, chunk.usual_ends)
+  } by {
+    counts_bits(stored, index, 64)
+  }
+}
+
+// A whole word can be loaded for a mask, since the bits above its own are never looked at.
+proof fn loads_mask(record: [u8], at: Int, count: Int) {
+  require 1 <= count <= 64, 0 <= at, at + 8 <= record.size
+
+  spec word = record.load_le64(at)
+  spec mask = word_at(record, at, (count + 7) / 8)
+  claim every index in 0..count { has_bit(word, index) == has_bit(mask, index) }
+  claim every index in 0..count { bits_below(word, index) == bits_below(mask, index) }
+
+  loads_word(record, at, (count + 7) / 8)
+  prove every index in 0..count { has_bit(word, index) == has_bit(mask, index) }
+  counts_same_bits(word, mask, count)
+}
+
+proof fn counts_same_bits(a: u64, b: u64, count: Int) {
+  require 0 <= count <= 64, every index in 0..count { has_bit(a, index) == has_bit(b, index) }
+  decreases count
+  claim every index in 0..=count { bits_below(a, index) == bits_below(b, index) }
+
+  counts_bits(a, 0, 0)
+  counts_bits(b, 0, 0)
+  if count > 0 {
+    counts_same_bits(a, b, count - 1)
+    counts_bit(a, count - 1)
+    counts_bit(b, count - 1)
+  }
+}
+
+proof fn multiples_are_in_order(a: Int, b: Int, size: Int) {
+  require size > 0
+  claim (a * size < b * size) == (a < b)
+}
