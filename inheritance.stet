@@ -1,6 +1,8 @@
 // The table of who took which stretch of genome from whom. Trees are numbered from 0 in order of
 // birth, so a parent always has a lower number than its child.
 
+part ancestry
+
 import ./chunk { Chunk, Cross, Link, Listing, Range, are_sound }
 
 pub const trees_per_chunk = 1024
@@ -167,10 +169,17 @@ pub fn Inheritance.common_ancestor(self, a: Int, b: Int, position: Int) -> Int? 
   proved require 0 <= a < @tree_count()
     and 0 <= b < @tree_count()
     and 0 <= position < @genome_length
+  claim @is_common_ancestor(result, a, b, position)
 
   range = @range(position, position + 1)
   var older = min(a, b), younger = max(a, b)
   while older != younger {
+    invariant 0 <= older <= younger < @tree_count()
+    invariant every tree in 0..@tree_count() {
+      @share(a, b, tree, position) == @share(older, younger, tree, position)
+    }
+
+    proof descends_through_parent(self, younger, position)
     parent = try @parent_in(younger, range)
     (older, younger) = (min(older, parent), max(older, parent))
   }

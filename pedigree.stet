@@ -203,10 +203,16 @@ pub fn Pedigree.tree(self, number: Int) -> Tree? {
 }
 
 pub fn Pedigree.label(self, tree: Tree) -> Int fails Problem {
+  claim succeeds == @roster.is_current(tree)
+  claim if succeeds { result == @roster.labels[tree.number] }
+
   @roster.labels[@roster.number_of(tree)]
 }
 
 pub fn Pedigree.status(self, tree: Tree) -> Status fails Problem {
+  claim succeeds == @roster.is_current(tree)
+  claim if succeeds { result == @roster.statuses[tree.number] }
+
   @roster.statuses[@roster.number_of(tree)]
 }
 
@@ -248,6 +254,14 @@ pub fn Pedigree.parent_at(self, tree: Tree, position: Int) -> Tree? fails Proble
 // Returns the most recent common ancestor of two trees at a position, or none if their lines never
 // meet there. If one of them descends from the other, it's the older of the two.
 pub fn Pedigree.common_ancestor(self, a: Tree, b: Tree, position: Int) -> Tree? fails Problem {
+  claim succeeds
+    == (@roster.is_current(a) and @roster.is_current(b) and 0 <= position < @genome_length)
+  claim if succeeds {
+    @inheritance.is_common_ancestor(number_in(result), a.number, b.number, position)
+  }
+
+  claim if succeeds and result is some(tree) { @roster.is_current(tree) }
+
   @check_position(position)
   @roster.id(try @inheritance.common_ancestor(@roster.number_of(a), @roster.number_of(b), position))
 }
@@ -283,3 +297,5 @@ spec fn Pedigree.differs_only_by(self, before: Pedigree, tree: Tree, status: Sta
     and identical(@roster, Roster { ..before.roster, statuses: @roster.statuses })
     and @roster.statuses == statuses[..tree.number] + [status] + statuses[tree.number + 1..]
 }
+
+spec fn number_in(id: Tree?) -> Int? { Int((try id).number) }
