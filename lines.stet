@@ -4,6 +4,8 @@
 // end. So the trees' genomes are laid end to end, youngest first, with gaps between them, and a
 // loop works on a block of trees. A spot is a point on that long genome.
 
+part proofs/lines
+
 import masks
 
 // A set of a block's trees fits in a u64.
@@ -79,11 +81,20 @@ pub i128 is Spot {
     (i128(Int.max_value() - tree) << 64) | i128(position)
   }
 
-  inline fn tree(self) -> Int { Int.max_value() - Int(self >> 64) }
+  inline fn tree(self) -> Int { Int.max_value() - high_word(self) }
   inline fn position(self) -> Int { Int.wrap(self) }
-  inline fn hop_to_tree_of(self, other: i128) -> i128 { ((self ^ other) >> 64) << 64 }
-  inline fn after(self, hop: i128) -> i128 { self ^ hop }
+
+  inline fn hop_to_tree_of(self, other: i128) -> i128 {
+    i128(high_word(self) ^ high_word(other)) << 64
+  }
+
+  inline fn after(self, hop: i128) -> i128 {
+    (i128(high_word(self) ^ high_word(hop)) << 64) + i128(u64.wrap(self))
+  }
 }
+
+// The prover can follow `^` on 64 bits, but not on 128.
+inline fn high_word(spot: i128) -> Int { Int(spot >> 64) }
 
 // A stretch of one tree's genome, and the hop to another tree. On the way up through the ancestors,
 // that's the descendant that it's passed down to with no line branching off. In a link, it's the
@@ -94,6 +105,9 @@ pub data Line<S: Spot> { start: S, end: S, hop: S }
 pub data Packed<S: Spot> { start: S, far: S }
 
 pub inline fn Packed.line(self) -> Line<S> {
+  claim if @is_valid() { result.is_valid() and result.strand() == @strand() }
+
+  proof if @is_valid() { hops_between(@start, @far) }
   hop = @start.hop_to_tree_of(@far)
   Line { start: @start, end: @far.after(hop), hop }
 }
@@ -141,3 +155,81 @@ pub inline fn Buffer.partition(edit self, edit other: Buffer<T>, test: fn(T) -> 
 }
 
 fn Buffer.grow(edit self, size: Int) { @room.grow_to(size, @blank) }
+
+// Claims are about strands, which is what lines mean. The positions from start up to end are in
+// `tree`, and the line leads to `other`.
+pub spec data Strand { tree: Int, other: Int, start: Int, end: Int }
+
+pub spec fn Strand.has(self, position: Int) -> Bool { @start <= position < @end }
+
+pub spec fn Strand.is_at(self, tree: Int, position: Int) -> Bool {
+  @tree == tree and @has(position)
+}
+
+// Whether all of this strand comes before all of the other, in the order of spots.
+pub spec fn Strand.precedes(self, later: Strand) -> Bool {
+  @tree > later.tree or (@tree == later.tree and @end <= later.start)
+}
+
+pub spec fn Packed.strand(self) -> Strand {
+  Strand {
+    tree: tree_of(@start),
+    other: tree_of(@far),
+    start: position_of(@start),
+    end: position_of(@far),
+  }
+}
+
+pub spec fn Line.strand(self) -> Strand {
+  Strand {
+    tree: tree_of(@start),
+    other: tree_of(@start.after(@hop)),
+    start: position_of(@start),
+    end: position_of(@end),
+  }
+}
+
+pub spec fn Packed.is_valid(self) -> Bool {
+  is_spot(@start) and is_spot(@far) and position_of(@start) < position_of(@far)
+}
+
+pub spec fn Line.is_valid(self) -> Bool {
+  in_one_tree(@start, @end) and @start < @end and is_hop(@hop)
+}
+
+pub spec fn tree_of<S: Spot>(spot: S) -> Int {
+  opaque
+
+  claim 0 <= result <= S.last_tree()
+  claim if spot >= 0 { result == spot.tree() }
+
+  if spot >= 0 { spot.tree() } else { 0 }
+}
+
+pub spec fn position_of<S: Spot>(spot: S) -> Int { spot.position() }
+
+pub spec fn is_spot<S: Spot>(spot: S) -> Bool { spot >= 0 and spot.position() >= 0 }
+
+pub spec fn is_hop<S: Spot>(hop: S) -> Bool { hop >= 0 and hop.position() == 0 }
+
+pub spec fn in_one_tree<S: Spot>(a: S, b: S) -> Bool {
+  is_spot(a) and is_spot(b) and tree_of(a) == tree_of(b)
+}
+
+// Whether the lines are in order, and none overlaps another.
+pub spec fn are_in_order<S: Spot>(lines: [Line<S>]) -> Bool {
+  (every line in lines { line.is_valid() }) and every j in 0..lines.size {
+    every i in 0..j { lines[i].end <= lines[j].start }
+  }
+}
+
+pub spec fn are_valid<S: Spot>(lines: [Packed<S>]) -> Bool {
+  every line in lines { line.is_valid() }
+}
+
+// Whether the lines are in order of their starts.
+pub spec fn are_sorted<S: Spot>(lines: [Packed<S>]) -> Bool {
+  every j in 0..lines.size {
+    every i in 0..j { lines[i].start <= lines[j].start }
+  }
+}

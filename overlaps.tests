@@ -67,6 +67,6 @@ test "lines are cut where links end, and dropped in the gaps" {
   var parts = lines.packed_buffer<u64>()
   onward = [span(0, 5, 11), span(6, 7, 12)].map(each => each.in_tree(ancestor).line())
   links = [span(1, 3, 1), span(3, 6, 2)].map(each => each.in_tree(ancestor).line())
-  pass_up(onward, links, edit parts)
+  _ = pass_up(onward, links, edit parts)
   expect parts.items() == [span(1, 3, 11).in_tree(1), span(3, 5, 11).in_tree(2)]
 }

@@ -115,7 +115,7 @@ fn Walk.pass_batch(edit self, table: Inheritance, block: Size, has_sampled: Bool
   overlaps.merge(@sorter.sorted(), edit @onward, edit @ended)
   if @ended.size * lines_per_end <= @batch.size { @bundles.tie(edit @onward) }
   if @ended.size > 0 { @record_links(block, has_sampled) }
-  overlaps.pass_up(@onward.items(), @links.items(), edit @parts)
+  _ = overlaps.pass_up(@onward.items(), @links.items(), edit @parts)
   @waiting.add(@parts.items())
 }
 
