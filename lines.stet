@@ -115,6 +115,7 @@ pub inline fn Packed.line(self) -> Line<S> {
 // A list that's used again and again, and never shrinks. A loop can store an item in the room past
 // its last one and then decide whether to count it, which needs no branch.
 pub type Buffer<T: Plain> { pub room: List<T> = [], pub size: Size = 0, blank: T }
+  where size <= room.size
 
 pub fn line_buffer<S: Spot>() -> Buffer<Line<S>> {
   Buffer { blank: Line { start: 0, end: 0, hop: 0 } }
@@ -137,12 +138,20 @@ pub inline fn Buffer.push(edit self, item: T) {
 }
 
 // Moves the items that pass a test to another buffer, in place of what it had.
-pub inline fn Buffer.partition(edit self, edit other: Buffer<T>, test: fn(T) -> Bool) {
+pub inline fn Buffer.partition(edit self, edit other: Buffer<T>, test: pure fn(T) -> Bool) {
+  claim @items() == (old self).items().filter(item => not test(item))
+  claim other.items() == (old self).items().filter(item => test(item))
+
+  spec all = @items()
   other.make_room(@size)
   edit items = @room[..@size]
   edit room = other.room[..@size]
   var kept = 0, moved = 0
   for at in 0..items.size {
+    invariant 0 <= kept and 0 <= moved and kept + moved == at and items[at..] == all[at..]
+    invariant items[..kept] == all[..at].filter(each => not test(each))
+    invariant room[..moved] == all[..at].filter(each => test(each))
+
     item = items[at]
     is_moved = Int(test(item))
     items[kept] = item
@@ -225,6 +234,10 @@ pub spec fn are_in_order<S: Spot>(lines: [Line<S>]) -> Bool {
 
 pub spec fn are_valid<S: Spot>(lines: [Packed<S>]) -> Bool {
   every line in lines { line.is_valid() }
+}
+
+pub spec fn are_in_block<S: Spot>(lines: [Packed<S>], block: Int) -> Bool {
+  every line in lines { line.is_valid() and block_of(tree_of(line.start)) == block }
 }
 
 // Whether the lines are in order of their starts.

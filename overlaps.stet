@@ -20,8 +20,8 @@ pub simd fn merge<S: Spot>(
   edit found: Buffer<Packed<S>>,
 ) {
   proved require are_valid(arriving) and are_sorted(arriving)
-  claim onward.size <= onward.room.size and are_onward(onward.items(), arriving)
-  claim found.size <= found.room.size and are_ended(found.items(), arriving)
+  claim are_onward(onward.items(), arriving)
+  claim are_ended(found.items(), arriving)
 
   onward.make_room(2 * arriving.size + 2)
   found.make_room(2 * arriving.size + 2)
@@ -118,9 +118,7 @@ pub simd fn pass_up<S: Spot>(
   edit parts: Buffer<Packed<S>>,
 ) -> Sources {
   proved require are_in_order(lines) and are_in_order(links)
-  claim parts.size <= parts.room.size
-    and are_valid(parts.items())
-    and are_parts(parts.items(), result, lines, links)
+  claim are_valid(parts.items()) and are_parts(parts.items(), result, lines, links)
 
   parts.make_room(lines.size + links.size)
   edit room = parts.room[..]

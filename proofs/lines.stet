@@ -52,3 +52,8 @@ pub proof fn lies_between<S: Spot>(a: S, spot: S, b: S) {
   require in_one_tree(a, b), a <= spot <= b
   claim in_one_tree(a, spot)
 }
+
+pub proof fn places_are_in_order(tree: Int) {
+  require 0 <= tree <= Int.max_value()
+  claim block_of(tree) == tree / block_size and place_of(tree) == block_size - 1 - tree % block_size
+}
