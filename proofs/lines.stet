@@ -57,3 +57,9 @@ pub proof fn places_are_in_order(tree: Int) {
   require 0 <= tree <= Int.max_value()
   claim block_of(tree) == tree / block_size and place_of(tree) == block_size - 1 - tree % block_size
 }
+
+pub proof fn sets_place(places: u64, place: Place) {
+  claim every each in 0..block_size {
+    has_bit(places | (u64(1) << place), each) == (each == place or has_bit(places, each))
+  }
+}
