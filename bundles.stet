@@ -5,67 +5,248 @@
 // run of them is replaced by a line from a made-up tree, called a bundle, and only the parts of
 // that line that end are traced back to the real trees.
 
-import ./lines { Buffer, Line, Packed, Spot }
+part proofs/bundles
+
+import ./lines {
+  Buffer, Line, Packed, Spot, Strand, are_in_order, are_valid, in_one_tree, is_spot, position_of,
+  tree_of,
+}
 
 pub type Bundles<S: Spot> {
   // Bundles are numbered from here on, after the real trees.
-  first: Int,
+  pub readonly first: Size,
   // Where each line of a bundle ends, in the tree or older bundle that it came from. Those of the
   // nth are from bounds[n] up to bounds[n + 1], and each starts where the one before it ends.
   members: List<S> = [],
   bounds: List<Int> = [0],
 }
+  claim @bounds.last() == @members.size and every bound in @bounds { 0 <= bound <= @members.size }
+  claim every index in 0..@bounds.size - 1 {
+    are_members(members_of(@members, @bounds, index), @first + index)
+  }
 
-pub fn Bundles.new(tree_count: Size) -> Bundles<S> { Bundles { first: tree_count } }
+pub fn Bundles.new(tree_count: Size) -> Bundles<S> {
+  claim result.first == tree_count and result.next() == tree_count
+
+  Bundles { first: tree_count }
+}
 
 // Replaces each run of touching lines with one line. They have to be in order and without overlaps.
 pub simd fn Bundles.tie(edit self, edit onward: Buffer<Line<S>>) {
+  proved require are_in_order(onward.items()) and @knows(onward.items())
+  claim are_in_order(onward.items()) and @knows(onward.items()) and @extends(old self)
+  claim @flow_alike(onward.items(), (old onward).items())
+
   // If there are no numbers left for bundles, the lines can go on as they are.
   if onward.size > S.last_tree() - @first - @bounds.size { return }
 
+  spec all = onward.items()
   edit lines = onward.room[..onward.size]
   var next = 0, count = 0
   while next < lines.size {
+    invariant 0 <= count <= next <= lines.size and lines[next..] == all[next..]
+    invariant @extends(old self) and @next() <= (old self).next() + count
+    invariant @has_tied(lines[..count], all, next)
+
     from = next
     next += 1
-    while next < lines.size and lines[next].start == lines[next - 1].end { next += 1 }
-    lines[count] = if next == from + 1 { lines[from] } else { @tie_run(lines[from..next]) }
+    while next < lines.size and lines[next].start == lines[next - 1].end {
+      invariant from < next <= lines.size and touch(all[from..next])
+
+      next += 1
+    }
+
+    spec before = self
+    spec done = lines[..count]
+    prove lines[from..next] == all[from..next]
+    line = if next == from + 1 { lines[from] } else { @tie_run(lines[from..next]) }
+    proof ties_next(self, before, done, line, all, from, next)
+    lines[count] = line
     count += 1
+    prove lines[..count] == done + [line]
   }
 
   onward.size = count
 }
 
 fn Bundles.tie_run(edit self, run: [Line<S>]) -> Line<S> {
+  proved require run.size > 0 and are_in_order(run) and touch(run) and @knows(run)
+  proved require @next() <= S.last_tree()
+  claim @extends(old self) and @next() <= (old self).next() + 1 and @stands_for(result, run)
+
   whole = Line { ..run[0], end: run[run.size - 1].end }
+  proof stays_in_one_tree(run, run.size)
 
   // A line that was split and is now reunited needs no bundle.
-  if run.all(line => line.hop == whole.hop) { return whole }
+  if run.all(line => line.hop == whole.hop) {
+    proof reunites(self, run, whole)
+    return whole
+  }
 
   bundle = @first + @bounds.size - 1
-  for line in run { @members.push(line.end.after(line.hop)) }
+  for done, line in run {
+    invariant @members == old @members + ends_of(run[..done])
+
+    @members.push(line.end.after(line.hop))
+  }
+
   @bounds.push(@members.size)
-  Line { ..whole, hop: whole.start.hop_to_tree_of(S.at(bundle, 0)) }
+  proof lists_members(run, bundle)
+  prove every index in 0..old @bounds.size - 1 {
+    members_of(@members, @bounds, index) == members_of(old @members, old @bounds, index)
+  }
+
+  prove members_of(@members, @bounds, @bounds.size - 2) == ends_of(run)
+  tied = Line { ..whole, hop: whole.start.hop_to_tree_of(S.at(bundle, 0)) }
+  proof adds_bundle(self, old self, run, tied)
+  tied
 }
 
-pub inline fn Bundles.has(self, spot: S) -> Bool { spot < S.at(@first - 1, 0) }
+pub inline fn Bundles.has(self, spot: S) -> Bool {
+  claim if is_spot(spot) and 0 < @first <= S.last_tree() + 1 { result == (tree_of(spot) >= @first) }
+
+  proof if is_spot(spot) and 0 < @first <= S.last_tree() + 1 {
+    lines.makes_spot<S>(@first - 1, 0)
+    lines.spots_are_in_order(spot, S.at(@first - 1, 0))
+  }
+
+  spot < S.at(@first - 1, 0)
+}
 
 // Replaces each link from a bundle with links from its members.
 pub simd fn Bundles.open(self, links: [Packed<S>], edit opened: Buffer<Packed<S>>) {
+  proved require are_valid(links)
+  claim @opens_to(links, opened.items())
+
   for link in links { @bounds.prefetch(link.start.tree() - @first) }
   for link in links { @members.prefetch(@bounds[link.start.tree() - @first]) }
 
   opened.size = 0
-  for link in links {
-    index = link.start.tree() - @first
-    members = @members[@bounds[index]..@bounds[index + 1]]
-    var start = link.start.position()
-    (end, parent) = (link.far.position(), link.far.tree())
-    for member in members[members.partition_point(each => each.position() <= start)..] {
-      stop = min(end, member.position())
-      opened.push(Packed { start: S.at(member.tree(), start), far: S.at(parent, stop) })
-      if stop == end { break }
-      start = stop
+  proof unfold @opens_to(links[..0], [])
+  for done, link in links {
+    invariant @opens_to(links[..done], opened.items())
+
+    spec before = opened.items()
+    @open_one(link, edit opened)
+    proof opens_next(self, links[..done], before, link, opened.items()[before.size..])
+    prove links[..done + 1] == links[..done] + [link]
+      and opened.items() == before + opened.items()[before.size..]
+  }
+}
+
+inline fn Bundles.open_one(self, link: Packed<S>, edit opened: Buffer<Packed<S>>) {
+  proved require link.is_valid()
+  claim (old opened).items().is_prefix_of(opened.items())
+  claim @opens_to([link], opened.items()[old opened.size..])
+
+  index = link.start.tree() - @first
+  members = @members[@bounds[index]..@bounds[index + 1]]
+  var start = link.start.position()
+  (end, parent) = (link.far.position(), link.far.tree())
+  prove members == members_of(@members, @bounds, index)
+    and are_members(members, tree_of(link.start))
+  skipped = members.partition_point(each => each.position() <= start)
+  spec var pieces: [Packed<S>] = []
+  spec var reach = start
+  for at in skipped..members.size {
+    invariant opened.items() == (old opened).items() + pieces and reach == start and start < end
+    invariant at == 0 or position_of(members[at - 1]) <= start
+    invariant at == members.size or start < position_of(members[at])
+    invariant @are_pieces(pieces, link.strand(), start)
+
+    member = members[at]
+    stop = min(end, member.position())
+    piece = Packed { start: S.at(member.tree(), start), far: S.at(parent, stop) }
+    proof cuts_piece(self, pieces, link, at, start, stop)
+    opened.push(piece)
+    spec pieces = pieces + [piece]
+    spec reach = stop
+    if stop == end { break }
+    start = stop
+  }
+
+  proof opens_link(self, pieces, link, reach)
+  prove opened.items()[old opened.size..] == pieces
+}
+
+// The claims are written in these terms.
+
+// The number that the next bundle will get.
+pub spec fn Bundles.next(self) -> Int { @first + @bounds.size - 1 }
+
+// The real tree that a position of a tree or a bundle stands for, or -1 if there isn't one.
+pub spec fn Bundles.origin(self, tree: Int, position: Int) -> Int {
+  opaque
+
+  decreases tree
+  claim if tree < @first { result == tree } else { -1 <= result < @first }
+  claim if tree >= @next() { result == -1 }
+
+  if tree < @first { return tree }
+  members = members_of(@members, @bounds, tree - @first)
+  at = members.find_where(each => position < position_of(each)) else return -1
+  @origin(tree_of(members[at]), position)
+}
+
+// Whether the bundles of `before` all stand for the same trees here.
+pub spec fn Bundles.extends(self, before: Bundles<S>) -> Bool {
+  @first == before.first and @next() >= before.next() and every tree in 0..before.next() {
+    every position: Int { @origin(tree, position) == before.origin(tree, position) }
+  }
+}
+
+pub spec fn Bundles.knows(self, onward: [Line<S>]) -> Bool {
+  every line in onward { line.strand().other < @next() }
+}
+
+// Whether a line from this real tree is in an ancestor at a position.
+pub spec fn Bundles.flows(
+  self,
+  onward: [Line<S>],
+  ancestor: Int,
+  tree: Int,
+  position: Int,
+) -> Bool {
+  any line in onward {
+    line.strand().is_at(ancestor, position) and @origin(line.strand().other, position) == tree
+  }
+}
+
+pub spec fn Bundles.flow_alike(self, a: [Line<S>], b: [Line<S>]) -> Bool {
+  @flows_within(a, b) and @flows_within(b, a)
+}
+
+pub spec fn Bundles.flows_within(self, some_lines: [Line<S>], all: [Line<S>]) -> Bool {
+  every line in some_lines {
+    every position in line.strand().start..line.strand().end {
+      @flows(all, line.strand().tree, @origin(line.strand().other, position), position)
     }
   }
+}
+
+// Whether one of the links gives this real tree a parent at a position.
+pub spec fn Bundles.gives(self, links: [Packed<S>], tree: Int, parent: Int, position: Int) -> Bool {
+  any link in links {
+    link.strand().has(position)
+      and link.strand().other == parent
+      and @origin(link.strand().tree, position) == tree
+  }
+}
+
+// Whether two lists of links give the real trees the same parents.
+pub spec fn Bundles.opens_to(self, links: [Packed<S>], opened: [Packed<S>]) -> Bool {
+  opaque
+
+  are_valid(opened)
+    and (every piece in opened {
+      every position in piece.strand().start..piece.strand().end {
+        @gives(links, @origin(piece.strand().tree, position), piece.strand().other, position)
+      }
+    })
+    and every link in links {
+      every position in link.strand().start..link.strand().end {
+        @origin(link.strand().tree, position) < 0
+          or @gives(opened, @origin(link.strand().tree, position), link.strand().other, position)
+      }
+    }
 }
