@@ -1,6 +1,6 @@
 // What a collection should leave, in the spec's words. None of this runs.
 
-part proofs/history
+part proofs/batches, proofs/history
 
 import ./chunk { Link }
 import ./inheritance { Inheritance }
