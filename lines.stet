@@ -16,7 +16,11 @@ pub type Place = Int where 0 <= it < block_size
 
 pub inline fn block_of(tree: Int) -> Int { tree >> 6 }
 
-pub inline fn place_of(tree: Int) -> Place { ~tree & (block_size - 1) }
+pub inline fn place_of(tree: Int) -> Place {
+  claim if tree >= 0 { result == block_size - 1 - tree % block_size }
+
+  ~tree & (block_size - 1)
+}
 
 pub inline fn tree_at(block: Size, place: Int) -> Int { (block + 1) * block_size - 1 - place }
 
@@ -244,5 +248,18 @@ pub spec fn are_in_block<S: Spot>(lines: [Packed<S>], block: Int) -> Bool {
 pub spec fn are_sorted<S: Spot>(lines: [Packed<S>]) -> Bool {
   every j in 0..lines.size {
     every i in 0..j { lines[i].start <= lines[j].start }
+  }
+}
+
+// Whether a tree's place is set, in the places of each block.
+pub spec fn is_marked(places: [u64], tree: Int) -> Bool {
+  0 <= tree < places.size * block_size
+    and has_bit(places[tree / block_size], block_size - 1 - tree % block_size)
+}
+
+// Whether these are the places that are left from here on.
+pub spec fn is_rest_of(left: u64, places: u64, from: Int) -> Bool {
+  0 <= from <= block_size and every place in 0..block_size {
+    has_bit(left, place) == (place >= from and has_bit(places, place))
   }
 }

@@ -57,7 +57,15 @@ pub fn Piles.new(block_count: Size) -> Piles<S> {
 pub fn Piles.reserve(edit self, line_count: Size) { @pages.reserve_exact(line_count / page_size) }
 
 // Returns the places of the trees that a block's lines are in.
-pub inline fn Piles.places(self, block: Int) -> u64 { @piles[block].places }
+pub inline fn Piles.places(self, block: Int) -> u64 {
+  claim 0 <= block < @contents.size and result == @places_in(block)
+
+  @piles[block].places
+}
+
+pub spec fn Piles.places_in(self, block: Int) -> u64 {
+  if 0 <= block < @piles.size { @piles[block].places } else { 0 }
+}
 
 // Puts each line on the pile of the tree that it's in.
 pub simd fn Piles.add(edit self, added: [Packed<S>]) {

@@ -1,6 +1,7 @@
 // What a collection finds out about a pedigree, before it changes anything.
 
 import parallel
+import ./history { History }
 import ./inheritance { Inheritance }
 import ./lines { Spot, block_of, place_of }
 import ./rebuild { Survivors }
@@ -58,11 +59,12 @@ fn walk_windows<S: Spot>(
   proved require table.genome_length <= S.last_position()
   claim result.size <= threads
 
+  history: ProofOnly<History> = proof_only(History { table, sampled: [] })
   length = table.genome_length
   width = length.ceil_div(threads)
   windows = parallel.filled_by(length.ceil_div(width), window => {
     start = window * width
-    walk.trace_lines<S>(table, places, start, start + min(width, length - start))
+    walk.trace_lines<S>(table, places, start, start + min(width, length - start), history)
   })
 
   for window in windows {

@@ -1,5 +1,3 @@
-import ./chunk { Link }
-
 fn link(start: Int, end: Int, parent: Int) -> Link { Link { start, end, parent } }
 
 fn table_of(trees: [List<Link>]) -> Inheritance {
@@ -12,7 +10,8 @@ fn table_of(trees: [List<Link>]) -> Inheritance {
 fn found(table: Inheritance, sampled: [Size], start: Int, end: Int) -> List<(Int, Link)> {
   places = sampled.sum(tree => u64(1) << place_of(tree))
   var buffer = lines.packed_buffer<u64>()
-  trace_lines<u64>(table, [places], start, end).links.copy_to(0, edit buffer)
+  trace_lines<u64>(table, [places], start, end, proof_only(History { table, sampled: [] })).links
+    .copy_to(0, edit buffer)
   links = buffer.items().map(each => {
     (each.start.tree(), link(each.start.position(), each.far.position(), each.far.tree()))
   })

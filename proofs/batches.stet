@@ -38,6 +38,21 @@ pub spec fn History.carries(self, tree: Int, source: Int, limit: Int, position: 
   if @needs(tree, position) { source == tree } else { @waits(source, tree, limit, position) }
 }
 
+// The tree that one of the lines at an unsampled tree is from.
+pub spec fn History.some_source(self, tree: Int, limit: Int, position: Int) -> Int {
+  opaque
+
+  require @is_reached(tree, limit, position), not @is_sampled(tree)
+  claim @waits(result, tree, limit, position)
+
+  all = range_list(0, @table.tree_count())
+  prove every other in limit..@table.tree_count() {
+    if @waits(other, tree, limit, position) { all[other] == other }
+  }
+
+  all.find_where(other => @waits(other, tree, limit, position)) else 0
+}
+
 // The last needed tree on the way to an ancestor, if none is before `from`.
 spec fn History.last_needed(self, tree: Int, ancestor: Int, from: Int, position: Int) -> Int {
   opaque
@@ -299,6 +314,7 @@ pub spec fn History.carrier(
   claim low <= result < limit
     and @carries(result, source, limit, position)
     and @table.parent(result, position) == ancestor
+  claim @is_reached(result, limit, position)
 
   unfold @waits(source, ancestor, low, position)
   unfold @waits(source, ancestor, limit, position)
@@ -307,5 +323,6 @@ pub spec fn History.carrier(
   inheritance.descends_through_parent(@table, child, position)
   prove low <= child < limit
   waiting_lines_join(self, source, child, low, limit, position)
+  has_arrived(self, source, child, low, limit, position)
   child
 }
