@@ -31,28 +31,28 @@ pub fn new_chunk(genome_length: Int, index: Int) -> Chunk {
 }
 
 pub fn Inheritance.of_chunks(genome_length: Int, take chunks: List<Chunk>) -> Inheritance {
-  require chunks.size > 0
-  require every index, each in chunks { is_placed(each, genome_length, index, chunks.size) }
-  claim result.genome_length == genome_length
+  proved require chunks.size > 0
+  proved require every index, each in chunks { is_placed(each, genome_length, index, chunks.size) }
+  claim result.genome_length == genome_length and result.is_made_of(chunks)
 
   link_count = chunks.sum(each => each.link_count)
   Inheritance { genome_length, chunks, link_count }
 }
 
 // Whether a chunk suits this index in a table of `count` chunks.
-fn is_placed(each: Chunk, genome_length: Int, index: Int, count: Int) -> Bool {
+pub spec fn is_placed(each: Chunk, genome_length: Int, index: Int, count: Int) -> Bool {
   each.genome_length == genome_length
     and each.first_tree == index * trees_per_chunk
     and each.last_tree == each.first_tree + trees_per_chunk - 1
     and if index < count - 1 {
-      each.tree_count() == trees_per_chunk
+      each.record_count() == trees_per_chunk
     } else {
-      each.tree_count() < trees_per_chunk
+      each.record_count() < trees_per_chunk
     }
 }
 
-pub fn Inheritance.tree_count(self) -> Int {
-  (@chunks.size - 1) * trees_per_chunk + @chunks[@chunks.size - 1].tree_count()
+pub spec fn Inheritance.tree_count(self) -> Int {
+  (@chunks.size - 1) * trees_per_chunk + @chunks[@chunks.size - 1].record_count()
 }
 
 // Adds a tree that has this many links.
@@ -212,6 +212,8 @@ pub spec fn Inheritance.parent(self, tree: Int, position: Int) -> Int? {
   links = @links(tree)
   links[try links.find_where(link => link.start <= position < link.end)].parent
 }
+
+pub spec fn Inheritance.is_made_of(self, chunks: [Chunk]) -> Bool { @chunks == chunks }
 
 // Whether this is `before` with one more tree, which has these links.
 pub spec fn Inheritance.follows(self, before: Inheritance, links: [Link]) -> Bool {

@@ -50,18 +50,6 @@ pub spec fn fits<S: Spot>(tree: Int, position: Int) -> Bool {
   0 <= tree <= S.last_tree() and 0 <= position <= S.last_position()
 }
 
-// Spots that fit lose nothing, are in the right order, and hop to the right place.
-pub proof fn spots_are_exact<S: Spot>(tree: Int, position: Int, other: Int, elsewhere: Int) {
-  require fits<S>(tree, position), fits<S>(other, elsewhere)
-
-  spec a = S.at(tree, position)
-  spec b = S.at(other, elsewhere)
-  claim a.tree() == tree and a.position() == position
-  claim (a < b) == (tree > other or (tree == other and position < elsewhere))
-  claim b.after(a.hop_to_tree_of(b)) == S.at(tree, elsewhere)
-  claim (a.hop_to_tree_of(b) == 0) == (tree == other)
-}
-
 // A u64 will do for a spot if the genome's length and the trees' numbers are no more than these.
 pub const last_narrow_position = (1 << 36) - 1
 pub const last_narrow_tree = (1 << 28) - 1
@@ -85,7 +73,7 @@ pub i128 is Spot {
     (i128(Int.max_value() - tree) << 64) | i128(position)
   }
 
-  inline fn tree(self) -> Int { Int.max_value() - high_word(self) }
+  inline fn tree(self) -> Int { Int.max_value() -% high_word(self) }
   inline fn position(self) -> Int { Int.wrap(self) }
 
   inline fn hop_to_tree_of(self, other: i128) -> i128 {
@@ -177,11 +165,6 @@ pub spec fn Strand.has(self, position: Int) -> Bool { @start <= position < @end 
 
 pub spec fn Strand.is_at(self, tree: Int, position: Int) -> Bool {
   @tree == tree and @has(position)
-}
-
-// Whether all of this strand comes before all of the other, in the order of spots.
-pub spec fn Strand.precedes(self, later: Strand) -> Bool {
-  @tree > later.tree or (@tree == later.tree and @end <= later.start)
 }
 
 pub spec fn Packed.strand(self) -> Strand {

@@ -6,6 +6,7 @@ pub module
 part births, laws, roster
 
 import ./chunk { Link, are_sound }
+import ./history { History }
 import ./inheritance { Inheritance }
 import ./survey { Survey, most_threads }
 
@@ -151,6 +152,7 @@ pub fn Pedigree.release(edit self, tree: Tree) fails Problem {
 
 // Replaces the pedigree with what `collected` returns.
 pub fn Pedigree.collect(edit self, threads: ThreadCount? = none) -> Renumbering {
+  claim @is_collected_from(old self, result)
   claim @roster.carries_over(old @roster, result)
   claim @roster.outdates_ids(old @roster, result)
   claim @roster.keeps_order(old @roster, result)
@@ -161,7 +163,7 @@ pub fn Pedigree.collect(edit self, threads: ThreadCount? = none) -> Renumbering 
   @inheritance = Inheritance.new(@genome_length)
   (roster, renumbering) = @roster.renumbered(found)
   @roster = roster
-  @inheritance = found.table(@roster.tree_count())
+  @inheritance = found.table()
   renumbering
 }
 
@@ -171,26 +173,28 @@ pub fn Pedigree.collect(edit self, threads: ThreadCount? = none) -> Renumbering 
 // makes its own pass over the trees, so ask for no more than you have idle cores. A number above 64
 // counts as 64.
 pub fn Pedigree.collected(self, threads: ThreadCount? = none) -> (Pedigree, Renumbering) {
+  claim result.0.is_collected_from(self, result.1)
   claim result.0.roster.carries_over(@roster, result.1)
   claim result.0.roster.outdates_ids(@roster, result.1)
   claim result.0.roster.keeps_order(@roster, result.1)
 
   found = @survey(threads)
   (roster, renumbering) = @roster.renumbered(found)
-  (
-    Pedigree {
-      genome_length: @genome_length,
-      roster,
-      inheritance: found.table(roster.tree_count()),
-    },
-    renumbering,
-  )
+  (Pedigree { genome_length: @genome_length, roster, inheritance: found.table() }, renumbering)
 }
 
 fn Pedigree.survey(self, threads: ThreadCount?) -> Survey {
+  claim result.history == @history()
+
   wanted = threads else if @stretch_count() < stretches_for_threads { 1 } else { usual_threads }
   chosen = min(wanted, most_threads)
-  Survey.new(@inheritance, @tree_count(), chosen, tree => @roster.statuses[tree].is_sampled())
+  Survey.new(
+    @inheritance,
+    @tree_count(),
+    chosen,
+    tree => @roster.statuses[tree].is_sampled(),
+    proof_only(@history()),
+  )
 }
 
 pub fn Pedigree.tree_count(self) -> Size { @roster.tree_count() }
@@ -288,6 +292,20 @@ pub fn Renumbering.get(self, tree: Tree) -> Tree? fails Problem {
 }
 
 // The claims above are written in these terms.
+
+spec fn Pedigree.history(self) -> History {
+  History {
+    table: @inheritance,
+    sampled: @roster.statuses.map(status => status.is_living or status.is_kept),
+  }
+}
+
+// Whether this is just what a collection of `before` should leave. laws.stet has what follows from
+// that.
+spec fn Pedigree.is_collected_from(self, before: Pedigree, renumbering: Renumbering) -> Bool {
+  before.history().collects_to(@inheritance)
+    and @roster.has_survivors(before.roster, before.history(), renumbering)
+}
 
 // Whether the only change since `before` is that this tree has this status.
 spec fn Pedigree.differs_only_by(self, before: Pedigree, tree: Tree, status: Status) -> Bool {

@@ -25,6 +25,8 @@ pub spec fn first_after(links: [Link], position: Int) -> Int {
   links.find_where(link => link.end > position) else links.size
 }
 
+pub spec fn Chunk.record_count(self) -> Int { @bounds.size - 1 }
+
 // The links of the nth tree in the chunk.
 pub spec fn Chunk.links(self, tree: Int) -> [Link] {
   decoded(record_of(@bytes, @bounds, tree), @position.bytes, @parent.bytes, @usual_ends)

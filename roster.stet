@@ -44,6 +44,13 @@ inline fn Roster.can_breed(self, number: Int) -> Bool {
 
 // Returns the trees that survive a collection.
 fn Roster.renumbered(self, found: Survey) -> (Roster, Renumbering) {
+  proved require found.history.table.tree_count() == @labels.size
+    and found.history.table.genome_length > 0
+  proved require every number, status in @statuses {
+    found.history.is_sampled(number) == status.is_sampled()
+  }
+
+  claim result.0.has_survivors(self, found.history, result.1)
   claim result.0.carries_over(self, result.1)
   claim result.0.outdates_ids(self, result.1)
   claim result.0.keeps_order(self, result.1)
@@ -62,7 +69,15 @@ fn Roster.renumbered(self, found: Survey) -> (Roster, Renumbering) {
     invariant every done in 0..number { compact.has_survivor(self, new_numbers, done) }
     invariant every later in number..new_numbers.size { new_numbers[later] == removed }
 
-    if status.is_sampled() or found.needs(number) {
+    invariant compact.tree_count() == found.history.new_number(number)
+    invariant every done in 0..number {
+      new_numbers[done]
+        == if found.history.keeps(done) { found.history.new_number(done) } else { removed }
+    }
+
+    proof history.counts_next(found.history, number)
+    proof if status.is_sampled() { history.sampled_trees_are_needed(found.history, number, 0) }
+    if found.needs(number) {
       new_numbers[number] = compact.tree_count()
       compact.labels.push(@labels[number])
       compact.statuses.push(Status { ..status, is_trimmed: not status.is_sampled() })
@@ -109,6 +124,19 @@ spec fn Roster.outdates_ids(self, before: Roster, renumbering: Renumbering) -> B
   @numbering > before.numbering
     or (@numbering == before.numbering
       and renumbering.new_numbers == range_list(0, before.statuses.size))
+}
+
+// Whether the trees here are those that a history keeps, and the renumbering leads to them. The ids
+// only change if a tree has gone.
+spec fn Roster.has_survivors(self, before: Roster, was: History, renumbering: Renumbering) -> Bool {
+  @keeps_order(before, renumbering)
+    and @statuses.size == was.new_number(before.statuses.size)
+    and renumbering.from == before.numbering
+    and renumbering.to == @numbering
+    and @numbering == before.numbering + Int(@statuses.size < before.statuses.size)
+    and every tree, number in renumbering.new_numbers {
+      number == if was.keeps(tree) { was.new_number(tree) } else { removed }
+    }
 }
 
 // Whether the trees here are the survivors of `before`, numbered from 0 in order of birth.

@@ -1,11 +1,14 @@
 // What a collection finds out about a pedigree, before it changes anything.
 
+part proofs/survey
+
 import parallel
-import ./history { History }
+import ./history as needs { History }
 import ./inheritance { Inheritance }
-import ./lines { Spot, block_of, place_of }
-import ./rebuild { Survivors }
-import ./walk { Window }
+import ./lines { Spot, block_of, block_size, is_marked, place_of }
+import ./overlaps { leads }
+import ./rebuild { Survivors, are_survivors, have_found }
+import ./walk { Window, can_walk, pile_of }
 
 // Each thread has its own window, which costs memory for every tree, whether or not it has a core.
 pub const most_threads = 64
@@ -15,11 +18,17 @@ pub type Threads = Int where 1 <= it <= most_threads
 type Windows = narrow(List<Window<u64>>) | wide(List<Window<i128>>)
 
 pub type Survey {
-  pub readonly genome_length: Int,
+  genome_length: Int,
   threads: Threads,
   windows: Windows,
   survivors: List<Survivors>,
+  pub readonly history: ProofOnly<History>,
 }
+  claim @genome_length == @history.table.genome_length and are_survivors(@survivors, @history)
+  claim match @windows {
+    :narrow(windows) => have_found(windows, @history)
+    :wide(windows) => have_found(windows, @history)
+  }
 
 // Finds the links that join the sampled trees to each other and to the ancestors where their lines
 // meet.
@@ -27,25 +36,37 @@ pub fn Survey.new(
   table: Inheritance,
   tree_count: Size,
   threads: Threads,
-  is_sampled: fn(Int) -> Bool,
+  is_sampled: pure fn(Int) -> Bool,
+  history: ProofOnly<History>,
 ) -> Survey {
-  claim result.genome_length == table.genome_length
+  proved require history.table == table
+    and table.genome_length > 0
+    and tree_count == table.tree_count()
+  proved require every tree in 0..tree_count { is_sampled(tree) == history.is_sampled(tree) }
 
-  var places = List.filled(tree_count.ceil_div(lines.block_size), u64(0))
+  claim result.history == history
+
+  var places = List.filled(tree_count.ceil_div(block_size), u64(0))
   for tree in 0..tree_count {
+    invariant places.size == (tree_count + block_size - 1) / block_size
+    invariant every each in 0..places.size * block_size {
+      is_marked(places, each) == (each < tree and history.is_sampled(each))
+    }
+
+    proof set_bit_if(places[tree / block_size], place_of(tree), history.is_sampled(tree))
     places[block_of(tree)] |= u64(is_sampled(tree)) << place_of(tree)
   }
 
   is_narrow =
     table.genome_length <= lines.last_narrow_position and tree_count <= lines.last_narrow_tree
   windows: Windows = if is_narrow {
-    :narrow(walk_windows(table, edit places, threads))
+    :narrow(walk_windows(table, edit places, threads, history))
   } else {
-    :wide(walk_windows(table, edit places, threads))
+    :wide(walk_windows(table, edit places, threads, history))
   }
 
-  survivors = rebuild.count_survivors(places)
-  Survey { genome_length: table.genome_length, threads, windows, survivors }
+  survivors = rebuild.count_survivors(places, history)
+  Survey { genome_length: table.genome_length, threads, windows, survivors, history }
 }
 
 // Positions don't affect each other, so the genome is cut into windows that are walked side by
@@ -54,12 +75,12 @@ fn walk_windows<S: Spot>(
   table: Inheritance,
   edit places: [u64],
   threads: Threads,
+  history: ProofOnly<History>,
 ) -> List<Window<S>> {
-  proved require places.size * lines.block_size - 1 <= S.last_tree()
-  proved require table.genome_length <= S.last_position()
-  claim result.size <= threads
+  proved require can_walk<S>(history, table, places) and table.genome_length > 0
+  claim result.size <= threads and have_found(result, history)
+  claim every tree in 0..places.size * block_size { is_marked(places, tree) == history.keeps(tree) }
 
-  history: ProofOnly<History> = proof_only(History { table, sampled: [] })
   length = table.genome_length
   width = length.ceil_div(threads)
   windows = parallel.filled_by(length.ceil_div(width), window => {
@@ -67,27 +88,45 @@ fn walk_windows<S: Spot>(
     walk.trace_lines<S>(table, places, start, start + min(width, length - start), history)
   })
 
-  for window in windows {
-    for block, parents in window.parents { places[block] |= parents }
+  prove tile(windows, history, width)
+    and every window in windows { window.parents.size == places.size }
+  for done, window in windows {
+    invariant every tree in 0..places.size * block_size {
+      is_marked(places, tree)
+        == (history.is_sampled(tree)
+          or any each in windows[..done] { is_marked(each.parents, tree) })
+    }
+
+    add_places(edit places, window.parents)
   }
 
+  proof cover_genome(windows, history, width)
   windows
+}
+
+inline fn add_places(edit places: [u64], more: [u64]) {
+  proved require more.size == places.size
+  claim every tree in 0..places.size * block_size {
+    is_marked(places, tree) == (is_marked(old places, tree) or is_marked(more, tree))
+  }
+
+  for block, each in more { places[block] |= each }
+  prove every block, each in places { each == (old places)[block] | more[block] }
 }
 
 // Whether the tree is sampled, or lines meet in it.
 pub inline fn Survey.needs(self, tree: Size) -> Bool {
+  claim result == @history.keeps(tree)
+
   (@survivors[block_of(tree)].places >> place_of(tree)) & 1 == 1
 }
 
 // Returns the table of the trees that are needed, with their new numbers.
-pub fn Survey.table(self, tree_count: Size) -> Inheritance {
-  claim result.tree_count() == tree_count and result.genome_length == @genome_length
+pub fn Survey.table(self) -> Inheritance {
+  claim @history.collects_to(result)
 
-  table = match @windows {
-    :narrow(windows) => rebuild.table_of(windows, @survivors, @genome_length, @threads)
-    :wide(windows) => rebuild.table_of(windows, @survivors, @genome_length, @threads)
+  match @windows {
+    :narrow(windows) => rebuild.table_of(windows, @survivors, @genome_length, @threads, @history)
+    :wide(windows) => rebuild.table_of(windows, @survivors, @genome_length, @threads, @history)
   }
-
-  if table.tree_count() != tree_count { panic("a collection lost count of its trees") }
-  table
 }

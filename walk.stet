@@ -207,7 +207,10 @@ fn add_own_lines<S: Spot>(edit waiting: Piles<S>, block: Size, sampled: u64, ran
 // This isn't `simd`, so that the loops that it calls stay apart. Inlined, they run out of
 // registers.
 fn Walk.pass_batch(edit self, table: Inheritance, block: Size, has_sampled: Bool) {
-  proved require @is_right() and @front.history.table == table and @front.block == block
+  proved require @is_right()
+    and @front.history.table == table
+    and @front.block == block
+    and block < @front.blocks
   proved require has_sampled or every tree in block * block_size..(block + 1) * block_size {
     not @front.history.is_sampled(tree)
   }

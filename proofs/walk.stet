@@ -709,20 +709,85 @@ proof fn splits_places<S: Spot>(
   moved: [Packed<S>],
   later: u64,
 ) {
-  require kept == all.filter(line => not has_bit(later, place_of(tree_of(line.start))))
-  require moved == all.filter(line => has_bit(later, place_of(tree_of(line.start))))
-  decreases all.size
+  require kept == of_places(all, later, false), moved == of_places(all, later, true)
   claim are_split(all, kept, moved, later)
 
+  prove every place in 0..block_size {
+    if has_bit(later, place) {
+      of_place(kept, place).size == 0 and of_place(moved, place) == of_place(all, place)
+    } else {
+      of_place(moved, place).size == 0 and of_place(kept, place) == of_place(all, place)
+    }
+  } by {
+    keeps_place(all, later, false, place)
+    keeps_place(all, later, true, place)
+  }
+}
+
+spec fn of_places<S: Spot>(all: [Packed<S>], places: u64, is_set: Bool) -> [Packed<S>] {
+  all.filter(line => has_bit(places, place_of(tree_of(line.start))) == is_set)
+}
+
+proof fn keeps_place<S: Spot>(all: [Packed<S>], places: u64, is_set: Bool, place: Int) {
+  decreases all.size
+  claim of_place(of_places(all, places, is_set), place)
+    == if has_bit(places, place) == is_set { of_place(all, place) } else { [] }
+
   if all.size == 0 { return }
-  rest = all[..all.size - 1]
-  prove all == rest + [all[all.size - 1]]
-  splits_places(
-    rest,
-    rest.filter(line => not has_bit(later, place_of(tree_of(line.start)))),
-    rest.filter(line => has_bit(later, place_of(tree_of(line.start)))),
-    later,
-  )
+  (rest, last) = (all[..all.size - 1], all[all.size - 1])
+  keeps_place(rest, places, is_set, place)
+  prove all == rest + [last]
+  prove of_place(all, place) == of_place(rest, place) + of_place([last], place)
+  prove of_places(all, places, is_set)
+    == of_places(rest, places, is_set) + of_places([last], places, is_set)
+  prove of_place(of_places(all, places, is_set), place)
+    == of_place(of_places(rest, places, is_set), place)
+      + of_place(of_places([last], places, is_set), place)
+}
+
+proof fn moves_tally<S: Spot>(
+  batch: [Packed<S>],
+  held: [List<Packed<S>>],
+  old_batch: [Packed<S>],
+  old_held: [List<Packed<S>>],
+  later: u64,
+  bundles: Bundles<S>,
+  tree: Int,
+  source: Int,
+  position: Int,
+) {
+  require 0 <= tree <= Int.max_value(), are_exchanged(batch, held, old_batch, old_held, later)
+
+  spec place = place_of(tree)
+  spec all = tally(old_batch, bundles, tree, source, position)
+    + tally(held_at(old_held, place), bundles, tree, source, position)
+  claim tally(batch, bundles, tree, source, position) == if has_bit(later, place) { 0 } else { all }
+  claim tally(held_at(held, place), bundles, tree, source, position)
+    == if has_bit(later, place) { all } else { 0 }
+
+  tallies_place(batch, bundles, tree, source, position)
+  tallies_place(old_batch, bundles, tree, source, position)
+  if has_bit(later, place) {
+    prove of_place(batch, place).size == 0
+      and held_at(held, place) == held_at(old_held, place) + of_place(old_batch, place)
+    adds_up(held_at(old_held, place), of_place(old_batch, place), bundles, tree, source, position)
+  } else {
+    prove held_at(held, place).size == 0
+      and of_place(batch, place) == of_place(old_batch, place) + held_at(old_held, place)
+    adds_up(of_place(old_batch, place), held_at(old_held, place), bundles, tree, source, position)
+  }
+}
+
+proof fn adds_up<S: Spot>(
+  a: [Packed<S>],
+  b: [Packed<S>],
+  bundles: Bundles<S>,
+  tree: Int,
+  source: Int,
+  position: Int,
+) {
+  claim tally(a + b, bundles, tree, source, position)
+    == tally(a, bundles, tree, source, position) + tally(b, bundles, tree, source, position)
 }
 
 proof fn holds_more<S: Spot>(
@@ -866,10 +931,9 @@ proof fn takes_batch<S: Spot>(
     prove pending(before.waiting.contents, before.held, bundles, tree, source, position) == due
     if block * block_size <= tree <= tree_in(block, 0) {
       lines.places_are_in_order(tree)
-      tallies_place(batch, bundles, tree, source, position)
+      moves_tally(batch, walk.held, taken, before.held, later, bundles, tree, source, position)
       was_held = tally(held_at(before.held, place_of(tree)), bundles, tree, source, position)
       prove tally(before.waiting.contents[block], bundles, tree, source, position) + was_held == due
-      tallies_place(taken, bundles, tree, source, position)
       prove tally(taken, bundles, tree, source, position)
         == tally(before.waiting.contents[block], bundles, tree, source, position)
       prove tally(batch, bundles, tree, source, position)
