@@ -95,6 +95,10 @@ spec fn Roster.is_current(self, tree: Tree) -> Bool {
   tree.numbering == @numbering and tree.number < @statuses.size
 }
 
+spec fn Roster.is_sampled(self, tree: Tree) -> Bool {
+  @is_current(tree) and (@statuses[tree.number].is_living or @statuses[tree.number].is_kept)
+}
+
 // Whether this is the current id of the tree that has this number, or both are none.
 spec fn Roster.names(self, id: Tree?, number: Int?) -> Bool {
   if id is some(tree) { @is_current(tree) and number == tree.number } else { number is none }

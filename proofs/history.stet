@@ -380,6 +380,27 @@ pub proof fn collects_to_itself(second: History, first: History, third: Inherita
   )
 }
 
+pub proof fn collects_one_way(history: History, a: Inheritance, b: Inheritance, tree: Int) {
+  spec number = history.new_number(tree)
+
+  require history.collects_to(a), history.collects_to(b), history.keeps(tree)
+
+  claim a.links(number) == b.links(number)
+
+  prove every position in 0..a.genome_length {
+    a.parent(number, position) == b.parent(number, position)
+  } by {
+    if (a.parent(number, position) else b.parent(number, position)) is some(parent) {
+      has_parent(history, a, tree, history.old_number(parent, tree), position)
+      has_parent(history, b, tree, history.old_number(parent, tree), position)
+    }
+  }
+
+  unfold history.leaves(tree, a.links(number))
+  unfold history.leaves(tree, b.links(number))
+  joined_links_are_unique(a, b, number, max(a.links(number).size, b.links(number).size))
+}
+
 // Parents can only be written as joined links in one way. This is about the first `count` links.
 proof fn joined_links_are_unique(a: Inheritance, b: Inheritance, tree: Int, count: Int) {
   spec ours = a.links(tree)
