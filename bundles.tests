@@ -44,3 +44,19 @@ test "lines go on as they are once the numbers for bundles run out" {
   onward = [line(9, 0, 2, 11), line(9, 2, 4, 12)]
   expect tied(edit bundles, onward) == onward
 }
+
+test "the last numbers are used for bundles, and then no more are made" {
+  first = lines.last_narrow_tree - 63
+  var bundles = Bundles<u64>.new(first), opened = lines.packed_buffer<u64>()
+  for index in 0..100 {
+    onward = [line(9, 0, 2, 100 + index), line(9, 2, 4, 12)]
+    result = tied(edit bundles, onward)
+    if index > 60 {
+      expect result == onward
+    } else {
+      expect result == [line(9, 0, 4, first + index)] and bundles.has(u64.at(first + index, 4))
+      bundles.open([link(first + index, 1, 3, 0)], edit opened)
+      expect opened.items() == [link(100 + index, 1, 2, 0), link(12, 2, 3, 0)]
+    }
+  }
+}

@@ -86,3 +86,11 @@ test "a gamete stores only its crossovers" {
 
   expect chunk.bounds == [0, 7, 7 + 7 + 2 * 3]
 }
+
+test "links are only accepted if they're in order, inside the genome and from older trees" {
+  chunk = Chunk.new(10, 5, 1000)
+  sound = Link { start: 0, end: 4, parent: 4 }
+  expect chunk.accepts([]) and chunk.accepts([sound, Link { start: 4, end: 10, parent: 0 }])
+  (start, end, parent) = each((3, 10, 0), (4, 4, 0), (4, 11, 0), (4, 10, 5), (4, 10, -1))
+  expect not chunk.accepts([sound, Link { start, end, parent }])
+}

@@ -4,7 +4,7 @@ import pedigree { Pedigree, Renumbering, Stretch, Tree }
 import random
 
 // About the size of a pine's chromosome, so that a genome of several doesn't fit in 32 bits.
-const chromosome_length = 2_000_000_000
+pub const chromosome_length = 2_000_000_000
 
 // Each generation replaces the last, and every seedling has two parents that are picked at random.
 // A tree's label counts the births before it.
@@ -16,7 +16,11 @@ pub type Plot {
 }
 
 pub fn Plot.new(population: Int, chromosomes: Int) -> Plot {
-  var plot = Plot { forest: Pedigree.new(chromosomes * chromosome_length), rng: random.new(1) }
+  Plot.founded_in(Pedigree.new(chromosomes * chromosome_length), population)
+}
+
+pub fn Plot.founded_in(take forest: Pedigree, population: Int) -> Plot {
+  var plot = Plot { forest, rng: random.new(1) }
   for _ in 0..population { plot.living.push(plot.birth([])) }
   plot
 }

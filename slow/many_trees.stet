@@ -1,0 +1,32 @@
+// Collects pedigrees of about 2^28 trees, where narrow spots run out of numbers, first for bundles
+// and then for trees. It needs about 8 GB, so the gate leaves it out. To run it:
+//
+//     stet build slow/many_trees.stet -o tmp/many_trees && tmp/many_trees
+
+import pedigree { Pedigree }
+import ../bench/breeding { Plot }
+
+const population = 50
+const generations = 400
+const bred = population * (generations + 1)
+
+data Changed { tree_count: Int }
+
+// Returns a small plot's collected pedigree. Its trees came after others that left no descendants.
+fn collected_plot(tree_count: Int) -> Pedigree {
+  var forest = Pedigree.new(4 * breeding.chromosome_length)
+  for _ in bred..tree_count { forest.death(forest.birth(0, [])) }
+  var plot = Plot.founded_in(forest, population)
+  plot.breed(generations)
+  _ = plot.forest.collect()
+  take plot.forest
+}
+
+fn main() {
+  expected = collected_plot(bred + 1)
+  for offset in [-128, -1, 0, 1] {
+    tree_count = (1 << 28) + offset
+    if collected_plot(tree_count) != expected { fail Changed { tree_count } }
+    Console.print("{tree_count} trees collect to the same {expected.tree_count()}")
+  }
+}
