@@ -45,8 +45,6 @@ pub proof fn descends_through_parent(table: Inheritance, tree: Int, position: In
     table.descends(tree, ancestor, position)
       == (table.parent(tree, position) is some(parent)
         and table.descends(parent, ancestor, position))
-  } by {
-    unfold table.descends(tree, ancestor, position)
   }
 }
 
@@ -62,6 +60,7 @@ pub proof fn ancestors_are_in_line(
   decreases tree
   claim table.descends(tree, far, position) == table.descends(near, far, position)
 
+  // Both ancestors are reached through the same parent.
   descends_through_parent(table, tree, position)
   if tree != near and table.parent(tree, position) is some(parent) {
     ancestors_are_in_line(table, parent, near, far, position)

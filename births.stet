@@ -51,10 +51,9 @@ fn first_overlap(stretches: [Stretch]) -> Int? {
 
   var reach = 0
   for at, stretch in stretches {
+    // `reach` is as far as the stretches so far go, and they're in order.
     invariant are_in_order(stretches[..at])
     invariant every done in stretches[..at] { done.start == done.end or done.end <= reach }
-    invariant reach == 0
-      or any done in stretches[..at] { done.start < done.end and done.end == reach }
 
     if stretch.start == stretch.end { continue }
     if stretch.start < reach { return stretch.start }

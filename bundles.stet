@@ -63,7 +63,6 @@ pub simd fn Bundles.tie(edit self, edit onward: Buffer<Line<S>>) {
     proof ties_next(self, before, done, line, all, from, next)
     lines[count] = line
     count += 1
-    prove lines[..count] == done + [line]
   }
 
   onward.size = count
@@ -75,7 +74,6 @@ fn Bundles.tie_run(edit self, run: [Line<S>]) -> Line<S> {
   claim @extends(old self) and @next() <= (old self).next() + 1 and @stands_for(result, run)
 
   whole = Line { ..run[0], end: run[run.size - 1].end }
-  proof stays_in_one_tree(run, run.size)
 
   // A line that was split and is now reunited needs no bundle.
   if run.all(line => line.hop == whole.hop) {
@@ -96,7 +94,6 @@ fn Bundles.tie_run(edit self, run: [Line<S>]) -> Line<S> {
     members_of(@members, @bounds, index) == members_of(old @members, old @bounds, index)
   }
 
-  prove members_of(@members, @bounds, @bounds.size - 2) == ends_of(run)
   tied = Line { ..whole, hop: whole.start.hop_to_tree_of(S.at(bundle, 0)) }
   proof adds_bundle(self, old self, run, tied)
   tied
@@ -104,11 +101,6 @@ fn Bundles.tie_run(edit self, run: [Line<S>]) -> Line<S> {
 
 pub inline fn Bundles.has(self, spot: S) -> Bool {
   claim if is_spot(spot) and 0 < @first <= S.last_tree() + 1 { result == (tree_of(spot) >= @first) }
-
-  proof if is_spot(spot) and 0 < @first <= S.last_tree() + 1 {
-    lines.makes_spot<S>(@first - 1, 0)
-    lines.spots_are_in_order(spot, S.at(@first - 1, 0))
-  }
 
   spot < S.at(@first - 1, 0)
 }
@@ -122,15 +114,12 @@ pub simd fn Bundles.open(self, links: [Packed<S>], edit opened: Buffer<Packed<S>
   for link in links { @members.prefetch(@bounds[link.start.tree() - @first]) }
 
   opened.size = 0
-  proof unfold @opens_to(links[..0], [])
   for done, link in links {
     invariant @opens_to(links[..done], opened.items())
 
     spec before = opened.items()
     @open_one(link, edit opened)
     proof opens_next(self, links[..done], before, link, opened.items()[before.size..])
-    prove links[..done + 1] == links[..done] + [link]
-      and opened.items() == before + opened.items()[before.size..]
   }
 }
 

@@ -71,7 +71,6 @@ inline fn write(edit bytes: [u8], at: Int, size: ByteCount, word: u64) {
   claim bytes[at + 8..] == (old bytes)[at + 8..]
 
   bytes.store_le64(at, word)
-  proof loads_word(bytes, at, size)
 }
 
 // At least this many zeros follow the last record, so that a link can be read or written as three
@@ -209,7 +208,6 @@ pub inline fn Chunk.accepts(self, links: [Link]) -> Bool {
   tree = @first_tree + @tree_count()
   var reach = 0
   for index, link in links {
-    invariant are_sound(links[..index], @genome_length, tree)
     invariant reach == if index == 0 { 0 } else { links[index - 1].end }
 
     if not (reach <= link.start < link.end <= @genome_length and 0 <= link.parent < tree) {
@@ -252,7 +250,6 @@ inline fn Chunk.add_listed(edit self, count: Size, link_at: pure fn(Int) -> Link
   first = add_record(edit @bytes, edit @bounds, size)
   write_listed(edit @bytes[first..], @position.bytes, @parent.bytes, count, link_at, links)
   @link_count += count
-  prove record_of(@bytes, @bounds, @bounds.size - 2) == @bytes[first..][..size]
   proof lists_links(@bytes[first..][..size], @position.bytes, @parent.bytes, @usual_ends, links)
   proof keeps_records(old @bytes, old @bounds, @bytes, first + size)
 }
@@ -273,14 +270,9 @@ inline fn write_listed(
   link_bytes = 2 * position + parent
   var at = 1
   for index in 0..count {
-    invariant at == 1 + index * link_bytes and at <= size
-    invariant is_listing(record[..at], position, parent, links[..index])
-      and is_blank_from(record, at)
-
     spec before = record[..at]
     write_link(edit record, at, position, parent, link_at(index))
     proof extends_listing(before, record, position, parent, links[..index])
-    prove links[..index + 1] == links[..index] + [links[index]]
     at += link_bytes
   }
 }
@@ -370,14 +362,12 @@ inline fn write_crossed(
 
   var at = write_header(edit record, parent, cross), left = cross.stored
   spec var from = 0
-  proof counts_bits(cross.stored, 0, 64)
   while left != 0 {
     invariant 0 <= from <= 64 and every bit in 0..64 {
       has_bit(left, bit) == (bit >= from and has_bit(cross.stored, bit))
     }
 
     invariant at == header + bits_below(cross.stored, from) * position and header <= at <= size
-    invariant has_header(record[..at], parent, cross) and is_blank_from(record, at)
     invariant has_ends(record[..at], header, position, cross.stored, links, from)
 
     index = masks.first_set_bit(left)
@@ -407,8 +397,6 @@ inline fn write_crossed(
     at += position
     spec from = index + 1
   }
-
-  proof counts_bits(cross.stored, from, 64)
 }
 
 // Returns the size of the header.
@@ -418,10 +406,6 @@ inline fn write_header(edit record: [u8], parent: ByteCount, cross: Cross) -> In
   claim has_header(record[..result], parent, cross) and is_blank_from(record, result)
 
   (masks_at, mask_bytes) = (1 + 2 * parent, cross.count.ceil_div(8))
-  proof {
-    mask_fits(cross.sides, cross.count)
-    mask_fits(cross.stored, cross.count)
-  }
 
   record[0] = u8(cross.count)
   write(edit record, 1, parent, u64(cross.first))
@@ -512,14 +496,12 @@ inline fn Chunk.first_listed(self, record: [u8], range: Range, links: Listing) -
   (position, link_bytes, from) = (@position, @link_bytes(), range.start)
   var at = 1, count = (record.size - padding) / link_bytes
   spec var index = 0
-  prove count == links.size
 
   // A binary search of a long record would miss the cache, so it's narrowed by a guess.
   if count > 2 * near {
     guess = share_of(count, range.start_share)
     low = max(0, guess - near)
     high = min(count - 1, guess + near)
-    prove 0 <= low < high < links.size
     prove listed_link(record, 1 + high * link_bytes, position.bytes, @parent.bytes) == links[high]
     prove listed_link(record, 1 + low * link_bytes, position.bytes, @parent.bytes) == links[low]
     if position.read(record, at + high * link_bytes + position.bytes) > from { count = high }
@@ -537,13 +519,11 @@ inline fn Chunk.first_listed(self, record: [u8], range: Range, links: Listing) -
     prove listed_link(record, 1 + (index + half) * link_bytes, position.bytes, @parent.bytes)
       == links[index + half]
     is_before = position.read(record, at + half * link_bytes + position.bytes) <= from
-    prove is_before == (index + half < first)
     at += if is_before { (count - half) * link_bytes } else { 0 }
     spec index += if is_before { count - half } else { 0 }
     count = half
   }
 
-  proof multiples_are_in_order(first, links.size, link_bytes)
   at
 }
 
@@ -610,11 +590,7 @@ inline fn Chunk.first_crossed(
   // Crossovers are spread fairly evenly, so the first link is seldom far from this guess.
   var index = min(share_of(header.count, range.start_share), header.count - 1)
   while index > 0 and @end_of(index - 1, stored, ends) > from { index -= 1 }
-  while @end_of(index, stored, ends) <= from {
-    invariant 0 <= index <= first_after(links, from) < links.size
-
-    index += 1
-  }
+  while @end_of(index, stored, ends) <= from { index += 1 }
 
   index
 }
@@ -624,6 +600,5 @@ inline fn Chunk.end_of(self, index: Int, stored: u64, ends: [u8]) -> Int {
 
   usual = @usual_ends[index]
   own = @position.read(ends, (stored & ((u64(1) << index) - 1)).count_ones() * @position.bytes)
-  proof unfold bits_below(stored, index)
   if (stored >> index) & 1 == 1 { own } else { usual }
 }

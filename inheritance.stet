@@ -154,14 +154,12 @@ fn Inheritance.parent_in(self, tree: Size, range: Range) -> Int? {
   spec first = chunk.first_after(links, range.start)
   var parent = 0, count = 0
   @each_link_in(tree, range, link => {
-    invariant 0 <= count <= 1 and first + count <= links.size
     invariant count == 0 or (links[first].start <= range.start and parent == links[first].parent)
 
     parent = link.parent
     count += 1
   })
 
-  prove count == Int(first < links.size and links[first].start <= range.start)
   if count == 0 { none } else { parent }
 }
 

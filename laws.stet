@@ -1,5 +1,5 @@
-// The rules about a collection, in terms of the calls that a user makes. `collect` and `collected`
-// both claim `is_collected_from`, and `Pedigree.is_collected_from` is all that these rest on.
+// The rules about a collection, in terms of the calls that a user makes. They hold for `collect`
+// and for `collected`, since both claim `is_collected_from`.
 
 part of pedigree
 
@@ -30,7 +30,6 @@ pub proof fn keeps_common_ancestors(
   }
 
   history.sampled_trees_are_needed(before.history(), a.number, position)
-  history.sampled_trees_are_needed(before.history(), b.number, position)
   if renumbering.get(a) returns some(new_a)
       and renumbering.get(b) returns some(new_b)
       and before.common_ancestor(a, b, position) returns was
@@ -68,7 +67,6 @@ pub proof fn leaves_nothing_useless(
     now.needs(tree.number, position) and now.needs(parent.number, position)
   }
 
-  samples_the_same(before, after, renumbering)
   history.keeps_each_tree(now, before.history(), after.tree_count())
   unfold now.keeps(tree.number)
   history.needs_each_link(now, before.history(), tree.number, position)
@@ -126,8 +124,6 @@ pub proof fn collections_agree(
   was = before.history()
   old_number = was.old_number(tree.number, before.tree_count())
   history.collects_one_way(was, one.inheritance, other.inheritance, old_number)
-  prove one.roster.has_survivor(before.roster, first.new_numbers, old_number)
-  prove other.roster.has_survivor(before.roster, second.new_numbers, old_number)
 }
 
 // Two trees never get the same new id, and the older one stays the older.
@@ -160,13 +156,4 @@ pub proof fn stretches_are_sound(forest: Pedigree, tree: Tree) {
 proof fn samples_the_same(before: Pedigree, after: Pedigree, renumbering: Renumbering) {
   require after.is_collected_from(before, renumbering)
   claim history.follows(after.history(), before.history())
-
-  was = before.history()
-  prove every tree in 0..before.tree_count() {
-    if was.keeps(tree) {
-      after.history().is_sampled(was.new_number(tree)) == was.is_sampled(tree)
-    }
-  } by {
-    prove after.roster.has_survivor(before.roster, renumbering.new_numbers, tree)
-  }
 }

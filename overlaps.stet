@@ -125,14 +125,6 @@ pub simd fn pass_up<S: Spot>(
   var next_line = 0, next_link = 0, count = 0
   spec var sources: [(Int, Int)] = []
   while next_line < lines.size and next_link < links.size {
-    invariant 0 <= next_line <= lines.size
-      and 0 <= next_link <= links.size
-      and count == sources.size
-      and count <= room.size
-    invariant are_sources(sources, lines, links, next_line, next_link)
-    invariant every at, source in sources { room[at] == cut(lines[source.0], links[source.1]) }
-
-    proof moves_on(sources, lines, links, next_line, next_link)
     spec sources = with_source(sources, lines, links, next_line, next_link)
     (line, link) = (lines[next_line], links[next_link])
     next_line += Int(line.end <= link.end)

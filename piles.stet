@@ -74,15 +74,7 @@ pub simd fn Piles.add(edit self, added: [Packed<S>]) {
   claim every line in added { block_in(line) < @contents.size }
   claim every block, now in @contents { now == (old @contents)[block] + of_block(added, block) }
 
-  for done, line in added {
-    invariant @contents.size == old @contents.size
-    invariant every each in added[..done] { block_in(each) < @contents.size }
-    invariant every block, now in @contents {
-      now == (old @contents)[block] + of_block(added[..done], block)
-    }
-
-    @add_one(line)
-  }
+  for line in added { @add_one(line) }
 }
 
 inline fn Piles.add_one(edit self, line: Packed<S>) {
@@ -107,7 +99,6 @@ inline fn Piles.add_one(edit self, line: Packed<S>) {
   @piles[block] = Pile { top: slot + 1, places: @piles[block].places | (u64(1) << place_of(tree)) }
   @pages[slot / page_size][slot % page_size] = line
   @contents = proof_only(@contents.with_item_at(block, @contents[block] + [line]))
-  proof lines.sets_place((old @piles)[block].places, place_of(tree))
   prove is_chained(@chains[block], @contents[block], block, @piles[block].top, @homes, @below)
   prove every other, chain in @chains {
     is_chained(chain, @contents[other], other, @piles[other].top, @homes, @below)
@@ -151,9 +142,7 @@ pub simd fn Piles.copy_to(self, block: Int, edit buffer: Buffer<Packed<S>>) {
 
     page = page_under(top)
     count = top - page * page_size
-    prove page == @chains[block][(left - 1) / page_size] and count == (left - 1) % page_size + 1
     prove @pages[page][..count] == all[left - count..left]
-    proof moves_page(buffer.items(), (old buffer).items(), all, left - count, left)
     copy_page(@pages[page], count, edit buffer)
     top = @below[page]
     spec left -= count

@@ -29,12 +29,8 @@ pub fn count_survivors(places: [u64], history: ProofOnly<History>) -> List<Survi
   survivors.reserve_exact(places.size)
   for block, each in places {
     invariant survivors.size == block and total == history.new_number(block * block_size)
-    invariant every done, counted in survivors { counted.are_of(history, done) }
 
     counted = Survivors { places: each, before: total }
-    prove every place in 0..block_size {
-      has_bit(each, place) == is_marked(places, tree_in(block, place))
-    }
 
     proof counts_places(counted, history, block, 0)
     survivors.push(counted)
@@ -72,7 +68,6 @@ pub fn table_of<S: Spot>(
     build_in_turn(windows, survivors, genome_length, worker, workers, chunk_count, history)
   })
 
-  prove every worker, list in built { is_share(list, history, worker, workers) }
   table_from(built, chunk_count, genome_length, history)
 }
 
@@ -92,6 +87,7 @@ fn table_from(
   workers = built.size
   var chunks = List.filled_by(chunk_count, index => inheritance.new_chunk(genome_length, index))
   for index in 0..chunk_count {
+    // The chunks so far are in place, and the rest are still where they were built.
     invariant chunks.size == chunk_count
       and every done in 0..index { is_built(chunks[done], history, done) }
     invariant every worker, list in built {
@@ -101,7 +97,6 @@ fn table_from(
     }
 
     (worker, turn) = (index % workers, index / workers)
-    prove worker + turn * workers == index
     swap(edit chunks[index], edit built[worker][turn])
   }
 
@@ -134,7 +129,6 @@ fn build_in_turn<S: Spot>(
   var built = List<Chunk>()
   for turn in 0..(chunk_count - worker).ceil_div(workers) {
     invariant built.size == turn and builder.chunk.genome_length == genome_length
-    invariant every done, each in built { is_built(each, history, worker + done * workers) }
 
     built.push(builder.build(windows, survivors, worker + turn * workers, history))
   }
@@ -170,7 +164,6 @@ fn Builder.build(
   from = max(0, survivors.partition_point(each => each.before <= first) - 1)
   proof counts_all(survivors, history)
   spec var done = from * block_size
-  prove history.new_number(done) <= first
   for block in from..survivors.size {
     invariant done == block * block_size
       and has_built(@chunk, history, index, history.new_number(done))
@@ -209,10 +202,7 @@ inline fn gather<S: Spot>(
   for done, window in windows {
     invariant are_gathered(gathered.items(), windows[..done], block)
 
-    spec before = gathered.items()
     window.links.copy_to(block, edit gathered)
-    proof gathers_more(gathered.items(), before, windows[..done], window, block)
-    prove windows[..done + 1] == windows[..done] + [window]
   }
 
   proof gathers_all(gathered.items(), windows, history, block)
@@ -237,7 +227,6 @@ simd fn join<S: Spot>(
   edit links = room[..]
   var count = 0, start = 0, last_end: S = 0, last_parent = -1
   spec var joined: [Strand] = []
-  proof unfold have_joined(joined, sorted, 0, history, block)
   for done, line in sorted {
     invariant count == joined.size
       and count <= links.size
@@ -277,13 +266,10 @@ simd fn join<S: Spot>(
     proof notes_end(ends, was_ends, was_joined, line.strand())
   }
 
-  spec noted = ends
   proof are_by_place(joined, sorted, history, block)
   for place in 0..block_size {
     invariant every done in 0..=place { is_bound(ends[done], joined, done) }
-    invariant every later in place + 1..=block_size { ends[later] == noted[later] }
 
-    proof bounds_next(noted, joined, place, ends[place])
     ends[place + 1] = max(ends[place + 1], ends[place])
   }
 
@@ -318,16 +304,13 @@ inline fn add_trees(
     proof {
       takes_last_place(left)
       skips_places(here, history, block, place + 1, limit)
-      needs.counts_next(history, tree_in(block, place))
     }
 
     left ^= u64(1) << place
-    spec before = chunk
     if chunk.first_tree <= number <= chunk.last_tree {
       links = all[ends[place]..ends[place + 1]]
       if not chunk.accepts(links) { panic("a collection found links that overlap") }
       chunk.add(links.size, at => links[at], proof_only(links))
-      proof adds_tree(chunk, before, links, history, index, tree_in(block, place))
     }
 
     number += 1

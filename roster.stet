@@ -65,7 +65,6 @@ fn Roster.renumbered(self, found: Survey) -> (Roster, Renumbering) {
       every done in 0..number { new_numbers[done] == done }
     }
 
-    invariant compact.tree_count() == survivors_before(new_numbers, number)
     invariant every done in 0..number { compact.has_survivor(self, new_numbers, done) }
     invariant every later in number..new_numbers.size { new_numbers[later] == removed }
 

@@ -90,15 +90,11 @@ pub simd fn Sorter.sort(edit self, unsorted: [Packed<S>]) {
     spec gathered = sorted[..done]
     prove is_permutation(gathered, picked[..done])
     if moves_left > 0 { moves_left -= move_last_back(edit sorted[..done]) }
-    proof chains(sorted[..done], gathered, picked[..done])
   }
 
   spec gathered = sorted
-  prove sorted[..done] == sorted and picked[..done] == picked
   proof chains(gathered, picked, unsorted)
   if moves_left <= 0 { sort_exactly(edit sorted) }
-  proof chains(sorted, gathered, unsorted)
-  prove @sorted() == sorted
 }
 
 // The three parts add up to 32 bits, so nothing wraps. A guard would keep the caller's loop scalar.
@@ -144,10 +140,7 @@ simd fn gather<S: Spot>(
 
   var furthest: S = if from == 0 { 0 } else { sorted[from - 1].start }
   for at in from..keys.size {
-    invariant sorted[..from] == (old sorted)[..from]
-    invariant sorted[from..at] == picks(unsorted, keys, index_mask)[from..at]
     invariant at == 0 or furthest == sorted[at - 1].start
-    invariant if are_sorted(sorted[..from]) { are_sorted(sorted[..at]) }
 
     line = unsorted[Int(keys[at]) & index_mask]
     sorted[at] = line
@@ -165,7 +158,6 @@ fn move_last_back<S: Spot>(edit lines: [Packed<S>]) -> Int {
 
   var at = lines.size - 1
   while at > 0 and lines[at - 1].start > lines[at].start {
-    invariant 0 <= at < lines.size and is_permutation(lines, old lines)
     invariant every j in 0..lines.size {
       every i in 0..j { j == at or lines[i].start <= lines[j].start }
     }

@@ -48,7 +48,6 @@ pub fn Survey.new(
 
   var places = List.filled(tree_count.ceil_div(block_size), u64(0))
   for tree in 0..tree_count {
-    invariant places.size == (tree_count + block_size - 1) / block_size
     invariant every each in 0..places.size * block_size {
       is_marked(places, each) == (each < tree and history.is_sampled(each))
     }
@@ -88,8 +87,6 @@ fn walk_windows<S: Spot>(
     walk.trace_lines<S>(table, places, start, start + min(width, length - start), history)
   })
 
-  prove tile(windows, history, width)
-    and every window in windows { window.parents.size == places.size }
   for done, window in windows {
     invariant every tree in 0..places.size * block_size {
       is_marked(places, tree)
@@ -111,7 +108,6 @@ inline fn add_places(edit places: [u64], more: [u64]) {
   }
 
   for block, each in more { places[block] |= each }
-  prove every block, each in places { each == (old places)[block] | more[block] }
 }
 
 // Whether the tree is sampled, or lines meet in it.

@@ -225,7 +225,9 @@ fn Walk.pass_batch(edit self, table: Inheritance, block: Size, has_sampled: Bool
   spec before = @bundles
 
   @sorter.sort(@batch.items())
-  proof sorts_batch(front, low, @sorter.sorted(), @batch.items(), @bundles)
+
+  // Sorting changes no count of lines, so these are still just the ones that are due.
+  prove front.is_batch(low, @sorter.sorted(), @bundles)
   overlaps.merge(@sorter.sorted(), edit @onward, edit @ended)
   proof {
     merges_onward(front, low, @sorter.sorted(), @onward.items(), @bundles)
@@ -264,7 +266,6 @@ simd fn read_links<S: Spot>(
 
   var left = places, youngest_parent = -1, count = 0
   spec var low = tree_in(block, 0) + 1
-  proof unfold are_read(links.room[..0], table, range, block, places, low, 0)
   while left != 0 {
     invariant 0 <= count <= links.room.size
       and -1 <= youngest_parent < low
@@ -290,12 +291,10 @@ simd fn read_links<S: Spot>(
       tree,
       youngest_parent + 1,
     )
-    prove links.room[..count + added] == before + links.room[count..][..added]
     count += added
     spec low = tree
   }
 
-  proof reads_older(links.room[..count], table, range, block, places, low, youngest_parent + 1)
   links.size = count
   (left, proof_only(low))
 }

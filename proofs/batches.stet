@@ -110,8 +110,6 @@ proof fn shares_ancestors(history: History, tree: Int, near: Int, position: Int)
   require history.table.descends(tree, near, position)
   claim every far in 0..=near {
     history.table.descends(tree, far, position) == history.table.descends(near, far, position)
-  } by {
-    inheritance.ancestors_are_in_line(history.table, tree, near, far, position)
   }
 }
 
@@ -173,8 +171,6 @@ pub proof fn waiting_lines_join(
   claim history.joins(tree, ancestor, position)
     == (history.needs(ancestor, position) and history.waits(tree, ancestor, limit, position))
 
-  unfold history.waits(tree, ancestor, limit, position)
-  unfold history.joins(tree, ancestor, position)
   if history.needs(tree, position) and history.reaches(tree, ancestor, position) {
     has_arrived(history, tree, ancestor, low, limit, position)
   }
@@ -258,10 +254,6 @@ pub proof fn carried_line_waits(
     needed_trees_are_reached(history, tree, low, limit, position)
   }
 
-  unfold history.waits(source, tree, limit, position)
-  unfold history.waits(source, parent, limit, position)
-  unfold history.waits(source, parent, low, position)
-  prove history.is_reached(tree, limit, position)
   shares_ancestors(history, source, tree, position)
   inheritance.descends_through_parent(history.table, tree, position)
 }
@@ -292,9 +284,6 @@ pub proof fn goes_on_waiting(
 ) {
   require ancestor < low <= limit, history.waits(source, ancestor, limit, position)
   claim history.waits(source, ancestor, low, position)
-
-  unfold history.waits(source, ancestor, limit, position)
-  unfold history.waits(source, ancestor, low, position)
 }
 
 // The tree of the batch that a line which has begun to wait came through.

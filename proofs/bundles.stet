@@ -27,10 +27,6 @@ proof fn leads_to_member<S: Spot>(bundles: Bundles<S>, bundle: Int, at: Int, pos
 
   claim bundles.origin(bundle, position)
     == if at == members.size { -1 } else { bundles.origin(tree_of(members[at]), position) }
-
-  prove are_members(members, bundle)
-  prove (members.find_where(each => position < position_of(each)) else members.size) == at
-  unfold bundles.origin(bundle, position)
 }
 
 // Tying.
@@ -71,7 +67,6 @@ proof fn stays_in_one_tree<S: Spot>(run: [Line<S>], count: Int) {
   }
 
   if count > 1 { stays_in_one_tree(run, count - 1) }
-  lines.spots_are_in_order(run[count - 1].start, run[count - 1].end)
 }
 
 proof fn reunites<S: Spot>(bundles: Bundles<S>, run: [Line<S>], whole: Line<S>) {
@@ -127,10 +122,7 @@ proof fn keeps_origin<S: Spot>(bundles: Bundles<S>, before: Bundles<S>, tree: In
 
   if tree < before.first { return }
   members = members_of(before.members, before.bounds, tree - before.first)
-  prove are_members(members, tree)
   at = members.find_where(each => position < position_of(each)) else members.size
-  leads_to_member(before, tree, at, position)
-  leads_to_member(bundles, tree, at, position)
   if at < members.size {
     keeps_origin(bundles, before, tree_of(members[at]), position)
   }
@@ -167,7 +159,6 @@ proof fn adds_bundle<S: Spot>(
   lists_members(run, bundle)
   lines.makes_spot<S>(bundle, 0)
   lines.hops_between(tied.start, S.at(bundle, 0))
-  prove tied.strand().other == bundle
   prove every at, line in run {
     every position in line.strand().start..line.strand().end {
       bundles.origin(bundle, position) == bundles.origin(line.strand().other, position)
@@ -267,8 +258,6 @@ proof fn cuts_piece<S: Spot>(
   lines.makes_spot<S>(tree_of(link.far), stop)
   prove every position in start..stop {
     bundles.origin(bundle, position) == bundles.origin(tree_of(members[at]), position)
-  } by {
-    leads_to_member(bundles, bundle, at, position)
   }
 }
 
@@ -287,12 +276,6 @@ proof fn opens_link<S: Spot>(
     or position_of(members[members.size - 1]) <= reach
 
   claim bundles.opens_to([link], pieces)
-
-  prove every position in reach..link.strand().end { bundles.origin(bundle, position) < 0 } by {
-    leads_to_member(bundles, bundle, members.size, position)
-  }
-
-  unfold bundles.opens_to([link], pieces)
 }
 
 proof fn opens_next<S: Spot>(
@@ -304,8 +287,4 @@ proof fn opens_next<S: Spot>(
 ) {
   require bundles.opens_to(links, opened), bundles.opens_to([link], pieces)
   claim bundles.opens_to(links + [link], opened + pieces)
-
-  unfold bundles.opens_to(links, opened)
-  unfold bundles.opens_to([link], pieces)
-  unfold bundles.opens_to(links + [link], opened + pieces)
 }

@@ -4,10 +4,7 @@ part of chunk
 
 proof fn loads_word(bytes: [u8], at: Int, size: ByteCount) {
   require 0 <= at, at + 8 <= bytes.size
-  claim bytes.load_le64(at) & full_word(size) == word_at(bytes, at, size) by {
-    unfold word_of(bytes[at..at + size])
-    cases size
-  }
+  claim bytes.load_le64(at) & full_word(size) == word_at(bytes, at, size)
 }
 
 spec fn links_fit(links: [Link], position: ByteCount, parent: ByteCount) -> Bool {
@@ -65,8 +62,6 @@ proof fn lists_links(
   require is_listing(record, position, parent, links)
   claim decoded(record, position, parent, usual_ends) == links
   claim (record.size - 1) % (2 * position + parent) == 0
-
-  unfold decoded(record, position, parent, usual_ends)
 }
 
 proof fn listing_needs_no_ends(
@@ -79,9 +74,6 @@ proof fn listing_needs_no_ends(
   claim if record.size > 0 and record[0] == 0 {
     decoded(record, position, parent, a) == decoded(record, position, parent, b)
   }
-
-  unfold decoded(record, position, parent, a)
-  unfold decoded(record, position, parent, b)
 }
 
 // Crossed records.
@@ -91,11 +83,6 @@ spec fn Cross.fits(self, parent: ByteCount) -> Bool {
     and 0 <= @first <= full_word(parent)
     and 0 <= @second <= full_word(parent)
     and @has_no_spare_bits()
-}
-
-proof fn mask_fits(mask: u64, count: Int) {
-  require 1 <= count <= 64, every bit in count..64 { not has_bit(mask, bit) }
-  claim mask <= full_word((count + 7) / 8)
 }
 
 spec fn has_header(record: [u8], parent: ByteCount, cross: Cross) -> Bool {
@@ -150,9 +137,6 @@ proof fn extends_ends(
 proof fn counts_bit(mask: u64, index: Int) {
   require 0 <= index < 64
   claim bits_below(mask, index + 1) == bits_below(mask, index) + Int(has_bit(mask, index))
-
-  unfold bits_below(mask, index)
-  unfold bits_below(mask, index + 1)
 }
 
 proof fn counts_bits(mask: u64, from: Int, to: Int) {
@@ -166,8 +150,6 @@ proof fn counts_bits(mask: u64, from: Int, to: Int) {
     bits_below(mask, from) == bits_below(mask, to)
   }
 
-  unfold bits_below(mask, 0)
-  unfold bits_below(mask, 64)
   if from < to {
     counts_bit(mask, from)
     counts_bits(mask, from + 1, to)
@@ -277,9 +259,6 @@ proof fn reads_record(chunk: Chunk, tree: Int) {
   }
 
   exact = record_of(chunk.bytes, chunk.bounds, tree)
-  prove chunk.is_whole(exact)
-    and are_sound(chunk.links(tree), chunk.genome_length, chunk.first_tree + tree)
-  prove exact == record[..record.size - padding]
   if record[0] == 0 {
     reads_listed(chunk, exact, record)
   } else {
@@ -329,7 +308,6 @@ proof fn loads_mask(record: [u8], at: Int, count: Int) {
   claim every index in 0..count { bits_below(word, index) == bits_below(mask, index) }
 
   loads_word(record, at, (count + 7) / 8)
-  prove every index in 0..count { has_bit(word, index) == has_bit(mask, index) }
   counts_same_bits(word, mask, count)
 }
 
@@ -338,8 +316,6 @@ proof fn counts_same_bits(a: u64, b: u64, count: Int) {
   decreases count
   claim every index in 0..=count { bits_below(a, index) == bits_below(b, index) }
 
-  counts_bits(a, 0, 0)
-  counts_bits(b, 0, 0)
   if count > 0 {
     counts_same_bits(a, b, count - 1)
     counts_bit(a, count - 1)

@@ -7,8 +7,6 @@ part of history
 pub proof fn counts_next(history: History, tree: Int) {
   require tree >= 0
   claim history.new_number(tree + 1) == history.new_number(tree) + Int(history.keeps(tree))
-
-  unfold history.new_number(tree + 1)
 }
 
 pub proof fn numbers_are_in_order(history: History, a: Int, b: Int) {
@@ -18,10 +16,7 @@ pub proof fn numbers_are_in_order(history: History, a: Int, b: Int) {
   about history.new_number(a), history.new_number(b)
   claim history.new_number(a) + Int(a < b and history.keeps(a)) <= history.new_number(b)
 
-  if a < b {
-    numbers_are_in_order(history, a, b - 1)
-    counts_next(history, b - 1)
-  }
+  if a < b { numbers_are_in_order(history, a, b - 1) }
 }
 
 // The tree before `limit` that gets this number.
@@ -41,8 +36,6 @@ pub proof fn needed_trees_are_kept(history: History, tree: Int, position: Int) {
 
   about history.needs(tree, position)
   claim if history.needs(tree, position) { history.keeps(tree) }
-
-  unfold history.keeps(tree)
 }
 
 // Needed trees.
@@ -50,15 +43,11 @@ pub proof fn needed_trees_are_kept(history: History, tree: Int, position: Int) {
 pub proof fn sampled_trees_are_needed(history: History, tree: Int, position: Int) {
   require history.is_sampled(tree)
   claim history.needs(tree, position)
-
-  meetings_are_needed(history, tree, tree, tree, position)
 }
 
 pub proof fn meetings_are_needed(history: History, a: Int, b: Int, tree: Int, position: Int) {
   require history.is_sampled(a), history.is_sampled(b), history.table.meet_in(a, b, tree, position)
   claim history.needs(tree, position)
-
-  unfold history.needs(tree, position)
 }
 
 // Two sampled trees whose lines meet in this one.
@@ -109,9 +98,6 @@ proof fn joins_one(history: History, tree: Int, a: Int, b: Int, position: Int) {
 
   about history.joins(tree, a, position), history.joins(tree, b, position)
   claim a == b
-
-  unfold history.joins(tree, a, position)
-  unfold history.joins(tree, b, position)
 }
 
 // The collected table.
@@ -125,12 +111,6 @@ proof fn has_parent(history: History, after: Inheritance, tree: Int, ancestor: I
   links = after.links(history.new_number(tree))
   prove history.leaves(tree, links)
   unfold history.leaves(tree, links)
-  if links.first_where(each => each.start <= position < each.end) is some(link) {
-    prove after.parent(history.new_number(tree), position) == link.parent
-    prove any other in 0..tree {
-      history.joins(tree, other, position) and link.parent == history.new_number(other)
-    }
-  }
 }
 
 proof fn keeps_descent(
@@ -147,25 +127,16 @@ proof fn keeps_descent(
     == (history.needs(ancestor, position) and history.table.descends(tree, ancestor, position))
 
   new = history.new_number(tree)
-  prove history.keeps(tree)
   if ancestor >= tree { return }
-  prove history.new_number(ancestor) < new
-  inheritance.descends_through_parent(after, new, position)
   if history.needs(ancestor, position) and history.table.descends(tree, ancestor, position) {
     next = history.nearest(tree, ancestor, tree, position)
-    unfold history.joins(tree, next, position)
     has_parent(history, after, tree, next, position)
     inheritance.ancestors_are_in_line(history.table, tree, next, ancestor, position)
     keeps_descent(history, after, next, ancestor, position)
   } else {
     if after.parent(new, position) is some(parent) {
       next = history.old_number(parent, tree)
-      has_parent(history, after, tree, next, position)
-      unfold history.joins(tree, next, position)
       keeps_descent(history, after, next, ancestor, position)
-      if ancestor <= next {
-        inheritance.ancestors_are_in_line(history.table, tree, next, ancestor, position)
-      }
     }
   }
 }
@@ -217,7 +188,6 @@ pub proof fn keeps_meeting(
 
   count = history.table.tree_count()
   sampled_trees_are_needed(history, a, position)
-  sampled_trees_are_needed(history, b, position)
   keeps_descent(history, after, a, tree, position)
   keeps_descent(history, after, b, tree, position)
   if not history.table.share(a, b, tree, position) { return }
@@ -225,7 +195,6 @@ pub proof fn keeps_meeting(
   meetings_are_needed(history, a, b, latest, position)
   keeps_descent(history, after, a, latest, position)
   keeps_descent(history, after, b, latest, position)
-  prove history.new_number(latest) < after.tree_count()
   prove every later in history.new_number(latest) + 1..after.tree_count() {
     not after.share(new_a, new_b, later, position)
   } by {
@@ -255,7 +224,6 @@ pub proof fn keeps_common_ancestor(
   }
 
   sampled_trees_are_needed(history, a, position)
-  prove history.new_number(a) < history.new_number(history.table.tree_count())
   if was is some(tree) {
     meetings_are_needed(history, a, b, tree, position)
     keeps_meeting(history, after, a, b, tree, position)
@@ -296,7 +264,6 @@ proof fn needs_the_same(second: History, first: History, tree: Int, position: In
     sampled_trees_are_needed(first, a, position)
     sampled_trees_are_needed(first, b, position)
     keeps_meeting(first, second.table, a, b, tree, position)
-    meetings_are_needed(second, first.new_number(a), first.new_number(b), new, position)
   }
 
   if second.needs(new, position) {
@@ -304,7 +271,6 @@ proof fn needs_the_same(second: History, first: History, tree: Int, position: In
     a = first.old_number(new_a, first.table.tree_count())
     b = first.old_number(new_b, first.table.tree_count())
     keeps_meeting(first, second.table, a, b, tree, position)
-    meetings_are_needed(first, a, b, tree, position)
   }
 }
 
@@ -320,9 +286,7 @@ pub proof fn needs_each_link(second: History, first: History, tree: Int, positio
     ancestor = first.old_number(parent, first.table.tree_count())
     has_parent(first, second.table, child, ancestor, position)
     needs_the_same(second, first, child, position)
-    needs_the_same(second, first, ancestor, position)
     inheritance.descends_through_parent(second.table, tree, position)
-    unfold second.joins(tree, parent, position)
   }
 }
 
@@ -335,14 +299,11 @@ pub proof fn keeps_each_tree(second: History, first: History, number: Int) {
   if number == 0 { return }
   keeps_each_tree(second, first, number - 1)
   tree = first.old_number(number - 1, first.table.tree_count())
-  unfold first.keeps(tree)
   prove every position in 0..first.table.genome_length {
     if first.needs(tree, position) { second.keeps(number - 1) }
   } by {
     needs_the_same(second, first, tree, position)
   }
-
-  counts_next(second, number - 1)
 }
 
 pub proof fn collects_to_itself(second: History, first: History, third: Inheritance, tree: Int) {
@@ -392,12 +353,9 @@ pub proof fn collects_one_way(history: History, a: Inheritance, b: Inheritance, 
   } by {
     if (a.parent(number, position) else b.parent(number, position)) is some(parent) {
       has_parent(history, a, tree, history.old_number(parent, tree), position)
-      has_parent(history, b, tree, history.old_number(parent, tree), position)
     }
   }
 
-  unfold history.leaves(tree, a.links(number))
-  unfold history.leaves(tree, b.links(number))
   joined_links_are_unique(a, b, number, max(a.links(number).size, b.links(number).size))
 }
 
@@ -417,7 +375,6 @@ proof fn joined_links_are_unique(a: Inheritance, b: Inheritance, tree: Int, coun
 
   if count <= 0 { return }
   joined_links_are_unique(a, b, tree, count - 1)
-  prove count == 1 or ours.get(count - 2) == theirs.get(count - 2)
   starts_no_later(a, b, tree, count - 1)
   starts_no_later(b, a, tree, count - 1)
   if count <= ours.size {
@@ -438,10 +395,7 @@ proof fn starts_no_later(a: Inheritance, b: Inheritance, tree: Int, at: Int) {
 
   claim if at < ours.size { at < theirs.size and theirs[at].start <= ours[at].start }
 
-  if at < ours.size {
-    prove b.parent(tree, ours[at].start) == ours[at].parent
-    prove at == 0 or ours[at - 1].end <= ours[at].start
-  }
+  if at < ours.size { prove b.parent(tree, ours[at].start) == ours[at].parent }
 }
 
 proof fn ends_no_later(a: Inheritance, b: Inheritance, tree: Int, at: Int) {
@@ -461,9 +415,5 @@ proof fn ends_no_later(a: Inheritance, b: Inheritance, tree: Int, at: Int) {
 
   prove b.parent(tree, ours[at].start) == ours[at].parent
   end = theirs[at].end
-  if end < ours[at].end {
-    prove b.parent(tree, end) == ours[at].parent
-    prove at + 1 < theirs.size and theirs[at + 1].start == end
-    prove b.parent(tree, end) == theirs[at + 1].parent
-  }
+  if end < ours[at].end { prove b.parent(tree, end) == ours[at].parent }
 }

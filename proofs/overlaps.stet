@@ -1,3 +1,5 @@
+// Why merging and passing up lose no position of a line, and make none up.
+
 part of overlaps
 
 spec fn cut<S: Spot>(line: Line<S>, link: Line<S>) -> Packed<S> {
@@ -67,24 +69,6 @@ spec fn with_source<S: Spot>(
   if cross(onward[i], links[j]) { sources + [(i, j)] } else { sources }
 }
 
-proof fn moves_on<S: Spot>(
-  sources: [(Int, Int)],
-  onward: [Line<S>],
-  links: [Line<S>],
-  i: Int,
-  j: Int,
-) {
-  require 0 <= i < onward.size, 0 <= j < links.size, are_in_order(onward), are_in_order(links)
-  require are_sources(sources, onward, links, i, j)
-  claim are_sources(
-    with_source(sources, onward, links, i, j),
-    onward,
-    links,
-    i + Int(onward[i].end <= links[j].end),
-    j + Int(onward[i].end >= links[j].end),
-  )
-}
-
 proof fn passes_up<S: Spot>(
   parts: [Packed<S>],
   sources: [(Int, Int)],
@@ -103,14 +87,6 @@ proof fn passes_up<S: Spot>(
       and overlap(onward[source.0].strand(), links[source.1].strand()) == parts[at].strand()
   } by {
     cuts(onward[source.0], links[source.1])
-  }
-
-  prove every a, line in onward {
-    every b, link in links {
-      overlap(line.strand(), link.strand()) is none or sources.has((a, b))
-    }
-  } by {
-    cuts(line, link)
   }
 }
 
@@ -147,16 +123,6 @@ spec fn are_arriving<S: Spot>(all: [Line<S>]) -> Bool {
   }
 }
 
-proof fn adds_height<S: Spot>(all: [Line<S>], done: Int) {
-  require 0 <= done < all.size
-  claim every spot: S {
-    height(all, done + 1, spot)
-      == height(all, done, spot) + Int(all[done].start <= spot < all[done].end)
-  } by {
-    unfold height(all, done + 1, spot)
-  }
-}
-
 // Later lines only add to the height, and not before the first of them starts.
 proof fn later_heights<S: Spot>(all: [Line<S>], done: Int) {
   require 0 <= done <= all.size, are_arriving(all)
@@ -167,10 +133,7 @@ proof fn later_heights<S: Spot>(all: [Line<S>], done: Int) {
       or height(all, done, spot) == height(all, all.size, spot)
   }
 
-  if done < all.size {
-    adds_height(all, done)
-    later_heights(all, done + 1)
-  }
+  if done < all.size { later_heights(all, done + 1) }
 }
 
 spec data Merging<S: Spot> {
@@ -319,9 +282,6 @@ proof fn passes_more<S: Spot>(
   }
 
   claim passes(all, plus(onward, start, end, hop), limit)
-
-  unfold passes(all, onward, start)
-  unfold passes(all, plus(onward, start, end, hop), limit)
 }
 
 proof fn ends_more<S: Spot>(all: [Line<S>], ended: [Line<S>], start: S, end: S, hop: S) {
@@ -337,9 +297,6 @@ proof fn ends_more<S: Spot>(all: [Line<S>], ended: [Line<S>], start: S, end: S, 
       if has(ended, spot, line.hop) { has(plus(ended, start, end, hop), spot, line.hop) }
     }
   }
-
-  unfold are_in_meetings(all, ended)
-  unfold are_in_meetings(all, plus(ended, start, end, hop))
 }
 
 proof fn starts_merging<S: Spot>(arriving: [Packed<S>], state: Merging<S>) {
@@ -350,12 +307,8 @@ proof fn starts_merging<S: Spot>(arriving: [Packed<S>], state: Merging<S>) {
 
   claim state.has_merged(all, 0)
 
-  prove are_arriving(all)
-  prove every spot: S { height(all, 0, spot) == 0 } by { unfold height(all, 0, spot) }
+  prove every spot: S { height(all, 0, spot) == 0 }
   later_heights(all, 0)
-  unfold passes(all, state.onward, state.met)
-  unfold are_in_meetings(all, state.ended)
-  unfold state.has_merged(all, 0)
 }
 
 proof fn reunites<S: Spot>(state: Merging<S>, all: [Line<S>], done: Int) {
@@ -364,10 +317,6 @@ proof fn reunites<S: Spot>(state: Merging<S>, all: [Line<S>], done: Int) {
 
   spec next = Merging { ..state, open: Line { ..state.open, end: all[done].end } }
   claim next.has_merged(all, done + 1)
-
-  unfold state.has_merged(all, done)
-  adds_height(all, done)
-  unfold next.has_merged(all, done + 1)
 }
 
 // Whether a state is ready for the next line to meet the open one.
@@ -394,8 +343,6 @@ proof fn finishes<S: Spot>(state: Merging<S>, all: [Line<S>], done: Int) {
   lines.lies_between(met, min(open.end, start), open.end)
   passes_more(all, onward, met, settled, 0, settled)
   passes_more(all, plus(onward, met, settled, 0), settled, min(open.end, start), open.hop, start)
-  ends_more(all, ended, open.start, settled, open.hop)
-  prove are_accounted_for(all, done, next.ended, next.open, start)
 }
 
 proof fn meets<S: Spot>(state: Merging<S>, all: [Line<S>], done: Int) {
@@ -404,16 +351,9 @@ proof fn meets<S: Spot>(state: Merging<S>, all: [Line<S>], done: Int) {
   spec next = state.after_meeting(all[done])
   claim next.has_merged(all, done + 1)
 
-  unfold state.awaits(all, done)
   Merging { met, settled, open, ended, .. } = state
   line = all[done]
-  adds_height(all, done)
   later_heights(all, done + 1)
-  prove is_inside(all, line)
-  if settled <= open.end {
-    lines.lies_between(met, line.start, open.end)
-    lines.lies_between(met, open.start, open.end)
-  }
 
   prove has_heights(all, done + 1, met, next.settled, next.open.end)
   if line.end > open.end {
@@ -421,9 +361,6 @@ proof fn meets<S: Spot>(state: Merging<S>, all: [Line<S>], done: Int) {
   } else {
     ends_more(all, ended, line.start, line.end, line.hop)
   }
-
-  prove are_accounted_for(all, done + 1, next.ended, next.open, met)
-  unfold next.has_merged(all, done + 1)
 }
 
 proof fn ends_merging<S: Spot>(state: Merging<S>, arriving: [Packed<S>]) {
@@ -434,13 +371,9 @@ proof fn ends_merging<S: Spot>(state: Merging<S>, arriving: [Packed<S>]) {
   claim are_onward(state.last_onward(), arriving)
     and are_ended(reversed(state.last_ended()), arriving)
 
-  unfold state.has_merged(all, all.size)
   Merging { met, settled, open, onward, ended } = state
   lines.lies_between(met, settled, open.end)
   lines.lies_between(met, open.start, open.end)
-  passes_more(all, onward, met, settled, 0, settled)
-  passes_more(all, plus(onward, met, settled, 0), settled, open.end, open.hop, open.end)
-  ends_more(all, ended, open.start, settled, open.hop)
   means_onward(arriving, state.last_onward(), open.end)
   means_ended(arriving, state.last_ended())
 }
@@ -466,10 +399,6 @@ proof fn has_spot<S: Spot>(line: Line<S>, spot: S) {
   require line.is_valid(), is_spot(spot)
   claim (line.start <= spot < line.end) == line.strand().is_at(tree_of(spot), position_of(spot))
   claim if line.start <= spot < line.end { line.strand().other == tree_of(spot.after(line.hop)) }
-
-  lines.spots_are_in_order(spot, line.start)
-  lines.spots_are_in_order(spot, line.end)
-  if line.start <= spot < line.end { lines.hops_alike(line.start, spot, line.hop) }
 }
 
 proof fn means_height<S: Spot>(arriving: [Packed<S>], count: Int, spot: S) {
@@ -478,7 +407,6 @@ proof fn means_height<S: Spot>(arriving: [Packed<S>], count: Int, spot: S) {
   claim height(unpacked(arriving), count, spot)
     == depth(arriving[..count], tree_of(spot), position_of(spot))
 
-  unfold height(unpacked(arriving), count, spot)
   if count > 0 {
     means_height(arriving, count - 1, spot)
     has_spot(arriving[count - 1].line(), spot)
@@ -509,7 +437,6 @@ proof fn means_onward<S: Spot>(arriving: [Packed<S>], onward: [Line<S>], limit: 
 
   claim are_onward(onward, arriving)
 
-  unfold passes(all, onward, limit)
   prove every line in onward {
     every position in line.strand().start..line.strand().end {
       if depth(arriving, line.strand().tree, position) > 1 {
@@ -537,8 +464,6 @@ proof fn means_onward<S: Spot>(arriving: [Packed<S>], onward: [Line<S>], limit: 
       has_spot(found, spot)
     }
   }
-
-  unfold are_onward(onward, arriving)
 }
 
 proof fn turns<S: Spot>(line: Line<S>) {
@@ -547,9 +472,6 @@ proof fn turns<S: Spot>(line: Line<S>) {
   spec strand = line.strand()
   claim turned(line).is_valid()
     and turned(line).strand() == Strand { ..strand, tree: strand.other, other: strand.tree }
-
-  lines.hops(line.start, line.hop)
-  lines.spots_are_in_order(line.start, line.end)
 }
 
 proof fn means_ended<S: Spot>(arriving: [Packed<S>], ended: [Line<S>]) {
@@ -567,7 +489,6 @@ proof fn means_ended<S: Spot>(arriving: [Packed<S>], ended: [Line<S>]) {
   claim are_ended(reversed(ended), arriving)
 
   links = reversed(ended)
-  unfold are_in_meetings(all, ended)
   prove every at, link in links { link.is_valid() } by { turns(ended[at]) }
   prove every at, link in links {
     every position in link.strand().start..link.strand().end {
@@ -575,9 +496,7 @@ proof fn means_ended<S: Spot>(arriving: [Packed<S>], ended: [Line<S>]) {
         and leads(arriving, link.strand().other, link.strand().tree, position)
     }
   } by {
-    turns(ended[at])
     spot = spot_in(ended[at], position)
-    has_spot(ended[at], spot)
     means_arrival(arriving, spot, ended[at].hop)
   }
 
@@ -590,14 +509,10 @@ proof fn means_ended<S: Spot>(arriving: [Packed<S>], ended: [Line<S>]) {
     spot = spot_in(all[at], position)
     has_spot(all[at], spot)
     means_arrival(arriving, spot, 0)
-    prove has(ended, spot, all[at].hop)
     if ended.find_where(each => each.start <= spot < each.end and each.hop == all[at].hop)
         is some(index) {
       has_spot(ended[index], spot)
       turns(ended[index])
-      prove links[index].strand().is_at(line.strand().other, position)
     }
   }
-
-  unfold are_ended(links, arriving)
 }

@@ -45,16 +45,3 @@ spec fn are_on_pages<S: Spot>(all: [Packed<S>], chain: [Int], pages: [Page<S>]) 
       and pages[chain[at / page_size]][at % page_size] == line
   }
 }
-
-proof fn moves_page<S: Spot>(
-  copied: [Packed<S>],
-  before: [Packed<S>],
-  all: [Packed<S>],
-  from: Int,
-  to: Int,
-) {
-  require 0 <= from <= to <= all.size, is_permutation(copied, before + all[to..])
-  claim is_permutation(copied + all[from..to], before + all[from..])
-
-  prove all[from..] == all[from..to] + all[to..]
-}

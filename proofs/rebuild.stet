@@ -20,7 +20,6 @@ proof fn counts_places(here: Survivors, history: History, block: Int, place: Int
     == history.new_number(tree_in(block, place) + 1)
 
   counts_bit(here.places, place)
-  needs.counts_next(history, tree_in(block, place))
   if place + 1 < block_size { counts_places(here, history, block, place + 1) }
 }
 
@@ -38,10 +37,7 @@ proof fn keeps_none(history: History, from: Int, to: Int) {
   decreases to
   claim history.new_number(from) == history.new_number(to)
 
-  if from < to {
-    keeps_none(history, from, to - 1)
-    needs.counts_next(history, to - 1)
-  }
+  if from < to { keeps_none(history, from, to - 1) }
 }
 
 proof fn skips_places(here: Survivors, history: History, block: Int, from: Int, to: Int) {
@@ -64,7 +60,6 @@ proof fn counts_all(survivors: [Survivors], history: History) {
   claim total(history)
     == if survivors.last() is some(last) { last.before + last.places.count_ones() } else { 0 }
 
-  keeps_none(history, history.table.tree_count(), survivors.size * block_size)
   if survivors.last() is some(last) { counts_places(last, history, survivors.size - 1, 0) }
 }
 
@@ -117,23 +112,6 @@ spec fn is_true(strand: Strand, history: History) -> Bool {
     }
 }
 
-proof fn gathers_more<S: Spot>(
-  all: [Packed<S>],
-  before: [Packed<S>],
-  windows: [Window<S>],
-  window: Window<S>,
-  block: Int,
-) {
-  require are_gathered(before, windows, block), 0 <= block < window.links.contents.size
-  require is_permutation(all, before + window.links.contents[block])
-  claim are_gathered(all, windows + [window], block)
-
-  pile = window.links.contents[block]
-  prove every line in all { before.has(line) or pile.has(line) }
-  prove every line in before { all.has(line) }
-  prove every line in pile { all.has(line) }
-}
-
 proof fn gathers_all<S: Spot>(
   all: [Packed<S>],
   windows: [Window<S>],
@@ -179,9 +157,6 @@ proof fn gathers_all<S: Spot>(
 proof fn sorts_links<S: Spot>(sorted: [Packed<S>], all: [Packed<S>], history: History, block: Int) {
   require are_found(all, history, block), is_permutation(sorted, all)
   claim are_found(sorted, history, block)
-
-  prove every line in sorted { all.has(line) }
-  prove every line in all { sorted.has(line) }
 }
 
 // Joining.
@@ -247,19 +222,11 @@ proof fn joins_next<S: Spot>(
 
   unfold have_joined(joined, sorted, count, history, block)
   lines.places_are_in_order(next.tree)
-  prove history.joins(next.tree, next.other, next.start)
   if count > 0 {
     lines.spots_are_in_order(sorted[count].start, sorted[count - 1].start)
   }
 
   now = with_strand(joined, next)
-  prove every strand in now { is_true(strand, history) }
-  prove every at, strand in joined {
-    now[at].tree == strand.tree
-      and now[at].other == strand.other
-      and now[at].start == strand.start
-      and now[at].end >= strand.end
-  }
 
   prove now[now.size - 1].tree == next.tree
     and now[now.size - 1].start <= next.start
@@ -294,8 +261,6 @@ proof fn notes_end(ends: Ends, before: Ends, joined: [Strand], next: Strand) {
   }
 
   claim note_ends(ends, now)
-
-  prove every at, strand in joined { place_in(now[at]) == place_in(strand) }
 }
 
 spec fn are_in_place_order(joined: [Strand]) -> Bool {
@@ -312,22 +277,12 @@ proof fn are_by_place<S: Spot>(
 ) {
   require have_joined(joined, sorted, sorted.size, history, block)
   claim are_in_place_order(joined)
-
-  unfold have_joined(joined, sorted, sorted.size, history, block)
 }
 
 // Whether the strands before a bound are just those before a place.
 spec fn is_bound(bound: Int, joined: [Strand], place: Int) -> Bool {
   0 <= bound <= joined.size
     and every at, strand in joined { (at < bound) == (place_in(strand) < place) }
-}
-
-proof fn bounds_next(ends: Ends, joined: [Strand], place: Int, bound: Int) {
-  require 0 <= place < block_size,
-    note_ends(ends, joined),
-    are_in_place_order(joined),
-    is_bound(bound, joined, place)
-  claim is_bound(max(ends[place + 1], bound), joined, place + 1)
 }
 
 // Whether the links between each place's ends are those that its tree should be left with.
@@ -354,14 +309,9 @@ proof fn leaves_links<S: Spot>(
     0 <= ends[place] <= ends[place + 1] <= links.size
       and history.leaves(tree_in(block, place), links[ends[place]..ends[place + 1]])
   } by {
-    unfold have_joined(joined, sorted, sorted.size, history, block)
     (tree, from, to) = (tree_in(block, place), ends[place], ends[place + 1])
-    prove is_bound(from, joined, place) and is_bound(to, joined, place + 1)
-    prove from <= to by {
-      if to < from { prove place_in(joined[to]) < place }
-    }
+    prove from <= to
 
-    prove every at, strand in joined { (from <= at < to) == (strand.tree == tree) }
     prove every position in 0..history.table.genome_length {
       every parent in 0..tree {
         if history.joins(tree, parent, position) {
@@ -391,10 +341,6 @@ proof fn leaves_tree(links: [Link], joined: [Strand], history: History, tree: In
   }
 
   claim history.leaves(tree, links)
-
-  prove needs.are_joined(links)
-
-  unfold history.leaves(tree, links)
 }
 
 // Chunks.
@@ -424,22 +370,6 @@ spec fn is_share(chunks: [Chunk], history: History, worker: Int, workers: Int) -
   every turn, each in chunks { is_built(each, history, worker + turn * workers) }
 }
 
-proof fn adds_tree(
-  chunk: Chunk,
-  before: Chunk,
-  links: [Link],
-  history: History,
-  index: Int,
-  tree: Int,
-) {
-  spec number = history.new_number(tree)
-
-  require has_built(before, history, index, number), before.first_tree <= number <= before.last_tree
-  require chunk.follows(before, links), history.keeps(tree), history.leaves(tree, links)
-
-  claim has_built(chunk, history, index, number + 1)
-}
-
 proof fn finishes_chunk(chunk: Chunk, history: History, index: Int, done: Int) {
   spec number = history.new_number(done)
 
@@ -447,8 +377,6 @@ proof fn finishes_chunk(chunk: Chunk, history: History, index: Int, done: Int) {
   require number == total(history) or number > chunk.last_tree
 
   claim is_built(chunk, history, index)
-
-  unfold is_built(chunk, history, index)
 }
 
 spec fn are_built(chunks: [Chunk], history: History) -> Bool {
@@ -460,8 +388,6 @@ proof fn places_chunks(chunks: [Chunk], history: History) {
   require are_built(chunks, history)
   claim every index, each in chunks {
     inheritance.is_placed(each, history.table.genome_length, index, chunks.size)
-  } by {
-    unfold is_built(each, history, index)
   }
 }
 
@@ -472,12 +398,4 @@ proof fn makes_table(table: Inheritance, chunks: [Chunk], history: History) {
   claim history.collects_to(table)
 
   unfold is_built(chunks[chunks.size - 1], history, chunks.size - 1)
-  prove table.tree_count() == total(history)
-  prove every tree in 0..history.table.tree_count() {
-    if history.keeps(tree) { history.leaves(tree, table.links(history.new_number(tree))) }
-  } by {
-    number = history.new_number(tree)
-    prove number < total(history)
-    unfold is_built(chunks[number / trees_per_chunk], history, number / trees_per_chunk)
-  }
 }

@@ -27,7 +27,6 @@ proof fn picks_each_once<S: Spot>(
   claim is_permutation(picks(unsorted, keys, index_mask), unsorted)
 
   prove picks(unsorted, in_turn, index_mask) == unsorted
-  prove is_permutation(picks(unsorted, keys, index_mask), picks(unsorted, in_turn, index_mask))
 }
 
 proof fn sorts_by_place_and_position<S: Spot>(all: [Packed<S>]) {
@@ -42,10 +41,6 @@ proof fn sorts_by_place_and_position<S: Spot>(all: [Packed<S>]) {
 
   claim every j in 0..all.size {
     every i in 0..j { all[i].start <= all[j].start }
-  } by {
-    lines.spots_are_in_order(all[i].start, all[j].start)
-    lines.places_are_in_order(tree_of(all[i].start))
-    lines.places_are_in_order(tree_of(all[j].start))
   }
 }
 

@@ -42,26 +42,20 @@ proof fn cover_genome<S: Spot>(windows: [Window<S>], history: History, width: In
       if 0 <= position < length and history.joins(tree, parent, position) {
         at = window_at(windows, history, width, position)
         unfold windows[at].is_right(history, at * width, min(at * width + width, length))
-        prove leads(pile_of(windows[at].links.contents, tree), tree, parent, position)
       }
 
       if windows.find_where(
         each => leads(pile_of(each.links.contents, tree), tree, parent, position)
       ) is some(at) {
         unfold windows[at].is_right(history, at * width, min(at * width + width, length))
-        prove at * width >= 0
       }
     }
-
-    unfold have_found(windows, history)
   }
 
   claim every tree: Int {
     history.keeps(tree)
       == (history.is_sampled(tree) or any window in windows { is_marked(window.parents, tree) })
   } by {
-    unfold history.keeps(tree)
-    if history.is_sampled(tree) { needs.sampled_trees_are_needed(history, tree, 0) }
     prove every position in 0..length {
       if history.needs(tree, position) {
         any window in windows { is_marked(window.parents, tree) }
@@ -69,12 +63,6 @@ proof fn cover_genome<S: Spot>(windows: [Window<S>], history: History, width: In
     } by {
       at = window_at(windows, history, width, position)
       unfold windows[at].is_right(history, at * width, min(at * width + width, length))
-      prove is_marked(windows[at].parents, tree)
-    }
-
-    if windows.find_where(each => is_marked(each.parents, tree)) is some(at) {
-      unfold windows[at].is_right(history, at * width, min(at * width + width, length))
-      prove at * width >= 0
     }
   }
 }

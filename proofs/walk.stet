@@ -186,10 +186,6 @@ proof fn starts_walk<S: Spot>(walk: Walk<S>) {
   require every places in walk.found.parents { places == 0 }
 
   claim walk.is_right()
-
-  unfold front.waits_below(front.limit, walk.waiting.contents, walk.held, walk.bundles)
-  unfold front.has_links(front.limit, walk.found.links.contents, walk.tied.items(), walk.bundles)
-  unfold front.has_parents(front.limit, walk.found.parents)
 }
 
 proof fn ends_walk<S: Spot>(walk: Walk<S>) {
@@ -198,10 +194,6 @@ proof fn ends_walk<S: Spot>(walk: Walk<S>) {
   require walk.is_right(), front.limit == 0, walk.tied.size == 0
 
   claim walk.found.is_right(front.history, front.start, front.end)
-
-  unfold front.has_links(front.limit, walk.found.links.contents, walk.tied.items(), walk.bundles)
-  unfold front.has_parents(front.limit, walk.found.parents)
-  unfold walk.found.is_right(front.history, front.start, front.end)
 }
 
 // The start and the end of a block.
@@ -230,8 +222,6 @@ proof fn skips_places<S: Spot>(block: Int, sampled: u64, range: Range, from: Int
   claim own_lines<S>(block, sampled, range, to) == own_lines<S>(block, sampled, range, from)
   claim own_lines<S>(block, sampled, range, 0).size == 0
 
-  unfold own_lines<S>(block, sampled, range, 0)
-  unfold own_lines<S>(block, sampled, range, to)
   if from < to { skips_places<S>(block, sampled, range, from, to - 1) }
 }
 
@@ -250,7 +240,6 @@ proof fn makes_own_lines<S: Spot>(block: Int, sampled: u64, range: Range, place:
 
   lines.makes_spot<S>(tree, range.start)
   lines.makes_spot<S>(tree, range.end)
-  unfold own_lines<S>(block, sampled, range, place + 1)
 }
 
 proof fn counts_own_lines<S: Spot>(
@@ -320,20 +309,8 @@ proof fn starts_block<S: Spot>(walk: Walk<S>, before: Walk<S>, sampled: u64) {
       == if tree < front.limit { before.front.due(front.limit, tree, source, position) } else { 0 }
     if block * block_size <= tree < front.limit {
       counts_own_lines(block, sampled, walk.range, block_size, walk.bundles, tree, source, position)
-      prove has_bit(sampled, tree_in(block, 0) - tree) == front.history.is_sampled(tree)
     }
   }
-
-  unfold front.waits_below(front.limit, walk.waiting.contents, walk.held, walk.bundles)
-  unfold before.front.has_links(
-    front.limit,
-    walk.found.links.contents,
-    walk.tied.items(),
-    walk.bundles,
-  )
-  unfold front.has_links(front.limit, walk.found.links.contents, walk.tied.items(), walk.bundles)
-  unfold before.front.has_parents(front.limit, walk.found.parents)
-  unfold front.has_parents(front.limit, walk.found.parents)
 }
 
 // A tree of the block that any line is due at has its place set.
@@ -391,7 +368,6 @@ proof fn ends_block<S: Spot>(walk: Walk<S>) {
     }
   }
 
-  unfold front.waits_below(limit, walk.waiting.contents, walk.held, walk.bundles)
   prove every tree: Int {
     every source: Int {
       every position: Int {
@@ -400,12 +376,8 @@ proof fn ends_block<S: Spot>(walk: Walk<S>) {
       }
     }
   } by {
-    prove pending(walk.waiting.contents, walk.held, walk.bundles, tree, source, position)
-      == if tree < limit { front.due(limit, tree, source, position) } else { 0 }
     if start <= position < end and tree < low {
-      if history.waits(source, tree, limit, position) {
-        needs.goes_on_waiting(history, source, tree, low, limit, position)
-      } else {
+      if history.waits(source, tree, limit, position) {} else {
         if history.waits(source, tree, low, position) {
           prove history.is_reached(
             history.carrier(source, tree, low, limit, position),
@@ -416,12 +388,6 @@ proof fn ends_block<S: Spot>(walk: Walk<S>) {
       }
     }
   }
-
-  unfold next.waits_below(low, walk.waiting.contents, walk.held, walk.bundles)
-  unfold front.has_links(limit, walk.found.links.contents, walk.tied.items(), walk.bundles)
-  unfold next.has_links(low, walk.found.links.contents, walk.tied.items(), walk.bundles)
-  unfold front.has_parents(limit, walk.found.parents)
-  unfold next.has_parents(low, walk.found.parents)
 }
 
 // Reading links.
@@ -493,8 +459,6 @@ proof fn makes_line<S: Spot>(tree: Int, link: Link) {
 
   lines.makes_spot<S>(tree, link.start)
   lines.makes_spot<S>(tree, link.end)
-  lines.makes_spot<S>(link.parent, 0)
-  lines.spots_are_in_order(line.start, line.end)
   lines.hops_between(line.start, S.at(link.parent, 0))
 }
 
@@ -533,17 +497,6 @@ proof fn reads_tree<S: Spot>(
   } by {
     lines.spots_are_in_order(links[j].start, links[i].end)
   }
-
-  prove every position in range.start..range.end {
-    table.parent(tree, position) is none
-      or any link in links { link.strand().is_at(tree, position) }
-  } by {
-    if all.find_where(each => each.start <= position < each.end) is some(at) {
-      prove first <= at < first + links.size and links[at - first].strand().is_at(tree, position)
-    }
-  }
-
-  unfold are_links_of(links, table, range, tree, older)
 }
 
 proof fn reads_next<S: Spot>(
@@ -565,32 +518,11 @@ proof fn reads_next<S: Spot>(
     every between in tree + 1..low { not has_bit(places, tree_in(block, 0) - between) }
   claim are_read(links + more, table, range, block, places, tree, older)
 
-  unfold are_read(links, table, range, block, places, low, was_older)
-  unfold are_links_of(more, table, range, tree, older)
   prove every a in links {
     every b in more { a.end <= b.start }
-  } by {
-    lines.spots_are_in_order(a.end, b.start)
   }
 
   prove are_true(links + more, table, older)
-  unfold are_read(links + more, table, range, block, places, tree, older)
-}
-
-proof fn reads_older<S: Spot>(
-  links: [Line<S>],
-  table: Inheritance,
-  range: Range,
-  block: Int,
-  places: u64,
-  low: Int,
-  older: Int,
-) {
-  require are_read(links, table, range, block, places, low, older), older <= low
-  claim are_read(links, table, range, block, places, low, low)
-
-  unfold are_read(links, table, range, block, places, low, older)
-  unfold are_read(links, table, range, block, places, low, low)
 }
 
 // Whether a tree that lines have reached is in the later places just if it's before `low`.
@@ -644,7 +576,6 @@ proof fn reads_batch<S: Spot>(walk: Walk<S>, later: u64, last_read: Int) {
     and front.has_read(low, links)
     and are_in_order(links)
 
-  unfold are_read(links, front.history.table, walk.range, front.block, places, last_read, last_read)
   prove every tree in front.block * block_size..front.limit {
     every position in front.start..front.end {
       if front.history.is_reached(tree, front.limit, position) {
@@ -655,8 +586,6 @@ proof fn reads_batch<S: Spot>(walk: Walk<S>, later: u64, last_read: Int) {
     if front.history.is_reached(tree, front.limit, position) { has_place(walk, tree, position) }
   }
 
-  unfold front.leaves_for_later(later, low)
-  unfold front.has_read(low, links)
   prove front.has_read(low, links)
 }
 
@@ -736,13 +665,6 @@ proof fn keeps_place<S: Spot>(all: [Packed<S>], places: u64, is_set: Bool, place
   if all.size == 0 { return }
   (rest, last) = (all[..all.size - 1], all[all.size - 1])
   keeps_place(rest, places, is_set, place)
-  prove all == rest + [last]
-  prove of_place(all, place) == of_place(rest, place) + of_place([last], place)
-  prove of_places(all, places, is_set)
-    == of_places(rest, places, is_set) + of_places([last], places, is_set)
-  prove of_place(of_places(all, places, is_set), place)
-    == of_place(of_places(rest, places, is_set), place)
-      + of_place(of_places([last], places, is_set), place)
 }
 
 proof fn moves_tally<S: Spot>(
@@ -767,27 +689,10 @@ proof fn moves_tally<S: Spot>(
 
   tallies_place(batch, bundles, tree, source, position)
   tallies_place(old_batch, bundles, tree, source, position)
-  if has_bit(later, place) {
-    prove of_place(batch, place).size == 0
-      and held_at(held, place) == held_at(old_held, place) + of_place(old_batch, place)
-    adds_up(held_at(old_held, place), of_place(old_batch, place), bundles, tree, source, position)
-  } else {
+  if has_bit(later, place) {} else {
     prove held_at(held, place).size == 0
       and of_place(batch, place) == of_place(old_batch, place) + held_at(old_held, place)
-    adds_up(of_place(old_batch, place), held_at(old_held, place), bundles, tree, source, position)
   }
-}
-
-proof fn adds_up<S: Spot>(
-  a: [Packed<S>],
-  b: [Packed<S>],
-  bundles: Bundles<S>,
-  tree: Int,
-  source: Int,
-  position: Int,
-) {
-  claim tally(a + b, bundles, tree, source, position)
-    == tally(a, bundles, tree, source, position) + tally(b, bundles, tree, source, position)
 }
 
 proof fn holds_more<S: Spot>(
@@ -802,17 +707,6 @@ proof fn holds_more<S: Spot>(
   require every line in moved { has_bit(later, place_of(tree_of(line.start))) }
   require every place, list in held { list == before[place] + of_place(moved, place) }
   claim are_held(held, places | later, block) and are_held(held, u64.max_value(), block)
-
-  prove every line in moved {
-    line.strand().tree == tree_in(block, place_of(tree_of(line.start)))
-  } by {
-    lines.places_are_in_order(tree_of(line.start))
-  }
-
-  prove every place in 0..block_size {
-    has_bit(places | later, place) == (has_bit(places, place) or has_bit(later, place))
-      and has_bit(u64.max_value(), place)
-  }
 
   prove every place, list in held {
     every line in list {
@@ -845,17 +739,7 @@ proof fn exchanges<S: Spot>(
     and are_exchanged(batch, walk.held, all, before.held, later)
 
   prove every place in 0..block_size {
-    has_bit(places & ~later, place) == (has_bit(places, place) and not has_bit(later, place))
-  }
-
-  prove every place in 0..block_size {
     has_bit(places, place) or held_at(before.held, place).size == 0
-  } by {
-    prove held_at(before.held, place).first() is none
-  }
-
-  prove every place, list in walk.held {
-    if has_bit(later, place) { list == fuller[place] } else { list.size == 0 }
   }
 }
 
@@ -915,8 +799,6 @@ proof fn takes_batch<S: Spot>(
     and front.waits_below(low, walk.waiting.contents, walk.held, before.bundles)
 
   bundles = before.bundles
-  unfold front.leaves_for_later(later, low)
-  unfold front.waits_below(front.limit, before.waiting.contents, before.held, bundles)
   prove every tree: Int {
     every source: Int {
       every position: Int {
@@ -934,8 +816,6 @@ proof fn takes_batch<S: Spot>(
       moves_tally(batch, walk.held, taken, before.held, later, bundles, tree, source, position)
       was_held = tally(held_at(before.held, place_of(tree)), bundles, tree, source, position)
       prove tally(before.waiting.contents[block], bundles, tree, source, position) + was_held == due
-      prove tally(taken, bundles, tree, source, position)
-        == tally(before.waiting.contents[block], bundles, tree, source, position)
       prove tally(batch, bundles, tree, source, position)
         == if has_bit(later, place_of(tree)) { 0 } else { due }
       prove tally(held_at(walk.held, place_of(tree)), bundles, tree, source, position)
@@ -947,35 +827,9 @@ proof fn takes_batch<S: Spot>(
       prove tally(held_at(before.held, place_of_number(tree)), bundles, tree, source, position) == 0
     }
   }
-
-  unfold front.is_batch(low, batch, bundles)
-  unfold front.waits_below(low, walk.waiting.contents, walk.held, bundles)
 }
 
 // Merging.
-
-proof fn sorts_batch<S: Spot>(
-  front: Front,
-  low: Int,
-  sorted: [Packed<S>],
-  batch: [Packed<S>],
-  bundles: Bundles<S>,
-) {
-  require front.is_batch(low, batch, bundles), is_permutation(sorted, batch), are_valid(batch)
-  claim front.is_batch(low, sorted, bundles) and are_valid(sorted)
-
-  unfold front.is_batch(low, batch, bundles)
-  prove every tree: Int {
-    every source: Int {
-      every position: Int {
-        tally(sorted, bundles, tree, source, position)
-          == tally(batch, bundles, tree, source, position)
-      }
-    }
-  }
-
-  unfold front.is_batch(low, sorted, bundles)
-}
 
 // Each line of a batch is one that's due.
 proof fn is_due<S: Spot>(
@@ -998,7 +852,6 @@ proof fn is_due<S: Spot>(
     front.history.waits(source, tree, front.limit, position)
   }
 
-  unfold front.is_batch(low, batch, bundles)
   prove tally(batch, bundles, tree, if other == tree { own } else { source }, position) > 0
 }
 
@@ -1053,8 +906,6 @@ proof fn meets_where_needed<S: Spot>(
       prove tally(batch, bundles, tree, own, position) == 2
     } else {
       (a, b) = history.two_sources(tree, low, limit, position)
-      prove tally(batch, bundles, tree, a, position) == 1
-        and tally(batch, bundles, tree, b, position) == 1
       prove tally(batch, bundles, tree, a, position) + tally(batch, bundles, tree, b, position)
         <= depth(batch, tree, position)
     }
@@ -1116,7 +967,6 @@ proof fn is_carried<S: Spot>(
 
   claim front.carries(low, strand.tree, bundles.origin(strand.other, position), position)
 
-  unfold overlaps.are_onward(onward, batch)
   meets_where_needed(front, low, batch, bundles, strand.tree, position)
   if depth(batch, strand.tree, position) <= 1 {
     is_due(front, low, batch, bundles, strand.tree, strand.other, position)
@@ -1254,17 +1104,8 @@ proof fn has_ended<S: Spot>(
     front.history.joins(bundles.origin(strand.tree, position), strand.other, position)
   }
 
-  unfold overlaps.are_ended(ended, batch)
   meets_where_needed(front, low, batch, bundles, strand.other, position)
   is_due(front, low, batch, bundles, strand.other, strand.tree, position)
-  needs.waiting_lines_join(
-    front.history,
-    bundles.origin(strand.tree, position),
-    strand.other,
-    low,
-    front.limit,
-    position,
-  )
 }
 
 proof fn merges_ended<S: Spot>(
@@ -1278,7 +1119,6 @@ proof fn merges_ended<S: Spot>(
   claim front.finds(low, ended, bundles) and front.ends_in_batch(low, ended)
 
   Front { history, limit, .. } = front
-  unfold overlaps.are_ended(ended, batch)
   prove every link in ended {
     low <= link.strand().other < limit
       and front.needs(link.strand().other)
@@ -1330,8 +1170,6 @@ proof fn merges_ended<S: Spot>(
       }
     }
   }
-
-  unfold front.finds(low, ended, bundles)
 }
 
 // Tying, which changes what none of the lines and links mean.
@@ -1346,16 +1184,6 @@ proof fn keeps_tally<S: Spot>(
 ) {
   require bundles.extends(before), tally(all, before, tree, -1, position) == 0
   claim tally(all, bundles, tree, source, position) == tally(all, before, tree, source, position)
-
-  prove every line in all {
-    if line.strand().is_at(tree, position) { source_of(line.strand(), position, before) != -1 }
-  }
-
-  prove every line in all {
-    if line.strand().is_at(tree, position) {
-      source_of(line.strand(), position, bundles) == source_of(line.strand(), position, before)
-    }
-  }
 }
 
 proof fn ties<S: Spot>(
@@ -1378,7 +1206,6 @@ proof fn ties<S: Spot>(
     front.has_links(front.limit, found, tied, before)
 
   claim front.sends(low, onward, bundles) by {
-    unfold front.sends(low, merged, before)
     prove every tree: Int {
       every source: Int {
         every position: Int {
@@ -1386,16 +1213,10 @@ proof fn ties<S: Spot>(
             == before.flows(merged, tree, source, position)
         }
       }
-    } by {
-      prove bundles.flows(merged, tree, source, position)
-        == before.flows(merged, tree, source, position)
     }
-
-    unfold front.sends(low, onward, bundles)
   }
 
   claim front.finds(low, ended, bundles) by {
-    unfold front.finds(low, ended, before)
     prove every tree: Int {
       every parent: Int {
         every position: Int {
@@ -1406,12 +1227,9 @@ proof fn ties<S: Spot>(
     } by {
       prove not ends_in(ended, before, -1, parent, position)
     }
-
-    unfold front.finds(low, ended, bundles)
   }
 
   claim front.has_links(front.limit, found, tied, bundles) by {
-    unfold front.has_links(front.limit, found, tied, before)
     prove every tree: Int {
       every parent: Int {
         every position: Int {
@@ -1421,12 +1239,9 @@ proof fn ties<S: Spot>(
     } by {
       prove not is_recorded(found, tied, before, -1, parent, position)
     }
-
-    unfold front.has_links(front.limit, found, tied, bundles)
   }
 
   claim front.waits_below(low, walk.waiting.contents, walk.held, bundles) by {
-    unfold front.waits_below(low, walk.waiting.contents, walk.held, before)
     prove every tree: Int {
       every source: Int {
         every position: Int {
@@ -1446,8 +1261,6 @@ proof fn ties<S: Spot>(
         position,
       )
     }
-
-    unfold front.waits_below(low, walk.waiting.contents, walk.held, bundles)
   }
 }
 
@@ -1495,13 +1308,6 @@ proof fn marks_parents<S: Spot>(
   claim every tree: Int {
     is_marked(parents, tree)
       == (is_marked(before, tree) or any link in ended { link.strand().other == tree })
-  } by {
-    if tree >= 0 and tree / block_size == block {
-      lines.places_are_in_order(tree)
-      prove has_bit(before[block] | places, place_of(tree))
-        == (has_bit(before[block], place_of(tree)) or has_bit(places, place_of(tree)))
-      prove has_bit(places, place_of(tree)) == any link in ended { link.strand().other == tree }
-    }
   }
 }
 
@@ -1527,11 +1333,6 @@ proof fn adds_links<S: Spot>(
   claim leads(pile_of(now, tree), tree, parent, position)
     == (leads(pile_of(before, tree), tree, parent, position)
       or leads(added, tree, parent, position))
-
-  if 0 <= tree < now.size * block_size {
-    prove leads(piles.of_block(added, tree / block_size), tree, parent, position)
-      == leads(added, tree, parent, position)
-  }
 }
 
 proof fn sorts_out_links<S: Spot>(
@@ -1574,9 +1375,6 @@ proof fn sorts_out_links<S: Spot>(
     }
   } by {
     adds_links(walk.found.links.contents, before.found.links.contents, real, tree, parent, position)
-    prove bundles.gives(walk.tied.items(), tree, parent, position)
-      == (bundles.gives(before.tied.items(), tree, parent, position)
-        or bundles.gives(from_bundles, tree, parent, position))
     prove ends_in(ended, bundles, tree, parent, position)
       == (bundles.gives(from_bundles, tree, parent, position)
         or leads(real, tree, parent, position))
@@ -1600,17 +1398,6 @@ proof fn records<S: Spot>(front: Front, low: Int, walk: Walk<S>, before: Walk<S>
   spec next = Front { ..front, limit: low }
   claim next.has_links(low, walk.found.links.contents, walk.tied.items(), walk.bundles)
     and next.has_parents(low, walk.found.parents)
-
-  unfold front.finds(low, ended, walk.bundles)
-  unfold front.has_links(
-    front.limit,
-    before.found.links.contents,
-    before.tied.items(),
-    walk.bundles,
-  )
-  unfold front.has_parents(front.limit, before.found.parents)
-  unfold next.has_links(low, walk.found.links.contents, walk.tied.items(), walk.bundles)
-  unfold next.has_parents(low, walk.found.parents)
 }
 
 proof fn unties<S: Spot>(walk: Walk<S>, before: Walk<S>, opened: [Packed<S>], real: [Packed<S>]) {
@@ -1624,8 +1411,6 @@ proof fn unties<S: Spot>(walk: Walk<S>, before: Walk<S>, opened: [Packed<S>], re
 
   claim front.has_links(front.limit, walk.found.links.contents, tied, bundles)
 
-  unfold front.has_links(front.limit, before.found.links.contents, before.tied.items(), bundles)
-  unfold bundles.opens_to(before.tied.items(), opened)
   prove every tree: Int {
     every parent: Int {
       every position: Int {
@@ -1642,22 +1427,9 @@ proof fn unties<S: Spot>(walk: Walk<S>, before: Walk<S>, opened: [Packed<S>], re
     }
   } by {
     adds_links(walk.found.links.contents, before.found.links.contents, real, tree, parent, position)
-    prove tree >= 0
-      or not is_recorded(
-        before.found.links.contents,
-        before.tied.items(),
-        bundles,
-        tree,
-        parent,
-        position,
-      )
-    prove bundles.gives(opened, tree, parent, position)
-      == bundles.gives(before.tied.items(), tree, parent, position)
     prove bundles.gives(opened, tree, parent, position)
       == (bundles.gives(tied, tree, parent, position) or leads(real, tree, parent, position))
   }
-
-  unfold front.has_links(front.limit, walk.found.links.contents, tied, bundles)
 }
 
 // Passing up.
@@ -1699,7 +1471,6 @@ proof fn is_new<S: Spot>(
   claim front.history.table.descends(source, line.tree, position)
     and front.history.table.parent(line.tree, position) == part.tree
 
-  unfold front.sends(low, walk.onward.items(), walk.bundles)
   unfold front.has_read(low, walk.links.items())
   origin = walk.bundles.origin(line.other, position)
   prove walk.bundles.flows(walk.onward.items(), line.tree, origin, position)
@@ -1712,7 +1483,6 @@ proof fn overlap_nowhere<S: Spot>(all: [Line<S>], i: Int, j: Int, position: Int)
   claim i == j
 
   lines.spots_are_in_order(all[i].start, all[j].end)
-  lines.spots_are_in_order(all[j].start, all[i].end)
 }
 
 proof fn counts_parts<S: Spot>(
@@ -1759,23 +1529,14 @@ proof fn counts_parts<S: Spot>(
       overlap_nowhere(links, sources[at].1, sources[first].1, position)
     }
 
-    count_differs_at(
-      parts,
-      first,
-      part => part.strand().is_at(tree, position)
-        and source_of(part.strand(), position, bundles) == source,
-      _ => false,
-    )
     return
   }
 
-  prove tally(parts, bundles, tree, source, position) == 0
   if front.start <= position < front.end
       and history.waits(source, tree, low, position)
       and not history.waits(source, tree, front.limit, position) {
     child = history.carrier(source, tree, low, front.limit, position)
     unfold front.sends(low, onward, bundles)
-    unfold front.has_read(low, links)
     prove bundles.flows(onward, child, source, position)
     i = onward.find_where(
       line => line.strand().is_at(child, position)
@@ -1804,7 +1565,6 @@ proof fn passes_up<S: Spot>(
 
   claim next.waits_below(low, walk.waiting.contents, walk.held, bundles)
 
-  unfold front.waits_below(low, before, walk.held, bundles)
   prove every tree: Int {
     every source: Int {
       every position: Int {
@@ -1815,14 +1575,7 @@ proof fn passes_up<S: Spot>(
   } by {
     counts_parts(front, low, walk, sources, tree, source, position)
     adds_tally(walk.waiting.contents, before, parts, bundles, tree, source, position)
-    prove pending(before, walk.held, bundles, tree, source, position)
-      == if tree < low { front.due(front.limit, tree, source, position) } else { 0 }
-    if tree < low and front.history.waits(source, tree, front.limit, position) {
-      needs.goes_on_waiting(front.history, source, tree, low, front.limit, position)
-    }
   }
-
-  unfold next.waits_below(low, walk.waiting.contents, walk.held, bundles)
 }
 
 proof fn adds_tally<S: Spot>(
@@ -1838,11 +1591,4 @@ proof fn adds_tally<S: Spot>(
   claim tally(pile_of(now, tree), bundles, tree, source, position)
     == tally(pile_of(before, tree), bundles, tree, source, position)
       + tally(added, bundles, tree, source, position)
-
-  if 0 <= tree < now.size * block_size {
-    prove tally(piles.of_block(added, tree / block_size), bundles, tree, source, position)
-      == tally(added, bundles, tree, source, position)
-  } else {
-    prove tally(added, bundles, tree, source, position) == 0
-  }
 }
