@@ -174,3 +174,17 @@ test "any number of threads can be asked for, however long the genome is" {
   _ = forest.collect(threads: each(64, 65, 100_000, Int.max_value()))
   expect forest.stretches(seedling) == [from(oak, 0, length)]
 }
+
+// The claims would still hold if every birth went the slow way.
+test "a gamete is stored the quick way, and anything else is left to the general one" {
+  var forest = Pedigree.new(10)
+  (oak, elm, ash) = (forest.birth(0, []), forest.birth(0, []), forest.birth(0, []))
+  var table = copy forest.inheritance
+  expect not add_gamete(edit table, forest.roster, [from(oak, 0, 3), from(elm, 4, 10)])
+  expect not add_gamete(edit table, forest.roster, [
+    from(oak, 0, 3),
+    from(elm, 3, 6),
+    from(ash, 6, 10),
+  ])
+  expect add_gamete(edit table, forest.roster, [from(oak, 0, 3), from(elm, 3, 6), from(oak, 6, 10)])
+}

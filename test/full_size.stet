@@ -124,6 +124,7 @@ fn main() {
   one_mother()
   clones(3_000_000, 2)
   clones(5000, 10_000)
+  clones(200_000, 200_000)  // This would take 40,000 million steps without bundles.
   clones(5000, 10_000, gap: 1)
   living_line(500_000)
 }
