@@ -69,6 +69,8 @@ Pedigree is Equal
 
 // Starts an empty pedigree, whose genome has the positions from 0 to genome_length - 1.
 pub fn Pedigree.new(genome_length: GenomeLength) -> Pedigree {
+  claim result.genome_length == genome_length and result.tree_count() == 0
+
   Pedigree { genome_length, inheritance: Inheritance.new(genome_length) }
 }
 
@@ -203,6 +205,8 @@ pub fn Pedigree.stretch_count(self) -> Size { @inheritance.link_count }
 
 // Returns the tree that has this number, if there is one.
 pub fn Pedigree.tree(self, number: Int) -> Tree? {
+  claim @roster.names(result, if 0 <= number < @tree_count() { some(number) } else { none })
+
   if 0 <= number < @tree_count() { @roster.id(number) } else { none }
 }
 
