@@ -17,6 +17,8 @@
 5. An id from before a renumbering is never mistaken for another tree.
 6. A call that's refused changes nothing.
 7. Collection stays quick with millions of births since the last one.
+8. A birth stores just the stretches that it's given, and changes no other tree.
+9. Trees are numbered in order of birth, so a parent's number is lower than its child's.
 
 ## Other rules that a user would notice
 - A stretch whose start equals its end is accepted and not recorded, so a crossover may fall at

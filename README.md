@@ -98,27 +98,55 @@ stretches that pass through many generations without meeting: 10,000 of them thr
 clones take 1.3 s.
 
 ## What's proved
-These hold for every call that returns.
-- A collection never removes a living or kept tree. The renumbering leads to a tree with the same
-  label, that's living or kept just as it was.
-- If a collection changes any tree's number, the ids from before it go out of date. `birth`,
-  `death`, `keep` and `release` refuse an id that's out of date.
-- A birth adds one living tree with the given label, and changes no other tree's label or status.
-  A death, a mark or a release changes just that one thing about that one tree.
+These are proved of the tuned code itself, down to its bytes and bits, for any genome length and
+any number of trees and threads. They hold for every call that returns.
+
+**A collection,** by `collect` or `collected`:
+- Any two living or kept trees have the same most recent common ancestor after it as before, at
+  every position, or still have none.
+- It never removes a living or kept tree. The renumbering leads to a tree with the same label,
+  that's living or kept just as it was. Any other tree that's left is trimmed.
+- Nothing useless survives. A trimmed tree is the most recent common ancestor of two living or kept
+  trees somewhere, and it's only a parent, or has one, at such positions. Neighboring stretches with
+  the same parent are joined.
+- A second one keeps every tree, with the same id, label, status and stretches.
+- The survivors are numbered from 0 in order of birth, without gaps, and no two get the same id.
+- The renumbering, labels, statuses and stretches are the same for any number of threads.
+- If it changes any tree's number, the ids from before it go out of date.
+
+**Births, deaths and marks:**
+- A birth is accepted just if each stretch is inside the genome and from a current, untrimmed tree,
+  and no two overlap. It adds one living tree, with the given label and just those stretches, less
+  the empty ones. No other tree's label, status or stretches change.
+- A death, a mark or a release changes just that one thing about that one tree.
 - When one of those four calls is refused, nothing changes.
 
+**Reading:**
+- `stretches` and `parent_at` return what's stored, and `common_ancestor` returns the most recent
+  ancestor that two trees share by those stretches.
+- Every call of a pedigree that takes an id refuses one that's out of date.
+
+The rules about a collection are stated in laws.stet. They follow from history.stet, which says
+what a collection should leave, and ancestry.stet, which says what a common ancestor is. Those two
+are short, and are the ones to compare with the spec. proofs/ has the lemmas. Proving it all from
+nothing takes about three minutes on four cores.
+
+## What's checked at run time
+- A tree's stretches are in order, don't overlap, and come from trees with lower numbers. That's
+  proved of births. A collection checks it for each tree that it stores, and panics if it's false.
+- It isn't proved that calls end, or that they never panic. Indexes and arithmetic that the compiler
+  can't prove safe are checked.
+
 ## What's only tested
-Generated histories are compared at each collection with a slow model that never forgets anything,
-for every pair of living or kept trees at every position. They show that:
-- common ancestors are the same before and after a collection
-- exactly the trees and stretches that are needed remain
-- a second collection changes nothing, and the number of threads makes no difference
-
-Larger generated histories, with genomes of every length, are compared with a plain collector in
-tests/plain.tests.
-
-Checking a stretch's positions, and storing it, are only tested too. test/full_size.stet times
-collections of up to five million births, and checks their common ancestors on a sample of pairs. It
-also runs the whole simulation above, and compares a checksum with the untuned collector's. Indexes
-and arithmetic that the compiler can't prove safe are checked at run time, apart from the packing of
-sort keys and of tree numbers, which is only tested.
+- That common ancestors are as if nothing had ever been collected, across a whole history of births
+  and collections. The proofs are about one call at a time. Generated histories are compared at each
+  collection with a slow model that never forgets anything, for every pair of living or kept trees
+  at every position. Larger ones, with genomes of every length, are compared with a plain collector
+  in tests/plain.tests.
+- That `==` and keys depend only on the trees, and so that a second collection gives an equal
+  pedigree. They compare the packed bytes.
+- `stretch_count` after a collection, and which `Problem` a refusal gives.
+- Time and memory. test/full_size.stet times collections of up to five million births, and checks
+  their common ancestors on a sample of pairs. It also runs the whole simulation above, and compares
+  a checksum with the untuned collector's. slow/many_trees.stet collects 2^28 trees. That needs
+  about 7 GB, so it's run by hand.

@@ -1,5 +1,5 @@
 // Collects pedigrees of about 2^28 trees, where narrow spots run out of numbers, first for bundles
-// and then for trees. It needs about 8 GB, so the gate leaves it out. To run it:
+// and then for trees. It needs about 7 GB, so the gate leaves it out. To run it:
 //
 //     stet build slow/many_trees.stet -o tmp/many_trees && tmp/many_trees
 
