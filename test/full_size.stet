@@ -3,6 +3,7 @@
 import pedigree { Pedigree, Renumbering, Stretch, Tree }
 import random
 import ../bench/breeding { Plot }
+import ../bench/orchard { Orchard }
 import ../bench/stand { Stand }
 
 // Each collection here takes about a second or less. A quadratic one would take hours.
@@ -103,6 +104,14 @@ fn living_line(generations: Int) {
   confirm(collect_and_compare("living line", forest, living) == forest, "living line: changed")
 }
 
+// The lines are cut and brought together in every generation, and only end at the kept founder.
+fn selfed_line(generations: Int) {
+  var line = Orchard.new(1, 12)
+  line.keep_all()
+  line.breed(1, generations)
+  _ = collect_and_compare("selfed line", line.forest, line.living_trees())
+}
+
 // The answer is the one that the collector gave before it was tuned, however often it's collected.
 fn diploid_stand(years_between_collections: Int) {
   var stand = Stand.new(5000, 12)
@@ -127,4 +136,5 @@ fn main() {
   clones(200_000, 200_000)  // This would take 40,000 million steps without bundles.
   clones(5000, 10_000, gap: 1)
   living_line(500_000)
+  selfed_line(200_000)
 }

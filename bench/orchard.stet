@@ -1,0 +1,46 @@
+// An orchard of diploid trees, in which each generation replaces the last. It may be tiny, and its
+// size may change, as in a breeding program.
+
+import pedigree { Pedigree, Stretch, Tree }
+import random
+import ./breeding { chromosome_length }
+
+// The two copies of a tree's genome.
+type Diploid = [Tree; 2]
+
+pub type Orchard { pub forest: Pedigree, living: List<Diploid>, rng: random.Rng }
+
+pub fn Orchard.new(population: Int, chromosomes: Int) -> Orchard {
+  var forest = Pedigree.new(chromosomes * chromosome_length)
+  living = List.filled_by(population, _ => [forest.birth(0, []), forest.birth(0, [])])
+  Orchard { forest, living, rng: random.new(1) }
+}
+
+pub fn Orchard.living_trees(self) -> List<Tree> { @living.flat_map(diploid => diploid.list()) }
+
+pub fn Orchard.keep_all(edit self) {
+  for tree in @living_trees() { @forest.keep(tree) }
+}
+
+// Parents are picked at random, so a lone tree pollinates itself.
+pub fn Orchard.breed(edit self, population: Int, generations: Int) {
+  for _ in 0..generations {
+    seedlings = List.filled_by(population, _ => [@gamete(), @gamete()])
+    for tree in @living_trees() { @forest.death(tree) }
+    @living = seedlings
+  }
+}
+
+// Records a gamete of a random living tree, with one crossover in each chromosome.
+fn Orchard.gamete(edit self) -> Tree {
+  parent = @living[@rng.below(@living.size)]
+  var stretches = List<Stretch>()
+  for start in 0..@forest.genome_length by chromosome_length {
+    (crossover, end) = (start + @rng.below(chromosome_length), start + chromosome_length)
+    first = @rng.below(2)
+    stretches.push(Stretch { parent: parent[first], start, end: crossover })
+    stretches.push(Stretch { parent: parent[1 - first], start: crossover, end })
+  }
+
+  @forest.birth(@forest.tree_count(), stretches)
+}
