@@ -148,5 +148,6 @@ nothing takes about three minutes on four cores.
 - `stretch_count` after a collection, and which `Problem` a refusal gives.
 - Time and memory. test/full_size.stet times collections of up to five million births, and checks
   their common ancestors on a sample of pairs. It also runs the whole simulation above, and compares
-  a checksum with the untuned collector's. slow/many_trees.stet collects 2^28 trees. That needs
-  about 7 GB, so it's run by hand.
+  a checksum with the untuned collector's. test/schemes.stet times drawn breeding schemes, with
+  bottlenecks and kept founders. slow/many_trees.stet collects 2^28 trees. That needs about 7 GB, so
+  it's run by hand.

@@ -4,6 +4,10 @@
 // side by side with others. Until a line meets another, it doesn't matter where it came from. So a
 // run of them is replaced by a line from a made-up tree, called a bundle, and only the parts of
 // that line that end are traced back to the real trees.
+//
+// A bundle may hold parts of older ones, and tracing takes a step for each level. In a small
+// population, the same few lines are cut and brought together in every generation, and to tie them
+// each time would cost far more than it saves. So the deeper a bundle, the more lines it must tie.
 
 part proofs/bundles
 
@@ -12,6 +16,9 @@ import ./lines {
   tree_of,
 }
 
+// A bundle may be this many levels deep for each line that it saves.
+const levels_per_line = 32
+
 pub type Bundles<S: Spot> {
   // Bundles are numbered from here on, after the real trees.
   pub readonly first: Size,
@@ -19,6 +26,8 @@ pub type Bundles<S: Spot> {
   // nth are from bounds[n] up to bounds[n + 1], and each starts where the one before it ends.
   members: List<S> = [],
   bounds: List<Int> = [0],
+  // How many levels of bundles each one has, counting itself.
+  depths: List<u32> = [],
 }
   claim @bounds.last() == @members.size and every bound in @bounds { 0 <= bound <= @members.size }
   claim every index in 0..@bounds.size - 1 {
@@ -31,7 +40,8 @@ pub fn Bundles.new(tree_count: Size) -> Bundles<S> {
   Bundles { first: tree_count }
 }
 
-// Replaces each run of touching lines with one line. They have to be in order and without overlaps.
+// Replaces each run of touching lines with one line, if that's worth it. They have to be in order
+// and without overlaps.
 pub simd fn Bundles.tie(edit self, edit onward: Buffer<Line<S>>) {
   proved require are_in_order(onward.items()) and @knows(onward.items())
   claim are_in_order(onward.items()) and @knows(onward.items()) and @extends(old self)
@@ -42,7 +52,7 @@ pub simd fn Bundles.tie(edit self, edit onward: Buffer<Line<S>>) {
 
   spec all = onward.items()
   edit lines = onward.room[..onward.size]
-  var next = 0, count = 0
+  var next = 0, count = 0, loose_until = 0
   while next < lines.size {
     invariant 0 <= count <= next <= lines.size and lines[next..] == all[next..]
     invariant @extends(old self) and @next() <= (old self).next() + count
@@ -50,10 +60,15 @@ pub simd fn Bundles.tie(edit self, edit onward: Buffer<Line<S>>) {
 
     from = next
     next += 1
-    while next < lines.size and lines[next].start == lines[next - 1].end {
+    while from >= loose_until and next < lines.size and lines[next].start == lines[next - 1].end {
       invariant from < next <= lines.size and touch(all[from..next])
 
       next += 1
+    }
+
+    // If the bundle would be too deep, the whole run goes on a line at a time.
+    if next > from + 1 and @is_too_deep(lines[from..next]) {
+      (loose_until, next) = (next, from + 1)
     }
 
     spec before = self
@@ -66,6 +81,21 @@ pub simd fn Bundles.tie(edit self, edit onward: Buffer<Line<S>>) {
   }
 
   onward.size = count
+}
+
+inline fn Bundles.is_too_deep(self, run: [Line<S>]) -> Bool {
+  @depth_of(run) > levels_per_line * (run.size - 1)
+}
+
+// How many levels a bundle of these lines would have.
+inline fn Bundles.depth_of(self, run: [Line<S>]) -> u32 {
+  var deepest: u32 = 0
+  for line in run {
+    tree = line.end.after(line.hop).tree()
+    if tree >= @first { deepest = max(deepest, @depths[tree - @first]) }
+  }
+
+  deepest + 1
 }
 
 fn Bundles.tie_run(edit self, run: [Line<S>]) -> Line<S> {
@@ -82,6 +112,7 @@ fn Bundles.tie_run(edit self, run: [Line<S>]) -> Line<S> {
   }
 
   bundle = @first + @bounds.size - 1
+  @depths.push(@depth_of(run))
   for done, line in run {
     invariant @members == old @members + ends_of(run[..done])
 

@@ -39,6 +39,20 @@ test "part of a bundle of bundles is traced back to its trees" {
   expect opened.items() == [link(12, 2, 4, 0), link(13, 4, 5, 0)]
 }
 
+test "a bundle that's too deep to be tied with one line is still tied with two" {
+  var bundles = Bundles<u64>.new(tree_count), deep = line(9, 0, 2, 11)
+  for level in 0..levels_per_line {
+    expect tied(edit bundles, [deep, line(9, 2, 4, 12)]) == [line(9, 0, 4, tree_count + level)]
+    deep = line(9, 0, 2, tree_count + level)
+  }
+
+  next = tree_count + levels_per_line
+  pair = [deep, line(9, 2, 4, 12)].list()
+  expect tied(edit bundles, pair + [line(9, 5, 6, 13), line(9, 6, 7, 14)])
+    == pair + [line(9, 5, 7, next)]
+  expect tied(edit bundles, pair + [line(9, 4, 5, 13)]) == [line(9, 0, 5, next + 1)]
+}
+
 test "lines go on as they are once the numbers for bundles run out" {
   var bundles = Bundles<u64>.new(lines.last_narrow_tree - each(0, 1, 2))
   onward = [line(9, 0, 2, 11), line(9, 2, 4, 12)]

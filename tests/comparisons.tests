@@ -2,6 +2,7 @@
 
 import pedigree { Pedigree, Renumbering, Stretch, Tree }
 import random
+import ../bench/orchard { Orchard }
 import ../bench/stand { Stand }
 import ./plain { PlainTree, Span }
 
@@ -39,6 +40,15 @@ test "a stand of diploids agrees with the plain collector" {
       stand.renumber(collect_and_compare(edit stand.forest, year / 40))
     }
   }
+}
+
+test "a long inbred line with kept founders agrees with the plain collector" {
+  set_time_limit(120s)
+  var plot = Orchard.new(2, 12)
+  plot.keep_all()
+  plot.breed(each(1, 2), 1000)
+  plot.breed(10, 20)
+  _ = collect_and_compare(edit plot.forest, each(1, 3))
 }
 
 // Genomes of every size, and most often those on either side of a power of two.
