@@ -110,6 +110,31 @@ test "an id from before a renumbering is refused, though its number is in use" {
   expect renumbering.get(after(renumbering, elm)) fails :stale_id(0)
 }
 
+test "an id isn't mistaken for another tree in a snapshot, or the other way around" {
+  var forest = Pedigree.new(10)
+  (oak, elm, ash) = (forest.birth(1, []), forest.birth(2, []), forest.birth(3, []))
+  _ = forest.birth(4, [])
+  forest.death(oak)
+  (snapshot, to_snapshot) = forest.collected()
+  forest.death(elm)
+  renumbering = forest.collect()
+  expect snapshot.label(after(renumbering, ash)) fails :stale_id(0)
+  expect forest.death(after(to_snapshot, ash)) fails :stale_id(1)
+}
+
+test "a pedigree that was collected twice equals one that was collected once" {
+  var twice = Pedigree.new(10)
+  (oak, elm) = (twice.birth(1, []), twice.birth(2, []))
+  _ = twice.birth(3, [])
+  twice.death(oak)
+  var once = copy twice
+  once.death(elm)
+  _ = once.collect()
+  twice.death(after(twice.collect(), elm))
+  _ = twice.collect()
+  expect once == twice
+}
+
 test "a dead tree can be bred from or kept until a collection trims it" {
   var forest = Pedigree.new(10)
   var oak = forest.birth(1, [])
