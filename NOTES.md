@@ -26,5 +26,10 @@
 - A collection joins a tree's neighboring stretches if they have the same parent. A birth doesn't.
 - Marking a tree twice, or releasing one that has no mark, does nothing. A second death is refused.
 - A collection that removes no tree leaves every id valid.
+- A pedigree refuses the ids of one that has lost a different number of trees. So a snapshot from
+  `collected` and the pedigree that it came from don't mistake each other's ids, unless the snapshot
+  is changed, or a dead, unmarked tree is marked or given a seedling after the snapshot is taken.
+- Two pedigrees are equal if they have the same trees and have lost the same number. So one history
+  ends in equal pedigrees after a last collection, whenever the earlier ones were.
 - A dead, unmarked tree can still be given a seedling until the next collection, so a season's
   deaths may be recorded before its births. A kept tree can be given one at any time.

@@ -143,8 +143,10 @@ nothing takes about three minutes on four cores.
   collection with a slow model that never forgets anything, for every pair of living or kept trees
   at every position. Larger ones, with genomes of every length, are compared with a plain collector
   in tests/plain.tests.
-- That `==` and keys depend only on the trees, and so that a second collection gives an equal
-  pedigree. They compare the packed bytes.
+- That `==` and keys depend only on the trees and on how many have been removed. So a second
+  collection gives an equal pedigree, and so does collecting the same history more or less often.
+- That a snapshot from `collected`, and the pedigree that it came from, don't mistake each other's
+  ids. NOTES.md has the exceptions.
 - `stretch_count` after a collection, and which `Problem` a refusal gives.
 - Time and memory. test/full_size.stet times collections of up to five million births, and checks
   their common ancestors on a sample of pairs. It also runs the whole simulation above, and compares

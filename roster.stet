@@ -6,7 +6,8 @@ part of pedigree
 const removed = -1
 
 type Roster {
-  // Counts the collections that have removed a tree, and so changed what the numbers mean.
+  // Counts the trees that have been removed, which says what the numbers mean. A count of the
+  // collections wouldn't, since a snapshot's first collection isn't the same as the original's.
   numbering: Int = 0,
   labels: List<Int> = [],
   statuses: List<Status> = [],
@@ -83,7 +84,7 @@ fn Roster.renumbered(self, found: Survey) -> (Roster, Renumbering) {
     }
   }
 
-  compact.numbering = @numbering + Int(compact.tree_count() < @tree_count())
+  compact.numbering = @numbering + (@tree_count() - compact.tree_count())
   renumbering = Renumbering { from: @numbering, to: compact.numbering, new_numbers }
   (compact, renumbering)
 }
@@ -136,7 +137,7 @@ spec fn Roster.has_survivors(self, before: Roster, was: History, renumbering: Re
     and @statuses.size == was.new_number(before.statuses.size)
     and renumbering.from == before.numbering
     and renumbering.to == @numbering
-    and @numbering == before.numbering + Int(@statuses.size < before.statuses.size)
+    and @numbering == before.numbering + (before.statuses.size - @statuses.size)
     and every tree, number in renumbering.new_numbers {
       number == if was.keeps(tree) { was.new_number(tree) } else { removed }
     }

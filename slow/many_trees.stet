@@ -3,7 +3,7 @@
 //
 //     stet build slow/many_trees.stet -o tmp/many_trees && tmp/many_trees
 
-import pedigree { Pedigree }
+import pedigree { Pedigree, Status }
 import ../bench/breeding { Plot }
 
 const population = 50
@@ -22,11 +22,23 @@ fn collected_plot(tree_count: Int) -> Pedigree {
   take plot.forest
 }
 
+// Each link is a parent's number, a start and an end.
+data Record { label: Int, status: Status, links: List<[Int; 3]> }
+
+// The pedigrees have lost different numbers of trees, so they have different ids and aren't equal.
+fn records_of(forest: Pedigree) -> List<Record> {
+  List.filled_by(forest.tree_count(), number => {
+    tree = forest.tree(number) else panic("trees are numbered without gaps")
+    links = forest.stretches(tree).map(each => [Int(each.parent.number), each.start, each.end])
+    Record { label: forest.label(tree), status: forest.status(tree), links }
+  })
+}
+
 fn main() {
-  expected = collected_plot(bred + 1)
+  expected = records_of(collected_plot(bred))
   for offset in [-128, -1, 0, 1] {
     tree_count = (1 << 28) + offset
-    if collected_plot(tree_count) != expected { fail Changed { tree_count } }
-    Console.print("{tree_count} trees collect to the same {expected.tree_count()}")
+    if records_of(collected_plot(tree_count)) != expected { fail Changed { tree_count } }
+    Console.print("{tree_count} trees collect to the same {expected.size}")
   }
 }

@@ -112,7 +112,9 @@ test "a history of any shape agrees with the plain collector" (seed: u32) {
 }
 
 // How a pedigree is stored mustn't show through `==`.
-test "pedigrees with the same trees are equal, whether or not they were collected" (seed: u32) {
+test "pedigrees with the same trees and ids are equal, whether or not they were collected" (
+  seed: u32,
+) {
   var rng = random.new(seed), forest = Pedigree.new(any_genome_length(edit rng))
   var living = List.filled_by(5, label => forest.birth(label, []))
   for label in 0..20 {
