@@ -6,6 +6,15 @@
   most one parent. A diploid tree is recorded as two, one for each set of chromosomes.
 - **Do "kept trees" include the living?** They're taken to: every rule about kept trees holds for
   the living ones as well as the marked ones.
+- **Must a collection be quick for every shape of pedigree?** It's taken to mean breeding
+  populations. With the two slow shapes under "Speed" in README.md, millions of births would take
+  minutes or more. Curing those would need a different walk.
+- **Should a question about a trimmed tree be refused where its record is gone?** `parent_at` and
+  `common_ancestor` return none there, just as if it had no parent or the lines never met. A refusal
+  would be safer, but the pedigree would have to store where each trimmed tree is still recorded.
+- **Should an id from an unrelated pedigree always be refused?** It's accepted if both have lost the
+  same number of trees, as two new ones have. To refuse it, each pedigree would need a name from the
+  caller or a source of randomness.
 
 ## Rules that must always hold
 1. Any two living or kept trees have the same most recent common ancestor, at every position, as

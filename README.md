@@ -95,7 +95,8 @@ memory, if the genome has 2^36 positions or more (69,000 million), or there are 
 A collection takes a step for each tree, and one for each ancestor that an inherited stretch passes
 through, though stretches that touch can share a step. So its slowest case is many separate
 stretches that pass through many generations without meeting: 10,000 of them through a line of 5,000
-clones take 1.3 s.
+clones take 1.3 s, and 50,000 through 50,000 take 17 s. It's also slow if two lines swap stretches
+in every generation and never meet, which takes 16 s for a million births.
 
 ## What's proved
 These are proved of the tuned code itself, down to its bytes and bits, for any genome length and

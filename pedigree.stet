@@ -260,7 +260,8 @@ pub fn Pedigree.parent_at(self, tree: Tree, position: Int) -> Tree? fails Proble
 }
 
 // Returns the most recent common ancestor of two trees at a position, or none if their lines never
-// meet there. If one of them descends from the other, it's the older of the two.
+// meet there. If one of them descends from the other, it's the older of the two. It's also none
+// where one of them has been trimmed away.
 pub fn Pedigree.common_ancestor(self, a: Tree, b: Tree, position: Int) -> Tree? fails Problem {
   claim succeeds
     == (@roster.is_current(a) and @roster.is_current(b) and 0 <= position < @genome_length)
