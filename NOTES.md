@@ -1,20 +1,7 @@
 # Notes
 
 ## Open questions about the spec
-- **How many copies of the genome does a tree carry?** The spec gives two trees one most recent
-  common ancestor at a position, so a tree here carries one copy, and takes each position from at
-  most one parent. A diploid tree is recorded as two, one for each set of chromosomes.
-- **Do "kept trees" include the living?** They're taken to: every rule about kept trees holds for
-  the living ones as well as the marked ones.
-- **Must a collection be quick for every shape of pedigree?** It's taken to mean breeding
-  populations. With the two slow shapes under "Speed" in README.md, millions of births would take
-  minutes or more. Curing those would need a different walk.
-- **Should a question about a trimmed tree be refused where its record is gone?** `parent_at` and
-  `common_ancestor` return none there, just as if it had no parent or the lines never met. A refusal
-  would be safer, but the pedigree would have to store where each trimmed tree is still recorded.
-- **Should an id from an unrelated pedigree always be refused?** It's accepted if both have lost the
-  same number of trees, as two new ones have. To refuse it, each pedigree would need a name from the
-  caller or a source of randomness.
+None.
 
 ## Rules that must always hold
 1. Any two living or kept trees have the same most recent common ancestor, at every position, as
@@ -28,6 +15,12 @@
 7. Collection stays quick with millions of births since the last one.
 8. A birth stores just the stretches that it's given, and changes no other tree.
 9. Trees are numbered in order of birth, so a parent's number is lower than its child's.
+10. Every living or kept tree carries, at every position, just what it would if nothing had ever
+    been collected.
+11. Just after a collection, every stored mutation is carried by a living or kept tree, and is
+    stored once however many carry it.
+12. Mutations never change which trees, stretches and ids a collection leaves.
+13. A simulation without mutations pays nothing for them, in time or memory.
 
 ## Other rules that a user would notice
 - A stretch whose start equals its end is accepted and not recorded, so a crossover may fall at
@@ -38,7 +31,16 @@
 - A pedigree refuses the ids of one that has lost a different number of trees. So a snapshot from
   `collected` and the pedigree that it came from don't mistake each other's ids, unless the snapshot
   is changed, or a dead, unmarked tree is marked or given a seedling after the snapshot is taken.
-- Two pedigrees are equal if they have the same trees and have lost the same number. So one history
-  ends in equal pedigrees after a last collection, whenever the earlier ones were.
-- A dead, unmarked tree can still be given a seedling until the next collection, so a season's
-  deaths may be recorded before its births. A kept tree can be given one at any time.
+- Two pedigrees are equal if they have the same trees, holding the same mutations, have the same
+  count of mutations, and have lost the same number of trees. The order in which mutations were
+  recorded doesn't matter, unless one replaced another. So one history ends in equal pedigrees after
+  a last collection, whenever the earlier ones were.
+- A dead, unmarked tree can still be given a seedling or a mutation until the next collection, so a
+  season's deaths may be recorded before its births. A kept tree can be given either at any time.
+- A mutation counts from its tree's birth. At each position a tree carries its own last mutation, or
+  else what its parent there carries. A nearer mutation hides an older one, even with the same allele.
+- A mutation that's replaced by a later one, in the same tree and position, counts as stored until
+  the next collection.
+- A mutation's origin is the label of the tree that it arose in, even once that tree is removed.
+- A census counts only living trees, and counts mutations with the same position and allele together.
+- If both the tree and the position of a mutation are wrong, the problem that's given is the tree's.

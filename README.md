@@ -49,14 +49,15 @@ from, which `stet build demo/main.stet -o tmp/demo && tmp/demo` builds and runs.
 | `tree_count()`, `stretch_count()`, `tree(number)` | Give the pedigree's size, and its trees, which are numbered from 0 in order of birth. |
 
 A call that's refused fails with a `Problem`. Use an id only with the pedigree that it came from,
-since one from another pedigree isn't always noticed.
+since one from another pedigree is accepted if both have lost the same number of trees.
 
 - **A tree has one copy of the genome.** For a diploid, record two trees, one from each gamete, and
   give each its stretches from the two copies in that parent. Lay chromosomes end to end. Positions
   have 64 bits, so a conifer's genome fits.
+- **The living count as kept.** Every rule about kept trees holds for living ones too.
 - **Mark a tree before the first collection after its death.** Otherwise it's removed, or *trimmed*
   to the positions where lines meet in it. A trimmed tree can't be marked or be given a seedling,
-  and it has no parents or common ancestors at other positions.
+  and at other positions `parent_at` and `common_ancestor` return none, just as if it had no parent.
 
 ## Speed
 A collection of a large pedigree uses up to four idle cores. `collect(threads: n)` chooses another
