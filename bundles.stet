@@ -136,6 +136,17 @@ pub inline fn Bundles.has(self, spot: S) -> Bool {
   spot < S.at(@first - 1, 0)
 }
 
+// Returns the real tree that a line from a tree or a bundle is from, at one of its positions.
+pub fn Bundles.real_tree(self, tree: Int, position: Int) -> Int {
+  var source = tree
+  while source >= @first {
+    members = @members[@bounds[source - @first]..@bounds[source - @first + 1]]
+    source = members[members.partition_point(each => each.position() <= position)].tree()
+  }
+
+  source
+}
+
 // Replaces each link from a bundle with links from its members.
 pub simd fn Bundles.open(self, links: [Packed<S>], edit opened: Buffer<Packed<S>>) {
   proved require are_valid(links)

@@ -193,6 +193,7 @@ fn Pedigree.survey(self, threads: ThreadCount?) -> Survey {
   Survey.new(
     @inheritance,
     @tree_count(),
+    [],
     chosen,
     tree => @roster.statuses[tree].is_sampled(),
     proof_only(@history()),

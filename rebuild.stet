@@ -41,7 +41,7 @@ pub fn count_survivors(places: [u64], history: ProofOnly<History>) -> List<Survi
 }
 
 // The older trees of a block have the later places.
-inline fn Survivors.new_number(self, place: Int) -> Int {
+pub inline fn Survivors.new_number(self, place: Int) -> Int {
   @before + (@places >> place >> 1).count_ones()
 }
 

@@ -6,6 +6,7 @@ import parallel
 import ./history as needs { History }
 import ./inheritance { Inheritance }
 import ./lines { Spot, block_of, block_size, is_marked, place_of }
+import ./mutations { Held, Mutations }
 import ./overlaps { leads }
 import ./rebuild { Survivors, are_survivors, have_found }
 import ./walk { Window, can_walk, pile_of }
@@ -22,6 +23,9 @@ pub type Survey {
   threads: Threads,
   windows: Windows,
   survivors: List<Survivors>,
+  // The mutations that the needed trees are left holding, in order, with the trees' new numbers.
+  // Some may be hidden from every sampled tree by nearer ones.
+  pub readonly mutations: List<Held>,
   pub readonly history: ProofOnly<History>,
 }
   claim @genome_length == @history.table.genome_length and are_survivors(@survivors, @history)
@@ -35,6 +39,7 @@ pub type Survey {
 pub fn Survey.new(
   table: Inheritance,
   tree_count: Size,
+  mutations: [Held],
   threads: Threads,
   is_sampled: pure fn(Int) -> Bool,
   history: ProofOnly<History>,
@@ -59,19 +64,49 @@ pub fn Survey.new(
   is_narrow =
     table.genome_length <= lines.last_narrow_position and tree_count <= lines.last_narrow_tree
   windows: Windows = if is_narrow {
-    :narrow(walk_windows(table, edit places, threads, history))
+    :narrow(walk_windows(table, mutations, edit places, threads, history))
   } else {
-    :wide(walk_windows(table, edit places, threads, history))
+    :wide(walk_windows(table, mutations, edit places, threads, history))
   }
 
   survivors = rebuild.count_survivors(places, history)
-  Survey { genome_length: table.genome_length, threads, windows, survivors, history }
+  moved = match windows {
+    :narrow(narrow) => move_mutations(mutations, narrow, survivors)
+    :wide(wide) => move_mutations(mutations, wide, survivors)
+  }
+
+  Survey {
+    genome_length: table.genome_length,
+    threads,
+    windows,
+    survivors,
+    mutations: moved,
+    history,
+  }
+}
+
+// The oldest move first, so that if several reach a tree at one position, the nearest is left.
+fn move_mutations<S: Spot>(
+  mutations: [Held],
+  windows: [Window<S>],
+  survivors: [Survivors],
+) -> List<Held> {
+  var moved = Mutations.new()
+  for window in windows {
+    for heir in reverse window.heirs.found {
+      tree = survivors[block_of(heir.tree)].new_number(place_of(heir.tree))
+      moved.put(Held { ..mutations[heir.index], tree })
+    }
+  }
+
+  moved.list()
 }
 
 // Positions don't affect each other, so the genome is cut into windows that are walked side by
 // side. `places` starts with the sampled trees, and gains the ancestors where their lines meet.
 fn walk_windows<S: Spot>(
   table: Inheritance,
+  mutations: [Held],
   edit places: [u64],
   threads: Threads,
   history: ProofOnly<History>,
@@ -84,7 +119,14 @@ fn walk_windows<S: Spot>(
   width = length.ceil_div(threads)
   windows = parallel.filled_by(length.ceil_div(width), window => {
     start = window * width
-    walk.trace_lines<S>(table, places, start, start + min(width, length - start), history)
+    walk.trace_lines<S>(
+      table,
+      places,
+      mutations,
+      start,
+      start + min(width, length - start),
+      history,
+    )
   })
 
   for done, window in windows {

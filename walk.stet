@@ -9,12 +9,14 @@ part proofs/walk
 import masks
 import ./bundles { Bundles }
 import ./chunk { Link, Range }
+import ./heirs { Heirs }
 import ./history as needs { History }
 import ./inheritance { Inheritance }
 import ./lines {
   Buffer, Line, Packed, Spot, Strand, are_in_block, are_in_order, are_valid, block_size, each_place,
   is_marked, place_of, tree_at, tree_of,
 }
+import ./mutations { Held }
 import ./overlaps { depth, leads }
 import ./piles { Piles }
 import ./sorter { Sorter }
@@ -35,6 +37,8 @@ pub data Window<S: Spot> {
   links: Piles<S>,
   // For each block, the places of the trees that those links lead to.
   parents: List<u64>,
+  // Where the window's mutations move to.
+  heirs: Heirs,
 }
 
 // Whether the window has just the links and the trees that are needed from start up to end.
@@ -74,6 +78,7 @@ pub spec fn can_walk<S: Spot>(history: History, table: Inheritance, sampled: [u6
 pub fn trace_lines<S: Spot>(
   table: Inheritance,
   sampled: [u64],
+  mutations: [Held],
   start: Int,
   end: Int,
   history: ProofOnly<History>,
@@ -84,7 +89,11 @@ pub fn trace_lines<S: Spot>(
   blocks = sampled.size
   var walk = Walk<S> {
     range: table.range(start, end),
-    found: Window { links: Piles.new(blocks), parents: List.filled(blocks, 0) },
+    found: Window {
+      links: Piles.new(blocks),
+      parents: List.filled(blocks, 0),
+      heirs: Heirs.new(mutations.size),
+    },
     waiting: Piles.new(blocks),
     bundles: Bundles.new(blocks * block_size),
     sorter: Sorter.new(table.genome_length),
@@ -102,7 +111,7 @@ pub fn trace_lines<S: Spot>(
     invariant walk.front == Front { history, start, end, blocks, block, limit: block * block_size }
 
     if block > 0 { walk.prefetch(table, block - 1, sampled[block - 1]) }
-    walk.pass_block(table, block, sampled[block])
+    walk.pass_block(table, mutations, block, sampled[block])
     if walk.tied.size >= links_to_untie or block == 0 { walk.untie() }
   }
 
@@ -143,7 +152,13 @@ simd fn Walk.prefetch(self, table: Inheritance, block: Size, sampled: u64) {
   )
 }
 
-inline fn Walk.pass_block(edit self, table: Inheritance, block: Size, sampled: u64) {
+inline fn Walk.pass_block(
+  edit self,
+  table: Inheritance,
+  mutations: [Held],
+  block: Size,
+  sampled: u64,
+) {
   spec front = old @front
   proved require @is_right() and @held_places == 0 and front.history.table == table
   proved require front.block == block + 1 and front.limit == front.block * block_size
@@ -162,7 +177,7 @@ inline fn Walk.pass_block(edit self, table: Inheritance, block: Size, sampled: u
   while @places(block) != 0 {
     invariant @is_right() and @front == Front { ..front, block, limit: @front.limit }
 
-    @pass_batch(table, block, sampled != 0)
+    @pass_batch(table, mutations, block, sampled != 0)
   }
 
   proof ends_block(self)
@@ -206,7 +221,13 @@ fn add_own_lines<S: Spot>(edit waiting: Piles<S>, block: Size, sampled: u64, ran
 
 // This isn't `simd`, so that the loops that it calls stay apart. Inlined, they run out of
 // registers.
-fn Walk.pass_batch(edit self, table: Inheritance, block: Size, has_sampled: Bool) {
+fn Walk.pass_batch(
+  edit self,
+  table: Inheritance,
+  mutations: [Held],
+  block: Size,
+  has_sampled: Bool,
+) {
   proved require @is_right()
     and @front.history.table == table
     and @front.block == block
@@ -232,6 +253,10 @@ fn Walk.pass_batch(edit self, table: Inheritance, block: Size, has_sampled: Bool
   proof {
     merges_onward(front, low, @sorter.sorted(), @onward.items(), @bundles)
     merges_ended(front, low, @sorter.sorted(), @ended.items(), @bundles)
+  }
+
+  if not @found.heirs.are_found() {
+    @found.heirs.follow(mutations, @range, @onward.items(), @bundles)
   }
 
   spec merged = @onward.items()
