@@ -5,9 +5,11 @@ pub module
 
 part births, laws, roster
 
+import ./carriers
 import ./chunk { Link, are_sound }
 import ./history { History }
 import ./inheritance { Inheritance }
+import ./mutations { Held, Mutations }
 import ./survey { Survey, most_threads }
 
 // With fewer stretches than this, threads cost a collection more than they save.
@@ -33,6 +35,9 @@ pub data Status { is_living: Bool = true, is_kept: Bool = false, is_trimmed: Boo
 
 // Whether a collection has to keep all of this tree's genome.
 fn Status.is_sampled(self) -> Bool { @is_living or @is_kept }
+
+// A position, an allele and an origin, which is the label of the tree that it arose in.
+pub type Mutation = mutations.Mutation
 
 pub type Problem =
   | unknown_tree(Int)
@@ -61,6 +66,7 @@ pub type Pedigree {
   pub readonly genome_length: GenomeLength,
   roster: Roster = Roster {},
   inheritance: Inheritance,
+  mutations: Mutations = Mutations.new(),
 }
   claim @inheritance.genome_length == @genome_length
   claim @inheritance.tree_count() == @roster.labels.size
@@ -152,6 +158,15 @@ pub fn Pedigree.release(edit self, tree: Tree) fails Problem {
   @roster.statuses[number].is_kept = false
 }
 
+// Records a mutation. It counts from the tree's birth, so seedlings that are already recorded
+// inherit it too. It takes the place of whatever the tree carried at this position.
+pub fn Pedigree.mutate(edit self, tree: Tree, position: Int, allele: Int) fails Problem {
+  number = @roster.untrimmed_number_of(tree)
+  @check_position(position)
+  mutation = Mutation { position, allele, origin: @roster.labels[number] }
+  @mutations.put(Held { tree: number, mutation })
+}
+
 // Replaces the pedigree with what `collected` returns.
 pub fn Pedigree.collect(edit self, threads: ThreadCount? = none) -> Renumbering {
   claim @is_collected_from(old self, result)
@@ -166,6 +181,7 @@ pub fn Pedigree.collect(edit self, threads: ThreadCount? = none) -> Renumbering 
   (roster, renumbering) = @roster.renumbered(found)
   @roster = roster
   @inheritance = found.table()
+  @mutations = Mutations.of(found.mutations)
   renumbering
 }
 
@@ -182,7 +198,12 @@ pub fn Pedigree.collected(self, threads: ThreadCount? = none) -> (Pedigree, Renu
 
   found = @survey(threads)
   (roster, renumbering) = @roster.renumbered(found)
-  (Pedigree { genome_length: @genome_length, roster, inheritance: found.table() }, renumbering)
+  table = found.table()
+  carried = Mutations.of(found.mutations)
+  (
+    Pedigree { genome_length: @genome_length, roster, inheritance: table, mutations: carried },
+    renumbering,
+  )
 }
 
 fn Pedigree.survey(self, threads: ThreadCount?) -> Survey {
@@ -193,7 +214,7 @@ fn Pedigree.survey(self, threads: ThreadCount?) -> Survey {
   Survey.new(
     @inheritance,
     @tree_count(),
-    [],
+    @mutations.list(),
     chosen,
     tree => @roster.statuses[tree].is_sampled(),
     proof_only(@history()),
@@ -203,6 +224,9 @@ fn Pedigree.survey(self, threads: ThreadCount?) -> Survey {
 pub fn Pedigree.tree_count(self) -> Size { @roster.tree_count() }
 
 pub fn Pedigree.stretch_count(self) -> Size { @inheritance.link_count }
+
+// Each mutation that's recorded adds one, and only a collection lowers it.
+pub fn Pedigree.mutation_count(self) -> Size { @mutations.count }
 
 // Returns the tree that has this number, if there is one.
 pub fn Pedigree.tree(self, number: Int) -> Tree? {
@@ -274,6 +298,14 @@ pub fn Pedigree.common_ancestor(self, a: Tree, b: Tree, position: Int) -> Tree? 
 
   @check_position(position)
   @roster.id(try @inheritance.common_ancestor(@roster.number_of(a), @roster.number_of(b), position))
+}
+
+// Returns what a tree carries at a position: its own mutation, or else what its parent there
+// carries.
+pub fn Pedigree.mutation_at(self, tree: Tree, position: Int) -> Mutation? fails Problem {
+  number = @roster.untrimmed_number_of(tree)
+  @check_position(position)
+  carriers.carried_at(@inheritance, @mutations, number, position)
 }
 
 fn Pedigree.check_position(self, position: Int) fails Problem {

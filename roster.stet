@@ -28,7 +28,7 @@ fn Roster.number_of(self, tree: Tree) -> Size fails Problem {
 }
 
 // Part of a trimmed tree's ancestry is gone, so keeping it or breeding from it would give wrong
-// common ancestors.
+// common ancestors, and what it carries isn't known.
 fn Roster.untrimmed_number_of(self, tree: Tree) -> Size fails Problem {
   if @statuses[@number_of(tree)].is_trimmed { fail :trimmed(tree.number) }
   tree.number

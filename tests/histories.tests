@@ -1,6 +1,6 @@
 // Runs whole histories through the package and the model, and compares them at each collection.
 
-import pedigree { Pedigree, Stretch, Tree }
+import pedigree { Mutation, Pedigree, Stretch, Tree }
 import random
 import ./model { Model, ModelTree }
 
@@ -41,8 +41,16 @@ fn Trial.mark(edit self, label: Int, is_kept: Bool) {
   @model.trees[label].is_kept = is_kept
 }
 
+fn Trial.mutate(edit self, label: Int, position: Int, allele: Int) {
+  count = @forest.mutation_count()
+  @forest.mutate(@id(label), position, allele)
+  @model.trees[label].mutations.push((position, allele))
+  expect @forest.mutation_count() == count + 1
+}
+
 fn Trial.collect(edit self) {
   @expect_true_common_ancestors()
+  @expect_true_mutations()
   (by_threads, _) = @forest.collected(threads: 2 + @model.trees.size % 5)
   renumbering = @forest.collect()
   expect @forest == by_threads
@@ -59,6 +67,7 @@ fn Trial.collect(edit self) {
   }
 
   @expect_true_common_ancestors()
+  @expect_true_mutations()
   @expect_nothing_useless()
   @expect_second_collection_changes_nothing()
 }
@@ -72,6 +81,18 @@ fn Trial.expect_true_common_ancestors(self) {
         found = @forest.common_ancestor(@id(a), @id(b), position)
         expect @label(found) == @model.common_ancestor(a, b, position)
       }
+    }
+  }
+}
+
+// This covers the dead too, until they're trimmed.
+fn Trial.expect_true_mutations(self) {
+  for label, id in @ids {
+    if @forest.status(id).is_trimmed { continue }
+    for position in 0..@forest.genome_length {
+      expected = @model.carried(label, position)
+        .map(((allele, origin)) => Mutation { position, allele, origin })
+      expect @forest.mutation_at(id, position) == expected
     }
   }
 }
@@ -104,7 +125,14 @@ fn Trial.expect_second_collection_changes_nothing(self) {
 }
 
 // A number picks one of the living or kept trees.
-type Step = birth([u8?; 4]) | cross(u8, u8, u8) | death(u8) | keep(u8) | release(u8) | collect
+type Step =
+  | birth([u8?; 4])
+  | cross(u8, u8, u8)
+  | death(u8)
+  | keep(u8)
+  | release(u8)
+  | mutate(u8, u8, Int)
+  | collect
 
 type Steps = List<Step> where it.size <= 40
 
@@ -120,6 +148,9 @@ test "any history agrees with the model" (steps: Steps) {
       :death(pick) => if picked(sampled, pick) is some(tree) { trial.death(tree) }
       :keep(pick) => if picked(sampled, pick) is some(tree) { trial.mark(tree, true) }
       :release(pick) => if picked(sampled, pick) is some(tree) { trial.mark(tree, false) }
+      :mutate(pick, at, allele) => if picked(sampled, pick) is some(tree) {
+        trial.mutate(tree, Int(at) % 4, allele)
+      }
       :collect => trial.collect()
     }
   }
@@ -140,6 +171,7 @@ test "a forest with overlapping generations agrees with the model" (seed: u32) {
     living.push(label)
   }
 
+  most_mutations = rng.below(10)
   for _ in 0..120 {
     sampled = trial.model.sampled()
     seedling = trial.model.trees.size
@@ -147,6 +179,14 @@ test "a forest with overlapping generations agrees with the model" (seed: u32) {
     trial.death(replace(edit living[rng.below(living.size)], seedling))
     if rng.chance(0.03) { trial.mark(seedling, true) }
     if rng.chance(0.1) { trial.mark(sampled[rng.below(sampled.size)], false) }
+    for _ in 0..rng.below(most_mutations + 1) {
+      trial.mutate(
+        if rng.chance(0.7) { seedling } else { sampled[rng.below(sampled.size)] },
+        rng.below(12),
+        rng.below(3),
+      )
+    }
+
     if rng.chance(0.02) { trial.collect() }
   }
 

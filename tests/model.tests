@@ -1,7 +1,14 @@
 // A slow model, written from the spec's words. It has a parent for every position of every tree,
 // forgets nothing, and calls none of the package's code.
 
-pub data ModelTree { parents: List<Int?>, is_living: Bool = true, is_kept: Bool = false }
+// A tree's mutations are each a position and an allele, in the order that they were recorded.
+pub data ModelTree {
+  parents: List<Int?>,
+  is_living: Bool = true,
+  is_kept: Bool = false,
+  mutations: List<(Int, Int)> = [],
+}
+
 pub data Model { trees: List<ModelTree> = [] }
 
 // The living and kept trees.
@@ -39,4 +46,15 @@ pub fn Model.genealogy(self, position: Int) -> Map<Int, Int?> {
   }
 
   parents
+}
+
+// The allele that a tree carries at a position, and the tree that it arose in.
+pub fn Model.carried(self, tree: Int, position: Int) -> (Int, Int)? {
+  for origin in @lineage(tree, position) {
+    if @trees[origin].mutations.last_where(each => each.0 == position) is some(own) {
+      return (own.1, origin)
+    }
+  }
+
+  none
 }

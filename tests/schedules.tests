@@ -28,7 +28,13 @@ fn Run.collected(self) -> Run {
 }
 
 // A number picks one of the living trees, and a Bool picks one of two runs.
-type Step = birth([u8; genome_length]) | founder | death(u8) | collect(Bool) | snapshot(Bool)
+type Step =
+  | birth([u8; genome_length])
+  | founder
+  | death(u8)
+  | mutate(u8, u8)
+  | collect(Bool)
+  | snapshot(Bool)
 
 type Steps = List<Step> where it.size <= 40
 
@@ -45,6 +51,12 @@ fn follow(steps: [Step]) -> ([Run; 2], List<Run>) {
       :death(pick) if not living.is_empty() => {
         dead = living.remove(Int(pick) % living.size)
         for edit run in runs { run.forest.death(run.id(dead)) }
+      }
+      :mutate(pick, at) if not living.is_empty() => {
+        mutant = living[Int(pick) % living.size]
+        for edit run in runs {
+          run.forest.mutate(run.id(mutant), Int(at) % genome_length, label)
+        }
       }
       :birth(picks) if not living.is_empty() => {
         parents = picks.map(pick => living[Int(pick) % living.size])

@@ -1,0 +1,152 @@
+// Worked examples of mutations. Trees are named by their labels.
+
+import pedigree { Mutation, Pedigree, Stretch, Tree }
+
+type Plot { forest: Pedigree = Pedigree.new(100) }
+
+fn Plot.id(self, label: Int) -> Tree {
+  for number in 0..@forest.tree_count() {
+    if @forest.tree(number) is some(tree) and @forest.label(tree) == label { return tree }
+  }
+
+  panic("tree {label} was removed")
+}
+
+// Each stretch is a parent, a start and an end.
+fn Plot.birth(edit self, label: Int, stretches: [(Int, Int, Int)] = []) {
+  _ = @forest.birth(label, stretches.map(((parent, start, end)) => Stretch {
+    parent: @id(parent),
+    start,
+    end,
+  }))
+}
+
+fn Plot.clone(edit self, label: Int, parent: Int) { @birth(label, [(parent, 0, 100)]) }
+
+fn Plot.mutate(edit self, label: Int, position: Int, allele: Int) {
+  @forest.mutate(@id(label), position, allele)
+}
+
+fn Plot.deaths(edit self, labels: [Int]) {
+  for label in labels { @forest.death(@id(label)) }
+}
+
+// Returns how many trees, stretches and mutations are left.
+fn Plot.collect(edit self) -> (Int, Int, Int) {
+  _ = @forest.collect(threads: each(1, 3))
+  (@forest.tree_count(), @forest.stretch_count(), @forest.mutation_count())
+}
+
+// Each mutation is a position, an allele and an origin.
+fn Plot.carried(self, label: Int) -> List<(Int, Int, Int)> {
+  var found = List<Mutation>()
+  for position in 0..100 {
+    if @forest.mutation_at(@id(label), position) is some(mutation) { found.push(mutation) }
+  }
+
+  found.map(mutation => (mutation.position, mutation.allele, mutation.origin))
+}
+
+test "mutations outlast the trees that they arose in" {
+  var plot = Plot {}
+  plot.birth(1)
+  plot.clone(2, 1)
+  plot.clone(3, 2)
+  plot.mutate(1, 10, 7)
+  plot.mutate(2, 50, -4)
+  plot.deaths([1, 2])
+  expect plot.carried(3) == [(10, 7, 1), (50, -4, 2)]
+  expect plot.collect() == (1, 0, 2)
+  expect plot.carried(3) == [(10, 7, 1), (50, -4, 2)]
+}
+
+test "a mutation is inherited at the start of a stretch, and not at its end" {
+  var plot = Plot {}
+  for founder in [1, 2] { plot.birth(founder) }
+  plot.birth(3, [(1, 0, 40), (2, 40, 90)])
+  for founder in [1, 2] {
+    for position in [39, 40, 90] { plot.mutate(founder, position, founder) }
+  }
+
+  plot.deaths([1, 2])
+  expect plot.forest.mutation_count() == 6 and plot.carried(3) == [(39, 1, 1), (40, 2, 2)]
+  expect plot.collect() == (1, 0, 2)
+  expect plot.carried(3) == [(39, 1, 1), (40, 2, 2)]
+}
+
+test "a late mutation in a kept tree is inherited, unless a nearer one hides it" {
+  var plot = Plot {}
+  plot.birth(1)
+  plot.clone(2, 1)
+  plot.clone(3, 2)
+  plot.clone(4, 1)
+  plot.mutate(2, 30, 8)
+  plot.forest.keep(plot.id(1))
+  plot.deaths([1, 2])
+  _ = plot.collect()
+  for position in [30, 31] { plot.mutate(1, position, 9) }
+  expect plot.carried(3) == [(30, 8, 2), (31, 9, 1)]
+
+  for allele in [0, 2] { plot.mutate(3, 30, allele) }
+  expect plot.forest.mutation_count() == 5
+  expect plot.collect() == (3, 2, 3)
+  expect plot.carried(3) == [(30, 2, 3), (31, 9, 1)]
+}
+
+test "a trimmed tree holds mutations for its descendants, but is refused" {
+  var plot = Plot {}
+  plot.birth(1)
+  plot.clone(2, 1)
+  plot.birth(3, [(1, 0, 50)])
+  plot.mutate(1, 10, 1)
+  plot.mutate(1, 70, 2)
+  plot.deaths([1])
+  expect plot.collect() == (3, 2, 2)
+  expect plot.mutate(1, 10, 3) fails :trimmed(0)
+  expect plot.forest.mutation_at(plot.id(1), 10) fails :trimmed(0)
+
+  plot.deaths([2])
+  expect plot.collect() == (1, 0, 1)
+  expect plot.carried(3) == [(10, 1, 1)]
+}
+
+test "a refused mutation changes nothing" {
+  var plot = Plot {}
+  for founder in [1, 2, 3] { plot.birth(founder) }
+  for founder in [1, 2] { plot.mutate(founder, 99, 4) }
+  plot.mutate(3, 99, -1)
+  plot.mutate(3, 0, 4)
+
+  var other = copy plot
+  other.birth(4)
+  (before, old_id, outside) = (copy plot.forest, plot.id(2), each(-1, 100))
+  expect plot.mutate(1, outside, 0) fails :bad_position(outside)
+  expect plot.forest.mutation_at(old_id, outside) fails :bad_position(outside)
+  expect plot.forest.mutate(other.id(4), 0, 0) fails :unknown_tree(3)
+  expect plot.forest.mutation_at(other.id(4), 0) fails :unknown_tree(3)
+  expect plot.forest == before and plot.forest.mutation_count() == 4
+
+  plot.deaths([1])
+  _ = plot.collect()
+  expect plot.forest.mutate(old_id, 0, 0) fails :stale_id(1)
+  expect plot.forest.mutation_at(old_id, 0) fails :stale_id(1)
+  expect plot.forest.mutation_count() == 3
+}
+
+// Founders 1 and 2 are given mutations, which are each a tree, a position and an allele. Then they
+// die, and leave a seedling of both.
+fn mutated(given: [(Int, Int, Int)]) -> Pedigree {
+  var plot = Plot {}
+  for founder in [1, 2] { plot.birth(founder) }
+  plot.birth(3, [(1, 0, 50), (2, 50, 100)])
+  for (label, position, allele) in given { plot.mutate(label, position, allele) }
+  plot.deaths([1, 2])
+  plot.forest
+}
+
+test "`==` and keys depend on what trees carry, and not on the order that it was recorded in" {
+  forest = mutated([(1, 5, 7), (1, 6, 7), (2, 60, 7)])
+  expect Set.of([forest]).has(mutated([(2, 60, 7), (1, 6, 7), (1, 5, 7)]))
+  other = mutated([each((1, 5, 8), (1, 4, 7), (3, 5, 7)), (1, 6, 7), (2, 60, 7)])
+  expect forest != other and forest.collected().0 != other.collected().0
+}
