@@ -23,12 +23,6 @@ Mutations is Equal
 
 pub fn Mutations.new() -> Mutations { Mutations {} }
 
-pub fn Mutations.of(all: [Held]) -> Mutations {
-  var mutations = Mutations.new()
-  for held in all { mutations.put(held) }
-  mutations
-}
-
 // Replaces any mutation that the tree holds at the same position.
 pub fn Mutations.put(edit self, held: Held) {
   (tree, position) = (held.tree, held.mutation.position)

@@ -181,7 +181,7 @@ pub fn Pedigree.collect(edit self, threads: ThreadCount? = none) -> Renumbering 
   (roster, renumbering) = @roster.renumbered(found)
   @roster = roster
   @inheritance = found.table()
-  @mutations = Mutations.of(found.mutations)
+  @mutations = carried_mutations(found, @inheritance, @roster)
   renumbering
 }
 
@@ -199,10 +199,20 @@ pub fn Pedigree.collected(self, threads: ThreadCount? = none) -> (Pedigree, Renu
   found = @survey(threads)
   (roster, renumbering) = @roster.renumbered(found)
   table = found.table()
-  carried = Mutations.of(found.mutations)
+  carried = carried_mutations(found, table, roster)
   (
     Pedigree { genome_length: @genome_length, roster, inheritance: table, mutations: carried },
     renumbering,
+  )
+}
+
+// The table and the roster are those that the survey leaves.
+fn carried_mutations(found: Survey, table: Inheritance, roster: Roster) -> Mutations {
+  carriers.unhidden(
+    table,
+    roster.tree_count(),
+    found.mutations,
+    tree => roster.statuses[tree].is_sampled(),
   )
 }
 

@@ -68,6 +68,7 @@ fn Trial.collect(edit self) {
 
   @expect_true_common_ancestors()
   @expect_true_mutations()
+  expect @forest.mutation_count() == @model.carried_mutation_count(@forest.genome_length)
   @expect_nothing_useless()
   @expect_second_collection_changes_nothing()
 }

@@ -58,3 +58,15 @@ pub fn Model.carried(self, tree: Int, position: Int) -> (Int, Int)? {
 
   none
 }
+
+// How many different mutations the living and kept trees carry between them.
+pub fn Model.carried_mutation_count(self, genome_length: Int) -> Int {
+  var carried = Set<(Int, Int)>()
+  for tree in @sampled() {
+    for position in 0..genome_length {
+      if @carried(tree, position) is some((_, origin)) { carried.add((position, origin)) }
+    }
+  }
+
+  carried.size
+}

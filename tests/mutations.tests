@@ -74,6 +74,18 @@ test "a mutation is inherited at the start of a stretch, and not at its end" {
   expect plot.carried(3) == [(39, 1, 1), (40, 2, 2)]
 }
 
+test "a mutation that's hidden from every living tree goes, unless its own tree is kept" {
+  var plot = Plot {}
+  plot.birth(1)
+  for clone in [2, 3] { plot.clone(clone, 1) }
+  for (label, allele) in [(1, 5), (2, 6), (3, 5)] { plot.mutate(label, 20, allele) }
+  is_kept = each(false, true)
+  if is_kept { plot.forest.keep(plot.id(1)) }
+  plot.deaths([1])
+  expect plot.collect() == (3, 2, if is_kept { 3 } else { 2 })
+  expect plot.carried(3) == [(20, 5, 3)]
+}
+
 test "a late mutation in a kept tree is inherited, unless a nearer one hides it" {
   var plot = Plot {}
   plot.birth(1)
