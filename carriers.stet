@@ -12,6 +12,37 @@ pub fn carried_at(table: Inheritance, held: Mutations, tree: Size, position: Int
   }
 }
 
+// The positions from start up to end were inherited from this ancestor.
+data Share { ancestor: Int, start: Int, end: Int }
+
+// Returns all that a tree carries, in order of position. Its ancestors are taken youngest first, so
+// that shares which were cut apart can be joined again, and the nearest mutation is found first.
+pub fn carried(table: Inheritance, held: Mutations, tree: Size) -> List<Mutation> {
+  var waiting = Heap<Share>(), found = List<Mutation>()
+  waiting.push(Share { ancestor: tree, start: 0, end: table.genome_length }, comes_first)
+  while waiting.pop(comes_first) is some(share) {
+    var Share { ancestor, start, end } = share
+    while waiting.peek() is some(next) and next.ancestor == ancestor and next.start == end {
+      end = next.end
+      waiting.pop(comes_first)
+    }
+
+    held.copy_to(ancestor, start, end, edit found)
+    table.each_link_in(ancestor, table.range(start, end), link => {
+      part = Share { ancestor: link.parent, start: max(start, link.start), end: min(end, link.end) }
+      waiting.push(part, comes_first)
+    })
+  }
+
+  found.sort_by_int(mutation => mutation.position)
+  found.dedup_by(mutation => mutation.position)
+  found
+}
+
+fn comes_first(a: Share, b: Share) -> Bool {
+  a.ancestor > b.ancestor or (a.ancestor == b.ancestor and a.start < b.start)
+}
+
 // Returns the mutations that some sampled tree carries, given a collected table and those that its
 // trees hold. Each of those has a sampled tree in its line, so only another at the same position
 // can hide it. That's rare unless they're crowded, and the rest needn't be counted.
@@ -26,12 +57,12 @@ pub fn unhidden(
   rivals = all.filter(held => crowds[held.mutation.position] > 1)
   counts = digest.carrier_counts(table, tree_count, rivals, is_sampled)
 
-  var carried = Mutations.new(), next = 0
+  var left = Mutations.new(), next = 0
   for held in all {
     is_rival = rivals.get(next) == held
-    if not is_rival or counts[next] > 0 { carried.put(held) }
+    if not is_rival or counts[next] > 0 { left.put(held) }
     next += Int(is_rival)
   }
 
-  carried
+  left
 }

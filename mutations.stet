@@ -48,6 +48,19 @@ pub fn Mutations.get(self, tree: Int, position: Int) -> Mutation? {
   if held.is_at(tree, position) { held.mutation } else { none }
 }
 
+// Adds those that a tree holds from start up to end.
+pub fn Mutations.copy_to(self, tree: Int, start: Int, end: Int, edit found: List<Mutation>) {
+  var (index, at) = @search(tree, start)
+  for page in @pages[index..] {
+    for held in page[at..] {
+      if not held.is_before(tree, end) { return }
+      found.push(held.mutation)
+    }
+
+    at = 0
+  }
+}
+
 pub fn Mutations.list(self) -> List<Held> {
   var all = List<Held>()
   all.reserve_exact(@pages.sum(page => page.size))

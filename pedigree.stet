@@ -318,6 +318,11 @@ pub fn Pedigree.mutation_at(self, tree: Tree, position: Int) -> Mutation? fails 
   carriers.carried_at(@inheritance, @mutations, number, position)
 }
 
+// Returns all that a tree carries, in order of position.
+pub fn Pedigree.mutations(self, tree: Tree) -> List<Mutation> fails Problem {
+  carriers.carried(@inheritance, @mutations, @roster.untrimmed_number_of(tree))
+}
+
 fn Pedigree.check_position(self, position: Int) fails Problem {
   if not 0 <= position < @genome_length { fail :bad_position(position) }
 }

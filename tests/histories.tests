@@ -90,11 +90,15 @@ fn Trial.expect_true_common_ancestors(self) {
 fn Trial.expect_true_mutations(self) {
   for label, id in @ids {
     if @forest.status(id).is_trimmed { continue }
+    var all = List<Mutation>()
     for position in 0..@forest.genome_length {
       expected = @model.carried(label, position)
         .map(((allele, origin)) => Mutation { position, allele, origin })
       expect @forest.mutation_at(id, position) == expected
+      if expected is some(mutation) { all.push(mutation) }
     }
+
+    expect @forest.mutations(id) == all
   }
 }
 

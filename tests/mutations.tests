@@ -44,6 +44,7 @@ fn Plot.carried(self, label: Int) -> List<(Int, Int, Int)> {
     if @forest.mutation_at(@id(label), position) is some(mutation) { found.push(mutation) }
   }
 
+  expect @forest.mutations(@id(label)) == found
   found.map(mutation => (mutation.position, mutation.allele, mutation.origin))
 }
 
@@ -116,6 +117,7 @@ test "a trimmed tree holds mutations for its descendants, but is refused" {
   expect plot.collect() == (3, 2, 2)
   expect plot.mutate(1, 10, 3) fails :trimmed(0)
   expect plot.forest.mutation_at(plot.id(1), 10) fails :trimmed(0)
+  expect plot.forest.mutations(plot.id(1)) fails :trimmed(0)
 
   plot.deaths([2])
   expect plot.collect() == (1, 0, 1)
@@ -136,12 +138,14 @@ test "a refused mutation changes nothing" {
   expect plot.forest.mutation_at(old_id, outside) fails :bad_position(outside)
   expect plot.forest.mutate(other.id(4), 0, 0) fails :unknown_tree(3)
   expect plot.forest.mutation_at(other.id(4), 0) fails :unknown_tree(3)
+  expect plot.forest.mutations(other.id(4)) fails :unknown_tree(3)
   expect plot.forest == before and plot.forest.mutation_count() == 4
 
   plot.deaths([1])
   _ = plot.collect()
   expect plot.forest.mutate(old_id, 0, 0) fails :stale_id(1)
   expect plot.forest.mutation_at(old_id, 0) fails :stale_id(1)
+  expect plot.forest.mutations(old_id) fails :stale_id(1)
   expect plot.forest.mutation_count() == 3
 }
 
