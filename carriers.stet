@@ -4,6 +4,8 @@ import ./digest
 import ./inheritance { Inheritance }
 import ./mutations { Held, Mutation, Mutations }
 
+pub data Variant { position: Int, allele: Int, count: Int }
+
 pub fn carried_at(table: Inheritance, held: Mutations, tree: Size, position: Int) -> Mutation? {
   var ancestor: Int = tree
   loop {
@@ -65,4 +67,33 @@ pub fn unhidden(
   }
 
   left
+}
+
+// Returns each position and allele that a living tree carries, in order, given all the mutations
+// that the table's trees hold.
+pub fn census(
+  table: Inheritance,
+  tree_count: Size,
+  all: [Held],
+  is_living: pure fn(Int) -> Bool,
+) -> List<Variant> {
+  counts = digest.carrier_counts(table, tree_count, all, is_living)
+  var parts = List.filled_by(all.size, index => {
+    Mutation { position, allele, .. } = all[index].mutation
+    Variant { position, allele, count: counts[index] }
+  })
+
+  parts.sort_by(part => (part.position, part.allele))
+  var variants = List<Variant>()
+  for part in parts {
+    if edit variants.last() is some(last)
+        and last.position == part.position
+        and last.allele == part.allele {
+      last.count += part.count
+    } else if part.count > 0 {
+      variants.push(part)
+    }
+  }
+
+  variants
 }

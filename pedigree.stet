@@ -39,6 +39,9 @@ fn Status.is_sampled(self) -> Bool { @is_living or @is_kept }
 // A position, an allele and an origin, which is the label of the tree that it arose in.
 pub type Mutation = mutations.Mutation
 
+// A line of a census: a position, an allele, and a count of the living trees that carry it.
+pub type Variant = carriers.Variant
+
 pub type Problem =
   | unknown_tree(Int)
   | stale_id(Int)
@@ -321,6 +324,19 @@ pub fn Pedigree.mutation_at(self, tree: Tree, position: Int) -> Mutation? fails 
 // Returns all that a tree carries, in order of position.
 pub fn Pedigree.mutations(self, tree: Tree) -> List<Mutation> fails Problem {
   carriers.carried(@inheritance, @mutations, @roster.untrimmed_number_of(tree))
+}
+
+// Returns each position and allele that some living tree carries, in order of position and then
+// allele. It counts in a collected copy, so it takes at least as long as a collection.
+pub fn Pedigree.census(self) -> List<Variant> {
+  if @mutation_count() == 0 { return [] }
+  (compact, _) = @collected()
+  carriers.census(
+    compact.inheritance,
+    compact.tree_count(),
+    compact.mutations.list(),
+    tree => compact.roster.statuses[tree].is_living,
+  )
 }
 
 fn Pedigree.check_position(self, position: Int) fails Problem {

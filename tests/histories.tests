@@ -100,6 +100,9 @@ fn Trial.expect_true_mutations(self) {
 
     expect @forest.mutations(id) == all
   }
+
+  census = @forest.census().map(line => ((line.position, line.allele), line.count))
+  expect census == @model.census(@forest.genome_length).into_list().sorted()
 }
 
 fn Trial.expect_nothing_useless(self) {

@@ -70,3 +70,16 @@ pub fn Model.carried_mutation_count(self, genome_length: Int) -> Int {
 
   carried.size
 }
+
+// How many living trees carry each position and allele.
+pub fn Model.census(self, genome_length: Int) -> Map<(Int, Int), Int> {
+  var counts = Map<(Int, Int), Int>()
+  for number, tree in @trees {
+    if not tree.is_living { continue }
+    for position in 0..genome_length {
+      if @carried(number, position) is some((allele, _)) { counts.increment((position, allele)) }
+    }
+  }
+
+  counts
+}

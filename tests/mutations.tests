@@ -48,6 +48,10 @@ fn Plot.carried(self, label: Int) -> List<(Int, Int, Int)> {
   found.map(mutation => (mutation.position, mutation.allele, mutation.origin))
 }
 
+fn Plot.census(self) -> List<[Int; 3]> {
+  @forest.census().map(line => [line.position, line.allele, line.count])
+}
+
 test "mutations outlast the trees that they arose in" {
   var plot = Plot {}
   plot.birth(1)
@@ -85,6 +89,7 @@ test "a mutation that's hidden from every living tree goes, unless its own tree 
   plot.deaths([1])
   expect plot.collect() == (3, 2, if is_kept { 3 } else { 2 })
   expect plot.carried(3) == [(20, 5, 3)]
+  expect plot.census() == [[20, 5, 1], [20, 6, 1]]
 }
 
 test "a late mutation in a kept tree is inherited, unless a nearer one hides it" {
@@ -99,6 +104,7 @@ test "a late mutation in a kept tree is inherited, unless a nearer one hides it"
   _ = plot.collect()
   for position in [30, 31] { plot.mutate(1, position, 9) }
   expect plot.carried(3) == [(30, 8, 2), (31, 9, 1)]
+  expect plot.census() == [[30, 8, 1], [30, 9, 1], [31, 9, 2]]
 
   for allele in [0, 2] { plot.mutate(3, 30, allele) }
   expect plot.forest.mutation_count() == 5
@@ -115,6 +121,7 @@ test "a trimmed tree holds mutations for its descendants, but is refused" {
   plot.mutate(1, 70, 2)
   plot.deaths([1])
   expect plot.collect() == (3, 2, 2)
+  expect plot.census() == [[10, 1, 2], [70, 2, 1]]
   expect plot.mutate(1, 10, 3) fails :trimmed(0)
   expect plot.forest.mutation_at(plot.id(1), 10) fails :trimmed(0)
   expect plot.forest.mutations(plot.id(1)) fails :trimmed(0)
@@ -124,12 +131,13 @@ test "a trimmed tree holds mutations for its descendants, but is refused" {
   expect plot.carried(3) == [(10, 1, 1)]
 }
 
-test "a refused mutation changes nothing" {
+test "a census counts like mutations together, and a refused one changes nothing" {
   var plot = Plot {}
   for founder in [1, 2, 3] { plot.birth(founder) }
   for founder in [1, 2] { plot.mutate(founder, 99, 4) }
   plot.mutate(3, 99, -1)
   plot.mutate(3, 0, 4)
+  expect plot.census() == [[0, 4, 1], [99, -1, 1], [99, 4, 2]]
 
   var other = copy plot
   other.birth(4)
@@ -165,4 +173,18 @@ test "`==` and keys depend on what trees carry, and not on the order that it was
   expect Set.of([forest]).has(mutated([(2, 60, 7), (1, 6, 7), (1, 5, 7)]))
   other = mutated([each((1, 5, 8), (1, 4, 7), (3, 5, 7)), (1, 6, 7), (2, 60, 7)])
   expect forest != other and forest.collected().0 != other.collected().0
+}
+
+test "the longest genome has room for mutations at both ends, with any allele" {
+  last = each((1 << 36) - 2, (1 << 36) - 1, Int.max_value() - 1)
+  (low, high) = (Int.min_value(), Int.max_value())
+  var plot = Plot { forest: Pedigree.new(last + 1) }
+  plot.birth(1)
+  for clone in [2, 3] { plot.birth(clone, [(1, 0, last + 1)]) }
+  for position in [0, last] { plot.mutate(1, position, high) }
+  plot.mutate(2, last, low)
+  plot.deaths([1])
+  expect plot.collect() == (3, 2, 3)
+  expect plot.census() == [[0, high, 2], [last, low, 1], [last, high, 1]]
+  expect plot.forest.mutations(plot.id(2)).map(each => each.allele) == [high, low]
 }
