@@ -7,6 +7,7 @@ part births, laws, roster
 
 import ./carriers
 import ./chunk { Link, are_sound }
+import ./hiding
 import ./history { History }
 import ./inheritance { Inheritance }
 import ./mutations { Held, Mutations }
@@ -211,7 +212,7 @@ pub fn Pedigree.collected(self, threads: ThreadCount? = none) -> (Pedigree, Renu
 
 // The table and the roster are those that the survey leaves.
 fn carried_mutations(found: Survey, table: Inheritance, roster: Roster) -> Mutations {
-  carriers.unhidden(
+  hiding.unhidden(
     table,
     roster.tree_count(),
     found.mutations,

@@ -23,9 +23,9 @@ pub type Survey {
   threads: Threads,
   windows: Windows,
   survivors: List<Survivors>,
-  // The mutations that the needed trees are left holding, in order, with the trees' new numbers.
+  // The mutations that the needed trees are left holding, with the trees' new numbers.
   // Some may be hidden from every sampled tree by nearer ones.
-  pub readonly mutations: List<Held>,
+  pub readonly mutations: Mutations,
   pub readonly history: ProofOnly<History>,
 }
   claim @genome_length == @history.table.genome_length and are_survivors(@survivors, @history)
@@ -90,7 +90,7 @@ fn move_mutations<S: Spot>(
   mutations: [Held],
   windows: [Window<S>],
   survivors: [Survivors],
-) -> List<Held> {
+) -> Mutations {
   var moved = Mutations.new()
   for window in windows {
     for heir in reverse window.heirs.found {
@@ -99,7 +99,7 @@ fn move_mutations<S: Spot>(
     }
   }
 
-  moved.list()
+  moved
 }
 
 // Positions don't affect each other, so the genome is cut into windows that are walked side by
