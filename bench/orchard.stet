@@ -22,6 +22,14 @@ pub fn Orchard.keep_all(edit self) {
   for tree in @living_trees() { @forest.keep(tree) }
 }
 
+// Gives every tree so far a mutation, at a position that's drawn from the whole genome.
+pub fn Orchard.mutate_all(edit self) {
+  for number in 0..@forest.tree_count() {
+    tree = @forest.tree(number) else panic("trees are numbered without gaps")
+    @forest.mutate(tree, @rng.below(@forest.genome_length), number)
+  }
+}
+
 // Parents are picked at random, so a lone tree pollinates itself.
 pub fn Orchard.breed(edit self, population: Int, generations: Int) {
   for _ in 0..generations {

@@ -14,12 +14,16 @@ pub type Stand {
   pub readonly living: List<Diploid>,
   year: Int = 0,
   rng: random.Rng,
+  // Unless this is 0, each birth has a mutation at one of this many evenly spaced positions.
+  sites: Int,
+  // Mutations are drawn apart from the rest, so that the trees are the same with or without them.
+  mutation_rng: random.Rng = random.new(2),
 }
 
-pub fn Stand.new(population: Int, chromosomes: Int) -> Stand {
+pub fn Stand.new(population: Int, chromosomes: Int, sites: Int = 0) -> Stand {
   var forest = Pedigree.new(chromosomes * chromosome_length)
   living = List.filled_by(population, _ => [forest.birth(0, []), forest.birth(0, [])])
-  Stand { forest, living, rng: random.new(1) }
+  Stand { forest, living, rng: random.new(1), sites }
 }
 
 // A tenth of the trees die, and each is replaced by a seedling of two that are living.
@@ -47,7 +51,13 @@ fn Stand.gamete(edit self, edit stretches: List<Stretch>) -> Tree {
     })
   }
 
-  @forest.birth(@year, stretches)
+  tree = @forest.birth(@year, stretches)
+  if @sites > 0 {
+    position = @mutation_rng.below(@sites) * (@forest.genome_length / @sites)
+    @forest.mutate(tree, position, @mutation_rng.below(4))
+  }
+
+  tree
 }
 
 pub fn Stand.keep_some(edit self, count: Int) {

@@ -1,6 +1,6 @@
 // Compares the package with the plain collector, on pedigrees that are too large for the model.
 
-import pedigree { Pedigree, Renumbering, Stretch, Tree }
+import pedigree { Mutation, Pedigree, Renumbering, Stretch, Tree }
 import random
 import ../bench/orchard { Orchard }
 import ../bench/stand { Stand }
@@ -20,19 +20,49 @@ fn plain_copy(forest: Pedigree) -> List<PlainTree> {
   })
 }
 
+// What each living or kept tree carries. Reading that shares no code with a collection or a census.
+fn genotypes(forest: Pedigree) -> List<(Bool, List<Mutation>)> {
+  var found = List<(Bool, List<Mutation>)>()
+  for number in 0..forest.tree_count() {
+    status = forest.status(id(forest, number))
+    if status.is_living or status.is_kept {
+      found.push((status.is_living, forest.mutations(id(forest, number))))
+    }
+  }
+
+  found
+}
+
+// No two mutations may be alike in position, allele and origin.
+fn expect_mutations(forest: Pedigree, expected: [(Bool, List<Mutation>)]) {
+  expect genotypes(forest) == expected
+  var distinct = Set<Mutation>(), counts = Map<(Int, Int), Int>()
+  for (is_living, carried) in expected {
+    distinct.extend(carried)
+    if not is_living { continue }
+    for each in carried { counts.increment((each.position, each.allele)) }
+  }
+
+  expect forest.mutation_count() == distinct.size
+  census = forest.census().map(line => ((line.position, line.allele), line.count))
+  expect census == counts.into_list().sorted()
+}
+
 fn collect_and_compare(edit forest: Pedigree, threads: Int) -> Renumbering {
   expected = plain.collected(plain_copy(forest), forest.genome_length)
+  carried = genotypes(forest)
   (apart, _) = forest.collected()
   renumbering = forest.collect(threads)
   expect plain_copy(forest) == expected
   expect forest.stretch_count() == expected.sum(tree => tree.links.size)
   expect forest == apart
+  expect_mutations(forest, carried)
   renumbering
 }
 
 test "a stand of diploids agrees with the plain collector" {
   set_time_limit(120s)
-  var stand = Stand.new(150, 12)
+  var stand = Stand.new(150, 12, sites: each(0, 1_000_000))
   for year in 1..=160 {
     stand.grow_a_year()
     if year % 25 == 0 { stand.keep_some(2) }
@@ -48,6 +78,7 @@ test "a long inbred line with kept founders agrees with the plain collector" {
   plot.keep_all()
   plot.breed(each(1, 2), 1000)
   plot.breed(10, 20)
+  plot.mutate_all()
   _ = collect_and_compare(edit plot.forest, each(1, 3))
 }
 
@@ -83,11 +114,18 @@ fn any_stretches(
   stretches
 }
 
+// These crowd on a few positions, which are often on either side of where stretches end.
+fn any_sites(landmarks: [Int], length: Int, edit rng: random.Rng) -> List<Int> {
+  edges = landmarks.flat_map(each => [max(0, each - 1), each].list()) + [0, length - 1]
+  edges + List.filled_by(rng.below(1 << rng.below(7)), _ => rng.below(length))
+}
+
 test "a history of any shape agrees with the plain collector" (seed: u32) {
   set_time_limit(120s)
   var rng = random.new(seed), forest = Pedigree.new(any_genome_length(edit rng))
   landmarks = List.filled_by(rng.below(4), _ => rng.below(forest.genome_length))
   var living = List.filled_by(5 + rng.below(1 << rng.below(8)), label => forest.birth(label, []))
+  (sites, most_mutations) = (any_sites(landmarks, forest.genome_length, edit rng), rng.below(5))
   for _ in 0..3 {
     for label in 0..rng.below(1 << rng.between(3, 10)) {
       var stretches = any_stretches(living, landmarks, forest.genome_length, edit rng)
@@ -98,6 +136,11 @@ test "a history of any shape agrees with the plain collector" (seed: u32) {
       if rng.choice(recorded) is some(Stretch { parent, start, end }) {
         expect forest.parent_at(seedling, start) == parent
         expect forest.parent_at(seedling, end - 1) == parent
+      }
+
+      for _ in 0..rng.below(most_mutations + 1) {
+        mutant = if rng.chance(0.8) { seedling } else { living[rng.below(living.size)] }
+        forest.mutate(mutant, sites[rng.below(sites.size)], rng.below(Int.max_value()))
       }
 
       if rng.chance(0.01) { forest.keep(seedling) }
