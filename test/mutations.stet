@@ -1,0 +1,116 @@
+// Carries millions of mutations, on the plot and in the shapes that are hardest.
+
+import pedigree { Mutation, Pedigree, Stretch, Tree, Variant }
+import random
+import ../bench/stand { Stand }
+
+// Each of these takes a few seconds. A quadratic one would take many minutes.
+const time_limit = 60s
+
+const million = 1_000_000
+
+// With this many positions, the stand's mutations often hide each other.
+const some_sites = 1000
+
+data Failed { what: Text }
+
+fn confirm(is_true: Bool, what: Str) {
+  if not is_true { fail Failed { what } }
+}
+
+fn timed(shape: Str, run: fn() fails Failed | pedigree.Problem) {
+  began = Clock.monotonic()
+  run()
+  took = Clock.monotonic() - began
+  Console.print("{shape}: {took.ms()} ms")
+  confirm(took < time_limit, "{shape}: too slow")
+}
+
+fn grown_stand(sites: Int, years_between_collections: Int) -> Stand {
+  var stand = Stand.new(5000, 12, sites)
+  for year in 1..=6000 {
+    stand.grow_a_year()
+    if year % 500 == 0 { stand.keep_some(10) }
+    if year % years_between_collections == 0 { stand.renumber(stand.forest.collect()) }
+  }
+
+  stand
+}
+
+// The trees are those that test/full_size.stet gets without mutations.
+fn diploid_stand(sites: Int) {
+  stand = grown_stand(sites, 2000)
+  expected = "272029 trees, 3230948 stretches, sum -6453390332341032776"
+  confirm(stand.summary() == expected, "stand: mutations changed the trees")
+  if sites == some_sites {
+    confirm(grown_stand(sites, 750).forest == stand.forest, "stand: earlier collections mattered")
+  }
+
+  census = stand.forest.census()
+  var rng = random.new(3)
+  for line in rng.sample(census, 20) {
+    count = stand.living.flat_map(diploid => diploid.list()).count(tree => {
+      stand.forest.mutation_at(tree, line.position)?.allele == line.allele
+    })
+
+    confirm(count == line.count, "stand: the census is wrong")
+  }
+}
+
+// Each tree is a clone of the last, with mutations at 0 and at its label. At first all are living.
+fn long_line() {
+  var forest = Pedigree.new(2 * million), line = List<Tree>()
+  for label in 1..=million {
+    stretches = line.last_items(1).map(parent => Stretch { parent, start: 0, end: 2 * million })
+    tree = forest.birth(label, stretches)
+    for position in [0, label] { forest.mutate(tree, position, 1) }
+    line.push(tree)
+  }
+
+  census = List.filled_by(million + 1, position => {
+    Variant { position, allele: 1, count: min(million, million + 1 - position) }
+  })
+
+  confirm(forest.census() == census, "line: the census is wrong")
+
+  for tree in line[..million - 1] { forest.death(tree) }
+  expected = List.filled_by(million + 1, position => {
+    Mutation { position, allele: 1, origin: if position == 0 { million } else { position } }
+  })
+
+  confirm(forest.mutations(line[million - 1]) == expected, "line: wrong before a collection")
+  last = forest.collect().get(line[million - 1]) else fail Failed { what: "line: lost the last" }
+  confirm(forest.tree_count() == 1 and forest.mutation_count() == million + 1, "line: size")
+  confirm(forest.mutations(last) == expected, "line: wrong after a collection")
+}
+
+// A mother is given a mutation at every position, in no order. Each seedling takes half of her
+// genome, and has its own at both ends of that.
+fn one_mother() {
+  var forest = Pedigree.new(2 * million), rng = random.new(4)
+  mother = forest.birth(0, [])
+  var positions = List.filled_by(2 * million, position => position)
+  rng.shuffle(edit positions)
+  for position in positions { forest.mutate(mother, position, 0) }
+  for start in 0..=million {
+    seedling = forest.birth(1, [Stretch { parent: mother, start, end: start + million }])
+    for position in [start, start + million - 1] { forest.mutate(seedling, position, 1) }
+  }
+
+  forest.death(mother)
+  _ = forest.collect()
+
+  // Only her first and last are hidden from every seedling that has their positions.
+  confirm(forest.mutation_count() == 4 * million, "one mother: size")
+  carried = forest.census().sum(line => line.count)
+  confirm(carried == (million + 1) * million, "one mother: the census is wrong")
+}
+
+fn main() {
+  for sites in [24_000_000_000, some_sites, 3] {
+    timed("stand, {sites} sites", () => diploid_stand(sites))
+  }
+
+  timed("long line", long_line)
+  timed("one mother", one_mother)
+}
