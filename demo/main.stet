@@ -1,5 +1,6 @@
 // Grows a plot of trees for 2,000 years, and collects its pedigree every 400. Each year a tenth of
-// the trees are replaced by seedlings. One founder is marked for keeping, as if for a herbarium.
+// the trees are replaced by seedlings, and each of those has a new mutation. One founder is marked
+// for keeping, as if for a herbarium.
 
 import pedigree { Pedigree, Renumbering, Stretch, Tree }
 import random
@@ -9,6 +10,7 @@ const population = 100
 
 fn main() {
   var rng = random.new(7), forest = Pedigree.new(genome_length)
+  var mutation_rng = random.new(8)
 
   // A tree's label is the year of its birth.
   var living = List.filled_by(population, _ => forest.birth(0, []))
@@ -23,13 +25,15 @@ fn main() {
         Stretch { parent: living[rng.below(population)], start: crossover, end: genome_length },
       ])
 
+      forest.mutate(seedling, mutation_rng.below(genome_length), allele: 1)
       forest.death(replace(edit living[rng.below(population)], seedling))
     }
 
     if year % 400 == 0 {
-      before = forest.tree_count()
+      (trees, mutations) = (forest.tree_count(), forest.mutation_count())
       renumbering = forest.collect()
-      Console.print("Year {year}: {before} trees collected to {forest.tree_count()}")
+      Console.print("Year {year}: {trees} trees collected to {forest.tree_count()}")
+      Console.print("  and {mutations} mutations to {forest.mutation_count()}")
 
       // Every id that's still held has to be exchanged for its new one.
       for edit tree in living { tree = new_id(renumbering, tree) }
@@ -45,7 +49,19 @@ fn main() {
     }
   }
 
+  print_variants(forest, living[0])
   Console.print("The specimen from year {forest.label(specimen)} is still recorded")
+}
+
+fn print_variants(forest: Pedigree, tree: Tree) {
+  census = forest.census()
+  fixed = census.count(variant => variant.count == population)
+  Console.print("The living carry {census.size} variants, and {fixed} have spread to them all")
+
+  carried = forest.mutations(tree)
+  if carried.min_by(mutation => mutation.origin) is some(oldest) {
+    Console.print("One tree carries {carried.size}, and the oldest arose in year {oldest.origin}")
+  }
 }
 
 fn new_id(renumbering: Renumbering, tree: Tree) -> Tree {
