@@ -1,6 +1,8 @@
 // The mutations that trees hold. A tree holds its own, and after a collection, those that it
 // inherited from ancestors that were spliced out.
 
+part proofs/mutations
+
 // The origin is the label of the tree that it arose in.
 pub data Mutation { position: Int, allele: Int, origin: Int }
 
@@ -18,31 +20,54 @@ pub type Mutations {
   // This includes any that have been replaced.
   pub readonly count: Size = 0,
 }
+  claim are_pages(@pages)
 
 Mutations is Equal
 
-pub fn Mutations.new() -> Mutations { Mutations {} }
+pub fn Mutations.new() -> Mutations {
+  claim result.count == 0 and every tree: Int {
+    every position: Int { result.at(tree, position) is none }
+  }
+
+  Mutations {}
+}
 
 // Replaces any mutation that the tree holds at the same position.
 pub fn Mutations.put(edit self, held: Held) {
+  claim @follows(old self, held)
+
   (tree, position) = (held.tree, held.mutation.position)
   (index, at) = @search(tree, position)
   @count += 1
   edit page = @pages[index]
   if at < page.size and page[at].is_at(tree, position) {
     page[at] = held
-    return
+    proof replaces(old @pages, @pages, index, at, held)
+  } else {
+    page.insert(at, held)
+    spec whole = @pages
+    proof inserts(old @pages, whole, index, at, held)
+    if ends_page(tree, position) {
+      end_page(edit @pages, index, at + 1)
+      proof splits(whole, @pages, index, at + 1)
+    }
   }
 
-  page.insert(at, held)
-  if ends_page(tree, position) {
-    rest = page.split_off(at + 1)
-    page.shrink_to_fit()
-    @pages.insert(index + 1, rest)
-  }
+  proof puts(old self, self, held)
+}
+
+fn end_page(edit pages: List<List<Held>>, index: Int, size: Int) {
+  proved require 0 <= index < pages.size and 0 <= size <= pages[index].size
+  claim is_split(old pages, pages, index, size)
+
+  rest = pages[index].split_off(size)
+  pages[index].shrink_to_fit()
+  pages.insert(index + 1, rest)
 }
 
 pub fn Mutations.get(self, tree: Int, position: Int) -> Mutation? {
+  claim result == @at(tree, position)
+
   (index, at) = @search(tree, position)
   held = try @pages[index].get(at)
   if held.is_at(tree, position) { held.mutation } else { none }
@@ -62,14 +87,26 @@ pub fn Mutations.copy_to(self, tree: Int, start: Int, end: Int, edit found: List
 }
 
 pub fn Mutations.list(self) -> List<Held> {
+  claim @is_listed_in(result)
+
   var all = List<Held>()
   all.reserve_exact(@pages.sum(page => page.size))
-  for page in @pages { all.extend(page) }
+  for done, page in @pages {
+    invariant lists(all, @pages, done)
+
+    spec before = all
+    all.extend(page)
+    proof lists_next(before, all, @pages, done)
+  }
+
+  proof lists_all(all, self)
   all
 }
 
 // Returns the page where a tree's mutation at a position belongs, and its place there.
 fn Mutations.search(self, tree: Int, position: Int) -> (Int, Int) {
+  claim is_place(@pages, result.0, result.1, tree, position)
+
   ended = @pages[..@pages.size - 1]
   index = ended.partition_point(page => page[page.size - 1].is_before(tree, position))
   (index, @pages[index].partition_point(held => held.is_before(tree, position)))
@@ -88,4 +125,70 @@ fn ends_page(tree: Int, position: Int) -> Bool {
   golden: u64 = 0x9e37_79b9_7f4a_7c15
   mixed = (u64.wrap(tree) *% golden +% u64.wrap(position)) *% golden
   ((mixed ^ (mixed >> 32)) *% golden) >> (64 - page_bits) == 0
+}
+
+// The claims are written in these terms.
+
+// The mutation that a tree holds at a position.
+pub spec fn Mutations.at(self, tree: Int, position: Int) -> Mutation? {
+  opaque
+
+  claim if result is some(mutation) {
+    mutation.position == position and any page in @pages {
+      any held in page { held.tree == tree and held.mutation == mutation }
+    }
+  }
+
+  claim every page in @pages {
+    every held in page {
+      if held.tree == tree and held.mutation.position == position { result == held.mutation }
+    }
+  }
+
+  page = @pages[
+    try @pages.find_where(
+      each => each.any(held => held.tree == tree and held.mutation.position == position)
+    )
+  ]
+  page[
+    try page.find_where(held => held.tree == tree and held.mutation.position == position)
+  ].mutation
+}
+
+// Whether this is `before` with one more mutation, in place of any at the same tree and position.
+pub spec fn Mutations.follows(self, before: Mutations, held: Held) -> Bool {
+  @count == before.count + 1 and every tree: Int {
+    every position: Int {
+      @at(tree, position)
+        == if tree == held.tree and position == held.mutation.position {
+          some(held.mutation)
+        } else {
+          before.at(tree, position)
+        }
+    }
+  }
+}
+
+// Whether a list has just these mutations, in order.
+pub spec fn Mutations.is_listed_in(self, all: [Held]) -> Bool {
+  opaque
+
+  are_in_order(all)
+    and (every held in all { @at(held.tree, held.mutation.position) == held.mutation })
+    and every tree: Int {
+      every position: Int {
+        @at(tree, position) is none
+          or any held in all { held.tree == tree and held.mutation.position == position }
+      }
+    }
+}
+
+pub spec fn are_in_order(all: [Held]) -> Bool {
+  every j in 0..all.size {
+    every i in 0..j { precedes(all[i], all[j].tree, all[j].mutation.position) }
+  }
+}
+
+pub spec fn precedes(held: Held, tree: Int, position: Int) -> Bool {
+  held.tree < tree or (held.tree == tree and held.mutation.position < position)
 }
