@@ -138,10 +138,17 @@ pub inline fn Bundles.has(self, spot: S) -> Bool {
 
 // Returns the real tree that a line from a tree or a bundle is from, at one of its positions.
 pub fn Bundles.real_tree(self, tree: Int, position: Int) -> Int {
+  claim result == @origin(tree, position)
+
   var source = tree
   while source >= @first {
+    invariant @origin(source, position) == @origin(tree, position)
+
     members = @members[@bounds[source - @first]..@bounds[source - @first + 1]]
-    source = members[members.partition_point(each => each.position() <= position)].tree()
+    prove members == members_of(@members, @bounds, source - @first) and are_members(members, source)
+    at = members.partition_point(each => each.position() <= position)
+    proof leads_to_member(self, source, at, position)
+    source = members[at].tree()
   }
 
   source

@@ -46,6 +46,17 @@ pub spec fn History.joins(self, tree: Int, ancestor: Int, position: Int) -> Bool
   @needs(tree, position) and @needs(ancestor, position) and @reaches(tree, ancestor, position)
 }
 
+// Whether a mutation in a tree should move to this heir, which is the nearest needed tree that
+// inherited its position, or is the tree itself.
+pub spec fn History.is_heir(self, heir: Int, tree: Int, position: Int) -> Bool {
+  opaque
+
+  claim if result { tree <= heir and @needs(heir, position) }
+
+  @needs(heir, position)
+    and if @needs(tree, position) { heir == tree } else { @reaches(heir, tree, position) }
+}
+
 pub spec fn History.keeps(self, tree: Int) -> Bool {
   opaque
 

@@ -9,7 +9,7 @@ part proofs/walk
 import masks
 import ./bundles { Bundles }
 import ./chunk { Link, Range }
-import ./heirs { Heirs }
+import ./heirs { Batch, Heirs }
 import ./history as needs { History }
 import ./inheritance { Inheritance }
 import ./lines {
@@ -84,7 +84,9 @@ pub fn trace_lines<S: Spot>(
   history: ProofOnly<History>,
 ) -> Window<S> {
   proved require can_walk<S>(history, table, sampled) and end <= table.genome_length
+  proved require heirs.can_move(history, mutations)
   claim result.is_right(history, start, end) and result.parents.size == sampled.size
+  claim result.heirs.are_right(history, mutations, start, end, 0)
 
   blocks = sampled.size
   var walk = Walk<S> {
@@ -106,9 +108,11 @@ pub fn trace_lines<S: Spot>(
   // finds more than one for every ten bytes of the table.
   walk.found.links.reserve(table.bytes_in(walk.range) / 10)
   proof starts_walk(walk)
+  proof heirs.starts(walk.found.heirs, history, mutations, start, end, blocks * block_size)
   for block in reverse 0..blocks {
     invariant walk.is_right() and walk.held_places == 0 and (block > 0 or walk.tied.size == 0)
     invariant walk.front == Front { history, start, end, blocks, block, limit: block * block_size }
+    invariant walk.has_heirs(mutations)
 
     if block > 0 { walk.prefetch(table, block - 1, sampled[block - 1]) }
     walk.pass_block(table, mutations, block, sampled[block])
@@ -166,6 +170,8 @@ inline fn Walk.pass_block(
     has_bit(sampled, place) == front.history.is_sampled(tree_in(block, place))
   }
 
+  proved require @has_heirs(mutations)
+  claim @has_heirs(mutations)
   claim @is_right()
     and @held_places == 0
     and @front == Front { ..front, block, limit: block * block_size }
@@ -176,11 +182,13 @@ inline fn Walk.pass_block(
   proof starts_block(self, before, sampled)
   while @places(block) != 0 {
     invariant @is_right() and @front == Front { ..front, block, limit: @front.limit }
+    invariant @has_heirs(mutations)
 
     @pass_batch(table, mutations, block, sampled != 0)
   }
 
   proof ends_block(self)
+  proof skips_heirs(self, mutations)
   @front = proof_only(Front { ..@front, limit: block * block_size })
 }
 
@@ -236,7 +244,9 @@ fn Walk.pass_batch(
     not @front.history.is_sampled(tree)
   }
 
+  proved require @has_heirs(mutations)
   claim @is_right() and @front == Front { ..old @front, limit: @front.limit }
+  claim @has_heirs(mutations)
 
   spec front = @front
   (later, last_read) = read_links(table, block, @places(block), @range, edit @links)
@@ -255,8 +265,12 @@ fn Walk.pass_batch(
     merges_ended(front, low, @sorter.sorted(), @ended.items(), @bundles)
   }
 
-  if not @found.heirs.are_found() {
-    @found.heirs.follow(mutations, @range, @onward.items(), @bundles)
+  spec passing = Batch { history: front.history, low, limit: front.limit }
+  if @found.heirs.are_found() {
+    proof heirs.skips(@found.heirs, passing, mutations, front.start, front.end)
+  } else {
+    proof sends_heirs(front, low, @range, @onward.items(), @bundles)
+    @found.heirs.follow(mutations, @range, @onward.items(), @bundles, proof_only(passing))
   }
 
   spec merged = @onward.items()

@@ -315,3 +315,36 @@ pub spec fn History.carrier(
   has_arrived(self, source, child, low, limit, position)
   child
 }
+
+// The line that leaves a tree of the batch is from its heir.
+pub proof fn lines_are_from_heirs(
+  history: History,
+  heir: Int,
+  tree: Int,
+  low: Int,
+  limit: Int,
+  position: Int,
+) {
+  require history.is_batch(low, limit, position), low <= tree < limit
+  claim history.is_heir(heir, tree, position) == history.carries(tree, heir, limit, position)
+  claim if history.is_heir(heir, tree, position) { history.is_reached(tree, limit, position) }
+
+  unfold history.is_heir(heir, tree, position)
+  waiting_lines_join(history, heir, tree, low, limit, position)
+  if history.needs(tree, position) {
+    needed_trees_are_reached(history, tree, low, limit, position)
+  }
+}
+
+pub proof fn has_one_heir(history: History, a: Int, b: Int, tree: Int, position: Int) {
+  require history.is_heir(a, tree, position), history.is_heir(b, tree, position)
+  claim a == b
+
+  unfold history.is_heir(a, tree, position)
+  unfold history.is_heir(b, tree, position)
+  if a != b {
+    unfold history.waits(a, tree, tree + 1, position)
+    unfold history.waits(b, tree, tree + 1, position)
+    two_lines_meet(history, a, b, tree, tree + 1, position)
+  }
+}

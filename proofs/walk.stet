@@ -348,6 +348,10 @@ proof fn ends_block<S: Spot>(walk: Walk<S>) {
 
   require walk.is_right(), walk.waiting.places_in(front.block) | walk.held_places == 0
 
+  claim front.can_pass(low) and every position in front.start..front.end {
+    every tree in low..front.limit { not front.history.is_reached(tree, front.limit, position) }
+  }
+
   claim next.waits_below(low, walk.waiting.contents, walk.held, walk.bundles)
   claim next.has_links(low, walk.found.links.contents, walk.tied.items(), walk.bundles)
     and next.has_parents(low, walk.found.parents)
@@ -1591,4 +1595,60 @@ proof fn adds_tally<S: Spot>(
   claim tally(pile_of(now, tree), bundles, tree, source, position)
     == tally(pile_of(before, tree), bundles, tree, source, position)
       + tally(added, bundles, tree, source, position)
+}
+
+// The heirs of mutations.
+
+spec fn Walk.has_heirs(self, mutations: [Held]) -> Bool {
+  @found.heirs.are_right(@front.history, mutations, @front.start, @front.end, @front.limit)
+}
+
+proof fn sends_heirs<S: Spot>(
+  front: Front,
+  low: Int,
+  range: Range,
+  onward: [Line<S>],
+  bundles: Bundles<S>,
+) {
+  require front.can_pass(low),
+    front.sends(low, onward, bundles),
+    range.start == front.start,
+    range.end == front.end
+  claim Batch { history: front.history, low, limit: front.limit }.sends(range, onward, bundles)
+
+  unfold front.sends(low, onward, bundles)
+  prove every tree in low..front.limit {
+    every heir: Int {
+      every position in front.start..front.end {
+        front.history.is_heir(heir, tree, position)
+          == front.history.carries(tree, heir, front.limit, position)
+      }
+    }
+  } by {
+    needs.lines_are_from_heirs(front.history, heir, tree, low, front.limit, position)
+  }
+}
+
+// The trees of a block that no line reached have no heirs.
+proof fn skips_heirs<S: Spot>(walk: Walk<S>, mutations: [Held]) {
+  spec front = walk.front
+  spec low = front.block * block_size
+
+  require walk.has_heirs(mutations), front.can_pass(low)
+  require every position in front.start..front.end {
+    every tree in low..front.limit { not front.history.is_reached(tree, front.limit, position) }
+  }
+
+  claim walk.found.heirs.are_right(front.history, mutations, front.start, front.end, low)
+
+  Front { history, start, end, limit, .. } = front
+  prove every tree in low..limit {
+    every position in start..end {
+      every heir: Int { not history.is_heir(heir, tree, position) }
+    }
+  } by {
+    needs.lines_are_from_heirs(history, heir, tree, low, limit, position)
+  }
+
+  heirs.skips(walk.found.heirs, Batch { history, low, limit }, mutations, start, end)
 }
