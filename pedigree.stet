@@ -228,7 +228,7 @@ fn Pedigree.survey(self, threads: ThreadCount?) -> Survey {
   Survey.new(
     @inheritance,
     @tree_count(),
-    @mutations.list(),
+    @mutations,
     chosen,
     tree => @roster.statuses[tree].is_sampled(),
     proof_only(@history()),

@@ -3,10 +3,12 @@
 part proofs/survey
 
 import parallel
+import ./carrying
+import ./heirs
 import ./history as needs { History }
 import ./inheritance { Inheritance }
 import ./lines { Spot, block_of, block_size, is_marked, place_of }
-import ./mutations { Held, Mutations }
+import ./mutations as store { Held, Mutations }
 import ./overlaps { leads }
 import ./rebuild { Survivors, are_survivors, have_found }
 import ./walk { Window, can_walk, pile_of }
@@ -16,6 +18,9 @@ pub const most_threads = 64
 
 pub type Threads = Int where 1 <= it <= most_threads
 
+// Stands for the number of an heir, where no sampled tree inherited a mutation.
+const no_heir = -1
+
 type Windows = narrow(List<Window<u64>>) | wide(List<Window<i128>>)
 
 pub type Survey {
@@ -23,8 +28,8 @@ pub type Survey {
   threads: Threads,
   windows: Windows,
   survivors: List<Survivors>,
-  // The mutations that the needed trees are left holding, with the trees' new numbers.
-  // Some may be hidden from every sampled tree by nearer ones.
+  // The mutations that the needed trees are left holding, with the trees' new numbers. Some may be
+  // hidden from every sampled tree by nearer ones.
   pub readonly mutations: Mutations,
   pub readonly history: ProofOnly<History>,
 }
@@ -39,7 +44,7 @@ pub type Survey {
 pub fn Survey.new(
   table: Inheritance,
   tree_count: Size,
-  mutations: [Held],
+  held: Mutations,
   threads: Threads,
   is_sampled: pure fn(Int) -> Bool,
   history: ProofOnly<History>,
@@ -48,9 +53,12 @@ pub fn Survey.new(
     and table.genome_length > 0
     and tree_count == table.tree_count()
   proved require every tree in 0..tree_count { is_sampled(tree) == history.is_sampled(tree) }
+  proved require carrying.are_inside(table, held)
 
-  claim result.history == history
+  claim result.history == history and carrying.are_moved(history, held, result.mutations)
 
+  mutations = held.list()
+  proof can_move_all(history, held, mutations)
   var places = List.filled(tree_count.ceil_div(block_size), u64(0))
   for tree in 0..tree_count {
     invariant every each in 0..places.size * block_size {
@@ -70,11 +78,13 @@ pub fn Survey.new(
   }
 
   survivors = rebuild.count_survivors(places, history)
-  moved = match windows {
-    :narrow(narrow) => move_mutations(mutations, narrow, survivors)
-    :wide(wide) => move_mutations(mutations, wide, survivors)
+  numbers = match windows {
+    :narrow(narrow) => heir_numbers(narrow, mutations, survivors, history)
+    :wide(wide) => heir_numbers(wide, mutations, survivors, history)
   }
 
+  moved = move_mutations(mutations, numbers)
+  proof moves_all(history, held, mutations, numbers, moved)
   Survey {
     genome_length: table.genome_length,
     threads,
@@ -85,18 +95,49 @@ pub fn Survey.new(
   }
 }
 
-// The oldest move first, so that if several reach a tree at one position, the nearest is left.
-fn move_mutations<S: Spot>(
-  mutations: [Held],
+// Returns the new number of each mutation's heir.
+fn heir_numbers<S: Spot>(
   windows: [Window<S>],
+  mutations: [Held],
   survivors: [Survivors],
-) -> Mutations {
-  var moved = Mutations.new()
-  for window in windows {
-    for heir in reverse window.heirs.found {
-      tree = survivors[block_of(heir.tree)].new_number(place_of(heir.tree))
-      moved.put(Held { ..mutations[heir.index], tree })
+  history: ProofOnly<History>,
+) -> List<Int> {
+  proved require have_heirs(windows, mutations, history) and are_survivors(survivors, history)
+  claim are_heir_numbers(result, mutations, history)
+
+  var numbers = List.filled(mutations.size, no_heir)
+  for done, window in windows {
+    invariant are_true_numbers(numbers, mutations, history)
+    invariant every each in windows[..done] {
+      every heir in each.heirs.found { numbers[heir.index] != no_heir }
     }
+
+    for at, heir in window.heirs.found {
+      invariant are_true_numbers(numbers, mutations, history)
+      invariant every each in windows[..done] {
+        every other in each.heirs.found { numbers[other.index] != no_heir }
+      }
+
+      invariant every other in window.heirs.found[..at] { numbers[other.index] != no_heir }
+
+      proof rebuild.numbers_tree(survivors, history, heir.tree)
+      numbers[heir.index] = survivors[block_of(heir.tree)].new_number(place_of(heir.tree))
+    }
+  }
+
+  numbers
+}
+
+// The oldest move first, so that if several reach a tree at one position, the nearest is left.
+fn move_mutations(mutations: [Held], numbers: [Int]) -> Mutations {
+  proved require numbers.size == mutations.size
+  claim has_moved(result, mutations, numbers, mutations.size)
+
+  var moved = Mutations.new()
+  for index, held in mutations {
+    invariant has_moved(moved, mutations, numbers, index)
+
+    if numbers[index] != no_heir { moved.put(Held { ..held, tree: numbers[index] }) }
   }
 
   moved
@@ -112,7 +153,9 @@ fn walk_windows<S: Spot>(
   history: ProofOnly<History>,
 ) -> List<Window<S>> {
   proved require can_walk<S>(history, table, places) and table.genome_length > 0
+  proved require heirs.can_move(history, mutations)
   claim result.size <= threads and have_found(result, history)
+  claim have_heirs(result, mutations, history)
   claim every tree in 0..places.size * block_size { is_marked(places, tree) == history.keeps(tree) }
 
   length = table.genome_length
@@ -140,6 +183,7 @@ fn walk_windows<S: Spot>(
   }
 
   proof cover_genome(windows, history, width)
+  proof cover_mutations(windows, mutations, history, width)
   windows
 }
 

@@ -94,7 +94,7 @@ spec fn History.first_before(self, tree: Int, ancestor: Int, limit: Int, positio
 }
 
 // The last tree on the way to an ancestor, which is its child.
-spec fn History.last_before(self, tree: Int, ancestor: Int, position: Int) -> Int {
+pub spec fn History.last_before(self, tree: Int, ancestor: Int, position: Int) -> Int {
   opaque
 
   require 0 <= ancestor < tree, @table.descends(tree, ancestor, position)
@@ -106,7 +106,7 @@ spec fn History.last_before(self, tree: Int, ancestor: Int, position: Int) -> In
   if parent == ancestor { tree } else { @last_before(parent, ancestor, position) }
 }
 
-proof fn shares_ancestors(history: History, tree: Int, near: Int, position: Int) {
+pub proof fn shares_ancestors(history: History, tree: Int, near: Int, position: Int) {
   require history.table.descends(tree, near, position)
   claim every far in 0..=near {
     history.table.descends(tree, far, position) == history.table.descends(near, far, position)

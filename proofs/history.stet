@@ -72,7 +72,7 @@ pub spec fn History.pair_for(self, tree: Int, position: Int) -> (Int, Int) {
 }
 
 // The nearest needed ancestor of a tree that has this one, and none from `limit` on.
-spec fn History.nearest(self, tree: Int, ancestor: Int, limit: Int, position: Int) -> Int {
+pub spec fn History.nearest(self, tree: Int, ancestor: Int, limit: Int, position: Int) -> Int {
   opaque
 
   require ancestor < limit <= tree,
@@ -102,7 +102,13 @@ proof fn joins_one(history: History, tree: Int, a: Int, b: Int, position: Int) {
 
 // The collected table.
 
-proof fn has_parent(history: History, after: Inheritance, tree: Int, ancestor: Int, position: Int) {
+pub proof fn has_parent(
+  history: History,
+  after: Inheritance,
+  tree: Int,
+  ancestor: Int,
+  position: Int,
+) {
   require history.collects_to(after), history.keeps(tree), history.keeps(ancestor)
   require 0 <= position < after.genome_length
   claim (after.parent(history.new_number(tree), position) == history.new_number(ancestor))
@@ -254,7 +260,7 @@ pub spec fn follows(second: History, first: History) -> Bool {
     }
 }
 
-proof fn needs_the_same(second: History, first: History, tree: Int, position: Int) {
+pub proof fn needs_the_same(second: History, first: History, tree: Int, position: Int) {
   require follows(second, first), first.keeps(tree), 0 <= position < first.table.genome_length
   claim second.needs(first.new_number(tree), position) == first.needs(tree, position)
 

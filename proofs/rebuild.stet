@@ -23,7 +23,7 @@ proof fn counts_places(here: Survivors, history: History, block: Int, place: Int
   if place + 1 < block_size { counts_places(here, history, block, place + 1) }
 }
 
-proof fn numbers_tree(survivors: [Survivors], history: History, tree: Int) {
+pub proof fn numbers_tree(survivors: [Survivors], history: History, tree: Int) {
   require are_survivors(survivors, history), 0 <= tree < history.table.tree_count()
 
   spec here = survivors[tree / block_size]

@@ -66,3 +66,230 @@ proof fn cover_genome<S: Spot>(windows: [Window<S>], history: History, width: In
     }
   }
 }
+
+// Mutations.
+
+proof fn can_move_all(history: History, held: Mutations, mutations: [Held]) {
+  require carrying.are_inside(history.table, held), held.is_listed_in(mutations)
+  claim heirs.can_move(history, mutations)
+
+  unfold held.is_listed_in(mutations)
+}
+
+// Whether the windows have found just the true heirs, between them.
+spec fn have_heirs<S: Spot>(windows: [Window<S>], mutations: [Held], history: History) -> Bool {
+  (every window in windows { window.heirs.are_true(history, mutations) })
+    and every index, held in mutations {
+      any window in windows {
+        window.heirs.has_heir(
+          history,
+          index,
+          held,
+          held.mutation.position,
+          held.mutation.position + 1,
+        )
+      }
+    }
+}
+
+proof fn cover_mutations<S: Spot>(
+  windows: [Window<S>],
+  mutations: [Held],
+  history: History,
+  width: Int,
+) {
+  spec length = history.table.genome_length
+
+  require tile(windows, history, width), heirs.can_move(history, mutations)
+  require every at, window in windows {
+    window.heirs.are_right(history, mutations, at * width, min(at * width + width, length), 0)
+  }
+
+  claim have_heirs(windows, mutations, history)
+
+  prove every at, window in windows { window.heirs.are_true(history, mutations) } by {
+    unfold window.heirs.are_right(
+      history,
+      mutations,
+      at * width,
+      min(at * width + width, length),
+      0,
+    )
+  }
+
+  prove every index, held in mutations {
+    any window in windows {
+      window.heirs.has_heir(
+        history,
+        index,
+        held,
+        held.mutation.position,
+        held.mutation.position + 1,
+      )
+    }
+  } by {
+    position = held.mutation.position
+    at = window_at(windows, history, width, position)
+    unfold windows[at].heirs.are_right(
+      history,
+      mutations,
+      at * width,
+      min(at * width + width, length),
+      0,
+    )
+    prove windows[at].heirs.has_heir(history, index, held, position, position + 1)
+  }
+}
+
+spec fn are_true_numbers(numbers: [Int], mutations: [Held], history: History) -> Bool {
+  numbers.size == mutations.size and every index, held in mutations {
+    numbers[index] == no_heir or any heir in 0..history.table.tree_count() {
+      history.is_heir(heir, held.tree, held.mutation.position)
+        and numbers[index] == history.new_number(heir)
+    }
+  }
+}
+
+spec fn are_heir_numbers(numbers: [Int], mutations: [Held], history: History) -> Bool {
+  are_true_numbers(numbers, mutations, history) and every index, held in mutations {
+    numbers[index] != no_heir or every heir in 0..history.table.tree_count() {
+      not history.is_heir(heir, held.tree, held.mutation.position)
+    }
+  }
+}
+
+// The last of the first few mutations that moves to a tree's new number at a position.
+spec fn last_moved(
+  mutations: [Held],
+  numbers: [Int],
+  count: Int,
+  number: Int,
+  position: Int,
+) -> Int? {
+  require count <= mutations.size, mutations.size == numbers.size
+  claim if result is some(index) {
+    0 <= index < count
+      and numbers[index] == number
+      and number != no_heir
+      and mutations[index].mutation.position == position
+  }
+
+  claim every index in 0..count {
+    if numbers[index] == number
+        and number != no_heir
+        and mutations[index].mutation.position == position {
+      result is some(last) and index <= last
+    }
+  }
+
+  if count <= 0 { return none }
+  if numbers[count - 1] == number
+      and number != no_heir
+      and mutations[count - 1].mutation.position == position {
+    return count - 1
+  }
+
+  last_moved(mutations, numbers, count - 1, number, position)
+}
+
+spec fn has_moved(moved: Mutations, mutations: [Held], numbers: [Int], count: Int) -> Bool {
+  count <= mutations.size and mutations.size == numbers.size and every number: Int {
+    every position: Int {
+      moved.at(number, position)
+        == if last_moved(mutations, numbers, count, number, position) is some(index) {
+          some(mutations[index].mutation)
+        } else {
+          none
+        }
+    }
+  }
+}
+
+// Just the mutations that a needed tree is the heir to get its number.
+proof fn has_number(history: History, mutations: [Held], numbers: [Int], index: Int, heir: Int) {
+  require are_heir_numbers(numbers, mutations, history),
+    heirs.can_move(history, mutations),
+    0 <= index < mutations.size
+  require history.needs(heir, mutations[index].mutation.position)
+
+  spec held = mutations[index]
+  claim (numbers[index] == history.new_number(heir))
+    == history.is_heir(heir, held.tree, held.mutation.position)
+
+  prove every other in 0..history.table.tree_count() {
+    if history.is_heir(other, held.tree, held.mutation.position) {
+      (history.new_number(other) == history.new_number(heir))
+        == history.is_heir(heir, held.tree, held.mutation.position)
+    }
+  } by {
+    if history.is_heir(heir, held.tree, held.mutation.position) {
+      needs.has_one_heir(history, heir, other, held.tree, held.mutation.position)
+    }
+
+    needs.numbers_are_in_order(history, min(heir, other), max(heir, other))
+  }
+}
+
+proof fn moves_nearest(
+  history: History,
+  before: Mutations,
+  mutations: [Held],
+  numbers: [Int],
+  moved: Mutations,
+  heir: Int,
+  position: Int,
+) {
+  require before.is_listed_in(mutations),
+    heirs.can_move(history, mutations),
+    are_heir_numbers(numbers, mutations, history)
+  require has_moved(moved, mutations, numbers, mutations.size),
+    history.needs(heir, position),
+    0 <= position < history.table.genome_length
+  claim moved.at(history.new_number(heir), position)
+    == carrying.bequest(history, before, heir, position)
+
+  unfold before.is_listed_in(mutations)
+  carrying.holder_is_nearest(history.table, before, heir, position)
+  last = last_moved(mutations, numbers, mutations.size, history.new_number(heir), position)
+  if last is some(index) {
+    has_number(history, mutations, numbers, index, heir)
+    unfold history.is_heir(heir, mutations[index].tree, position)
+    prove history.table.descends(heir, mutations[index].tree, position)
+  }
+
+  if carrying.holder(history.table, before, heir, position) is some(nearest) {
+    at = mutations.find_where(held => held.tree == nearest and held.mutation.position == position)
+      else never
+    has_number(history, mutations, numbers, at, heir)
+    if last is some(index) {
+      carrying.is_heir_between(history, heir, nearest, mutations[index].tree, position)
+      prove at == index
+    }
+  }
+}
+
+proof fn moves_all(
+  history: History,
+  before: Mutations,
+  mutations: [Held],
+  numbers: [Int],
+  moved: Mutations,
+) {
+  require before.is_listed_in(mutations),
+    heirs.can_move(history, mutations),
+    are_heir_numbers(numbers, mutations, history)
+  require has_moved(moved, mutations, numbers, mutations.size)
+  claim carrying.are_moved(history, before, moved)
+
+  unfold carrying.are_moved(history, before, moved)
+  prove every heir in 0..history.table.tree_count() {
+    every position in 0..history.table.genome_length {
+      if history.needs(heir, position) {
+        moved.at(history.new_number(heir), position)
+          == carrying.bequest(history, before, heir, position)
+      }
+    }
+  } by {
+    moves_nearest(history, before, mutations, numbers, moved, heir, position)
+  }
+}

@@ -1,0 +1,60 @@
+// What it means to carry a mutation, in the spec's words. None of this runs.
+
+part proofs/carrying
+
+import ./history as needs { History }
+import ./inheritance { Inheritance }
+import ./mutations { Mutation, Mutations }
+
+// The tree itself if it holds a mutation at a position, or else the nearest ancestor that does.
+pub spec fn holder(table: Inheritance, held: Mutations, tree: Int, position: Int) -> Int? {
+  opaque
+
+  decreases tree
+
+  if held.at(tree, position) is not none { return tree }
+  holder(table, held, try table.parent(tree, position), position)
+}
+
+// What a tree carries at a position.
+pub spec fn carried(table: Inheritance, held: Mutations, tree: Int, position: Int) -> Mutation? {
+  held.at(try holder(table, held, tree, position), position)
+}
+
+// Whether each mutation is in one of the table's trees, and inside its genome.
+pub spec fn are_inside(table: Inheritance, held: Mutations) -> Bool {
+  every tree: Int {
+    every position: Int {
+      held.at(tree, position) is none
+        or (0 <= tree < table.tree_count() and 0 <= position < table.genome_length)
+    }
+  }
+}
+
+// Whether each sampled tree carries just the same after a collection, at every position.
+pub spec fn carry_the_same(
+  history: History,
+  before: Mutations,
+  table: Inheritance,
+  after: Mutations,
+) -> Bool {
+  every tree in 0..history.table.tree_count() {
+    every position in 0..history.table.genome_length {
+      if history.is_sampled(tree) {
+        carried(table, after, history.new_number(tree), position)
+          == carried(history.table, before, tree, position)
+      }
+    }
+  }
+}
+
+// Whether each mutation is the one that some sampled tree carries at its position.
+pub spec fn are_all_carried(history: History, held: Mutations) -> Bool {
+  every tree: Int {
+    every position: Int {
+      held.at(tree, position) is none or any carrier in 0..history.table.tree_count() {
+        history.is_sampled(carrier) and holder(history.table, held, carrier, position) == tree
+      }
+    }
+  }
+}
