@@ -1,5 +1,6 @@
 // Works out which trees carry which mutations.
 
+import ./carrying
 import ./digest
 import ./inheritance { Inheritance }
 import ./mutations { Held, Mutation, Mutations }
@@ -7,8 +8,16 @@ import ./mutations { Held, Mutation, Mutations }
 pub data Variant { position: Int, allele: Int, count: Int }
 
 pub fn carried_at(table: Inheritance, held: Mutations, tree: Size, position: Int) -> Mutation? {
+  proved require tree < table.tree_count() and 0 <= position < table.genome_length
+  claim result == carrying.carried(table, held, tree, position)
+
   var ancestor: Int = tree
   loop {
+    invariant 0 <= ancestor <= tree
+    invariant carrying.holder(table, held, ancestor, position)
+      == carrying.holder(table, held, tree, position)
+
+    proof unfold carrying.holder(table, held, ancestor, position)
     if held.get(ancestor, position) is some(mutation) { return mutation }
     ancestor = try table.parent_at(ancestor, position)
   }
@@ -23,14 +32,21 @@ pub fn carried(table: Inheritance, held: Mutations, tree: Size) -> List<Mutation
   var waiting = Heap<Share>(), found = List<Mutation>()
   waiting.push(Share { ancestor: tree, start: 0, end: table.genome_length }, comes_first)
   while waiting.pop(comes_first) is some(share) {
+    invariant every each in waiting.items() { each.end <= table.genome_length }
+
     var Share { ancestor, start, end } = share
     while waiting.peek() is some(next) and next.ancestor == ancestor and next.start == end {
+      invariant end <= table.genome_length
+        and every each in waiting.items() { each.end <= table.genome_length }
+
       end = next.end
       waiting.pop(comes_first)
     }
 
     held.copy_to(ancestor, start, end, edit found)
     table.each_link_in(ancestor, table.range(start, end), link => {
+      invariant every each in waiting.items() { each.end <= table.genome_length }
+
       part = Share { ancestor: link.parent, start: max(start, link.start), end: min(end, link.end) }
       waiting.push(part, comes_first)
     })
@@ -53,6 +69,8 @@ pub fn census(
   all: [Held],
   is_living: pure fn(Int) -> Bool,
 ) -> List<Variant> {
+  proved require tree_count == table.tree_count()
+
   counts = digest.carrier_counts(table, tree_count, all, is_living)
   var parts = List.filled_by(all.size, index => {
     Mutation { position, allele, .. } = all[index].mutation

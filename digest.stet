@@ -38,6 +38,8 @@ pub fn carrier_counts(
   mutations: [Held],
   is_counted: pure fn(Int) -> Bool,
 ) -> List<Int> {
+  proved require tree_count == table.tree_count()
+
   var counts = List.filled(mutations.size, 0)
   if mutations.is_empty() { return counts }
 
@@ -46,10 +48,8 @@ pub fn carrier_counts(
   })
 
   var grouping = Grouping.new(marks), links = List<Link>()
-  range = table.range(grouping.digest.first, grouping.digest.last + 1)
   for tree in 0..tree_count {
-    links.clear()
-    table.each_link_in(tree, range, link => links.push(link))
+    table.copy_links(tree, edit links)
     grouping.add(Int(is_counted(tree)), links, marks)
   }
 
@@ -57,6 +57,7 @@ pub fn carrier_counts(
   counts
 }
 
+// allow(may-not-terminate): Each call halves the range of positions, so it's at most 63 deep.
 fn Digest.count(self, edit counts: [Int]) {
   if @first == @last {
     for mark in @marks { counts[mark.index] = @weights[mark.group] }

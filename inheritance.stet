@@ -122,6 +122,21 @@ pub inline fn Inheritance.each_link_in(self, tree: Size, range: Range, visit: fn
   @chunks[tree / trees_per_chunk].each_link_in(tree % trees_per_chunk, range, visit)
 }
 
+// Puts all of a tree's links in a list, in place of what it had.
+pub fn Inheritance.copy_links(self, tree: Size, edit links: List<Link>) {
+  proved require tree < @tree_count()
+  claim links == @links(tree)
+
+  spec all = @links(tree)
+  prove chunk.first_after(all, 0) == 0
+  links.clear()
+  @each_link_in(tree, @range(0, @genome_length), link => {
+    invariant links.size <= all.size and every at, each in links { each == all[at] }
+
+    links.push(link)
+  })
+}
+
 pub inline fn Inheritance.link_count_of(self, tree: Size) -> Size {
   @chunks[tree / trees_per_chunk].link_count_of(tree % trees_per_chunk)
 }

@@ -157,3 +157,17 @@ proof fn samples_the_same(before: Pedigree, after: Pedigree, renumbering: Renumb
   require after.is_collected_from(before, renumbering)
   claim history.follows(after.history(), before.history())
 }
+
+proof fn samples_survivors(
+  roster: Roster,
+  table: Inheritance,
+  before: Roster,
+  was: History,
+  renumbering: Renumbering,
+) {
+  require was == history_of(was.table, before),
+    was.table.genome_length > 0,
+    was.table.tree_count() == before.labels.size
+  require was.collects_to(table), roster.has_survivors(before, was, renumbering)
+  claim history.follows(history_of(table, roster), was)
+}

@@ -6,6 +6,7 @@ pub module
 part births, laws, roster
 
 import ./carriers
+import ./carrying
 import ./chunk { Link, are_sound }
 import ./hiding
 import ./history { History }
@@ -74,12 +75,14 @@ pub type Pedigree {
 }
   claim @inheritance.genome_length == @genome_length
   claim @inheritance.tree_count() == @roster.labels.size
+  claim carrying.are_inside(@inheritance, @mutations)
 
 Pedigree is Equal
 
 // Starts an empty pedigree, whose genome has the positions from 0 to genome_length - 1.
 pub fn Pedigree.new(genome_length: GenomeLength) -> Pedigree {
   claim result.genome_length == genome_length and result.tree_count() == 0
+  claim result.mutation_count() == 0
 
   Pedigree { genome_length, inheritance: Inheritance.new(genome_length) }
 }
@@ -100,6 +103,7 @@ pub fn Pedigree.birth(edit self, label: Int, stretches: [Stretch]) -> Tree fails
   // Just the valid births are accepted. The stretches are stored, and no other tree's change.
   claim succeeds == are_valid(stretches, old @roster, @genome_length)
   claim if succeeds { records(@inheritance, old @inheritance, stretches) }
+  claim identical(@mutations, old @mutations)
 
   if not add_gamete(edit @inheritance, @roster, stretches) {
     add_any(edit @inheritance, @roster, stretches)
@@ -165,6 +169,19 @@ pub fn Pedigree.release(edit self, tree: Tree) fails Problem {
 // Records a mutation. It counts from the tree's birth, so seedlings that are already recorded
 // inherit it too. It takes the place of whatever the tree carried at this position.
 pub fn Pedigree.mutate(edit self, tree: Tree, position: Int, allele: Int) fails Problem {
+  claim succeeds == (old self).can_mutate(tree, position)
+  claim if fails {
+    identical(self, old self)
+  } else {
+    @genome_length == old @genome_length
+      and identical(@roster, old @roster)
+      and identical(@inheritance, old @inheritance)
+      and @mutations.follows(old @mutations, Held {
+        tree: tree.number,
+        mutation: Mutation { position, allele, origin: @roster.labels[tree.number] },
+      })
+  }
+
   number = @roster.untrimmed_number_of(tree)
   @check_position(position)
   mutation = Mutation { position, allele, origin: @roster.labels[number] }
@@ -177,15 +194,18 @@ pub fn Pedigree.collect(edit self, threads: ThreadCount? = none) -> Renumbering 
   claim @roster.carries_over(old @roster, result)
   claim @roster.outdates_ids(old @roster, result)
   claim @roster.keeps_order(old @roster, result)
+  claim @has_mutations_of(old self)
 
   found = @survey(threads)
 
-  // The old table is freed first, so that the new one can have its memory.
+  // The old table and mutations are freed first, so that the new ones can have their memory.
   @inheritance = Inheritance.new(@genome_length)
+  @mutations = Mutations.new()
   (roster, renumbering) = @roster.renumbered(found)
   @roster = roster
   @inheritance = found.table()
-  @mutations = carried_mutations(found, @inheritance, @roster)
+  proof samples_survivors(@roster, @inheritance, old @roster, found.history, renumbering)
+  @mutations = carried_mutations(found, @inheritance, @roster, proof_only(old @mutations))
   renumbering
 }
 
@@ -199,11 +219,13 @@ pub fn Pedigree.collected(self, threads: ThreadCount? = none) -> (Pedigree, Renu
   claim result.0.roster.carries_over(@roster, result.1)
   claim result.0.roster.outdates_ids(@roster, result.1)
   claim result.0.roster.keeps_order(@roster, result.1)
+  claim result.0.has_mutations_of(self)
 
   found = @survey(threads)
   (roster, renumbering) = @roster.renumbered(found)
   table = found.table()
-  carried = carried_mutations(found, table, roster)
+  proof samples_survivors(roster, table, @roster, found.history, renumbering)
+  carried = carried_mutations(found, table, roster, proof_only(@mutations))
   (
     Pedigree { genome_length: @genome_length, roster, inheritance: table, mutations: carried },
     renumbering,
@@ -211,17 +233,31 @@ pub fn Pedigree.collected(self, threads: ThreadCount? = none) -> (Pedigree, Renu
 }
 
 // The table and the roster are those that the survey leaves.
-fn carried_mutations(found: Survey, table: Inheritance, roster: Roster) -> Mutations {
+fn carried_mutations(
+  found: Survey,
+  table: Inheritance,
+  roster: Roster,
+  before: ProofOnly<Mutations>,
+) -> Mutations {
+  spec now = history_of(table, roster)
+  proved require history.follows(now, found.history) and table.tree_count() == roster.labels.size
+  proved require carrying.are_moved(found.history, before, found.mutations)
+  claim carrying.carry_the_same(found.history, before, table, result)
+  claim carrying.are_inside(table, result) and carrying.are_all_carried(now, result)
+
+  proof carrying.moves_keep_all(now, found.history, before, found.mutations)
   hiding.unhidden(
     table,
     roster.tree_count(),
     found.mutations,
     tree => roster.statuses[tree].is_sampled(),
+    proof_only(now),
   )
 }
 
 fn Pedigree.survey(self, threads: ThreadCount?) -> Survey {
   claim result.history == @history()
+  claim carrying.are_moved(@history(), @mutations, result.mutations)
 
   wanted = threads else if @stretch_count() < stretches_for_threads { 1 } else { usual_threads }
   chosen = min(wanted, most_threads)
@@ -317,6 +353,11 @@ pub fn Pedigree.common_ancestor(self, a: Tree, b: Tree, position: Int) -> Tree? 
 // Returns what a tree carries at a position: its own mutation, or else what its parent there
 // carries.
 pub fn Pedigree.mutation_at(self, tree: Tree, position: Int) -> Mutation? fails Problem {
+  claim succeeds == @can_mutate(tree, position)
+  claim if succeeds {
+    result == carrying.carried(@inheritance, @mutations, tree.number, position)
+  }
+
   number = @roster.untrimmed_number_of(tree)
   @check_position(position)
   carriers.carried_at(@inheritance, @mutations, number, position)
@@ -324,6 +365,8 @@ pub fn Pedigree.mutation_at(self, tree: Tree, position: Int) -> Mutation? fails 
 
 // Returns all that a tree carries, in order of position.
 pub fn Pedigree.mutations(self, tree: Tree) -> List<Mutation> fails Problem {
+  claim succeeds == @can_mutate(tree, 0)
+
   carriers.carried(@inheritance, @mutations, @roster.untrimmed_number_of(tree))
 }
 
@@ -363,11 +406,10 @@ pub fn Renumbering.get(self, tree: Tree) -> Tree? fails Problem {
 
 // The claims above are written in these terms.
 
-spec fn Pedigree.history(self) -> History {
-  History {
-    table: @inheritance,
-    sampled: @roster.statuses.map(status => status.is_living or status.is_kept),
-  }
+spec fn Pedigree.history(self) -> History { history_of(@inheritance, @roster) }
+
+spec fn history_of(table: Inheritance, roster: Roster) -> History {
+  History { table, sampled: roster.statuses.map(status => status.is_living or status.is_kept) }
 }
 
 // Whether this is just what a collection of `before` should leave. laws.stet has what follows from
@@ -377,11 +419,25 @@ spec fn Pedigree.is_collected_from(self, before: Pedigree, renumbering: Renumber
     and @roster.has_survivors(before.roster, before.history(), renumbering)
 }
 
+// Whether each living or kept tree carries what it did before a collection, and each mutation
+// that's left is carried by one of them.
+spec fn Pedigree.has_mutations_of(self, before: Pedigree) -> Bool {
+  carrying.carry_the_same(before.history(), before.mutations, @inheritance, @mutations)
+    and carrying.are_all_carried(@history(), @mutations)
+}
+
+spec fn Pedigree.can_mutate(self, tree: Tree, position: Int) -> Bool {
+  @roster.is_current(tree)
+    and not @roster.statuses[tree.number].is_trimmed
+    and 0 <= position < @genome_length
+}
+
 // Whether the only change since `before` is that this tree has this status.
 spec fn Pedigree.differs_only_by(self, before: Pedigree, tree: Tree, status: Status) -> Bool {
   statuses = before.roster.statuses
   @genome_length == before.genome_length
     and identical(@inheritance, before.inheritance)
+    and identical(@mutations, before.mutations)
     and identical(@roster, Roster { ..before.roster, statuses: @roster.statuses })
     and @roster.statuses == statuses[..tree.number] + [status] + statuses[tree.number + 1..]
 }

@@ -94,7 +94,7 @@ spec fn History.first_before(self, tree: Int, ancestor: Int, limit: Int, positio
 }
 
 // The last tree on the way to an ancestor, which is its child.
-pub spec fn History.last_before(self, tree: Int, ancestor: Int, position: Int) -> Int {
+spec fn History.last_before(self, tree: Int, ancestor: Int, position: Int) -> Int {
   opaque
 
   require 0 <= ancestor < tree, @table.descends(tree, ancestor, position)
@@ -347,4 +347,19 @@ pub proof fn has_one_heir(history: History, a: Int, b: Int, tree: Int, position:
     unfold history.waits(b, tree, tree + 1, position)
     two_lines_meet(history, a, b, tree, tree + 1, position)
   }
+}
+
+// Two of the children through which lines reach an unsampled tree that's needed.
+pub spec fn History.two_children(self, tree: Int, position: Int) -> (Int, Int) {
+  opaque
+
+  require @needs(tree, position), not @is_sampled(tree)
+  claim result.0 != result.1
+    and @table.parent(result.0, position) == tree
+    and @table.parent(result.1, position) == tree
+
+  (a, b) = @pair_for(tree, position)
+  (first, second) = (@last_before(a, tree, position), @last_before(b, tree, position))
+  prove not @table.share(a, b, first, position)
+  (first, second)
 }
