@@ -1,5 +1,5 @@
 // The rules about a collection, in terms of the calls that a user makes. They hold for `collect`
-// and for `collected`, since both claim `is_collected_from`.
+// and for `collected`, since both claim `is_collected_from` and `has_mutations_of`.
 
 part of pedigree
 
@@ -124,6 +124,57 @@ pub proof fn collections_agree(
   was = before.history()
   old_number = was.old_number(tree.number, before.tree_count())
   history.collects_one_way(was, one.inheritance, other.inheritance, old_number)
+}
+
+// A living or kept tree carries the same after a collection, at every position.
+pub proof fn keeps_mutations(
+  before: Pedigree,
+  after: Pedigree,
+  renumbering: Renumbering,
+  tree: Tree,
+  position: Int,
+) {
+  require after.is_collected_from(before, renumbering),
+    after.has_mutations_of(before),
+    before.roster.is_sampled(tree)
+  claim renumbering.get(tree) is some(new) and after.can_mutate(new, 0)
+  claim if renumbering.get(tree) returns some(new)
+      and before.mutation_at(tree, position) returns was
+      and after.mutation_at(new, position) returns now {
+    now == was
+  }
+
+  history.sampled_trees_are_needed(before.history(), tree.number, 0)
+  number = before.history().new_number(tree.number)
+  prove renumbering.new_numbers[tree.number] == number
+  prove after.roster.has_survivor(before.roster, renumbering.new_numbers, tree.number)
+  prove if 0 <= position < before.genome_length {
+    carrying.carried(after.inheritance, after.mutations, number, position)
+      == carrying.carried(before.inheritance, before.mutations, tree.number, position)
+  }
+}
+
+// Pedigrees that differ only in their mutations are left with the same trees, stretches and ids.
+pub proof fn mutations_change_no_tree(
+  plain: Pedigree,
+  mutated: Pedigree,
+  one: Pedigree,
+  first: Renumbering,
+  other: Pedigree,
+  second: Renumbering,
+  tree: Tree,
+) {
+  require identical(plain.roster, mutated.roster), identical(plain.inheritance, mutated.inheritance)
+  require one.is_collected_from(plain, first),
+    other.is_collected_from(mutated, second),
+    one.roster.is_current(tree)
+  claim one.tree_count() == other.tree_count() and identical(first, second)
+  claim one.label(tree) == other.label(tree) and one.status(tree) == other.status(tree)
+  claim if one.stretches(tree) returns ours and other.stretches(tree) returns theirs {
+    ours == theirs
+  }
+
+  collections_agree(plain, one, first, other, second, tree)
 }
 
 // Two trees never get the same new id, and the older one stays the older.
