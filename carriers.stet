@@ -13,11 +13,9 @@ pub fn carried_at(table: Inheritance, held: Mutations, tree: Size, position: Int
 
   var ancestor: Int = tree
   loop {
-    invariant 0 <= ancestor <= tree
     invariant carrying.holder(table, held, ancestor, position)
       == carrying.holder(table, held, tree, position)
 
-    proof unfold carrying.holder(table, held, ancestor, position)
     if held.get(ancestor, position) is some(mutation) { return mutation }
     ancestor = try table.parent_at(ancestor, position)
   }

@@ -17,8 +17,7 @@ pub data Heir { index: Size, tree: Int }
 
 pub type Heirs {
   // The walk hasn't passed the trees of the mutations before this index.
-  pub readonly left: Size,
-  // The last mutation comes first.
+  left: Size,
   pub readonly found: List<Heir> = [],
 }
 

@@ -36,7 +36,6 @@ pub fn unhidden(
   }
 
   all = held.list()
-  proof unfold held.is_listed_in(all)
   var shut = suspects(table, held, all, is_sampled, history)
   proof suspects_enough(history, held, shut, all)
   if not shut.is_empty() { clear_suspects(edit shut, table, tree_count, held, history) }
@@ -75,7 +74,6 @@ fn suspects(
     position = each.mutation.position
     var tree = each.tree
     loop {
-      invariant 0 <= tree < table.tree_count()
       invariant has_counted(history, held, once, twice, all[..done + 1], tree, position)
 
       parent = table.parent_at(tree, position) else break
@@ -107,8 +105,6 @@ fn clear_suspects(
 
   var links = List<Link>()
   for child in reverse 0..tree_count {
-    invariant are_enough(history, held, shut) and are_cleared(table, held, shut, child)
-
     table.copy_links(child, edit links)
     for done, link in links {
       invariant are_enough(history, held, shut) and are_cleared(table, held, shut, child + 1)

@@ -145,13 +145,6 @@ pub proof fn keeps_mutations(
   }
 
   history.sampled_trees_are_needed(before.history(), tree.number, 0)
-  number = before.history().new_number(tree.number)
-  prove renumbering.new_numbers[tree.number] == number
-  prove after.roster.has_survivor(before.roster, renumbering.new_numbers, tree.number)
-  prove if 0 <= position < before.genome_length {
-    carrying.carried(after.inheritance, after.mutations, number, position)
-      == carrying.carried(before.inheritance, before.mutations, tree.number, position)
-  }
 }
 
 // Pedigrees that differ only in their mutations are left with the same trees, stretches and ids.
@@ -207,18 +200,4 @@ pub proof fn stretches_are_sound(forest: Pedigree, tree: Tree) {
 proof fn samples_the_same(before: Pedigree, after: Pedigree, renumbering: Renumbering) {
   require after.is_collected_from(before, renumbering)
   claim history.follows(after.history(), before.history())
-}
-
-proof fn samples_survivors(
-  roster: Roster,
-  table: Inheritance,
-  before: Roster,
-  was: History,
-  renumbering: Renumbering,
-) {
-  require was == history_of(was.table, before),
-    was.table.genome_length > 0,
-    was.table.tree_count() == before.labels.size
-  require was.collects_to(table), roster.has_survivors(before, was, renumbering)
-  claim history.follows(history_of(table, roster), was)
 }

@@ -42,11 +42,9 @@ pub fn Mutations.put(edit self, held: Held) {
   edit page = @pages[index]
   if at < page.size and page[at].is_at(tree, position) {
     page[at] = held
-    proof replaces(old @pages, @pages, index, at, held)
   } else {
     page.insert(at, held)
     spec whole = @pages
-    proof inserts(old @pages, whole, index, at, held)
     if ends_page(tree, position) {
       end_page(edit @pages, index, at + 1)
       proof splits(whole, @pages, index, at + 1)
@@ -94,12 +92,9 @@ pub fn Mutations.list(self) -> List<Held> {
   for done, page in @pages {
     invariant lists(all, @pages, done)
 
-    spec before = all
     all.extend(page)
-    proof lists_next(before, all, @pages, done)
   }
 
-  proof lists_all(all, self)
   all
 }
 

@@ -204,7 +204,6 @@ pub fn Pedigree.collect(edit self, threads: ThreadCount? = none) -> Renumbering 
   (roster, renumbering) = @roster.renumbered(found)
   @roster = roster
   @inheritance = found.table()
-  proof samples_survivors(@roster, @inheritance, old @roster, found.history, renumbering)
   @mutations = carried_mutations(found, @inheritance, @roster, proof_only(old @mutations))
   renumbering
 }
@@ -224,7 +223,6 @@ pub fn Pedigree.collected(self, threads: ThreadCount? = none) -> (Pedigree, Renu
   found = @survey(threads)
   (roster, renumbering) = @roster.renumbered(found)
   table = found.table()
-  proof samples_survivors(roster, table, @roster, found.history, renumbering)
   carried = carried_mutations(found, table, roster, proof_only(@mutations))
   (
     Pedigree { genome_length: @genome_length, roster, inheritance: table, mutations: carried },

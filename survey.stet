@@ -58,7 +58,6 @@ pub fn Survey.new(
   claim result.history == history and carrying.are_moved(history, held, result.mutations)
 
   mutations = held.list()
-  proof can_move_all(history, held, mutations)
   var places = List.filled(tree_count.ceil_div(block_size), u64(0))
   for tree in 0..tree_count {
     invariant every each in 0..places.size * block_size {
@@ -113,7 +112,6 @@ fn heir_numbers<S: Spot>(
     }
 
     for at, heir in window.heirs.found {
-      invariant are_true_numbers(numbers, mutations, history)
       invariant every each in windows[..done] {
         every other in each.heirs.found { numbers[other.index] != no_heir }
       }
@@ -135,6 +133,7 @@ fn move_mutations(mutations: [Held], numbers: [Int]) -> Mutations {
 
   var moved = Mutations.new()
   for index, held in mutations {
+    // Each tree holds the last mutation that has reached it at each position.
     invariant has_moved(moved, mutations, numbers, index)
 
     if numbers[index] != no_heir { moved.put(Held { ..held, tree: numbers[index] }) }

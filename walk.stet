@@ -108,7 +108,6 @@ pub fn trace_lines<S: Spot>(
   // finds more than one for every ten bytes of the table.
   walk.found.links.reserve(table.bytes_in(walk.range) / 10)
   proof starts_walk(walk)
-  proof heirs.starts(walk.found.heirs, history, mutations, start, end, blocks * block_size)
   for block in reverse 0..blocks {
     invariant walk.is_right() and walk.held_places == 0 and (block > 0 or walk.tied.size == 0)
     invariant walk.front == Front { history, start, end, blocks, block, limit: block * block_size }
@@ -266,9 +265,7 @@ fn Walk.pass_batch(
   }
 
   spec passing = Batch { history: front.history, low, limit: front.limit }
-  if @found.heirs.are_found() {
-    proof heirs.skips(@found.heirs, passing, mutations, front.start, front.end)
-  } else {
+  if not @found.heirs.are_found() {
     proof sends_heirs(front, low, @range, @onward.items(), @bundles)
     @found.heirs.follow(mutations, @range, @onward.items(), @bundles, proof_only(passing))
   }

@@ -329,7 +329,6 @@ pub proof fn lines_are_from_heirs(
   claim history.is_heir(heir, tree, position) == history.carries(tree, heir, limit, position)
   claim if history.is_heir(heir, tree, position) { history.is_reached(tree, limit, position) }
 
-  unfold history.is_heir(heir, tree, position)
   waiting_lines_join(history, heir, tree, low, limit, position)
   if history.needs(tree, position) {
     needed_trees_are_reached(history, tree, low, limit, position)
@@ -340,13 +339,7 @@ pub proof fn has_one_heir(history: History, a: Int, b: Int, tree: Int, position:
   require history.is_heir(a, tree, position), history.is_heir(b, tree, position)
   claim a == b
 
-  unfold history.is_heir(a, tree, position)
-  unfold history.is_heir(b, tree, position)
-  if a != b {
-    unfold history.waits(a, tree, tree + 1, position)
-    unfold history.waits(b, tree, tree + 1, position)
-    two_lines_meet(history, a, b, tree, tree + 1, position)
-  }
+  if a != b { two_lines_meet(history, a, b, tree, tree + 1, position) }
 }
 
 // Two of the children through which lines reach an unsampled tree that's needed.

@@ -45,8 +45,6 @@ pub proof fn holder_is_nearest(table: Inheritance, held: Mutations, tree: Int, p
     }
   }
 
-  unfold holder(table, held, tree, position)
-  inheritance.descends_through_parent(table, tree, position)
   if table.parent(tree, position) is some(parent) {
     holder_is_nearest(table, held, parent, position)
   }
@@ -58,9 +56,6 @@ pub proof fn is_heir_between(history: History, heir: Int, near: Int, far: Int, p
     history.table.descends(heir, near, position),
     far <= near
   claim history.is_heir(heir, near, position) and history.table.descends(heir, far, position)
-
-  unfold history.is_heir(heir, far, position)
-  unfold history.is_heir(heir, near, position)
 }
 
 pub proof fn keeps_carried(
@@ -89,11 +84,8 @@ pub proof fn keeps_carried(
   if table.parent(number, position) is some(parent) {
     ancestor = history.old_number(parent, tree)
     needs.has_parent(history, table, tree, ancestor, position)
-    unfold history.joins(tree, ancestor, position)
     needs.shares_ancestors(history, tree, ancestor, position)
     holder_is_nearest(history.table, before, ancestor, position)
-    prove if found is some(nearest) { nearest <= ancestor }
-    prove found == holder(history.table, before, ancestor, position)
     keeps_carried(history, before, table, moved, ancestor, position)
   } else if found is some(nearest) {
     between = range_list(nearest, tree).first_where(
@@ -103,7 +95,6 @@ pub proof fn keeps_carried(
     if between is some(ancestor) {
       next = history.nearest(tree, ancestor, tree, position)
       unfold history.joins(tree, next, position)
-      needs.has_parent(history, table, tree, next, position)
     }
   }
 }
@@ -138,7 +129,6 @@ pub proof fn moves_keep_all(now: History, was: History, before: Mutations, moved
   }
 
   claim is_lean(now, moved) by {
-    unfold are_moved(was, before, moved)
     prove every tree in 0..was.table.tree_count() {
       every position in 0..was.table.genome_length {
         if was.needs(tree, position) { now.needs(was.new_number(tree), position) }

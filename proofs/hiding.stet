@@ -220,8 +220,6 @@ proof fn carries_as_before(
   claim carrying.carried(table, rest, tree, position)
     == carrying.carried(table, held, tree, position)
 
-  unfold carrying.holder(table, held, tree, position)
-  unfold carrying.holder(table, rest, tree, position)
   if held.at(tree, position) is none and table.parent(tree, position) is some(parent) {
     carries_as_before(table, held, shut, rest, parent, position)
   }
@@ -280,7 +278,6 @@ proof fn drops_hidden(history: History, held: Mutations, shut: Sites, rest: Muta
       }
     }
   } by {
-    unfold are_enough(history, held, shut)
     carries_as_before(table, held, shut, rest, tree, position)
   }
 
@@ -294,7 +291,6 @@ proof fn drops_hidden(history: History, held: Mutations, shut: Sites, rest: Muta
         }
       }
     } by {
-      unfold carrying.holder(table, rest, tree, position)
       prove history.is_sampled(carrier_of(history, held, shut, rest, tree, position))
     }
   }

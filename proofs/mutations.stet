@@ -44,45 +44,6 @@ spec fn is_put(before: [List<Held>], after: [List<Held>], held: Held) -> Bool {
     }
 }
 
-proof fn replaces(before: [List<Held>], after: [List<Held>], index: Int, at: Int, held: Held) {
-  require are_pages(before), 0 <= index < before.size, 0 <= at < before[index].size
-  require before[index][at].tree == held.tree,
-    before[index][at].mutation.position == held.mutation.position
-  require after == before.with_item_at(index, before[index].with_item_at(at, held))
-  claim are_pages(after)
-  claim is_put(before, after, held)
-
-  prove after[index][at] == held
-  prove every i, page in before {
-    every j, each in page {
-      after[i][j].tree == each.tree
-        and after[i][j].mutation.position == each.mutation.position
-        and (after[i][j] == each or (i == index and j == at))
-    }
-  }
-}
-
-proof fn inserts(before: [List<Held>], after: [List<Held>], index: Int, at: Int, held: Held) {
-  require are_pages(before), is_place(before, index, at, held.tree, held.mutation.position)
-  require at == before[index].size
-    or before[index][at].tree != held.tree
-    or before[index][at].mutation.position != held.mutation.position
-  require after == before.with_item_at(index, before[index][..at] + [held] + before[index][at..])
-  claim are_pages(after)
-  claim is_put(before, after, held)
-
-  prove after[index][at] == held
-  prove every j, each in before[index] { after[index][j + Int(j >= at)] == each }
-  prove every each in after[index] { each == held or before[index].has(each) }
-  prove every i, page in before {
-    every j, each in page {
-      if i > index or (i == index and j >= at) { precedes(held, each.tree, each.mutation.position) }
-    }
-  }
-
-  prove are_in_order(after[index])
-}
-
 spec fn is_split(before: [List<Held>], after: [List<Held>], index: Int, size: Int) -> Bool {
   0 <= index < before.size
     and 0 <= size <= before[index].size
@@ -107,14 +68,6 @@ proof fn splits(before: [List<Held>], after: [List<Held>], index: Int, size: Int
   prove every i, page in after {
     i == index or i == index + 1 or page == before[i - Int(i > index)]
   }
-
-  prove every i, page in after {
-    every each in page { before[i - Int(i > index)].has(each) }
-  }
-
-  prove every j, each in before[index] {
-    if j < size { after[index][j] == each } else { after[index + 1][j - size] == each }
-  }
 }
 
 proof fn puts(before: Mutations, after: Mutations, held: Held) {
@@ -132,21 +85,4 @@ spec fn lists(all: [Held], pages: [List<Held>], count: Int) -> Bool {
     and every index in 0..count {
       every held in pages[index] { all.has(held) }
     }
-}
-
-proof fn lists_next(before: [Held], after: [Held], pages: [List<Held>], count: Int) {
-  require are_pages(pages),
-    lists(before, pages, count),
-    count < pages.size,
-    after == before + pages[count]
-  claim lists(after, pages, count + 1)
-
-  prove every a in before {
-    every b in pages[count] { precedes(a, b.tree, b.mutation.position) }
-  }
-}
-
-proof fn lists_all(all: [Held], mutations: Mutations) {
-  require lists(all, mutations.pages, mutations.pages.size)
-  claim mutations.is_listed_in(all)
 }

@@ -69,13 +69,6 @@ proof fn cover_genome<S: Spot>(windows: [Window<S>], history: History, width: In
 
 // Mutations.
 
-proof fn can_move_all(history: History, held: Mutations, mutations: [Held]) {
-  require carrying.are_inside(history.table, held), held.is_listed_in(mutations)
-  claim heirs.can_move(history, mutations)
-
-  unfold held.is_listed_in(mutations)
-}
-
 // Whether the windows have found just the true heirs, between them.
 spec fn have_heirs<S: Spot>(windows: [Window<S>], mutations: [Held], history: History) -> Bool {
   (every window in windows { window.heirs.are_true(history, mutations) })
@@ -137,7 +130,6 @@ proof fn cover_mutations<S: Spot>(
       min(at * width + width, length),
       0,
     )
-    prove windows[at].heirs.has_heir(history, index, held, position, position + 1)
   }
 }
 
@@ -225,8 +217,6 @@ proof fn has_number(history: History, mutations: [Held], numbers: [Int], index: 
     if history.is_heir(heir, held.tree, held.mutation.position) {
       needs.has_one_heir(history, heir, other, held.tree, held.mutation.position)
     }
-
-    needs.numbers_are_in_order(history, min(heir, other), max(heir, other))
   }
 }
 
@@ -248,14 +238,9 @@ proof fn moves_nearest(
   claim moved.at(history.new_number(heir), position)
     == carrying.bequest(history, before, heir, position)
 
-  unfold before.is_listed_in(mutations)
   carrying.holder_is_nearest(history.table, before, heir, position)
   last = last_moved(mutations, numbers, mutations.size, history.new_number(heir), position)
-  if last is some(index) {
-    has_number(history, mutations, numbers, index, heir)
-    unfold history.is_heir(heir, mutations[index].tree, position)
-    prove history.table.descends(heir, mutations[index].tree, position)
-  }
+  if last is some(index) { has_number(history, mutations, numbers, index, heir) }
 
   if carrying.holder(history.table, before, heir, position) is some(nearest) {
     at = mutations.find_where(held => held.tree == nearest and held.mutation.position == position)
@@ -281,7 +266,6 @@ proof fn moves_all(
   require has_moved(moved, mutations, numbers, mutations.size)
   claim carrying.are_moved(history, before, moved)
 
-  unfold carrying.are_moved(history, before, moved)
   prove every heir in 0..history.table.tree_count() {
     every position in 0..history.table.genome_length {
       if history.needs(heir, position) {

@@ -1616,7 +1616,6 @@ proof fn sends_heirs<S: Spot>(
     range.end == front.end
   claim Batch { history: front.history, low, limit: front.limit }.sends(range, onward, bundles)
 
-  unfold front.sends(low, onward, bundles)
   prove every tree in low..front.limit {
     every heir: Int {
       every position in front.start..front.end {
@@ -1649,6 +1648,4 @@ proof fn skips_heirs<S: Spot>(walk: Walk<S>, mutations: [Held]) {
   } by {
     needs.lines_are_from_heirs(history, heir, tree, low, limit, position)
   }
-
-  heirs.skips(walk.found.heirs, Batch { history, low, limit }, mutations, start, end)
 }
