@@ -2,6 +2,7 @@
 
 import pedigree { Mutation, Pedigree, Stretch, Tree, Variant }
 import random
+import ../bench/orchard { Orchard }
 import ../bench/stand { Stand }
 
 // Each of these takes a few seconds. A quadratic one would take many minutes.
@@ -106,6 +107,17 @@ fn one_mother() {
   confirm(carried == (million + 1) * million, "one mother: the census is wrong")
 }
 
+// A tree's genome is cut in every generation, and reading it is only quick if the parts are joined.
+fn selfed_line() {
+  var line = Orchard.new(1, 12)
+  line.breed(1, 200_000)
+  line.mutate_all()
+  tree = line.living_trees()[0]
+  carried = line.forest.mutations(tree)
+  new = line.forest.collect().get(tree) else fail Failed { what: "selfed line: lost a tree" }
+  confirm(carried.size > 190_000 and line.forest.mutations(new) == carried, "selfed line: changed")
+}
+
 fn main() {
   for sites in [24_000_000_000, some_sites, 3] {
     timed("stand, {sites} sites", () => diploid_stand(sites))
@@ -113,4 +125,5 @@ fn main() {
 
   timed("long line", long_line)
   timed("one mother", one_mother)
+  timed("selfed line", selfed_line)
 }
