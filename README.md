@@ -3,7 +3,7 @@ A collector for breeding simulations. Tell it the births, the deaths and the str
 that each seedling took from each parent. A collection then discards extinct lineages and splices
 out ancestors where nothing branches, separately for each stretch. What's left is a compact,
 renumbered pedigree of the living trees, those marked for keeping, and the ancestors where their
-lines meet.
+lines meet. It carries along any mutations that the living and kept trees inherited.
 
 Add it to a Stet program with `stet add PATH/TO/THIS/FOLDER forest/pedigree`.
 
@@ -47,6 +47,10 @@ from, which `stet build demo/main.stet -o tmp/demo && tmp/demo` builds and runs.
 | `parent_at(tree, position)`, `stretches(tree)` | Say whom a tree inherited from. After a collection, that's the nearest ancestor that's still recorded at each position. |
 | `label(tree)`, `status(tree)` | Return a tree's label, and whether it's living, kept or trimmed. |
 | `tree_count()`, `stretch_count()`, `tree(number)` | Give the pedigree's size, and its trees, which are numbered from 0 in order of birth. |
+| `mutate(tree, position, allele)` | Records a mutation. The allele is any whole number. |
+| `mutation_at(tree, position)`, `mutations(tree)` | Return what a tree carries at a position, or all of it in order of position. A `Mutation` has a position, an allele and an origin. |
+| `census()` | Returns a `Variant` for each position and allele that some living tree carries, with a count of those trees, in order of position and then allele. |
+| `mutation_count()` | Says how many mutations are stored. Each one that's recorded adds one, and only a collection lowers it. |
 
 A call that's refused fails with a `Problem`. Use an id only with the pedigree that it came from,
 since one from another pedigree is accepted if both have lost the same number of trees.
@@ -56,8 +60,40 @@ since one from another pedigree is accepted if both have lost the same number of
   have 64 bits, so a conifer's genome fits.
 - **The living count as kept.** Every rule about kept trees holds for living ones too.
 - **Mark a tree before the first collection after its death.** Otherwise it's removed, or *trimmed*
-  to the positions where lines meet in it. A trimmed tree can't be marked or be given a seedling,
-  and at other positions `parent_at` and `common_ancestor` return none, just as if it had no parent.
+  to the positions where lines meet in it. A trimmed tree can't be marked, be given a seedling or
+  a mutation, or be asked what it carries. At other positions, `parent_at` and `common_ancestor`
+  return none for it, just as if it had no parent.
+
+## Mutations
+There's no need to keep a tree for the sake of its mutations.
+
+```stet
+import forest/pedigree { Pedigree, Stretch }
+
+fn main() {
+  var forest = Pedigree.new(1000)
+  mother = forest.birth(1900, [])
+  seedling = forest.birth(1950, [Stretch { parent: mother, start: 0, end: 1000 }])
+  forest.mutate(mother, 250, allele: 7)  // The seedling inherits it, though it's already born.
+  forest.death(mother)
+  renumbering = forest.collect()  // The mother goes, and her mutation stays.
+
+  tree = renumbering.get(seedling) else panic("a living tree is never removed")
+  if forest.mutation_at(tree, 250) is some(mutation) {
+    Console.print("allele {mutation.allele} arose in {mutation.origin}")
+  }
+
+  for variant in forest.census() {
+    Console.print("{variant.count} living, with allele {variant.allele} at {variant.position}")
+  }
+}
+```
+
+That prints `allele 7 arose in 1900`, and then `1 living, with allele 7 at 250`.
+
+At each position, a tree carries its own last mutation, or else what its parent there carries. A
+mutation's origin is the label of the tree that it arose in. A collection keeps just the mutations
+that some living or kept tree carries, each stored once. All of this can be read at any time.
 
 ## Speed
 A collection of a large pedigree uses up to four idle cores. `collect(threads: n)` chooses another
@@ -75,6 +111,20 @@ over 6,000 years, which is 6 million births of 24 stretches each. The births tak
 The first row is `stet build bench/simulation.stet -o tmp/stand && tmp/stand 5000 6000 2000`. Each
 collection goes over all that the last one left, so collecting less often is quicker, if you have
 the memory.
+
+Here's the same simulation on four threads, with a mutation in each of its 6 million births, and a
+census at the end. Mutations cost nothing unless you record some.
+
+| Collected every | Spread out | On 1,000 positions | On 10 positions |
+|-:|-:|-:|-:|
+| 2,000 years | 4.1 s, 530 MB | 3.7 s, 530 MB | 3.9 s, 520 MB |
+| 100 years | 11 s, 300 MB | 12 s, 300 MB | 13 s, 240 MB |
+
+The first is `stet build bench/mutations.stet -o tmp/mutations && tmp/mutations 5000 6000 2000
+24000000000`, where the last number is the positions. It leaves 81,172 mutations, and the same 3.2
+million stretches as without them. The census takes up to 1.4 s of those times. It makes a collected
+copy, so it's never quicker than a collection. `mutation_at` and `mutations` go back through a
+tree's ancestors, so collect first if you're going to ask about many trees.
 
 Each row below is one collection of a randomly mating plot, with a crossover in each chromosome.
 
@@ -115,23 +165,32 @@ any number of trees and threads. They hold for every call that returns.
 - The survivors are numbered from 0 in order of birth, without gaps, and no two get the same id.
 - The renumbering, labels, statuses and stretches are the same for any number of threads.
 - If it changes any tree's number, the ids from before it go out of date.
+- Every living or kept tree carries the same after it as before, at every position.
+- Every mutation that it leaves is carried by a living or kept tree.
+- Mutations make no difference to the trees, stretches and ids that it leaves.
 
-**Births, deaths and marks:**
+**Births, deaths, marks and mutations:**
 - A birth is accepted just if each stretch is inside the genome and from a current, untrimmed tree,
   and no two overlap. It adds one living tree, with the given label and just those stretches, less
   the empty ones. No other tree's label, status or stretches change.
 - A death, a mark or a release changes just that one thing about that one tree.
-- When one of those four calls is refused, nothing changes.
+- A mutation is accepted just if its tree is current and untrimmed, and its position is inside the
+  genome. It's stored with the tree's label, in place of any that the tree had there, and adds one
+  to the count. Nothing else changes, and the other four calls change no mutation.
+- When one of those five calls is refused, nothing changes.
 
 **Reading:**
 - `stretches` and `parent_at` return what's stored, and `common_ancestor` returns the most recent
   ancestor that two trees share by those stretches.
+- `mutation_at` returns the tree's mutation at that position, or else that of its nearest ancestor
+  that has one. It and `mutations` are refused for just the same reasons as `mutate`.
 - Every call of a pedigree that takes an id refuses one that's out of date.
 
 The rules about a collection are stated in laws.stet. They follow from history.stet, which says
-what a collection should leave, and ancestry.stet, which says what a common ancestor is. Those two
-are short, and are the ones to compare with the spec. proofs/ has the lemmas. Proving it all from
-nothing takes about three minutes on four cores.
+what a collection should leave, ancestry.stet, which says what a common ancestor is, and
+carrying.stet, which says what a tree carries. Those three are short, and are the ones to compare
+with the spec. proofs/ has the lemmas. Proving it all from nothing takes about four minutes on four
+cores.
 
 ## What's checked at run time
 - A tree's stretches are in order, don't overlap, and come from trees with lower numbers. That's
@@ -145,13 +204,18 @@ nothing takes about three minutes on four cores.
   collection with a slow model that never forgets anything, for every pair of living or kept trees
   at every position. Larger ones, with genomes of every length, are compared with a plain collector
   in tests/plain.tests.
-- That `==` and keys depend only on the trees and on how many have been removed. So a second
-  collection gives an equal pedigree, and so does collecting the same history more or less often.
+- The same for what trees carry. What `mutations` and `census` return is only tested too, as is
+  `mutation_count` after a collection, and so that each mutation is stored once. They're compared
+  with the model, and with each other on the larger histories.
+- That `==` and keys depend only on the trees, their mutations, the count of those, and how many
+  trees have been removed. So a second collection gives an equal pedigree, and so does collecting
+  the same history more or less often, or on more threads.
 - That a snapshot from `collected`, and the pedigree that it came from, don't mistake each other's
   ids. NOTES.md has the exceptions.
 - `stretch_count` after a collection, and which `Problem` a refusal gives.
 - Time and memory. test/full_size.stet times collections of up to five million births, and checks
   their common ancestors on a sample of pairs. It also runs the whole simulation above, and compares
   a checksum with the untuned collector's. test/schemes.stet times drawn breeding schemes, with
-  bottlenecks and kept founders. slow/many_trees.stet collects 2^28 trees. That needs about 7 GB, so
-  it's run by hand.
+  bottlenecks and kept founders. test/mutations.stet times millions of mutations, in that simulation
+  and in awkward shapes. slow/many_trees.stet collects 2^28 trees. That needs about 7 GB, so it's
+  run by hand.
