@@ -38,9 +38,11 @@ None.
 - A dead, unmarked tree can still be given a seedling or a mutation until the next collection, so a
   season's deaths may be recorded before its births. A kept tree can be given either at any time.
 - A mutation counts from its tree's birth. At each position a tree carries its own last mutation, or
-  else what its parent there carries. A nearer mutation hides an older one, even with the same allele.
+  else what its parent there carries. A nearer mutation hides an older one, even with the same
+  allele.
 - A mutation that's replaced by a later one, in the same tree and position, counts as stored until
   the next collection.
 - A mutation's origin is the label of the tree that it arose in, even once that tree is removed.
-- A census counts only living trees, and counts mutations with the same position and allele together.
+- A census counts only living trees, and counts mutations with the same position and allele
+  together.
 - If both the tree and the position of a mutation are wrong, the problem that's given is the tree's.

@@ -123,8 +123,8 @@ census at the end. Mutations cost nothing unless you record some.
 The first is `stet build bench/mutations.stet -o tmp/mutations && tmp/mutations 5000 6000 2000
 24000000000`, where the last number is the positions. It leaves 81,172 mutations, and the same 3.2
 million stretches as without them. The census takes up to 1.4 s of those times. It makes a collected
-copy, so it's never quicker than a collection. `mutation_at` and `mutations` go back through a
-tree's ancestors, so collect first if you're going to ask about many trees.
+copy, so it costs a collection and more. `mutation_at` and `mutations` go back through a tree's
+ancestors, so collect first if you're going to ask about many trees.
 
 Each row below is one collection of a randomly mating plot, with a crossover in each chromosome.
 
@@ -189,7 +189,7 @@ any number of trees and threads. They hold for every call that returns.
 The rules about a collection are stated in laws.stet. They follow from history.stet, which says
 what a collection should leave, ancestry.stet, which says what a common ancestor is, and
 carrying.stet, which says what a tree carries. Those three are short, and are the ones to compare
-with the spec. proofs/ has the lemmas. Proving it all from nothing takes about four minutes on four
+with the spec. proofs/ has the lemmas. Proving it all from nothing takes about three minutes on four
 cores.
 
 ## What's checked at run time
