@@ -21,6 +21,11 @@ None.
     stored once however many carry it.
 12. Mutations never change which trees, stretches and ids a collection leaves.
 13. A simulation without mutations pays nothing for them, in time or memory.
+14. A new label changes nothing but that tree's label and the origins of the mutations that arose in
+    it.
+15. Labels never change which trees, stretches and ids a collection leaves.
+16. Relabeling every living tree of a large plot takes seconds at most, however many mutations are
+    stored.
 
 ## Other rules that a user would notice
 - A stretch whose start equals its end is accepted and not recorded, so a crossover may fall at
@@ -35,6 +40,9 @@ None.
   count of mutations, and have lost the same number of trees. The order in which mutations were
   recorded doesn't matter, unless one replaced another. So one history ends in equal pedigrees after
   a last collection, whenever the earlier ones were.
+- For `==`, two mutations are the same only if they arose in the same tree, or both in removed trees
+  with the same label. Equal origins aren't enough, since a new label could tell them apart. A
+  tree's earlier labels don't count.
 - A dead, unmarked tree can still be given a seedling or a mutation until the next collection, so a
   season's deaths may be recorded before its births. A kept tree can be given either at any time.
 - A mutation counts from its tree's birth. At each position a tree carries its own last mutation, or
@@ -42,7 +50,9 @@ None.
   allele.
 - A mutation that's replaced by a later one, in the same tree and position, counts as stored until
   the next collection.
-- A mutation's origin is the label of the tree that it arose in, even once that tree is removed.
+- A mutation's origin is the current label of the tree that it arose in, whoever carries it. Once
+  that tree is removed, it's the last label that the tree had.
+- Any tree that's still recorded can be given a new label, even a trimmed one.
 - A census counts only living trees, and counts mutations with the same position and allele
   together.
 - If both the tree and the position of a mutation are wrong, the problem that's given is the tree's.
