@@ -3,11 +3,11 @@
 import ./carrying
 import ./digest
 import ./inheritance { Inheritance }
-import ./mutations { Held, Mutation, Mutations }
+import ./mutations { Held, Mutations, Stored }
 
 pub data Variant { position: Int, allele: Int, count: Int }
 
-pub fn carried_at(table: Inheritance, held: Mutations, tree: Size, position: Int) -> Mutation? {
+pub fn carried_at(table: Inheritance, held: Mutations, tree: Size, position: Int) -> Stored? {
   proved require tree < table.tree_count() and 0 <= position < table.genome_length
   claim result == carrying.carried(table, held, tree, position)
 
@@ -26,8 +26,8 @@ data Share { ancestor: Int, start: Int, end: Int }
 
 // Returns all that a tree carries, in order of position. Its ancestors are taken youngest first, so
 // that shares which were cut apart can be joined again, and the nearest mutation is found first.
-pub fn carried(table: Inheritance, held: Mutations, tree: Size) -> List<Mutation> {
-  var waiting = Heap<Share>(), found = List<Mutation>()
+pub fn carried(table: Inheritance, held: Mutations, tree: Size) -> List<Stored> {
+  var waiting = Heap<Share>(), found = List<Stored>()
   waiting.push(Share { ancestor: tree, start: 0, end: table.genome_length }, comes_first)
   while waiting.pop(comes_first) is some(share) {
     invariant every each in waiting.items() { each.end <= table.genome_length }
@@ -71,7 +71,7 @@ pub fn census(
 
   counts = digest.carrier_counts(table, tree_count, all, is_living)
   var parts = List.filled_by(all.size, index => {
-    Mutation { position, allele, .. } = all[index].mutation
+    Stored { position, allele, .. } = all[index].mutation
     Variant { position, allele, count: counts[index] }
   })
 

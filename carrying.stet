@@ -4,7 +4,7 @@ part proofs/carrying
 
 import ./history as needs { History }
 import ./inheritance { Inheritance }
-import ./mutations { Mutation, Mutations }
+import ./mutations { Mutation, Mutations, Source, Stored }
 
 // The tree itself if it holds a mutation at a position, or else the nearest ancestor that does.
 pub spec fn holder(table: Inheritance, held: Mutations, tree: Int, position: Int) -> Int? {
@@ -17,23 +17,54 @@ pub spec fn holder(table: Inheritance, held: Mutations, tree: Int, position: Int
 }
 
 // What a tree carries at a position.
-pub spec fn carried(table: Inheritance, held: Mutations, tree: Int, position: Int) -> Mutation? {
+pub spec fn carried(table: Inheritance, held: Mutations, tree: Int, position: Int) -> Stored? {
   held.at(try holder(table, held, tree, position), position)
 }
 
-// Whether each mutation is in one of the table's trees, and inside its genome.
+// What a caller is told about a mutation, when the trees have these labels.
+pub spec fn reported(mutation: Stored?, labels: [Int]) -> Mutation? {
+  Stored { position, allele, source } = try mutation
+  match source {
+    :tree(number) => Mutation { position, allele, origin: try labels.get(number) }
+    :removed(origin) => Mutation { position, allele, origin }
+  }
+}
+
+// Whether each mutation is in one of the table's trees, and inside its genome, and arose in one of
+// those trees or in a removed one.
 pub spec fn are_inside(table: Inheritance, held: Mutations) -> Bool {
   every tree: Int {
     every position: Int {
-      held.at(tree, position) is none
-        or (0 <= tree < table.tree_count() and 0 <= position < table.genome_length)
+      if held.at(tree, position) is some(mutation) {
+        0 <= tree < table.tree_count()
+          and 0 <= position < table.genome_length
+          and if mutation.source is :tree(number) { 0 <= number < table.tree_count() }
+      }
     }
   }
+}
+
+// A mutation as a collection should leave it. It still names the tree that it arose in, or has that
+// tree's label if it's removed.
+pub spec fn renumbered(mutation: Stored?, history: History, labels: [Int]) -> Stored? {
+  was = try mutation
+  if was.source is :tree(number) and labels.get(number) is some(label) {
+    source: Source = if history.keeps(number) {
+      :tree(history.new_number(number))
+    } else {
+      :removed(label)
+    }
+
+    return Stored { ..was, source }
+  }
+
+  was
 }
 
 // Whether each sampled tree carries just the same after a collection, at every position.
 pub spec fn carry_the_same(
   history: History,
+  labels: [Int],
   before: Mutations,
   table: Inheritance,
   after: Mutations,
@@ -42,7 +73,7 @@ pub spec fn carry_the_same(
     every position in 0..history.table.genome_length {
       if history.is_sampled(tree) {
         carried(table, after, history.new_number(tree), position)
-          == carried(history.table, before, tree, position)
+          == renumbered(carried(history.table, before, tree, position), history, labels)
       }
     }
   }

@@ -6,7 +6,23 @@ part proofs/mutations
 // The origin is the label of the tree that it arose in.
 pub data Mutation { position: Int, allele: Int, origin: Int }
 
-pub data Held { tree: Int, mutation: Mutation }
+// The number of the tree that a mutation arose in, or its last label if it has been removed. That
+// needn't be the tree that holds it, even if it's still recorded, since it may have been trimmed.
+pub type Source = tree(Int) | removed(Int)
+
+// The origin is looked up when a mutation is read, so a new label needn't touch what's stored.
+pub data Stored { position: Int, allele: Int, source: Source }
+
+pub data Held { tree: Int, mutation: Stored }
+
+pub fn Stored.labeled(self, labels: [Int]) -> Mutation {
+  origin = match @source {
+    :tree(number) => labels[number]
+    :removed(label) => label
+  }
+
+  Mutation { position: @position, allele: @allele, origin }
+}
 
 // A page has about 2^page_bits mutations.
 const page_bits = 7
@@ -63,7 +79,7 @@ fn end_page(edit pages: List<List<Held>>, index: Int, size: Int) {
   pages.insert(index + 1, rest)
 }
 
-pub fn Mutations.get(self, tree: Int, position: Int) -> Mutation? {
+pub fn Mutations.get(self, tree: Int, position: Int) -> Stored? {
   claim result == @at(tree, position)
 
   (index, at) = @search(tree, position)
@@ -72,7 +88,7 @@ pub fn Mutations.get(self, tree: Int, position: Int) -> Mutation? {
 }
 
 // Adds those that a tree holds from start up to end.
-pub fn Mutations.copy_to(self, tree: Int, start: Int, end: Int, edit found: List<Mutation>) {
+pub fn Mutations.copy_to(self, tree: Int, start: Int, end: Int, edit found: List<Stored>) {
   var (index, at) = @search(tree, start)
   for page in @pages[index..] {
     for held in page[at..] {
@@ -125,7 +141,7 @@ fn ends_page(tree: Int, position: Int) -> Bool {
 // The claims are written in these terms.
 
 // The mutation that a tree holds at a position.
-pub spec fn Mutations.at(self, tree: Int, position: Int) -> Mutation? {
+pub spec fn Mutations.at(self, tree: Int, position: Int) -> Stored? {
   opaque
 
   claim if result is some(mutation) {

@@ -1,7 +1,7 @@
 import random
 
 fn held(tree: Int, position: Int, allele: Int = 0) -> Held {
-  Held { tree, mutation: Mutation { position, allele, origin: tree } }
+  Held { tree, mutation: Stored { position, allele, source: :tree(tree) } }
 }
 
 fn stored(all: [Held]) -> Mutations {
@@ -13,7 +13,7 @@ fn stored(all: [Held]) -> Mutations {
 test "a tree holds the last mutation that it was given at a position" {
   mutations = stored([held(2, 5, 1), held(1, 9, 2), held(2, 3, 3), held(2, 5, 4)])
   expect mutations.list() == [held(1, 9, 2), held(2, 3, 3), held(2, 5, 4)] and mutations.count == 4
-  expect mutations.get(2, 5) == Mutation { position: 5, allele: 4, origin: 2 }
+  expect mutations.get(2, 5) == Stored { position: 5, allele: 4, source: :tree(2) }
   expect mutations.get(each(0, 1, 3), 5) is none and mutations.get(2, each(2, 4, 9)) is none
 }
 

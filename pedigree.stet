@@ -11,7 +11,7 @@ import ./chunk { Link, are_sound }
 import ./hiding
 import ./history { History }
 import ./inheritance { Inheritance }
-import ./mutations { Held, Mutations }
+import ./mutations { Held, Mutations, Stored }
 import ./survey { Survey, most_threads }
 
 // With fewer stretches than this, threads cost a collection more than they save.
@@ -178,13 +178,13 @@ pub fn Pedigree.mutate(edit self, tree: Tree, position: Int, allele: Int) fails 
       and identical(@inheritance, old @inheritance)
       and @mutations.follows(old @mutations, Held {
         tree: tree.number,
-        mutation: Mutation { position, allele, origin: @roster.labels[tree.number] },
+        mutation: Stored { position, allele, source: :tree(tree.number) },
       })
   }
 
   number = @roster.untrimmed_number_of(tree)
   @check_position(position)
-  mutation = Mutation { position, allele, origin: @roster.labels[number] }
+  mutation = Stored { position, allele, source: :tree(number) }
   @mutations.put(Held { tree: number, mutation })
 }
 
@@ -204,7 +204,13 @@ pub fn Pedigree.collect(edit self, threads: ThreadCount? = none) -> Renumbering 
   (roster, renumbering) = @roster.renumbered(found)
   @roster = roster
   @inheritance = found.table()
-  @mutations = carried_mutations(found, @inheritance, @roster, proof_only(old @mutations))
+  @mutations = carried_mutations(
+    found,
+    @inheritance,
+    @roster,
+    proof_only(old @roster.labels),
+    proof_only(old @mutations),
+  )
   renumbering
 }
 
@@ -223,7 +229,8 @@ pub fn Pedigree.collected(self, threads: ThreadCount? = none) -> (Pedigree, Renu
   found = @survey(threads)
   (roster, renumbering) = @roster.renumbered(found)
   table = found.table()
-  carried = carried_mutations(found, table, roster, proof_only(@mutations))
+  carried =
+    carried_mutations(found, table, roster, proof_only(@roster.labels), proof_only(@mutations))
   (
     Pedigree { genome_length: @genome_length, roster, inheritance: table, mutations: carried },
     renumbering,
@@ -235,15 +242,16 @@ fn carried_mutations(
   found: Survey,
   table: Inheritance,
   roster: Roster,
+  old_labels: ProofOnly<List<Int>>,
   before: ProofOnly<Mutations>,
 ) -> Mutations {
   spec now = history_of(table, roster)
   proved require history.follows(now, found.history) and table.tree_count() == roster.labels.size
-  proved require carrying.are_moved(found.history, before, found.mutations)
-  claim carrying.carry_the_same(found.history, before, table, result)
+  proved require carrying.are_moved(found.history, old_labels, before, found.mutations)
+  claim carrying.carry_the_same(found.history, old_labels, before, table, result)
   claim carrying.are_inside(table, result) and carrying.are_all_carried(now, result)
 
-  proof carrying.moves_keep_all(now, found.history, before, found.mutations)
+  proof carrying.moves_keep_all(now, found.history, old_labels, before, found.mutations)
   hiding.unhidden(
     table,
     roster.tree_count(),
@@ -255,13 +263,13 @@ fn carried_mutations(
 
 fn Pedigree.survey(self, threads: ThreadCount?) -> Survey {
   claim result.history == @history()
-  claim carrying.are_moved(@history(), @mutations, result.mutations)
+  claim carrying.are_moved(@history(), @roster.labels, @mutations, result.mutations)
 
   wanted = threads else if @stretch_count() < stretches_for_threads { 1 } else { usual_threads }
   chosen = min(wanted, most_threads)
   Survey.new(
     @inheritance,
-    @tree_count(),
+    @roster.labels,
     @mutations,
     chosen,
     tree => @roster.statuses[tree].is_sampled(),
@@ -353,19 +361,21 @@ pub fn Pedigree.common_ancestor(self, a: Tree, b: Tree, position: Int) -> Tree? 
 pub fn Pedigree.mutation_at(self, tree: Tree, position: Int) -> Mutation? fails Problem {
   claim succeeds == @can_mutate(tree, position)
   claim if succeeds {
-    result == carrying.carried(@inheritance, @mutations, tree.number, position)
+    result == carrying.reported(@carried(tree.number, position), @roster.labels)
   }
 
   number = @roster.untrimmed_number_of(tree)
   @check_position(position)
-  carriers.carried_at(@inheritance, @mutations, number, position)
+  found = try carriers.carried_at(@inheritance, @mutations, number, position)
+  found.labeled(@roster.labels)
 }
 
 // Returns all that a tree carries, in order of position.
 pub fn Pedigree.mutations(self, tree: Tree) -> List<Mutation> fails Problem {
   claim succeeds == @can_mutate(tree, 0)
 
-  carriers.carried(@inheritance, @mutations, @roster.untrimmed_number_of(tree))
+  found = carriers.carried(@inheritance, @mutations, @roster.untrimmed_number_of(tree))
+  found.map(mutation => mutation.labeled(@roster.labels))
 }
 
 // Returns each position and allele that some living tree carries, in order of position and then
@@ -420,8 +430,17 @@ spec fn Pedigree.is_collected_from(self, before: Pedigree, renumbering: Renumber
 // Whether each living or kept tree carries what it did before a collection, and each mutation
 // that's left is carried by one of them.
 spec fn Pedigree.has_mutations_of(self, before: Pedigree) -> Bool {
-  carrying.carry_the_same(before.history(), before.mutations, @inheritance, @mutations)
-    and carrying.are_all_carried(@history(), @mutations)
+  carrying.carry_the_same(
+    before.history(),
+    before.roster.labels,
+    before.mutations,
+    @inheritance,
+    @mutations,
+  ) and carrying.are_all_carried(@history(), @mutations)
+}
+
+spec fn Pedigree.carried(self, tree: Int, position: Int) -> Stored? {
+  carrying.carried(@inheritance, @mutations, tree, position)
 }
 
 spec fn Pedigree.can_mutate(self, tree: Tree, position: Int) -> Bool {

@@ -85,6 +85,19 @@ test "a collection drops extinct lineages and splices out ancestors where nothin
   expect forest.stretches(after(renumbering, a)) == [from(after(renumbering, fork), 0, 7)]
 }
 
+test "a mutation names the tree that it arose in for as long as that's recorded" {
+  var forest = Pedigree.new(10)
+  founder = forest.birth(1, [])
+  fork = forest.birth(2, [from(founder, 0, 10)])
+  for end in [5, 10] { _ = forest.birth(3, [from(fork, 0, end)]) }
+  for (tree, position) in [(founder, 0), (fork, 1), (fork, 7)] { forest.mutate(tree, position, 0) }
+  for tree in [founder, fork] { forest.death(tree) }
+
+  _ = forest.collect()
+  expect forest.mutations.list().map(held => (held.tree, held.mutation.source))
+    == [(0, :removed(1)), (0, :tree(0)), (2, :tree(0))]
+}
+
 test "a kept tree stays until it's released, even with no descendants" {
   var forest = Pedigree.new(10)
   var oak = forest.birth(1, [])

@@ -40,6 +40,8 @@ pub fn count_survivors(places: [u64], history: ProofOnly<History>) -> List<Survi
   survivors
 }
 
+pub inline fn Survivors.has(self, place: Int) -> Bool { (@places >> place) & 1 == 1 }
+
 // The older trees of a block have the later places.
 pub inline fn Survivors.new_number(self, place: Int) -> Int {
   @before + (@places >> place >> 1).count_ones()

@@ -8,7 +8,7 @@ import ./heirs
 import ./history as needs { History }
 import ./inheritance { Inheritance }
 import ./lines { Spot, block_of, block_size, is_marked, place_of }
-import ./mutations as store { Held, Mutations }
+import ./mutations as store { Held, Mutations, Stored }
 import ./overlaps { leads }
 import ./rebuild { Survivors, are_survivors, have_found }
 import ./walk { Window, can_walk, pile_of }
@@ -43,7 +43,7 @@ pub type Survey {
 // meet.
 pub fn Survey.new(
   table: Inheritance,
-  tree_count: Size,
+  labels: [Int],
   held: Mutations,
   threads: Threads,
   is_sampled: pure fn(Int) -> Bool,
@@ -51,12 +51,13 @@ pub fn Survey.new(
 ) -> Survey {
   proved require history.table == table
     and table.genome_length > 0
-    and tree_count == table.tree_count()
-  proved require every tree in 0..tree_count { is_sampled(tree) == history.is_sampled(tree) }
+    and labels.size == table.tree_count()
+  proved require every tree in 0..labels.size { is_sampled(tree) == history.is_sampled(tree) }
   proved require carrying.are_inside(table, held)
 
-  claim result.history == history and carrying.are_moved(history, held, result.mutations)
+  claim result.history == history and carrying.are_moved(history, labels, held, result.mutations)
 
+  tree_count = labels.size
   mutations = held.list()
   var places = List.filled(tree_count.ceil_div(block_size), u64(0))
   for tree in 0..tree_count {
@@ -82,8 +83,8 @@ pub fn Survey.new(
     :wide(wide) => heir_numbers(wide, mutations, survivors, history)
   }
 
-  moved = move_mutations(mutations, numbers)
-  proof moves_all(history, held, mutations, numbers, moved)
+  moved = move_mutations(mutations, numbers, survivors, labels, history)
+  proof moves_all(history, labels, held, mutations, numbers, moved)
   Survey {
     genome_length: table.genome_length,
     threads,
@@ -127,19 +128,45 @@ fn heir_numbers<S: Spot>(
 }
 
 // The oldest move first, so that if several reach a tree at one position, the nearest is left.
-fn move_mutations(mutations: [Held], numbers: [Int]) -> Mutations {
-  proved require numbers.size == mutations.size
-  claim has_moved(result, mutations, numbers, mutations.size)
+fn move_mutations(
+  mutations: [Held],
+  numbers: [Int],
+  survivors: [Survivors],
+  labels: [Int],
+  history: ProofOnly<History>,
+) -> Mutations {
+  proved require numbers.size == mutations.size and are_survivors(survivors, history)
+  claim has_moved(result, history, labels, mutations, numbers, mutations.size)
 
   var moved = Mutations.new()
   for index, held in mutations {
     // Each tree holds the last mutation that has reached it at each position.
-    invariant has_moved(moved, mutations, numbers, index)
+    invariant has_moved(moved, history, labels, mutations, numbers, index)
 
-    if numbers[index] != no_heir { moved.put(Held { ..held, tree: numbers[index] }) }
+    if numbers[index] == no_heir { continue }
+    mutation = renumbered(held.mutation, survivors, labels, history)
+    moved.put(Held { tree: numbers[index], mutation })
   }
 
   moved
+}
+
+// Gives a mutation the new number of the tree that it arose in, or its label if that tree goes.
+inline fn renumbered(
+  mutation: Stored,
+  survivors: [Survivors],
+  labels: [Int],
+  history: ProofOnly<History>,
+) -> Stored {
+  proved require are_survivors(survivors, history)
+  claim carrying.renumbered(mutation, history, labels) == result
+
+  :tree(number) = mutation.source else return mutation
+  (label, block, place) = (labels[number], survivors[block_of(number)], place_of(number))
+  Stored {
+    ..mutation,
+    source: if block.has(place) { :tree(block.new_number(place)) } else { :removed(label) },
+  }
 }
 
 // Positions don't affect each other, so the genome is cut into windows that are walked side by
@@ -199,7 +226,7 @@ inline fn add_places(edit places: [u64], more: [u64]) {
 pub inline fn Survey.needs(self, tree: Size) -> Bool {
   claim result == @history.keeps(tree)
 
-  (@survivors[block_of(tree)].places >> place_of(tree)) & 1 == 1
+  @survivors[block_of(tree)].has(place_of(tree))
 }
 
 // Returns the table of the trees that are needed, with their new numbers.

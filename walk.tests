@@ -1,4 +1,4 @@
-import ./mutations { Mutation }
+import ./mutations { Stored }
 
 fn link(start: Int, end: Int, parent: Int) -> Link { Link { start, end, parent } }
 
@@ -54,7 +54,7 @@ test "a window has just its own part of each link" {
 // Returns the tree that a mutation moves to in a window of a one-block table, if any.
 fn heir(table: Inheritance, sampled: [Size], tree: Int, position: Int, end: Int = 10) -> Int? {
   places = sampled.sum(each => u64(1) << place_of(each))
-  held = Held { tree, mutation: Mutation { position, allele: 0, origin: 0 } }
+  held = Held { tree, mutation: Stored { position, allele: 0, source: :tree(tree) } }
   window =
     trace_lines<u64>(table, [places], [held], 0, end, proof_only(History { table, sampled: [] }))
   (try window.heirs.found.first()).tree

@@ -4,13 +4,19 @@ part of carrying
 
 // Whether each needed tree holds the nearest of the mutations that it's the heir to, under its new
 // number, and nothing else is held.
-pub spec fn are_moved(history: History, before: Mutations, moved: Mutations) -> Bool {
+pub spec fn are_moved(
+  history: History,
+  labels: [Int],
+  before: Mutations,
+  moved: Mutations,
+) -> Bool {
   opaque
 
   (every heir in 0..history.table.tree_count() {
     every position in 0..history.table.genome_length {
       if history.needs(heir, position) {
-        moved.at(history.new_number(heir), position) == bequest(history, before, heir, position)
+        moved.at(history.new_number(heir), position)
+          == renumbered(bequest(history, before, heir, position), history, labels)
       }
     }
   })
@@ -25,7 +31,7 @@ pub spec fn are_moved(history: History, before: Mutations, moved: Mutations) -> 
     }
 }
 
-pub spec fn bequest(history: History, held: Mutations, heir: Int, position: Int) -> Mutation? {
+pub spec fn bequest(history: History, held: Mutations, heir: Int, position: Int) -> Stored? {
   tree = try holder(history.table, held, heir, position)
   if history.is_heir(heir, tree, position) { held.at(tree, position) } else { none }
 }
@@ -60,21 +66,23 @@ pub proof fn is_heir_between(history: History, heir: Int, near: Int, far: Int, p
 
 pub proof fn keeps_carried(
   history: History,
+  labels: [Int],
   before: Mutations,
   table: Inheritance,
   moved: Mutations,
   tree: Int,
   position: Int,
 ) {
-  require history.collects_to(table), are_moved(history, before, moved)
+  require history.collects_to(table), are_moved(history, labels, before, moved)
   require history.needs(tree, position), 0 <= position < table.genome_length
   decreases tree
   claim carried(table, moved, history.new_number(tree), position)
-    == carried(history.table, before, tree, position)
+    == renumbered(carried(history.table, before, tree, position), history, labels)
 
   number = history.new_number(tree)
-  unfold are_moved(history, before, moved)
-  prove moved.at(number, position) == bequest(history, before, tree, position)
+  unfold are_moved(history, labels, before, moved)
+  prove moved.at(number, position)
+    == renumbered(bequest(history, before, tree, position), history, labels)
   unfold holder(table, moved, number, position)
   holder_is_nearest(history.table, before, tree, position)
   if moved.at(number, position) is not none { return }
@@ -86,7 +94,7 @@ pub proof fn keeps_carried(
     needs.has_parent(history, table, tree, ancestor, position)
     needs.shares_ancestors(history, tree, ancestor, position)
     holder_is_nearest(history.table, before, ancestor, position)
-    keeps_carried(history, before, table, moved, ancestor, position)
+    keeps_carried(history, labels, before, table, moved, ancestor, position)
   } else if found is some(nearest) {
     between = range_list(nearest, tree).first_where(
       each => history.table.descends(tree, each, position) and history.needs(each, position)
@@ -111,20 +119,26 @@ pub spec fn is_lean(history: History, held: Mutations) -> Bool {
   }
 }
 
-pub proof fn moves_keep_all(now: History, was: History, before: Mutations, moved: Mutations) {
-  require needs.follows(now, was), are_moved(was, before, moved)
+pub proof fn moves_keep_all(
+  now: History,
+  was: History,
+  labels: [Int],
+  before: Mutations,
+  moved: Mutations,
+) {
+  require needs.follows(now, was), are_moved(was, labels, before, moved)
 
-  claim carry_the_same(was, before, now.table, moved) by {
+  claim carry_the_same(was, labels, before, now.table, moved) by {
     prove every tree in 0..was.table.tree_count() {
       every position in 0..was.table.genome_length {
         if was.is_sampled(tree) {
           carried(now.table, moved, was.new_number(tree), position)
-            == carried(was.table, before, tree, position)
+            == renumbered(carried(was.table, before, tree, position), was, labels)
         }
       }
     } by {
       needs.sampled_trees_are_needed(was, tree, position)
-      keeps_carried(was, before, now.table, moved, tree, position)
+      keeps_carried(was, labels, before, now.table, moved, tree, position)
     }
   }
 

@@ -184,12 +184,19 @@ spec fn last_moved(
   last_moved(mutations, numbers, count - 1, number, position)
 }
 
-spec fn has_moved(moved: Mutations, mutations: [Held], numbers: [Int], count: Int) -> Bool {
+spec fn has_moved(
+  moved: Mutations,
+  history: History,
+  labels: [Int],
+  mutations: [Held],
+  numbers: [Int],
+  count: Int,
+) -> Bool {
   count <= mutations.size and mutations.size == numbers.size and every number: Int {
     every position: Int {
       moved.at(number, position)
         == if last_moved(mutations, numbers, count, number, position) is some(index) {
-          some(mutations[index].mutation)
+          carrying.renumbered(mutations[index].mutation, history, labels)
         } else {
           none
         }
@@ -222,6 +229,7 @@ proof fn has_number(history: History, mutations: [Held], numbers: [Int], index: 
 
 proof fn moves_nearest(
   history: History,
+  labels: [Int],
   before: Mutations,
   mutations: [Held],
   numbers: [Int],
@@ -232,11 +240,11 @@ proof fn moves_nearest(
   require before.is_listed_in(mutations),
     heirs.can_move(history, mutations),
     are_heir_numbers(numbers, mutations, history)
-  require has_moved(moved, mutations, numbers, mutations.size),
+  require has_moved(moved, history, labels, mutations, numbers, mutations.size),
     history.needs(heir, position),
     0 <= position < history.table.genome_length
   claim moved.at(history.new_number(heir), position)
-    == carrying.bequest(history, before, heir, position)
+    == carrying.renumbered(carrying.bequest(history, before, heir, position), history, labels)
 
   carrying.holder_is_nearest(history.table, before, heir, position)
   last = last_moved(mutations, numbers, mutations.size, history.new_number(heir), position)
@@ -255,6 +263,7 @@ proof fn moves_nearest(
 
 proof fn moves_all(
   history: History,
+  labels: [Int],
   before: Mutations,
   mutations: [Held],
   numbers: [Int],
@@ -263,17 +272,17 @@ proof fn moves_all(
   require before.is_listed_in(mutations),
     heirs.can_move(history, mutations),
     are_heir_numbers(numbers, mutations, history)
-  require has_moved(moved, mutations, numbers, mutations.size)
-  claim carrying.are_moved(history, before, moved)
+  require has_moved(moved, history, labels, mutations, numbers, mutations.size)
+  claim carrying.are_moved(history, labels, before, moved)
 
   prove every heir in 0..history.table.tree_count() {
     every position in 0..history.table.genome_length {
       if history.needs(heir, position) {
         moved.at(history.new_number(heir), position)
-          == carrying.bequest(history, before, heir, position)
+          == carrying.renumbered(carrying.bequest(history, before, heir, position), history, labels)
       }
     }
   } by {
-    moves_nearest(history, before, mutations, numbers, moved, heir, position)
+    moves_nearest(history, labels, before, mutations, numbers, moved, heir, position)
   }
 }
