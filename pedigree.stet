@@ -166,6 +166,16 @@ pub fn Pedigree.release(edit self, tree: Tree) fails Problem {
   @roster.statuses[number].is_kept = false
 }
 
+// Gives a tree a new label, as if it had been born with it. That's also the origin of the mutations
+// that arose in it, whoever carries them. The tree may be dead, or even trimmed.
+pub fn Pedigree.relabel(edit self, tree: Tree, label: Int) fails Problem {
+  claim succeeds == (old @roster).is_current(tree)
+  claim if fails { identical(self, old self) } else { @is_relabeled_from(old self, tree, label) }
+
+  number = @roster.number_of(tree)
+  @roster.labels[number] = label
+}
+
 // Records a mutation. It counts from the tree's birth, so seedlings that are already recorded
 // inherit it too. It takes the place of whatever the tree carried at this position.
 pub fn Pedigree.mutate(edit self, tree: Tree, position: Int, allele: Int) fails Problem {
@@ -457,6 +467,18 @@ spec fn Pedigree.differs_only_by(self, before: Pedigree, tree: Tree, status: Sta
     and identical(@mutations, before.mutations)
     and identical(@roster, Roster { ..before.roster, statuses: @roster.statuses })
     and @roster.statuses == statuses[..tree.number] + [status] + statuses[tree.number + 1..]
+}
+
+// Whether the only change since `before` is that this tree has this label. laws.stet has what
+// follows from that.
+spec fn Pedigree.is_relabeled_from(self, before: Pedigree, tree: Tree, label: Int) -> Bool {
+  labels = before.roster.labels
+  before.roster.is_current(tree)
+    and @genome_length == before.genome_length
+    and identical(@inheritance, before.inheritance)
+    and identical(@mutations, before.mutations)
+    and identical(@roster, Roster { ..before.roster, labels: @roster.labels })
+    and @roster.labels == labels[..tree.number] + [label] + labels[tree.number + 1..]
 }
 
 spec fn number_in(id: Tree?) -> Int? { Int((try id).number) }
