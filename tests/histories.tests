@@ -4,14 +4,21 @@ import pedigree { Mutation, Pedigree, Stretch, Tree }
 import random
 import ./model { Model, ModelTree }
 
-// A tree's label is its index in the model.
+// A tree is named by its index in the model, which is also its label until it's given another.
 type Trial { forest: Pedigree, ids: Map<Int, Tree> = Map(), model: Model = Model {} }
 
 fn Trial.new(genome_length: Int) -> Trial { Trial { forest: Pedigree.new(genome_length) } }
 
-fn Trial.id(self, label: Int) -> Tree { @ids.get(label) else panic("tree {label} was removed") }
+fn Trial.id(self, index: Int) -> Tree { @ids.get(index) else panic("tree {index} was removed") }
 
-fn Trial.label(self, found: Tree?) -> Int? { @forest.label(try found) }
+fn Trial.index(self, found: Tree?) -> Int? {
+  wanted = try found
+  for index, id in @ids {
+    if id == wanted { return index }
+  }
+
+  panic("tree {wanted.number} has no index")
+}
 
 fn Trial.birth(edit self, parents: [Int?]) {
   var stretches = List<Stretch>()
@@ -24,28 +31,35 @@ fn Trial.birth(edit self, parents: [Int?]) {
     }
   }
 
-  label = @model.trees.size
-  if label % 3 == 0 { stretches.reverse() }
-  @ids[label] = @forest.birth(label, stretches)
-  @model.trees.push(ModelTree { parents: copy parents })
+  index = @model.trees.size
+  if index % 3 == 0 { stretches.reverse() }
+  @ids[index] = @forest.birth(index, stretches)
+  @model.trees.push(ModelTree { label: index, parents: copy parents })
 }
 
-fn Trial.death(edit self, label: Int) {
-  if not @model.trees[label].is_living { return }
-  @forest.death(@id(label))
-  @model.trees[label].is_living = false
+fn Trial.death(edit self, index: Int) {
+  if not @model.trees[index].is_living { return }
+  @forest.death(@id(index))
+  @model.trees[index].is_living = false
 }
 
-fn Trial.mark(edit self, label: Int, is_kept: Bool) {
-  if is_kept { @forest.keep(@id(label)) } else { @forest.release(@id(label)) }
-  @model.trees[label].is_kept = is_kept
+fn Trial.mark(edit self, index: Int, is_kept: Bool) {
+  if is_kept { @forest.keep(@id(index)) } else { @forest.release(@id(index)) }
+  @model.trees[index].is_kept = is_kept
 }
 
-fn Trial.mutate(edit self, label: Int, position: Int, allele: Int) {
+fn Trial.mutate(edit self, index: Int, position: Int, allele: Int) {
   count = @forest.mutation_count()
-  @forest.mutate(@id(label), position, allele)
-  @model.trees[label].mutations.push((position, allele))
+  @forest.mutate(@id(index), position, allele)
+  @model.trees[index].mutations.push((position, allele))
   expect @forest.mutation_count() == count + 1
+}
+
+fn Trial.relabel(edit self, index: Int, label: Int) {
+  count = @forest.mutation_count()
+  @forest.relabel(@id(index), label)
+  @model.trees[index].label = label
+  expect @forest.label(@id(index)) == label and @forest.mutation_count() == count
 }
 
 fn Trial.collect(edit self) {
@@ -54,15 +68,15 @@ fn Trial.collect(edit self) {
   (by_threads, _) = @forest.collected(threads: 2 + @model.trees.size % 5)
   renumbering = @forest.collect()
   expect @forest == by_threads
-  for label, old_id in replace(edit @ids, Map()) {
-    if renumbering.get(old_id) is some(new_id) { @ids[label] = new_id }
+  for index, old_id in replace(edit @ids, Map()) {
+    if renumbering.get(old_id) is some(new_id) { @ids[index] = new_id }
   }
 
-  for label, id in @ids {
+  for index, id in @ids {
     status = @forest.status(id)
-    expect @forest.label(id) == label
-    expect status.is_living == @model.trees[label].is_living
-    expect status.is_kept == @model.trees[label].is_kept
+    expect @forest.label(id) == @model.trees[index].label
+    expect status.is_living == @model.trees[index].is_living
+    expect status.is_kept == @model.trees[index].is_kept
     expect status.is_trimmed == not (status.is_living or status.is_kept)
   }
 
@@ -77,10 +91,10 @@ fn Trial.collect(edit self) {
 fn Trial.expect_true_common_ancestors(self) {
   sampled = @model.sampled()
   for position in 0..@forest.genome_length {
-    for index, a in sampled {
-      for b in sampled[index..] {
+    for at, a in sampled {
+      for b in sampled[at..] {
         found = @forest.common_ancestor(@id(a), @id(b), position)
-        expect @label(found) == @model.common_ancestor(a, b, position)
+        expect @index(found) == @model.common_ancestor(a, b, position)
       }
     }
   }
@@ -88,12 +102,16 @@ fn Trial.expect_true_common_ancestors(self) {
 
 // This covers the dead too, until they're trimmed.
 fn Trial.expect_true_mutations(self) {
-  for label, id in @ids {
+  for index, id in @ids {
     if @forest.status(id).is_trimmed { continue }
     var all = List<Mutation>()
     for position in 0..@forest.genome_length {
-      expected = @model.carried(label, position)
-        .map(((allele, origin)) => Mutation { position, allele, origin })
+      expected = @model.carried(index, position).map(((allele, mutant)) => Mutation {
+        position,
+        allele,
+        origin: @model.trees[mutant].label,
+      })
+
       expect @forest.mutation_at(id, position) == expected
       if expected is some(mutation) { all.push(mutation) }
     }
@@ -110,15 +128,15 @@ fn Trial.expect_nothing_useless(self) {
   for position in 0..@forest.genome_length {
     genealogy = @model.genealogy(position)
     needed.extend(genealogy.keys())
-    for label, id in @ids {
-      expect @label(@forest.parent_at(id, position)) == (genealogy.get(label) else none)
+    for index, id in @ids {
+      expect @index(@forest.parent_at(id, position)) == (genealogy.get(index) else none)
     }
   }
 
   expect @forest.tree_count() == needed.size
-  for number, label in needed.keys().sorted() {
-    expect @id(label).number == number
-    stretches = @forest.stretches(@id(label))
+  for number, index in needed.keys().sorted() {
+    expect @id(index).number == number
+    stretches = @forest.stretches(@id(index))
     for at in 1..stretches.size {
       (a, b) = (stretches[at - 1], stretches[at])
       expect a.end < b.start or (a.end == b.start and a.parent != b.parent)
@@ -132,7 +150,7 @@ fn Trial.expect_second_collection_changes_nothing(self) {
   for _, id in @ids { expect renumbering.get(id) == id }
 }
 
-// A number picks one of the living or kept trees.
+// A number picks one of the living or kept trees, or for a new label, any that's still recorded.
 type Step =
   | birth([u8?; 4])
   | cross(u8, u8, u8)
@@ -140,6 +158,7 @@ type Step =
   | keep(u8)
   | release(u8)
   | mutate(u8, u8, Int)
+  | relabel(u8, Int)
   | collect
 
 type Steps = List<Step> where it.size <= 40
@@ -159,6 +178,9 @@ test "any history agrees with the model" (steps: Steps) {
       :mutate(pick, at, allele) => if picked(sampled, pick) is some(tree) {
         trial.mutate(tree, Int(at) % 4, allele)
       }
+      :relabel(pick, label) => if picked(trial.ids.keys(), pick) is some(tree) {
+        trial.relabel(tree, label)
+      }
       :collect => trial.collect()
     }
   }
@@ -174,9 +196,9 @@ fn picked(trees: [Int], pick: u8) -> Int? {
 test "a forest with overlapping generations agrees with the model" (seed: u32) {
   set_time_limit(120s)
   var rng = random.new(seed), trial = Trial.new(12), living = List<Int>()
-  for label in 0..1 + rng.below(7) {
+  for index in 0..1 + rng.below(7) {
     trial.birth(List.filled(12, none))
-    living.push(label)
+    living.push(index)
   }
 
   most_mutations = rng.below(10)
@@ -195,10 +217,17 @@ test "a forest with overlapping generations agrees with the model" (seed: u32) {
       )
     }
 
+    // The new labels are few, so that trees often share one.
+    if rng.chance(0.3) and rng.choice(trial.ids.keys()) is some(tree) {
+      trial.relabel(tree, rng.below(3))
+    }
+
     if rng.chance(0.02) { trial.collect() }
   }
 
   trial.collect()
+  for tree in trial.ids.keys() { trial.relabel(tree, -1 - tree) }
+  trial.expect_true_mutations()
 }
 
 // A parent for each position, in runs, with the odd gap.

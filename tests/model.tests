@@ -3,6 +3,7 @@
 
 // A tree's mutations are each a position and an allele, in the order that they were recorded.
 pub data ModelTree {
+  label: Int,
   parents: List<Int?>,
   is_living: Bool = true,
   is_kept: Bool = false,

@@ -4,7 +4,7 @@ import pedigree { Pedigree, Stretch, Tree }
 
 const genome_length = 4
 
-// A tree's label is the step at which it was born.
+// A tree is named by its first label, which is the step at which it was born.
 type Run { forest: Pedigree = Pedigree.new(genome_length), ids: Map<Int, Tree> = Map() }
 
 fn Run.id(self, label: Int) -> Tree { @ids.get(label) else panic("tree {label} was removed") }
@@ -89,4 +89,15 @@ test "any id from one history is refused, or names the tree that it always did" 
 test "one history ends in equal pedigrees, whenever they were collected" (steps: Steps) {
   (runs, _) = follow(steps)
   expect runs[0].collected().forest == runs[1].collected().forest
+}
+
+test "new labels give equal pedigrees, before a collection or after it" (steps: Steps, label: Int) {
+  (runs, _) = follow(steps)
+  var early = copy runs[0], late = runs[1].collected()
+  for tree in late.ids.keys() {
+    early.forest.relabel(early.id(tree), label ^ tree)
+    late.forest.relabel(late.id(tree), label ^ tree)
+  }
+
+  expect early.collected().forest == late.forest
 }
