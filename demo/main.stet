@@ -1,12 +1,13 @@
 // Grows a plot of trees for 2,000 years, and collects its pedigree every 400. Each year a tenth of
 // the trees are replaced by seedlings, and each of those has a new mutation. One founder is marked
-// for keeping, as if for a herbarium.
+// for keeping, as if for a herbarium, and is given a catalog number at the end.
 
 import pedigree { Pedigree, Renumbering, Stretch, Tree }
 import random
 
 const genome_length = 1_000_000
 const population = 100
+const catalog_number = 90_001
 
 fn main() {
   var rng = random.new(7), forest = Pedigree.new(genome_length)
@@ -51,6 +52,10 @@ fn main() {
 
   print_variants(forest, living[0])
   Console.print("The specimen from year {forest.label(specimen)} is still recorded")
+
+  // This comes last, since the lines above take every label and origin to be a year.
+  forest.relabel(specimen, catalog_number)
+  Console.print("Its catalog number is {forest.label(specimen)}")
 }
 
 fn print_variants(forest: Pedigree, tree: Tree) {
