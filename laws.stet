@@ -1,5 +1,6 @@
-// The rules about a collection, in terms of the calls that a user makes. They hold for `collect`
-// and for `collected`, since both claim `is_collected_from` and `has_mutations_of`.
+// The rules about a collection and a new label, in terms of the calls that a user makes. Those
+// about a collection hold for `collect` and for `collected`, since both claim `is_collected_from`
+// and `has_mutations_of`.
 
 part of pedigree
 
@@ -145,6 +146,88 @@ pub proof fn keeps_mutations(
   }
 
   history.sampled_trees_are_needed(before.history(), tree.number, 0)
+}
+
+// What a living or kept tree carries still counts as arising in the same tree, if that survives,
+// and otherwise in none. So a later label reaches just the mutations that it should.
+pub proof fn keeps_where_mutations_arose(
+  before: Pedigree,
+  after: Pedigree,
+  renumbering: Renumbering,
+  tree: Tree,
+  position: Int,
+) {
+  require after.is_collected_from(before, renumbering),
+    after.has_mutations_of(before),
+    before.roster.is_sampled(tree),
+    0 <= position < before.genome_length
+  claim if renumbering.get(tree) returns some(new) {
+    after.arose_in(new, position)
+      == if before.arose_in(tree, position) is some(mutant)
+          and renumbering.new_numbers[mutant] != removed {
+            some(renumbering.new_numbers[mutant])
+          } else {
+            none
+          }
+  }
+
+  history.sampled_trees_are_needed(before.history(), tree.number, 0)
+}
+
+// A new label changes that tree's label and the origins of the mutations that arose in it, and
+// nothing else about any tree.
+pub proof fn relabels_one_tree(
+  before: Pedigree,
+  after: Pedigree,
+  relabeled: Tree,
+  label: Int,
+  tree: Tree,
+  position: Int,
+) {
+  require after.is_relabeled_from(before, relabeled, label), before.roster.is_current(tree)
+  claim after.roster.is_current(tree) and after.status(tree) == before.status(tree)
+  claim after.tree_count() == before.tree_count()
+    and after.mutation_count() == before.mutation_count()
+  claim after.label(tree) == if tree == relabeled { label } else { before.label(tree) }
+  claim if before.stretches(tree) returns earlier and after.stretches(tree) returns later {
+    later == earlier
+  }
+
+  claim if before.mutation_at(tree, position) returns was
+      and after.mutation_at(tree, position) returns now {
+    if before.arose_in(tree, position) == relabeled.number {
+      was is some(mutation) and now == Mutation { ..mutation, origin: label }
+    } else {
+      now == was
+    }
+  }
+}
+
+// Pedigrees that differ only in their labels are left with the same trees, stretches and ids.
+pub proof fn labels_change_no_tree(
+  plain: Pedigree,
+  relabeled: Pedigree,
+  one: Pedigree,
+  first: Renumbering,
+  other: Pedigree,
+  second: Renumbering,
+  tree: Tree,
+) {
+  require plain.roster.numbering == relabeled.roster.numbering,
+    plain.roster.statuses == relabeled.roster.statuses,
+    identical(plain.inheritance, relabeled.inheritance)
+  require one.is_collected_from(plain, first),
+    other.is_collected_from(relabeled, second),
+    one.roster.is_current(tree)
+  claim one.tree_count() == other.tree_count() and identical(first, second)
+  claim one.status(tree) == other.status(tree)
+  claim if one.stretches(tree) returns ours and other.stretches(tree) returns theirs {
+    ours == theirs
+  }
+
+  was = plain.history()
+  old_number = was.old_number(tree.number, plain.tree_count())
+  history.collects_one_way(was, one.inheritance, other.inheritance, old_number)
 }
 
 // Pedigrees that differ only in their mutations are left with the same trees, stretches and ids.

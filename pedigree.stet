@@ -258,6 +258,8 @@ fn carried_mutations(
   spec now = history_of(table, roster)
   proved require history.follows(now, found.history) and table.tree_count() == roster.labels.size
   proved require carrying.are_moved(found.history, old_labels, before, found.mutations)
+  proved require carrying.are_inside(found.history.table, before)
+    and old_labels.size == found.history.table.tree_count()
   claim carrying.carry_the_same(found.history, old_labels, before, table, result)
   claim carrying.are_inside(table, result) and carrying.are_all_carried(now, result)
 
@@ -451,6 +453,11 @@ spec fn Pedigree.has_mutations_of(self, before: Pedigree) -> Bool {
 
 spec fn Pedigree.carried(self, tree: Int, position: Int) -> Stored? {
   carrying.carried(@inheritance, @mutations, tree, position)
+}
+
+// The tree in which the mutation that this one carries at a position arose, if that's recorded.
+spec fn Pedigree.arose_in(self, tree: Tree, position: Int) -> Int? {
+  if (try @carried(tree.number, position)).source is :tree(number) { number } else { none }
 }
 
 spec fn Pedigree.can_mutate(self, tree: Tree, position: Int) -> Bool {

@@ -136,6 +136,7 @@ fn move_mutations(
   history: ProofOnly<History>,
 ) -> Mutations {
   proved require numbers.size == mutations.size and are_survivors(survivors, history)
+  proved require labels.size == history.table.tree_count()
   claim has_moved(result, history, labels, mutations, numbers, mutations.size)
 
   var moved = Mutations.new()
@@ -158,11 +159,13 @@ inline fn renumbered(
   labels: [Int],
   history: ProofOnly<History>,
 ) -> Stored {
-  proved require are_survivors(survivors, history)
+  proved require are_survivors(survivors, history) and labels.size == history.table.tree_count()
   claim carrying.renumbered(mutation, history, labels) == result
 
   :tree(number) = mutation.source else return mutation
   (label, block, place) = (labels[number], survivors[block_of(number)], place_of(number))
+  proof rebuild.numbers_tree(survivors, history, number)
+  prove block.has(place) == history.keeps(number)
   Stored {
     ..mutation,
     source: if block.has(place) { :tree(block.new_number(place)) } else { :removed(label) },

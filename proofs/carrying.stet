@@ -127,6 +127,7 @@ pub proof fn moves_keep_all(
   moved: Mutations,
 ) {
   require needs.follows(now, was), are_moved(was, labels, before, moved)
+  require are_inside(was.table, before), labels.size == was.table.tree_count()
 
   claim carry_the_same(was, labels, before, now.table, moved) by {
     prove every tree in 0..was.table.tree_count() {
