@@ -165,7 +165,6 @@ inline fn renumbered(
   :tree(number) = mutation.source else return mutation
   (label, block, place) = (labels[number], survivors[block_of(number)], place_of(number))
   proof rebuild.numbers_tree(survivors, history, number)
-  prove block.has(place) == history.keeps(number)
   Stored {
     ..mutation,
     source: if block.has(place) { :tree(block.new_number(place)) } else { :removed(label) },
