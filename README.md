@@ -46,6 +46,7 @@ from, which `stet build demo/main.stet -o tmp/demo && tmp/demo` builds and runs.
 | `common_ancestor(a, b, position)` | Returns the most recent common ancestor, or none if the lines never meet. A tree counts as its own ancestor. |
 | `parent_at(tree, position)`, `stretches(tree)` | Say whom a tree inherited from. After a collection, that's the nearest ancestor that's still recorded at each position. |
 | `label(tree)`, `status(tree)` | Return a tree's label, and whether it's living, kept or trimmed. |
+| `relabel(tree, label)` | Gives a tree a new label, as if it had been born with it. The tree may be living, dead or trimmed, and every id stays valid. |
 | `tree_count()`, `stretch_count()`, `tree(number)` | Give the pedigree's size, and its trees, which are numbered from 0 in order of birth. |
 | `mutate(tree, position, allele)` | Records a mutation. The allele is any whole number. |
 | `mutation_at(tree, position)`, `mutations(tree)` | Return what a tree carries at a position, or all of it in order of position. A `Mutation` has a position, an allele and an origin. |
@@ -95,6 +96,12 @@ At each position, a tree carries its own last mutation, or else what its parent 
 mutation's origin is the label of the tree that it arose in. A collection keeps just the mutations
 that some living or kept tree carries, each stored once. All of this can be read at any time.
 
+`forest.relabel(specimen, 90_001)` changes a label, here to a catalog number. That becomes the
+origin of every mutation that arose in the specimen, whenever it was recorded and whoever carries
+it. Those that it inherited keep their origins, as do those of other trees that had the same label.
+Once a tree is removed, its mutations keep its last label. A call takes the same short time however
+many mutations are stored, and a million calls take a few milliseconds.
+
 ## Speed
 A collection of a large pedigree uses up to four idle cores. `collect(threads: n)` chooses another
 number, and the result is the same. Each thread costs memory, so a number above 64 counts as 64.
@@ -117,8 +124,8 @@ census at the end. Mutations cost nothing unless you record some.
 
 | Collected every | Spread out | On 1,000 positions | On 10 positions |
 |-:|-:|-:|-:|
-| 2,000 years | 4.1 s, 530 MB | 3.7 s, 530 MB | 3.9 s, 520 MB |
-| 100 years | 11 s, 300 MB | 12 s, 300 MB | 13 s, 240 MB |
+| 2,000 years | 4.1 s, 570 MB | 3.7 s, 570 MB | 3.9 s, 560 MB |
+| 100 years | 11 s, 310 MB | 12 s, 300 MB | 13 s, 240 MB |
 
 The first is `stet build bench/mutations.stet -o tmp/mutations && tmp/mutations 5000 6000 2000
 24000000000`, where the last number is the positions. It leaves 81,172 mutations, and the same 3.2
@@ -165,32 +172,36 @@ any number of trees and threads. They hold for every call that returns.
 - The survivors are numbered from 0 in order of birth, without gaps, and no two get the same id.
 - The renumbering, labels, statuses and stretches are the same for any number of threads.
 - If it changes any tree's number, the ids from before it go out of date.
-- Every living or kept tree carries the same after it as before, at every position.
+- Every living or kept tree carries the same after it as before, at every position. Each of those
+  mutations still counts as arising in the same tree, or in none if that tree is removed.
 - Every mutation that it leaves is carried by a living or kept tree.
-- Mutations make no difference to the trees, stretches and ids that it leaves.
+- Mutations and labels make no difference to the trees, stretches and ids that it leaves.
 
-**Births, deaths, marks and mutations:**
+**Births, deaths, marks, mutations and labels:**
 - A birth is accepted just if each stretch is inside the genome and from a current, untrimmed tree,
   and no two overlap. It adds one living tree, with the given label and just those stretches, less
   the empty ones. No other tree's label, status or stretches change.
 - A death, a mark or a release changes just that one thing about that one tree.
 - A mutation is accepted just if its tree is current and untrimmed, and its position is inside the
-  genome. It's stored with the tree's label, in place of any that the tree had there, and adds one
-  to the count. Nothing else changes, and the other four calls change no mutation.
-- When one of those five calls is refused, nothing changes.
+  genome. It's stored as arising in that tree, in place of any that the tree had there, and adds one
+  to the count. Nothing else changes, and births, deaths, marks and releases change no mutation.
+- A new label is accepted just if its tree is current. It changes that tree's label, and the origin
+  that `mutation_at` gives for each mutation that arose in it, and nothing else.
+- When one of those six calls is refused, nothing changes.
 
 **Reading:**
 - `stretches` and `parent_at` return what's stored, and `common_ancestor` returns the most recent
   ancestor that two trees share by those stretches.
 - `mutation_at` returns the tree's mutation at that position, or else that of its nearest ancestor
-  that has one. It and `mutations` are refused for just the same reasons as `mutate`.
+  that has one. Its origin is the current label of the tree that it arose in, or a removed tree's
+  last. It and `mutations` are refused for just the same reasons as `mutate`.
 - Every call of a pedigree that takes an id refuses one that's out of date.
 
-The rules about a collection are stated in laws.stet. They follow from history.stet, which says
-what a collection should leave, ancestry.stet, which says what a common ancestor is, and
+The rules about a collection and a new label are stated in laws.stet. They follow from history.stet,
+which says what a collection should leave, ancestry.stet, which says what a common ancestor is, and
 carrying.stet, which says what a tree carries. Those three are short, and are the ones to compare
-with the spec. proofs/ has the lemmas. Proving it all from nothing takes about three minutes on four
-cores.
+with the spec. proofs/ has the lemmas. Proving it all from nothing takes three or four minutes on
+four cores.
 
 ## What's checked at run time
 - A tree's stretches are in order, don't overlap, and come from trees with lower numbers. That's
@@ -206,10 +217,10 @@ cores.
   in tests/plain.tests.
 - The same for what trees carry. What `mutations` and `census` return is only tested too, as is
   `mutation_count` after a collection, and so that each mutation is stored once. They're compared
-  with the model, and with each other on the larger histories.
+  with the model, in histories where labels change too, and with each other on the larger ones.
 - That `==` and keys depend only on the trees, their mutations, the count of those, and how many
   trees have been removed. So a second collection gives an equal pedigree, and so does collecting
-  the same history more or less often, or on more threads.
+  the same history more or less often, or on more threads. A tree's earlier labels leave no trace.
 - That a snapshot from `collected`, and the pedigree that it came from, don't mistake each other's
   ids. NOTES.md has the exceptions.
 - `stretch_count` after a collection, and which `Problem` a refusal gives.
@@ -217,5 +228,5 @@ cores.
   their common ancestors on a sample of pairs. It also runs the whole simulation above, and compares
   a checksum with the untuned collector's. test/schemes.stet times drawn breeding schemes, with
   bottlenecks and kept founders. test/mutations.stet times millions of mutations, in that simulation
-  and in awkward shapes. slow/many_trees.stet collects 2^28 trees. That needs about 7 GB, so it's
-  run by hand.
+  and in awkward shapes. test/labels.stet times a million new labels. slow/many_trees.stet collects
+  2^28 trees. That needs about 7 GB, so it's run by hand.
