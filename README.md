@@ -158,35 +158,40 @@ in every generation and never meet, which takes 16 s for a million births.
 
 ## What's proved
 These are proved of the tuned code itself, down to its bytes and bits, for any genome length and
-any number of trees and threads. They hold for every call that returns.
+any number of trees and threads. Each is about one call at a time, and holds if that call returns.
+Whole histories, time and memory are only tested. A *current* id is one that names a tree and isn't
+out of date.
 
 **A collection,** by `collect` or `collected`:
 - Any two living or kept trees have the same most recent common ancestor after it as before, at
   every position, or still have none.
 - It never removes a living or kept tree. The renumbering leads to a tree with the same label,
   that's living or kept just as it was. Any other tree that's left is trimmed.
-- Nothing useless survives. A trimmed tree is the most recent common ancestor of two living or kept
-  trees somewhere, and it's only a parent, or has one, at such positions. Neighboring stretches with
-  the same parent are joined.
-- A second one keeps every tree, with the same id, label, status and stretches.
+- Nothing useless survives. A trimmed tree stays only if it's the most recent common ancestor of two
+  living or kept trees at some position. At other positions, it has no parent and no child.
+  Neighboring stretches with the same parent are joined.
+- Collecting again straight away keeps every tree, with the same id, label, status and stretches.
 - The survivors are numbered from 0 in order of birth, without gaps, and no two get the same id.
 - The renumbering, labels, statuses and stretches are the same for any number of threads.
-- If it changes any tree's number, the ids from before it go out of date.
+- If it removes any tree, the ids from before it are out of date in the collected pedigree.
 - Every living or kept tree carries the same after it as before, at every position. Each of those
-  mutations still counts as arising in the same tree, or in none if that tree is removed.
+  mutations stays tied to the tree that it arose in, so a later `relabel` of that tree reaches it.
+  If that tree is removed, no `relabel` does.
 - Every mutation that it leaves is carried by a living or kept tree.
 - Mutations and labels make no difference to the trees, stretches and ids that it leaves.
 
 **Births, deaths, marks, mutations and labels:**
-- A birth is accepted just if each stretch is inside the genome and from a current, untrimmed tree,
-  and no two overlap. It adds one living tree, with the given label and just those stretches, less
-  the empty ones. No other tree's label, status or stretches change.
+- A birth is accepted exactly when its stretches are inside the genome and don't overlap, and each
+  parent has a current id and isn't trimmed. It adds one living tree, with the given label and just
+  those stretches, less the empty ones. No other tree's label, status or stretches change.
 - A death, a mark or a release changes just that one thing about that one tree.
-- A mutation is accepted just if its tree is current and untrimmed, and its position is inside the
-  genome. It's stored as arising in that tree, in place of any that the tree had there, and adds one
-  to the count. Nothing else changes, and births, deaths, marks and releases change no mutation.
-- A new label is accepted just if its tree is current. It changes that tree's label, and the origin
-  that `mutation_at` gives for each mutation that arose in it, and nothing else.
+- A mutation is accepted exactly when its position is inside the genome, and its tree has a current
+  id and isn't trimmed. It's stored as arising in that tree, in place of any that the tree had
+  there, and adds one to the count. Nothing else that's stored changes.
+- Births, deaths, marks and releases change no mutation.
+- A new label is accepted exactly when the id is current. It changes that tree's label, and nothing
+  else that's stored. `mutation_at` then gives it as the origin of just the mutations that arose in
+  that tree. Its effect on `mutations` and `census` is only tested.
 - When one of those six calls is refused, nothing changes.
 
 **Reading:**
@@ -194,8 +199,10 @@ any number of trees and threads. They hold for every call that returns.
   ancestor that two trees share by those stretches.
 - `mutation_at` returns the tree's mutation at that position, or else that of its nearest ancestor
   that has one. Its origin is the current label of the tree that it arose in, or a removed tree's
-  last. It and `mutations` are refused for just the same reasons as `mutate`.
-- Every call of a pedigree that takes an id refuses one that's out of date.
+  last.
+- `mutation_at` and `mutations` are refused for just the same reasons as `mutate`.
+- Every call of a pedigree that takes an id refuses one that's out of date. That doesn't cover an id
+  from another pedigree, even a copy or a snapshot of this one, which may be taken for another tree.
 
 The rules about a collection and a new label are stated in laws.stet. They follow from history.stet,
 which says what a collection should leave, ancestry.stet, which says what a common ancestor is, and
@@ -211,10 +218,9 @@ four cores.
 
 ## What's only tested
 - That common ancestors are as if nothing had ever been collected, across a whole history of births
-  and collections. The proofs are about one call at a time. Generated histories are compared at each
-  collection with a slow model that never forgets anything, for every pair of living or kept trees
-  at every position. Larger ones, with genomes of every length, are compared with a plain collector
-  in tests/plain.tests.
+  and collections. Generated histories are compared at each collection with a slow model that never
+  forgets anything, for every pair of living or kept trees at every position. Larger ones, with
+  genomes of every length, are compared with a plain collector in tests/plain.tests.
 - The same for what trees carry. What `mutations` and `census` return is only tested too, as is
   `mutation_count` after a collection, and so that each mutation is stored once. They're compared
   with the model, in histories where labels change too, and with each other on the larger ones.
