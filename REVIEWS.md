@@ -92,3 +92,99 @@ I also tried three limits that the owner has already accepted, and they're as th
 id from another pedigree can be accepted, and `relabel` then changes the wrong tree.
 `common_ancestor` gives none where a tree is trimmed. And 50,000 separate stretches through 50,000
 clones took 24 s.
+
+## 2027-01-07, at aed3150
+I looked where the review above didn't, and found no wrong answer and no panic. There are three more
+bugs of speed, numbered on from its two. Times are from `stet build`, on four cores.
+
+### What I tried
+- 300 large random histories, of up to 820,000 births and 126 million in all. They had populations
+  of 1 to 65,536, up to 200 stretches from five parents in a birth, stretches crowded at one end of
+  a huge genome, gaps, late founders, marks and new labels. The census, the count of mutations, and
+  `mutations` for a sample of trees matched genomes that I copied forward at up to 26 positions.
+  Common ancestors of sampled pairs matched a twin that was never collected, and collecting that
+  twin gave an equal pedigree.
+- 32 simulations at once with `parallel`, and 64 snapshots and censuses of one pedigree at once. All
+  agreed. slow/many_trees.stet passes.
+- Refused births with extreme stretches, and calls on a trimmed tree. Each refusal gave the right
+  problem, and changed nothing.
+- Four to six million births of backcrossing, mating in a ring, a cloned hybrid, a mostly clonal
+  stand, and a long bottleneck. Each was collected in under 2 s.
+- Reading every living tree's mutations, and collecting tens of millions of mutations.
+
+### Bug 3. Reading the living trees' mutations takes minutes, even just after a collection
+**Input.** Run the README's simulation with 20,000 diploid trees and mutations on 10 positions.
+Collect, as the README advises, and then read each living tree's genotype. `Stand` is in
+bench/stand.stet.
+
+```stet
+var stand = Stand.new(20_000, 12, sites: 10)
+for year in 1..=6000 {
+  stand.grow_a_year()
+  if year % 2000 == 0 { stand.renumber(stand.forest.collect()) }
+}
+trees = stand.living.flat_map(diploid => diploid.list())
+genotypes = trees.map(tree => stand.forest.mutations(tree))
+```
+
+**Right answer.** It should take seconds. Each tree carries just 10 mutations, and `mutation_at` at
+those 10 positions gives the same lists in 1 s. The whole simulation takes about 12 s.
+
+**What it did.** The last line took 417 s. With the README's own 5,000 trees it takes 56 s, against
+0.2 s. With 5,000 trees and no mutation ever recorded, it takes 72 s to return 10,000 empty lists,
+though the README says that "mutations cost nothing unless you record some".
+
+### Bug 4. A collection takes minutes if seedlings aren't born in their parents' order
+**Input.** Give 10,000 founders their variants tree by tree, which is the quick order in bug 1. Then
+replace each with a graft, in no particular order.
+
+```stet
+var forest = Pedigree.new(24_000_000_000), rng = random.new(1)
+var founders = List.filled_by(10_000, label => forest.birth(label, []))
+for tree in founders {
+  for site in 0..10_000 { forest.mutate(tree, site * 1000, 1) }
+}
+rng.shuffle(edit founders)
+for parent in founders {
+  _ = forest.birth(1, [Stretch { parent, start: 0, end: 24_000_000_000 }])
+  forest.death(parent)
+}
+_ = forest.collect()
+```
+
+**Right answer.** It should take about as long as it does without the `shuffle` line, since the same
+numbers of trees and mutations are left. There are only 20,000 births.
+
+**What it did.** `collect` took 268 s, against 27 s. Both need 15 GB. With 5,000 sites it takes 49 s
+against 9 s, or 91 s if the founders are taken in reverse.
+
+### Bug 5. A line of clones with small seedlings takes minutes to collect, with no mutations
+**Input.** Each clone of a long line leaves a living seedling that's recorded at one short, random
+stretch. The last clone is still alive. Like bug 2, it's an unusual scheme.
+
+```stet
+length = 24_000_000_000
+var forest = Pedigree.new(length), rng = random.new(1)
+var parent = forest.birth(0, [])
+for g in 0..3_000_000 {
+  start = rng.below(length - 10_000)
+  _ = forest.birth(g, [Stretch { parent, start, end: start + 10_000 }])
+  clone = forest.birth(g, [Stretch { parent, start: 0, end: length }])
+  forest.death(replace(edit parent, clone))
+}
+_ = forest.collect()
+```
+
+**Right answer.** It should take seconds, since the spec says that a collection "must stay quick
+with millions of births". It isn't either of the README's slow shapes: each seedling's line meets
+the living clone's in its own parent, and nothing is swapped. With stretches of 1,000 million
+positions it takes 2.4 s, and leaves more stretches.
+
+**What it did.** `collect` took 206 s for these 6 million births, 42 s for 2 million, and 16 s for 1
+million.
+
+### For the owner to decide
+**Is the README's slowest case acceptable at the sizes that the spec names?** If the last clone in
+bug 5 dies too, its lines are the README's "many separate stretches that pass through many
+generations without meeting". Just 200,000 births, with stretches of 24,000 positions, then hadn't
+been collected when I stopped the run after a minute.
