@@ -1,0 +1,36 @@
+// Records millions of mutations, and passes them to heirs, in orders that aren't their own.
+
+import ../bench/timing { Lap, confirm, confirm_quick, time_of }
+import ../bench/variants { Nursery }
+
+const founder_count = 10_000
+
+fn table_of_genotypes() -> Lap {
+  var by_tree = Nursery.new(founder_count, 1000), by_position = Nursery.new(founder_count, 1000)
+  usual = time_of(() => by_tree.record_by_tree())
+  took = time_of(() => by_position.record_by_position())
+  by_position.confirm_carriers(List.filled_by(founder_count, founder => founder))
+  confirm(by_position.forest == by_tree.forest, "the order of recording mattered")
+  Lap { took, limit: usual * 4 + 1s }
+}
+
+// Returns how long the collection took.
+fn grafted(take nursery: Nursery, order: [Int]) -> Duration {
+  nursery.graft(order)
+  took = time_of(() => { _ = nursery.forest.collect() })
+  nursery.confirm_carriers(order)
+  took
+}
+
+fn grafts_in_reverse() -> Lap {
+  var nursery = Nursery.new(founder_count, 1500)
+  nursery.record_by_tree()
+  order = List.filled_by(founder_count, founder => founder)
+  took = grafted(nursery, order.reversed())
+  Lap { took, limit: grafted(nursery, order) * 2 }
+}
+
+fn main() {
+  confirm_quick("a table of genotypes", table_of_genotypes)
+  confirm_quick("grafts in reverse", grafts_in_reverse)
+}
