@@ -1,7 +1,7 @@
 // Founders that are given a table of variants, and are then replaced by grafts.
 
 import pedigree { Mutation, Pedigree, Stretch, Tree }
-import ./timing { confirm }
+import ./timing { confirm, time_of }
 
 const genome_length = 24_000_000_000
 
@@ -32,13 +32,31 @@ pub fn Nursery.record_by_position(edit self) {
   }
 }
 
-// Each of these founders in turn leaves a graft that takes everything from it, and dies.
-pub fn Nursery.graft(edit self, order: [Int]) {
+// Each entry of the table is a founder and a site.
+pub fn Nursery.record(edit self, entries: [(Int, Int)]) {
+  for (founder, site) in entries { @forest.mutate(@founders[founder], site * @spacing, 1) }
+}
+
+pub fn Nursery.look_up(self, entries: [(Int, Int)]) {
+  for (founder, site) in entries {
+    found = @forest.mutation_at(@founders[founder], site * @spacing)
+    confirm(found?.origin == founder, "a variant is missing")
+  }
+}
+
+// In a copy, each of these founders in turn leaves a graft that takes everything from it, and dies.
+// Returns how long a collection then takes.
+pub fn Nursery.time_grafting(self, order: [Int]) -> Duration {
+  var grafted = copy self
   for founder in order {
     parent = @founders[founder]
-    _ = @forest.birth(-1, [Stretch { parent, start: 0, end: genome_length }])
-    @forest.death(parent)
+    _ = grafted.forest.birth(-1, [Stretch { parent, start: 0, end: genome_length }])
+    grafted.forest.death(parent)
   }
+
+  took = time_of(() => { _ = grafted.forest.collect() })
+  grafted.confirm_carriers(order)
+  took
 }
 
 // Checks that there's just a tree for each of these founders in turn, which carries its variants.

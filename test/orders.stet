@@ -14,20 +14,12 @@ fn table_of_genotypes() -> Lap {
   Lap { took, limit: usual * 4 + 1s }
 }
 
-// Returns how long the collection took.
-fn grafted(take nursery: Nursery, order: [Int]) -> Duration {
-  nursery.graft(order)
-  took = time_of(() => { _ = nursery.forest.collect() })
-  nursery.confirm_carriers(order)
-  took
-}
-
 fn grafts_in_reverse() -> Lap {
   var nursery = Nursery.new(founder_count, 1500)
   nursery.record_by_tree()
   order = List.filled_by(founder_count, founder => founder)
-  took = grafted(nursery, order.reversed())
-  Lap { took, limit: grafted(nursery, order) * 2 }
+  took = nursery.time_grafting(order.reversed())
+  Lap { took, limit: nursery.time_grafting(order) * 2 }
 }
 
 fn main() {
