@@ -1,7 +1,7 @@
 // The mutations that trees hold. A tree holds its own, and after a collection, those that it
 // inherited from ancestors that were spliced out.
 
-part proofs/mutations
+part trie, proofs/mutations
 
 // The origin is the label of the tree that it arose in.
 pub data Mutation { position: Int, allele: Int, origin: Int }
@@ -24,19 +24,18 @@ pub fn Stored.labeled(self, labels: [Int]) -> Mutation {
   Mutation { position: @position, allele: @allele, origin }
 }
 
-// A page has about 2^page_bits mutations.
-const page_bits = 7
+// Each trie is for 2^trie_bits trees. With a mutation or two in each, it's just a leaf.
+const trie_bits = 4
 
 // The mutations are in order of tree and then position, and a tree holds no more than one at each.
-// They're cut into pages, so that adding one moves few others. Where a page ends depends only on
-// the trees and positions, and not on the order that they came in. That's what lets `==` compare
-// pedigrees. The last page is never ended, and may be empty.
+// How they're stored depends only on what they are, and not on the order that they came in. That's
+// what lets `==` compare pedigrees, and lets one be a key.
 pub type Mutations {
-  pages: List<List<Held>> = [[]],
+  tries: List<Node> = [],
   // This includes any that have been replaced.
   pub readonly count: Size = 0,
 }
-  claim are_pages(@pages)
+  claim are_parts(@tries, 64 + trie_bits, 0)
 
 Mutations is Equal
 
@@ -52,51 +51,33 @@ pub fn Mutations.new() -> Mutations {
 pub fn Mutations.put(edit self, held: Held) {
   claim @follows(old self, held)
 
-  (tree, position) = (held.tree, held.mutation.position)
-  (index, at) = @search(tree, position)
   @count += 1
-  edit page = @pages[index]
-  if at < page.size and page[at].is_at(tree, position) {
-    page[at] = held
-  } else {
-    page.insert(at, held)
-    spec whole = @pages
-    if ends_page(tree, position) {
-      end_page(edit @pages, index, at + 1)
-      proof splits(whole, @pages, index, at + 1)
-    }
-  }
-
-  proof puts(old self, self, held)
-}
-
-fn end_page(edit pages: List<List<Held>>, index: Int, size: Int) {
-  proved require 0 <= index < pages.size and 0 <= size <= pages[index].size
-  claim is_split(old pages, pages, index, size)
-
-  rest = pages[index].split_off(size)
-  pages[index].shrink_to_fit()
-  pages.insert(index + 1, rest)
+  index = held.tree >> trie_bits
+  @tries.grow_to(index + 1, :leaf(Leaf {}))
+  spec grown = @tries
+  put_in(edit @tries, index, held)
+  proof puts(old self, self, grown, held)
 }
 
 pub fn Mutations.get(self, tree: Int, position: Int) -> Stored? {
   claim result == @at(tree, position)
 
-  (index, at) = @search(tree, position)
-  held = try @pages[index].get(at)
-  if held.is_at(tree, position) { held.mutation } else { none }
+  trie = try @tries.get(tree >> trie_bits)
+  (try trie.get(key_of(tree, position))).mutation
 }
 
 // Adds those that a tree holds from start up to end.
 pub fn Mutations.copy_to(self, tree: Int, start: Int, end: Int, edit found: List<Stored>) {
-  var (index, at) = @search(tree, start)
-  for page in @pages[index..] {
-    for held in page[at..] {
-      if not held.is_before(tree, end) { return }
+  trie = @tries.get(tree >> trie_bits) else return
+  var key = key_of(tree, start)
+  loop {
+    run = trie.run_from(key)
+    for held in run {
+      if held.key() >= key_of(tree, end) { return }
       found.push(held.mutation)
     }
 
-    at = 0
+    key = (run.last() else return).key() + 1
   }
 }
 
@@ -104,38 +85,10 @@ pub fn Mutations.list(self) -> List<Held> {
   claim @is_listed_in(result)
 
   var all = List<Held>()
-  all.reserve_exact(@pages.sum(page => page.size))
-  for done, page in @pages {
-    invariant lists(all, @pages, done)
-
-    all.extend(page)
-  }
-
+  all.reserve_exact(@tries.sum(trie => trie.size()))
+  list_to(@tries, edit all, proof_only(64 + trie_bits), proof_only(0))
+  proof lists_all(self, all)
   all
-}
-
-// Returns the page where a tree's mutation at a position belongs, and its place there.
-fn Mutations.search(self, tree: Int, position: Int) -> (Int, Int) {
-  claim is_place(@pages, result.0, result.1, tree, position)
-
-  ended = @pages[..@pages.size - 1]
-  index = ended.partition_point(page => page[page.size - 1].is_before(tree, position))
-  (index, @pages[index].partition_point(held => held.is_before(tree, position)))
-}
-
-inline fn Held.is_at(self, tree: Int, position: Int) -> Bool {
-  @tree == tree and @mutation.position == position
-}
-
-inline fn Held.is_before(self, tree: Int, position: Int) -> Bool {
-  @tree < tree or (@tree == tree and @mutation.position < position)
-}
-
-// This is a hash, so that pages stay short however the trees and positions are spaced.
-fn ends_page(tree: Int, position: Int) -> Bool {
-  golden: u64 = 0x9e37_79b9_7f4a_7c15
-  mixed = (u64.wrap(tree) *% golden +% u64.wrap(position)) *% golden
-  ((mixed ^ (mixed >> 32)) *% golden) >> (64 - page_bits) == 0
 }
 
 // The claims are written in these terms.
@@ -144,26 +97,11 @@ fn ends_page(tree: Int, position: Int) -> Bool {
 pub spec fn Mutations.at(self, tree: Int, position: Int) -> Stored? {
   opaque
 
-  claim if result is some(mutation) {
-    mutation.position == position and any page in @pages {
-      any held in page { held.tree == tree and held.mutation == mutation }
-    }
-  }
+  claim if result is some(mutation) { mutation.position == position }
 
-  claim every page in @pages {
-    every held in page {
-      if held.tree == tree and held.mutation.position == position { result == held.mutation }
-    }
-  }
-
-  page = @pages[
-    try @pages.find_where(
-      each => each.any(held => held.tree == tree and held.mutation.position == position)
-    )
-  ]
-  page[
-    try page.find_where(held => held.tree == tree and held.mutation.position == position)
-  ].mutation
+  trie = try @tries.get(tree >> trie_bits)
+  held = try trie.at(number_of(tree, position))
+  if held.tree == tree and held.mutation.position == position { held.mutation } else { none }
 }
 
 // Whether this is `before` with one more mutation, in place of any at the same tree and position.

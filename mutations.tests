@@ -17,7 +17,7 @@ test "a tree holds the last mutation that it was given at a position" {
   expect mutations.get(each(0, 1, 3), 5) is none and mutations.get(2, each(2, 4, 9)) is none
 }
 
-test "the pages are the same whatever order the mutations came in" (seed: u32) {
+test "the store is the same whatever order the mutations came in" (seed: u32) {
   var rng = random.new(seed), all = List<Held>()
   for tree in 0..30 {
     for position in 0..30 {
@@ -32,8 +32,49 @@ test "the pages are the same whatever order the mutations came in" (seed: u32) {
   expect all.all(each => mutations.get(each.tree, each.mutation.position) == each.mutation)
 }
 
-test "pages are short, however the trees and positions are spaced" {
+// Clusters of every width, anywhere in the longest genome, in trees that may share a trie.
+fn clustered(edit rng: random.Rng) -> List<Held> {
+  var sites = Set<(Int, Int)>()
+  for _ in 0..1 + rng.below(6) {
+    (tree, width) = (rng.below(1 << rng.below(7)), 1 << rng.below(63))
+    start = rng.below(min(1 << rng.below(63), Int.max_value() - width))
+    for _ in 0..rng.below(300) { sites.add((tree, start + rng.below(width))) }
+  }
+
+  sites.keys().sorted().map(((tree, position)) => held(tree, position))
+}
+
+test "clustered mutations are stored the same in any order, and any range can be read" (seed: u32) {
+  set_time_limit(120s)
+  var rng = random.new(seed)
+  all = clustered(edit rng)
+  var shuffled = copy all
+  rng.shuffle(edit shuffled)
+  mutations = stored(shuffled)
+  expect mutations == stored(all) and mutations == stored(all.reversed())
+  expect mutations.list() == all
+  for Held { tree, mutation } in shuffled.first_items(20) {
+    expect mutations.get(tree, mutation.position) == mutation
+    other = all[rng.below(all.size)].mutation.position + rng.below(2)
+    (start, end) = (min(mutation.position, other), max(mutation.position, other))
+    var found = List<Stored>()
+    mutations.copy_to(tree, start, end, edit found)
+    expected = all.filter(each => each.tree == tree and start <= each.mutation.position < end)
+    expect found == expected.map(each => each.mutation)
+  }
+}
+
+fn leaf_sizes(nodes: [Node]) -> List<Int> {
+  nodes.flat_map(node => match node {
+    :leaf(leaf) => [Int(leaf.all.size)].list()
+    :branch(branch) => leaf_sizes(branch.parts)
+  })
+}
+
+test "leaves are short and not too many, however the trees and positions are spaced" {
+  set_time_limit(120s)
   (tree_step, position_step) = each((1, 0), (64, 0), (1, 1), (0, 1), (0, 1000), (0, 1 << 40))
   mutations = stored(List.filled_by(20_000, at => held(at * tree_step, at * position_step)))
-  expect 100 < mutations.pages.size < 220 and mutations.pages.all(page => page.size < 1500)
+  sizes = leaf_sizes(mutations.tries)
+  expect sizes.all(size => size <= 128) and sizes.size <= 20_000 * max(1, tree_step) / 15
 }

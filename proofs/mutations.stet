@@ -1,88 +1,148 @@
-// Why pages stay in order, and hold what they were given.
+// Why the trie stays in order, and holds what it was given.
 
 part of mutations
 
-spec fn are_pages(pages: [List<Held>]) -> Bool {
-  pages.size > 0
-    and (every index in 0..pages.size - 1 { pages[index].size > 0 })
-    and (every page in pages { are_in_order(page) })
-    and every j in 0..pages.size {
-      every i in 0..j {
-        every a in pages[i] {
-          every b in pages[j] { precedes(a, b.tree, b.mutation.position) }
-        }
-      }
-    }
-}
+spec fn number_of(tree: Int, position: Int) -> Int { tree * (1 << 64) + position + (1 << 63) }
 
-spec fn has(pages: [List<Held>], held: Held) -> Bool {
-  any page in pages { page.has(held) }
-}
+spec fn Held.number(self) -> Int { number_of(@tree, @mutation.position) }
 
-// Whether just the mutations ahead of this place are before a tree and a position.
-spec fn is_place(pages: [List<Held>], index: Int, at: Int, tree: Int, position: Int) -> Bool {
-  0 <= index < pages.size
-    and 0 <= at <= pages[index].size
-    and (at < pages[index].size or index == pages.size - 1)
-    and every i, page in pages {
-      every j, held in page {
-        precedes(held, tree, position) == (i < index or (i == index and j < at))
-      }
-    }
-}
-
-spec fn is_put(before: [List<Held>], after: [List<Held>], held: Held) -> Bool {
-  has(after, held)
-    and (every page in after {
-      every each in page { each == held or has(before, each) }
-    })
-    and every page in before {
-      every each in page {
-        has(after, each)
-          or (each.tree == held.tree and each.mutation.position == held.mutation.position)
-      }
-    }
-}
-
-spec fn is_split(before: [List<Held>], after: [List<Held>], index: Int, size: Int) -> Bool {
-  0 <= index < before.size
-    and 0 <= size <= before[index].size
-    and after.size == before.size + 1
-    and after[index] == before[index][..size]
-    and after[index + 1] == before[index][size..]
-    and every i, page in before { i == index or after[i + Int(i > index)] == page }
-}
-
-proof fn splits(before: [List<Held>], after: [List<Held>], index: Int, size: Int) {
-  require are_pages(before), is_split(before, after, index, size), size > 0
-  require size < before[index].size or index == before.size - 1
-  claim are_pages(after)
-  claim every page in after {
-    every each in page { has(before, each) }
-  }
-
-  claim every page in before {
-    every each in page { has(after, each) }
-  }
-
-  prove every i, page in after {
-    i == index or i == index + 1 or page == before[i - Int(i > index)]
+spec fn rise(all: [Held]) -> Bool {
+  every j in 0..all.size {
+    every i in 0..j { all[i].number() < all[j].number() }
   }
 }
 
-proof fn puts(before: Mutations, after: Mutations, held: Held) {
-  require is_put(before.pages, after.pages, held), after.count == before.count + 1
-  claim after.follows(before, held)
+spec fn find(all: [Held], key: Int) -> Held? {
+  opaque
+
+  claim if result is some(held) { held.number() == key and all.has(held) }
+  claim result is not none or every held in all { held.number() != key }
+
+  all[try all.find_where(held => held.number() == key)]
 }
 
-// Whether a list has just the mutations of the first few pages, in order.
-spec fn lists(all: [Held], pages: [List<Held>], count: Int) -> Bool {
-  0 <= count <= pages.size
-    and are_in_order(all)
+// The mutation that has a key.
+spec fn Node.at(self, key: Int) -> Held? {
+  claim if result is some(held) { held.number() == key }
+
+  match self {
+    :leaf(leaf) => find(leaf.all, key)
+    :branch(branch) => (try branch.parts.get((key >> branch.shift) - branch.first)).at(key)
+  }
+}
+
+spec fn is_put(before: Node, after: Node, held: Held) -> Bool {
+  every key: i128 {
+    after.at(key) == if key == held.number() { some(held) } else { before.at(key) }
+  }
+}
+
+// Whether a list has just the mutations of some nodes, in order.
+spec fn lists(all: [Held], nodes: [Node]) -> Bool {
+  rise(all)
     and (every held in all {
-      any index in 0..count { pages[index].has(held) }
+      any node in nodes { node.at(held.number()) == held }
     })
-    and every index in 0..count {
-      every held in pages[index] { all.has(held) }
+    and every node in nodes {
+      every key: i128 {
+        if node.at(key) is some(held) { all.has(held) }
+      }
     }
+}
+
+// Whether each node has just keys that give its own digits when they're shifted, from `first` on.
+spec fn are_parts(nodes: [Node], shift: Int, first: Int) -> Bool {
+  0 <= shift < 128 and every index, node in nodes {
+    every key: i128 { node.at(key) is none or key >> shift == first + index }
+  }
+}
+
+proof fn shifts_in_order(a: Int, b: Int, shift: Int) {
+  require 0 <= shift < 128
+  claim if a >> shift < b >> shift { a < b }
+}
+
+proof fn drops_digit(shift: Int) {
+  require 0 <= shift < 128
+  claim every key: i128 { key >> (shift + digit_bits) == key >> shift >> digit_bits }
+}
+
+proof fn lists_next(all: [Held], more: [Held], nodes: [Node], index: Int, shift: Int, first: Int) {
+  require are_parts(nodes, shift, first), 0 <= index < nodes.size
+  require lists(all, nodes[..index]), lists(more, [nodes[index]])
+  claim lists(all + more, nodes[..index + 1])
+
+  prove every a in all { a.number() >> shift < first + index }
+  prove every b in more { b.number() >> shift == first + index }
+  prove every a in all {
+    every b in more { a.number() < b.number() }
+  } by {
+    shifts_in_order(a.number(), b.number(), shift)
+  }
+
+  prove rise(all + more)
+}
+
+// Just one trie can have a tree's mutations.
+proof fn is_in_trie(mutations: Mutations, tree: Int, position: Int) {
+  claim every index, trie in mutations.tries {
+    if trie.at(number_of(tree, position)) is some(held) and held.tree == tree {
+      index == tree >> trie_bits and mutations.at(tree, position) == held.mutation
+    }
+  }
+}
+
+proof fn lists_all(mutations: Mutations, all: [Held]) {
+  require lists(all, mutations.tries)
+  claim mutations.is_listed_in(all)
+
+  prove every held in all {
+    mutations.at(held.tree, held.mutation.position) == held.mutation
+  } by {
+    is_in_trie(mutations, held.tree, held.mutation.position)
+  }
+
+  prove every tree: Int {
+    every position: Int {
+      mutations.at(tree, position) is none
+        or any held in all { held.tree == tree and held.mutation.position == position }
+    }
+  } by {
+    unfold mutations.at(tree, position)
+  }
+}
+
+proof fn puts(before: Mutations, after: Mutations, grown: [Node], held: Held) {
+  spec index = held.tree >> trie_bits
+
+  require after.count == before.count + 1,
+    0 <= index < grown.size,
+    grown.size == after.tries.size,
+    before.tries.size <= grown.size
+  require every other, trie in grown {
+    if other < before.tries.size {
+      identical(trie, before.tries[other])
+    } else {
+      trie is :leaf(leaf) and leaf.all.size == 0
+    }
+  }
+
+  require is_put(grown[index], after.tries[index], held),
+    every other, trie in after.tries { other == index or identical(trie, grown[other]) }
+
+  claim after.follows(before, held)
+
+  prove every tree: Int {
+    every position: Int {
+      after.at(tree, position)
+        == if tree == held.tree and position == held.mutation.position {
+          some(held.mutation)
+        } else {
+          before.at(tree, position)
+        }
+    }
+  } by {
+    unfold after.at(tree, position)
+    unfold before.at(tree, position)
+  }
 }
