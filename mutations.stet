@@ -3,6 +3,8 @@
 
 part trie, proofs/mutations
 
+import ./positions { Positions }
+
 // The origin is the label of the tree that it arose in.
 pub data Mutation { position: Int, allele: Int, origin: Int }
 
@@ -32,6 +34,8 @@ const trie_bits = 4
 // what lets `==` compare pedigrees, and lets one be a key.
 pub type Mutations {
   tries: List<Node> = [],
+  // Where any tree holds one.
+  pub readonly positions: Positions = Positions.new(),
   // This includes any that have been replaced.
   pub readonly count: Size = 0,
 }
@@ -56,6 +60,7 @@ pub fn Mutations.put(edit self, held: Held) {
   @tries.grow_to(index + 1, :leaf(Leaf {}))
   spec grown = @tries
   put_in(edit @tries, index, held)
+  @positions.add(held.mutation.position)
   proof puts(old self, self, grown, held)
 }
 

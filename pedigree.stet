@@ -394,11 +394,14 @@ pub fn Pedigree.mutations(self, tree: Tree) -> List<Mutation> fails Problem {
 // allele. It counts in a collected copy, so it takes at least as long as a collection.
 pub fn Pedigree.census(self) -> List<Variant> {
   if @mutation_count() == 0 { return [] }
-  (compact, _) = @collected()
+  var (compact, _) = @collected()
+
+  // The copy's mutations are freed once they're listed, since counting needs the most memory.
+  all = replace(edit compact.mutations, Mutations.new()).list()
   carriers.census(
     compact.inheritance,
     compact.tree_count(),
-    compact.mutations.list(),
+    all,
     tree => compact.roster.statuses[tree].is_living,
   )
 }
