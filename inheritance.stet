@@ -152,6 +152,15 @@ pub fn Inheritance.range(self, start: Int, end: Int) -> Range {
   Range.new(start, end, @genome_length)
 }
 
+// Returns the link that a tree inherited a position by, if there is one.
+pub inline fn Inheritance.link_at(self, tree: Size, position: Int) -> Link? {
+  require position < @genome_length
+
+  var found: Link? = none
+  @each_link_in(tree, @range(position, position + 1), link => { found = link })
+  found
+}
+
 pub fn Inheritance.parent_at(self, tree: Size, position: Int) -> Int? {
   proved require tree < @tree_count() and 0 <= position < @genome_length
   claim result == @parent(tree, position)

@@ -86,6 +86,13 @@ pub fn Mutations.copy_to(self, tree: Int, start: Int, end: Int, edit found: List
   }
 }
 
+// Returns the first that a tree holds from start up to end.
+pub fn Mutations.first_in(self, tree: Int, start: Int, end: Int) -> Stored? {
+  trie = try @tries.get(tree >> trie_bits)
+  held = try trie.run_from(key_of(tree, start)).first()
+  if held.key() < key_of(tree, end) { held.mutation } else { none }
+}
+
 pub fn Mutations.list(self) -> List<Held> {
   claim @is_listed_in(result)
 

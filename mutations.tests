@@ -61,6 +61,7 @@ test "clustered mutations are stored the same in any order, and any range can be
     mutations.copy_to(tree, start, end, edit found)
     expected = all.filter(each => each.tree == tree and start <= each.mutation.position < end)
     expect found == expected.map(each => each.mutation)
+    expect mutations.first_in(tree, start, end) == found.first()
   }
 }
 

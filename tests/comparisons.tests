@@ -147,6 +147,11 @@ test "a history of any shape agrees with the plain collector" (seed: u32) {
       forest.death(replace(edit living[rng.below(living.size)], seedling))
     }
 
+    for tree in rng.sample(living, 5) {
+      asked = Set.of(sites).keys().sorted().filter_map(site => forest.mutation_at(tree, site))
+      expect forest.mutations(tree) == asked
+    }
+
     renumbering = collect_and_compare(edit forest, 1 + rng.below(5))
     for edit tree in living {
       tree = renumbering.get(tree) else panic("a living tree was removed")
