@@ -1,3 +1,5 @@
+import random
+
 const tree_count = 64
 
 // A line from a tree that has reached an ancestor.
@@ -73,4 +75,58 @@ test "the last numbers are used for bundles, and then no more are made" {
       expect opened.items() == [link(100 + index, 1, 2, 0), link(12, 2, 3, 0)]
     }
   }
+}
+
+// How many bundles a position is traced through.
+fn levels(bundles: Bundles<u64>, tree: Int, position: Int) -> Int {
+  if tree < bundles.first { return 0 }
+  index = tree - bundles.first
+  members = bundles.members[bundles.bounds[index]..bundles.bounds[index + 1]]
+  member = members[members.partition_point(each => each.position() <= position)]
+  1 + levels(bundles, member.tree(), position)
+}
+
+fn source(each: Line<u64>) -> Int { each.start.after(each.hop).tree() }
+
+// Puts a tree's line in place of whatever had those positions.
+fn overlaid(onward: [Line<u64>], start: Int, end: Int, tree: Int) -> List<Line<u64>> {
+  (from, to) = (u64.at(0, start), u64.at(0, end))
+  onward.filter(each => each.start < from).map(each => Line { ..each, end: min(each.end, from) })
+    + [line(0, start, end, tree)]
+    + onward.filter(each => each.end > to).map(each => Line { ..each, start: max(each.start, to) })
+}
+
+// Where a new line goes.
+type Joining = before | after | at_either_end | inside | anywhere
+
+test "however lines join, few stay loose, and tracing one is quick and leads to its tree" {
+  set_time_limit(120s)
+  (joining, steps) = (each(Joining.all), 4000)
+  var rng = random.new(each(1, 2)), bundles = Bundles<u64>.new(steps + 2)
+  var low = 10 * steps, high = 20 * steps, sources = List.filled(30 * steps, 1)
+  var onward: List<Line<u64>> = [line(0, low, high, 1)]
+  for tree in 2..steps + 2 {
+    width = 1 + rng.below(1 << rng.below(4))
+    start = match joining {
+      :before => low - width
+      :after => high
+      :at_either_end => if rng.chance(0.5) { low - width } else { high }
+      :inside => rng.between(low, high - width)
+      :anywhere => [low - width, high, rng.between(low, high)][rng.below(3)]
+    }
+
+    (low, high) = (min(low, start), max(high, start + width))
+    sources[start..start + width].fill(tree)
+    onward = tied(edit bundles, overlaid(onward, start, start + width, tree))
+    expect onward.size <= 8
+  }
+
+  for part in onward {
+    for position in part.start.position()..part.end.position() by 37 {
+      expect bundles.real_tree(source(part), position) == sources[position]
+      expect levels(bundles, source(part), position) <= 150
+    }
+  }
+
+  expect bundles.members.size <= 20 * steps
 }
