@@ -8,6 +8,8 @@
 // A bundle may hold parts of older ones, and tracing takes a step for each level. In a small
 // population, the same few lines are cut and brought together in every generation, and to tie them
 // each time would cost far more than it saves. So the deeper a bundle, the more lines it must tie.
+// That alone would let bundles get ever deeper, and leave ever more lines loose. So past a certain
+// depth, a bundle is flattened instead: it takes the members of those that it would have held.
 
 part proofs/bundles
 
@@ -18,6 +20,10 @@ import ./lines {
 
 // A bundle may be this many levels deep for each line that it saves.
 const levels_per_line = 32
+
+// A bundle with more levels than this holds only bundles that are of a larger class than itself.
+// There's a class for each power of two of their members, so none is much deeper.
+const most_levels = 128
 
 pub type Bundles<S: Spot> {
   // Bundles are numbered from here on, after the real trees.
@@ -84,18 +90,18 @@ pub simd fn Bundles.tie(edit self, edit onward: Buffer<Line<S>>) {
 }
 
 inline fn Bundles.is_too_deep(self, run: [Line<S>]) -> Bool {
-  @depth_of(run) > levels_per_line * (run.size - 1)
+  min(@depth_of(run), most_levels) > levels_per_line * (run.size - 1)
 }
 
 // How many levels a bundle of these lines would have.
 inline fn Bundles.depth_of(self, run: [Line<S>]) -> u32 {
   var deepest: u32 = 0
-  for line in run {
-    tree = line.end.after(line.hop).tree()
-    if tree >= @first { deepest = max(deepest, @depths[tree - @first]) }
-  }
-
+  for line in run { deepest = max(deepest, @depth_at(line.end.after(line.hop))) }
   deepest + 1
+}
+
+inline fn Bundles.depth_at(self, member: S) -> u32 {
+  if member.tree() >= @first { @depths[member.tree() - @first] } else { 0 }
 }
 
 fn Bundles.tie_run(edit self, run: [Line<S>]) -> Line<S> {
@@ -112,15 +118,22 @@ fn Bundles.tie_run(edit self, run: [Line<S>]) -> Line<S> {
   }
 
   bundle = @first + @bounds.size - 1
-  @depths.push(@depth_of(run))
-  for done, line in run {
-    invariant @members == old @members + ends_of(run[..done])
+  proof lists_members(run, bundle)
+  depth = @depth_of(run)
+  if depth <= most_levels {
+    @depths.push(depth)
+    for done, line in run {
+      invariant @members == old @members + ends_of(run[..done])
 
-    @members.push(line.end.after(line.hop))
+      @members.push(line.end.after(line.hop))
+    }
+  } else {
+    flat = @flattened(run.map(line => line.end.after(line.hop)), whole.start.position())
+    @depths.push(1 + (flat.map(member => @depth_at(member)).max() else 0))
+    @members.extend(flat)
   }
 
   @bounds.push(@members.size)
-  proof lists_members(run, bundle)
   prove every index in 0..old @bounds.size - 1 {
     members_of(@members, @bounds, index) == members_of(old @members, old @bounds, index)
   }
@@ -128,6 +141,70 @@ fn Bundles.tie_run(edit self, run: [Line<S>]) -> Line<S> {
   tied = Line { ..whole, hop: whole.start.hop_to_tree_of(S.at(bundle, 0)) }
   proof adds_bundle(self, old self, run, tied)
   tied
+}
+
+// Returns members that stand for the same trees from `start` on. Those that are still bundles are
+// of a larger class than a bundle of them all. As in a binary counter, most of the members that
+// this copies go up a class, so each is only copied a few times.
+fn Bundles.flattened(self, given: [S], start: Int) -> List<S> {
+  proved require are_members(given, @next()) and 0 <= start < reach_of(given)
+  claim are_members(result, @next()) and @stand_alike(result, given, start, reach_of(given))
+
+  var members = copy given, limit = 0
+  end = members[members.size - 1].position()
+  while members.size >= limit {
+    invariant are_members(members, @next()) and @stand_alike(members, given, start, end)
+
+    limit = 1 << u64(members.size).bit_width()
+    @flatten(replace(edit members, []), start, end, limit, edit members)
+  }
+
+  members
+}
+
+// Adds the members from start up to end to `flat`, which has to stop at that start. It opens any
+// bundle that has fewer than `limit` members.
+// allow(may-not-terminate): Each call goes down a level, so it's little deeper than `most_levels`.
+fn Bundles.flatten(self, members: [S], start: Int, end: Int, limit: Int, edit flat: List<S>) {
+  require end <= members[members.size - 1].position()
+  proved require are_members(members, @next()) and are_members(flat, @next())
+  proved require 0 <= start < end and (flat.size == 0 or reach_of(flat) == start)
+  claim @has_added(flat, old flat, members, start, end)
+
+  var from = start
+  var at = members.partition_point(each => each.position() <= start)
+  while from < end {
+    invariant start <= from <= end and 0 <= at <= members.size
+    invariant at == 0 or position_of(members[at - 1]) <= from or from == end
+    invariant from == end or (at < members.size and from < position_of(members[at]))
+    invariant if from == start {
+      flat == old flat
+    } else {
+      @has_added(flat, old flat, members, start, from)
+    }
+
+    (tree, stop) = (members[at].tree(), min(end, members[at].position()))
+    spec before = flat
+    if tree >= @first and @members_in(tree).size < limit {
+      @flatten(@members_in(tree), from, stop, limit, edit flat)
+    } else {
+      // Parts that were cut apart are joined again.
+      if flat.last()?.tree() == tree { flat.pop() }
+      flat.push(S.at(tree, stop))
+      proof adds_member(self, flat, before, tree, from, stop)
+    }
+
+    proof flattens_next(self, flat, before, old flat, members, at, start, from, stop)
+    from = stop
+    at += 1
+  }
+}
+
+inline fn Bundles.members_in(self, bundle: Int) -> [S] {
+  claim result == members_of(@members, @bounds, bundle - @first) and are_members(result, bundle)
+  claim @first <= bundle < @next()
+
+  @members[@bounds[bundle - @first]..@bounds[bundle - @first + 1]]
 }
 
 pub inline fn Bundles.has(self, spot: S) -> Bool {
@@ -144,8 +221,7 @@ pub fn Bundles.real_tree(self, tree: Int, position: Int) -> Int {
   while source >= @first {
     invariant @origin(source, position) == @origin(tree, position)
 
-    members = @members[@bounds[source - @first]..@bounds[source - @first + 1]]
-    prove members == members_of(@members, @bounds, source - @first) and are_members(members, source)
+    members = @members_in(source)
     at = members.partition_point(each => each.position() <= position)
     proof leads_to_member(self, source, at, position)
     source = members[at].tree()
@@ -177,12 +253,9 @@ inline fn Bundles.open_one(self, link: Packed<S>, edit opened: Buffer<Packed<S>>
   claim (old opened).items().is_prefix_of(opened.items())
   claim @opens_to([link], opened.items()[old opened.size..])
 
-  index = link.start.tree() - @first
-  members = @members[@bounds[index]..@bounds[index + 1]]
+  members = @members_in(link.start.tree())
   var start = link.start.position()
   (end, parent) = (link.far.position(), link.far.tree())
-  prove members == members_of(@members, @bounds, index)
-    and are_members(members, tree_of(link.start))
   skipped = members.partition_point(each => each.position() <= start)
   spec var pieces: [Packed<S>] = []
   spec var reach = start

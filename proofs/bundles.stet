@@ -135,10 +135,17 @@ proof fn adds_bundle<S: Spot>(
   tied: Line<S>,
 ) {
   spec bundle = before.next()
+  spec members = members_of(bundles.members, bundles.bounds, bundle - bundles.first)
 
   require run.size > 0, are_in_order(run), touch(run), before.knows(run), bundle <= S.last_tree()
   require bundles.has_those_of(before), bundles.next() == bundle + 1
-  require members_of(bundles.members, bundles.bounds, bundle - bundles.first) == ends_of(run)
+  require members == ends_of(run)
+    or before.stand_alike(
+      members,
+      ends_of(run),
+      run[0].strand().start,
+      run[run.size - 1].strand().end,
+    )
   require tied == Line {
     start: run[0].start,
     end: run[run.size - 1].end,
@@ -164,7 +171,9 @@ proof fn adds_bundle<S: Spot>(
       bundles.origin(bundle, position) == bundles.origin(line.strand().other, position)
     }
   } by {
-    leads_to_member(bundles, bundle, at, position)
+    picks_member(before, ends_of(run), at, position)
+    opens_bundle(bundles, bundle, position)
+    prove bundles.origin_among(members, position) == before.origin_among(members, position)
   }
 }
 
@@ -212,6 +221,134 @@ pub proof fn keeps_flow<S: Spot>(
 ) {
   require bundles.extends(before), before.knows(a), before.knows(b), before.flows_within(a, b)
   claim bundles.flows_within(a, b)
+}
+
+// Flattening.
+
+// Where the last member ends.
+spec fn reach_of<S: Spot>(members: [S]) -> Int {
+  if members.size == 0 { 0 } else { position_of(members[members.size - 1]) }
+}
+
+// The real tree that a bundle with these members would stand for at a position.
+spec fn Bundles.origin_among(self, members: [S], position: Int) -> Int {
+  opaque
+
+  at = members.find_where(each => position < position_of(each)) else return -1
+  @origin(tree_of(members[at]), position)
+}
+
+spec fn Bundles.stand_alike(self, members: [S], others: [S], start: Int, end: Int) -> Bool {
+  every position in start..end {
+    @origin_among(members, position) == @origin_among(others, position)
+  }
+}
+
+// Whether `flat` is as it was before, and then goes on as the members do from start up to end.
+spec fn Bundles.has_added(
+  self,
+  flat: [S],
+  before: [S],
+  members: [S],
+  start: Int,
+  end: Int,
+) -> Bool {
+  are_members(flat, @next())
+    and flat.size > 0
+    and reach_of(flat) == end
+    and @stand_alike(flat, before, 0, reach_of(before))
+    and @stand_alike(flat, members, start, end)
+}
+
+proof fn opens_bundle<S: Spot>(bundles: Bundles<S>, bundle: Int, position: Int) {
+  require bundle >= bundles.first
+  claim bundles.origin(bundle, position) == bundles.origin_among(
+    members_of(bundles.members, bundles.bounds, bundle - bundles.first),
+    position,
+  )
+}
+
+proof fn picks_member<S: Spot>(bundles: Bundles<S>, members: [S], at: Int, position: Int) {
+  require are_members(members, bundles.next()), 0 <= at < members.size
+  require at == 0 or position_of(members[at - 1]) <= position, position < position_of(members[at])
+  claim bundles.origin_among(members, position) == bundles.origin(tree_of(members[at]), position)
+}
+
+proof fn adds_member<S: Spot>(
+  bundles: Bundles<S>,
+  flat: [S],
+  before: [S],
+  tree: Int,
+  start: Int,
+  end: Int,
+) {
+  spec member = S.at(tree, end)
+
+  require are_members(before, bundles.next()), before.size == 0 or reach_of(before) == start
+  require lines.fits<S>(tree, end), tree < bundles.next(), 0 <= start < end
+  require flat == before + [member]
+    or (before.size > 0
+      and tree_of(before[before.size - 1]) == tree
+      and flat == before[..before.size - 1] + [member])
+
+  claim are_members(flat, bundles.next()) and reach_of(flat) == end
+  claim bundles.stand_alike(flat, before, 0, reach_of(before))
+  claim every position in start..end {
+    bundles.origin_among(flat, position) == bundles.origin(tree, position)
+  }
+
+  lines.makes_spot<S>(tree, end)
+}
+
+proof fn flattens_next<S: Spot>(
+  bundles: Bundles<S>,
+  flat: [S],
+  before: [S],
+  first: [S],
+  members: [S],
+  at: Int,
+  start: Int,
+  from: Int,
+  stop: Int,
+) {
+  require are_members(members, bundles.next()), 0 <= at < members.size
+  require at == 0 or position_of(members[at - 1]) <= from,
+    0 <= start <= from < stop <= position_of(members[at])
+  require first.size == 0 or reach_of(first) == start
+  require if from == start {
+    before == first
+  } else {
+    bundles.has_added(before, first, members, start, from)
+  }
+
+  require are_members(flat, bundles.next()),
+    flat.size > 0,
+    reach_of(flat) == stop,
+    bundles.stand_alike(flat, before, 0, reach_of(before))
+
+  spec tree = tree_of(members[at])
+
+  require (every position in from..stop {
+    bundles.origin_among(flat, position) == bundles.origin(tree, position)
+  })
+    or (tree >= bundles.first
+      and bundles.stand_alike(
+        flat,
+        members_of(bundles.members, bundles.bounds, tree - bundles.first),
+        from,
+        stop,
+      ))
+
+  claim bundles.has_added(flat, first, members, start, stop)
+
+  prove bundles.stand_alike(flat, members, from, stop) by {
+    prove every position in from..stop {
+      bundles.origin_among(flat, position) == bundles.origin_among(members, position)
+    } by {
+      picks_member(bundles, members, at, position)
+      if tree >= bundles.first { opens_bundle(bundles, tree, position) }
+    }
+  }
 }
 
 // Opening.

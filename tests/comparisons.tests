@@ -2,6 +2,7 @@
 
 import pedigree { Mutation, Pedigree, Renumbering, Stretch, Tree }
 import random
+import ../bench/clones { Clones }
 import ../bench/orchard { Orchard }
 import ../bench/stand { Stand }
 import ./plain { PlainTree, Span }
@@ -80,6 +81,21 @@ test "a long inbred line with kept founders agrees with the plain collector" {
   plot.breed(10, 20)
   plot.mutate_all()
   _ = collect_and_compare(edit plot.forest, each(1, 3))
+}
+
+// Its bundles are flattened, and then the lines meet in the kept founder.
+test "a long line of clones with mutations agrees with the plain collector" {
+  set_time_limit(120s)
+  (count, width) = (500, each(100, 1 << 40))
+  var line = Clones.new(count * width), rng = random.new(1)
+  line.forest.keep(line.last)
+  for g in 0..count {
+    line.breed(g * width, g * width + width)
+    line.forest.mutate(line.last, rng.below(count * width), g)
+  }
+
+  line.forest.death(line.last)
+  _ = collect_and_compare(edit line.forest, 1)
 }
 
 // Genomes of every size, and most often those on either side of a power of two.
