@@ -10,9 +10,10 @@ None.
 3. Collecting twice in a row changes nothing the second time.
 4. Nothing useless survives a collection: no extinct lineage, no stretch that nobody inherited, and
    no dead, unmarked ancestor at a position where lines don't meet in it.
-5. An id from before a renumbering is never mistaken for another tree.
+5. An id from before a renumbering is never mistaken for another tree of its own pedigree.
 6. A call that's refused changes nothing.
-7. Collection stays quick with millions of births since the last one.
+7. Collection stays quick with millions of births since the last one, but for the two slow shapes in
+   README.md, which the owner has accepted.
 8. A birth stores just the stretches that it's given, and changes no other tree.
 9. Trees are numbered in order of birth, so a parent's number is lower than its child's.
 10. Every living or kept tree carries, at every position, just what it would if nothing had ever
@@ -26,6 +27,10 @@ None.
 15. Labels never change which trees, stretches and ids a collection leaves.
 16. Relabeling every living tree of a large plot takes seconds at most, however many mutations are
     stored.
+17. Reading all that a tree carries takes about as long as asking at each position where any
+    mutation is stored, or less. README.md has the one exception.
+18. The time to record and collect mutations is in proportion to their number, whatever order
+    they're recorded in, or their heirs are born in. Only misses of the cache depend on the order.
 
 ## Other rules that a user would notice
 - A stretch whose start equals its end is accepted and not recorded, so a crossover may fall at
@@ -36,6 +41,7 @@ None.
 - A pedigree refuses the ids of one that has lost a different number of trees. So a snapshot from
   `collected` and the pedigree that it came from don't mistake each other's ids, unless the snapshot
   is changed, or a dead, unmarked tree is marked or given a seedling after the snapshot is taken.
+  The owner has accepted that, since an id is for use only with its own pedigree.
 - Two pedigrees are equal if they have the same trees, holding the same mutations, have the same
   count of mutations, and have lost the same number of trees. The order in which mutations were
   recorded doesn't matter, unless one replaced another. So one history ends in equal pedigrees after

@@ -130,8 +130,29 @@ census at the end. Mutations cost nothing unless you record some.
 The first is `stet build bench/mutations.stet -o tmp/mutations && tmp/mutations 5000 6000 2000
 24000000000`, where the last number is the positions. It leaves 81,172 mutations, and the same 3.2
 million stretches as without them. The census takes up to 1.4 s of those times. It makes a collected
-copy, so it costs a collection and more. `mutation_at` and `mutations` go back through a tree's
-ancestors, so collect first if you're going to ask about many trees.
+copy, so it costs a collection and more.
+
+`mutation_at` and `mutations` go back through a tree's ancestors, so collect first if you're going
+to ask about many trees. `mutations` takes about as long as asking at each position where any
+mutation is stored, or less. With more than 65,536 such positions, it always goes through the tree's
+whole ancestry. This is the time to read all 10,000 living copies after that simulation's last
+collection.
+
+| No mutations | On 10 positions | On 1,000 positions | Spread out |
+|-:|-:|-:|-:|
+| 2 ms | 0.1 s | 25 s | 55 s |
+
+Recording mutations and collecting them take time in proportion to their number, in any order. An
+order that jumps about costs more for each, since it misses the cache. This is the time to give
+10,000 founders 5,000 variants each, which takes 2 GB.
+
+| Tree by tree | Position by position | The same, backward | All 50 million shuffled |
+|-:|-:|-:|-:|
+| 3 to 5 s | 4 to 6 s | 20 s | 60 s |
+
+If each founder is then replaced by a graft, the collection takes about 10 s and 8 GB, whatever
+order the grafts were born in. slow/large_studies.stet times all of these, and the two long lines of
+clones below.
 
 Each row below is one collection of a randomly mating plot, with a crossover in each chromosome.
 
@@ -151,10 +172,19 @@ bytes, and about 13 for each stretch. A collection is slower, and needs about tw
 memory, if the genome has 2^36 positions or more (69,000 million), or there are 2^28 trees or more.
 
 A collection takes a step for each tree, and one for each ancestor that an inherited stretch passes
-through, though stretches that touch can share a step. So its slowest case is many separate
-stretches that pass through many generations without meeting: 10,000 of them through a line of 5,000
-clones take 1.3 s, and 50,000 through 50,000 take 17 s. It's also slow if two lines swap stretches
-in every generation and never meet, which takes 16 s for a million births.
+through, though stretches that touch can share a step. Take a line of 3 million clones, each of
+which leaves a living seedling with one stretch. If those stretches are side by side, and each clone
+has a mutation, it's collected in 2.5 s. If they have 10,000 positions from random places, and the
+last clone lives, it takes 4 s. Twice the clones take about twice the time.
+
+**Two shapes are slow, and their time can grow with the square of the births:**
+- Many separate stretches that pass through many generations without meeting. If that line's
+  seedlings take 24,000 random positions each, and the last clone dies too, 100,000 births take 6 s,
+  and just 200,000 take 35 s. Likewise, 10,000 separate stretches through a line of 5,000 clones
+  take 1.3 s, and 50,000 through 50,000 take 17 s.
+- Two lines that swap stretches in every generation and never meet, if the births leave gaps between
+  their stretches. With a gap at each crossover, 50,000 births take 3 s, and 100,000 take 15 s.
+  Without gaps, a million take under a second.
 
 ## What's proved
 These are proved of the tuned code itself, down to its bytes and bits, for any genome length and
@@ -223,7 +253,8 @@ four cores.
   genomes of every length, are compared with a plain collector in tests/plain.tests.
 - The same for what trees carry. What `mutations` and `census` return is only tested too, as is
   `mutation_count` after a collection, and so that each mutation is stored once. They're compared
-  with the model, in histories where labels change too, and with each other on the larger ones.
+  with the model, in histories where labels change too, and with each other and `mutation_at` on the
+  larger ones.
 - That `==` and keys depend only on the trees, their mutations, the count of those, and how many
   trees have been removed. So a second collection gives an equal pedigree, and so does collecting
   the same history more or less often, or on more threads. A tree's earlier labels leave no trace.
@@ -234,5 +265,7 @@ four cores.
   their common ancestors on a sample of pairs. It also runs the whole simulation above, and compares
   a checksum with the untuned collector's. test/schemes.stet times drawn breeding schemes, with
   bottlenecks and kept founders. test/mutations.stet times millions of mutations, in that simulation
-  and in awkward shapes. test/labels.stet times a million new labels. slow/many_trees.stet collects
-  2^28 trees. That needs about 7 GB, so it's run by hand.
+  and in awkward shapes. test/orders.stet and test/tables.stet time them in other orders,
+  test/genotypes.stet times reading them, and test/clones.stet times long lines of clones.
+  test/labels.stet times a million new labels. slow/many_trees.stet collects 2^28 trees. That needs
+  about 7 GB, and slow/large_studies.stet about 10, so they're run by hand.
