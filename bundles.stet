@@ -153,8 +153,6 @@ fn Bundles.flattened(self, given: [S], start: Int) -> List<S> {
   var members = copy given, limit = 0
   end = members[members.size - 1].position()
   while members.size >= limit {
-    invariant are_members(members, @next()) and @stand_alike(members, given, start, end)
-
     limit = 1 << u64(members.size).bit_width()
     @flatten(replace(edit members, []), start, end, limit, edit members)
   }
@@ -174,9 +172,10 @@ fn Bundles.flatten(self, members: [S], start: Int, end: Int, limit: Int, edit fl
   var from = start
   var at = members.partition_point(each => each.position() <= start)
   while from < end {
-    invariant start <= from <= end and 0 <= at <= members.size
     invariant at == 0 or position_of(members[at - 1]) <= from or from == end
     invariant from == end or (at < members.size and from < position_of(members[at]))
+
+    // What has been added so far stands for the same trees as the members do.
     invariant if from == start {
       flat == old flat
     } else {

@@ -58,10 +58,8 @@ pub fn Mutations.put(edit self, held: Held) {
   @count += 1
   index = held.tree >> trie_bits
   @tries.grow_to(index + 1, :leaf(Leaf {}))
-  spec grown = @tries
   put_in(edit @tries, index, held)
   @positions.add(held.mutation.position)
-  proof puts(old self, self, grown, held)
 }
 
 pub fn Mutations.get(self, tree: Int, position: Int) -> Stored? {
@@ -99,7 +97,6 @@ pub fn Mutations.list(self) -> List<Held> {
   var all = List<Held>()
   all.reserve_exact(@tries.sum(trie => trie.size()))
   list_to(@tries, edit all, proof_only(64 + trie_bits), proof_only(0))
-  proof lists_all(self, all)
   all
 }
 

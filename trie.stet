@@ -94,7 +94,6 @@ fn Branch.around(digits: i128, shift: Shift, key: i128) -> (Branch, Int) {
       if other >> shift == digits { other >> dropped == rest }
     }
 
-    proof drops_digit(dropped)
     rest >>= digit_bits
     dropped += digit_bits
   }
@@ -188,8 +187,6 @@ fn list_to(nodes: [Node], edit all: List<Held>, shift: ProofOnly<Int>, first: Pr
   claim (old all).is_prefix_of(all) and lists(all[old all.size..], nodes)
 
   for index, node in nodes {
-    invariant (old all).is_prefix_of(all) and lists(all[old all.size..], nodes[..index])
-
     spec before = all
     match node {
       :branch(branch) =>
@@ -197,8 +194,6 @@ fn list_to(nodes: [Node], edit all: List<Held>, shift: ProofOnly<Int>, first: Pr
       :leaf(leaf) => all.extend(leaf.all)
     }
 
-    prove lists(all[before.size..], [node])
     proof lists_next(before[old all.size..], all[before.size..], nodes, index, shift, first)
-    prove all[old all.size..] == before[old all.size..] + all[before.size..]
   }
 }

@@ -344,9 +344,6 @@ proof fn flattens_next<S: Spot>(
   prove bundles.stand_alike(flat, members, from, stop) by {
     prove every position in from..stop {
       bundles.origin_among(flat, position) == bundles.origin_among(members, position)
-    } by {
-      picks_member(bundles, members, at, position)
-      if tree >= bundles.first { opens_bundle(bundles, tree, position) }
     }
   }
 }

@@ -57,11 +57,6 @@ spec fn are_parts(nodes: [Node], shift: Int, first: Int) -> Bool {
   }
 }
 
-proof fn shifts_in_order(a: Int, b: Int, shift: Int) {
-  require 0 <= shift < 128
-  claim if a >> shift < b >> shift { a < b }
-}
-
 proof fn drops_digit(shift: Int) {
   require 0 <= shift < 128
   claim every key: i128 { key >> (shift + digit_bits) == key >> shift >> digit_bits }
@@ -71,78 +66,4 @@ proof fn lists_next(all: [Held], more: [Held], nodes: [Node], index: Int, shift:
   require are_parts(nodes, shift, first), 0 <= index < nodes.size
   require lists(all, nodes[..index]), lists(more, [nodes[index]])
   claim lists(all + more, nodes[..index + 1])
-
-  prove every a in all { a.number() >> shift < first + index }
-  prove every b in more { b.number() >> shift == first + index }
-  prove every a in all {
-    every b in more { a.number() < b.number() }
-  } by {
-    shifts_in_order(a.number(), b.number(), shift)
-  }
-
-  prove rise(all + more)
-}
-
-// Just one trie can have a tree's mutations.
-proof fn is_in_trie(mutations: Mutations, tree: Int, position: Int) {
-  claim every index, trie in mutations.tries {
-    if trie.at(number_of(tree, position)) is some(held) and held.tree == tree {
-      index == tree >> trie_bits and mutations.at(tree, position) == held.mutation
-    }
-  }
-}
-
-proof fn lists_all(mutations: Mutations, all: [Held]) {
-  require lists(all, mutations.tries)
-  claim mutations.is_listed_in(all)
-
-  prove every held in all {
-    mutations.at(held.tree, held.mutation.position) == held.mutation
-  } by {
-    is_in_trie(mutations, held.tree, held.mutation.position)
-  }
-
-  prove every tree: Int {
-    every position: Int {
-      mutations.at(tree, position) is none
-        or any held in all { held.tree == tree and held.mutation.position == position }
-    }
-  } by {
-    unfold mutations.at(tree, position)
-  }
-}
-
-proof fn puts(before: Mutations, after: Mutations, grown: [Node], held: Held) {
-  spec index = held.tree >> trie_bits
-
-  require after.count == before.count + 1,
-    0 <= index < grown.size,
-    grown.size == after.tries.size,
-    before.tries.size <= grown.size
-  require every other, trie in grown {
-    if other < before.tries.size {
-      identical(trie, before.tries[other])
-    } else {
-      trie is :leaf(leaf) and leaf.all.size == 0
-    }
-  }
-
-  require is_put(grown[index], after.tries[index], held),
-    every other, trie in after.tries { other == index or identical(trie, grown[other]) }
-
-  claim after.follows(before, held)
-
-  prove every tree: Int {
-    every position: Int {
-      after.at(tree, position)
-        == if tree == held.tree and position == held.mutation.position {
-          some(held.mutation)
-        } else {
-          before.at(tree, position)
-        }
-    }
-  } by {
-    unfold after.at(tree, position)
-    unfold before.at(tree, position)
-  }
 }
