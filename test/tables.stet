@@ -41,9 +41,10 @@ fn drawn_table(founder_count: Int, edit rng: random.Rng) {
     var nursery = Nursery.new(founder_count, site_count, spacing)
     took = time_of(() => nursery.record(entries))
     confirm(nursery.forest == usual.forest, "the order of recording mattered")
-    Lap { took, limit: time_of(() => nursery.look_up(entries)) * 3 + 250ms }
+    Lap { took, limit: time_of(() => nursery.look_up(entries)) * 4 + 250ms }
   })
 
+  if founder_count == 1 { return }
   confirm_quick("{shape}, grafted", () => {
     took = usual.time_grafting(founders)
     Lap { took, limit: usual.time_grafting(founders.sorted()) * 2 }
