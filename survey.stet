@@ -127,7 +127,8 @@ fn heir_numbers<S: Spot>(
   numbers
 }
 
-// The oldest move first, so that if several reach a tree at one position, the nearest is left.
+// They move heir by heir, which fills the store in its own order however the heirs were born. An
+// heir's oldest move first, so that if several reach it at one position, the nearest is left.
 fn move_mutations(
   mutations: [Held],
   numbers: [Int],
@@ -139,17 +140,39 @@ fn move_mutations(
   proved require labels.size == history.table.tree_count()
   claim has_moved(result, history, labels, mutations, numbers, mutations.size)
 
+  order = by_heir(numbers)
+  spec (in_turn, their_numbers) =
+    (order.map(index => mutations[index]), order.map(index => numbers[index]))
   var moved = Mutations.new()
-  for index, held in mutations {
+  for done, index in order {
     // Each tree holds the last mutation that has reached it at each position.
-    invariant has_moved(moved, history, labels, mutations, numbers, index)
+    invariant has_moved(moved, history, labels, in_turn, their_numbers, done)
 
-    if numbers[index] == no_heir { continue }
-    mutation = renumbered(held.mutation, survivors, labels, history)
+    mutation = renumbered(mutations[index].mutation, survivors, labels, history)
     moved.put(Held { tree: numbers[index], mutation })
   }
 
+  proof moves_by_heir(moved, history, labels, mutations, numbers, order)
   moved
+}
+
+// Returns the indexes of the mutations that have an heir, in order of that.
+fn by_heir(numbers: [Int]) -> List<Int> {
+  claim are_by_heir(result, numbers)
+
+  var order = List<Int>()
+  for index, number in numbers {
+    invariant every each in order { 0 <= each < index and numbers[each] != no_heir }
+    invariant every each in 0..index { numbers[each] == no_heir or order.has(each) }
+    invariant every j in 0..order.size {
+      every i in 0..j { order[i] < order[j] }
+    }
+
+    if number != no_heir { order.push(index) }
+  }
+
+  order.sort_by_int(index => numbers[index])
+  order
 }
 
 // Gives a mutation the new number of the tree that it arose in, or its label if that tree goes.

@@ -204,6 +204,52 @@ spec fn has_moved(
   }
 }
 
+// Whether these are just the indexes that have an heir, and each heir's are in order.
+spec fn are_by_heir(order: [Int], numbers: [Int]) -> Bool {
+  (every index in order { 0 <= index < numbers.size and numbers[index] != no_heir })
+    and (every index, number in numbers { number == no_heir or order.has(index) })
+    and every j in 0..order.size {
+      every i in 0..j {
+        numbers[order[i]] != numbers[order[j]] or order[i] < order[j]
+      }
+    }
+}
+
+// It makes no difference which heir gets its mutations first.
+proof fn moves_by_heir(
+  moved: Mutations,
+  history: History,
+  labels: [Int],
+  mutations: [Held],
+  numbers: [Int],
+  order: [Int],
+) {
+  require numbers.size == mutations.size, are_by_heir(order, numbers)
+
+  spec in_turn = order.map(index => mutations[index])
+  spec their_numbers = order.map(index => numbers[index])
+
+  require has_moved(moved, history, labels, in_turn, their_numbers, order.size)
+
+  claim has_moved(moved, history, labels, mutations, numbers, mutations.size)
+
+  prove every number: Int {
+    every position: Int {
+      last_moved(mutations, numbers, mutations.size, number, position)
+        == if last_moved(in_turn, their_numbers, order.size, number, position) is some(turn) {
+          some(order[turn])
+        } else {
+          none
+        }
+    }
+  } by {
+    if last_moved(mutations, numbers, mutations.size, number, position) is some(index) {
+      turn = order.find(index) else never
+      prove their_numbers[turn] == number and in_turn[turn].mutation.position == position
+    }
+  }
+}
+
 // Just the mutations that a needed tree is the heir to get its number.
 proof fn has_number(history: History, mutations: [Held], numbers: [Int], index: Int, heir: Int) {
   require are_heir_numbers(numbers, mutations, history),
