@@ -40,6 +40,12 @@ pub fn unhidden(
   proof suspects_enough(history, held, shut, all)
   if not shut.is_empty() { clear_suspects(edit shut, table, tree_count, held, history) }
 
+  // A copy is quicker than a new store, but it would go on counting any that were replaced.
+  if shut.is_empty() and held.count == all.size {
+    proof drops_hidden(history, held, shut, held)
+    return copy held
+  }
+
   var carried = Mutations.new()
   for done, each in all {
     invariant has_copied(carried, held, shut, all[..done])

@@ -92,6 +92,17 @@ test "a mutation that's hidden from every living tree goes, unless its own tree 
   expect plot.census() == [[20, 5, 1], [20, 6, 1]]
 }
 
+test "of two mutations that move to the same tree and position, only the nearer is counted" {
+  var plot = Plot {}
+  plot.birth(1)
+  plot.clone(2, 1)
+  plot.clone(3, 2)
+  for label in [1, 2] { plot.mutate(label, 20, label) }
+  plot.deaths([1, 2])
+  expect plot.collect() == (1, 0, 1)
+  expect plot.carried(3) == [(20, 2, 2)]
+}
+
 test "a late mutation in a kept tree is inherited, unless a nearer one hides it" {
   var plot = Plot {}
   plot.birth(1)
