@@ -150,7 +150,7 @@ order that jumps about costs more for each, since it misses the cache. This is t
 |-:|-:|-:|-:|
 | 3 to 5 s | 4 to 6 s | 20 s | 60 s |
 
-If each founder is then replaced by a graft, the collection takes about 10 s and 8 GB, whatever
+If each founder is then replaced by a graft, the collection takes about 10 s and 8.5 GB, whatever
 order the grafts were born in. slow/large_studies.stet times all of these, and the two long lines of
 clones below.
 

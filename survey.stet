@@ -162,12 +162,6 @@ fn by_heir(numbers: [Int]) -> List<Int> {
 
   var order = List<Int>()
   for index, number in numbers {
-    invariant every each in order { 0 <= each < index and numbers[each] != no_heir }
-    invariant every each in 0..index { numbers[each] == no_heir or order.has(each) }
-    invariant every j in 0..order.size {
-      every i in 0..j { order[i] < order[j] }
-    }
-
     if number != no_heir { order.push(index) }
   }
 

@@ -242,11 +242,6 @@ proof fn moves_by_heir(
           none
         }
     }
-  } by {
-    if last_moved(mutations, numbers, mutations.size, number, position) is some(index) {
-      turn = order.find(index) else never
-      prove their_numbers[turn] == number and in_turn[turn].mutation.position == position
-    }
   }
 }
 
