@@ -148,7 +148,7 @@ order that jumps about costs more for each, since it misses the cache. This is t
 
 | Tree by tree | Position by position | The same, backward | All 50 million shuffled |
 |-:|-:|-:|-:|
-| 3 to 5 s | 4 to 6 s | 20 s | 60 s |
+| 4 s | 5.5 s | 20 s | 65 s |
 
 If each founder is then replaced by a graft, the collection takes about 10 s and 8.5 GB, whatever
 order the grafts were born in. slow/large_studies.stet times all of these, and the two long lines of
@@ -175,7 +175,7 @@ A collection takes a step for each tree, and one for each ancestor that an inher
 through, though stretches that touch can share a step. Take a line of 3 million clones, each of
 which leaves a living seedling with one stretch. If those stretches are side by side, and each clone
 has a mutation, it's collected in 2.5 s. If they have 10,000 positions from random places, and the
-last clone lives, it takes 4 s. Twice the clones take about twice the time.
+last clone lives, it takes 4.5 s. Twice the clones take about twice the time.
 
 **Two shapes are slow, and their time can grow with the square of the births:**
 - Many separate stretches that pass through many generations without meeting. If that line's

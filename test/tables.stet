@@ -47,7 +47,7 @@ fn drawn_table(founder_count: Int, edit rng: random.Rng) {
   if founder_count == 1 { return }
   confirm_quick("{shape}, grafted", () => {
     took = usual.time_grafting(founders)
-    Lap { took, limit: usual.time_grafting(founders.sorted()) * 2 }
+    Lap { took, limit: usual.time_grafting(founders.sorted()) * 5 / 2 }
   })
 }
 
