@@ -1,7 +1,9 @@
 # Notes
 
 ## Open questions about the spec
-None.
+- Is it quick enough that 50 million mutations take about a minute to record if the calls are wholly
+  shuffled, and 20 s if a table is taken backward? Each call then waits for memory. Putting them in
+  order later would be quicker, but a pedigree could then no longer be a key.
 
 ## Rules that must always hold
 1. Any two living or kept trees have the same most recent common ancestor, at every position, as
