@@ -1,6 +1,6 @@
 // Times one collection of a plot that has never had one.
 
-import ./breeding { Plot }
+import ../support/plot { Plot }
 
 fn main() -> u8 {
   numbers = Env.args().map(arg => arg.to_int() else 0)

@@ -1,7 +1,7 @@
 // Times the same simulation as simulation.stet, with a mutation in each birth and a census at the
 // end.
 
-import ./stand { Stand }
+import ../support/stand { Stand }
 
 fn main() -> u8 {
   numbers = Env.args().map(arg => arg.to_int() else 0)

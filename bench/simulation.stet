@@ -1,6 +1,6 @@
 // Times a whole simulation of a stand with 12 chromosomes: its births, deaths and collections.
 
-import ./stand { Stand }
+import ../support/stand { Stand }
 
 fn main() -> u8 {
   numbers = Env.args().map(arg => arg.to_int() else 0)

@@ -4,10 +4,10 @@
 //     stet build slow/large_studies.stet -o tmp/large_studies && tmp/large_studies
 
 import random
-import ../bench/clones { Clones }
-import ../bench/stand { Stand }
-import ../bench/timing { Lap, confirm_quick, time_of }
-import ../bench/variants { Nursery }
+import ../support/clones { Clones }
+import ../support/nursery { Nursery }
+import ../support/stand { Stand }
+import ../support/timing { Lap, confirm_quick, time_of }
 
 const founder_count = 10_000
 const site_count = 5000

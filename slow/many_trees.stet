@@ -4,7 +4,7 @@
 //     stet build slow/many_trees.stet -o tmp/many_trees && tmp/many_trees
 
 import pedigree { Pedigree, Status }
-import ../bench/breeding { Plot }
+import ../support/plot { Plot, chromosome_length }
 
 const population = 50
 const generations = 400
@@ -14,7 +14,7 @@ data Changed { tree_count: Int }
 
 // Returns a small plot's collected pedigree. Its trees came after others that left no descendants.
 fn collected_plot(tree_count: Int) -> Pedigree {
-  var forest = Pedigree.new(4 * breeding.chromosome_length)
+  var forest = Pedigree.new(4 * chromosome_length)
   for _ in bred..tree_count { forest.death(forest.birth(0, [])) }
   var plot = Plot.founded_in(forest, population)
   plot.breed(generations)

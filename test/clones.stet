@@ -1,8 +1,8 @@
 // Collects long lines of clones, whose lines of descent are tied together again and again.
 
 import pedigree { Mutation, Pedigree, Tree }
-import ../bench/clones { Clones }
-import ../bench/timing { Lap, confirm, confirm_quick, time_of }
+import ../support/clones { Clones }
+import ../support/timing { Lap, confirm, confirm_quick, time_of }
 
 const count = 1_000_000
 

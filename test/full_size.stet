@@ -2,9 +2,9 @@
 
 import pedigree { Pedigree, Renumbering, Stretch, Tree }
 import random
-import ../bench/breeding { Plot }
-import ../bench/orchard { Orchard }
-import ../bench/stand { Stand }
+import ../support/orchard { Orchard }
+import ../support/plot { Plot }
+import ../support/stand { Stand }
 
 // Each collection here takes about a second or less. A quadratic one would take hours.
 const time_limit = 30s

@@ -3,9 +3,9 @@
 
 import pedigree { Mutation, Pedigree, Stretch, Tree }
 import random
-import ../bench/orchard { Orchard }
-import ../bench/stand { Stand }
-import ../bench/timing { Lap, confirm, confirm_quick, time_of }
+import ../support/orchard { Orchard }
+import ../support/stand { Stand }
+import ../support/timing { Lap, confirm, confirm_quick, time_of }
 
 // Each founding copy gets allele 1 at these positions, and no other tree has a mutation.
 fn plot(positions: [Int]) {

@@ -1,7 +1,7 @@
 // Changes many labels while millions of mutations are stored.
 
 import pedigree { Mutation, Pedigree, Tree }
-import ../bench/stand { Stand }
+import ../support/stand { Stand }
 
 const time_limit = 5s
 

@@ -2,8 +2,8 @@
 
 import pedigree { Mutation, Pedigree, Stretch, Tree, Variant }
 import random
-import ../bench/orchard { Orchard }
-import ../bench/stand { Stand }
+import ../support/orchard { Orchard }
+import ../support/stand { Stand }
 
 // Each of these takes a few seconds. A quadratic one would take many minutes.
 const time_limit = 60s

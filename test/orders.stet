@@ -1,7 +1,7 @@
 // Records millions of mutations, and passes them to heirs, in orders that aren't their own.
 
-import ../bench/timing { Lap, confirm, confirm_quick, time_of }
-import ../bench/variants { Nursery }
+import ../support/nursery { Nursery }
+import ../support/timing { Lap, confirm, confirm_quick, time_of }
 
 const founder_count = 10_000
 

@@ -1,7 +1,7 @@
 // Draws breeding schemes, and checks that each is collected in about the time that its births took.
 
 import random
-import ../bench/orchard { Orchard }
+import ../support/orchard { Orchard }
 
 const scheme_count = 40
 const births_per_stage = 100_000

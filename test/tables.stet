@@ -2,8 +2,8 @@
 // collect.
 
 import random
-import ../bench/timing { Lap, confirm, confirm_quick, time_of }
-import ../bench/variants { Nursery }
+import ../support/nursery { Nursery }
+import ../support/timing { Lap, confirm, confirm_quick, time_of }
 
 const mutation_count = 14_000_000
 

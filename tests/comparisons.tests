@@ -2,9 +2,9 @@
 
 import pedigree { Mutation, Pedigree, Renumbering, Stretch, Tree }
 import random
-import ../bench/clones { Clones }
-import ../bench/orchard { Orchard }
-import ../bench/stand { Stand }
+import ../support/clones { Clones }
+import ../support/orchard { Orchard }
+import ../support/stand { Stand }
 import ./plain { PlainTree, Span }
 
 fn id(forest: Pedigree, number: Int) -> Tree { forest.tree(number) else panic("no such tree") }

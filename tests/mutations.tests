@@ -2,9 +2,9 @@
 
 import pedigree { Mutation, Pedigree, Stretch, Tree }
 
-type Plot { forest: Pedigree = Pedigree.new(100) }
+type Garden { forest: Pedigree = Pedigree.new(100) }
 
-fn Plot.id(self, label: Int) -> Tree {
+fn Garden.id(self, label: Int) -> Tree {
   for number in 0..@forest.tree_count() {
     if @forest.tree(number) is some(tree) and @forest.label(tree) == label { return tree }
   }
@@ -13,7 +13,7 @@ fn Plot.id(self, label: Int) -> Tree {
 }
 
 // Each stretch is a parent, a start and an end.
-fn Plot.birth(edit self, label: Int, stretches: [(Int, Int, Int)] = []) {
+fn Garden.birth(edit self, label: Int, stretches: [(Int, Int, Int)] = []) {
   _ = @forest.birth(label, stretches.map(((parent, start, end)) => Stretch {
     parent: @id(parent),
     start,
@@ -21,24 +21,24 @@ fn Plot.birth(edit self, label: Int, stretches: [(Int, Int, Int)] = []) {
   }))
 }
 
-fn Plot.clone(edit self, label: Int, parent: Int) { @birth(label, [(parent, 0, 100)]) }
+fn Garden.clone(edit self, label: Int, parent: Int) { @birth(label, [(parent, 0, 100)]) }
 
-fn Plot.mutate(edit self, label: Int, position: Int, allele: Int) {
+fn Garden.mutate(edit self, label: Int, position: Int, allele: Int) {
   @forest.mutate(@id(label), position, allele)
 }
 
-fn Plot.deaths(edit self, labels: [Int]) {
+fn Garden.deaths(edit self, labels: [Int]) {
   for label in labels { @forest.death(@id(label)) }
 }
 
 // Returns how many trees, stretches and mutations are left.
-fn Plot.collect(edit self) -> (Int, Int, Int) {
+fn Garden.collect(edit self) -> (Int, Int, Int) {
   _ = @forest.collect(threads: each(1, 3))
   (@forest.tree_count(), @forest.stretch_count(), @forest.mutation_count())
 }
 
 // Each mutation is a position, an allele and an origin.
-fn Plot.carried(self, label: Int) -> List<(Int, Int, Int)> {
+fn Garden.carried(self, label: Int) -> List<(Int, Int, Int)> {
   var found = List<Mutation>()
   for position in 0..100 {
     if @forest.mutation_at(@id(label), position) is some(mutation) { found.push(mutation) }
@@ -48,135 +48,135 @@ fn Plot.carried(self, label: Int) -> List<(Int, Int, Int)> {
   found.map(mutation => (mutation.position, mutation.allele, mutation.origin))
 }
 
-fn Plot.census(self) -> List<[Int; 3]> {
+fn Garden.census(self) -> List<[Int; 3]> {
   @forest.census().map(line => [line.position, line.allele, line.count])
 }
 
 test "mutations outlast the trees that they arose in" {
-  var plot = Plot {}
-  plot.birth(1)
-  plot.clone(2, 1)
-  plot.clone(3, 2)
-  plot.mutate(1, 10, 7)
-  plot.mutate(2, 50, -4)
-  plot.deaths([1, 2])
-  expect plot.carried(3) == [(10, 7, 1), (50, -4, 2)]
-  expect plot.collect() == (1, 0, 2)
-  expect plot.carried(3) == [(10, 7, 1), (50, -4, 2)]
+  var garden = Garden {}
+  garden.birth(1)
+  garden.clone(2, 1)
+  garden.clone(3, 2)
+  garden.mutate(1, 10, 7)
+  garden.mutate(2, 50, -4)
+  garden.deaths([1, 2])
+  expect garden.carried(3) == [(10, 7, 1), (50, -4, 2)]
+  expect garden.collect() == (1, 0, 2)
+  expect garden.carried(3) == [(10, 7, 1), (50, -4, 2)]
 }
 
 test "a mutation is inherited at the start of a stretch, and not at its end" {
-  var plot = Plot {}
-  for founder in [1, 2] { plot.birth(founder) }
-  plot.birth(3, [(1, 0, 40), (2, 40, 90)])
+  var garden = Garden {}
+  for founder in [1, 2] { garden.birth(founder) }
+  garden.birth(3, [(1, 0, 40), (2, 40, 90)])
   for founder in [1, 2] {
-    for position in [39, 40, 90] { plot.mutate(founder, position, founder) }
+    for position in [39, 40, 90] { garden.mutate(founder, position, founder) }
   }
 
-  plot.deaths([1, 2])
-  expect plot.forest.mutation_count() == 6 and plot.carried(3) == [(39, 1, 1), (40, 2, 2)]
-  expect plot.collect() == (1, 0, 2)
-  expect plot.carried(3) == [(39, 1, 1), (40, 2, 2)]
+  garden.deaths([1, 2])
+  expect garden.forest.mutation_count() == 6 and garden.carried(3) == [(39, 1, 1), (40, 2, 2)]
+  expect garden.collect() == (1, 0, 2)
+  expect garden.carried(3) == [(39, 1, 1), (40, 2, 2)]
 }
 
 test "a mutation that's hidden from every living tree goes, unless its own tree is kept" {
-  var plot = Plot {}
-  plot.birth(1)
-  for clone in [2, 3] { plot.clone(clone, 1) }
-  for (label, allele) in [(1, 5), (2, 6), (3, 5)] { plot.mutate(label, 20, allele) }
+  var garden = Garden {}
+  garden.birth(1)
+  for clone in [2, 3] { garden.clone(clone, 1) }
+  for (label, allele) in [(1, 5), (2, 6), (3, 5)] { garden.mutate(label, 20, allele) }
   is_kept = each(false, true)
-  if is_kept { plot.forest.keep(plot.id(1)) }
-  plot.deaths([1])
-  expect plot.collect() == (3, 2, if is_kept { 3 } else { 2 })
-  expect plot.carried(3) == [(20, 5, 3)]
-  expect plot.census() == [[20, 5, 1], [20, 6, 1]]
+  if is_kept { garden.forest.keep(garden.id(1)) }
+  garden.deaths([1])
+  expect garden.collect() == (3, 2, if is_kept { 3 } else { 2 })
+  expect garden.carried(3) == [(20, 5, 3)]
+  expect garden.census() == [[20, 5, 1], [20, 6, 1]]
 }
 
 test "of two mutations that move to the same tree and position, only the nearer is counted" {
-  var plot = Plot {}
-  plot.birth(1)
-  plot.clone(2, 1)
-  plot.clone(3, 2)
-  for label in [1, 2] { plot.mutate(label, 20, label) }
-  plot.deaths([1, 2])
-  expect plot.collect() == (1, 0, 1)
-  expect plot.carried(3) == [(20, 2, 2)]
+  var garden = Garden {}
+  garden.birth(1)
+  garden.clone(2, 1)
+  garden.clone(3, 2)
+  for label in [1, 2] { garden.mutate(label, 20, label) }
+  garden.deaths([1, 2])
+  expect garden.collect() == (1, 0, 1)
+  expect garden.carried(3) == [(20, 2, 2)]
 }
 
 test "a late mutation in a kept tree is inherited, unless a nearer one hides it" {
-  var plot = Plot {}
-  plot.birth(1)
-  plot.clone(2, 1)
-  plot.clone(3, 2)
-  plot.clone(4, 1)
-  plot.mutate(2, 30, 8)
-  plot.forest.keep(plot.id(1))
-  plot.deaths([1, 2])
-  _ = plot.collect()
-  for position in [30, 31] { plot.mutate(1, position, 9) }
-  expect plot.carried(3) == [(30, 8, 2), (31, 9, 1)]
-  expect plot.census() == [[30, 8, 1], [30, 9, 1], [31, 9, 2]]
+  var garden = Garden {}
+  garden.birth(1)
+  garden.clone(2, 1)
+  garden.clone(3, 2)
+  garden.clone(4, 1)
+  garden.mutate(2, 30, 8)
+  garden.forest.keep(garden.id(1))
+  garden.deaths([1, 2])
+  _ = garden.collect()
+  for position in [30, 31] { garden.mutate(1, position, 9) }
+  expect garden.carried(3) == [(30, 8, 2), (31, 9, 1)]
+  expect garden.census() == [[30, 8, 1], [30, 9, 1], [31, 9, 2]]
 
-  for allele in [0, 2] { plot.mutate(3, 30, allele) }
-  expect plot.forest.mutation_count() == 5
-  expect plot.collect() == (3, 2, 3)
-  expect plot.carried(3) == [(30, 2, 3), (31, 9, 1)]
+  for allele in [0, 2] { garden.mutate(3, 30, allele) }
+  expect garden.forest.mutation_count() == 5
+  expect garden.collect() == (3, 2, 3)
+  expect garden.carried(3) == [(30, 2, 3), (31, 9, 1)]
 }
 
 test "a trimmed tree holds mutations for its descendants, but is refused" {
-  var plot = Plot {}
-  plot.birth(1)
-  plot.clone(2, 1)
-  plot.birth(3, [(1, 0, 50)])
-  plot.mutate(1, 10, 1)
-  plot.mutate(1, 70, 2)
-  plot.deaths([1])
-  expect plot.collect() == (3, 2, 2)
-  expect plot.census() == [[10, 1, 2], [70, 2, 1]]
-  expect plot.mutate(1, 10, 3) fails :trimmed(0)
-  expect plot.forest.mutation_at(plot.id(1), 10) fails :trimmed(0)
-  expect plot.forest.mutations(plot.id(1)) fails :trimmed(0)
+  var garden = Garden {}
+  garden.birth(1)
+  garden.clone(2, 1)
+  garden.birth(3, [(1, 0, 50)])
+  garden.mutate(1, 10, 1)
+  garden.mutate(1, 70, 2)
+  garden.deaths([1])
+  expect garden.collect() == (3, 2, 2)
+  expect garden.census() == [[10, 1, 2], [70, 2, 1]]
+  expect garden.mutate(1, 10, 3) fails :trimmed(0)
+  expect garden.forest.mutation_at(garden.id(1), 10) fails :trimmed(0)
+  expect garden.forest.mutations(garden.id(1)) fails :trimmed(0)
 
-  plot.deaths([2])
-  expect plot.collect() == (1, 0, 1)
-  expect plot.carried(3) == [(10, 1, 1)]
+  garden.deaths([2])
+  expect garden.collect() == (1, 0, 1)
+  expect garden.carried(3) == [(10, 1, 1)]
 }
 
 test "a census counts like mutations together, and a refused one changes nothing" {
-  var plot = Plot {}
-  for founder in [1, 2, 3] { plot.birth(founder) }
-  for founder in [1, 2] { plot.mutate(founder, 99, 4) }
-  plot.mutate(3, 99, -1)
-  plot.mutate(3, 0, 4)
-  expect plot.census() == [[0, 4, 1], [99, -1, 1], [99, 4, 2]]
+  var garden = Garden {}
+  for founder in [1, 2, 3] { garden.birth(founder) }
+  for founder in [1, 2] { garden.mutate(founder, 99, 4) }
+  garden.mutate(3, 99, -1)
+  garden.mutate(3, 0, 4)
+  expect garden.census() == [[0, 4, 1], [99, -1, 1], [99, 4, 2]]
 
-  var other = copy plot
+  var other = copy garden
   other.birth(4)
-  (before, old_id, outside) = (copy plot.forest, plot.id(2), each(-1, 100))
-  expect plot.mutate(1, outside, 0) fails :bad_position(outside)
-  expect plot.forest.mutation_at(old_id, outside) fails :bad_position(outside)
-  expect plot.forest.mutate(other.id(4), 0, 0) fails :unknown_tree(3)
-  expect plot.forest.mutation_at(other.id(4), 0) fails :unknown_tree(3)
-  expect plot.forest.mutations(other.id(4)) fails :unknown_tree(3)
-  expect plot.forest == before and plot.forest.mutation_count() == 4
+  (before, old_id, outside) = (copy garden.forest, garden.id(2), each(-1, 100))
+  expect garden.mutate(1, outside, 0) fails :bad_position(outside)
+  expect garden.forest.mutation_at(old_id, outside) fails :bad_position(outside)
+  expect garden.forest.mutate(other.id(4), 0, 0) fails :unknown_tree(3)
+  expect garden.forest.mutation_at(other.id(4), 0) fails :unknown_tree(3)
+  expect garden.forest.mutations(other.id(4)) fails :unknown_tree(3)
+  expect garden.forest == before and garden.forest.mutation_count() == 4
 
-  plot.deaths([1])
-  _ = plot.collect()
-  expect plot.forest.mutate(old_id, 0, 0) fails :stale_id(1)
-  expect plot.forest.mutation_at(old_id, 0) fails :stale_id(1)
-  expect plot.forest.mutations(old_id) fails :stale_id(1)
-  expect plot.forest.mutation_count() == 3
+  garden.deaths([1])
+  _ = garden.collect()
+  expect garden.forest.mutate(old_id, 0, 0) fails :stale_id(1)
+  expect garden.forest.mutation_at(old_id, 0) fails :stale_id(1)
+  expect garden.forest.mutations(old_id) fails :stale_id(1)
+  expect garden.forest.mutation_count() == 3
 }
 
 // Founders 1 and 2 are given mutations, which are each a tree, a position and an allele. Then they
 // die, and leave a seedling of both.
 fn mutated(given: [(Int, Int, Int)]) -> Pedigree {
-  var plot = Plot {}
-  for founder in [1, 2] { plot.birth(founder) }
-  plot.birth(3, [(1, 0, 50), (2, 50, 100)])
-  for (label, position, allele) in given { plot.mutate(label, position, allele) }
-  plot.deaths([1, 2])
-  plot.forest
+  var garden = Garden {}
+  for founder in [1, 2] { garden.birth(founder) }
+  garden.birth(3, [(1, 0, 50), (2, 50, 100)])
+  for (label, position, allele) in given { garden.mutate(label, position, allele) }
+  garden.deaths([1, 2])
+  garden.forest
 }
 
 test "`==` and keys depend on what trees carry, and not on the order that it was recorded in" {
@@ -189,13 +189,13 @@ test "`==` and keys depend on what trees carry, and not on the order that it was
 test "the longest genome has room for mutations at both ends, with any allele" {
   last = each((1 << 36) - 2, (1 << 36) - 1, Int.max_value() - 1)
   (low, high) = (Int.min_value(), Int.max_value())
-  var plot = Plot { forest: Pedigree.new(last + 1) }
-  plot.birth(1)
-  for clone in [2, 3] { plot.birth(clone, [(1, 0, last + 1)]) }
-  for position in [0, last] { plot.mutate(1, position, high) }
-  plot.mutate(2, last, low)
-  plot.deaths([1])
-  expect plot.collect() == (3, 2, 3)
-  expect plot.census() == [[0, high, 2], [last, low, 1], [last, high, 1]]
-  expect plot.forest.mutations(plot.id(2)).map(each => each.allele) == [high, low]
+  var garden = Garden { forest: Pedigree.new(last + 1) }
+  garden.birth(1)
+  for clone in [2, 3] { garden.birth(clone, [(1, 0, last + 1)]) }
+  for position in [0, last] { garden.mutate(1, position, high) }
+  garden.mutate(2, last, low)
+  garden.deaths([1])
+  expect garden.collect() == (3, 2, 3)
+  expect garden.census() == [[0, high, 2], [last, low, 1], [last, high, 1]]
+  expect garden.forest.mutations(garden.id(2)).map(each => each.allele) == [high, low]
 }

@@ -3,7 +3,7 @@
 
 import pedigree { Pedigree, Stretch, Tree }
 import random
-import ./breeding { chromosome_length }
+import ./plot { chromosome_length }
 
 // The two copies of a tree's genome.
 type Diploid = [Tree; 2]
