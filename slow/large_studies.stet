@@ -20,7 +20,7 @@ fn read_plot(sites: Int, limit: Duration) {
     if year % 2000 == 0 { stand.renumber(stand.forest.collect()) }
   }
 
-  trees = stand.living.flat_map(diploid => diploid.list())
+  trees = stand.living_trees()
   confirm_quick("reading the plot, with {sites} positions", () => {
     Lap {
       took: time_of(() => {

@@ -4,7 +4,8 @@
 //     stet build slow/many_trees.stet -o tmp/many_trees && tmp/many_trees
 
 import pedigree { Pedigree, Status }
-import ../support/plot { Plot, chromosome_length }
+import ../support/genome { chromosome_length }
+import ../support/plot { Plot }
 
 const population = 50
 const generations = 400

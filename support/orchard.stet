@@ -3,20 +3,17 @@
 
 import pedigree { Pedigree, Stretch, Tree }
 import random
-import ./plot { chromosome_length }
-
-// The two copies of a tree's genome.
-type Diploid = [Tree; 2]
+import ./genome { Diploid, add_founders, chromosome_length, draw_gamete, trees_of }
 
 pub type Orchard { pub forest: Pedigree, living: List<Diploid>, rng: random.Rng }
 
 pub fn Orchard.new(population: Int, chromosomes: Int) -> Orchard {
   var forest = Pedigree.new(chromosomes * chromosome_length)
-  living = List.filled_by(population, _ => [forest.birth(0, []), forest.birth(0, [])])
+  living = add_founders(edit forest, population)
   Orchard { forest, living, rng: random.new(1) }
 }
 
-pub fn Orchard.living_trees(self) -> List<Tree> { @living.flat_map(diploid => diploid.list()) }
+pub fn Orchard.living_trees(self) -> List<Tree> { trees_of(@living) }
 
 pub fn Orchard.keep_all(edit self) {
   for tree in @living_trees() { @forest.keep(tree) }
@@ -39,16 +36,9 @@ pub fn Orchard.breed(edit self, population: Int, generations: Int) {
   }
 }
 
-// Records a gamete of a random living tree, with one crossover in each chromosome.
+// Records a gamete of a random living tree.
 fn Orchard.gamete(edit self) -> Tree {
-  parent = @living[@rng.below(@living.size)]
   var stretches = List<Stretch>()
-  for start in 0..@forest.genome_length by chromosome_length {
-    (crossover, end) = (start + @rng.below(chromosome_length), start + chromosome_length)
-    first = @rng.below(2)
-    stretches.push(Stretch { parent: parent[first], start, end: crossover })
-    stretches.push(Stretch { parent: parent[1 - first], start: crossover, end })
-  }
-
+  draw_gamete(@living, @forest.genome_length, edit @rng, edit stretches)
   @forest.birth(@forest.tree_count(), stretches)
 }

@@ -1,10 +1,8 @@
-// Grows large pedigrees, for the benchmark and the test at full size.
+// A randomly mating plot of trees that each have one copy of the genome.
 
 import pedigree { Pedigree, Renumbering, Stretch, Tree }
 import random
-
-// About the size of a pine's chromosome, so that a genome of several doesn't fit in 32 bits.
-pub const chromosome_length = 2_000_000_000
+import ./genome { chromosome_length }
 
 // Each generation replaces the last, and every seedling has two parents that are picked at random.
 // A tree's label counts the births before it.

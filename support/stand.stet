@@ -2,11 +2,7 @@
 
 import pedigree { Pedigree, Renumbering, Stretch, Tree }
 import random
-
-const chromosome_length = 2_000_000_000
-
-// The two copies of a tree's genome.
-type Diploid = [Tree; 2]
+import ./genome { Diploid, add_founders, chromosome_length, draw_gamete, trees_of }
 
 // A tree's label is the year of its birth.
 pub type Stand {
@@ -22,9 +18,11 @@ pub type Stand {
 
 pub fn Stand.new(population: Int, chromosomes: Int, sites: Int = 0) -> Stand {
   var forest = Pedigree.new(chromosomes * chromosome_length)
-  living = List.filled_by(population, _ => [forest.birth(0, []), forest.birth(0, [])])
+  living = add_founders(edit forest, population)
   Stand { forest, living, rng: random.new(1), sites }
 }
+
+pub fn Stand.living_trees(self) -> List<Tree> { trees_of(@living) }
 
 // A tenth of the trees die, and each is replaced by a seedling of two that are living.
 pub fn Stand.grow_a_year(edit self) {
@@ -36,21 +34,9 @@ pub fn Stand.grow_a_year(edit self) {
   }
 }
 
-// Records a gamete of a random living tree, with one crossover in each chromosome.
+// Records a gamete of a random living tree. `stretches` is only there to be used again.
 fn Stand.gamete(edit self, edit stretches: List<Stretch>) -> Tree {
-  parent = @living[@rng.below(@living.size)]
-  stretches.clear()
-  for start in 0..@forest.genome_length by chromosome_length {
-    crossover = start + @rng.below(chromosome_length)
-    first = @rng.below(2)
-    stretches.push(Stretch { parent: parent[first], start, end: crossover })
-    stretches.push(Stretch {
-      parent: parent[1 - first],
-      start: crossover,
-      end: start + chromosome_length,
-    })
-  }
-
+  draw_gamete(@living, @forest.genome_length, edit @rng, edit stretches)
   tree = @forest.birth(@year, stretches)
   if @sites > 0 {
     position = @mutation_rng.below(@sites) * (@forest.genome_length / @sites)

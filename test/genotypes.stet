@@ -10,7 +10,7 @@ import ../support/timing { Lap, confirm, confirm_quick, time_of }
 // Each founding copy gets allele 1 at these positions, and no other tree has a mutation.
 fn plot(positions: [Int]) {
   var stand = Stand.new(5000, 12)
-  for tree in stand.living.flat_map(diploid => diploid.list()) {
+  for tree in stand.living_trees() {
     for position in positions { stand.forest.mutate(tree, position, 1) }
   }
 
@@ -19,7 +19,7 @@ fn plot(positions: [Int]) {
   expected = positions.map(position => Mutation { position, allele: 1, origin: 0 })
   confirm_quick("the plot, with {positions.size} positions", () => {
     took = time_of(() => {
-      for tree in stand.living.flat_map(diploid => diploid.list()) {
+      for tree in stand.living_trees() {
         confirm(stand.forest.mutations(tree) == expected, "the plot: wrong mutations")
       }
     })

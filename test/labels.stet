@@ -39,7 +39,7 @@ fn cataloged_stand(is_early: Bool) -> Pedigree {
   var stand = Stand.new(5000, 12, sites: 24_000_000_000)
   for _ in 0..2000 { stand.grow_a_year() }
   if not is_early { stand.renumber(stand.forest.collect()) }
-  catalog(edit stand.forest, stand.living.flat_map(diploid => diploid.list()), 90_000)
+  catalog(edit stand.forest, stand.living_trees(), 90_000)
   if is_early { stand.renumber(stand.forest.collect()) }
   stand.forest
 }

@@ -50,7 +50,7 @@ fn diploid_stand(sites: Int) {
   census = stand.forest.census()
   var rng = random.new(3)
   for line in rng.sample(census, 20) {
-    count = stand.living.flat_map(diploid => diploid.list()).count(tree => {
+    count = stand.living_trees().count(tree => {
       stand.forest.mutation_at(tree, line.position)?.allele == line.allele
     })
 
