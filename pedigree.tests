@@ -1,4 +1,5 @@
-fn from(parent: Tree, start: Int, end: Int) -> Stretch { Stretch { parent, start, end } }
+import ./support/ids { new_id }
+import ./tests/helpers { from }
 
 test "a seedling has a parent wherever it was given one" {
   var forest = Pedigree.new(10)
@@ -65,10 +66,6 @@ test "a death and a mark don't affect each other, or another tree" {
 
 fn labels(forest: Pedigree) -> List<Int> { forest.roster.labels }
 
-fn after(renumbering: Renumbering, tree: Tree) -> Tree {
-  renumbering.get(tree) else panic("the tree was removed")
-}
-
 test "a collection drops extinct lineages and splices out ancestors where nothing branches" {
   var forest = Pedigree.new(10)
   founder = forest.birth(1, [])
@@ -82,7 +79,7 @@ test "a collection drops extinct lineages and splices out ancestors where nothin
   renumbering = forest.collect()
   expect labels(forest) == [2, 5, 6] and forest.stretch_count() == 2
   expect renumbering.get(each(founder, extinct, between)) is none
-  expect forest.stretches(after(renumbering, a)) == [from(after(renumbering, fork), 0, 7)]
+  expect forest.stretches(new_id(renumbering, a)) == [from(new_id(renumbering, fork), 0, 7)]
 }
 
 test "a mutation names the tree that it arose in for as long as that's recorded" {
@@ -103,7 +100,7 @@ test "a kept tree stays until it's released, even with no descendants" {
   var oak = forest.birth(1, [])
   forest.keep(oak)
   forest.death(oak)
-  oak = after(forest.collect(), oak)
+  oak = new_id(forest.collect(), oak)
   expect forest.status(oak) == Status { is_living: false, is_kept: true }
   forest.release(oak)
   expect forest.collect().get(oak) is none and forest.tree_count() == 0
@@ -120,7 +117,7 @@ test "an id from before a renumbering is refused, though its number is in use" {
   expect forest.label(oak) fails :stale_id(0)
   expect forest.death(oak) fails :stale_id(0)
   expect forest.birth(3, [from(oak, 0, 10)]) fails :stale_id(0)
-  expect renumbering.get(after(renumbering, elm)) fails :stale_id(0)
+  expect renumbering.get(new_id(renumbering, elm)) fails :stale_id(0)
 }
 
 test "an id isn't mistaken for another tree in a snapshot, or the other way around" {
@@ -131,8 +128,8 @@ test "an id isn't mistaken for another tree in a snapshot, or the other way arou
   (snapshot, to_snapshot) = forest.collected()
   forest.death(elm)
   renumbering = forest.collect()
-  expect snapshot.label(after(renumbering, ash)) fails :stale_id(0)
-  expect forest.death(after(to_snapshot, ash)) fails :stale_id(1)
+  expect snapshot.label(new_id(renumbering, ash)) fails :stale_id(0)
+  expect forest.death(new_id(to_snapshot, ash)) fails :stale_id(1)
 }
 
 test "a pedigree that was collected twice equals one that was collected once" {
@@ -143,7 +140,7 @@ test "a pedigree that was collected twice equals one that was collected once" {
   var once = copy twice
   once.death(elm)
   _ = once.collect()
-  twice.death(after(twice.collect(), elm))
+  twice.death(new_id(twice.collect(), elm))
   _ = twice.collect()
   expect once == twice
 }
@@ -153,7 +150,7 @@ test "a dead tree can be bred from or kept until a collection trims it" {
   var oak = forest.birth(1, [])
   forest.death(oak)
   for label in [2, 3] { _ = forest.birth(label, [from(oak, 0, 5)]) }
-  oak = after(forest.collect(), oak)
+  oak = new_id(forest.collect(), oak)
   expect forest.status(oak) == Status { is_living: false, is_trimmed: true }
   expect forest.keep(oak) fails :trimmed(0)
   expect forest.birth(4, [from(oak, 0, 5)]) fails :trimmed(0)
@@ -165,7 +162,7 @@ test "a gamete is refused if any one of its stretches is wrong" {
   var trimmed = forest.birth(1, [])
   for label in [2, 3] { _ = forest.birth(label, [from(trimmed, 0, 5)]) }
   for tree in [stale, trimmed] { forest.death(tree) }
-  trimmed = after(forest.collect(), trimmed)
+  trimmed = new_id(forest.collect(), trimmed)
   oak = forest.birth(4, [])
   before = copy forest
 

@@ -5,6 +5,7 @@
 
 import pedigree { Pedigree, Status }
 import ../support/genome { chromosome_length }
+import ../support/ids { tree_numbered }
 import ../support/plot { Plot }
 
 const population = 50
@@ -29,7 +30,7 @@ data Record { label: Int, status: Status, links: List<[Int; 3]> }
 // The pedigrees have lost different numbers of trees, so they have different ids and aren't equal.
 fn records_of(forest: Pedigree) -> List<Record> {
   List.filled_by(forest.tree_count(), number => {
-    tree = forest.tree(number) else panic("trees are numbered without gaps")
+    tree = tree_numbered(forest, number)
     links = forest.stretches(tree).map(each => [Int(each.parent.number), each.start, each.end])
     Record { label: forest.label(tree), status: forest.status(tree), links }
   })

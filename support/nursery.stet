@@ -1,6 +1,7 @@
 // Founders that are given a table of variants, and are then replaced by grafts.
 
 import pedigree { Mutation, Pedigree, Stretch, Tree }
+import ./ids { tree_numbered }
 import ./timing { confirm, time_of }
 
 const genome_length = 24_000_000_000
@@ -64,7 +65,7 @@ pub fn Nursery.confirm_carriers(self, order: [Int]) {
   confirm(@forest.tree_count() == order.size and @forest.stretch_count() == 0, "wrong trees")
   confirm(@forest.mutation_count() == order.size * @site_count, "wrong count of mutations")
   for number, origin in order {
-    tree = @forest.tree(number) else panic("trees are numbered without gaps")
+    tree = tree_numbered(@forest, number)
     expected =
       List.filled_by(@site_count, site => Mutation { position: site * @spacing, allele: 1, origin })
     confirm(@forest.mutations(tree) == expected, "wrong variants")

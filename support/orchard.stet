@@ -4,6 +4,7 @@
 import pedigree { Pedigree, Stretch, Tree }
 import random
 import ./genome { Diploid, add_founders, chromosome_length, draw_gamete, trees_of }
+import ./ids { tree_numbered }
 
 pub type Orchard { pub forest: Pedigree, living: List<Diploid>, rng: random.Rng }
 
@@ -22,7 +23,7 @@ pub fn Orchard.keep_all(edit self) {
 // Gives every tree so far a mutation, at a position that's drawn from the whole genome.
 pub fn Orchard.mutate_all(edit self) {
   for number in 0..@forest.tree_count() {
-    tree = @forest.tree(number) else panic("trees are numbered without gaps")
+    tree = tree_numbered(@forest, number)
     @forest.mutate(tree, @rng.below(@forest.genome_length), number)
   }
 }

@@ -3,6 +3,7 @@
 import pedigree { Pedigree, Renumbering, Stretch, Tree }
 import random
 import ./genome { chromosome_length }
+import ./ids { new_id }
 
 // Each generation replaces the last, and every seedling has two parents that are picked at random.
 // A tree's label counts the births before it.
@@ -56,7 +57,5 @@ pub fn Plot.breed(edit self, generations: Int) {
 }
 
 pub fn Plot.renumber(edit self, renumbering: Renumbering) {
-  for edit tree in @living {
-    tree = renumbering.get(tree) else panic("a living tree was removed")
-  }
+  for edit tree in @living { tree = new_id(renumbering, tree) }
 }

@@ -3,6 +3,7 @@
 import pedigree { Pedigree, Renumbering, Stretch, Tree }
 import random
 import ./genome { Diploid, add_founders, chromosome_length, draw_gamete, trees_of }
+import ./ids { new_id, tree_numbered }
 
 // A tree's label is the year of its birth.
 pub type Stand {
@@ -54,9 +55,7 @@ pub fn Stand.keep_some(edit self, count: Int) {
 
 pub fn Stand.renumber(edit self, renumbering: Renumbering) {
   for edit diploid in @living {
-    for edit tree in diploid {
-      tree = renumbering.get(tree) else panic("a living tree was removed")
-    }
+    for edit tree in diploid { tree = new_id(renumbering, tree) }
   }
 }
 
@@ -64,7 +63,7 @@ pub fn Stand.renumber(edit self, renumbering: Renumbering) {
 pub fn Stand.summary(self) -> Text {
   var checksum = 0
   for number in 0..@forest.tree_count() {
-    tree = @forest.tree(number) else panic("trees are numbered without gaps")
+    tree = tree_numbered(@forest, number)
     checksum = checksum *% 31 +% @forest.label(tree)
     for Stretch { parent, start, end } in @forest.stretches(tree) {
       for value in [parent.number, start, end] { checksum = checksum *% 31 +% value }

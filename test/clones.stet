@@ -1,15 +1,14 @@
 // Collects long lines of clones, whose lines of descent are tied together again and again.
 
-import pedigree { Mutation, Pedigree, Tree }
+import pedigree { Mutation }
 import ../support/clones { Clones }
+import ../support/ids { tree_numbered }
 import ../support/timing { Lap, confirm, confirm_quick, time_of }
 
 const count = 1_000_000
 
 // Each collection takes about a second.
 const limit = 5s
-
-fn id(forest: Pedigree, number: Int) -> Tree { forest.tree(number) else panic("no such tree") }
 
 // Each seedling takes the next 100 positions, and the clones' mutations go the other way.
 fn mutated_line() -> Lap {
@@ -31,7 +30,7 @@ fn mutated_line() -> Lap {
       [Mutation { position: 100 * g, allele: 1, origin: count - g }]
     }
 
-    confirm(forest.mutations(id(forest, g)) == expected, "mutated line: wrong mutations")
+    confirm(forest.mutations(tree_numbered(forest, g)) == expected, "mutated line: wrong mutations")
   }
 
   Lap { took, limit }
@@ -48,7 +47,8 @@ fn short_stretches() -> Lap {
   confirm(forest.tree_count() == 2 * count + 1, "short stretches: trees")
   confirm(forest.stretch_count() == 2 * count, "short stretches: stretches")
   for g in 0..count {
-    (clone, seedling, start) = (id(forest, 2 * g), id(forest, 2 * g + 1), scattered_start(g))
+    (clone, seedling) = (tree_numbered(forest, 2 * g), tree_numbered(forest, 2 * g + 1))
+    start = scattered_start(g)
     confirm(
       forest.common_ancestor(seedling, line.last, start) == clone,
       "short stretches: ancestor",

@@ -1,7 +1,8 @@
 // Collects millions of births at once, in a realistic shape and in the shapes that are hardest.
 
-import pedigree { Pedigree, Renumbering, Stretch, Tree }
+import pedigree { Pedigree, Stretch, Tree }
 import random
+import ../support/ids { new_id }
 import ../support/orchard { Orchard }
 import ../support/plot { Plot }
 import ../support/stand { Stand }
@@ -28,18 +29,14 @@ fn collect_and_compare(shape: Str, before: Pedigree, living: [Tree]) -> Pedigree
   for _ in 0..200 {
     (a, b) = (living[rng.below(living.size)], living[rng.below(living.size)])
     position = rng.below(before.genome_length)
-    expected = before.common_ancestor(a, b, position).map(tree => survivor(renumbering, tree))
-    found = after.common_ancestor(survivor(renumbering, a), survivor(renumbering, b), position)
+    expected = before.common_ancestor(a, b, position).map(tree => new_id(renumbering, tree))
+    found = after.common_ancestor(new_id(renumbering, a), new_id(renumbering, b), position)
     confirm(found == expected, "{shape}: a common ancestor changed")
   }
 
   confirm(after.collected().0 == after, "{shape}: a second collection changed it")
   confirm(before.collected(threads: 1).0 == after, "{shape}: threads changed the result")
   after
-}
-
-fn survivor(renumbering: Renumbering, tree: Tree) -> Tree {
-  renumbering.get(tree) else fail Failed { what: "tree {tree.number} was removed" }
 }
 
 fn random_mating() {

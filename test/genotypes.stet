@@ -3,6 +3,7 @@
 
 import pedigree { Mutation, Pedigree, Stretch, Tree }
 import random
+import ../support/ids { tree_numbered }
 import ../support/orchard { Orchard }
 import ../support/stand { Stand }
 import ../support/timing { Lap, confirm, confirm_quick, time_of }
@@ -81,7 +82,7 @@ fn drawn(shape: Shape, edit rng: random.Rng) {
   positions.dedup()
   for position in positions {
     for _ in 0..1 + forest.tree_count() / (1 << rng.below(16)) {
-      tree = forest.tree(rng.below(forest.tree_count())) else panic("trees have no gaps")
+      tree = tree_numbered(forest, rng.below(forest.tree_count()))
       if not forest.status(tree).is_trimmed { forest.mutate(tree, position, rng.below(4)) }
     }
   }

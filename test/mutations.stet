@@ -2,6 +2,7 @@
 
 import pedigree { Mutation, Pedigree, Stretch, Tree, Variant }
 import random
+import ../support/ids { new_id }
 import ../support/orchard { Orchard }
 import ../support/stand { Stand }
 
@@ -80,7 +81,7 @@ fn long_line() {
   })
 
   confirm(forest.mutations(line[million - 1]) == expected, "line: wrong before a collection")
-  last = forest.collect().get(line[million - 1]) else fail Failed { what: "line: lost the last" }
+  last = new_id(forest.collect(), line[million - 1])
   confirm(forest.tree_count() == 1 and forest.mutation_count() == million + 1, "line: size")
   confirm(forest.mutations(last) == expected, "line: wrong after a collection")
 }
@@ -114,7 +115,7 @@ fn selfed_line() {
   line.mutate_all()
   tree = line.living_trees()[0]
   carried = line.forest.mutations(tree)
-  new = line.forest.collect().get(tree) else fail Failed { what: "selfed line: lost a tree" }
+  new = new_id(line.forest.collect(), tree)
   confirm(carried.size > 190_000 and line.forest.mutations(new) == carried, "selfed line: changed")
 }
 

@@ -3,15 +3,14 @@
 import pedigree { Mutation, Pedigree, Renumbering, Stretch, Tree }
 import random
 import ../support/clones { Clones }
+import ../support/ids { new_id, tree_numbered }
 import ../support/orchard { Orchard }
 import ../support/stand { Stand }
 import ./plain { PlainTree, Span }
 
-fn id(forest: Pedigree, number: Int) -> Tree { forest.tree(number) else panic("no such tree") }
-
 fn plain_copy(forest: Pedigree) -> List<PlainTree> {
   List.filled_by(forest.tree_count(), number => {
-    tree = id(forest, number)
+    tree = tree_numbered(forest, number)
     status = forest.status(tree)
     links = forest.stretches(tree).map(each => {
       Span { start: each.start, end: each.end, tree: each.parent.number }
@@ -25,10 +24,9 @@ fn plain_copy(forest: Pedigree) -> List<PlainTree> {
 fn genotypes(forest: Pedigree) -> List<(Bool, List<Mutation>)> {
   var found = List<(Bool, List<Mutation>)>()
   for number in 0..forest.tree_count() {
-    status = forest.status(id(forest, number))
-    if status.is_living or status.is_kept {
-      found.push((status.is_living, forest.mutations(id(forest, number))))
-    }
+    tree = tree_numbered(forest, number)
+    status = forest.status(tree)
+    if status.is_living or status.is_kept { found.push((status.is_living, forest.mutations(tree))) }
   }
 
   found
@@ -169,9 +167,7 @@ test "a history of any shape agrees with the plain collector" (seed: u32) {
     }
 
     renumbering = collect_and_compare(edit forest, 1 + rng.below(5))
-    for edit tree in living {
-      tree = renumbering.get(tree) else panic("a living tree was removed")
-    }
+    for edit tree in living { tree = new_id(renumbering, tree) }
   }
 }
 

@@ -1,7 +1,9 @@
 // Worked examples at the edges: which problem a refusal gives, what's left of a dead tree, and the
 // limit on the positions that reading keeps track of.
 
-import pedigree { Mutation, Pedigree, Stretch, Tree }
+import pedigree { Mutation, Pedigree, Tree }
+import ../support/ids { new_id }
+import ./helpers { carried, from }
 
 test "if an id and a position are both wrong, only the calls about mutations blame the id" {
   var forest = Pedigree.new(100)
@@ -13,8 +15,6 @@ test "if an id and a position are both wrong, only the calls about mutations bla
   expect forest.parent_at(b, 100) fails :bad_position(100)
   expect forest.common_ancestor(b, b, 100) fails :bad_position(100)
 }
-
-fn from(parent: Tree, start: Int, end: Int) -> Stretch { Stretch { parent, start, end } }
 
 // A dead founder, a seedling with all of its genome, and another with the first half. A collection
 // will trim the founder, and remove nothing.
@@ -67,7 +67,7 @@ test "one release undoes two marks, and a census then removes nothing" {
   forest.death(founder)
   _ = forest.collect()
   expect forest.census().is_empty() and forest.mutation_count() == 1
-  expect forest.mutations(founder) == [Mutation { position: 10, allele: 7, origin: 1900 }]
+  expect carried(forest, founder) == [(10, 7, 1900)]
 
   forest.release(founder)
   expect forest.census().is_empty()
@@ -96,7 +96,7 @@ test "65,536 mutated positions, or one more, change no answer and leave no trace
     .map(position => Mutation { position, allele: position, origin: 1 })
   expect forest.mutations(seedling) == expected
 
-  seedling = forest.collect().get(seedling) else panic("a living tree was removed")
+  seedling = new_id(forest.collect(), seedling)
   expect forest.mutations(seedling) == expected
   expect forest.tree_count() == 1 and forest.mutation_count() == expected.size
 

@@ -1,8 +1,10 @@
 // Worked examples of changing a label.
 
-import pedigree { Pedigree, Renumbering, Stretch, Tree }
+import pedigree { Pedigree, Stretch, Tree }
+import ../support/ids { new_id }
+import ./helpers { carried, census, from }
 
-fn whole(parent: Tree) -> List<Stretch> { [Stretch { parent, start: 0, end: 100 }] }
+fn whole(parent: Tree) -> List<Stretch> { [from(parent, 0, 100)] }
 
 // A founder, and a seedling that takes everything from it.
 fn pair(first: Int = 1900, second: Int = 1950) -> (Pedigree, Tree, Tree) {
@@ -10,21 +12,6 @@ fn pair(first: Int = 1900, second: Int = 1950) -> (Pedigree, Tree, Tree) {
   a = forest.birth(first, [])
   b = forest.birth(second, whole(a))
   (forest, a, b)
-}
-
-fn after(renumbering: Renumbering, tree: Tree) -> Tree {
-  renumbering.get(tree) else panic("the tree was removed")
-}
-
-// Each mutation is a position, an allele and an origin.
-fn carried(forest: Pedigree, tree: Tree) -> List<(Int, Int, Int)> {
-  found = forest.mutations(tree)
-  for each in found { expect forest.mutation_at(tree, each.position) == each }
-  found.map(mutation => (mutation.position, mutation.allele, mutation.origin))
-}
-
-fn census(forest: Pedigree) -> List<[Int; 3]> {
-  forest.census().map(line => [line.position, line.allele, line.count])
 }
 
 test "a label can be changed again and again, and the ids stay valid" {
@@ -63,7 +50,7 @@ test "a dead tree's new label outlasts it" {
   forest.mutate(a, 10, 5)
   forest.death(a)
   forest.relabel(a, 7)
-  b = after(forest.collect(), b)
+  b = new_id(forest.collect(), b)
   expect forest.tree_count() == 1 and forest.mutation_count() == 1
   expect carried(forest, b) == [(10, 5, 7)]
 }
@@ -74,7 +61,7 @@ test "a new label is refused for an id that's unknown or out of date" {
   expect forest.relabel(larger.birth(0, []), 9) fails :unknown_tree(2)
 
   forest.death(a)
-  new_b = after(forest.collect(), b)
+  new_b = new_id(forest.collect(), b)
   expect forest.relabel(a, 9) fails :stale_id(0)
   expect forest.relabel(b, 9) fails :stale_id(1)
   expect forest.label(new_b) == 1950
@@ -87,8 +74,8 @@ test "an earlier copy keeps the old label, and it's as if the tree was born with
   forest.mutate(a, 10, 5)
   (snapshot, to_snapshot) = forest.collected()
   forest.relabel(a, 7)
-  expect snapshot.label(after(to_snapshot, a)) == 1900
-  expect carried(snapshot, after(to_snapshot, b)) == [(10, 5, 1900)]
+  expect snapshot.label(new_id(to_snapshot, a)) == 1900
+  expect carried(snapshot, new_id(to_snapshot, b)) == [(10, 5, 1900)]
   expect forest != snapshot
 
   var (born_so, founder, _) = pair(first: 7)
@@ -101,14 +88,14 @@ test "what a tree took over from a removed one with the same label keeps its ori
   forest.mutate(a, 10, 5)
   forest.mutate(b, 20, 6)
   forest.death(a)
-  b = after(forest.collect(), b)
+  b = new_id(forest.collect(), b)
   forest.relabel(b, 7)
   expect carried(forest, b) == [(10, 5, 1950), (20, 6, 7)]
 }
 
 test "a trimmed tree's new label reaches the mutations that a collection moved out of it" {
   var (forest, a, b) = pair()
-  c = forest.birth(1900, [Stretch { parent: a, start: 0, end: 50 }])
+  c = forest.birth(1900, [from(a, 0, 50)])
   for position in [10, 70] { forest.mutate(a, position, 5) }
   forest.death(a)
   _ = forest.collect(threads: each(1, 3))
@@ -117,7 +104,7 @@ test "a trimmed tree's new label reaches the mutations that a collection moved o
   expect carried(forest, b) == [(10, 5, 7), (70, 5, 7)]
 
   forest.death(c)
-  b = after(forest.collect(), b)
+  b = new_id(forest.collect(), b)
   forest.relabel(b, 8)
   expect forest.tree_count() == 1 and carried(forest, b) == [(10, 5, 7), (70, 5, 7)]
 }

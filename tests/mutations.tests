@@ -1,6 +1,7 @@
 // Worked examples of mutations. Trees are named by their labels.
 
-import pedigree { Mutation, Pedigree, Stretch, Tree }
+import pedigree { Pedigree, Tree }
+import ./helpers { carried, census, from }
 
 type Garden { forest: Pedigree = Pedigree.new(100) }
 
@@ -14,11 +15,7 @@ fn Garden.id(self, label: Int) -> Tree {
 
 // Each stretch is a parent, a start and an end.
 fn Garden.birth(edit self, label: Int, stretches: [(Int, Int, Int)] = []) {
-  _ = @forest.birth(label, stretches.map(((parent, start, end)) => Stretch {
-    parent: @id(parent),
-    start,
-    end,
-  }))
+  _ = @forest.birth(label, stretches.map(((parent, start, end)) => from(@id(parent), start, end)))
 }
 
 fn Garden.clone(edit self, label: Int, parent: Int) { @birth(label, [(parent, 0, 100)]) }
@@ -37,20 +34,7 @@ fn Garden.collect(edit self) -> (Int, Int, Int) {
   (@forest.tree_count(), @forest.stretch_count(), @forest.mutation_count())
 }
 
-// Each mutation is a position, an allele and an origin.
-fn Garden.carried(self, label: Int) -> List<(Int, Int, Int)> {
-  var found = List<Mutation>()
-  for position in 0..100 {
-    if @forest.mutation_at(@id(label), position) is some(mutation) { found.push(mutation) }
-  }
-
-  expect @forest.mutations(@id(label)) == found
-  found.map(mutation => (mutation.position, mutation.allele, mutation.origin))
-}
-
-fn Garden.census(self) -> List<[Int; 3]> {
-  @forest.census().map(line => [line.position, line.allele, line.count])
-}
+fn Garden.carried_by(self, label: Int) -> List<(Int, Int, Int)> { carried(@forest, @id(label)) }
 
 test "mutations outlast the trees that they arose in" {
   var garden = Garden {}
@@ -60,9 +44,9 @@ test "mutations outlast the trees that they arose in" {
   garden.mutate(1, 10, 7)
   garden.mutate(2, 50, -4)
   garden.deaths([1, 2])
-  expect garden.carried(3) == [(10, 7, 1), (50, -4, 2)]
+  expect garden.carried_by(3) == [(10, 7, 1), (50, -4, 2)]
   expect garden.collect() == (1, 0, 2)
-  expect garden.carried(3) == [(10, 7, 1), (50, -4, 2)]
+  expect garden.carried_by(3) == [(10, 7, 1), (50, -4, 2)]
 }
 
 test "a mutation is inherited at the start of a stretch, and not at its end" {
@@ -74,9 +58,9 @@ test "a mutation is inherited at the start of a stretch, and not at its end" {
   }
 
   garden.deaths([1, 2])
-  expect garden.forest.mutation_count() == 6 and garden.carried(3) == [(39, 1, 1), (40, 2, 2)]
+  expect garden.forest.mutation_count() == 6 and garden.carried_by(3) == [(39, 1, 1), (40, 2, 2)]
   expect garden.collect() == (1, 0, 2)
-  expect garden.carried(3) == [(39, 1, 1), (40, 2, 2)]
+  expect garden.carried_by(3) == [(39, 1, 1), (40, 2, 2)]
 }
 
 test "a mutation that's hidden from every living tree goes, unless its own tree is kept" {
@@ -88,8 +72,8 @@ test "a mutation that's hidden from every living tree goes, unless its own tree 
   if is_kept { garden.forest.keep(garden.id(1)) }
   garden.deaths([1])
   expect garden.collect() == (3, 2, if is_kept { 3 } else { 2 })
-  expect garden.carried(3) == [(20, 5, 3)]
-  expect garden.census() == [[20, 5, 1], [20, 6, 1]]
+  expect garden.carried_by(3) == [(20, 5, 3)]
+  expect census(garden.forest) == [[20, 5, 1], [20, 6, 1]]
 }
 
 test "of two mutations that move to the same tree and position, only the nearer is counted" {
@@ -100,7 +84,7 @@ test "of two mutations that move to the same tree and position, only the nearer 
   for label in [1, 2] { garden.mutate(label, 20, label) }
   garden.deaths([1, 2])
   expect garden.collect() == (1, 0, 1)
-  expect garden.carried(3) == [(20, 2, 2)]
+  expect garden.carried_by(3) == [(20, 2, 2)]
 }
 
 test "a late mutation in a kept tree is inherited, unless a nearer one hides it" {
@@ -114,13 +98,13 @@ test "a late mutation in a kept tree is inherited, unless a nearer one hides it"
   garden.deaths([1, 2])
   _ = garden.collect()
   for position in [30, 31] { garden.mutate(1, position, 9) }
-  expect garden.carried(3) == [(30, 8, 2), (31, 9, 1)]
-  expect garden.census() == [[30, 8, 1], [30, 9, 1], [31, 9, 2]]
+  expect garden.carried_by(3) == [(30, 8, 2), (31, 9, 1)]
+  expect census(garden.forest) == [[30, 8, 1], [30, 9, 1], [31, 9, 2]]
 
   for allele in [0, 2] { garden.mutate(3, 30, allele) }
   expect garden.forest.mutation_count() == 5
   expect garden.collect() == (3, 2, 3)
-  expect garden.carried(3) == [(30, 2, 3), (31, 9, 1)]
+  expect garden.carried_by(3) == [(30, 2, 3), (31, 9, 1)]
 }
 
 test "a trimmed tree holds mutations for its descendants, but is refused" {
@@ -132,14 +116,14 @@ test "a trimmed tree holds mutations for its descendants, but is refused" {
   garden.mutate(1, 70, 2)
   garden.deaths([1])
   expect garden.collect() == (3, 2, 2)
-  expect garden.census() == [[10, 1, 2], [70, 2, 1]]
+  expect census(garden.forest) == [[10, 1, 2], [70, 2, 1]]
   expect garden.mutate(1, 10, 3) fails :trimmed(0)
   expect garden.forest.mutation_at(garden.id(1), 10) fails :trimmed(0)
   expect garden.forest.mutations(garden.id(1)) fails :trimmed(0)
 
   garden.deaths([2])
   expect garden.collect() == (1, 0, 1)
-  expect garden.carried(3) == [(10, 1, 1)]
+  expect garden.carried_by(3) == [(10, 1, 1)]
 }
 
 test "a census counts like mutations together, and a refused one changes nothing" {
@@ -148,7 +132,7 @@ test "a census counts like mutations together, and a refused one changes nothing
   for founder in [1, 2] { garden.mutate(founder, 99, 4) }
   garden.mutate(3, 99, -1)
   garden.mutate(3, 0, 4)
-  expect garden.census() == [[0, 4, 1], [99, -1, 1], [99, 4, 2]]
+  expect census(garden.forest) == [[0, 4, 1], [99, -1, 1], [99, 4, 2]]
 
   var other = copy garden
   other.birth(4)
@@ -196,6 +180,6 @@ test "the longest genome has room for mutations at both ends, with any allele" {
   garden.mutate(2, last, low)
   garden.deaths([1])
   expect garden.collect() == (3, 2, 3)
-  expect garden.census() == [[0, high, 2], [last, low, 1], [last, high, 1]]
+  expect census(garden.forest) == [[0, high, 2], [last, low, 1], [last, high, 1]]
   expect garden.forest.mutations(garden.id(2)).map(each => each.allele) == [high, low]
 }
