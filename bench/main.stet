@@ -1,6 +1,7 @@
 // Times one collection of a plot that has never had one.
 
 import ../support/plot { Plot }
+import ../support/timing { time_of, timed }
 
 fn main() -> u8 {
   numbers = Env.args().map(arg => arg.to_int() else 0)
@@ -9,14 +10,15 @@ fn main() -> u8 {
     return 2
   }
 
-  began = Clock.monotonic()
-  var plot = Plot.new(numbers[0], numbers[2])
-  plot.breed(numbers[1])
-  print_size("bred", plot, Clock.monotonic() - began)
+  var (plot, breeding) = timed(() => {
+    var bred = Plot.new(numbers[0], numbers[2])
+    bred.breed(numbers[1])
+    bred
+  })
 
-  bred = Clock.monotonic()
-  plot.renumber(plot.forest.collect(threads: numbers[3]))
-  print_size("collected", plot, Clock.monotonic() - bred)
+  print_size("bred", plot, breeding)
+  collecting = time_of(() => plot.renumber(plot.forest.collect(threads: numbers[3])))
+  print_size("collected", plot, collecting)
   0
 }
 

@@ -6,23 +6,16 @@ import ../support/ids { new_id }
 import ../support/orchard { Orchard }
 import ../support/plot { Plot }
 import ../support/stand { Stand }
+import ../support/timing { Lap, confirm, confirm_quick_once, timed }
 
 // Each collection here takes about a second or less. A quadratic one would take hours.
 const time_limit = 30s
 
-data Failed { what: Text }
-
-fn confirm(is_true: Bool, what: Str) {
-  if not is_true { fail Failed { what } }
-}
-
 // Checks the spec's three rules, on a sample of pairs of the living and of positions.
 fn collect_and_compare(shape: Str, before: Pedigree, living: [Tree]) -> Pedigree {
-  began = Clock.monotonic()
-  (after, renumbering) = before.collected()
-  took = Clock.monotonic() - began
-  Console.print("{shape}: {before.tree_count()} trees to {after.tree_count()} in {took.ms()} ms")
-  confirm(took < time_limit, "{shape}: too slow")
+  ((after, renumbering), took) = timed(() => before.collected())
+  job = "{shape}, {before.tree_count()} trees to {after.tree_count()}"
+  confirm_quick_once(job, Lap { took, limit: time_limit })
 
   confirm(living.all(tree => renumbering.get(tree) is not none), "{shape}: lost a living tree")
   var rng = random.new(2)

@@ -2,22 +2,18 @@
 
 import pedigree { Mutation, Pedigree, Tree }
 import ../support/stand { Stand }
+import ../support/timing { Lap, confirm, confirm_quick_once, time_of }
 
 const time_limit = 5s
 
-data Failed { what: Text }
-
-fn confirm(is_true: Bool, what: Str) {
-  if not is_true { fail Failed { what } }
-}
-
 // Gives each tree its place in the list, counted from `first`.
 fn catalog(edit forest: Pedigree, trees: [Tree], first: Int) {
-  began = Clock.monotonic()
-  for at, tree in trees { forest.relabel(tree, first + at) }
-  took = Clock.monotonic() - began
-  Console.print("{trees.size} labels, {forest.mutation_count()} mutations: {took.ms()} ms")
-  confirm(took < time_limit, "too slow")
+  took = time_of(() => {
+    for at, tree in trees { forest.relabel(tree, first + at) }
+  })
+
+  job = "{trees.size} labels, {forest.mutation_count()} mutations"
+  confirm_quick_once(job, Lap { took, limit: time_limit })
 }
 
 fn many_founders() {

@@ -5,28 +5,15 @@ import random
 import ../support/ids { new_id }
 import ../support/orchard { Orchard }
 import ../support/stand { Stand }
+import ../support/timing { Lap, confirm, confirm_quick_once, time_of }
 
 // Each of these takes a few seconds. A quadratic one would take many minutes.
-const time_limit = 60s
+const limit = 60s
 
 const million = 1_000_000
 
 // With this many positions, the stand's mutations often hide each other.
 const some_sites = 1000
-
-data Failed { what: Text }
-
-fn confirm(is_true: Bool, what: Str) {
-  if not is_true { fail Failed { what } }
-}
-
-fn timed(shape: Str, run: fn() fails Failed | pedigree.Problem) {
-  began = Clock.monotonic()
-  run()
-  took = Clock.monotonic() - began
-  Console.print("{shape}: {took.ms()} ms")
-  confirm(took < time_limit, "{shape}: too slow")
-}
 
 fn grown_stand(sites: Int, years_between_collections: Int) -> Stand {
   var stand = Stand.new(5000, 12, sites)
@@ -121,10 +108,11 @@ fn selfed_line() {
 
 fn main() {
   for sites in [24_000_000_000, some_sites, 3] {
-    timed("stand, {sites} sites", () => diploid_stand(sites))
+    took = time_of(() => diploid_stand(sites))
+    confirm_quick_once("stand, {sites} sites", Lap { took, limit })
   }
 
-  timed("long line", long_line)
-  timed("one mother", one_mother)
-  timed("selfed line", selfed_line)
+  confirm_quick_once("long line", Lap { took: time_of(long_line), limit })
+  confirm_quick_once("one mother", Lap { took: time_of(one_mother), limit })
+  confirm_quick_once("selfed line", Lap { took: time_of(selfed_line), limit })
 }

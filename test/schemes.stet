@@ -2,6 +2,7 @@
 
 import random
 import ../support/orchard { Orchard }
+import ../support/timing { Lap, confirm_quick_once, time_of, timed }
 
 const scheme_count = 40
 const births_per_stage = 100_000
@@ -10,32 +11,28 @@ const births_per_stage = 100_000
 const most_times_as_long = 30
 const slack = 1s
 
-data TooSlow { schemes: Int }
-
 // Each scheme has a few stages, with populations of 1 to 512. The trees that start a stage may be
 // kept, as founders are.
-fn is_quick(seed: Int) -> Bool {
+fn drawn_scheme(seed: Int) {
   var rng = random.new(seed)
   chromosomes = 1 + rng.below(16)
   populations = List.filled_by(1 + rng.below(3), _ => 1 + rng.below(1 << rng.below(10)))
 
-  began = Clock.monotonic()
-  var plot = Orchard.new(populations[0], chromosomes)
-  for population in populations {
-    if rng.chance(0.6) { plot.keep_all() }
-    plot.breed(population, births_per_stage / (2 * population))
-  }
+  var (orchard, breeding) = timed(() => {
+    var bred = Orchard.new(populations[0], chromosomes)
+    for population in populations {
+      if rng.chance(0.6) { bred.keep_all() }
+      bred.breed(population, births_per_stage / (2 * population))
+    }
 
-  bred = Clock.monotonic()
-  _ = plot.forest.collect(threads: 1 + rng.below(4))
-  (breeding, collecting) = (bred - began, Clock.monotonic() - bred)
-  times = "bred in {breeding.ms()} ms, collected in {collecting.ms()} ms"
-  Console.print("{seed}: populations {populations}, {chromosomes} chromosomes, {times}")
-  collecting < breeding * most_times_as_long + slack
+    bred
+  })
+
+  took = time_of(() => { _ = orchard.forest.collect(threads: 1 + rng.below(4)) })
+  job = "{seed}: populations {populations}, {chromosomes} chromosomes"
+  confirm_quick_once(job, Lap { took, limit: breeding * most_times_as_long + slack })
 }
 
 fn main() {
-  var slow = 0
-  for seed in 0..scheme_count { slow += Int(not is_quick(seed)) }
-  if slow > 0 { fail TooSlow { schemes: slow } }
+  for seed in 0..scheme_count { drawn_scheme(seed) }
 }
