@@ -1,7 +1,8 @@
 // Times the same simulation as simulation.stet, with a mutation in each birth and a census at the
 // end.
 
-import ../support/stand { Stand }
+import ../support/simulation { Simulation }
+import ../support/timing { timed }
 
 fn main() -> u8 {
   numbers = Env.args().map(arg => arg.to_int() else 0)
@@ -10,18 +11,16 @@ fn main() -> u8 {
     return 2
   }
 
-  began = Clock.monotonic()
-  var stand = Stand.new(numbers[0], 12, sites: numbers[3])
-  for year in 1..=numbers[1] {
-    stand.grow_a_year()
-    if year % 500 == 0 { stand.keep_some(min(10, numbers[0])) }
-    if year % numbers[2] == 0 { stand.renumber(stand.forest.collect()) }
+  simulation = Simulation {
+    population: numbers[0],
+    years: numbers[1],
+    years_between_collections: numbers[2],
+    sites: numbers[3],
   }
 
-  grown = Clock.monotonic()
-  variants = stand.forest.census()
-  ended = Clock.monotonic()
-  Log.line("{(ended - began).ms()} ms, of which {(ended - grown).ms()} on the census")
+  ((stand, _), growing) = timed(() => simulation.run())
+  (variants, counting) = timed(() => stand.forest.census())
+  Log.line("{(growing + counting).ms()} ms, of which {counting.ms()} on the census")
   Console.print(
     "{stand.summary()}, {stand.forest.mutation_count()} mutations, {variants.size} variants"
   )

@@ -6,7 +6,7 @@
 import random
 import ../support/clones { Clones }
 import ../support/nursery { Nursery }
-import ../support/stand { Stand }
+import ../support/simulation { Simulation }
 import ../support/timing { Lap, confirm_quick, time_of }
 
 const founder_count = 10_000
@@ -14,12 +14,7 @@ const site_count = 5000
 const clone_count = 3_000_000
 
 fn read_plot(sites: Int, limit: Duration) {
-  var stand = Stand.new(5000, 12, sites)
-  for year in 1..=6000 {
-    stand.grow_a_year()
-    if year % 2000 == 0 { stand.renumber(stand.forest.collect()) }
-  }
-
+  (stand, _) = Simulation { sites, keeps_specimens: false }.run()
   trees = stand.living_trees()
   confirm_quick("reading the plot, with {sites} positions", () => {
     Lap {

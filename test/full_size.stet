@@ -5,7 +5,7 @@ import random
 import ../support/ids { new_id }
 import ../support/orchard { Orchard }
 import ../support/plot { Plot }
-import ../support/stand { Stand }
+import ../support/simulation { Simulation, usual_summary }
 import ../support/timing { Lap, confirm, confirm_quick_once, timed }
 
 // Each collection here takes about a second or less. A quadratic one would take hours.
@@ -104,15 +104,11 @@ fn selfed_line(generations: Int) {
 
 // The answer is the one that the collector gave before it was tuned, however often it's collected.
 fn diploid_stand(years_between_collections: Int) {
-  var stand = Stand.new(5000, 12)
-  for year in 1..=6000 {
-    stand.grow_a_year()
-    if year % 500 == 0 { stand.keep_some(10) }
-    if year % years_between_collections == 0 { stand.renumber(stand.forest.collect()) }
-  }
-
-  expected = "272029 trees, 3230948 stretches, sum -6453390332341032776"
-  confirm(stand.summary() == expected, "stand, every {years_between_collections} years: changed")
+  (stand, _) = Simulation { years_between_collections }.run()
+  confirm(
+    stand.summary() == usual_summary,
+    "stand, every {years_between_collections} years: changed",
+  )
 }
 
 fn main() {

@@ -4,7 +4,7 @@ import pedigree { Mutation, Pedigree, Stretch, Tree, Variant }
 import random
 import ../support/ids { new_id }
 import ../support/orchard { Orchard }
-import ../support/stand { Stand }
+import ../support/simulation { Simulation, usual_summary }
 import ../support/timing { Lap, confirm, confirm_quick_once, time_of }
 
 // Each of these takes a few seconds. A quadratic one would take many minutes.
@@ -15,24 +15,13 @@ const million = 1_000_000
 // With this many positions, the stand's mutations often hide each other.
 const some_sites = 1000
 
-fn grown_stand(sites: Int, years_between_collections: Int) -> Stand {
-  var stand = Stand.new(5000, 12, sites)
-  for year in 1..=6000 {
-    stand.grow_a_year()
-    if year % 500 == 0 { stand.keep_some(10) }
-    if year % years_between_collections == 0 { stand.renumber(stand.forest.collect()) }
-  }
-
-  stand
-}
-
-// The trees are those that test/full_size.stet gets without mutations.
+// The trees are those that the simulation leaves without mutations.
 fn diploid_stand(sites: Int) {
-  stand = grown_stand(sites, 2000)
-  expected = "272029 trees, 3230948 stretches, sum -6453390332341032776"
-  confirm(stand.summary() == expected, "stand: mutations changed the trees")
+  (stand, _) = Simulation { sites }.run()
+  confirm(stand.summary() == usual_summary, "stand: mutations changed the trees")
   if sites == some_sites {
-    confirm(grown_stand(sites, 750).forest == stand.forest, "stand: earlier collections mattered")
+    (other, _) = Simulation { sites, years_between_collections: 750 }.run()
+    confirm(other.forest == stand.forest, "stand: earlier collections mattered")
   }
 
   census = stand.forest.census()
