@@ -1,11 +1,8 @@
-// Works out which trees carry which mutations.
+// Reads what one tree carries, by going back through its ancestors.
 
 import ./carrying
-import ./digest
 import ./inheritance { Inheritance }
-import ./mutations { Held, Mutations, Stored }
-
-pub data Variant { position: Int, allele: Int, count: Int }
+import ./mutations { Mutations, Stored }
 
 pub fn carried_at(table: Inheritance, held: Mutations, tree: Size, position: Int) -> Stored? {
   proved require tree < table.tree_count() and 0 <= position < table.genome_length
@@ -142,35 +139,4 @@ inline fn Wanted.first_from(edit self, index: Int) -> Int {
 
 fn comes_first(a: Share, b: Share) -> Bool {
   a.ancestor > b.ancestor or (a.ancestor == b.ancestor and a.start < b.start)
-}
-
-// Returns each position and allele that a living tree carries, in order, given all the mutations
-// that the table's trees hold.
-pub fn census(
-  table: Inheritance,
-  tree_count: Size,
-  all: [Held],
-  is_living: pure fn(Int) -> Bool,
-) -> List<Variant> {
-  proved require tree_count == table.tree_count()
-
-  counts = digest.carrier_counts(table, tree_count, all, is_living)
-  var parts = List.filled_by(all.size, index => {
-    Stored { position, allele, .. } = all[index].mutation
-    Variant { position, allele, count: counts[index] }
-  })
-
-  parts.sort_by(part => (part.position, part.allele))
-  var variants = List<Variant>()
-  for part in parts {
-    if edit variants.last() is some(last)
-        and last.position == part.position
-        and last.allele == part.allele {
-      last.count += part.count
-    } else if part.count > 0 {
-      variants.push(part)
-    }
-  }
-
-  variants
 }

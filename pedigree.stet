@@ -7,6 +7,7 @@ part births, laws, roster
 
 import ./carriers
 import ./carrying
+import ./census
 import ./chunk { Link, are_sound }
 import ./hiding
 import ./history { History }
@@ -42,7 +43,7 @@ fn Status.is_sampled(self) -> Bool { @is_living or @is_kept }
 pub type Mutation = mutations.Mutation
 
 // A line of a census: a position, an allele, and a count of the living trees that carry it.
-pub type Variant = carriers.Variant
+pub type Variant = census.Variant
 
 pub type Problem =
   | unknown_tree(Int)
@@ -398,7 +399,7 @@ pub fn Pedigree.census(self) -> List<Variant> {
 
   // The copy's mutations are freed once they're listed, since counting needs the most memory.
   all = replace(edit compact.mutations, Mutations.new()).list()
-  carriers.census(
+  census.variants(
     compact.inheritance,
     compact.tree_count(),
     all,

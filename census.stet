@@ -1,4 +1,4 @@
-// Counts the carriers of many mutations at once.
+// The census, which counts the living carriers of every mutation at once.
 //
 // To go through the pedigree for each position would take too long. But over a short enough range,
 // most trees have just one parent and no mutation, so they carry whatever that parent does, and can
@@ -8,7 +8,40 @@
 
 import ./chunk { Link }
 import ./inheritance { Inheritance }
-import ./mutations { Held }
+import ./mutations { Held, Stored }
+
+pub data Variant { position: Int, allele: Int, count: Int }
+
+// Returns each position and allele that a living tree carries, in order, given all the mutations
+// that the table's trees hold.
+pub fn variants(
+  table: Inheritance,
+  tree_count: Size,
+  all: [Held],
+  is_living: pure fn(Int) -> Bool,
+) -> List<Variant> {
+  proved require tree_count == table.tree_count()
+
+  counts = carrier_counts(table, tree_count, all, is_living)
+  var parts = List.filled_by(all.size, index => {
+    Stored { position, allele, .. } = all[index].mutation
+    Variant { position, allele, count: counts[index] }
+  })
+
+  parts.sort_by(part => (part.position, part.allele))
+  var merged = List<Variant>()
+  for part in parts {
+    if edit merged.last() is some(last)
+        and last.position == part.position
+        and last.allele == part.allele {
+      last.count += part.count
+    } else if part.count > 0 {
+      merged.push(part)
+    }
+  }
+
+  merged
+}
 
 // Stands for the group of a tree that carries none of the mutations.
 const no_group = -1
@@ -32,7 +65,7 @@ type Digest {
 
 // Returns how many of the counted trees carry each mutation. Those have to be in order of tree, and
 // to include all that are held at their positions.
-pub fn carrier_counts(
+fn carrier_counts(
   table: Inheritance,
   tree_count: Size,
   mutations: [Held],
