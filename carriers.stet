@@ -18,52 +18,29 @@ pub fn carried_at(table: Inheritance, held: Mutations, tree: Size, position: Int
   }
 }
 
-// The positions from start up to end were inherited from this ancestor.
-data Share { ancestor: Int, start: Int, end: Int }
-
-// Following a share costs about as much as copying this many mutations.
-const mutations_per_step = 4
-
 // Returns all that a tree carries, in order of position. Its ancestors are taken youngest first, so
-// that shares which were cut apart can be joined again, and the nearest mutation is found first.
+// that segments which were cut apart can be joined again, and the nearest mutation is found first.
 //
-// At first every share is followed. Once that has taken a step for each position where a mutation
-// is stored, it's worth listing those, and following only the shares that may still lead to one.
+// At first every segment is followed. Once that has spent its budget, a Search takes over, which
+// only follows what may still lead to a mutation.
 pub fn carried(table: Inheritance, held: Mutations, tree: Size) -> List<Stored> {
-  var waiting = Heap<Share>(), found = List<Stored>()
-  var steps_left = held.positions.count() else Int.max_value()
-  waiting.push(Share { ancestor: tree, start: 0, end: table.genome_length }, comes_first)
-  while waiting.peek() is some(first) {
-    invariant every each in waiting.items() { each.end <= table.genome_length }
+  position_count = held.positions.count()
+  if position_count == 0 { return [] }
 
-    if table.link_count_of(first.ancestor) + found.size / mutations_per_step >= steps_left {
+  var waiting = Heap<Segment>(), found = List<Stored>(), budget = Budget { position_count }
+  waiting.push(Segment { ancestor: tree, start: 0, end: table.genome_length }, Segment.precedes)
+  while waiting.peek() is some(first) {
+    invariant are_in_genome(waiting, table)
+
+    if budget.is_spent(table, first, found.size) {
       find_rest(table, held, waiting.unordered(), edit found)
       break
     }
 
-    var Share { ancestor, start, end } = first
-    waiting.pop(comes_first)
-    while waiting.peek() is some(next) and next.ancestor == ancestor and next.start == end {
-      invariant end <= table.genome_length
-        and every each in waiting.items() { each.end <= table.genome_length }
-
-      end = next.end
-      waiting.pop(comes_first)
-    }
-
-    // The next ancestor's links can be loaded while this one's are read.
-    if waiting.peek() is some(next) {
-      table.prefetch(next.ancestor, table.range(next.start, next.end))
-    }
-
-    held.copy_to(ancestor, start, end, edit found)
-    table.each_link_in(ancestor, table.range(start, end), link => {
-      invariant every each in waiting.items() { each.end <= table.genome_length }
-
-      part = Share { ancestor: link.parent, start: max(start, link.start), end: min(end, link.end) }
-      waiting.push(part, comes_first)
-      steps_left -= 1
-    })
+    segment = pop_joined(first, edit waiting, proof_only(table))
+    prefetch_next(table, waiting)
+    held.copy_to(segment.ancestor, segment.start, segment.end, edit found)
+    budget.steps += pass_to_parents(table, segment, edit waiting)
   }
 
   found.sort_by_int(mutation => mutation.position)
@@ -71,46 +48,169 @@ pub fn carried(table: Inheritance, held: Mutations, tree: Size) -> List<Stored> 
   found
 }
 
-// Goes on from these shares, but only for the positions where a mutation is stored and none has
-// been found. Each step is one that asking at such a position would take too. The shares that wait
-// here start and end at indexes of those positions.
-fn find_rest(table: Inheritance, held: Mutations, shares: [Share], edit found: List<Stored>) {
-  positions = held.positions.sorted()
-  var wanted = Wanted.new(positions.size), waiting = Heap<Share>()
-  for mutation in found { wanted.cross_off(count_before(positions, mutation.position)) }
-  for share in shares {
-    (start, end) = (count_before(positions, share.start), count_before(positions, share.end))
-    if start < end { waiting.push(Share { ..share, start, end }, comes_first) }
+// A search starts by listing the positions where a mutation is stored, which takes a step for each.
+// So it's only worth starting one after as many steps without it.
+type Budget {
+  // This is none if there are too many positions to list. The whole ancestry is then read.
+  position_count: Size?,
+  // Following a segment is one step.
+  steps: Int = 0,
+}
+
+// A step costs about as much as copying this many mutations.
+const mutations_per_step = 4
+
+// This counts the mutations that have been found, and the most steps that the next segment can add.
+inline fn Budget.is_spent(self, table: Inheritance, next: Segment, found_count: Size) -> Bool {
+  limit = @position_count else return false
+  table.link_count_of(next.ancestor) + found_count / mutations_per_step >= limit - @steps
+}
+
+// The positions of the genome from start up to end were inherited from this ancestor.
+data Segment { ancestor: Int, start: Int, end: Int }
+
+fn Segment.precedes(self, other: Segment) -> Bool {
+  @ancestor > other.ancestor or (@ancestor == other.ancestor and @start < other.start)
+}
+
+// Takes the first segment, joined with any that carry on from it in the same ancestor.
+inline fn pop_joined(
+  first: Segment,
+  edit waiting: Heap<Segment>,
+  table: ProofOnly<Inheritance>,
+) -> Segment {
+  proved require are_in_genome(waiting, table) and first.end <= table.genome_length
+  claim are_in_genome(waiting, table) and result.end <= table.genome_length
+
+  var joined = first
+  waiting.pop(Segment.precedes)
+  while waiting.peek() is some(next)
+      and next.ancestor == joined.ancestor
+      and next.start == joined.end {
+    invariant are_in_genome(waiting, table) and joined.end <= table.genome_length
+
+    joined.end = next.end
+    waiting.pop(Segment.precedes)
   }
 
-  while waiting.pop(comes_first) is some(share) {
-    var Share { ancestor, start, end } = share
-    while waiting.peek() is some(next)
-        and next.ancestor == ancestor
-        and next.start <= wanted.first_from(end) {
-      end = max(end, next.end)
-      waiting.pop(comes_first)
+  joined
+}
+
+// The next ancestor's links can be loaded while this one's are read.
+inline fn prefetch_next(table: Inheritance, waiting: Heap<Segment>) {
+  next = waiting.peek() else return
+  table.prefetch(next.ancestor, table.range(next.start, next.end))
+}
+
+// Adds the part of a segment that came by each link, and returns how many there were.
+inline fn pass_to_parents(
+  table: Inheritance,
+  segment: Segment,
+  edit waiting: Heap<Segment>,
+) -> Int {
+  proved require are_in_genome(waiting, table) and segment.end <= table.genome_length
+  claim are_in_genome(waiting, table)
+
+  Segment { ancestor, start, end } = segment
+  before = waiting.size
+  table.each_link_in(ancestor, table.range(start, end), link => {
+    invariant are_in_genome(waiting, table)
+
+    part = Segment { ancestor: link.parent, start: max(start, link.start), end: min(end, link.end) }
+    waiting.push(part, Segment.precedes)
+  })
+
+  waiting.size - before
+}
+
+spec fn are_in_genome(segments: Heap<Segment>, table: Inheritance) -> Bool {
+  every segment in segments.items() { segment.end <= table.genome_length }
+}
+
+// Goes on from these segments, but only for the positions where a mutation is stored and none has
+// been found. Each step is one that asking at such a position would take too.
+fn find_rest(table: Inheritance, held: Mutations, segments: [Segment], edit found: List<Stored>) {
+  var search = Search.new(held.positions.sorted(), segments, found)
+  while search.pop_joined() is some(query) {
+    search.look_in_ancestor(held, query, edit found)
+    search.pass_to_parents(table, query)
+  }
+}
+
+type Search {
+  // Where any tree holds a mutation, in order.
+  positions: List<Int>,
+  // The indexes of those where none has been found yet.
+  wanted: Wanted,
+  waiting: Heap<Query>,
+}
+
+// Asks what an ancestor carries at some of a search's positions, which are given by their indexes.
+data Query { ancestor: Int, start_index: Int, end_index: Int }
+
+fn Query.precedes(self, other: Query) -> Bool {
+  @ancestor > other.ancestor or (@ancestor == other.ancestor and @start_index < other.start_index)
+}
+
+inline fn Search.new(take positions: List<Int>, segments: [Segment], found: [Stored]) -> Search {
+  var wanted = Wanted.new(positions.size), waiting = Heap<Query>()
+  for mutation in found { wanted.cross_off(count_before(positions, mutation.position)) }
+  for Segment { ancestor, start, end } in segments {
+    (start_index, end_index) = (count_before(positions, start), count_before(positions, end))
+    if start_index < end_index {
+      waiting.push(Query { ancestor, start_index, end_index }, Query.precedes)
+    }
+  }
+
+  Search { positions, wanted, waiting }
+}
+
+// Takes the first query, joined with any of the same ancestor that leave nothing wanted between.
+inline fn Search.pop_joined(edit self) -> Query? {
+  var joined = try @waiting.pop(Query.precedes)
+  while @waiting.peek() is some(next)
+      and next.ancestor == joined.ancestor
+      and next.start_index <= @wanted.first_from(joined.end_index) {
+    joined.end_index = max(joined.end_index, next.end_index)
+    @waiting.pop(Query.precedes)
+  }
+
+  joined
+}
+
+// Adds the mutations that the ancestor itself holds, and crosses off their positions.
+inline fn Search.look_in_ancestor(
+  edit self,
+  held: Mutations,
+  query: Query,
+  edit found: List<Stored>,
+) {
+  Query { ancestor, start_index, end_index } = query
+  var at = @wanted.first_from(start_index)
+  while at < end_index {
+    mutation = held.first_in(ancestor, @positions[at], @positions[end_index - 1] + 1) else break
+    found.push(mutation)
+    at += count_before(@positions[at..end_index], mutation.position)
+    @wanted.cross_off(at)
+    at = @wanted.first_from(at)
+  }
+}
+
+// Asks the ancestor's parents about the positions that are still wanted.
+inline fn Search.pass_to_parents(edit self, table: Inheritance, query: Query) {
+  Query { ancestor, start_index, end_index } = query
+  var at = @wanted.first_from(start_index)
+  while at < end_index {
+    var stop = at + 1
+    if table.link_at(ancestor, @positions[at]) is some(link) {
+      stop = at + count_before(@positions[at..end_index], link.end)
+      @waiting.push(
+        Query { ancestor: link.parent, start_index: at, end_index: stop },
+        Query.precedes,
+      )
     }
 
-    var at = wanted.first_from(start)
-    while at < end {
-      mutation = held.first_in(ancestor, positions[at], positions[end - 1] + 1) else break
-      found.push(mutation)
-      at += count_before(positions[at..end], mutation.position)
-      wanted.cross_off(at)
-      at = wanted.first_from(at)
-    }
-
-    at = wanted.first_from(start)
-    while at < end {
-      var stop = at + 1
-      if table.link_at(ancestor, positions[at]) is some(link) {
-        stop = at + count_before(positions[at..end], link.end)
-        waiting.push(Share { ancestor: link.parent, start: at, end: stop }, comes_first)
-      }
-
-      at = wanted.first_from(stop)
-    }
+    at = @wanted.first_from(stop)
   }
 }
 
@@ -135,8 +235,4 @@ inline fn Wanted.first_from(edit self, index: Int) -> Int {
   }
 
   at
-}
-
-fn comes_first(a: Share, b: Share) -> Bool {
-  a.ancestor > b.ancestor or (a.ancestor == b.ancestor and a.start < b.start)
 }
