@@ -3,6 +3,8 @@
 // That's the tree itself, if it's needed at the mutation's position. Otherwise no more than one
 // line leaves it there, and it's the needed tree which that line is from. If no line does, nobody
 // inherited the mutation. Mutations only watch the lines go by, so they can't change a walk.
+//
+// moving.stet gives the rest of a mutation's route through a collection.
 
 part proofs/heirs
 

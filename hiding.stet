@@ -1,4 +1,5 @@
-// Drops the mutations that no sampled tree carries, because nearer ones hide them.
+// Drops the mutations that no sampled tree carries, because nearer ones hide them. This is the
+// last step of the route that moving.stet gives.
 //
 // An unsampled tree is *shut* at a position if each of its children there holds a mutation, or is
 // shut too. Nothing that it carries there gets through to a sampled tree. Few trees are, so a quick

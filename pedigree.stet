@@ -9,9 +9,9 @@ import ./carriers
 import ./carrying
 import ./census
 import ./chunk { Link, are_sound }
-import ./hiding
 import ./history { History }
 import ./inheritance { Inheritance }
+import ./moving { Moved }
 import ./mutations { Held, Mutations, Stored }
 import ./survey { Survey, most_threads }
 
@@ -207,7 +207,9 @@ pub fn Pedigree.collect(edit self, threads: ThreadCount? = none) -> Renumbering 
   claim @roster.keeps_order(old @roster, result)
   claim @has_mutations_of(old self)
 
-  found = @survey(threads)
+  listed = @mutations.list()
+  found = @survey(listed, threads)
+  moved = Moved.new(found, listed, @roster.labels, proof_only(@mutations))
 
   // The old table and mutations are freed first, so that the new ones can have their memory.
   @inheritance = Inheritance.new(@genome_length)
@@ -215,13 +217,13 @@ pub fn Pedigree.collect(edit self, threads: ThreadCount? = none) -> Renumbering 
   (roster, renumbering) = @roster.renumbered(found)
   @roster = roster
   @inheritance = found.table()
-  @mutations = carried_mutations(
-    found,
+  @mutations = moved.carried(
     @inheritance,
-    @roster,
-    proof_only(old @roster.labels),
-    proof_only(old @mutations),
+    @roster.tree_count(),
+    tree => @roster.statuses[tree].is_sampled(),
+    proof_only(history_of(@inheritance, @roster)),
   )
+
   renumbering
 }
 
@@ -237,53 +239,34 @@ pub fn Pedigree.collected(self, threads: ThreadCount? = none) -> (Pedigree, Renu
   claim result.0.roster.keeps_order(@roster, result.1)
   claim result.0.has_mutations_of(self)
 
-  found = @survey(threads)
+  listed = @mutations.list()
+  found = @survey(listed, threads)
+  moved = Moved.new(found, listed, @roster.labels, proof_only(@mutations))
   (roster, renumbering) = @roster.renumbered(found)
   table = found.table()
-  carried =
-    carried_mutations(found, table, roster, proof_only(@roster.labels), proof_only(@mutations))
+  carried = moved.carried(
+    table,
+    roster.tree_count(),
+    tree => roster.statuses[tree].is_sampled(),
+    proof_only(history_of(table, roster)),
+  )
+
   (
     Pedigree { genome_length: @genome_length, roster, inheritance: table, mutations: carried },
     renumbering,
   )
 }
 
-// The table and the roster are those that the survey leaves.
-fn carried_mutations(
-  found: Survey,
-  table: Inheritance,
-  roster: Roster,
-  old_labels: ProofOnly<List<Int>>,
-  before: ProofOnly<Mutations>,
-) -> Mutations {
-  spec now = history_of(table, roster)
-  proved require history.follows(now, found.history) and table.tree_count() == roster.labels.size
-  proved require carrying.are_moved(found.history, old_labels, before, found.mutations)
-  proved require carrying.are_inside(found.history.table, before)
-    and old_labels.size == found.history.table.tree_count()
-  claim carrying.carry_the_same(found.history, old_labels, before, table, result)
-  claim carrying.are_inside(table, result) and carrying.are_all_carried(now, result)
-
-  proof carrying.moves_keep_all(now, found.history, old_labels, before, found.mutations)
-  hiding.unhidden(
-    table,
-    roster.tree_count(),
-    found.mutations,
-    tree => roster.statuses[tree].is_sampled(),
-    proof_only(now),
-  )
-}
-
-fn Pedigree.survey(self, threads: ThreadCount?) -> Survey {
-  claim result.history == @history()
-  claim carrying.are_moved(@history(), @roster.labels, @mutations, result.mutations)
+fn Pedigree.survey(self, listed: [Held], threads: ThreadCount?) -> Survey {
+  proved require @mutations.is_listed_in(listed)
+  claim result.history == @history() and result.has_heirs(listed)
 
   wanted = threads else if @stretch_count() < stretches_for_threads { 1 } else { usual_threads }
   chosen = min(wanted, most_threads)
   Survey.new(
     @inheritance,
-    @roster.labels,
-    @mutations,
+    @tree_count(),
+    listed,
     chosen,
     tree => @roster.statuses[tree].is_sampled(),
     proof_only(@history()),
