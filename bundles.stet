@@ -8,8 +8,9 @@
 // A bundle may hold parts of older ones, and tracing takes a step for each level. In a small
 // population, the same few lines are cut and brought together in every generation, and to tie them
 // each time would cost far more than it saves. So the deeper a bundle, the more lines it must tie.
-// That alone would let bundles get ever deeper, and leave ever more lines loose. So past a certain
-// depth, a bundle is flattened instead: it takes the members of those that it would have held.
+// That alone would leave ever more lines loose, so `enough_lines` are always tied. To keep those
+// bundles from getting ever deeper, one that's past a certain depth is flattened: it takes the
+// members of those that it would have held.
 
 part proofs/bundles
 
@@ -24,6 +25,10 @@ const levels_per_line = 32
 // A bundle with more levels than this holds only bundles that are of a larger class than itself.
 // There's a class for each power of two of their members, so none is much deeper.
 const most_levels = 128
+
+// A run of this many lines, which is five, is tied however deep its bundle would be. It saves
+// enough for `most_levels`, and a bundle that would be deeper is flattened.
+const enough_lines = most_levels / levels_per_line + 1
 
 pub type Bundles<S: Spot> {
   // Bundles are numbered from here on, after the real trees.
@@ -90,13 +95,16 @@ pub simd fn Bundles.tie(edit self, edit onward: Buffer<Line<S>>) {
 }
 
 inline fn Bundles.is_too_deep(self, run: [Line<S>]) -> Bool {
-  min(@depth_of(run), most_levels) > levels_per_line * (run.size - 1)
+  run.size < enough_lines and @depth_of(run, member_for) > levels_per_line * (run.size - 1)
 }
 
-// How many levels a bundle of these lines would have.
-inline fn Bundles.depth_of(self, run: [Line<S>]) -> u32 {
+// What a bundle stores for one of its lines.
+inline fn member_for<S: Spot>(line: Line<S>) -> S { line.end.after(line.hop) }
+
+// How many levels a bundle would have, with a member for each of these.
+inline fn Bundles.depth_of<S: Spot, T>(self, all: [T], member_of: pure fn(T) -> S) -> u32 {
   var deepest: u32 = 0
-  for line in run { deepest = max(deepest, @depth_at(line.end.after(line.hop))) }
+  for each in all { deepest = max(deepest, @depth_at(member_of(each))) }
   deepest + 1
 }
 
@@ -119,28 +127,25 @@ fn Bundles.tie_run(edit self, run: [Line<S>]) -> Line<S> {
 
   bundle = @first + @bounds.size - 1
   proof lists_members(run, bundle)
-  depth = @depth_of(run)
-  if depth <= most_levels {
-    @depths.push(depth)
-    for done, line in run {
-      invariant @members == old @members + ends_of(run[..done])
-
-      @members.push(line.end.after(line.hop))
-    }
-  } else {
-    flat = @flattened(run.map(line => line.end.after(line.hop)), whole.start.position())
-    @depths.push(1 + (flat.map(member => @depth_at(member)).max() else 0))
-    @members.extend(flat)
+  var members = run.map(member_for)
+  if @depth_of(members, member => member) > most_levels {
+    members = @flattened(members, whole.start.position())
   }
 
-  @bounds.push(@members.size)
-  prove every index in 0..old @bounds.size - 1 {
-    members_of(@members, @bounds, index) == members_of(old @members, old @bounds, index)
-  }
-
+  @add(members)
   tied = Line { ..whole, hop: whole.start.hop_to_tree_of(S.at(bundle, 0)) }
   proof adds_bundle(self, old self, run, tied)
   tied
+}
+
+inline fn Bundles.add(edit self, members: [S]) {
+  proved require are_members(members, @next())
+  claim @has_those_of(old self) and @next() == (old self).next() + 1
+  claim members_of(@members, @bounds, @bounds.size - 2) == members
+
+  @depths.push(@depth_of(members, member => member))
+  @members.extend(members)
+  @bounds.push(@members.size)
 }
 
 // Returns members that stand for the same trees from `start` on. Those that are still bundles are

@@ -55,6 +55,22 @@ test "a bundle that's too deep to be tied with one line is still tied with two" 
   expect tied(edit bundles, pair + [line(9, 4, 5, 13)]) == [line(9, 0, 5, next + 1)]
 }
 
+test "at the greatest depth, four lines stay loose, and five are tied and flattened" {
+  var bundles = Bundles<u64>.new(tree_count), deep = line(9, 0, 2, 11)
+  others = List.filled_by(4, at => line(9, 2 + at, 3 + at, 12 + at))
+  for level in 0..most_levels {
+    expect tied(edit bundles, [deep].list() + others) == [line(9, 0, 6, tree_count + level)]
+    deep = line(9, 0, 2, tree_count + level)
+  }
+
+  four = [deep].list() + others[..3]
+  expect tied(edit bundles, four) == four
+  next = tree_count + most_levels
+  expect tied(edit bundles, [deep].list() + others) == [line(9, 0, 6, next)]
+  expect levels(bundles, next - 1, 0) == most_levels and levels(bundles, next, 0) == 1
+  expect bundles.real_tree(next, 0) == 11
+}
+
 test "lines go on as they are once the numbers for bundles run out" {
   var bundles = Bundles<u64>.new(lines.last_narrow_tree - each(0, 1, 2))
   onward = [line(9, 0, 2, 11), line(9, 2, 4, 12)]
