@@ -96,9 +96,7 @@ fn add_links(edit table: Inheritance, stretches: [Stretch]) {
 spec fn are_valid(stretches: [Stretch], roster: Roster, genome_length: Int) -> Bool {
   (every stretch in stretches {
     Stretch { parent, start, end } = stretch
-    roster.is_current(parent)
-      and not roster.statuses[parent.number].is_trimmed
-      and 0 <= start <= end <= genome_length
+    roster.is_untrimmed(parent) and 0 <= start <= end <= genome_length
   }) and are_apart(stretches)
 }
 

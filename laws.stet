@@ -138,7 +138,7 @@ pub proof fn keeps_mutations(
   require after.is_collected_from(before, renumbering),
     after.has_mutations_of(before),
     before.roster.is_sampled(tree)
-  claim renumbering.get(tree) is some(new) and after.can_mutate(new, 0)
+  claim renumbering.get(tree) is some(new) and after.roster.is_untrimmed(new)
   claim if renumbering.get(tree) returns some(new)
       and before.mutation_at(tree, position) returns was
       and after.mutation_at(new, position) returns now {

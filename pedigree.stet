@@ -136,8 +136,7 @@ pub fn Pedigree.death(edit self, tree: Tree) fails Problem {
 
 // Marks a tree for keeping, so that no collection removes or trims it after its death.
 pub fn Pedigree.keep(edit self, tree: Tree) fails Problem {
-  claim succeeds
-    == ((old @roster).is_current(tree) and not (old @roster.statuses)[tree.number].is_trimmed)
+  claim succeeds == (old @roster).is_untrimmed(tree)
   claim if fails {
     identical(self, old self)
   } else {
@@ -180,7 +179,7 @@ pub fn Pedigree.relabel(edit self, tree: Tree, label: Int) fails Problem {
 // Records a mutation. It counts from the tree's birth, so seedlings that are already recorded
 // inherit it too. It takes the place of whatever the tree carried at this position.
 pub fn Pedigree.mutate(edit self, tree: Tree, position: Int, allele: Int) fails Problem {
-  claim succeeds == (old self).can_mutate(tree, position)
+  claim succeeds == ((old @roster).is_untrimmed(tree) and (old self).has_position(position))
   claim if fails {
     identical(self, old self)
   } else {
@@ -204,7 +203,6 @@ pub fn Pedigree.collect(edit self, threads: ThreadCount? = none) -> Renumbering 
   claim @is_collected_from(old self, result)
   claim @roster.carries_over(old @roster, result)
   claim @roster.outdates_ids(old @roster, result)
-  claim @roster.keeps_order(old @roster, result)
   claim @has_mutations_of(old self)
 
   listed = @mutations.list()
@@ -236,7 +234,6 @@ pub fn Pedigree.collected(self, threads: ThreadCount? = none) -> (Pedigree, Renu
   claim result.0.is_collected_from(self, result.1)
   claim result.0.roster.carries_over(@roster, result.1)
   claim result.0.roster.outdates_ids(@roster, result.1)
-  claim result.0.roster.keeps_order(@roster, result.1)
   claim result.0.has_mutations_of(self)
 
   listed = @mutations.list()
@@ -327,7 +324,7 @@ pub fn Pedigree.stretches(self, tree: Tree) -> List<Stretch> fails Problem {
 
 // Returns the tree that this one inherited a position from, if that's recorded.
 pub fn Pedigree.parent_at(self, tree: Tree, position: Int) -> Tree? fails Problem {
-  claim succeeds == (@roster.is_current(tree) and 0 <= position < @genome_length)
+  claim succeeds == (@roster.is_current(tree) and @has_position(position))
   claim if succeeds {
     @roster.names(result, @inheritance.parent(tree.number, position))
   }
@@ -340,8 +337,7 @@ pub fn Pedigree.parent_at(self, tree: Tree, position: Int) -> Tree? fails Proble
 // meet there. If one of them descends from the other, it's the older of the two. It's also none
 // where one of them has been trimmed away.
 pub fn Pedigree.common_ancestor(self, a: Tree, b: Tree, position: Int) -> Tree? fails Problem {
-  claim succeeds
-    == (@roster.is_current(a) and @roster.is_current(b) and 0 <= position < @genome_length)
+  claim succeeds == (@roster.is_current(a) and @roster.is_current(b) and @has_position(position))
   claim if succeeds {
     @inheritance.is_common_ancestor(number_in(result), a.number, b.number, position)
   }
@@ -355,7 +351,7 @@ pub fn Pedigree.common_ancestor(self, a: Tree, b: Tree, position: Int) -> Tree? 
 // Returns what a tree carries at a position: its own mutation, or else what its parent there
 // carries.
 pub fn Pedigree.mutation_at(self, tree: Tree, position: Int) -> Mutation? fails Problem {
-  claim succeeds == @can_mutate(tree, position)
+  claim succeeds == (@roster.is_untrimmed(tree) and @has_position(position))
   claim if succeeds {
     result == carrying.reported(@carried(tree.number, position), @roster.labels)
   }
@@ -368,7 +364,7 @@ pub fn Pedigree.mutation_at(self, tree: Tree, position: Int) -> Mutation? fails 
 
 // Returns all that a tree carries, in order of position.
 pub fn Pedigree.mutations(self, tree: Tree) -> List<Mutation> fails Problem {
-  claim succeeds == @can_mutate(tree, 0)
+  claim succeeds == @roster.is_untrimmed(tree)
 
   found = carriers.carried(@inheritance, @mutations, @roster.untrimmed_number_of(tree))
   found.map(mutation => mutation.labeled(@roster.labels))
@@ -447,11 +443,7 @@ spec fn Pedigree.arose_in(self, tree: Tree, position: Int) -> Int? {
   if (try @carried(tree.number, position)).source is :tree(number) { number } else { none }
 }
 
-spec fn Pedigree.can_mutate(self, tree: Tree, position: Int) -> Bool {
-  @roster.is_current(tree)
-    and not @roster.statuses[tree.number].is_trimmed
-    and 0 <= position < @genome_length
-}
+spec fn Pedigree.has_position(self, position: Int) -> Bool { 0 <= position < @genome_length }
 
 // Whether the only change since `before` is that this tree has this status.
 spec fn Pedigree.differs_only_by(self, before: Pedigree, tree: Tree, status: Status) -> Bool {

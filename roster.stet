@@ -54,7 +54,6 @@ fn Roster.renumbered(self, found: Survey) -> (Roster, Renumbering) {
   claim result.0.has_survivors(self, found.history, result.1)
   claim result.0.carries_over(self, result.1)
   claim result.0.outdates_ids(self, result.1)
-  claim result.0.keeps_order(self, result.1)
 
   var compact = Roster {}, new_numbers = List.filled(@tree_count(), removed)
   for number, status in @statuses {
@@ -95,6 +94,11 @@ spec fn Roster.is_current(self, tree: Tree) -> Bool {
   tree.numbering == @numbering and tree.number < @statuses.size
 }
 
+// Whether the id is current, and all of its tree's genome is still recorded.
+spec fn Roster.is_untrimmed(self, tree: Tree) -> Bool {
+  @is_current(tree) and not @statuses[tree.number].is_trimmed
+}
+
 spec fn Roster.is_sampled(self, tree: Tree) -> Bool {
   @is_current(tree) and (@statuses[tree.number].is_living or @statuses[tree.number].is_kept)
 }
@@ -130,8 +134,8 @@ spec fn Roster.outdates_ids(self, before: Roster, renumbering: Renumbering) -> B
       and renumbering.new_numbers == range_list(0, before.statuses.size))
 }
 
-// Whether the trees here are those that a history keeps, and the renumbering leads to them. The ids
-// only change if a tree has gone.
+// Whether the trees here are those that a history keeps, in order of birth, and the renumbering
+// leads to them. The ids only change if a tree has gone.
 spec fn Roster.has_survivors(self, before: Roster, was: History, renumbering: Renumbering) -> Bool {
   @keeps_order(before, renumbering)
     and @statuses.size == was.new_number(before.statuses.size)
