@@ -2,7 +2,10 @@
 
 part proofs/carrying
 
-import ./history as needs { History }
+import ./history {
+  History, follows, has_parent, needs_each_link, needs_the_same, sampled_trees_are_needed,
+  shares_ancestors,
+}
 import ./inheritance { Inheritance }
 import ./mutations { Mutation, Mutations, Source, Stored }
 

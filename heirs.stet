@@ -10,7 +10,7 @@ part proofs/heirs
 
 import ./bundles { Bundles }
 import ./chunk { Range }
-import ./history as needs { History }
+import ./history { History }
 import ./lines { Line, Spot, Strand, are_in_order }
 import ./mutations as store { Held }
 

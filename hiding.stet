@@ -9,10 +9,10 @@ part proofs/hiding
 
 import ./carrying
 import ./chunk { Link }
-import ./history as needs { History }
+import ./history { History }
 import ./inheritance { Inheritance }
 import ./mutations { Held, Mutations }
-import ./sites { Sites }
+import ./tree_positions { TreePositions }
 
 // The table has to be a collected one, whose trees only hold mutations where they're needed.
 pub fn unhidden(
@@ -65,7 +65,7 @@ fn suspects(
   all: [Held],
   is_sampled: pure fn(Int) -> Bool,
   history: ProofOnly<History>,
-) -> Sites {
+) -> TreePositions {
   proved require history.table == table and carrying.are_inside(table, held)
   proved require every each in all { held.at(each.tree, each.mutation.position) is not none }
   proved require every tree in 0..table.tree_count() {
@@ -74,7 +74,7 @@ fn suspects(
 
   claim are_suspects(history, held, result, all)
 
-  var once = Set<(Int, Int)>(), twice = Sites.new()
+  var once = Set<(Int, Int)>(), twice = TreePositions.new()
   for done, each in all {
     invariant has_counted(history, held, once, twice, all[..done], -1, 0)
 
@@ -99,7 +99,7 @@ fn suspects(
 
 // Children come first, so it's known by then where they're shut.
 fn clear_suspects(
-  edit shut: Sites,
+  edit shut: TreePositions,
   table: Inheritance,
   tree_count: Size,
   held: Mutations,
@@ -123,7 +123,7 @@ fn clear_suspects(
 }
 
 inline fn clear_parent(
-  edit shut: Sites,
+  edit shut: TreePositions,
   child: Int,
   link: Link,
   held: Mutations,

@@ -13,10 +13,10 @@ part proofs/moving
 import ./carrying
 import ./heirs
 import ./hiding
-import ./history as needs { History }
+import ./history { History, follows, has_one_heir }
 import ./inheritance { Inheritance }
 import ./lines { Spot }
-import ./mutations as store { Held, Mutations, Stored }
+import ./mutations { Held, Mutations, Stored }
 import ./survey { Survey, have_heirs }
 import ./walk { Window }
 
@@ -66,7 +66,7 @@ pub fn Moved.carried(
   is_sampled: pure fn(Int) -> Bool,
   now: ProofOnly<History>,
 ) -> Mutations {
-  proved require needs.follows(now, @history)
+  proved require follows(now, @history)
   proved require now.table == table and tree_count == table.tree_count()
   proved require every tree in 0..tree_count { is_sampled(tree) == now.is_sampled(tree) }
   claim carrying.carry_the_same(@history, @labels, @before, table, result)

@@ -109,7 +109,7 @@ pub spec fn Mutations.at(self, tree: Int, position: Int) -> Stored? {
   claim if result is some(mutation) { mutation.position == position }
 
   trie = try @tries.get(tree >> trie_bits)
-  held = try trie.at(number_of(tree, position))
+  held = try trie.at(exact_key_of(tree, position))
   if held.tree == tree and held.mutation.position == position { held.mutation } else { none }
 }
 

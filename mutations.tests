@@ -34,14 +34,14 @@ test "the store is the same whatever order the mutations came in" (seed: u32) {
 
 // Clusters of every width, anywhere in the longest genome, in trees that may share a trie.
 fn clustered(edit rng: random.Rng) -> List<Held> {
-  var sites = Set<(Int, Int)>()
+  var pairs = Set<(Int, Int)>()
   for _ in 0..1 + rng.below(6) {
     (tree, width) = (rng.below(1 << rng.below(7)), 1 << rng.below(63))
     start = rng.below(min(1 << rng.below(63), Int.max_value() - width))
-    for _ in 0..rng.below(300) { sites.add((tree, start + rng.below(width))) }
+    for _ in 0..rng.below(300) { pairs.add((tree, start + rng.below(width))) }
   }
 
-  sites.keys().sorted().map(((tree, position)) => held(tree, position))
+  pairs.keys().sorted().map(((tree, position)) => held(tree, position))
 }
 
 test "clustered mutations are stored the same in any order, and any range can be read" (seed: u32) {

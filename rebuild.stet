@@ -4,7 +4,7 @@ part proofs/rebuild
 
 import parallel
 import ./chunk { Chunk, Link }
-import ./history as needs { History }
+import ./history { History }
 import ./inheritance { Inheritance, trees_per_chunk }
 import ./lines {
   Buffer, Packed, Spot, Strand, are_in_block, are_sorted, block_of, block_size, is_marked, is_spot,

@@ -4,7 +4,7 @@ part proofs/survey
 
 import parallel
 import ./heirs
-import ./history as needs { History }
+import ./history { History }
 import ./inheritance { Inheritance }
 import ./lines { Spot, block_of, block_size, is_marked, place_of }
 import ./mutations { Held }

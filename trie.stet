@@ -28,7 +28,7 @@ Branch is Equal
 // Keys are in order of tree and then position, even a negative one. The sum wraps to add 2^63 to
 // that.
 inline fn key_of(tree: Int, position: Int) -> i128 {
-  claim result == number_of(tree, position)
+  claim result == exact_key_of(tree, position)
 
   (i128(tree) << 64) + (u64.wrap(position) +% (1 << 63))
 }

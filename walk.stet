@@ -10,7 +10,10 @@ import masks
 import ./bundles { Bundles }
 import ./chunk { Link, Range }
 import ./heirs { Batch, Heirs }
-import ./history as needs { History }
+import ./history {
+  History, carried_line_waits, has_one_carrier, lines_are_from_heirs, needed_trees_are_reached,
+  sampled_trees_are_needed, two_lines_meet, waiting_lines_join,
+}
 import ./inheritance { Inheritance }
 import ./lines {
   Buffer, Line, Packed, Spot, Strand, are_in_block, are_in_order, are_valid, block_size, each_place,

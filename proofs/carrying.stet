@@ -91,8 +91,8 @@ pub proof fn keeps_carried(
   if found is some(nearest) { unfold history.is_heir(tree, nearest, position) }
   if table.parent(number, position) is some(parent) {
     ancestor = history.old_number(parent, tree)
-    needs.has_parent(history, table, tree, ancestor, position)
-    needs.shares_ancestors(history, tree, ancestor, position)
+    has_parent(history, table, tree, ancestor, position)
+    shares_ancestors(history, tree, ancestor, position)
     holder_is_nearest(history.table, before, ancestor, position)
     keeps_carried(history, labels, before, table, moved, ancestor, position)
   } else if found is some(nearest) {
@@ -126,7 +126,7 @@ pub proof fn moves_keep_all(
   before: Mutations,
   moved: Mutations,
 ) {
-  require needs.follows(now, was), are_moved(was, labels, before, moved)
+  require follows(now, was), are_moved(was, labels, before, moved)
   require are_inside(was.table, before), labels.size == was.table.tree_count()
 
   claim carry_the_same(was, labels, before, now.table, moved) by {
@@ -138,7 +138,7 @@ pub proof fn moves_keep_all(
         }
       }
     } by {
-      needs.sampled_trees_are_needed(was, tree, position)
+      sampled_trees_are_needed(was, tree, position)
       keeps_carried(was, labels, before, now.table, moved, tree, position)
     }
   }
@@ -149,7 +149,7 @@ pub proof fn moves_keep_all(
         if was.needs(tree, position) { now.needs(was.new_number(tree), position) }
       }
     } by {
-      needs.needs_the_same(now, was, tree, position)
+      needs_the_same(now, was, tree, position)
     }
 
     prove every tree in 0..now.table.tree_count() {
@@ -157,7 +157,7 @@ pub proof fn moves_keep_all(
         if now.table.parent(tree, position) is not none { now.needs(tree, position) }
       }
     } by {
-      needs.needs_each_link(now, was, tree, position)
+      needs_each_link(now, was, tree, position)
     }
   }
 }

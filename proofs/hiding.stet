@@ -3,11 +3,11 @@
 part of hiding
 
 // Whether nothing gets past this tree from its parent.
-spec fn is_blocked(held: Mutations, shut: Sites, tree: Int, position: Int) -> Bool {
+spec fn is_blocked(held: Mutations, shut: TreePositions, tree: Int, position: Int) -> Bool {
   held.at(tree, position) is not none or shut.contains(tree, position)
 }
 
-spec fn are_unsampled(history: History, shut: Sites) -> Bool {
+spec fn are_unsampled(history: History, shut: TreePositions) -> Bool {
   every tree: Int {
     every position: Int {
       not (shut.contains(tree, position) and history.is_sampled(tree))
@@ -22,7 +22,13 @@ spec fn is_listed(all: [Held], tree: Int, position: Int) -> Bool {
 }
 
 // Whether a tree counts against its parent, once these mutations have had their turns.
-spec fn counts(held: Mutations, twice: Sites, done: [Held], tree: Int, position: Int) -> Bool {
+spec fn counts(
+  held: Mutations,
+  twice: TreePositions,
+  done: [Held],
+  tree: Int,
+  position: Int,
+) -> Bool {
   if held.at(tree, position) is none {
     twice.contains(tree, position)
   } else {
@@ -35,7 +41,7 @@ spec fn has_counted(
   history: History,
   held: Mutations,
   once: Set<(Int, Int)>,
-  twice: Sites,
+  twice: TreePositions,
   done: [Held],
   next: Int,
   at: Int,
@@ -59,7 +65,7 @@ spec fn has_counted(
 }
 
 // Whether each unsampled tree that isn't a suspect has no more than one child that counts.
-spec fn are_suspects(history: History, held: Mutations, twice: Sites, all: [Held]) -> Bool {
+spec fn are_suspects(history: History, held: Mutations, twice: TreePositions, all: [Held]) -> Bool {
   are_unsampled(history, twice) and every a: Int {
     every b: Int {
       every position: Int {
@@ -76,7 +82,7 @@ spec fn are_suspects(history: History, held: Mutations, twice: Sites, all: [Held
 }
 
 // Whether something gets through from each needed tree that isn't shut, to itself or to a child.
-spec fn are_enough(history: History, held: Mutations, shut: Sites) -> Bool {
+spec fn are_enough(history: History, held: Mutations, shut: TreePositions) -> Bool {
   opaque
 
   are_unsampled(history, shut) and every tree in 0..history.table.tree_count() {
@@ -93,7 +99,7 @@ spec fn are_enough(history: History, held: Mutations, shut: Sites) -> Bool {
 spec fn has_open_child(
   table: Inheritance,
   held: Mutations,
-  shut: Sites,
+  shut: TreePositions,
   tree: Int,
   position: Int,
 ) -> Bool {
@@ -102,7 +108,7 @@ spec fn has_open_child(
   }
 }
 
-proof fn suspects_enough(history: History, held: Mutations, shut: Sites, all: [Held]) {
+proof fn suspects_enough(history: History, held: Mutations, shut: TreePositions, all: [Held]) {
   require are_suspects(history, held, shut, all), held.is_listed_in(all)
   claim are_enough(history, held, shut)
 
@@ -126,7 +132,7 @@ proof fn suspects_enough(history: History, held: Mutations, shut: Sites, all: [H
 // Clearing them.
 
 // Whether no tree is shut where it has a child, from this one on, that isn't blocked.
-spec fn are_cleared(table: Inheritance, held: Mutations, shut: Sites, from: Int) -> Bool {
+spec fn are_cleared(table: Inheritance, held: Mutations, shut: TreePositions, from: Int) -> Bool {
   every child in from..table.tree_count() {
     every position: Int {
       if table.parent(child, position) is some(parent) and shut.contains(parent, position) {
@@ -136,13 +142,13 @@ spec fn are_cleared(table: Inheritance, held: Mutations, shut: Sites, from: Int)
   }
 }
 
-spec fn is_cleared(held: Mutations, shut: Sites, child: Int, link: Link) -> Bool {
+spec fn is_cleared(held: Mutations, shut: TreePositions, child: Int, link: Link) -> Bool {
   every position in link.start..link.end {
     not shut.contains(link.parent, position) or is_blocked(held, shut, child, position)
   }
 }
 
-spec fn has_only_cleared(shut: Sites, before: Sites, parent: Int) -> Bool {
+spec fn has_only_cleared(shut: TreePositions, before: TreePositions, parent: Int) -> Bool {
   every tree: Int {
     every position: Int {
       if shut.contains(tree, position) {
@@ -157,8 +163,8 @@ spec fn has_only_cleared(shut: Sites, before: Sites, parent: Int) -> Bool {
 proof fn clears_one(
   history: History,
   held: Mutations,
-  before: Sites,
-  shut: Sites,
+  before: TreePositions,
+  shut: TreePositions,
   child: Int,
   parent: Int,
   position: Int,
@@ -182,7 +188,7 @@ proof fn clears_one(
 
 // Dropping what they hold.
 
-spec fn has_copied(carried: Mutations, held: Mutations, shut: Sites, done: [Held]) -> Bool {
+spec fn has_copied(carried: Mutations, held: Mutations, shut: TreePositions, done: [Held]) -> Bool {
   every tree: Int {
     every position: Int {
       carried.at(tree, position)
@@ -195,7 +201,7 @@ spec fn has_copied(carried: Mutations, held: Mutations, shut: Sites, done: [Held
   }
 }
 
-spec fn is_rest(rest: Mutations, held: Mutations, shut: Sites) -> Bool {
+spec fn is_rest(rest: Mutations, held: Mutations, shut: TreePositions) -> Bool {
   every tree: Int {
     every position: Int {
       rest.at(tree, position)
@@ -208,7 +214,7 @@ spec fn is_rest(rest: Mutations, held: Mutations, shut: Sites) -> Bool {
 proof fn carries_as_before(
   table: Inheritance,
   held: Mutations,
-  shut: Sites,
+  shut: TreePositions,
   rest: Mutations,
   tree: Int,
   position: Int,
@@ -229,7 +235,7 @@ proof fn carries_as_before(
 spec fn carrier_of(
   history: History,
   held: Mutations,
-  shut: Sites,
+  shut: TreePositions,
   rest: Mutations,
   tree: Int,
   position: Int,
@@ -262,7 +268,7 @@ spec fn carrier_of(
   carrier_of(history, held, shut, rest, child, position)
 }
 
-proof fn drops_hidden(history: History, held: Mutations, shut: Sites, rest: Mutations) {
+proof fn drops_hidden(history: History, held: Mutations, shut: TreePositions, rest: Mutations) {
   spec table = history.table
 
   require are_enough(history, held, shut),

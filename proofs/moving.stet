@@ -132,7 +132,7 @@ proof fn has_number(history: History, mutations: [Held], numbers: [Int], index: 
     }
   } by {
     if history.is_heir(heir, held.tree, held.mutation.position) {
-      needs.has_one_heir(history, heir, other, held.tree, held.mutation.position)
+      has_one_heir(history, heir, other, held.tree, held.mutation.position)
     }
   }
 }

@@ -2,28 +2,29 @@
 
 part of mutations
 
-spec fn number_of(tree: Int, position: Int) -> Int { tree * (1 << 64) + position + (1 << 63) }
+// A key in the trie, worked out exactly. `key_of` is proved to give the same.
+spec fn exact_key_of(tree: Int, position: Int) -> Int { tree * (1 << 64) + position + (1 << 63) }
 
-spec fn Held.number(self) -> Int { number_of(@tree, @mutation.position) }
+spec fn Held.exact_key(self) -> Int { exact_key_of(@tree, @mutation.position) }
 
 spec fn rise(all: [Held]) -> Bool {
   every j in 0..all.size {
-    every i in 0..j { all[i].number() < all[j].number() }
+    every i in 0..j { all[i].exact_key() < all[j].exact_key() }
   }
 }
 
 spec fn find(all: [Held], key: Int) -> Held? {
   opaque
 
-  claim if result is some(held) { held.number() == key and all.has(held) }
-  claim result is not none or every held in all { held.number() != key }
+  claim if result is some(held) { held.exact_key() == key and all.has(held) }
+  claim result is not none or every held in all { held.exact_key() != key }
 
-  all[try all.find_where(held => held.number() == key)]
+  all[try all.find_where(held => held.exact_key() == key)]
 }
 
 // The mutation that has a key.
 spec fn Node.at(self, key: Int) -> Held? {
-  claim if result is some(held) { held.number() == key }
+  claim if result is some(held) { held.exact_key() == key }
 
   match self {
     :leaf(leaf) => find(leaf.all, key)
@@ -33,7 +34,7 @@ spec fn Node.at(self, key: Int) -> Held? {
 
 spec fn is_put(before: Node, after: Node, held: Held) -> Bool {
   every key: i128 {
-    after.at(key) == if key == held.number() { some(held) } else { before.at(key) }
+    after.at(key) == if key == held.exact_key() { some(held) } else { before.at(key) }
   }
 }
 
@@ -41,7 +42,7 @@ spec fn is_put(before: Node, after: Node, held: Held) -> Bool {
 spec fn lists(all: [Held], nodes: [Node]) -> Bool {
   rise(all)
     and (every held in all {
-      any node in nodes { node.at(held.number()) == held }
+      any node in nodes { node.at(held.exact_key()) == held }
     })
     and every node in nodes {
       every key: i128 {

@@ -368,7 +368,7 @@ proof fn ends_block<S: Spot>(walk: Walk<S>) {
     every tree in low..limit { not history.needs(tree, position) }
   } by {
     if history.needs(tree, position) {
-      needs.needed_trees_are_reached(history, tree, low, limit, position)
+      needed_trees_are_reached(history, tree, low, limit, position)
     }
   }
 
@@ -917,7 +917,7 @@ proof fn meets_where_needed<S: Spot>(
     if batch.first_where(each => each.strand().is_at(tree, position)) is some(first) {
       source = source_of(first.strand(), position, bundles)
       is_due(front, low, batch, bundles, tree, first.strand().other, position)
-      if history.is_sampled(tree) { needs.sampled_trees_are_needed(history, tree, position) }
+      if history.is_sampled(tree) { sampled_trees_are_needed(history, tree, position) }
       prove every line in batch {
         if line.strand().is_at(tree, position) {
           source_of(line.strand(), position, bundles) == source
@@ -926,7 +926,7 @@ proof fn meets_where_needed<S: Spot>(
         is_due(front, low, batch, bundles, tree, line.strand().other, position)
         other = source_of(line.strand(), position, bundles)
         if other != source {
-          needs.two_lines_meet(history, source, other, tree, limit, position)
+          two_lines_meet(history, source, other, tree, limit, position)
         }
       }
 
@@ -975,7 +975,7 @@ proof fn is_carried<S: Spot>(
   if depth(batch, strand.tree, position) <= 1 {
     is_due(front, low, batch, bundles, strand.tree, strand.other, position)
     if front.history.is_sampled(strand.tree) {
-      needs.sampled_trees_are_needed(front.history, strand.tree, position)
+      sampled_trees_are_needed(front.history, strand.tree, position)
     }
   }
 }
@@ -1016,7 +1016,7 @@ proof fn merges_onward<S: Spot>(
 
     if front.carries(low, tree, source, position) {
       if history.needs(tree, position) {
-        needs.needed_trees_are_reached(history, tree, low, limit, position)
+        needed_trees_are_reached(history, tree, low, limit, position)
       }
 
       any_source = if history.is_sampled(tree) {
@@ -1032,7 +1032,7 @@ proof fn merges_onward<S: Spot>(
         is_carried(front, low, batch, onward, bundles, line, position)
         other = bundles.origin(line.strand().other, position)
         if other != source {
-          needs.two_lines_meet(history, source, other, tree, limit, position)
+          two_lines_meet(history, source, other, tree, limit, position)
         }
       }
     }
@@ -1149,7 +1149,7 @@ proof fn merges_ended<S: Spot>(
     }
 
     if low <= parent < limit and front.joins(tree, parent, position) {
-      needs.waiting_lines_join(history, tree, parent, low, limit, position)
+      waiting_lines_join(history, tree, parent, low, limit, position)
       meets_where_needed(front, low, batch, bundles, parent, position)
       prove leads(
         ended,
@@ -1478,7 +1478,7 @@ proof fn is_new<S: Spot>(
   unfold front.has_read(low, walk.links.items())
   origin = walk.bundles.origin(line.other, position)
   prove walk.bundles.flows(walk.onward.items(), line.tree, origin, position)
-  needs.carried_line_waits(front.history, line.tree, origin, part.tree, low, front.limit, position)
+  carried_line_waits(front.history, line.tree, origin, part.tree, low, front.limit, position)
 }
 
 proof fn overlap_nowhere<S: Spot>(all: [Line<S>], i: Int, j: Int, position: Int) {
@@ -1521,7 +1521,7 @@ proof fn counts_parts<S: Spot>(
       }
     } by {
       is_new(front, low, walk, sources, at, position)
-      needs.has_one_carrier(
+      has_one_carrier(
         history,
         source,
         onward[sources[at].0].strand().tree,
@@ -1624,7 +1624,7 @@ proof fn sends_heirs<S: Spot>(
       }
     }
   } by {
-    needs.lines_are_from_heirs(front.history, heir, tree, low, front.limit, position)
+    lines_are_from_heirs(front.history, heir, tree, low, front.limit, position)
   }
 }
 
@@ -1646,6 +1646,6 @@ proof fn skips_heirs<S: Spot>(walk: Walk<S>, mutations: [Held]) {
       every heir: Int { not history.is_heir(heir, tree, position) }
     }
   } by {
-    needs.lines_are_from_heirs(history, heir, tree, low, limit, position)
+    lines_are_from_heirs(history, heir, tree, low, limit, position)
   }
 }

@@ -1,24 +1,25 @@
-// A set of sites, which are each a tree and a position.
+// A set of pairs of a tree and a position.
 
 import sorted { SortedMap }
 
-pub type Sites {
+pub type TreePositions {
   map: SortedMap<(Int, Int), ()> = SortedMap.new(),
-  // Whether each tree has ever had a site here. Most haven't, and this saves a search for those.
+  // Whether each tree has ever had a position here. Most haven't, and this saves a search for
+  // those.
   trees: List<Bool> = [],
 }
   claim @map.is_valid()
   claim every entry in @map.entries() { @trees.get(entry.key.0) == true }
 
-pub fn Sites.new() -> Sites {
+pub fn TreePositions.new() -> TreePositions {
   claim every tree: Int {
     every position: Int { not result.contains(tree, position) }
   }
 
-  Sites {}
+  TreePositions {}
 }
 
-pub fn Sites.is_empty(self) -> Bool {
+pub fn TreePositions.is_empty(self) -> Bool {
   claim if result {
     every tree: Int {
       every position: Int { not @contains(tree, position) }
@@ -28,14 +29,14 @@ pub fn Sites.is_empty(self) -> Bool {
   @map.is_empty()
 }
 
-pub fn Sites.has(self, tree: Int, position: Int) -> Bool {
+pub fn TreePositions.has(self, tree: Int, position: Int) -> Bool {
   claim result == @contains(tree, position)
 
   @map.has((tree, position))
 }
 
 // Returns false if it was there already.
-pub fn Sites.add(edit self, tree: Size, position: Int) -> Bool {
+pub fn TreePositions.add(edit self, tree: Size, position: Int) -> Bool {
   claim result == not (old self).contains(tree, position)
   claim every each: Int {
     every at: Int {
@@ -48,7 +49,7 @@ pub fn Sites.add(edit self, tree: Size, position: Int) -> Bool {
   @map.put((tree, position), ()) is none
 }
 
-pub fn Sites.remove(edit self, tree: Int, position: Int) {
+pub fn TreePositions.remove(edit self, tree: Int, position: Int) {
   claim every each: Int {
     every at: Int {
       @contains(each, at)
@@ -60,7 +61,7 @@ pub fn Sites.remove(edit self, tree: Int, position: Int) {
 }
 
 // Returns a tree's positions from start up to end.
-pub fn Sites.positions(self, tree: Int, start: Int, end: Int) -> List<Int> {
+pub fn TreePositions.positions(self, tree: Int, start: Int, end: Int) -> List<Int> {
   claim every position: Int {
     result.has(position) == (start <= position < end and @contains(tree, position))
   }
@@ -82,7 +83,7 @@ pub fn Sites.positions(self, tree: Int, start: Int, end: Int) -> List<Int> {
   found
 }
 
-pub spec fn Sites.contains(self, tree: Int, position: Int) -> Bool {
+pub spec fn TreePositions.contains(self, tree: Int, position: Int) -> Bool {
   opaque
 
   any entry in @map.entries() { entry.key.0 == tree and entry.key.1 == position }
