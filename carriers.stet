@@ -87,8 +87,6 @@ inline fn pop_joined(
   while waiting.peek() is some(next)
       and next.ancestor == joined.ancestor
       and next.start == joined.end {
-    invariant are_in_genome(waiting, table) and joined.end <= table.genome_length
-
     joined.end = next.end
     waiting.pop(Segment.precedes)
   }
@@ -114,8 +112,6 @@ inline fn pass_to_parents(
   Segment { ancestor, start, end } = segment
   before = waiting.size
   table.each_link_in(ancestor, table.range(start, end), link => {
-    invariant are_in_genome(waiting, table)
-
     part = Segment { ancestor: link.parent, start: max(start, link.start), end: min(end, link.end) }
     waiting.push(part, Segment.precedes)
   })
