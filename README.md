@@ -1,11 +1,14 @@
 # pedigree
-A collector for breeding simulations. Tell it the births, the deaths and the stretches of genome
-that each seedling took from each parent. A collection then discards extinct lineages and splices
-out ancestors where nothing branches, separately for each stretch. What's left is a compact,
-renumbered pedigree of the living trees, those marked for keeping, and the ancestors where their
-lines meet. It carries along any mutations that the living and kept trees inherited.
+This Stet package keeps the pedigree of a long breeding simulation small enough to fit in memory.
+You tell it the births, the deaths and the stretches of genome that each seedling took from each
+parent. A *collection* then discards extinct lineages and splices out ancestors where nothing
+branches, separately for each stretch. What's left is a compact, renumbered pedigree of the living
+trees, those marked for keeping, and the ancestors where their lines meet. It carries along any
+mutations that the living and kept trees inherited.
 
-Add it to a Stet program with `stet add PATH/TO/THIS/FOLDER forest/pedigree`.
+## Recording and collecting
+In your own Stet project, run `stet add PATH/TO/THIS/FOLDER forest/pedigree`. Then save this as
+src/main.stet, and run it with `stet run src/main.stet`.
 
 ```stet
 import forest/pedigree { Pedigree, Stretch }
@@ -34,7 +37,7 @@ fn main() {
 ```
 
 That prints `3 trees, and the lines meet in 1900`. demo/main.stet is a whole simulation to start
-from, which `stet build demo/main.stet -o tmp/demo && tmp/demo` builds and runs.
+from. To run it in this folder, use `stet build demo/main.stet -o tmp/demo && tmp/demo`.
 
 | Call | What it does |
 |-|-|
@@ -94,97 +97,41 @@ That prints `allele 7 arose in 1900`, and then `1 living, with allele 7 at 250`.
 
 At each position, a tree carries its own last mutation, or else what its parent there carries. A
 mutation's origin is the label of the tree that it arose in. A collection keeps just the mutations
-that some living or kept tree carries, each stored once. All of this can be read at any time.
+that some living or kept tree carries, each stored once. All of this can be read at any time. A
+census counts only living trees, and counts mutations with the same position and allele together.
 
 `forest.relabel(specimen, 90_001)` changes a label, here to a catalog number. That becomes the
 origin of every mutation that arose in the specimen, whenever it was recorded and whoever carries
 it. Those that it inherited keep their origins, as do those of other trees that had the same label.
 Once a tree is removed, its mutations keep its last label. A call takes the same short time however
-many mutations are stored, and a million calls take a few milliseconds.
+many mutations are stored.
 
 ## Speed
-A collection of a large pedigree uses up to four idle cores. `collect(threads: n)` chooses another
-number, and the result is the same. Each thread costs memory, so a number above 64 counts as 64.
-The times here are from a 2.1 GHz Xeon, and vary by about 20%.
+On a 2.1 GHz Xeon, a whole simulation of 5,000 diploid trees with 12 chromosomes over 6,000 years
+takes about 2 s and 370 MB. It has 6 million births, is collected every 2,000 years, and keeps ten
+diploids every 500 years. With a mutation in each birth, it takes about 4 s and 570 MB. Mutations
+cost nothing unless you record some. [SPEED.md](SPEED.md) has the tables, and how to repeat them.
 
-This is a whole simulation, with its births and deaths: 5,000 diploid trees with 12 chromosomes,
-over 6,000 years, which is 6 million births of 24 stretches each. The births take about 1.2 s of it.
+- Each collection goes over all that the last one left, so collecting less often is quicker, if you
+  have the memory. A census makes a collected copy, so it costs a collection and more.
+- A collection of a large pedigree uses up to four idle cores. `collect(threads: n)` chooses another
+  number, and the result is the same. Each thread costs memory, so a number above 64 counts as 64.
+- Reading what a tree carries goes back through its ancestors, so collect first if you're going to
+  ask about many trees. Reading all the living takes 0.1 s with mutations on 10 positions, and about
+  a minute if they're spread out. The simulation that was timed for that keeps no diploids.
+- Recording mutations takes time in proportion to their number, but an order that jumps about misses
+  the cache. Fifty million take 4 s tree by tree, and 65 s if they're shuffled.
 
-| Collected every | Four threads | One thread |
-|-:|-:|-:|
-| 2,000 years | 2.1 s, 370 MB | 4.0 s, 340 MB |
-| 100 years | 6.2 s, 190 MB | 13.8 s, 140 MB |
+Two shapes are slow to collect, and their time can grow with the square of the births:
+- One has many separate stretches that pass through many generations without meeting.
+- The other has two lines that swap stretches in every generation and never meet, where the births
+  leave gaps between their stretches.
 
-The first row is `stet build bench/simulation.stet -o tmp/stand && tmp/stand 5000 6000 2000`. Each
-collection goes over all that the last one left, so collecting less often is quicker, if you have
-the memory.
-
-Here's the same simulation on four threads, with a mutation in each of its 6 million births, and a
-census at the end. Mutations cost nothing unless you record some.
-
-| Collected every | Spread out | On 1,000 positions | On 10 positions |
-|-:|-:|-:|-:|
-| 2,000 years | 4.1 s, 570 MB | 3.7 s, 570 MB | 3.9 s, 560 MB |
-| 100 years | 11 s, 310 MB | 12 s, 300 MB | 13 s, 240 MB |
-
-The first is `stet build bench/mutations.stet -o tmp/mutations && tmp/mutations 5000 6000 2000
-24000000000`, where the last number is the positions. It leaves 81,172 mutations, and the same 3.2
-million stretches as without them. The census takes up to 1.4 s of those times. It makes a collected
-copy, so it costs a collection and more.
-
-`mutation_at` and `mutations` go back through a tree's ancestors, so collect first if you're going
-to ask about many trees. `mutations` takes about as long as asking at each position where any
-mutation is stored, or less. With more than 65,536 such positions, it always goes through the tree's
-whole ancestry. This is the time to read all 10,000 living copies after that simulation's last
-collection.
-
-| No mutations | On 10 positions | On 1,000 positions | Spread out |
-|-:|-:|-:|-:|
-| 2 ms | 0.1 s | 25 s | 55 s |
-
-Recording mutations and collecting them take time in proportion to their number, in any order. An
-order that jumps about costs more for each, since it misses the cache. This is the time to give
-10,000 founders 5,000 variants each, which takes 2 GB.
-
-| Tree by tree | Position by position | The same, backward | All 50 million shuffled |
-|-:|-:|-:|-:|
-| 4 s | 5.5 s | 20 s | 65 s |
-
-If each founder is then replaced by a graft, the collection takes about 10 s and 8.5 GB, whatever
-order the grafts were born in. slow/large_studies.stet times all of these, and the two long lines of
-clones below.
-
-Each row below is one collection of a randomly mating plot, with a crossover in each chromosome.
-
-| Population | Generations | Chromosomes | Births | Trees left | Four threads | One thread |
-|-:|-:|-:|-:|-:|-:|-:|
-| 1,000 | 10,000 | 1 | 10 million | 9,992 | 0.25 s | 0.4 s |
-| 10,000 | 1,000 | 1 | 10 million | 84,098 | 0.3 s | 0.5 s |
-| 1,000 | 2,000 | 12 | 2 million | 56,714 | 0.35 s | 0.9 s |
-| 1,000,000 | 10 | 1 | 11 million | 3,255,690 | 1.3 s | 1.9 s |
-
-The first row is `stet build bench/main.stet -o tmp/bench && tmp/bench 1000 10000 1 4`, where the
-last number is the threads.
-
-A birth is quickest and smallest if it has up to 64 stretches, in order, that cover the genome and
-come from one or two parents. With the 12 chromosomes above it takes 92 bytes. Any other takes 20
-bytes, and about 13 for each stretch. A collection is slower, and needs about twice the working
-memory, if the genome has 2^36 positions or more (69,000 million), or there are 2^28 trees or more.
-
-A collection takes a step for each tree, and one for each ancestor that an inherited stretch passes
-through, though stretches that touch can share a step. Take a line of 3 million clones, each of
-which leaves a living seedling with one stretch. If those stretches are side by side, and each clone
-has a mutation, it's collected in 2.5 s. If they have 10,000 positions from random places, and the
-last clone lives, it takes 4.5 s. Twice the clones take about twice the time.
-
-**Two shapes are slow, and their time can grow with the square of the births:**
-- Many separate stretches that pass through many generations without meeting. If that line's
-  seedlings take 24,000 random positions each, and the last clone dies too, 100,000 births take 6 s,
-  and just 200,000 take 35 s. Likewise, 10,000 separate stretches through a line of 5,000 clones
-  take 1.3 s, and 50,000 through 50,000 take 17 s.
-- Two lines that swap stretches in every generation and never meet, if the births leave gaps between
-  their stretches. With a gap at each crossover, 50,000 births take 3 s, and 100,000 take 15 s.
-  Without gaps, a million take under a second.
+There are also two limits, past which the answers are the same but take longer:
+- If mutations are stored at more than 65,536 positions, `mutations` goes through the tree's whole
+  ancestry. Up to there, it takes about as long as asking `mutation_at` at each of them, or less.
+- A collection is slower, and needs about twice the working memory, if the genome has 2^36 positions
+  or more (69,000 million), or there are 2^28 trees or more.
 
 ## What's proved
 These are proved of the tuned code itself, down to its bytes and bits, for any genome length and
@@ -192,7 +139,7 @@ any number of trees and threads. Each is about one call at a time, and holds if 
 Whole histories, time and memory are only tested. A *current* id is one that names a tree and isn't
 out of date.
 
-**A collection,** by `collect` or `collected`:
+**These hold of a collection,** by `collect` or `collected`:
 - Any two living or kept trees have the same most recent common ancestor after it as before, at
   every position, or still have none.
 - It never removes a living or kept tree. The renumbering leads to a tree with the same label,
@@ -210,7 +157,7 @@ out of date.
 - Every mutation that it leaves is carried by a living or kept tree.
 - Mutations and labels make no difference to the trees, stretches and ids that it leaves.
 
-**Births, deaths, marks, mutations and labels:**
+**These hold of births, deaths, marks, mutations and labels:**
 - A birth is accepted exactly when its stretches are inside the genome and don't overlap, and each
   parent has a current id and isn't trimmed. It adds one living tree, with the given label and just
   those stretches, less the empty ones. No other tree's label, status or stretches change.
@@ -224,13 +171,14 @@ out of date.
   that tree. Its effect on `mutations` and `census` is only tested.
 - When one of those six calls is refused, nothing changes.
 
-**Reading:**
+**These hold of reading:**
 - `stretches` and `parent_at` return what's stored, and `common_ancestor` returns the most recent
   ancestor that two trees share by those stretches.
 - `mutation_at` returns the tree's mutation at that position, or else that of its nearest ancestor
   that has one. Its origin is the current label of the tree that it arose in, or a removed tree's
   last.
-- `mutation_at` and `mutations` are refused for just the same reasons as `mutate`.
+- `mutation_at` and `mutations` are refused for just the same reasons as `mutate`, except that
+  `mutations` has no position to be wrong.
 - Every call of a pedigree that takes an id refuses one that's out of date. That doesn't cover an id
   from another pedigree, even a copy or a snapshot of this one, which may be taken for another tree.
 
@@ -247,25 +195,35 @@ four cores.
   can't prove safe are checked.
 
 ## What's only tested
-- That common ancestors are as if nothing had ever been collected, across a whole history of births
-  and collections. Generated histories are compared at each collection with a slow model that never
+- Common ancestors are as if nothing had ever been collected, across a whole history of births and
+  collections. Generated histories are compared at each collection with a slow model that never
   forgets anything, for every pair of living or kept trees at every position. Larger ones, with
   genomes of every length, are compared with a plain collector in tests/plain.tests.
-- The same for what trees carry. What `mutations` and `census` return is only tested too, as is
-  `mutation_count` after a collection, and so that each mutation is stored once. They're compared
-  with the model, in histories where labels change too, and with each other and `mutation_at` on the
-  larger ones.
-- That `==` and keys depend only on the trees, their mutations, the count of those, and how many
-  trees have been removed. So a second collection gives an equal pedigree, and so does collecting
-  the same history more or less often, or on more threads. A tree's earlier labels leave no trace.
-- That a snapshot from `collected`, and the pedigree that it came from, don't mistake each other's
-  ids. NOTES.md has the exceptions.
-- `stretch_count` after a collection, and which `Problem` a refusal gives.
-- Time and memory. test/full_size.stet times collections of up to five million births, and checks
-  their common ancestors on a sample of pairs. It also runs the whole simulation above, and compares
-  a checksum with the untuned collector's. test/schemes.stet times drawn breeding schemes, with
-  bottlenecks and kept founders. test/mutations.stet times millions of mutations, in that simulation
-  and in awkward shapes. test/orders.stet and test/tables.stet time them in other orders,
-  test/genotypes.stet times reading them, and test/clones.stet times long lines of clones.
-  test/labels.stet times a million new labels. slow/many_trees.stet collects 2^28 trees. That needs
-  about 7 GB, and slow/large_studies.stet about 10, so they're run by hand.
+- What trees carry across a whole history is tested in the same way. So are the lists that
+  `mutations` and `census` return, and `mutation_count` after a collection, which shows that each
+  mutation is stored once. They're compared with the model, in histories where labels change too,
+  and with each other and `mutation_at` on the larger ones.
+- `==` and keys depend only on the trees, their mutations, the count of those, and how many trees
+  have been removed. So a second collection gives an equal pedigree, and so does collecting the same
+  history more or less often, or on more threads. A tree's earlier labels leave no trace.
+- A snapshot from `collected`, and the pedigree that it came from, don't mistake each other's ids.
+  NOTES.md has the exceptions.
+- Tests also check `stretch_count` after a collection, and which `Problem` a refusal gives.
+- The scripts in test/ hold large jobs to time limits, and check their answers. They include
+  collections of millions of births, and the whole simulation above, whose checksum is compared with
+  the untuned collector's. Memory is only measured by hand.
+
+## What's where
+| Folder | What it holds |
+|-|-|
+| The top | The package is here. pedigree.stet has its calls, and a .tests file tests the module of the same name. |
+| proofs/ | These are the lemmas behind the claims. proofs/found/ has proofs that `stet prove` saved. |
+| tests/ | These tests use the package as a caller would. They're worked examples, and comparisons with slow models. |
+| test/ | These scripts are built as programs, and time large jobs. `stet test` only runs them with `--scripts`. |
+| slow/ | These two programs need about 7 and 10 GB, so they're run by hand. Each says how at its top. |
+| bench/ | These three programs time the simulation and single collections, for SPEED.md. |
+| support/ | The tests, scripts and benchmarks share these simulated populations and helpers. |
+| demo/ | This is a whole simulation, which needs nothing but the package. |
+
+To check a change, run `stet prove --thorough` and then `stet test --thorough --scripts`. NOTES.md
+has the rules that a change has to keep.

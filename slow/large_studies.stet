@@ -1,4 +1,4 @@
-// Times the awkward jobs that the README lists, at the sizes that it gives. It needs about 10 GB
+// Times the awkward jobs that SPEED.md lists, at the sizes that it gives. It needs about 10 GB
 // and several minutes, so the gate runs smaller ones. To run it:
 //
 //     stet build slow/large_studies.stet -o tmp/large_studies && tmp/large_studies

@@ -1,4 +1,4 @@
-// The simulation that the README times: a stand with 12 chromosomes, which is collected
+// The simulation that SPEED.md times: a stand with 12 chromosomes, which is collected
 // as it grows.
 
 import ./stand { Stand }
